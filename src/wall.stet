@@ -1,0 +1,116 @@
+// Describes a wall: its panels, where and how they hang, and what they're plugged into.
+
+// A frame this wide and tall would take 6 TB. The bound keeps each size and offset inside an Int.
+pub const max_length = 1 << 20
+
+pub type Length = Int where 1 <= it <= max_length
+pub type Coordinate = Int where 0 <= it < max_length
+
+// The number of bits in each color's brightness, which is also the number of planes.
+pub type Depth = Int where 1 <= it <= 16
+
+// A kind of panel, measured the right way up.
+pub data Model {
+  width: Length,
+  height: Length,
+  // 16 for a "1/16 scan" panel, whose step s lights the rows s, s + 16, s + 32 and so on.
+  scan_steps: Length,
+  // The briefest time for which the panel can light a plane.
+  shortest_hold_ns: u32,
+}
+
+// How far a panel is turned clockwise, as seen from the front.
+pub type Rotation = upright | right | upside_down | left
+
+// `x` and `y` are the frame's pixel at the panel's top left corner, as it hangs.
+pub data Panel { model: Model, x: Coordinate, y: Coordinate, rotation: Rotation = :upright }
+
+// The panels on one cable, starting with the one nearest the output.
+pub data Chain { panels: List<Panel> }
+
+// The rate is what's left for pixels, after the link's own headers. Its bound is 4 Tbit/s.
+pub data Output { bits_per_second: Int where 0 <= it <= 1 << 42 }
+
+// So many frames in so many seconds. Film's 23.976 is 24,000 in 1,001.
+pub data FrameRate {
+  frames: Int where 1 <= it <= 1 << 20,
+  seconds: Int where 1 <= it <= 1 << 20 = 1,
+}
+
+// `width` and `height` are those of the frames that it shows.
+pub data Wall {
+  width: Length,
+  height: Length,
+  frame_rate: FrameRate,
+  chains: List<Chain>,
+  outputs: List<Output>,
+}
+
+// Names the panel `wall.chains[chain].panels[position]`.
+pub data PanelId { chain: Size, position: Size }
+
+PanelId is Shown {
+  fn text(self) -> Text { "panel {@position} of chain {@chain}" }
+}
+
+pub type LayoutError = off_frame(PanelId) | overlap(PanelId, PanelId)
+
+LayoutError is Shown {
+  fn text(self) -> Text {
+    match self {
+      :off_frame(panel) => "{panel} sticks out of the frame"
+      :overlap(first, second) => "{first} overlaps {second}"
+    }
+  }
+}
+
+pub fn Panel.is_sideways(self) -> Bool { @rotation is :right | :left }
+
+// The number of the frame's columns that the panel covers.
+pub fn Panel.hung_width(self) -> Length {
+  if @is_sideways() { @model.height } else { @model.width }
+}
+
+// The number of the frame's rows that the panel covers.
+pub fn Panel.hung_height(self) -> Length {
+  if @is_sideways() { @model.width } else { @model.height }
+}
+
+// Returns the x and y in the frame of the LED at the panel's own column and row.
+pub fn Panel.frame_position(self, column: Int, row: Int) -> (Int, Int) {
+  require 0 <= column < @model.width, 0 <= row < @model.height
+  claim @x <= result.0 < @x + @hung_width() and @y <= result.1 < @y + @hung_height()
+
+  last_column = @model.width - 1
+  last_row = @model.height - 1
+  match @rotation {
+    :upright => (@x + column, @y + row)
+    :right => (@x + last_row - row, @y + column)
+    :upside_down => (@x + last_column - column, @y + last_row - row)
+    :left => (@x + row, @y + last_column - column)
+  }
+}
+
+// Two panels can't hang in one place, so an overlap is a slip that leaves a hole somewhere else.
+pub fn check_layout(wall: Wall) fails LayoutError {
+  var hung = List<(PanelId, Panel)>()
+  for chain, cable in wall.chains {
+    for position, panel in cable.panels {
+      id = PanelId { chain, position }
+      if panel.x + panel.hung_width() > wall.width { fail :off_frame(id) }
+      if panel.y + panel.hung_height() > wall.height { fail :off_frame(id) }
+      hung.push((id, panel))
+    }
+  }
+
+  // Once they're sorted from left to right, a panel only meets those that start within its width.
+  hung.sort_by_int(((_, panel)) => panel.x)
+  for at, (id, panel) in hung {
+    for (other_id, other) in hung[at + 1..] {
+      if other.x >= panel.x + panel.hung_width() { break }
+      if other.y < panel.y + panel.hung_height() and panel.y < other.y + other.hung_height() {
+        fail :overlap(id, other_id)
+      }
+    }
+  }
+}
