@@ -3,6 +3,9 @@
 // A frame this wide and tall would take 6 TB. The bound keeps each size and offset inside an Int.
 pub const max_length = 1 << 20
 
+// Red, green and blue, in that order.
+pub const colors = 3
+
 pub type Length = Int where 1 <= it <= max_length
 pub type Coordinate = Int where 0 <= it < max_length
 
@@ -63,6 +66,20 @@ LayoutError is Shown {
     }
   }
 }
+
+// The number of rows that a scan step has room for. The last of them may be past the panel's edge.
+pub fn Model.rows_lit(self) -> Length { @height.ceil_div(@scan_steps) }
+
+// A line is one color of one row, with a bit for each LED, padded to whole bytes.
+pub fn Model.line_size(self) -> Length { @width.ceil_div(8) }
+
+// The bytes in one plane of one scan step.
+pub fn Model.plane_size(self) -> Size { @rows_lit() * colors * @line_size() }
+
+// The bytes that the panel is sent for each frame.
+pub fn Model.block_size(self, depth: Depth) -> Size { @scan_steps * depth * @plane_size() }
+
+pub fn Chain.size(self, depth: Depth) -> Int { @panels.sum(panel => panel.model.block_size(depth)) }
 
 pub fn Panel.is_sideways(self) -> Bool { @rotation is :right | :left }
 

@@ -1,0 +1,101 @@
+// Decides whether a wall can be driven at a depth, and which chains each output then carries.
+
+import ./budget
+import ./packing { Packing }
+import ./wall { Depth, LayoutError, Wall }
+
+// What one output sends for each frame.
+pub data Route {
+  chains: List<Int>,  // Their indexes in the wall, in the order that they're sent.
+  size: Int,          // The bytes in the feed.
+  capacity: Int,      // The bytes that the output could send.
+}
+
+// A wall that can be driven at this depth. It has a route for each of the wall's outputs.
+pub type Plan {
+  pub readonly wall: Wall,
+  pub readonly depth: Depth,
+  pub readonly routes: List<Route>,
+}
+
+pub type DepthError =
+  | too_deep(Depth)  // This is the deepest that fits.
+  // This is the deepest that was found to fit, before the search ran out of steps.
+  | undecided(Depth?)
+  | undrivable  // Not even a depth of 1 fits.
+
+DepthError is Shown {
+  fn text(self) -> Text {
+    ran_out = "the search for a division of the chains used up its max_search_steps"
+    match self {
+      :too_deep(depth) => "the deepest that the wall can be driven at is a depth of {depth}"
+      :undecided(some(depth)) => "a depth of {depth} fits, but for the next, {ran_out}"
+      :undecided(none) => "no depth was found to fit, and {ran_out}"
+      :undrivable => "the wall can't be driven at any depth"
+    }
+  }
+}
+
+pub fn new_plan(take setup: Wall, depth: Depth, max_search_steps: Int) -> Plan
+    fails LayoutError | DepthError {
+  wall.check_layout(setup)
+
+  // What's impossible at one depth is impossible at all deeper ones, so only the last miss matters.
+  var is_next_ruled_out = true
+  for tried in reverse 1..=depth {
+    match divide(setup, tried, max_search_steps) {
+      :packed(output_of) => {
+        if tried == depth { return Plan.of(setup, depth, output_of) }
+        fail if is_next_ruled_out {
+          DepthError.too_deep(tried)
+        } else {
+          DepthError.undecided(tried)
+        }
+      }
+      :impossible => is_next_ruled_out = true
+      :undecided => is_next_ruled_out = false
+    }
+  }
+
+  fail if is_next_ruled_out { DepthError.undrivable } else { DepthError.undecided(none) }
+}
+
+fn divide(setup: Wall, depth: Depth, max_steps: Int) -> Packing {
+  if not are_panels_fast_enough(setup, depth) { return :impossible }
+  sizes = setup.chains.map(chain => chain.size(depth))
+  capacities = setup.outputs.map(output => budget.capacity(output, setup.frame_rate))
+  packing.pack(sizes, capacities, max_steps)
+}
+
+fn are_panels_fast_enough(setup: Wall, depth: Depth) -> Bool {
+  setup.chains.all(chain => {
+    chain.panels.all(panel => budget.tick_ps(panel.model, setup.frame_rate, depth) is not none)
+  })
+}
+
+// The search only proposes a division. This checks it, so that a slip there can't overload an
+// output.
+fn Plan.of(take setup: Wall, depth: Depth, output_of: [Int]) -> Plan {
+  var routes = setup.outputs.map(output => {
+    Route { chains: [], size: 0, capacity: budget.capacity(output, setup.frame_rate) }
+  })
+
+  for index, chain in setup.chains {
+    edit route = routes[output_of[index]]
+    route.chains.push(index)
+    route.size += chain.size(depth)
+    if route.size > route.capacity { panic("the division of the chains overloads an output") }
+  }
+
+  Plan { wall: setup, depth, routes }
+}
+
+// The picoseconds for which a panel holds each plane of each scan step, starting with plane 0.
+pub fn Plan.hold_times_ps(self, chain: Size, position: Size) -> List<Int> {
+  require chain < @wall.chains.size, position < @wall.chains[chain].panels.size
+
+  model = @wall.chains[chain].panels[position].model
+  tick =
+    budget.tick_ps(model, @wall.frame_rate, @depth) else panic("a plan's panels are fast enough")
+  List.filled_by(@depth, plane => tick * budget.hold_ticks(plane))
+}

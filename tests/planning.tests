@@ -1,0 +1,119 @@
+import sim
+import ../lightwall { Chain, Depth, FrameRate, Model, Output, Panel, PanelId, Wall }
+
+// Each of its planes takes 3 bytes.
+const strip = Model { width: 8, height: 1, scan_steps: 1, shortest_hold_ns: 0 }
+
+// Each chain is a row of panels, and each output sends so many bytes in a frame.
+fn wall_of(lengths: [Int], capacities: [Int], model: Model = strip) -> Wall {
+  chains = List.filled_by(lengths.size, row => Chain {
+    panels: List.filled_by(lengths[row], at => Panel {
+      model,
+      x: at * model.width,
+      y: row * model.height,
+    }),
+  })
+
+  outputs = capacities.map(bytes => Output { bits_per_second: bytes * 8 * 50 })
+  Wall { width: 1000, height: 1000, frame_rate: FrameRate { frames: 50 }, chains, outputs }
+}
+
+test "an output can be filled to its last byte, and no further" {
+  plan = lightwall.plan(wall_of([2, 1], [90]), 10)
+  expect plan.depth == 10
+  expect plan.routes == [lightwall.Route { chains: [0, 1], size: 90, capacity: 90 }]
+  expect lightwall.plan(wall_of([2, 1], [89]), 10) fails :too_deep(9)
+}
+
+test "the depth that fits takes account of chains being whole" {
+  // There are bytes enough for a depth of 16, but one output has to take two chains.
+  expect lightwall.plan(wall_of([1, 1, 1], [72, 72]), 16) fails :too_deep(12)
+}
+
+test "a wall that fits no depth says so" {
+  expect lightwall.plan(wall_of([1], [2]), 8) fails :undrivable
+  expect lightwall.plan(wall_of([1], []), 8) fails :undrivable
+}
+
+test "a wall with no chains needs no outputs" {
+  expect lightwall.plan(wall_of([], []), 16).routes.is_empty()
+}
+
+test "a bad layout is refused" {
+  expect lightwall.plan(wall_of([126], [9999]), 1) fails :off_frame(PanelId {
+    chain: 0,
+    position: 125,
+  })
+}
+
+test "padding counts as data" {
+  // Its rows take 2 bytes, and its 3 steps have room for 6 rows.
+  odd = Model { width: 9, height: 5, scan_steps: 3, shortest_hold_ns: 0 }
+  expect lightwall.plan(wall_of([1], [9999], odd), 4).routes[0].size == 2 * 6 * 3 * 4
+}
+
+test "one slow panel limits the depth" {
+  // 20 ms holds 1,023 ticks of 19 us, but not 2,047.
+  var wall = wall_of([2, 2], [9999])
+  wall.chains[1].panels[1].model.shortest_hold_ns = 19_000
+  expect lightwall.plan(wall, 16) fails :too_deep(10)
+}
+
+test "each plane is held twice as long as the last, and together they fill the frame" {
+  var wall = wall_of([2], [9999], Model { ..strip, height: 4 })
+  wall.chains[0].panels[1].model.scan_steps = 4
+  plan = lightwall.plan(wall, 3)
+  expect plan.hold_times_ps(0, 0) == [2_857_142_857, 5_714_285_714, 11_428_571_428]
+  expect plan.hold_times_ps(0, 1) == [714_285_714, 1_428_571_428, 2_857_142_856]
+}
+
+test "a depth isn't called the deepest if the search gave up on the next" {
+  wall = wall_of([3, 3, 2, 2, 2], [180, 180])
+  expect lightwall.plan(wall, 10).routes.map(route => route.size) == [180, 180]
+  expect lightwall.plan(wall, 10, max_search_steps: 0) fails :undecided(some(8))
+  expect lightwall.plan(wall, 8, max_search_steps: 0).depth == 8
+  tight = wall_of([3, 3, 2, 2, 2], [18, 18])
+  expect lightwall.plan(tight, 1, max_search_steps: 0) fails :undecided(none)
+}
+
+// Tries every way to give the chains to the outputs, and returns 0 if no depth fits.
+fn deepest_by_trial(lengths: [Int], capacities: [Int]) -> Int {
+  var deepest = 0
+  for choice in 0..capacities.size.pow(lengths.size) {
+    var bytes = List.filled(capacities.size, 0), depth = 16
+    for chain, length in lengths {
+      bytes[choice / capacities.size.pow(chain) % capacities.size] += 3 * length
+    }
+
+    for output, load in bytes {
+      if load > 0 { depth = min(depth, capacities[output] / load) }
+    }
+
+    deepest = max(deepest, depth)
+  }
+
+  deepest
+}
+
+test "a plan is sound, and a refusal has the deepest depth that fits" (depth: Depth) {
+  lengths = List.filled_by(Sim.below(7), _ => Sim.below(6))
+  capacities = List.filled_by(1 + Sim.below(3), _ => Sim.below(300))
+  wall = wall_of(lengths, capacities)
+  deepest = deepest_by_trial(lengths, capacities)
+  if deepest == 0 {
+    expect lightwall.plan(wall, depth) fails :undrivable
+    return
+  }
+
+  if deepest < depth {
+    expect lightwall.plan(wall, depth) fails :too_deep(fits) and fits == deepest
+  }
+
+  plan = lightwall.plan(wall, min(depth, deepest))
+  sent = plan.routes.flat_map(route => route.chains)
+  expect sent.sorted() == List.filled_by(lengths.size, chain => chain)
+  for output, route in plan.routes {
+    expect route.size == route.chains.sum(chain => 3 * lengths[chain] * plan.depth)
+    expect route.size <= capacities[output] and route.capacity == capacities[output]
+  }
+}
