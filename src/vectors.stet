@@ -1,0 +1,51 @@
+// The transposes that both reordering and splitting are built from. Each one undoes itself.
+
+// The samples in a vector.
+pub const lanes = 16
+
+pub type Vector = [u16; lanes]
+
+// Two squares of 8 by 8 samples, side by side. AVX2's quick shuffles stay within half a vector.
+pub type Tile = [Vector; 8]
+
+pub const blank_tile: Tile = [[0; lanes]; 8]
+
+// Swaps the rows and columns of each of the two squares.
+pub inline fn transpose_samples(tile: Tile) -> Tile { riffle(riffle(riffle(tile))) }
+
+// Interleaves the tile's first four vectors with its last four.
+inline fn riffle(tile: Tile) -> Tile {
+  var out = blank_tile
+  for i in 0..8 {
+    for k in 0..lanes {
+      from = k / 8 * 8 + i % 2 * 4 + k % 8 / 2
+      out[i][k] = if k % 2 == 0 { tile[i / 2][from] } else { tile[i / 2 + 4][from] }
+    }
+  }
+
+  out
+}
+
+// The eight vectors have eight bytes in each position. This swaps bit j of vector i's byte with
+// bit i of vector j's, in all 32 positions at once.
+pub inline fn transpose_bits(tile: Tile) -> Tile {
+  swap_corners(swap_corners(swap_corners(tile, 1, 0x5555), 2, 0x3333), 4, 0x0f0f)
+}
+
+// Swaps the off-diagonal corners of each square of bits whose side is twice `corner`.
+inline fn swap_corners(tile: Tile, corner: Int, low_bits: u16) -> Tile {
+  require corner is 1 | 2 | 4
+
+  var out = blank_tile
+  for pair in 0..4 {
+    upper = pair / corner * 2 * corner + pair % corner
+    lower = upper + corner
+    for k in 0..lanes {
+      change = ((tile[upper][k] >> corner) ^ tile[lower][k]) & low_bits
+      out[upper][k] = tile[upper][k] ^ (change <<% corner)
+      out[lower][k] = tile[lower][k] ^ change
+    }
+  }
+
+  out
+}
