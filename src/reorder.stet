@@ -1,0 +1,131 @@
+// Moves a panel's pixels from a frame into wire order, which is by scan step, then by row within
+// the step, then by color, and then by the panel's own column. Each line is padded to a multiple of
+// 8 samples, so a sample in wire order stands for one bit of each plane.
+
+import ./vectors { blank_tile, lanes }
+import ./wall { Length, Model, Panel, colors }
+
+// The samples in one of the model's panels, with its padding.
+pub fn wire_size(model: Model) -> Size { 8 * model.block_size(1) }
+
+// Where one color of one of the panel's own rows starts, in wire order.
+fn line_start(model: Model, row: Int, color: Int) -> Size {
+  row_on_wire = row % model.scan_steps * model.rows_lit() + row / model.scan_steps
+  (row_on_wire * colors + color) * 8 * model.line_size()
+}
+
+fn pixel_start(frame_width: Length, position: (Int, Int)) -> Size {
+  (position.1 * frame_width + position.0) * colors
+}
+
+// The vector code needs a whole tile, since it finishes a line by overlapping the tile before.
+fn is_smaller_than_tile(model: Model) -> Bool { model.width < lanes or colors * model.height < 8 }
+
+// Copies the panel's pixels into `wire`, and leaves the padding as it was.
+pub fn gather(frame: [u16], frame_width: Length, panel: Panel, edit wire: [u16]) {
+  require wire.size == wire_size(panel.model)
+
+  if is_smaller_than_tile(panel.model) {
+    each_sample(frame_width, panel, (in_frame, on_wire) => { wire[on_wire] = frame[in_frame] })
+  } else if panel.is_sideways() {
+    gather_columns(frame, frame_width, panel, edit wire)
+  } else {
+    gather_rows(frame, frame_width, panel, edit wire)
+  }
+}
+
+// Visits each of the panel's samples, with its index in the frame and in wire order.
+fn each_sample(frame_width: Length, panel: Panel, visit: fn(Size, Size)) {
+  for row in 0..panel.model.height {
+    for color in 0..colors {
+      line = line_start(panel.model, row, color)
+      for column in 0..panel.model.width {
+        visit(pixel_start(frame_width, panel.frame_position(column, row)) + color, line + column)
+      }
+    }
+  }
+}
+
+// For a panel whose rows are rows of the frame. Shuffles pull each row's colors apart.
+simd fn gather_rows(frame: [u16], frame_width: Length, panel: Panel, edit wire: [u16]) {
+  require not is_smaller_than_tile(panel.model)
+
+  model = panel.model
+  is_flipped = panel.rotation is :upside_down
+  for down in 0..model.height {
+    from = pixel_start(frame_width, (panel.x, panel.y + down))
+    pixels = frame[from..from + colors * model.width]
+    row = if is_flipped { model.height - 1 - down } else { down }
+    to = line_start(model, row, 0)
+    stride = 8 * model.line_size()
+    edit lines = wire[to..to + colors * stride]
+    for start in 0..model.width by lanes {
+      across = min(start, model.width - lanes)
+      for color in 0..colors {
+        var line = [u16(0); lanes]
+        if is_flipped {
+          at = color * stride + model.width - lanes - across
+          for k in 0..lanes { line[k] = pixels[colors * (across + lanes - 1 - k) + color] }
+          for k in 0..lanes { lines[at + k] = line[k] }
+        } else {
+          at = color * stride + across
+          for k in 0..lanes { line[k] = pixels[colors * (across + k) + color] }
+          for k in 0..lanes { lines[at + k] = line[k] }
+        }
+      }
+    }
+  }
+}
+
+// For a panel whose rows are columns of the frame. Each column of samples is one of its lines, so
+// a transpose both turns the picture and pulls the colors apart.
+simd fn gather_columns(frame: [u16], frame_width: Length, panel: Panel, edit wire: [u16]) {
+  require not is_smaller_than_tile(panel.model)
+
+  model = panel.model
+  (origin, stride) = column_walk(frame_width, panel)
+  for strip in 0..colors * model.height by 8 {
+    across = min(strip, colors * model.height - 8)
+    lines = strip_lines(panel, across)
+    for start in 0..model.width by lanes {
+      column = min(start, model.width - lanes)
+      var tile = blank_tile
+      for i in 0..8 {
+        near = origin + across + (column + i) * stride
+        far = near + 8 * stride
+        first = frame[near..near + 8]
+        second = frame[far..far + 8]
+        for k in 0..lanes {
+          tile[i][k] = if k < 8 { first[k] } else { second[k - 8] }
+        }
+      }
+
+      turned = vectors.transpose_samples(tile)
+      for i in 0..8 {
+        edit out = wire[lines[i] + column..lines[i] + column + lanes]
+        for k in 0..lanes { out[k] = turned[i][k] }
+      }
+    }
+  }
+}
+
+// Returns where a sideways panel's column 0 starts in the frame, and how far on each next one does.
+fn column_walk(frame_width: Length, panel: Panel) -> (Size, Int) {
+  if panel.rotation is :right {
+    (pixel_start(frame_width, (panel.x, panel.y)), colors * frame_width)
+  } else {
+    (pixel_start(frame_width, (panel.x, panel.y + panel.model.width - 1)), -colors * frame_width)
+  }
+}
+
+// Returns the lines of 8 columns of samples, which start so far across a sideways panel.
+fn strip_lines(panel: Panel, across: Size) -> [Size; 8] {
+  var lines = [Size(0); 8]
+  for i in 0..8 {
+    pixel = (across + i) / colors
+    row = if panel.rotation is :right { panel.model.height - 1 - pixel } else { pixel }
+    lines[i] = line_start(panel.model, row, (across + i) % colors)
+  }
+
+  lines
+}

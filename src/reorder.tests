@@ -1,0 +1,43 @@
+import ./wall { Rotation }
+
+const padding: u16 = 0xffff
+
+fn model_of(width: Length, height: Length, scan_steps: Length) -> Model {
+  Model { width, height, scan_steps, shortest_hold_ns: 0 }
+}
+
+// Each sample is its own index.
+fn numbered_frame(width: Int, height: Int) -> List<u16> {
+  List.filled_by(width * height * colors, i => u16(i))
+}
+
+fn gathered(frame: [u16], frame_width: Length, panel: Panel) -> List<u16> {
+  var wire = List.filled(wire_size(panel.model), padding)
+  gather(frame, frame_width, panel, edit wire)
+  wire
+}
+
+test "a step's rows come together, and each color has a padded line" {
+  wire = gathered(numbered_frame(2, 3), 2, Panel { model: model_of(2, 3, 2), x: 0, y: 0 })
+  lines = wire.chunks(8).map(line => line.filter(sample => sample != padding))
+  expect lines[..6] == [[0, 3], [1, 4], [2, 5], [12, 15], [13, 16], [14, 17]]
+  expect lines[6..] == [[6, 9], [7, 10], [8, 11], [], [], []]
+}
+
+test "the vector code agrees with moving one sample at a time" {
+  rotation = each(Rotation.all)
+  for width in [15, 16, 17, 24, 32, 41] {
+    for height in [2, 3, 8, 13] {
+      // The panel reaches the frame's last sample.
+      panel = Panel { model: model_of(width, height, 1 + height / 3), x: 3, y: 2, rotation }
+      frame_width = 3 + panel.hung_width()
+      frame = numbered_frame(frame_width, 2 + panel.hung_height())
+      var expected = List.filled(wire_size(panel.model), padding)
+      each_sample(frame_width, panel, (in_frame, on_wire) => {
+        expected[on_wire] = frame[in_frame]
+      })
+
+      expect gathered(frame, frame_width, panel) == expected
+    }
+  }
+}
