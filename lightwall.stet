@@ -2,6 +2,7 @@
 
 pub module
 
+import ./src/feeds as feeding
 import ./src/planning
 import ./src/wall as walls
 
@@ -20,6 +21,7 @@ pub type LayoutError = walls.LayoutError
 pub type Route = planning.Route
 pub type Plan = planning.Plan
 pub type DepthError = planning.DepthError
+pub type FrameError = feeding.FrameError
 
 // Divides the wall's chains among its outputs. If the wall can't be driven at this depth, the
 // DepthError has the depth that fits. Dividing can take a search, which is given `max_search_steps`
@@ -27,4 +29,18 @@ pub type DepthError = planning.DepthError
 pub fn plan(take wall: Wall, depth: Depth, max_search_steps: Size = 20_000_000) -> Plan
     fails LayoutError | DepthError {
   planning.new_plan(wall, depth, max_search_steps)
+}
+
+// Returns a feed for each of the wall's outputs. The frame's rows go from the top, and each pixel
+// is a red, a green and a blue sample. A sample that's too bright for the plan's depth is refused.
+pub fn convert(plan: Plan, frame: [u16]) -> List<List<u8>> fails FrameError {
+  var feeds = List<List<u8>>()
+  convert_into(plan, frame, edit feeds)
+  feeds
+}
+
+// Like `convert`, but faster for video, since it reuses the memory of the feeds that it's given. If
+// it fails, it leaves them dark, so that half a frame can't be sent by mistake.
+pub fn convert_into(plan: Plan, frame: [u16], edit feeds: List<List<u8>>) fails FrameError {
+  feeding.write(plan, frame, edit feeds)
 }

@@ -1,0 +1,97 @@
+// Converts frames to feeds. A feed is its route's chains, one after another, a chain is a block for
+// each of its panels, and a block is the planes of each of the panel's scan steps.
+
+import parallel
+import ./budget
+import ./planes
+import ./planning { Plan, Route }
+import ./reorder
+import ./wall { Chain, Model, Panel, colors }
+
+pub type FrameError =
+  | wrong_frame_size(Size)  // The samples that a frame should have.
+  | too_bright(Size, Size)  // The x and y of a pixel that needs more bits than the plan's depth.
+
+FrameError is Shown {
+  fn text(self) -> Text {
+    match self {
+      :wrong_frame_size(size) => "a frame should have {size} samples"
+      :too_bright(x, y) => "the pixel at {x}, {y} is too bright for the plan's depth"
+    }
+  }
+}
+
+pub fn write(plan: Plan, frame: [u16], edit feeds: List<List<u8>>) fails FrameError {
+  feeds.truncate(plan.routes.size)
+  feeds.grow_to(plan.routes.size, [])
+  for output, route in plan.routes {
+    feeds[output].truncate(route.size)
+    feeds[output].grow_to(route.size, 0)
+  }
+
+  // Brightness is checked on the way, since a pass of its own would read the whole frame again.
+  write_feeds(plan, frame, edit feeds) catch e {
+    for edit feed in feeds { feed.fill(0) }
+    fail e
+  }
+}
+
+fn write_feeds(plan: Plan, frame: [u16], edit feeds: [List<u8>]) fails FrameError {
+  if frame.size != frame_size(plan) { fail :wrong_frame_size(frame_size(plan)) }
+
+  feeds.parallel_each((output, edit feed) => {
+    route = plan.routes[output]
+    parallel.parts(edit feed, chain_bounds(plan, route), (index, edit blocks) => {
+      write_chain(plan, plan.wall.chains[route.chains[index]], frame, edit blocks)
+    })
+  })
+}
+
+fn frame_size(plan: Plan) -> Size { plan.wall.width * plan.wall.height * colors }
+
+// Where each of the route's chains starts in its feed, and then where the last one ends.
+fn chain_bounds(plan: Plan, route: Route) -> List<Int> {
+  var bounds: List<Int> = [0], end = 0
+  for chain in route.chains {
+    end += plan.wall.chains[chain].size(plan.depth)
+    bounds.push(end)
+  }
+
+  bounds
+}
+
+fn write_chain(plan: Plan, chain: Chain, frame: [u16], edit blocks: [u8]) fails FrameError {
+  var wire = List<u16>(), wire_model: Model? = none, at = 0
+  for panel in chain.panels {
+    model = panel.model
+
+    // Padding has to be dark. Panels of one model never write to it, so they can share the zeros.
+    if wire_model != model {
+      wire = List.filled(reorder.wire_size(model), 0)
+      wire_model = model
+    }
+
+    reorder.gather(frame, plan.wall.width, panel, edit wire)
+    var seen: u16 = 0
+    for step in wire.chunks(8 * model.plane_size()) {
+      end = at + plan.depth * model.plane_size()
+      seen |= planes.split(step, plan.depth, edit blocks[at..end])
+      at = end
+    }
+
+    if seen > budget.full_brightness(plan.depth) { fail first_too_bright(plan, panel, frame) }
+  }
+}
+
+fn first_too_bright(plan: Plan, panel: Panel, frame: [u16]) -> FrameError {
+  for y in panel.y..panel.y + panel.hung_height() {
+    for x in panel.x..panel.x + panel.hung_width() {
+      at = (y * plan.wall.width + x) * colors
+      if frame[at..at + colors].any(sample => sample > budget.full_brightness(plan.depth)) {
+        return :too_bright(x, y)
+      }
+    }
+  }
+
+  panic("one of the panel's samples was too bright")
+}

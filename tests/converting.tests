@@ -1,0 +1,84 @@
+import random
+import ../lightwall { Chain, Depth, FrameRate, Model, Output, Panel, Wall }
+import ./stage
+
+fn one_chain(width: Int, height: Int, panels: [Panel]) -> Wall {
+  Wall {
+    width,
+    height,
+    frame_rate: FrameRate { frames: 24 },
+    chains: [Chain { panels }],
+    outputs: [Output { bits_per_second: 1_000_000_000 }],
+  }
+}
+
+fn model_of(width: Int, height: Int, scan_steps: Int) -> Model {
+  Model { width, height, scan_steps, shortest_hold_ns: 0 }
+}
+
+test "a feed that was worked out by hand" {
+  // The panel is turned right, so its row 0 is the frame's right column, read downward.
+  wall = one_chain(2, 2, [Panel { model: model_of(2, 2, 2), x: 0, y: 0, rotation: :right }])
+  frame: List<u16> = [1, 0, 0, 0, 2, 0, 0, 0, 3, 3, 1, 0]
+  feeds = lightwall.convert(lightwall.plan(wall, 2), frame)
+  expect feeds.size == 1
+  expect feeds[0][..6] == [0b10, 0b10, 0b00, 0b10, 0b01, 0b00]
+  expect feeds[0][6..] == [0b01, 0b00, 0b10, 0b00, 0b00, 0b10]
+}
+
+fn expect_exact_light(seed: u64, depth: Depth) {
+  var rng = random.new(seed)
+  wall = stage.any_wall(edit rng)
+  frame = stage.any_frame(wall, depth, edit rng)
+  plan = lightwall.plan(wall, depth)
+  exposure = stage.expose(plan, lightwall.convert(plan, frame))
+  expect exposure.stray_bits == 0
+  expect exposure.light == stage.visible_part(wall, frame)
+}
+
+test "each LED is on for exactly its pixel's brightness, at every depth" {
+  depth = each(1..=16)
+  expect_exact_light(u64(depth), depth)
+}
+
+test "each LED is on for exactly its pixel's brightness, on any wall" (seed: u64, depth: Depth) {
+  expect_exact_light(seed, depth)
+}
+
+test "every 16-bit brightness is exact" {
+  wall = one_chain(128, 176, [Panel { model: model_of(176, 128, 16), x: 0, y: 0, rotation: :left }])
+  frame = List.filled_by(3 * 128 * 176, i => u16(i % 65_536))
+  plan = lightwall.plan(wall, 16)
+  expect stage.expose(plan, lightwall.convert(plan, frame)).light == frame
+}
+
+test "feeds from another wall can be reused" (seed: u64) {
+  var rng = random.new(seed), feeds = List<List<u8>>()
+  for depth in [9, 16, 3] {
+    wall = stage.any_wall(edit rng)
+    frame = stage.any_frame(wall, depth, edit rng)
+    plan = lightwall.plan(wall, depth)
+    lightwall.convert_into(plan, frame, edit feeds)
+    expect feeds == lightwall.convert(plan, frame)
+  }
+}
+
+test "a pixel that's too bright is refused, and leaves the feeds dark" {
+  panel = Panel { model: model_of(each(2, 20), 4, 2), x: 0, y: 0 }
+  plan = lightwall.plan(one_chain(40, 4, [panel, Panel { ..panel, x: 20 }]), 10)
+  var frame = List.filled(3 * 40 * 4, u16(1023))
+  var feeds = lightwall.convert(plan, frame)
+  frame[3 * (2 * 40 + 21) + each(0..3)] = 1024
+  expect lightwall.convert_into(plan, frame, edit feeds) fails :too_bright(21, 2)
+  expect feeds == [List.filled(plan.routes[0].size, u8(0))]
+}
+
+test "a pixel that no panel shows may be too bright" {
+  plan = lightwall.plan(one_chain(2, 1, [Panel { model: model_of(1, 1, 1), x: 0, y: 0 }]), 1)
+  expect lightwall.convert(plan, [1, 0, 1, 9, 9, 9]) == [[1, 0, 1]]
+}
+
+test "a frame of the wrong size is refused" {
+  plan = lightwall.plan(one_chain(2, 2, []), 8)
+  expect lightwall.convert(plan, List.filled(each(0, 11, 13), u16(0))) fails :wrong_frame_size(12)
+}

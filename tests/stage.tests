@@ -1,0 +1,102 @@
+// Random walls, and a slow model of real panels that's written from README.md. The model calls none
+// of the package's code, apart from asking the plan for its routes and hold times.
+import random { Rng }
+import ../lightwall { Chain, Depth, FrameRate, Model, Output, Panel, Plan, Rotation, Wall }
+
+const cell = 44
+
+// A wall of mixed models and rotations. Its panels hang in the cells of a grid, in no order.
+pub fn any_wall(edit rng: Rng) -> Wall {
+  models = List.filled_by(2, _ => Model {
+    width: 1 + rng.below(cell - 2),
+    height: 1 + rng.below(cell - 2),
+    scan_steps: 1 + rng.below(9),
+    shortest_hold_ns: 0,
+  })
+
+  var chains = List.filled(1 + rng.below(4), Chain { panels: [] })
+  var cells: List<Int> = [0, 1, 2, 3, 4, 5]
+  rng.shuffle(edit cells)
+  for at in cells[..1 + rng.below(6)] {
+    panel = Panel {
+      model: models[rng.below(2)],
+      x: at % 3 * cell + rng.below(3),
+      y: at / 3 * cell + rng.below(3),
+      rotation: Rotation.all[rng.below(4)],
+    }
+
+    chains[rng.below(chains.size)].panels.push(panel)
+  }
+
+  outputs = List.filled(1 + rng.below(3), Output { bits_per_second: 1_000_000_000 })
+  Wall { width: 3 * cell, height: 2 * cell, frame_rate: FrameRate { frames: 24 }, chains, outputs }
+}
+
+pub fn any_frame(wall: Wall, depth: Depth, edit rng: Rng) -> List<u16> {
+  List.filled_by(3 * wall.width * wall.height, _ => u16(rng.below(1 << depth)))
+}
+
+// The frame, with black wherever there's no panel.
+pub fn visible_part(wall: Wall, frame: [u16]) -> List<u16> {
+  var visible = List.filled(frame.size, u16(0))
+  for panel in wall.chains.flat_map(chain => chain.panels) {
+    for led in 0..panel.model.width * panel.model.height {
+      at = 3 * pixel_of(wall, panel, led % panel.model.width, led / panel.model.width)
+      visible[at..at + 3].copy_from(frame[at..at + 3])
+    }
+  }
+
+  visible
+}
+
+// Finds an LED by turning its panel a quarter at a time.
+fn pixel_of(wall: Wall, panel: Panel, column: Int, row: Int) -> Int {
+  var x = column, y = row, width = Int(panel.model.width), height = Int(panel.model.height)
+  for _ in 0..Int(panel.rotation) { (x, y, width, height) = (height - 1 - y, x, height, width) }
+  (panel.y + y) * wall.width + panel.x + x
+}
+
+pub data Exposure {
+  light: List<u16>,  // For each sample, how long its LED was on, in its panel's briefest holds.
+  stray_bits: Int,   // The bits that were set for no LED.
+}
+
+// Plays the feeds a bit at a time, as the panels would.
+pub fn expose(plan: Plan, feeds: [List<u8>]) -> Exposure {
+  wall = plan.wall
+  var light = List.filled(3 * wall.width * wall.height, u16(0)), stray_bits = 0
+  expect feeds.size == wall.outputs.size
+  for output, feed in feeds {
+    var bit = 0
+    for chain in plan.routes[output].chains {
+      for position, panel in wall.chains[chain].panels {
+        Model { width, height, scan_steps, .. } = panel.model
+        holds = plan.hold_times_ps(chain, position)
+        for step in 0..scan_steps {
+          for hold in holds {
+            expect hold % holds[0] == 0
+            for line in 0..3 * height.ceil_div(scan_steps) {
+              row = step + line / 3 * scan_steps
+              for column in 0..width.round_up(8) {
+                is_on = (feed[bit / 8] >> (bit % 8)) & 1 == 1
+                bit += 1
+                if not is_on { continue }
+                if row < height and column < width {
+                  light[3 * pixel_of(wall, panel, column, row) + line % 3] += u16(hold / holds[0])
+                } else {
+                  stray_bits += 1
+                }
+              }
+            }
+          }
+        }
+      }
+    }
+
+    expect bit == 8 * feed.size
+    expect bit * wall.frame_rate.frames
+      <= wall.outputs[output].bits_per_second * wall.frame_rate.seconds
+  }
+
+  Exposure { light, stray_bits }
+}
