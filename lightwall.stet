@@ -22,6 +22,7 @@ pub type Route = planning.Route
 pub type Plan = planning.Plan
 pub type DepthError = planning.DepthError
 pub type FrameError = feeding.FrameError
+pub type FeedError = feeding.FeedError
 
 // Divides the wall's chains among its outputs. If the wall can't be driven at this depth, the
 // DepthError has the depth that fits. Dividing can take a search, which is given `max_search_steps`
@@ -43,4 +44,9 @@ pub fn convert(plan: Plan, frame: [u16]) -> List<List<u8>> fails FrameError {
 // it fails, it leaves them dark, so that half a frame can't be sent by mistake.
 pub fn convert_into(plan: Plan, frame: [u16], edit feeds: List<List<u8>>) fails FrameError {
   feeding.write(plan, frame, edit feeds)
+}
+
+// Returns the frame that these feeds would put on the wall. It's black where there's no panel.
+pub fn preview(plan: Plan, feeds: [List<u8>]) -> List<u16> fails FeedError {
+  feeding.read(plan, feeds)
 }

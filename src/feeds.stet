@@ -1,5 +1,5 @@
-// Converts frames to feeds. A feed is its route's chains, one after another, a chain is a block for
-// each of its panels, and a block is the planes of each of the panel's scan steps.
+// Converts frames to feeds and back. A feed is its route's chains, one after another, a chain is a
+// block for each of its panels, and a block is the planes of each of the panel's scan steps.
 
 import parallel
 import ./budget
@@ -17,6 +17,19 @@ FrameError is Shown {
     match self {
       :wrong_frame_size(size) => "a frame should have {size} samples"
       :too_bright(x, y) => "the pixel at {x}, {y} is too bright for the plan's depth"
+    }
+  }
+}
+
+pub type FeedError =
+  | wrong_feed_count(Size)      // The feeds that there should be.
+  | wrong_feed_size(Size, Int)  // An output, and the bytes that its feed should have.
+
+FeedError is Shown {
+  fn text(self) -> Text {
+    match self {
+      :wrong_feed_count(count) => "there should be {count.with_noun("feed", "feeds")}"
+      :wrong_feed_size(output, size) => "the feed for output {output} should have {size} bytes"
     }
   }
 }
@@ -94,4 +107,38 @@ fn first_too_bright(plan: Plan, panel: Panel, frame: [u16]) -> FrameError {
   }
 
   panic("one of the panel's samples was too bright")
+}
+
+pub fn read(plan: Plan, feeds: [List<u8>]) -> List<u16> fails FeedError {
+  if feeds.size != plan.routes.size { fail :wrong_feed_count(plan.routes.size) }
+  for output, route in plan.routes {
+    if feeds[output].size != route.size { fail :wrong_feed_size(output, route.size) }
+  }
+
+  var frame = List.filled(frame_size(plan), u16(0))
+  for output, route in plan.routes {
+    bounds = chain_bounds(plan, route)
+    for index, chain in route.chains {
+      blocks = feeds[output][bounds[index]..bounds[index + 1]]
+      read_chain(plan, plan.wall.chains[chain], blocks, edit frame)
+    }
+  }
+
+  frame
+}
+
+fn read_chain(plan: Plan, chain: Chain, blocks: [u8], edit frame: [u16]) {
+  var wire = List<u16>(), at = 0
+  for panel in chain.panels {
+    model = panel.model
+    wire.truncate(reorder.wire_size(model))
+    wire.grow_to(reorder.wire_size(model), 0)
+    for step in 0..model.scan_steps {
+      end = at + plan.depth * model.plane_size()
+      planes.merge(blocks[at..end], plan.depth, edit wire.chunk(step, 8 * model.plane_size()))
+      at = end
+    }
+
+    reorder.scatter(wire, panel, plan.wall.width, edit frame)
+  }
 }

@@ -1,5 +1,5 @@
-// Splits a run of samples into bit planes. The planes come one after another, lowest first, and
-// sample i is bit i % 8 of byte i / 8 in each.
+// Splits a run of samples into bit planes, and merges them again. The planes come one after
+// another, lowest first, and sample i is bit i % 8 of byte i / 8 in each.
 
 import ./vectors { Tile, blank_tile, lanes }
 import ./wall { Depth }
@@ -65,4 +65,44 @@ fn split_short(samples: [u16], depth: Depth, edit planes: [u8]) -> u16 {
   }
 
   all
+}
+
+// Undoes `split`.
+pub simd fn merge(planes: [u8], depth: Depth, edit samples: [u16]) {
+  require samples.size % 8 == 0, planes.size == depth * (samples.size / 8)
+
+  size = samples.size / 8
+  if size < tile_bytes { return merge_short(planes, depth, edit samples) }
+
+  for start in 0..size by tile_bytes {
+    at = min(start, size - tile_bytes)
+    var bits = blank_tile
+    for plane in 0..16 {
+      if plane >= depth { break }
+      bytes = planes[plane * size + at..plane * size + at + tile_bytes]
+      for k in 0..lanes { bits[plane % 8][k] |= u16(bytes[k]) << (plane / 8 * 8) }
+    }
+
+    tile = vectors.transpose_samples(vectors.transpose_bits(bits))
+    store_tile(tile, edit samples[8 * at..8 * at + tile_samples])
+  }
+}
+
+inline fn store_tile(tile: Tile, edit samples: [u16]) {
+  require samples.size == tile_samples
+
+  for i in 0..8 {
+    for k in 0..8 { samples[8 * i + k] = tile[i][k] }
+    for k in 0..8 { samples[64 + 8 * i + k] = tile[i][8 + k] }
+  }
+}
+
+fn merge_short(planes: [u8], depth: Depth, edit samples: [u16]) {
+  size = samples.size / 8
+  for i, edit sample in samples {
+    sample = 0
+    for plane in 0..depth {
+      sample |= u16((planes[plane * size + i / 8] >> (i % 8)) & 1) << plane
+    }
+  }
 }

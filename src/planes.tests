@@ -46,3 +46,14 @@ test "each bit of each sample lands in one place, and is seen" {
     }
   }
 }
+
+test "a merge returns the bits that the planes kept" {
+  for depth in 1..=16 {
+    for size in 0..50 {
+      samples = noise(8 * size, 100 * depth + size)
+      var merged = List.filled(samples.size, u16(0xa5a5))
+      merge(plain_split(samples, depth), depth, edit merged)
+      expect merged == samples.map(sample => u16(Int(sample) % (1 << depth)))
+    }
+  }
+}

@@ -1,4 +1,4 @@
-// Moves a panel's pixels from a frame into wire order, which is by scan step, then by row within
+// Moves a panel's pixels between a frame and wire order, which is by scan step, then by row within
 // the step, then by color, and then by the panel's own column. Each line is padded to a multiple of
 // 8 samples, so a sample in wire order stands for one bit of each plane.
 
@@ -31,6 +31,19 @@ pub fn gather(frame: [u16], frame_width: Length, panel: Panel, edit wire: [u16])
     gather_columns(frame, frame_width, panel, edit wire)
   } else {
     gather_rows(frame, frame_width, panel, edit wire)
+  }
+}
+
+// Undoes `gather`, and leaves the rest of the frame as it was.
+pub fn scatter(wire: [u16], panel: Panel, frame_width: Length, edit frame: [u16]) {
+  require wire.size == wire_size(panel.model)
+
+  if is_smaller_than_tile(panel.model) {
+    each_sample(frame_width, panel, (in_frame, on_wire) => { frame[in_frame] = wire[on_wire] })
+  } else if panel.is_sideways() {
+    scatter_columns(wire, panel, frame_width, edit frame)
+  } else {
+    scatter_rows(wire, panel, frame_width, edit frame)
   }
 }
 
@@ -77,6 +90,37 @@ simd fn gather_rows(frame: [u16], frame_width: Length, panel: Panel, edit wire: 
   }
 }
 
+simd fn scatter_rows(wire: [u16], panel: Panel, frame_width: Length, edit frame: [u16]) {
+  require not is_smaller_than_tile(panel.model)
+
+  model = panel.model
+  is_flipped = panel.rotation is :upside_down
+  for down in 0..model.height {
+    to = pixel_start(frame_width, (panel.x, panel.y + down))
+    edit pixels = frame[to..to + colors * model.width]
+    row = if is_flipped { model.height - 1 - down } else { down }
+    from = line_start(model, row, 0)
+    stride = 8 * model.line_size()
+    lines = wire[from..from + colors * stride]
+    for start in 0..model.width by lanes {
+      across = min(start, model.width - lanes)
+      var parts = [[u16(0); lanes]; colors]
+      for color in 0..colors {
+        if is_flipped {
+          at = color * stride + model.width - lanes - across
+          for k in 0..lanes { parts[color][k] = lines[at + lanes - 1 - k] }
+        } else {
+          for k in 0..lanes { parts[color][k] = lines[color * stride + across + k] }
+        }
+      }
+
+      for k in 0..lanes {
+        for color in 0..colors { pixels[colors * (across + k) + color] = parts[color][k] }
+      }
+    }
+  }
+}
+
 // For a panel whose rows are columns of the frame. Each column of samples is one of its lines, so
 // a transpose both turns the picture and pulls the colors apart.
 simd fn gather_columns(frame: [u16], frame_width: Length, panel: Panel, edit wire: [u16]) {
@@ -104,6 +148,33 @@ simd fn gather_columns(frame: [u16], frame_width: Length, panel: Panel, edit wir
       for i in 0..8 {
         edit out = wire[lines[i] + column..lines[i] + column + lanes]
         for k in 0..lanes { out[k] = turned[i][k] }
+      }
+    }
+  }
+}
+
+simd fn scatter_columns(wire: [u16], panel: Panel, frame_width: Length, edit frame: [u16]) {
+  require not is_smaller_than_tile(panel.model)
+
+  model = panel.model
+  (origin, stride) = column_walk(frame_width, panel)
+  for strip in 0..colors * model.height by 8 {
+    across = min(strip, colors * model.height - 8)
+    lines = strip_lines(panel, across)
+    for start in 0..model.width by lanes {
+      column = min(start, model.width - lanes)
+      var tile = blank_tile
+      for i in 0..8 {
+        line = wire[lines[i] + column..lines[i] + column + lanes]
+        for k in 0..lanes { tile[i][k] = line[k] }
+      }
+
+      turned = vectors.transpose_samples(tile)
+      for i in 0..8 {
+        near = origin + across + (column + i) * stride
+        far = near + 8 * stride
+        for k in 0..8 { frame[near + k] = turned[i][k] }
+        for k in 0..8 { frame[far + k] = turned[i][8 + k] }
       }
     }
   }

@@ -38,6 +38,11 @@ test "the vector code agrees with moving one sample at a time" {
       })
 
       expect gathered(frame, frame_width, panel) == expected
+
+      var restored = List.filled(frame.size, padding), wanted = copy restored
+      each_sample(frame_width, panel, (in_frame, _) => { wanted[in_frame] = frame[in_frame] })
+      scatter(expected, panel, frame_width, edit restored)
+      expect restored == wanted
     }
   }
 }
