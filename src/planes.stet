@@ -1,6 +1,7 @@
 // Splits a run of samples into bit planes, and merges them again. The planes come one after
 // another, lowest first, and sample i is bit i % 8 of byte i / 8 in each.
 
+import ./budget
 import ./vectors { Tile, blank_tile, lanes }
 import ./wall { Depth }
 
@@ -19,6 +20,7 @@ pub simd fn split(samples: [u16], depth: Depth, edit planes: [u8]) -> u16 {
   for start in 0..size by tile_bytes {
     // The last tile overlaps the one before, if it has to.
     at = min(start, size - tile_bytes)
+    prefetch_next_run(planes, depth, at)
     tile = load_tile(samples[8 * at..8 * at + tile_samples])
     for i in 0..8 {
       for k in 0..lanes { seen[k] |= tile[i][k] }
@@ -36,6 +38,11 @@ pub simd fn split(samples: [u16], depth: Depth, edit planes: [u8]) -> u16 {
   var all: u16 = 0
   for k in 0..lanes { all |= seen[k] }
   all
+}
+
+// In a feed, the next run's planes come right after these. Each tile asks for its share of them.
+inline fn prefetch_next_run(planes: [u8], depth: Depth, at: Size) {
+  for line in 0..4 { planes.prefetch(planes.size + depth * at + 64 * line) }
 }
 
 // Each square of the tile gets 64 samples, with 8 in each row.
@@ -74,16 +81,24 @@ pub simd fn merge(planes: [u8], depth: Depth, edit samples: [u16]) {
   size = samples.size / 8
   if size < tile_bytes { return merge_short(planes, depth, edit samples) }
 
+  kept_bits = budget.full_brightness(depth)
   for start in 0..size by tile_bytes {
     at = min(start, size - tile_bytes)
+    prefetch_next_run(planes, depth, at)
     var bits = blank_tile
     for plane in 0..16 {
-      if plane >= depth { break }
-      bytes = planes[plane * size + at..plane * size + at + tile_bytes]
+      // A plane past the depth is read as the last one and masked, since a branch here would push
+      // the tile out of its registers.
+      from = min(plane, depth - 1) * size + at
+      bytes = planes[from..from + tile_bytes]
       for k in 0..lanes { bits[plane % 8][k] |= u16(bytes[k]) << (plane / 8 * 8) }
     }
 
-    tile = vectors.transpose_samples(vectors.transpose_bits(bits))
+    var tile = vectors.transpose_samples(vectors.transpose_bits(bits))
+    for i in 0..8 {
+      for k in 0..lanes { tile[i][k] &= kept_bits }
+    }
+
     store_tile(tile, edit samples[8 * at..8 * at + tile_samples])
   }
 }

@@ -2,8 +2,16 @@
 // the step, then by color, and then by the panel's own column. Each line is padded to a multiple of
 // 8 samples, so a sample in wire order stands for one bit of each plane.
 
-import ./vectors { blank_tile, lanes }
-import ./wall { Length, Model, Panel, colors }
+import ./vectors { Tile, blank_tile, lanes }
+import ./wall { Length, Model, Panel, colors, max_length }
+
+// A panel's rows are too short, and too far apart in the frame, for the processor to see the next
+// one coming. So each is asked for this many rows early.
+const rows_ahead = 8
+const samples_per_cache_line = 32
+
+// The samples from one row of a frame to the next, going down or up.
+type Stride = Int where -colors * max_length <= it <= colors * max_length
 
 // The samples in one of the model's panels, with its padding.
 pub fn wire_size(model: Model) -> Size { 8 * model.block_size(1) }
@@ -74,6 +82,9 @@ simd fn gather_rows(frame: [u16], frame_width: Length, panel: Panel, edit wire: 
     edit lines = wire[to..to + colors * stride]
     for start in 0..model.width by lanes {
       across = min(start, model.width - lanes)
+      ahead = from + colors * (rows_ahead * frame_width + across)
+      frame.prefetch(ahead)
+      frame.prefetch(ahead + samples_per_cache_line)
       for color in 0..colors {
         var line = [u16(0); lanes]
         if is_flipped {
@@ -128,22 +139,13 @@ simd fn gather_columns(frame: [u16], frame_width: Length, panel: Panel, edit wir
 
   model = panel.model
   (origin, stride) = column_walk(frame_width, panel)
+  all_lines = column_lines(panel)
   for strip in 0..colors * model.height by 8 {
     across = min(strip, colors * model.height - 8)
-    lines = strip_lines(panel, across)
+    lines = all_lines[across..across + 8]
     for start in 0..model.width by lanes {
       column = min(start, model.width - lanes)
-      var tile = blank_tile
-      for i in 0..8 {
-        near = origin + across + (column + i) * stride
-        far = near + 8 * stride
-        first = frame[near..near + 8]
-        second = frame[far..far + 8]
-        for k in 0..lanes {
-          tile[i][k] = if k < 8 { first[k] } else { second[k - 8] }
-        }
-      }
-
+      tile = load_strip(frame, origin + across + column * stride, stride)
       turned = vectors.transpose_samples(tile)
       for i in 0..8 {
         edit out = wire[lines[i] + column..lines[i] + column + lanes]
@@ -158,9 +160,10 @@ simd fn scatter_columns(wire: [u16], panel: Panel, frame_width: Length, edit fra
 
   model = panel.model
   (origin, stride) = column_walk(frame_width, panel)
+  all_lines = column_lines(panel)
   for strip in 0..colors * model.height by 8 {
     across = min(strip, colors * model.height - 8)
-    lines = strip_lines(panel, across)
+    lines = all_lines[across..across + 8]
     for start in 0..model.width by lanes {
       column = min(start, model.width - lanes)
       var tile = blank_tile
@@ -169,19 +172,39 @@ simd fn scatter_columns(wire: [u16], panel: Panel, frame_width: Length, edit fra
         for k in 0..lanes { tile[i][k] = line[k] }
       }
 
-      turned = vectors.transpose_samples(tile)
-      for i in 0..8 {
-        near = origin + across + (column + i) * stride
-        far = near + 8 * stride
-        for k in 0..8 { frame[near + k] = turned[i][k] }
-        for k in 0..8 { frame[far + k] = turned[i][8 + k] }
-      }
+      at = origin + across + column * stride
+      store_strip(vectors.transpose_samples(tile), edit frame, at, stride)
     }
   }
 }
 
+// Loads 8 samples from each of 16 rows. The first 8 rows go in the tile's first square.
+inline fn load_strip(frame: [u16], at: Size, stride: Stride) -> Tile {
+  require 0 <= at + 15 * stride <= frame.size - 8, at <= frame.size - 8
+
+  var tile = blank_tile
+  for i in 0..8 {
+    near = at + i * stride
+    far = at + (i + 8) * stride
+    for k in 0..lanes {
+      tile[i][k] = if k < 8 { frame[near + k] } else { frame[far + k - 8] }
+    }
+  }
+
+  tile
+}
+
+inline fn store_strip(tile: Tile, edit frame: [u16], at: Size, stride: Stride) {
+  require 0 <= at + 15 * stride <= frame.size - 8, at <= frame.size - 8
+
+  for i in 0..8 {
+    for k in 0..8 { frame[at + i * stride + k] = tile[i][k] }
+    for k in 0..8 { frame[at + (i + 8) * stride + k] = tile[i][8 + k] }
+  }
+}
+
 // Returns where a sideways panel's column 0 starts in the frame, and how far on each next one does.
-fn column_walk(frame_width: Length, panel: Panel) -> (Size, Int) {
+fn column_walk(frame_width: Length, panel: Panel) -> (Size, Stride) {
   if panel.rotation is :right {
     (pixel_start(frame_width, (panel.x, panel.y)), colors * frame_width)
   } else {
@@ -189,13 +212,14 @@ fn column_walk(frame_width: Length, panel: Panel) -> (Size, Int) {
   }
 }
 
-// Returns the lines of 8 columns of samples, which start so far across a sideways panel.
-fn strip_lines(panel: Panel, across: Size) -> [Size; 8] {
-  var lines = [Size(0); 8]
-  for i in 0..8 {
-    pixel = (across + i) / colors
-    row = if panel.rotation is :right { panel.model.height - 1 - pixel } else { pixel }
-    lines[i] = line_start(panel.model, row, (across + i) % colors)
+// Returns the start of the line for each column of samples in a sideways panel, from left to right.
+fn column_lines(panel: Panel) -> List<Size> {
+  model = panel.model
+  var lines = List<Size>()
+  for across in 0..model.height {
+    row = if panel.rotation is :right { model.height - 1 - across } else { across }
+    red = line_start(model, row, 0)
+    for color in 0..colors { lines.push(red + color * 8 * model.line_size()) }
   }
 
   lines
