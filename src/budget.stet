@@ -37,7 +37,7 @@ pub fn tick_ps(model: Model, rate: FrameRate, depth: Depth) -> Int? {
 
   ticks_per_frame = model.scan_steps * full_brightness(depth)
   tick = ps_per_second * rate.seconds / (ticks_per_frame * rate.frames)
-  if tick > 0 and tick >= ps_per_ns * model.shortest_hold_ns { tick } else { none }
+  if tick > 0 and tick >= ps_per_ns * Int(model.shortest_hold_ns) { tick } else { none }
 }
 
 pub spec fn can_hold(model: Model, picoseconds: Int) -> Bool {

@@ -29,3 +29,9 @@ test "a step's planes add up to full brightness" (depth: Depth) {
   for plane in 0..depth { ticks += hold_ticks(plane) }
   expect ticks == full_brightness(depth)
 }
+
+test "a hold of more picoseconds than a u32 has doesn't overflow" {
+  model = Model { width: 1, height: 1, scan_steps: 1, shortest_hold_ns: 5_000_000 }
+  expect tick_ps(model, video, 2) == 5_555_555_555
+  expect tick_ps(Model { ..model, shortest_hold_ns: u32.max_value() }, video, 1) is none
+}
