@@ -35,6 +35,8 @@ pub fn plan(take wall: Wall, depth: Depth, max_search_steps: Size = 20_000_000) 
 // Returns a feed for each of the wall's outputs. The frame's rows go from the top, and each pixel
 // is a red, a green and a blue sample. A sample that's too bright for the plan's depth is refused.
 pub fn convert(plan: Plan, frame: [u16]) -> List<List<u8>> fails FrameError {
+  claim if succeeds { feeding.are_within_capacity(plan, result) }
+
   var feeds = List<List<u8>>()
   convert_into(plan, frame, edit feeds)
   feeds
@@ -43,6 +45,8 @@ pub fn convert(plan: Plan, frame: [u16]) -> List<List<u8>> fails FrameError {
 // Like `convert`, but faster for video, since it reuses the memory of the feeds that it's given. If
 // it fails, it leaves them dark, so that half a frame can't be sent by mistake.
 pub fn convert_into(plan: Plan, frame: [u16], edit feeds: List<List<u8>>) fails FrameError {
+  claim feeding.are_within_capacity(plan, feeds)
+
   feeding.write(plan, frame, edit feeds)
 }
 

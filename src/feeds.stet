@@ -34,7 +34,16 @@ FeedError is Shown {
   }
 }
 
+// Each output has one feed, and can send it in one frame.
+pub spec fn are_within_capacity(plan: Plan, feeds: [List<u8>]) -> Bool {
+  feeds.size == plan.wall.outputs.size and every output, feed in feeds {
+    budget.can_send(plan.wall.outputs[output], plan.wall.frame_rate, feed.size)
+  }
+}
+
 pub fn write(plan: Plan, frame: [u16], edit feeds: List<List<u8>>) fails FrameError {
+  claim are_within_capacity(plan, feeds)
+
   feeds.truncate(plan.routes.size)
   feeds.grow_to(plan.routes.size, [])
   for output, route in plan.routes {

@@ -17,6 +17,32 @@ pub type Plan {
   pub readonly depth: Depth,
   pub readonly routes: List<Route>,
 }
+  claim @routes.size == @wall.outputs.size
+
+  // No output has more to send than it can in one frame.
+  claim every output, route in @routes {
+    budget.can_send(@wall.outputs[output], @wall.frame_rate, route.size)
+  }
+
+  // A feed has room for just its chains, and no chain is left out or sent twice.
+  claim every route in @routes {
+    route.size == route.chains.sum(chain => chain_size(@wall, chain, @depth))
+  }
+  claim every chain in 0..@wall.chains.size { times_sent(@routes, chain) == 1 }
+
+  claim every chain in @wall.chains {
+    every panel in chain.panels {
+      budget.tick_ps(panel.model, @wall.frame_rate, @depth) is not none
+    }
+  }
+
+spec fn chain_size(setup: Wall, chain: Int, depth: Depth) -> Int {
+  if 0 <= chain < setup.chains.size { setup.chains[chain].size(depth) } else { 0 }
+}
+
+spec fn times_sent(routes: [Route], chain: Int) -> Int {
+  routes.sum(route => route.chains.count(each => each == chain))
+}
 
 pub type DepthError =
   | too_deep(Depth)  // This is the deepest that fits.
@@ -38,6 +64,19 @@ DepthError is Shown {
 
 pub fn new_plan(take setup: Wall, depth: Depth, max_search_steps: Int) -> Plan
     fails LayoutError | DepthError {
+  claim if succeeds { result.depth == depth and result.wall == old setup }
+
+  // A depth that's reported is less than was asked for, and the chains can be divided at it.
+  claim if fails DepthError.too_deep(fits) {
+    fits < depth
+      and divide(old setup, fits, max_search_steps) is :packed(_)
+      and divide(old setup, fits + 1, max_search_steps) is :impossible
+  }
+
+  claim if fails DepthError.undecided(some(fits)) {
+    fits < depth and divide(old setup, fits, max_search_steps) is :packed(_)
+  }
+
   wall.check_layout(setup)
 
   // What's impossible at one depth is impossible at all deeper ones, so only the last miss matters.
@@ -76,11 +115,15 @@ fn are_panels_fast_enough(setup: Wall, depth: Depth) -> Bool {
 // The search only proposes a division. This checks it, so that a slip there can't overload an
 // output.
 fn Plan.of(take setup: Wall, depth: Depth, output_of: [Int]) -> Plan {
+  proved require are_panels_fast_enough(setup, depth)
+
   var routes = setup.outputs.map(output => {
     Route { chains: [], size: 0, capacity: budget.capacity(output, setup.frame_rate) }
   })
 
   for index, chain in setup.chains {
+    invariant every other: Int { times_sent(routes, other) == Int(0 <= other < index) }
+
     edit route = routes[output_of[index]]
     route.chains.push(index)
     route.size += chain.size(depth)
@@ -93,6 +136,12 @@ fn Plan.of(take setup: Wall, depth: Depth, output_of: [Int]) -> Plan {
 // The picoseconds for which a panel holds each plane of each scan step, starting with plane 0.
 pub fn Plan.hold_times_ps(self, chain: Size, position: Size) -> List<Int> {
   require chain < @wall.chains.size, position < @wall.chains[chain].panels.size
+  spec panel = @wall.chains[chain].panels[position]
+  claim never panics
+  claim result.size == @depth
+  claim every plane, hold in result { hold == result[0] * (1 << plane) }
+  claim every hold in result { budget.can_hold(panel.model, hold) }
+  claim budget.can_scan(panel.model, @wall.frame_rate, @depth, result[0])
 
   model = @wall.chains[chain].panels[position].model
   tick =

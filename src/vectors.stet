@@ -11,7 +11,13 @@ pub type Tile = [Vector; 8]
 pub const blank_tile: Tile = [[0; lanes]; 8]
 
 // Swaps the rows and columns of each of the two squares.
-pub inline fn transpose_samples(tile: Tile) -> Tile { riffle(riffle(riffle(tile))) }
+pub inline fn transpose_samples(tile: Tile) -> Tile {
+  claim every i in 0..8 {
+    every k in 0..lanes { result[i][k] == tile[k % 8][k / 8 * 8 + i] }
+  }
+
+  riffle(riffle(riffle(tile)))
+}
 
 // Interleaves the tile's first four vectors with its last four.
 inline fn riffle(tile: Tile) -> Tile {
@@ -29,6 +35,14 @@ inline fn riffle(tile: Tile) -> Tile {
 // The eight vectors have eight bytes in each position. This swaps bit j of vector i's byte with
 // bit i of vector j's, in all 32 positions at once.
 pub inline fn transpose_bits(tile: Tile) -> Tile {
+  tested claim every i in 0..8 {
+    every k in 0..lanes {
+      every j in 0..16 {
+        (result[i][k] >> j) & 1 == (tile[j % 8][k] >> (j / 8 * 8 + i)) & 1
+      }
+    }
+  }
+
   swap_corners(swap_corners(swap_corners(tile, 1, 0x5555), 2, 0x3333), 4, 0x0f0f)
 }
 
