@@ -120,14 +120,22 @@ pub fn check_layout(wall: Wall) fails LayoutError {
     }
   }
 
-  // Once they're sorted from left to right, a panel only meets those that start within its width.
-  hung.sort_by_int(((_, panel)) => panel.x)
-  for at, (id, panel) in hung {
-    for (other_id, other) in hung[at + 1..] {
-      if other.x >= panel.x + panel.hung_width() { break }
-      if other.y < panel.y + panel.hung_height() and panel.y < other.y + other.hung_height() {
-        fail :overlap(id, other_id)
-      }
+  // Sweep from left to right. `front` has the last panel that was met at each height, from the top.
+  hung.sort_by(((_, panel)) => (panel.x, panel.y))
+  var front = List<(PanelId, Panel)>()
+  for (id, panel) in hung {
+    first = front.partition_point(((_, other)) => other.y + other.hung_height() <= panel.y)
+    end = front.partition_point(((_, other)) => other.y < panel.y + panel.hung_height())
+    for (other_id, other) in front[first..end] {
+      if other.x + other.hung_width() > panel.x { fail :overlap(other_id, id) }
+    }
+
+    // The sweep has passed those panels, so no later one can overlap them.
+    if first == end {
+      front.insert(first, (id, panel))
+    } else {
+      front[first] = (id, panel)
+      front.remove_range(first + 1, end)
     }
   }
 }

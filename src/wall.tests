@@ -59,3 +59,22 @@ test "a layout is accepted exactly when each LED has a pixel to itself" (count: 
   check_layout(wall_of(panels)) catch _ { is_accepted = false }
   expect is_accepted == (pixels.size == 8 * panels.size)
 }
+
+test "a wall that's filled at random takes each panel that has room" (_run: u64) {
+  var panels = List<Panel>(), covered = Set<(Int, Int)>()
+  for _ in 0..60 {
+    model = Model { ..tile, width: 1 + Sim.below(4), height: 1 + Sim.below(4) }
+    panel = Panel { model, x: Sim.below(7), y: Sim.below(5) }
+    pixels = List.filled_by(model.width * model.height, led => {
+      (panel.x + led % model.width, panel.y + led / model.width)
+    })
+
+    if pixels.any(pixel => covered.has(pixel)) {
+      expect check_layout(wall_of(panels + [panel])) fails :overlap(_, _)
+    } else {
+      panels.push(panel)
+      covered.extend(pixels)
+      check_layout(wall_of(panels))
+    }
+  }
+}
