@@ -1,3 +1,111 @@
 # lightwall
 
-A Stet package that cuts a frame into feeds for a wall of rotated LED panels.
+A Stet package that cuts a frame into feeds for a wall of rotated LED panels. It divides the wall's
+chains among its outputs, checks their capacity, turns each frame into timed bit planes, and rebuilds
+a preview from the feeds. It does no input or output itself.
+
+Add it to a project with `stet add PATH/TO/THIS/FOLDER crew/lightwall`, and then:
+
+```stet
+import crew/lightwall { Chain, DepthError, FrameRate, Model, Output, Panel, Wall }
+
+fn main() {
+  model = Model { width: 64, height: 32, scan_steps: 16, shortest_hold_ns: 20 }
+  panels: List<Panel> = [
+    Panel { model, x: 0, y: 0 },
+    Panel { model, x: 64, y: 0, rotation: :right },
+  ]
+
+  wall = Wall {
+    width: 96,
+    height: 64,
+    frame_rate: FrameRate { frames: 24_000, seconds: 1001 },
+    chains: [Chain { panels }],
+    outputs: [Output { bits_per_second: 4_000_000 }],
+  }
+
+  plan = lightwall.plan(wall, 16) catch DepthError.too_deep(depth) { lightwall.plan(wall, depth) }
+
+  white = u16((1 << plan.depth) - 1)
+  frame = List.filled(96 * 64 * 3, white)
+  feeds = lightwall.convert(plan, frame)  // Send feeds[i] on output i.
+  picture = lightwall.preview(plan, feeds)
+
+  // This prints "depth 13, 19968 bytes, 8191".
+  Console.print("depth {plan.depth}, {feeds[0].size} bytes, {picture[0]}")
+}
+```
+
+demo/main.stet is a longer example, which draws what four turned panels are sent. Build and run it
+with `stet build demo/main.stet -o tmp/demo && tmp/demo`.
+
+## Calls
+
+| Call | What it does |
+|-|-|
+| `plan(wall, depth)` | Checks the wall, and divides its chains. The depth is 1 to 16 bits for each color. |
+| `plan.routes` | For each output, its `chains`, its feed's `size` and its `capacity`, in bytes a frame. |
+| `plan.hold_times_ps(chain, position)` | How many picoseconds that panel holds each plane. |
+| `convert(plan, frame)` | Returns a feed for each output. |
+| `convert_into(plan, frame, edit feeds)` | The same, reusing the feeds' memory. If it fails, they're dark. |
+| `preview(plan, feeds)` | Returns the frame that the feeds would show, with black between panels. |
+
+A frame is `u16` samples: rows from the top, and red, green and blue for each pixel. A sample is a
+linear brightness below 2 to the power of the plan's depth. A brighter one is refused as
+`too_bright(x, y)`, and is never rounded, so scale and gamma-correct a picture first.
+
+A panel's `x` and `y` are its top left corner as it hangs. Its `rotation` is `:upright`, `:right` (a
+quarter turn clockwise, seen from the front), `:upside_down` or `:left`. A chain may mix models.
+src/wall.stet has each field and its range.
+
+The depth is limited by the outputs' capacity and by each panel's shortest hold. `plan` fails with:
+
+| Failure | Meaning |
+|-|-|
+| `too_deep(depth)` | This is the deepest that fits. |
+| `undrivable` | Not even a depth of 1 fits. |
+| `undecided(depth?)` | This depth, if any, fits. The search for a division at the next one was cut short, as can happen when many chains nearly fill the outputs. A larger `max_search_steps` may settle it. |
+| `off_frame(panel)`, `overlap(panel, panel)` | The layout is wrong. |
+
+## A feed's layout
+
+A feed has no headers. From the outside in, it is:
+
+1. each chain of the output's route, in order;
+2. each panel of the chain, starting with the nearest;
+3. each scan step `s`, from 0;
+4. each plane `p`, from 0, which has bit `p` of each brightness and is held for `2^p` ticks;
+5. each row that the step lights: the panel's own rows `s`, `s + scan_steps` and so on;
+6. red, green and blue;
+7. a bit for each of the panel's own columns, starting with the lowest bit of the first byte.
+
+Zeros pad each line to whole bytes, and each step to the same number of rows. A panel's tick is the
+longest that lets it show every plane of every step in one frame.
+
+## Speed
+
+For a 3872 by 2112 wall of 264 panels at 16 bits, on a Xeon with AVX2, `convert_into` takes 4 to 6 ms
+on four cores and about 15 ms on one. Each chain is converted on one core. `preview` uses only one,
+and takes about 25 ms. Panels under 16 LEDs wide or 3 high are reordered without vectors. To time
+your machine, run `stet build test/full_size.stet -o tmp/timing && tmp/timing 20`.
+
+## What's proved
+
+- No plan gives an output more than it can send in one frame, and no feed that's converted is longer
+  than that. The search's division is checked for this on every call of `plan`.
+- A plan has every chain on exactly one output.
+- In a plan, each plane is held twice as long as the one before, none is too brief for its panel, and
+  all of a panel's steps fit in a frame. The holds of a brightness's bits add up to exactly that many
+  ticks.
+- A depth that's reported is less than the one requested, and the search finds a division at it.
+
+## What's only tested
+
+- That the feeds have the right bits in the right places. A slow model of the panels plays random
+  walls' feeds a bit at a time, and each LED has to be on for exactly its pixel's brightness.
+- That the preview matches that model for any bytes, and gives back each sample of a 4K frame.
+- That a wall that fits is accepted, that `plan` succeeds at the depth that it reported, and that no
+  deeper one fits. Small walls are compared with trying every division.
+- That bad layouts, frames and feeds are refused.
+
+Indexes and sums that aren't proved safe are checked as the code runs.
