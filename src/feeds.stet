@@ -2,6 +2,7 @@
 // block for each of its panels, and a block is the planes of each of the panel's scan steps.
 
 import parallel
+import ./bands { Band }
 import ./budget
 import ./planes
 import ./planning { Plan, Route }
@@ -125,29 +126,29 @@ pub fn read(plan: Plan, feeds: [List<u8>]) -> List<u16> fails FeedError {
   }
 
   var frame = List.filled(frame_size(plan), u16(0))
-  for output, route in plan.routes {
-    bounds = chain_bounds(plan, route)
-    for index, chain in route.chains {
-      blocks = feeds[output][bounds[index]..bounds[index + 1]]
-      read_chain(plan, plan.wall.chains[chain], blocks, edit frame)
-    }
-  }
+  var bounds = plan.bands.map(band => band.top * plan.wall.width * colors)
+  bounds.push(frame.size)
+  parallel.parts(edit frame, bounds, (index, edit rows) => {
+    read_band(plan, plan.bands[index], feeds, edit rows)
+  })
 
   frame
 }
 
-fn read_chain(plan: Plan, chain: Chain, blocks: [u8], edit frame: [u16]) {
-  var wire = List<u16>(), at = 0
-  for panel in chain.panels {
-    model = panel.model
+fn read_band(plan: Plan, band: Band, feeds: [List<u8>], edit rows: [u16]) {
+  var wire = List<u16>()
+  for block in band.blocks {
+    model = block.panel.model
     wire.truncate(reorder.wire_size(model))
     wire.grow_to(reorder.wire_size(model), 0)
+    var at = block.start
     for step in 0..model.scan_steps {
       end = at + plan.depth * model.plane_size()
-      planes.merge(blocks[at..end], plan.depth, edit wire.chunk(step, 8 * model.plane_size()))
+      edit samples = wire.chunk(step, 8 * model.plane_size())
+      planes.merge(feeds[block.output][at..end], plan.depth, edit samples)
       at = end
     }
 
-    reorder.scatter(wire, panel, plan.wall.width, edit frame)
+    reorder.scatter(wire, block.panel, plan.wall.width, band.top, edit rows)
   }
 }

@@ -1,5 +1,6 @@
 // Decides whether a wall can be driven at a depth, and which chains each output then carries.
 
+import ./bands { Band }
 import ./budget
 import ./packing { Packing }
 import ./wall { Depth, LayoutError, Wall }
@@ -16,6 +17,7 @@ pub type Plan {
   pub readonly wall: Wall,
   pub readonly depth: Depth,
   pub readonly routes: List<Route>,
+  internal readonly bands: List<Band>,
 }
   claim @routes.size == @wall.outputs.size
 
@@ -35,6 +37,8 @@ pub type Plan {
       budget.tick_ps(panel.model, @wall.frame_rate, @depth) is not none
     }
   }
+
+pub Plan is Equal
 
 spec fn chain_size(setup: Wall, chain: Int, depth: Depth) -> Int {
   if 0 <= chain < setup.chains.size { setup.chains[chain].size(depth) } else { 0 }
@@ -130,7 +134,8 @@ fn Plan.of(take setup: Wall, depth: Depth, output_of: [Int]) -> Plan {
     if route.size > route.capacity { panic("the division of the chains overloads an output") }
   }
 
-  Plan { wall: setup, depth, routes }
+  cut = bands.of_wall(setup, depth, routes.map(route => route.chains))
+  Plan { wall: setup, depth, routes, bands: cut }
 }
 
 // The picoseconds for which a panel holds each plane of each scan step, starting with plane 0.

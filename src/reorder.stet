@@ -42,16 +42,24 @@ pub fn gather(frame: [u16], frame_width: Length, panel: Panel, edit wire: [u16])
   }
 }
 
-// Undoes `gather`, and leaves the rest of the frame as it was.
-pub fn scatter(wire: [u16], panel: Panel, frame_width: Length, edit frame: [u16]) {
+// Undoes `gather`, for the part of the panel that's in `rows`, which are the frame's from `top` on.
+// It leaves the rest of them as they were.
+pub fn scatter(wire: [u16], panel: Panel, frame_width: Length, top: Size, edit rows: [u16]) {
   require wire.size == wire_size(panel.model)
 
-  if is_smaller_than_tile(panel.model) {
-    each_sample(frame_width, panel, (in_frame, on_wire) => { frame[in_frame] = wire[on_wire] })
+  row_size = colors * frame_width
+  first = max(top - panel.y, 0)
+  end = min(top + rows.size / row_size - panel.y, panel.hung_height())
+  corner = pixel_start(frame_width, (panel.x, panel.y + first - top))
+  if is_smaller_than_tile(panel.model) or (panel.is_sideways() and end - first < lanes) {
+    each_sample(frame_width, panel, (in_frame, on_wire) => {
+      at = in_frame - top * row_size
+      if 0 <= at < rows.size { rows[at] = wire[on_wire] }
+    })
   } else if panel.is_sideways() {
-    scatter_columns(wire, panel, frame_width, edit frame)
+    scatter_columns(wire, panel, first, end, frame_width, edit rows[corner..])
   } else {
-    scatter_rows(wire, panel, frame_width, edit frame)
+    scatter_rows(wire, panel, first, end, frame_width, edit rows[corner..])
   }
 }
 
@@ -101,13 +109,22 @@ simd fn gather_rows(frame: [u16], frame_width: Length, panel: Panel, edit wire: 
   }
 }
 
-simd fn scatter_rows(wire: [u16], panel: Panel, frame_width: Length, edit frame: [u16]) {
+// Draws the panel's hung rows from `first` up to `end`. `frame` starts at the first of their
+// pixels.
+simd fn scatter_rows(
+  wire: [u16],
+  panel: Panel,
+  first: Size,
+  end: Size,
+  frame_width: Length,
+  edit frame: [u16],
+) {
   require not is_smaller_than_tile(panel.model)
 
   model = panel.model
   is_flipped = panel.rotation is :upside_down
-  for down in 0..model.height {
-    to = pixel_start(frame_width, (panel.x, panel.y + down))
+  for down in first..end {
+    to = pixel_start(frame_width, (0, down - first))
     edit pixels = frame[to..to + colors * model.width]
     row = if is_flipped { model.height - 1 - down } else { down }
     from = line_start(model, row, 0)
@@ -155,20 +172,32 @@ simd fn gather_columns(frame: [u16], frame_width: Length, panel: Panel, edit wir
   }
 }
 
-simd fn scatter_columns(wire: [u16], panel: Panel, frame_width: Length, edit frame: [u16]) {
+simd fn scatter_columns(
+  wire: [u16],
+  panel: Panel,
+  first: Size,
+  end: Size,
+  frame_width: Length,
+  edit frame: [u16],
+) {
   require not is_smaller_than_tile(panel.model)
 
   model = panel.model
-  (origin, stride) = column_walk(frame_width, panel)
+  count = end - first
+  is_right = panel.rotation is :right
+  skipped = if is_right { first } else { model.width - end }
+  origin = if is_right { 0 } else { pixel_start(frame_width, (0, count - 1)) }
+  stride = if is_right { colors * frame_width } else { -colors * frame_width }
   all_lines = column_lines(panel)
   for strip in 0..colors * model.height by 8 {
     across = min(strip, colors * model.height - 8)
     lines = all_lines[across..across + 8]
-    for start in 0..model.width by lanes {
-      column = min(start, model.width - lanes)
+    for start in 0..count by lanes {
+      column = min(start, count - lanes)
       var tile = blank_tile
       for i in 0..8 {
-        line = wire[lines[i] + column..lines[i] + column + lanes]
+        from = lines[i] + skipped + column
+        line = wire[from..from + lanes]
         for k in 0..lanes { tile[i][k] = line[k] }
       }
 

@@ -41,8 +41,16 @@ test "the vector code agrees with moving one sample at a time" {
 
       var restored = List.filled(frame.size, padding), wanted = copy restored
       each_sample(frame_width, panel, (in_frame, _) => { wanted[in_frame] = frame[in_frame] })
-      scatter(expected, panel, frame_width, edit restored)
+      scatter(expected, panel, frame_width, 0, edit restored)
       expect restored == wanted
+
+      // It's the same in two bands, wherever they meet.
+      for top in 3..2 + panel.hung_height() by 5 {
+        restored.fill(padding)
+        scatter(expected, panel, frame_width, 0, edit restored[..top * frame_width * colors])
+        scatter(expected, panel, frame_width, top, edit restored[top * frame_width * colors..])
+        expect restored == wanted
+      }
     }
   }
 }

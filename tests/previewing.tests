@@ -1,5 +1,5 @@
 import random
-import ../lightwall { Depth }
+import ../lightwall { Chain, Depth, FrameRate, Model, Output, Panel, Rotation, Wall }
 import ./stage
 
 test "the preview of a frame's feeds is the frame, where there are panels" (
@@ -18,6 +18,33 @@ test "the preview of any bytes is what the panels would show" (seed: u64, depth:
   plan = lightwall.plan(stage.any_wall(edit rng), depth)
   feeds = plan.routes.map(route => List.filled_by(route.size, _ => u8(rng.below(256))))
   expect lightwall.preview(plan, feeds) == stage.expose(plan, feeds).light
+}
+
+// Its panels are staggered, and it's wide enough to be drawn in several bands.
+fn staggered_wall(rotation: Rotation) -> Wall {
+  model = Model { width: 40, height: 33, scan_steps: 11, shortest_hold_ns: 0 }
+  panels = List.filled_by(10, i => Panel { model, x: 500 * (i % 2), y: 21 * i, rotation })
+  Wall {
+    width: 540,
+    height: 230,
+    frame_rate: FrameRate { frames: 24 },
+    chains: [Chain { panels: panels[..3] }, Chain { panels: panels[3..] }],
+    outputs: List.filled(2, Output { bits_per_second: 1_000_000_000 }),
+  }
+}
+
+test "a panel that's in two bands is drawn whole" {
+  var rng = random.new(1)
+  wall = staggered_wall(each(Rotation.all))
+  frame = stage.any_frame(wall, 12, edit rng)
+  plan = lightwall.plan(wall, 12)
+  expect lightwall.preview(plan, lightwall.convert(plan, frame)) == stage.visible_part(wall, frame)
+}
+
+test "plans can be compared" {
+  wall = staggered_wall(:left)
+  expect lightwall.plan(wall, 12) == lightwall.plan(wall, 12)
+  expect lightwall.plan(wall, 12) != lightwall.plan(wall, 11)
 }
 
 test "feeds that don't match the plan are refused" {
