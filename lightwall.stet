@@ -52,5 +52,13 @@ pub fn convert_into(plan: Plan, frame: [u16], edit feeds: List<List<u8>>) fails 
 
 // Returns the frame that these feeds would put on the wall. It's black where there's no panel.
 pub fn preview(plan: Plan, feeds: [List<u8>]) -> List<u16> fails FeedError {
-  feeding.read(plan, feeds)
+  var frame = List<u16>()
+  preview_into(plan, feeds, edit frame)
+  frame
+}
+
+// Like `preview`, but faster for video, since it reuses the memory of the frame that it's given. If
+// it fails, it leaves that as it was.
+pub fn preview_into(plan: Plan, feeds: [List<u8>], edit frame: List<u16>) fails FeedError {
+  feeding.read(plan, feeds, edit frame)
 }

@@ -1,10 +1,12 @@
 // Times a film shoot's video on two 4K backdrops: every frame is converted, and every second one is
-// previewed. Build it to get times that mean anything. Its argument is the frames in each shot.
+// previewed. Build it to get times that mean anything. With the argument `fresh`, it calls
+// `convert` and `preview`, which don't reuse memory.
 import random { Rng }
 import ../lightwall { Chain, Depth, FrameRate, Model, Output, Panel, Rotation, Wall }
 
 const film = FrameRate { frames: 24_000, seconds: 1001 }
 const gigabit = Output { bits_per_second: 1_000_000_000 }
+const frames = 480
 const picture_count = 8
 
 // 264 square panels, with a chain for each column.
@@ -50,24 +52,35 @@ fn picture(wall: Wall, depth: Depth, seed: u32) -> List<u16> {
   })
 }
 
-fn shoot(wall: Wall, depth: Depth, frames: Int, edit rng: Rng) {
+fn shoot(wall: Wall, depth: Depth, is_reusing: Bool, edit rng: Rng) {
   pictures = List.filled_by(picture_count, _ => picture(wall, depth, u32(rng.below(1 << 32))))
   start = Clock.monotonic()
   plan = lightwall.plan(wall, depth)
   planning = Clock.monotonic() - start
 
-  var feeds = List<List<u8>>(), converting = 0s, previewing = 0s
+  var feeds = List<List<u8>>(), shown = List<u16>(), converting = 0s, previewing = 0s
   for number in 0..frames {
     frame = pictures[number % picture_count]
     before = Clock.monotonic()
-    lightwall.convert_into(plan, frame, edit feeds)
+    if is_reusing {
+      lightwall.convert_into(plan, frame, edit feeds)
+    } else {
+      feeds = lightwall.convert(plan, frame)
+    }
+
     between = Clock.monotonic()
     converting += between - before
-    if number % 2 == 0 {
-      probe = rng.below(frame.size)
-      if lightwall.preview(plan, feeds)[probe] != frame[probe] { panic("the preview is wrong") }
-      previewing += Clock.monotonic() - between
+    if number % 2 == 1 { continue }
+
+    if is_reusing {
+      lightwall.preview_into(plan, feeds, edit shown)
+    } else {
+      shown = lightwall.preview(plan, feeds)
     }
+
+    previewing += Clock.monotonic() - between
+    probe = rng.below(frame.size)
+    if shown[probe] != frame[probe] { panic("the preview isn't the frame") }
   }
 
   Log.line(
@@ -76,12 +89,13 @@ fn shoot(wall: Wall, depth: Depth, frames: Int, edit rng: Rng) {
 }
 
 fn main() {
-  frames = match Env.args() {
-    [count] => count.to_int() else panic("the argument should be a number of frames")
-    else => 480
+  is_reusing = match Env.args() {
+    [] => true
+    ["fresh"] => false
+    else => panic("the only argument is `fresh`")
   }
 
   var rng = random.new(1)
-  shoot(large_panels(edit rng), 16, frames, edit rng)
-  shoot(small_panels(edit rng), 10, frames, edit rng)
+  shoot(large_panels(edit rng), 16, is_reusing, edit rng)
+  shoot(small_panels(edit rng), 10, is_reusing, edit rng)
 }

@@ -51,6 +51,13 @@ fn cut(take blocks: List<Block>, height: Size, least_rows: Size) -> List<Band> {
   bands
 }
 
+// The number of the band's pixels that a panel shows.
+pub fn Band.lit_pixels(self) -> Int {
+  @blocks.sum(block => {
+    block.panel.hung_width() * (min(block.bottom(), @bottom) - max(block.panel.y, @top))
+  })
+}
+
 fn Block.bottom(self) -> Size { @panel.y + @panel.hung_height() }
 
 fn Band.of(top: Size, bottom: Size, take blocks: List<Block>) -> Band {

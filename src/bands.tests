@@ -17,6 +17,7 @@ test "a grid is cut between its rows of panels" {
 test "staggered panels are cut through" {
   blocks = List.filled_by(8, i => block_at(i % 2, i * 5, 10))
   expect edges(cut(blocks, 45, 1)) == [(0, 20), (20, 45)]
+  expect cut(blocks, 45, 1).map(band => band.lit_pixels()) == [35, 45]
 }
 
 test "the bands have each row once, and just the panels that show their rows" (seed: u64) {

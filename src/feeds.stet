@@ -119,20 +119,23 @@ fn first_too_bright(plan: Plan, panel: Panel, frame: [u16]) -> FrameError {
   panic("one of the panel's samples was too bright")
 }
 
-pub fn read(plan: Plan, feeds: [List<u8>]) -> List<u16> fails FeedError {
+pub fn read(plan: Plan, feeds: [List<u8>], edit frame: List<u16>) fails FeedError {
   if feeds.size != plan.routes.size { fail :wrong_feed_count(plan.routes.size) }
   for output, route in plan.routes {
     if feeds[output].size != route.size { fail :wrong_feed_size(output, route.size) }
   }
 
-  var frame = List.filled(frame_size(plan), u16(0))
+  // A large new list is black already, and its pages are first touched by the cores that draw it.
+  is_new = frame.size != frame_size(plan)
+  if is_new { frame = List.filled(frame_size(plan), 0) }
+
   var bounds = plan.bands.map(band => band.top * plan.wall.width * colors)
   bounds.push(frame.size)
   parallel.parts(edit frame, bounds, (index, edit rows) => {
-    read_band(plan, plan.bands[index], feeds, edit rows)
+    band = plan.bands[index]
+    if not is_new and band.lit_pixels() * colors < rows.size { rows.fill(0) }
+    read_band(plan, band, feeds, edit rows)
   })
-
-  frame
 }
 
 fn read_band(plan: Plan, band: Band, feeds: [List<u8>], edit rows: [u16]) {

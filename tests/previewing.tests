@@ -41,6 +41,17 @@ test "a panel that's in two bands is drawn whole" {
   expect lightwall.preview(plan, lightwall.convert(plan, frame)) == stage.visible_part(wall, frame)
 }
 
+test "a frame that's reused keeps nothing of the last picture" (seed: u64) {
+  var rng = random.new(seed), picture = List.filled(rng.below(9), u16(1))
+  for depth in [16, 5] {
+    wall = stage.any_wall(edit rng)
+    frame = stage.any_frame(wall, depth, edit rng)
+    plan = lightwall.plan(wall, depth)
+    lightwall.preview_into(plan, lightwall.convert(plan, frame), edit picture)
+    expect picture == stage.visible_part(wall, frame)
+  }
+}
+
 test "plans can be compared" {
   wall = staggered_wall(:left)
   expect lightwall.plan(wall, 12) == lightwall.plan(wall, 12)
@@ -56,4 +67,8 @@ test "feeds that don't match the plan are refused" {
   var changed = copy feeds
   if each(true, false) { changed[0].push(0) } else { _ = changed[0].pop() }
   expect lightwall.preview(plan, changed) fails :wrong_feed_size(0, size) and size == feeds[0].size
+
+  var picture: List<u16> = [7]
+  expect lightwall.preview_into(plan, changed, edit picture) fails :wrong_feed_size(0, _)
+  expect picture == [7]
 }
