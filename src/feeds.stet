@@ -90,18 +90,13 @@ fn write_chain(plan: Plan, chain: Chain, frame: [u16], edit blocks: [u8]) fails 
 
     // Padding has to be dark. Panels of one model never write to it, so they can share the zeros.
     if wire_model != model {
-      wire = List.filled(reorder.wire_size(model), 0)
+      wire = List.filled(reorder.wire_size(model) + planes.batch_samples, 0)
       wire_model = model
     }
 
-    reorder.gather(frame, plan.wall.width, panel, edit wire)
-    var seen: u16 = 0
-    for step in wire.chunks(8 * model.plane_size()) {
-      end = at + plan.depth * model.plane_size()
-      seen |= planes.split(step, plan.depth, edit blocks[at..end])
-      at = end
-    }
-
+    reorder.gather(frame, plan.wall.width, panel, edit wire[..reorder.wire_size(model)])
+    seen = planes.split(wire, model.scan_steps, model.plane_size(), plan.depth, edit blocks[at..])
+    at += model.block_size(plan.depth)
     if seen > budget.full_brightness(plan.depth) { fail first_too_bright(plan, panel, frame) }
   }
 }
@@ -142,16 +137,15 @@ fn read_band(plan: Plan, band: Band, feeds: [List<u8>], edit rows: [u16]) {
   var wire = List<u16>()
   for block in band.blocks {
     model = block.panel.model
-    wire.truncate(reorder.wire_size(model))
-    wire.grow_to(reorder.wire_size(model), 0)
-    var at = block.start
-    for step in 0..model.scan_steps {
-      end = at + plan.depth * model.plane_size()
-      edit samples = wire.chunk(step, 8 * model.plane_size())
-      planes.merge(feeds[block.output][at..end], plan.depth, edit samples)
-      at = end
-    }
-
-    reorder.scatter(wire, block.panel, plan.wall.width, band.top, edit rows)
+    wire.grow_to(reorder.wire_size(model) + planes.batch_samples, 0)
+    bytes = feeds[block.output][block.start..]
+    planes.merge(bytes, model.scan_steps, model.plane_size(), plan.depth, edit wire)
+    reorder.scatter(
+      wire[..reorder.wire_size(model)],
+      block.panel,
+      plan.wall.width,
+      band.top,
+      edit rows,
+    )
   }
 }

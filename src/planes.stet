@@ -1,37 +1,44 @@
-// Splits a run of samples into bit planes, and merges them again. The planes come one after
-// another, lowest first, and sample i is bit i % 8 of byte i / 8 in each.
+// Splits a panel's samples into bit planes, and merges them again. Each scan step's planes come one
+// after another, lowest first, and the step's sample i is bit i % 8 of byte i / 8 in each.
 
 import ./budget
-import ./vectors { Tile, blank_tile, lanes }
-import ./wall { Depth }
+import ./vectors { Tile, lanes }
+import ./wall { Depth, colors, max_length }
 
-// A tile's samples fill this many bytes of each plane.
-const tile_bytes = 16
-const tile_samples = 8 * tile_bytes
+// A batch is two tiles, whose samples fill one vector of each plane.
+const batch_bytes = 2 * lanes
+pub const batch_samples = 8 * batch_bytes
+const tile_samples = 8 * lanes
 
-// Returns the OR of the samples, which tells the caller whether any was too bright for the depth.
-pub simd fn split(samples: [u16], depth: Depth, edit planes: [u8]) -> u16 {
-  require samples.size % 8 == 0, planes.size == depth * (samples.size / 8)
+type PlaneBytes = [u8; batch_bytes]
 
-  size = samples.size / 8
-  if size < tile_bytes { return split_short(samples, depth, edit planes) }
+// The bytes in one plane of one scan step.
+pub type PlaneSize = Int where 1 <= it <= colors * max_length * max_length / 8
 
-  var seen = [u16(0); lanes]
-  for start in 0..size by tile_bytes {
-    // The last tile overlaps the one before, if it has to.
-    at = min(start, size - tile_bytes)
-    prefetch_next_run(planes, depth, at)
-    tile = load_tile(samples[8 * at..8 * at + tile_samples])
-    for i in 0..8 {
-      for k in 0..lanes { seen[k] |= tile[i][k] }
-    }
-
-    // Lane k of vector p now has a byte of plane p, and above it one of plane p + 8.
-    bits = vectors.transpose_bits(vectors.transpose_samples(tile))
-    for plane in 0..16 {
-      if plane >= depth { break }
-      edit out = planes[plane * size + at..plane * size + at + tile_bytes]
-      for k in 0..lanes { out[k] = u8.wrap(bits[plane % 8][k] >> (plane / 8 * 8)) }
+// Splits `steps` scan steps into the start of `planes`, and may spoil the bytes just after them.
+// `samples` needs a batch to spare at its end. Returns the OR of the samples that it read, which
+// tells the caller whether any was too bright for the depth.
+pub simd fn split(
+  samples: [u16],
+  steps: Size,
+  size: PlaneSize,
+  depth: Depth,
+  edit planes: [u8],
+) -> u16 {
+  var seen = [u16(0); lanes], spare = [u8(0); 16 * batch_bytes]
+  for step in 0..steps {
+    for start in 0..size by batch_bytes {
+      at = batch_start(start, size)
+      from = 8 * (step * size + at)
+      to = step * size * depth + at
+      prefetch_share(planes, (step + 1) * size + at, depth)
+      batch = samples[from..from + batch_samples]
+      has_room = to + span(size, depth) <= planes.size
+      edit out = if has_room { planes[to..] } else { spare[..] }
+      split_batch(batch, size, depth, edit out, edit seen)
+      if not has_room {
+        planes[to..to + depth * size].copy_from(spare[..depth * size])
+      }
     }
   }
 
@@ -40,84 +47,116 @@ pub simd fn split(samples: [u16], depth: Depth, edit planes: [u8]) -> u16 {
   all
 }
 
-// In a feed, the next run's planes come right after these. Each tile asks for its share of them.
-inline fn prefetch_next_run(planes: [u8], depth: Depth, at: Size) {
-  for line in 0..4 { planes.prefetch(planes.size + depth * at + 64 * line) }
+// Each batch asks for its share of the next step's planes.
+inline fn prefetch_share(planes: [u8], at: Size, depth: Depth) {
+  for line in 0..depth { planes.prefetch(depth * at + batch_bytes * line) }
 }
 
-// Each square of the tile gets 64 samples, with 8 in each row.
-inline fn load_tile(samples: [u16]) -> Tile {
+// A step's last batch overlaps the one before. If its planes are shorter than one batch, each runs
+// over into the next, which is then written on top of it.
+inline fn batch_start(start: Size, size: PlaneSize) -> Size {
+  max(min(start, size - batch_bytes), 0)
+}
+
+// The bytes from the start of a batch's first plane to the end of its last.
+inline fn span(size: PlaneSize, depth: Depth) -> Size { (depth - 1) * size + batch_bytes }
+
+inline fn split_batch(
+  samples: [u16],
+  size: PlaneSize,
+  depth: Depth,
+  edit planes: [u8],
+  edit seen: [u16; lanes],
+) {
+  require samples.size == batch_samples, span(size, depth) <= planes.size
+
+  first = split_tile(samples[..tile_samples], edit seen)
+  second = split_tile(samples[tile_samples..], edit seen)
+  for plane in 0..16 {
+    if plane >= depth { break }
+    var bytes: PlaneBytes = [0; batch_bytes]
+    for k in 0..batch_bytes {
+      lane = k % 4 * 8 + k % lanes / 4
+      pair = if k < lanes { first[plane % 8][lane] } else { second[plane % 8][lane] }
+      bytes[k] = u8.wrap(pair >> (plane / 8 * 8))
+    }
+
+    edit out = planes[plane * size..plane * size + batch_bytes]
+    for k in 0..batch_bytes { out[k] = bytes[k] }
+  }
+}
+
+// In the result, lane k of vector p has byte `k % 8 * 4 + k / 8` of plane p, and above it the same
+// byte of plane p + 8.
+inline fn split_tile(samples: [u16], edit seen: [u16; lanes]) -> Tile {
   require samples.size == tile_samples
 
-  var tile = blank_tile
+  var tile: Tile = [[0; lanes]; 8]
   for i in 0..8 {
-    for k in 0..lanes {
-      tile[i][k] = if k < 8 { samples[8 * i + k] } else { samples[56 + 8 * i + k] }
-    }
+    for k in 0..lanes { tile[i][k] = samples[lanes * i + k] }
+    for k in 0..lanes { seen[k] |= tile[i][k] }
   }
 
-  tile
+  vectors.transpose_bits(vectors.transpose_samples(tile))
 }
 
-// For a run that's shorter than a tile.
-fn split_short(samples: [u16], depth: Depth, edit planes: [u8]) -> u16 {
-  size = samples.size / 8
-  var all: u16 = 0
-  planes.fill(0)
-  for i, sample in samples {
-    all |= sample
-    for plane in 0..depth {
-      planes[plane * size + i / 8] |= u8((sample >> plane) & 1) << (i % 8)
+// Undoes `split`, and may spoil the batch that `samples` has to spare.
+pub simd fn merge(planes: [u8], steps: Size, size: PlaneSize, depth: Depth, edit samples: [u16]) {
+  var spare = [u8(0); 16 * batch_bytes]
+  for step in 0..steps {
+    for start in 0..size by batch_bytes {
+      at = batch_start(start, size)
+      from = step * size * depth + at
+      to = 8 * (step * size + at)
+      prefetch_share(planes, (step + 1) * size + at, depth)
+      has_room = from + span(size, depth) <= planes.size
+      if not has_room {
+        spare[..depth * size].copy_from(planes[from..from + depth * size])
+      }
+
+      batch = if has_room { planes[from..] } else { spare[..] }
+      merge_batch(batch, size, depth, edit samples[to..to + batch_samples])
     }
   }
-
-  all
 }
 
-// Undoes `split`.
-pub simd fn merge(planes: [u8], depth: Depth, edit samples: [u16]) {
-  require samples.size % 8 == 0, planes.size == depth * (samples.size / 8)
+inline fn merge_batch(planes: [u8], size: PlaneSize, depth: Depth, edit samples: [u16]) {
+  require samples.size == batch_samples, span(size, depth) <= planes.size
 
-  size = samples.size / 8
-  if size < tile_bytes { return merge_short(planes, depth, edit samples) }
+  var tiles: [Tile; 2] = [[[0; lanes]; 8]; 2]
+  for plane in 0..8 {
+    low = load_plane(planes, size, depth, plane)
+    high = load_plane(planes, size, depth, plane + 8)
+    for half in 0..2 {
+      var pairs: PlaneBytes = [0; batch_bytes]
+      for k in 0..batch_bytes {
+        byte = half * lanes + k / 2 % 8 * 4 + k / 16
+        pairs[k] = if k % 2 == 0 { low[byte] } else { high[byte] }
+      }
+
+      for k in 0..lanes {
+        tiles[half][plane][k] = u16(pairs[2 * k]) | (u16(pairs[2 * k + 1]) << 8)
+      }
+    }
+  }
 
   kept_bits = budget.full_brightness(depth)
-  for start in 0..size by tile_bytes {
-    at = min(start, size - tile_bytes)
-    prefetch_next_run(planes, depth, at)
-    var bits = blank_tile
-    for plane in 0..16 {
-      // A plane past the depth is read as the last one and masked, since a branch here would push
-      // the tile out of its registers.
-      from = min(plane, depth - 1) * size + at
-      bytes = planes[from..from + tile_bytes]
-      for k in 0..lanes { bits[plane % 8][k] |= u16(bytes[k]) << (plane / 8 * 8) }
-    }
-
-    var tile = vectors.transpose_samples(vectors.transpose_bits(bits))
+  for half in 0..2 {
+    tile = vectors.transpose_samples(vectors.transpose_bits(tiles[half]))
     for i in 0..8 {
-      for k in 0..lanes { tile[i][k] &= kept_bits }
+      for k in 0..lanes {
+        samples[half * tile_samples + i * lanes + k] = tile[i][k] & kept_bits
+      }
     }
-
-    store_tile(tile, edit samples[8 * at..8 * at + tile_samples])
   }
 }
 
-inline fn store_tile(tile: Tile, edit samples: [u16]) {
-  require samples.size == tile_samples
-
-  for i in 0..8 {
-    for k in 0..8 { samples[8 * i + k] = tile[i][k] }
-    for k in 0..8 { samples[64 + 8 * i + k] = tile[i][8 + k] }
-  }
-}
-
-fn merge_short(planes: [u8], depth: Depth, edit samples: [u16]) {
-  size = samples.size / 8
-  for i, edit sample in samples {
-    sample = 0
-    for plane in 0..depth {
-      sample |= u16((planes[plane * size + i / 8] >> (i % 8)) & 1) << plane
-    }
-  }
+// A plane past the depth is read as the last one, and masked later, since a branch here would push
+// the tiles out of their registers.
+inline fn load_plane(planes: [u8], size: PlaneSize, depth: Depth, plane: Size) -> PlaneBytes {
+  from = min(plane, depth - 1) * size
+  source = planes[from..from + batch_bytes]
+  var bytes: PlaneBytes = [0; batch_bytes]
+  for k in 0..batch_bytes { bytes[k] = source[k] }
+  bytes
 }

@@ -2,8 +2,14 @@
 // the step, then by color, and then by the panel's own column. Each line is padded to a multiple of
 // 8 samples, so a sample in wire order stands for one bit of each plane.
 
-import ./vectors { Tile, blank_tile, lanes }
+import ./vectors
 import ./wall { Length, Model, Panel, colors, max_length }
+
+const lanes = 16
+
+type Tile = [[u16; lanes]; 8]
+
+const blank_tile: Tile = [[0; lanes]; 8]
 
 // A panel's rows are too short, and too far apart in the frame, for the processor to see the next
 // one coming. So each is asked for this many rows early.

@@ -1,29 +1,28 @@
 // The transposes that both reordering and splitting are built from. Each one undoes itself.
 
-// The samples in a vector.
-pub const lanes = 16
+// The samples in a vector. It fills one register with AVX-512, and two with AVX2.
+pub const lanes = 32
 
-pub type Vector = [u16; lanes]
+// Four squares of 8 by 8 samples, side by side. The quickest shuffles stay within a square.
+pub type Tile = [[u16; lanes]; 8]
 
-// Two squares of 8 by 8 samples, side by side. AVX2's quick shuffles stay within half a vector.
-pub type Tile = [Vector; 8]
-
-pub const blank_tile: Tile = [[0; lanes]; 8]
-
-// Swaps the rows and columns of each of the two squares.
-pub inline fn transpose_samples(tile: Tile) -> Tile {
-  claim every i in 0..8 {
-    every k in 0..lanes { result[i][k] == tile[k % 8][k / 8 * 8 + i] }
+// Swaps the rows and columns of each square, in a tile whose vectors have n lanes.
+pub inline fn transpose_samples<n>(tile: [[u16; n]; 8]) -> [[u16; n]; 8] {
+  require n % 8 == 0
+  tested claim every i in 0..8 {
+    every k in 0..n { result[i][k] == tile[k % 8][k / 8 * 8 + i] }
   }
 
   riffle(riffle(riffle(tile)))
 }
 
 // Interleaves the tile's first four vectors with its last four.
-inline fn riffle(tile: Tile) -> Tile {
-  var out = blank_tile
+inline fn riffle<n>(tile: [[u16; n]; 8]) -> [[u16; n]; 8] {
+  require n % 8 == 0
+
+  var out = [[u16(0); n]; 8]
   for i in 0..8 {
-    for k in 0..lanes {
+    for k in 0..n {
       from = k / 8 * 8 + i % 2 * 4 + k % 8 / 2
       out[i][k] = if k % 2 == 0 { tile[i / 2][from] } else { tile[i / 2 + 4][from] }
     }
@@ -33,7 +32,7 @@ inline fn riffle(tile: Tile) -> Tile {
 }
 
 // The eight vectors have eight bytes in each position. This swaps bit j of vector i's byte with
-// bit i of vector j's, in all 32 positions at once.
+// bit i of vector j's, in all 64 positions at once.
 pub inline fn transpose_bits(tile: Tile) -> Tile {
   tested claim every i in 0..8 {
     every k in 0..lanes {
@@ -50,14 +49,13 @@ pub inline fn transpose_bits(tile: Tile) -> Tile {
 inline fn swap_corners(tile: Tile, corner: Int, low_bits: u16) -> Tile {
   require corner is 1 | 2 | 4
 
-  var out = blank_tile
+  var out: Tile = [[0; lanes]; 8]
   for pair in 0..4 {
     upper = pair / corner * 2 * corner + pair % corner
     lower = upper + corner
     for k in 0..lanes {
-      change = ((tile[upper][k] >> corner) ^ tile[lower][k]) & low_bits
-      out[upper][k] = tile[upper][k] ^ (change <<% corner)
-      out[lower][k] = tile[lower][k] ^ change
+      out[upper][k] = (tile[upper][k] & low_bits) | ((tile[lower][k] <<% corner) & ~low_bits)
+      out[lower][k] = ((tile[upper][k] >> corner) & low_bits) | (tile[lower][k] & ~low_bits)
     }
   }
 
