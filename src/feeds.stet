@@ -6,7 +6,7 @@ import ./bands { Band }
 import ./budget
 import ./planes
 import ./planning { Plan, Route }
-import ./reorder
+import ./reorder { Wire }
 import ./wall { Chain, Model, Panel, colors }
 
 pub type FrameError =
@@ -84,18 +84,19 @@ fn chain_bounds(plan: Plan, route: Route) -> List<Int> {
 }
 
 fn write_chain(plan: Plan, chain: Chain, frame: [u16], edit blocks: [u8]) fails FrameError {
-  var wire = List<u16>(), wire_model: Model? = none, at = 0
+  first = chain.panels.first() else return
+  var wire = Wire(first.model), at = 0
   for panel in chain.panels {
     model = panel.model
-
-    // Padding has to be dark. Panels of one model never write to it, so they can share the zeros.
-    if wire_model != model {
-      wire = List.filled(reorder.wire_size(model) + planes.batch_samples, 0)
-      wire_model = model
-    }
-
-    reorder.gather(frame, plan.wall.width, panel, edit wire[..reorder.wire_size(model)])
-    seen = planes.split(wire, model.scan_steps, model.plane_size(), plan.depth, edit blocks[at..])
+    if wire.model != model { wire = Wire(model) }
+    wire.gather(frame, plan.wall.width, panel)
+    seen = planes.split(
+      wire.samples,
+      model.scan_steps,
+      model.plane_size(),
+      plan.depth,
+      edit blocks[at..],
+    )
     at += model.block_size(plan.depth)
     if seen > budget.full_brightness(plan.depth) { fail first_too_bright(plan, panel, frame) }
   }
@@ -134,18 +135,13 @@ pub fn read(plan: Plan, feeds: [List<u8>], edit frame: List<u16>) fails FeedErro
 }
 
 fn read_band(plan: Plan, band: Band, feeds: [List<u8>], edit rows: [u16]) {
-  var wire = List<u16>()
+  first = band.blocks.first() else return
+  var wire = Wire(first.panel.model)
   for block in band.blocks {
     model = block.panel.model
-    wire.grow_to(reorder.wire_size(model) + planes.batch_samples, 0)
+    if wire.model != model { wire = Wire(model) }
     bytes = feeds[block.output][block.start..]
-    planes.merge(bytes, model.scan_steps, model.plane_size(), plan.depth, edit wire)
-    reorder.scatter(
-      wire[..reorder.wire_size(model)],
-      block.panel,
-      plan.wall.width,
-      band.top,
-      edit rows,
-    )
+    planes.merge(bytes, model.scan_steps, model.plane_size(), plan.depth, edit wire.samples)
+    wire.scatter(block.panel, plan.wall.width, band.top, edit rows)
   }
 }

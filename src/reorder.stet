@@ -2,154 +2,198 @@
 // the step, then by color, and then by the panel's own column. Each line is padded to a multiple of
 // 8 samples, so a sample in wire order stands for one bit of each plane.
 
+import ./planes
 import ./vectors
 import ./wall { Length, Model, Panel, colors, max_length }
-
-const lanes = 16
-
-type Tile = [[u16; lanes]; 8]
-
-const blank_tile: Tile = [[0; lanes]; 8]
 
 // A panel's rows are too short, and too far apart in the frame, for the processor to see the next
 // one coming. So each is asked for this many rows early.
 const rows_ahead = 8
-const samples_per_cache_line = 32
 
 // The samples from one row of a frame to the next, going down or up.
 type Stride = Int where -colors * max_length <= it <= colors * max_length
 
-// The samples in one of the model's panels, with its padding.
-pub fn wire_size(model: Model) -> Size { 8 * model.block_size(1) }
-
-// Where one color of one of the panel's own rows starts, in wire order.
-fn line_start(model: Model, row: Int, color: Int) -> Size {
-  row_on_wire = row % model.scan_steps * model.rows_lit() + row / model.scan_steps
-  (row_on_wire * colors + color) * 8 * model.line_size()
+// Room for one panel's samples in wire order. Panels of one model can use it in turn.
+pub type Wire {
+  pub readonly model: Model,
+  // Padding has to be dark, so `gather` never writes to it. There's a batch to spare at the end.
+  pub samples: List<u16>,
+  // Where each color of each of the panel's own rows starts: from its top, and from its bottom.
+  lines_down: List<Size>,
+  lines_up: List<Size>,
 }
 
-fn pixel_start(frame_width: Length, position: (Int, Int)) -> Size {
-  (position.1 * frame_width + position.0) * colors
+pub fn Wire.new(model: Model) -> Wire {
+  var lines_down = List.filled(colors * model.height, Size(0)), lines_up = copy lines_down
+  plane_size = model.plane_size()
+  for step in 0..min(model.scan_steps, model.height) {
+    var line = 8 * step * plane_size, row = step
+    while row < model.height {
+      for color in 0..colors {
+        lines_down[colors * row + color] = line
+        lines_up[colors * (model.height - 1 - row) + color] = line
+        line += 8 * model.line_size()
+      }
+
+      row += model.scan_steps
+    }
+  }
+
+  samples = List.filled(8 * model.scan_steps * plane_size + planes.batch_samples, u16(0))
+  Wire { model, samples, lines_down, lines_up }
 }
 
-// The vector code needs a whole tile, since it finishes a line by overlapping the tile before.
-fn is_smaller_than_tile(model: Model) -> Bool { model.width < lanes or colors * model.height < 8 }
+// How some of a panel's lines lie in a frame, from its top left pixel there.
+type Patch {
+  lines: [Size],      // Where each starts on the wire, from the frame's top or its left.
+  length: Length,     // The samples in each.
+  is_reversed: Bool,  // They run leftward or upward in the frame.
+  stride: Stride,
+}
 
-// Copies the panel's pixels into `wire`, and leaves the padding as it was.
-pub fn gather(frame: [u16], frame_width: Length, panel: Panel, edit wire: [u16]) {
-  require wire.size == wire_size(panel.model)
+// Copies the panel's pixels from the frame.
+pub fn Wire.gather(edit self, frame: [u16], frame_width: Length, panel: Panel) {
+  require panel.model == @model
 
-  if is_smaller_than_tile(panel.model) {
-    each_sample(frame_width, panel, (in_frame, on_wire) => { wire[on_wire] = frame[in_frame] })
-  } else if panel.is_sideways() {
-    gather_columns(frame, frame_width, panel, edit wire)
-  } else {
-    gather_rows(frame, frame_width, panel, edit wire)
+  area = frame[(panel.y * frame_width + panel.x) * colors..]
+  patch = Patch {
+    lines: if starts_with_row_0(panel) { @lines_down[..] } else { @lines_up[..] },
+    length: @model.width,
+    is_reversed: is_reversed(panel),
+    stride: colors * frame_width,
+  }
+
+  match (panel.is_sideways(), lanes_for(patch, panel)) {
+    (true, 32) => gather_columns<32>(area, patch, edit @samples)
+    (true, 16) => gather_columns<16>(area, patch, edit @samples)
+    (true, 8) => gather_columns<8>(area, patch, edit @samples)
+    (true, _) => each_column_sample(patch, (at, on_wire) => { @samples[on_wire] = area[at] })
+    (false, 32) => gather_rows<32>(area, patch, edit @samples)
+    (false, 16) => gather_rows<16>(area, patch, edit @samples)
+    (false, 8) => gather_rows<8>(area, patch, edit @samples)
+    (false, _) => gather_rows<1>(area, patch, edit @samples)
   }
 }
 
 // Undoes `gather`, for the part of the panel that's in `rows`, which are the frame's from `top` on.
 // It leaves the rest of them as they were.
-pub fn scatter(wire: [u16], panel: Panel, frame_width: Length, top: Size, edit rows: [u16]) {
-  require wire.size == wire_size(panel.model)
+pub fn Wire.scatter(self, panel: Panel, frame_width: Length, top: Size, edit rows: [u16]) {
+  require panel.model == @model
 
-  row_size = colors * frame_width
+  stride = colors * frame_width
   first = max(top - panel.y, 0)
-  end = min(top + rows.size / row_size - panel.y, panel.hung_height())
-  corner = pixel_start(frame_width, (panel.x, panel.y + first - top))
-  if is_smaller_than_tile(panel.model) or (panel.is_sideways() and end - first < lanes) {
-    each_sample(frame_width, panel, (in_frame, on_wire) => {
-      at = in_frame - top * row_size
-      if 0 <= at < rows.size { rows[at] = wire[on_wire] }
-    })
-  } else if panel.is_sideways() {
-    scatter_columns(wire, panel, first, end, frame_width, edit rows[corner..])
+  end = min(top + rows.size / stride - panel.y, panel.hung_height())
+  edit area = rows[(panel.y + first - top) * stride + colors * panel.x..]
+
+  // Leaving out some of the frame's rows shortens a sideways panel's lines, and drops another's.
+  lines = if starts_with_row_0(panel) { @lines_down[..] } else { @lines_up[..] }
+  (shown, skipped, length) = if panel.is_sideways() {
+    (lines, if is_reversed(panel) { @model.width - end } else { first }, end - first)
   } else {
-    scatter_rows(wire, panel, first, end, frame_width, edit rows[corner..])
+    (lines[colors * first..colors * end], 0, Int(@model.width))
+  }
+
+  wire = @samples[skipped..]
+  patch = Patch { lines: shown, length, is_reversed: is_reversed(panel), stride }
+  match (panel.is_sideways(), lanes_for(patch, panel)) {
+    (true, 32) => scatter_columns<32>(wire, patch, edit area)
+    (true, 16) => scatter_columns<16>(wire, patch, edit area)
+    (true, 8) => scatter_columns<8>(wire, patch, edit area)
+    (true, _) => each_column_sample(patch, (at, on_wire) => { area[at] = wire[on_wire] })
+    (false, 32) => scatter_rows<32>(wire, patch, edit area)
+    (false, 16) => scatter_rows<16>(wire, patch, edit area)
+    (false, 8) => scatter_rows<8>(wire, patch, edit area)
+    (false, _) => scatter_rows<1>(wire, patch, edit area)
   }
 }
 
-// Visits each of the panel's samples, with its index in the frame and in wire order.
-fn each_sample(frame_width: Length, panel: Panel, visit: fn(Size, Size)) {
-  for row in 0..panel.model.height {
-    for color in 0..colors {
-      line = line_start(panel.model, row, color)
-      for column in 0..panel.model.width {
-        visit(pixel_start(frame_width, panel.frame_position(column, row)) + color, line + column)
-      }
+// The panel's own row 0 hangs at its top or its left.
+fn starts_with_row_0(panel: Panel) -> Bool { panel.rotation is :upright | :left }
+
+// The panel's own column 0 hangs at its right or its bottom.
+fn is_reversed(panel: Panel) -> Bool { panel.rotation is :upside_down | :left }
+
+// The vector code finishes a line by overlapping the vector before, so the line has to fill one.
+fn lanes_for(patch: Patch, panel: Panel) -> Int {
+  if patch.length < 8 or (panel.is_sideways() and patch.lines.size < 8) { return 1 }
+  if patch.length < 16 { 8 } else if patch.length < 32 { 16 } else { 32 }
+}
+
+// Where n samples start in a line, if they're `offset` from its top or left end in the frame.
+inline fn Patch.column(self, offset: Int, n: Int) -> Int {
+  if @is_reversed { @length - n - offset } else { offset }
+}
+
+// Visits each sample of a sideways patch, with its index in the frame and on the wire.
+inline fn each_column_sample(patch: Patch, visit: fn(Size, Size)) {
+  for down in 0..patch.length {
+    for across, line in patch.lines {
+      visit(down * patch.stride + across, line + patch.column(down, 1))
     }
   }
 }
 
 // For a panel whose rows are rows of the frame. Shuffles pull each row's colors apart.
-simd fn gather_rows(frame: [u16], frame_width: Length, panel: Panel, edit wire: [u16]) {
-  require not is_smaller_than_tile(panel.model)
+simd fn gather_rows<n>(area: [u16], patch: Patch, edit wire: [u16]) {
+  require 0 < n <= patch.length
 
-  model = panel.model
-  is_flipped = panel.rotation is :upside_down
-  for down in 0..model.height {
-    from = pixel_start(frame_width, (panel.x, panel.y + down))
-    pixels = frame[from..from + colors * model.width]
-    row = if is_flipped { model.height - 1 - down } else { down }
-    to = line_start(model, row, 0)
-    stride = 8 * model.line_size()
-    edit lines = wire[to..to + colors * stride]
-    for start in 0..model.width by lanes {
-      across = min(start, model.width - lanes)
-      ahead = from + colors * (rows_ahead * frame_width + across)
-      frame.prefetch(ahead)
-      frame.prefetch(ahead + samples_per_cache_line)
-      for color in 0..colors {
-        var line = [u16(0); lanes]
-        if is_flipped {
-          at = color * stride + model.width - lanes - across
-          for k in 0..lanes { line[k] = pixels[colors * (across + lanes - 1 - k) + color] }
-          for k in 0..lanes { lines[at + k] = line[k] }
-        } else {
-          at = color * stride + across
-          for k in 0..lanes { line[k] = pixels[colors * (across + k) + color] }
-          for k in 0..lanes { lines[at + k] = line[k] }
-        }
+  Patch { lines, length, stride, .. } = patch
+  line_size = (length + 7) / 8 * 8
+  for down in 0..lines.size / colors {
+    pixels = area[down * stride..down * stride + colors * length]
+    edit out = wire[lines[colors * down]..lines[colors * down] + colors * line_size]
+    for start in 0..length by n {
+      across = min(start, length - n)
+      for i in 0..colors {
+        area.prefetch((down + rows_ahead) * stride + colors * across + n * i)
+      }
+
+      var mixed = [[u16(0); n]; colors]
+      for i in 0..colors {
+        for k in 0..n { mixed[i][k] = pixels[colors * across + i * n + k] }
+      }
+
+      if patch.is_reversed {
+        store_lines(vectors.separate_colors(mixed, true), edit out, length - n - across, line_size)
+      } else {
+        store_lines(vectors.separate_colors(mixed, false), edit out, across, line_size)
       }
     }
   }
 }
 
-// Draws the panel's hung rows from `first` up to `end`. `frame` starts at the first of their
-// pixels.
-simd fn scatter_rows(
-  wire: [u16],
-  panel: Panel,
-  first: Size,
-  end: Size,
-  frame_width: Length,
-  edit frame: [u16],
-) {
-  require not is_smaller_than_tile(panel.model)
+inline fn store_lines<n>(parts: [[u16; n]; colors], edit out: [u16], at: Size, line_size: Size) {
+  require at + 2 * line_size + n <= out.size
 
-  model = panel.model
-  is_flipped = panel.rotation is :upside_down
-  for down in first..end {
-    to = pixel_start(frame_width, (0, down - first))
-    edit pixels = frame[to..to + colors * model.width]
-    row = if is_flipped { model.height - 1 - down } else { down }
-    from = line_start(model, row, 0)
-    stride = 8 * model.line_size()
-    lines = wire[from..from + colors * stride]
-    for start in 0..model.width by lanes {
-      across = min(start, model.width - lanes)
-      var parts = [[u16(0); lanes]; colors]
-      for color in 0..colors {
-        if is_flipped {
-          at = color * stride + model.width - lanes - across
-          for k in 0..lanes { parts[color][k] = lines[at + lanes - 1 - k] }
-        } else {
-          for k in 0..lanes { parts[color][k] = lines[color * stride + across + k] }
-        }
+  for color in 0..colors {
+    for k in 0..n { out[color * line_size + at + k] = parts[color][k] }
+  }
+}
+
+simd fn scatter_rows<n>(wire: [u16], patch: Patch, edit area: [u16]) {
+  require 0 < n <= patch.length
+
+  Patch { lines, length, stride, .. } = patch
+  line_size = (length + 7) / 8 * 8
+  for down in 0..lines.size / colors {
+    source = wire[lines[colors * down]..lines[colors * down] + colors * line_size]
+    edit pixels = area[down * stride..down * stride + colors * length]
+    for start in 0..length by n {
+      across = min(start, length - n)
+      for i in 0..colors {
+        pixels.prefetch(rows_ahead * stride + colors * across + n * i)
       }
 
-      for k in 0..lanes {
-        for color in 0..colors { pixels[colors * (across + k) + color] = parts[color][k] }
+      column = patch.column(across, n)
+      var parts = [[u16(0); n]; colors]
+      for color in 0..colors {
+        for k in 0..n { parts[color][k] = source[color * line_size + column + k] }
+      }
+
+      if patch.is_reversed {
+        store_lines(vectors.mix_colors(parts, true), edit pixels, colors * across, n)
+      } else {
+        store_lines(vectors.mix_colors(parts, false), edit pixels, colors * across, n)
       }
     }
   }
@@ -157,105 +201,76 @@ simd fn scatter_rows(
 
 // For a panel whose rows are columns of the frame. Each column of samples is one of its lines, so
 // a transpose both turns the picture and pulls the colors apart.
-simd fn gather_columns(frame: [u16], frame_width: Length, panel: Panel, edit wire: [u16]) {
-  require not is_smaller_than_tile(panel.model)
+simd fn gather_columns<n>(area: [u16], patch: Patch, edit wire: [u16]) {
+  require n > 0, n % 8 == 0, n <= patch.length, patch.lines.size >= 8
 
-  model = panel.model
-  (origin, stride) = column_walk(frame_width, panel)
-  all_lines = column_lines(panel)
-  for strip in 0..colors * model.height by 8 {
-    across = min(strip, colors * model.height - 8)
-    lines = all_lines[across..across + 8]
-    for start in 0..model.width by lanes {
-      column = min(start, model.width - lanes)
-      tile = load_strip(frame, origin + across + column * stride, stride)
-      turned = vectors.transpose_samples(tile)
+  Patch { lines, length, .. } = patch
+  for start in 0..length by n {
+    down = min(start, length - n)
+    (origin, step) = patch.column_walk(down, n)
+    column = patch.column(down, n)
+    for strip in 0..lines.size by 8 {
+      across = min(strip, lines.size - 8)
+      turned = vectors.transpose_samples(load_strip<n>(area, origin + across, step))
       for i in 0..8 {
-        edit out = wire[lines[i] + column..lines[i] + column + lanes]
-        for k in 0..lanes { out[k] = turned[i][k] }
+        edit out = wire[lines[across + i] + column..lines[across + i] + column + n]
+        for k in 0..n { out[k] = turned[i][k] }
       }
     }
   }
 }
 
-simd fn scatter_columns(
-  wire: [u16],
-  panel: Panel,
-  first: Size,
-  end: Size,
-  frame_width: Length,
-  edit frame: [u16],
-) {
-  require not is_smaller_than_tile(panel.model)
+simd fn scatter_columns<n>(wire: [u16], patch: Patch, edit area: [u16]) {
+  require n > 0, n % 8 == 0, n <= patch.length, patch.lines.size >= 8
 
-  model = panel.model
-  count = end - first
-  is_right = panel.rotation is :right
-  skipped = if is_right { first } else { model.width - end }
-  origin = if is_right { 0 } else { pixel_start(frame_width, (0, count - 1)) }
-  stride = if is_right { colors * frame_width } else { -colors * frame_width }
-  all_lines = column_lines(panel)
-  for strip in 0..colors * model.height by 8 {
-    across = min(strip, colors * model.height - 8)
-    lines = all_lines[across..across + 8]
-    for start in 0..count by lanes {
-      column = min(start, count - lanes)
-      var tile = blank_tile
+  Patch { lines, length, .. } = patch
+  for start in 0..length by n {
+    down = min(start, length - n)
+    (origin, step) = patch.column_walk(down, n)
+    column = patch.column(down, n)
+    for strip in 0..lines.size by 8 {
+      across = min(strip, lines.size - 8)
+      var tile = [[u16(0); n]; 8]
       for i in 0..8 {
-        from = lines[i] + skipped + column
-        line = wire[from..from + lanes]
-        for k in 0..lanes { tile[i][k] = line[k] }
+        line = wire[lines[across + i] + column..lines[across + i] + column + n]
+        for k in 0..n { tile[i][k] = line[k] }
       }
 
-      at = origin + across + column * stride
-      store_strip(vectors.transpose_samples(tile), edit frame, at, stride)
+      store_strip(vectors.transpose_samples(tile), edit area, origin + across, step)
     }
   }
 }
 
-// Loads 8 samples from each of 16 rows. The first 8 rows go in the tile's first square.
-inline fn load_strip(frame: [u16], at: Size, stride: Stride) -> Tile {
-  require 0 <= at + 15 * stride <= frame.size - 8, at <= frame.size - 8
+// For the n rows of the frame from `down` on, returns where the first of them in wire order starts,
+// and how far on each next one does.
+inline fn Patch.column_walk(self, down: Int, n: Int) -> (Int, Stride) {
+  if @is_reversed { ((down + n - 1) * @stride, -@stride) } else { (down * @stride, @stride) }
+}
 
-  var tile = blank_tile
+// Loads 8 samples from each of n rows. The first 8 rows go in the tile's first square.
+inline fn load_strip<n>(frame: [u16], at: Size, stride: Stride) -> [[u16; n]; 8] {
+  require n > 0, n % 8 == 0
+  require 0 <= at + (n - 1) * stride <= frame.size - 8, at <= frame.size - 8
+
+  var tile = [[u16(0); n]; 8]
   for i in 0..8 {
-    near = at + i * stride
-    far = at + (i + 8) * stride
-    for k in 0..lanes {
-      tile[i][k] = if k < 8 { frame[near + k] } else { frame[far + k - 8] }
+    for square in 0..n / 8 {
+      from = at + (8 * square + i) * stride
+      for k in 0..8 { tile[i][8 * square + k] = frame[from + k] }
     }
   }
 
   tile
 }
 
-inline fn store_strip(tile: Tile, edit frame: [u16], at: Size, stride: Stride) {
-  require 0 <= at + 15 * stride <= frame.size - 8, at <= frame.size - 8
+inline fn store_strip<n>(tile: [[u16; n]; 8], edit frame: [u16], at: Size, stride: Stride) {
+  require n > 0, n % 8 == 0
+  require 0 <= at + (n - 1) * stride <= frame.size - 8, at <= frame.size - 8
 
-  for i in 0..8 {
-    for k in 0..8 { frame[at + i * stride + k] = tile[i][k] }
-    for k in 0..8 { frame[at + (i + 8) * stride + k] = tile[i][8 + k] }
+  for square in 0..n / 8 {
+    for i in 0..8 {
+      to = at + (8 * square + i) * stride
+      for k in 0..8 { frame[to + k] = tile[i][8 * square + k] }
+    }
   }
-}
-
-// Returns where a sideways panel's column 0 starts in the frame, and how far on each next one does.
-fn column_walk(frame_width: Length, panel: Panel) -> (Size, Stride) {
-  if panel.rotation is :right {
-    (pixel_start(frame_width, (panel.x, panel.y)), colors * frame_width)
-  } else {
-    (pixel_start(frame_width, (panel.x, panel.y + panel.model.width - 1)), -colors * frame_width)
-  }
-}
-
-// Returns the start of the line for each column of samples in a sideways panel, from left to right.
-fn column_lines(panel: Panel) -> List<Size> {
-  model = panel.model
-  var lines = List<Size>()
-  for across in 0..model.height {
-    row = if panel.rotation is :right { model.height - 1 - across } else { across }
-    red = line_start(model, row, 0)
-    for color in 0..colors { lines.push(red + color * 8 * model.line_size()) }
-  }
-
-  lines
 }

@@ -1,4 +1,6 @@
-// The transposes that both reordering and splitting are built from. Each one undoes itself.
+// The shuffles that reordering and splitting are built from. Each transpose undoes itself.
+
+import ./wall { colors }
 
 // The samples in a vector. It fills one register with AVX-512, and two with AVX2.
 pub const lanes = 32
@@ -61,3 +63,47 @@ inline fn swap_corners(tile: Tile, corner: Int, low_bits: u16) -> Tile {
 
   out
 }
+
+// Turns the samples of n pixels into a vector for each color, which may run from the last pixel to
+// the first. Each lane has a different color in each of the three vectors. So one color's samples
+// can be blended into one vector without moving, and then put in order by a single shuffle.
+pub inline fn separate_colors<n>(
+  mixed: [[u16; n]; colors],
+  is_reversed: Bool,
+) -> [[u16; n]; colors] {
+  require n % colors != 0
+
+  var parts = [[u16(0); n]; colors]
+  for color in 0..colors {
+    var blended = [u16(0); n]
+    for k in 0..n { blended[k] = mixed[vector_with(color, k, n)][k] }
+    for k in 0..n {
+      pixel = if is_reversed { n - 1 - k } else { k }
+      parts[color][k] = blended[(colors * pixel + color) % n]
+    }
+  }
+
+  parts
+}
+
+// Undoes `separate_colors`.
+pub inline fn mix_colors<n>(parts: [[u16; n]; colors], is_reversed: Bool) -> [[u16; n]; colors] {
+  require n % colors != 0
+
+  var spread = [[u16(0); n]; colors], mixed = [[u16(0); n]; colors]
+  for color in 0..colors {
+    for k in 0..n {
+      pixel = (vector_with(color, k, n) * n + k) / colors
+      spread[color][k] = parts[color][if is_reversed { n - 1 - pixel } else { pixel }]
+    }
+  }
+
+  for i in 0..colors {
+    for k in 0..n { mixed[i][k] = spread[(i * n + k) % colors][k] }
+  }
+
+  mixed
+}
+
+// Of three vectors of n mixed samples, the one that has this color in this lane.
+inline fn vector_with(color: Size, lane: Size, n: Size) -> Size { (color + 2 * lane) * n % colors }
