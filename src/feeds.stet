@@ -4,6 +4,7 @@
 import parallel
 import ./bands { Band }
 import ./budget
+import ./lookahead { Lookahead }
 import ./planes
 import ./planning { Plan, Route }
 import ./reorder { Wire }
@@ -86,19 +87,18 @@ fn chain_bounds(plan: Plan, route: Route) -> List<Int> {
 fn write_chain(plan: Plan, chain: Chain, frame: [u16], edit blocks: [u8]) fails FrameError {
   first = chain.panels.first() else return
   var wire = Wire(first.model), at = 0
-  for panel in chain.panels {
-    model = panel.model
-    if wire.model != model { wire = Wire(model) }
-    wire.gather(frame, plan.wall.width, panel)
-    seen = planes.split(
-      wire.samples,
-      model.scan_steps,
-      model.plane_size(),
-      plan.depth,
-      edit blocks[at..],
-    )
-    at += model.block_size(plan.depth)
-    if seen > budget.full_brightness(plan.depth) { fail first_too_bright(plan, panel, frame) }
+  (frame_width, depth) = (plan.wall.width, plan.depth)
+  for position, panel in chain.panels {
+    if wire.model != panel.model { wire = Wire(panel.model) }
+    edit block = blocks[at..]
+    wire.gather(frame, frame_width, panel, block, depth)
+
+    next = chain.panels.get(position + 1) else panel
+    coming = Lookahead.for_planes(panel, next, frame_width, 0, depth)
+    (steps, size) = (panel.model.scan_steps, wire.plane_size)
+    seen = planes.split(wire.samples, steps, size, depth, edit block, frame, coming)
+    if seen > budget.full_brightness(depth) { fail first_too_bright(plan, panel, frame) }
+    at += steps * depth * size
   }
 }
 
@@ -137,11 +137,23 @@ pub fn read(plan: Plan, feeds: [List<u8>], edit frame: List<u16>) fails FeedErro
 fn read_band(plan: Plan, band: Band, feeds: [List<u8>], edit rows: [u16]) {
   first = band.blocks.first() else return
   var wire = Wire(first.panel.model)
-  for block in band.blocks {
-    model = block.panel.model
-    if wire.model != model { wire = Wire(model) }
-    bytes = feeds[block.output][block.start..]
-    planes.merge(bytes, model.scan_steps, model.plane_size(), plan.depth, edit wire.samples)
-    wire.scatter(block.panel, plan.wall.width, band.top, edit rows)
+  (frame_width, depth) = (plan.wall.width, plan.depth)
+  for position, block in band.blocks {
+    panel = block.panel
+    if wire.model != panel.model { wire = Wire(panel.model) }
+    coming = Lookahead.for_planes(panel, panel, frame_width, band.top, depth)
+    (steps, size) = (panel.model.scan_steps, wire.plane_size)
+    planes.merge(
+      feeds[block.output][block.start..],
+      steps,
+      size,
+      depth,
+      edit wire.samples,
+      rows,
+      coming,
+    )
+
+    next = band.blocks.get(position + 1) else block
+    wire.scatter(panel, frame_width, band.top, edit rows, feeds[next.output][next.start..], depth)
   }
 }

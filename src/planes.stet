@@ -2,6 +2,7 @@
 // after another, lowest first, and the step's sample i is bit i % 8 of byte i / 8 in each.
 
 import ./budget
+import ./lookahead { Lookahead }
 import ./vectors { Tile, lanes }
 import ./wall { Depth, colors, max_length }
 
@@ -17,21 +18,24 @@ pub type PlaneSize = Int where 1 <= it <= colors * max_length * max_length / 8
 
 // Splits `steps` scan steps into the start of `planes`, and may spoil the bytes just after them.
 // `samples` needs a batch to spare at its end. Returns the OR of the samples that it read, which
-// tells the caller whether any was too bright for the depth.
+// tells the caller whether any was too bright for the depth. `frame` is only prefetched from.
 pub simd fn split(
   samples: [u16],
   steps: Size,
   size: PlaneSize,
   depth: Depth,
   edit planes: [u8],
+  frame: [u16],
+  coming: Lookahead,
 ) -> u16 {
+  var ahead = copy coming
   var seen = [u16(0); lanes], spare = [u8(0); 16 * batch_bytes]
   for step in 0..steps {
     for start in 0..size by batch_bytes {
       at = batch_start(start, size)
       from = 8 * (step * size + at)
       to = step * size * depth + at
-      prefetch_share(planes, (step + 1) * size + at, depth)
+      ahead.pace_planes(frame, planes, 8 * min(size, batch_bytes))
       batch = samples[from..from + batch_samples]
       has_room = to + span(size, depth) <= planes.size
       edit out = if has_room { planes[to..] } else { spare[..] }
@@ -45,11 +49,6 @@ pub simd fn split(
   var all: u16 = 0
   for k in 0..lanes { all |= seen[k] }
   all
-}
-
-// Each batch asks for its share of the next step's planes.
-inline fn prefetch_share(planes: [u8], at: Size, depth: Depth) {
-  for line in 0..depth { planes.prefetch(depth * at + batch_bytes * line) }
 }
 
 // A step's last batch overlaps the one before. If its planes are shorter than one batch, each runs
@@ -101,14 +100,23 @@ inline fn split_tile(samples: [u16], edit seen: [u16; lanes]) -> Tile {
 }
 
 // Undoes `split`, and may spoil the batch that `samples` has to spare.
-pub simd fn merge(planes: [u8], steps: Size, size: PlaneSize, depth: Depth, edit samples: [u16]) {
+pub simd fn merge(
+  planes: [u8],
+  steps: Size,
+  size: PlaneSize,
+  depth: Depth,
+  edit samples: [u16],
+  frame: [u16],
+  coming: Lookahead,
+) {
+  var ahead = copy coming
   var spare = [u8(0); 16 * batch_bytes]
   for step in 0..steps {
     for start in 0..size by batch_bytes {
       at = batch_start(start, size)
       from = step * size * depth + at
       to = 8 * (step * size + at)
-      prefetch_share(planes, (step + 1) * size + at, depth)
+      ahead.pace_planes(frame, planes, 8 * min(size, batch_bytes))
       has_room = from + span(size, depth) <= planes.size
       if not has_room {
         spare[..depth * size].copy_from(planes[from..from + depth * size])

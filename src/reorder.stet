@@ -2,13 +2,10 @@
 // the step, then by color, and then by the panel's own column. Each line is padded to a multiple of
 // 8 samples, so a sample in wire order stands for one bit of each plane.
 
+import ./lookahead { Lookahead, samples_per_cache_line }
 import ./planes
 import ./vectors
-import ./wall { Length, Model, Panel, colors, max_length }
-
-// A panel's rows are too short, and too far apart in the frame, for the processor to see the next
-// one coming. So each is asked for this many rows early.
-const rows_ahead = 8
+import ./wall { Depth, Length, Model, Panel, colors, max_length }
 
 // The samples from one row of a frame to the next, going down or up.
 type Stride = Int where -colors * max_length <= it <= colors * max_length
@@ -16,6 +13,7 @@ type Stride = Int where -colors * max_length <= it <= colors * max_length
 // Room for one panel's samples in wire order. Panels of one model can use it in turn.
 pub type Wire {
   pub readonly model: Model,
+  pub readonly plane_size: planes.PlaneSize,
   // Padding has to be dark, so `gather` never writes to it. There's a batch to spare at the end.
   pub samples: List<u16>,
   // Where each color of each of the panel's own rows starts: from its top, and from its bottom.
@@ -40,7 +38,7 @@ pub fn Wire.new(model: Model) -> Wire {
   }
 
   samples = List.filled(8 * model.scan_steps * plane_size + planes.batch_samples, u16(0))
-  Wire { model, samples, lines_down, lines_up }
+  Wire { model, plane_size, samples, lines_down, lines_up }
 }
 
 // How some of a panel's lines lie in a frame, from its top left pixel there.
@@ -49,10 +47,19 @@ type Patch {
   length: Length,     // The samples in each.
   is_reversed: Bool,  // They run leftward or upward in the frame.
   stride: Stride,
+  block: [u8],  // The one that's needed next, which is only prefetched from.
+  coming: Lookahead,
 }
 
-// Copies the panel's pixels from the frame.
-pub fn Wire.gather(edit self, frame: [u16], frame_width: Length, panel: Panel) {
+// Copies the panel's pixels from the frame, and prefetches the start of a block of this depth.
+pub fn Wire.gather(
+  edit self,
+  frame: [u16],
+  frame_width: Length,
+  panel: Panel,
+  block: [u8],
+  depth: Depth,
+) {
   require panel.model == @model
 
   area = frame[(panel.y * frame_width + panel.x) * colors..]
@@ -61,6 +68,8 @@ pub fn Wire.gather(edit self, frame: [u16], frame_width: Length, panel: Panel) {
     length: @model.width,
     is_reversed: is_reversed(panel),
     stride: colors * frame_width,
+    block,
+    coming: Lookahead.for_reordering(panel, frame_width, depth),
   }
 
   match (panel.is_sideways(), lanes_for(patch, panel)) {
@@ -77,7 +86,15 @@ pub fn Wire.gather(edit self, frame: [u16], frame_width: Length, panel: Panel) {
 
 // Undoes `gather`, for the part of the panel that's in `rows`, which are the frame's from `top` on.
 // It leaves the rest of them as they were.
-pub fn Wire.scatter(self, panel: Panel, frame_width: Length, top: Size, edit rows: [u16]) {
+pub fn Wire.scatter(
+  self,
+  panel: Panel,
+  frame_width: Length,
+  top: Size,
+  edit rows: [u16],
+  block: [u8],
+  depth: Depth,
+) {
   require panel.model == @model
 
   stride = colors * frame_width
@@ -94,7 +111,8 @@ pub fn Wire.scatter(self, panel: Panel, frame_width: Length, top: Size, edit row
   }
 
   wire = @samples[skipped..]
-  patch = Patch { lines: shown, length, is_reversed: is_reversed(panel), stride }
+  coming = Lookahead.for_reordering(panel, frame_width, depth)
+  patch = Patch { lines: shown, length, is_reversed: is_reversed(panel), stride, block, coming }
   match (panel.is_sideways(), lanes_for(patch, panel)) {
     (true, 32) => scatter_columns<32>(wire, patch, edit area)
     (true, 16) => scatter_columns<16>(wire, patch, edit area)
@@ -119,6 +137,10 @@ fn lanes_for(patch: Patch, panel: Panel) -> Int {
   if patch.length < 16 { 8 } else if patch.length < 32 { 16 } else { 32 }
 }
 
+inline fn cache_lines(samples: Size) -> Size {
+  (samples + samples_per_cache_line - 1) / samples_per_cache_line
+}
+
 // Where n samples start in a line, if they're `offset` from its top or left end in the frame.
 inline fn Patch.column(self, offset: Int, n: Int) -> Int {
   if @is_reversed { @length - n - offset } else { offset }
@@ -137,6 +159,7 @@ inline fn each_column_sample(patch: Patch, visit: fn(Size, Size)) {
 simd fn gather_rows<n>(area: [u16], patch: Patch, edit wire: [u16]) {
   require 0 < n <= patch.length
 
+  var ahead = copy patch.coming
   Patch { lines, length, stride, .. } = patch
   line_size = (length + 7) / 8 * 8
   for down in 0..lines.size / colors {
@@ -144,10 +167,7 @@ simd fn gather_rows<n>(area: [u16], patch: Patch, edit wire: [u16]) {
     edit out = wire[lines[colors * down]..lines[colors * down] + colors * line_size]
     for start in 0..length by n {
       across = min(start, length - n)
-      for i in 0..colors {
-        area.prefetch((down + rows_ahead) * stride + colors * across + n * i)
-      }
-
+      ahead.pace_reordering(area, patch.block, cache_lines(colors * n))
       var mixed = [[u16(0); n]; colors]
       for i in 0..colors {
         for k in 0..n { mixed[i][k] = pixels[colors * across + i * n + k] }
@@ -173,17 +193,16 @@ inline fn store_lines<n>(parts: [[u16; n]; colors], edit out: [u16], at: Size, l
 simd fn scatter_rows<n>(wire: [u16], patch: Patch, edit area: [u16]) {
   require 0 < n <= patch.length
 
+  var ahead = copy patch.coming
   Patch { lines, length, stride, .. } = patch
   line_size = (length + 7) / 8 * 8
   for down in 0..lines.size / colors {
     source = wire[lines[colors * down]..lines[colors * down] + colors * line_size]
-    edit pixels = area[down * stride..down * stride + colors * length]
     for start in 0..length by n {
       across = min(start, length - n)
-      for i in 0..colors {
-        pixels.prefetch(rows_ahead * stride + colors * across + n * i)
-      }
-
+      ahead.pace_reordering(area, patch.block, cache_lines(colors * n))
+      to = down * stride + colors * across
+      edit pixels = area[to..to + colors * n]
       column = patch.column(across, n)
       var parts = [[u16(0); n]; colors]
       for color in 0..colors {
@@ -191,9 +210,9 @@ simd fn scatter_rows<n>(wire: [u16], patch: Patch, edit area: [u16]) {
       }
 
       if patch.is_reversed {
-        store_lines(vectors.mix_colors(parts, true), edit pixels, colors * across, n)
+        store_lines(vectors.mix_colors(parts, true), edit pixels, 0, n)
       } else {
-        store_lines(vectors.mix_colors(parts, false), edit pixels, colors * across, n)
+        store_lines(vectors.mix_colors(parts, false), edit pixels, 0, n)
       }
     }
   }
@@ -204,6 +223,7 @@ simd fn scatter_rows<n>(wire: [u16], patch: Patch, edit area: [u16]) {
 simd fn gather_columns<n>(area: [u16], patch: Patch, edit wire: [u16]) {
   require n > 0, n % 8 == 0, n <= patch.length, patch.lines.size >= 8
 
+  var ahead = copy patch.coming
   Patch { lines, length, .. } = patch
   for start in 0..length by n {
     down = min(start, length - n)
@@ -211,6 +231,7 @@ simd fn gather_columns<n>(area: [u16], patch: Patch, edit wire: [u16]) {
     column = patch.column(down, n)
     for strip in 0..lines.size by 8 {
       across = min(strip, lines.size - 8)
+      ahead.pace_reordering(area, patch.block, cache_lines(8 * n))
       turned = vectors.transpose_samples(load_strip<n>(area, origin + across, step))
       for i in 0..8 {
         edit out = wire[lines[across + i] + column..lines[across + i] + column + n]
@@ -223,6 +244,7 @@ simd fn gather_columns<n>(area: [u16], patch: Patch, edit wire: [u16]) {
 simd fn scatter_columns<n>(wire: [u16], patch: Patch, edit area: [u16]) {
   require n > 0, n % 8 == 0, n <= patch.length, patch.lines.size >= 8
 
+  var ahead = copy patch.coming
   Patch { lines, length, .. } = patch
   for start in 0..length by n {
     down = min(start, length - n)
@@ -230,6 +252,7 @@ simd fn scatter_columns<n>(wire: [u16], patch: Patch, edit area: [u16]) {
     column = patch.column(down, n)
     for strip in 0..lines.size by 8 {
       across = min(strip, lines.size - 8)
+      ahead.pace_reordering(area, patch.block, cache_lines(8 * n))
       var tile = [[u16(0); n]; 8]
       for i in 0..8 {
         line = wire[lines[across + i] + column..lines[across + i] + column + n]
