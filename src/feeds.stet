@@ -6,9 +6,10 @@ import ./bands { Band }
 import ./budget
 import ./lookahead { Lookahead }
 import ./planes
-import ./planning { Plan, Route }
+import ./planning { Plan }
 import ./reorder { Wire }
-import ./wall { Chain, Model, Panel, colors }
+import ./runs { Run, Runs }
+import ./wall { Panel, colors }
 
 pub type FrameError =
   | wrong_frame_size(Size)  // The samples that a frame should have.
@@ -64,36 +65,26 @@ fn write_feeds(plan: Plan, frame: [u16], edit feeds: [List<u8>]) fails FrameErro
   if frame.size != frame_size(plan) { fail :wrong_frame_size(frame_size(plan)) }
 
   feeds.parallel_each((output, edit feed) => {
-    route = plan.routes[output]
-    parallel.parts(edit feed, chain_bounds(plan, route), (index, edit blocks) => {
-      write_chain(plan, plan.wall.chains[route.chains[index]], frame, edit blocks)
+    Runs { runs, bounds } = plan.runs[output]
+    parallel.parts(edit feed, bounds, (index, edit blocks) => {
+      Run { chain, first, end } = runs[index]
+      write_panels(plan, plan.wall.chains[chain].panels[first..end], frame, edit blocks)
     })
   })
 }
 
 fn frame_size(plan: Plan) -> Size { plan.wall.width * plan.wall.height * colors }
 
-// Where each of the route's chains starts in its feed, and then where the last one ends.
-fn chain_bounds(plan: Plan, route: Route) -> List<Int> {
-  var bounds: List<Int> = [0], end = 0
-  for chain in route.chains {
-    end += plan.wall.chains[chain].size(plan.depth)
-    bounds.push(end)
-  }
-
-  bounds
-}
-
-fn write_chain(plan: Plan, chain: Chain, frame: [u16], edit blocks: [u8]) fails FrameError {
-  first = chain.panels.first() else return
+fn write_panels(plan: Plan, panels: [Panel], frame: [u16], edit blocks: [u8]) fails FrameError {
+  first = panels.first() else return
   var wire = Wire(first.model), at = 0
   (frame_width, depth) = (plan.wall.width, plan.depth)
-  for position, panel in chain.panels {
+  for position, panel in panels {
     if wire.model != panel.model { wire = Wire(panel.model) }
     edit block = blocks[at..]
     wire.gather(frame, frame_width, panel, block, depth)
 
-    next = chain.panels.get(position + 1) else panel
+    next = panels.get(position + 1) else panel
     coming = Lookahead.for_planes(panel, next, frame_width, 0, depth)
     (steps, size) = (panel.model.scan_steps, wire.plane_size)
     seen = planes.split(wire.samples, steps, size, depth, edit block, frame, coming)

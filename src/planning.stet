@@ -3,6 +3,7 @@
 import ./bands { Band }
 import ./budget
 import ./packing { Packing }
+import ./runs { Runs }
 import ./wall { Depth, LayoutError, Wall }
 
 // What one output sends for each frame.
@@ -17,6 +18,8 @@ pub type Plan {
   pub readonly wall: Wall,
   pub readonly depth: Depth,
   pub readonly routes: List<Route>,
+  // How converting each feed, and drawing a preview, are shared among cores.
+  internal readonly runs: List<Runs>,
   internal readonly bands: List<Band>,
 }
   claim @routes.size == @wall.outputs.size
@@ -134,8 +137,9 @@ fn Plan.of(take setup: Wall, depth: Depth, output_of: [Int]) -> Plan {
     if route.size > route.capacity { panic("the division of the chains overloads an output") }
   }
 
-  cut = bands.of_wall(setup, depth, routes.map(route => route.chains))
-  Plan { wall: setup, depth, routes, bands: cut }
+  feed_runs = routes.map(route => runs.of_feed(setup, depth, route.chains))
+  frame_bands = bands.of_wall(setup, depth, routes.map(route => route.chains))
+  Plan { wall: setup, depth, routes, runs: feed_runs, bands: frame_bands }
 }
 
 // The picoseconds for which a panel holds each plane of each scan step, starting with plane 0.

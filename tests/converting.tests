@@ -73,6 +73,15 @@ test "a pixel that's too bright is refused, and leaves the feeds dark" {
   expect feeds == [List.filled(plan.routes[0].size, u8(0))]
 }
 
+test "a chain that's converted in several runs reports its first panel that's too bright" {
+  panels = List.filled_by(4, i => Panel { model: model_of(256, 256, 32), x: 768 - 256 * i, y: 0 })
+  plan = lightwall.plan(one_chain(1024, 256, panels), 1)
+  var frame = List.filled(3 * 1024 * 256, u16(0))
+  frame[0] = 2
+  frame[3 * (1024 + 600)] = 2
+  expect lightwall.convert(plan, frame) fails :too_bright(600, 1)
+}
+
 test "a pixel that no panel shows may be too bright" {
   plan = lightwall.plan(one_chain(2, 1, [Panel { model: model_of(1, 1, 1), x: 0, y: 0 }]), 1)
   expect lightwall.convert(plan, [1, 0, 1, 9, 9, 9]) == [[1, 0, 1]]
