@@ -49,22 +49,30 @@ pub fn write(plan: Plan, frame: [u16], edit feeds: List<List<u8>>) fails FrameEr
 
   feeds.truncate(plan.routes.size)
   feeds.grow_to(plan.routes.size, [])
-  for output, route in plan.routes {
-    feeds[output].truncate(route.size)
-    feeds[output].grow_to(route.size, 0)
-  }
 
   // Brightness is checked on the way, since a pass of its own would read the whole frame again.
   write_feeds(plan, frame, edit feeds) catch e {
-    for edit feed in feeds { feed.fill(0) }
+    for output, route in plan.routes {
+      resize(edit feeds[output], route.size)
+      feeds[output].fill(0)
+    }
+
     fail e
   }
+}
+
+fn resize(edit feed: List<u8>, size: Size) {
+  // Growing would write zeros, even to pages that come clear from the system.
+  if feed.is_empty() { feed = List.filled(size, 0) }
+  feed.truncate(size)
+  feed.grow_to(size, 0)
 }
 
 fn write_feeds(plan: Plan, frame: [u16], edit feeds: [List<u8>]) fails FrameError {
   if frame.size != frame_size(plan) { fail :wrong_frame_size(frame_size(plan)) }
 
   feeds.parallel_each((output, edit feed) => {
+    resize(edit feed, plan.routes[output].size)
     Runs { runs, bounds } = plan.runs[output]
     parallel.parts(edit feed, bounds, (index, edit blocks) => {
       Run { chain, first, end } = runs[index]

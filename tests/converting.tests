@@ -91,3 +91,10 @@ test "a frame of the wrong size is refused" {
   plan = lightwall.plan(one_chain(2, 2, []), 8)
   expect lightwall.convert(plan, List.filled(each(0, 11, 13), u16(0))) fails :wrong_frame_size(12)
 }
+
+test "a refused frame leaves dark feeds of the plan's sizes, whatever was passed in" {
+  plan = lightwall.plan(one_chain(2, 1, [Panel { model: model_of(1, 1, 1), x: 0, y: 0 }]), 1)
+  var feeds = List.filled(each(0, 1, 3), List.filled(each(0, 2, 9), u8(7)))
+  expect lightwall.convert_into(plan, List.filled(each(5, 6), u16(2)), edit feeds) fails _
+  expect feeds == [[0, 0, 0]]
+}
