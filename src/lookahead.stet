@@ -8,7 +8,7 @@
 
 import ./wall { Depth, Length, Panel, colors }
 
-pub const samples_per_cache_line = 32
+const samples_per_cache_line = 32
 
 const lead_bytes = 8192
 const lead_samples = 6144
@@ -16,15 +16,17 @@ const lead_samples = 6144
 // A sideways panel is read this many rows at a time, so a shorter lead would be none.
 const least_sideways_lead = 32
 
+type Offset = Int where 0 <= it < 1 << 48
+
 // Some rows of a frame and some bytes of a block, which are still to be asked for.
 pub type Lookahead {
-  row_start: Int,
-  rows_end: Int,
-  row_size: Int,
-  stride: Int,
-  across: Int = 0,
-  byte: Int,
-  bytes_end: Int,
+  row_start: Size,
+  rows_end: Offset,
+  row_size: Offset,
+  stride: Offset,
+  across: Size = 0,
+  byte: Size,
+  bytes_end: Offset,
   // How far a block gets in the time that a frame gets through a cache line.
   bytes_per_line: Int where 0 <= it <= 64,
 }
@@ -83,32 +85,38 @@ fn lead_rows(panel: Panel) -> Length {
   min(max(lead_samples / (colors * panel.hung_width()), least), panel.hung_height())
 }
 
-// Keeps up with reordering that's about to go through so many of the frame's cache lines.
-pub inline fn Lookahead.pace_reordering(edit self, frame: [u16], block: [u8], lines: Int) {
+// Keeps up with reordering that's about to go through so many of the frame's samples.
+pub inline fn Lookahead.pace_reordering(edit self, frame: [u16], block: [u8], samples: Size) {
   if @row_start < @rows_end {
-    for _ in 0..lines {
-      frame.prefetch(@row_start + @across)
-      @across += samples_per_cache_line
-      if @across >= @row_size { (@row_start, @across) = (@row_start + @stride, 0) }
-    }
+    @ask_for_rows(frame, samples)
   } else if @byte < @bytes_end {
-    @ask_for_bytes(block, lines)
+    @ask_for_bytes(block, samples)
   }
 }
 
-// Keeps up with a batch of planes that has so many samples, of which there are at most 512.
-pub inline fn Lookahead.pace_planes(edit self, frame: [u16], block: [u8], samples: Int) {
-  if @byte < @bytes_end { return @ask_for_bytes(block, 16) }
-
-  @across += samples
-  while @across > 0 and @row_start < @rows_end {
-    for at in 0..@row_size by samples_per_cache_line { frame.prefetch(@row_start + at) }
-    @row_start += @stride
-    @across -= @row_size
+// Keeps up with splitting or merging that's about to go through so many samples.
+pub inline fn Lookahead.pace_planes(edit self, frame: [u16], block: [u8], samples: Size) {
+  if @byte < @bytes_end {
+    @ask_for_bytes(block, 512)
+  } else if @row_start < @rows_end {
+    @ask_for_rows(frame, samples)
   }
 }
 
-inline fn Lookahead.ask_for_bytes(edit self, block: [u8], lines: Int) {
+// A row is asked for three cache lines at a time, which is a whole number of pixels.
+inline fn Lookahead.ask_for_rows(edit self, frame: [u16], samples: Size) {
+  var owed = Int(samples)
+  while owed > 0 {
+    at = @row_start + min(@across, @row_size - 2 * samples_per_cache_line - 1)
+    for line in 0..colors { frame.prefetch(at + line * samples_per_cache_line) }
+    owed -= colors * samples_per_cache_line
+    @across += colors * samples_per_cache_line
+    if @across >= @row_size { (@row_start, @across) = (@row_start + @stride, 0) }
+  }
+}
+
+inline fn Lookahead.ask_for_bytes(edit self, block: [u8], samples: Size) {
+  lines = (samples + samples_per_cache_line - 1) / samples_per_cache_line
   for line in 0..lines { block.prefetch(@byte + line * @bytes_per_line) }
   @byte += lines * @bytes_per_line
 }

@@ -2,7 +2,7 @@
 // the step, then by color, and then by the panel's own column. Each line is padded to a multiple of
 // 8 samples, so a sample in wire order stands for one bit of each plane.
 
-import ./lookahead { Lookahead, samples_per_cache_line }
+import ./lookahead { Lookahead }
 import ./planes
 import ./vectors
 import ./wall { Depth, Length, Model, Panel, colors, max_length }
@@ -137,10 +137,6 @@ fn lanes_for(patch: Patch, panel: Panel) -> Int {
   if patch.length < 16 { 8 } else if patch.length < 32 { 16 } else { 32 }
 }
 
-inline fn cache_lines(samples: Size) -> Size {
-  (samples + samples_per_cache_line - 1) / samples_per_cache_line
-}
-
 // Where n samples start in a line, if they're `offset` from its top or left end in the frame.
 inline fn Patch.column(self, offset: Int, n: Int) -> Int {
   if @is_reversed { @length - n - offset } else { offset }
@@ -167,7 +163,7 @@ simd fn gather_rows<n>(area: [u16], patch: Patch, edit wire: [u16]) {
     edit out = wire[lines[colors * down]..lines[colors * down] + colors * line_size]
     for start in 0..length by n {
       across = min(start, length - n)
-      ahead.pace_reordering(area, patch.block, cache_lines(colors * n))
+      ahead.pace_reordering(area, patch.block, colors * n)
       var mixed = [[u16(0); n]; colors]
       for i in 0..colors {
         for k in 0..n { mixed[i][k] = pixels[colors * across + i * n + k] }
@@ -200,7 +196,7 @@ simd fn scatter_rows<n>(wire: [u16], patch: Patch, edit area: [u16]) {
     source = wire[lines[colors * down]..lines[colors * down] + colors * line_size]
     for start in 0..length by n {
       across = min(start, length - n)
-      ahead.pace_reordering(area, patch.block, cache_lines(colors * n))
+      ahead.pace_reordering(area, patch.block, colors * n)
       to = down * stride + colors * across
       edit pixels = area[to..to + colors * n]
       column = patch.column(across, n)
@@ -231,7 +227,7 @@ simd fn gather_columns<n>(area: [u16], patch: Patch, edit wire: [u16]) {
     column = patch.column(down, n)
     for strip in 0..lines.size by 8 {
       across = min(strip, lines.size - 8)
-      ahead.pace_reordering(area, patch.block, cache_lines(8 * n))
+      ahead.pace_reordering(area, patch.block, 8 * n)
       turned = vectors.transpose_samples(load_strip<n>(area, origin + across, step))
       for i in 0..8 {
         edit out = wire[lines[across + i] + column..lines[across + i] + column + n]
@@ -252,7 +248,7 @@ simd fn scatter_columns<n>(wire: [u16], patch: Patch, edit area: [u16]) {
     column = patch.column(down, n)
     for strip in 0..lines.size by 8 {
       across = min(strip, lines.size - 8)
-      ahead.pace_reordering(area, patch.block, cache_lines(8 * n))
+      ahead.pace_reordering(area, patch.block, 8 * n)
       var tile = [[u16(0); n]; 8]
       for i in 0..8 {
         line = wire[lines[across + i] + column..lines[across + i] + column + n]
