@@ -2,13 +2,13 @@
 // block for each of its panels, and a block is the planes of each of the panel's scan steps.
 
 import parallel
-import ./bands { Band }
+import ./bands as banding { Band }
 import ./budget
 import ./lookahead { Lookahead }
 import ./planes
 import ./planning { Plan }
 import ./reorder { Wire }
-import ./runs { Run, Runs }
+import ./runs as running { Run, Runs }
 import ./wall { Panel, colors }
 
 pub type FrameError =
@@ -73,7 +73,7 @@ fn write_feeds(plan: Plan, frame: [u16], edit feeds: [List<u8>]) fails FrameErro
 
   feeds.parallel_each((output, edit feed) => {
     resize(edit feed, plan.routes[output].size)
-    Runs { runs, bounds } = plan.runs[output]
+    Runs { runs, bounds } = running.of_feed(plan.wall, plan.depth, plan.routes[output].chains)
     parallel.parts(edit feed, bounds, (index, edit blocks) => {
       Run { chain, first, end } = runs[index]
       write_panels(plan, plan.wall.chains[chain].panels[first..end], frame, edit blocks)
@@ -124,10 +124,11 @@ pub fn read(plan: Plan, feeds: [List<u8>], edit frame: List<u16>) fails FeedErro
   is_new = frame.size != frame_size(plan)
   if is_new { frame = List.filled(frame_size(plan), 0) }
 
-  var bounds = plan.bands.map(band => band.top * plan.wall.width * colors)
+  bands = banding.of_plan(plan)
+  var bounds = bands.map(band => band.top * plan.wall.width * colors)
   bounds.push(frame.size)
   parallel.parts(edit frame, bounds, (index, edit rows) => {
-    band = plan.bands[index]
+    band = bands[index]
     if not is_new and band.lit_pixels() * colors < rows.size { rows.fill(0) }
     read_band(plan, band, feeds, edit rows)
   })

@@ -1,9 +1,7 @@
 // Decides whether a wall can be driven at a depth, and which chains each output then carries.
 
-import ./bands { Band }
 import ./budget
 import ./packing { Packing }
-import ./runs { Runs }
 import ./wall { Depth, LayoutError, Wall }
 
 // What one output sends for each frame.
@@ -18,9 +16,6 @@ pub type Plan {
   pub readonly wall: Wall,
   pub readonly depth: Depth,
   pub readonly routes: List<Route>,
-  // How converting each feed, and drawing a preview, are shared among cores.
-  internal readonly runs: List<Runs>,
-  internal readonly bands: List<Band>,
 }
   claim @routes.size == @wall.outputs.size
 
@@ -40,8 +35,6 @@ pub type Plan {
       budget.tick_ps(panel.model, @wall.frame_rate, @depth) is not none
     }
   }
-
-pub Plan is Equal
 
 spec fn chain_size(setup: Wall, chain: Int, depth: Depth) -> Int {
   if 0 <= chain < setup.chains.size { setup.chains[chain].size(depth) } else { 0 }
@@ -137,9 +130,7 @@ fn Plan.of(take setup: Wall, depth: Depth, output_of: [Int]) -> Plan {
     if route.size > route.capacity { panic("the division of the chains overloads an output") }
   }
 
-  feed_runs = routes.map(route => runs.of_feed(setup, depth, route.chains))
-  frame_bands = bands.of_wall(setup, depth, routes.map(route => route.chains))
-  Plan { wall: setup, depth, routes, runs: feed_runs, bands: frame_bands }
+  Plan { wall: setup, depth, routes }
 }
 
 // The picoseconds for which a panel holds each plane of each scan step, starting with plane 0.

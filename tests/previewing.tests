@@ -52,10 +52,14 @@ test "a frame that's reused keeps nothing of the last picture" (seed: u64) {
   }
 }
 
-test "plans can be compared" {
-  wall = staggered_wall(:left)
-  expect lightwall.plan(wall, 12) == lightwall.plan(wall, 12)
-  expect lightwall.plan(wall, 12) != lightwall.plan(wall, 11)
+test "callers can compare plans, and take one apart" {
+  setup = staggered_wall(:left)
+  plan = lightwall.plan(setup, 12)
+  expect plan == lightwall.plan(setup, 12) and plan != lightwall.plan(setup, 11)
+
+  // A new field would stop this from compiling.
+  lightwall.Plan { wall, depth, routes } = plan
+  expect wall == setup and depth == 12 and routes.size == 2
 }
 
 test "feeds that don't match the plan are refused" {
