@@ -6,7 +6,7 @@ import ./bands as banding { Band }
 import ./budget
 import ./lookahead { Lookahead }
 import ./planes
-import ./planning { Plan }
+import ./planning { Plan, Route }
 import ./reorder { Wire }
 import ./runs as running { Run, Runs }
 import ./wall { Panel, colors }
@@ -51,33 +51,41 @@ pub fn write(plan: Plan, frame: [u16], edit feeds: List<List<u8>>) fails FrameEr
   feeds.grow_to(plan.routes.size, [])
 
   // Brightness is checked on the way, since a pass of its own would read the whole frame again.
-  write_feeds(plan, frame, edit feeds) catch e {
-    for output, route in plan.routes {
-      resize(edit feeds[output], route.size)
-      feeds[output].fill(0)
+  // Each pass keeps its problem instead of failing, so that every feed gets its size.
+  is_size_right = frame.size == frame_size(plan)
+  var problems = List<FrameError?>.filled(feeds.size, none)
+  parallel.each_index(feeds.size, output => {
+    edit feed = feeds[output]
+    route = plan.routes[output]
+    resize(edit feed, route.size)
+    if is_size_right {
+      write_feed(plan, route, frame, edit feed) catch e { problems[output] = e }
     }
+  })
 
-    fail e
+  if not is_size_right { problems.push(FrameError.wrong_frame_size(frame_size(plan))) }
+  for problem in problems {
+    if problem is some(e) {
+      for edit feed in feeds { feed.fill(0) }
+      fail e
+    }
   }
 }
 
 fn resize(edit feed: List<u8>, size: Size) {
+  claim feed.size == size
+
   // Growing would write zeros, even to pages that come clear from the system.
   if feed.is_empty() { feed = List.filled(size, 0) }
   feed.truncate(size)
   feed.grow_to(size, 0)
 }
 
-fn write_feeds(plan: Plan, frame: [u16], edit feeds: [List<u8>]) fails FrameError {
-  if frame.size != frame_size(plan) { fail :wrong_frame_size(frame_size(plan)) }
-
-  feeds.parallel_each((output, edit feed) => {
-    resize(edit feed, plan.routes[output].size)
-    Runs { runs, bounds } = running.of_feed(plan.wall, plan.depth, plan.routes[output].chains)
-    parallel.parts(edit feed, bounds, (index, edit blocks) => {
-      Run { chain, first, end } = runs[index]
-      write_panels(plan, plan.wall.chains[chain].panels[first..end], frame, edit blocks)
-    })
+fn write_feed(plan: Plan, route: Route, frame: [u16], edit feed: [u8]) fails FrameError {
+  Runs { runs, bounds } = running.of_feed(plan.wall, plan.depth, route.chains)
+  parallel.parts(edit feed, bounds, (index, edit blocks) => {
+    Run { chain, first, end } = runs[index]
+    write_panels(plan, plan.wall.chains[chain].panels[first..end], frame, edit blocks)
   })
 }
 

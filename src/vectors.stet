@@ -11,7 +11,7 @@ pub type Tile = [[u16; lanes]; 8]
 // Swaps the rows and columns of each square, in a tile whose vectors have n lanes.
 pub inline fn transpose_samples<n>(tile: [[u16; n]; 8]) -> [[u16; n]; 8] {
   require n % 8 == 0
-  tested claim every i in 0..8 {
+  claim every i in 0..8 {
     every k in 0..n { result[i][k] == tile[k % 8][k / 8 * 8 + i] }
   }
 

@@ -82,6 +82,14 @@ test "a chain that's converted in several runs reports its first panel that's to
   expect lightwall.convert(plan, frame) fails :too_bright(600, 1)
 }
 
+test "of two outputs with a pixel that's too bright, the first is reported" {
+  chains = [1, 0].map(x => Chain { panels: [Panel { model: model_of(1, 1, 1), x, y: 0 }] })
+  outputs = List.filled(2, Output { bits_per_second: 1000 })
+  plan = lightwall.plan(Wall { ..one_chain(2, 1, []), chains, outputs }, 1)
+  expect plan.routes.map(route => route.chains) == [[0], [1]]
+  expect lightwall.convert(plan, [2, 0, 0, 0, 0, 2]) fails :too_bright(1, 0)
+}
+
 test "a pixel that no panel shows may be too bright" {
   plan = lightwall.plan(one_chain(2, 1, [Panel { model: model_of(1, 1, 1), x: 0, y: 0 }]), 1)
   expect lightwall.convert(plan, [1, 0, 1, 9, 9, 9]) == [[1, 0, 1]]
