@@ -49,6 +49,7 @@ with `stet build demo/main.stet -o tmp/demo && tmp/demo`.
 | `convert(plan, frame)` | Returns a feed for each output. |
 | `convert_into(plan, frame, edit feeds)` | The same, reusing the feeds' memory. If it fails, they're dark. |
 | `preview(plan, feeds)` | Returns the frame that the feeds would show, with black between panels. |
+| `preview_into(plan, feeds, edit frame)` | The same, reusing the frame's memory. If it fails, that's unchanged. |
 
 A frame is `u16` samples: rows from the top, and red, green and blue for each pixel. A sample is a
 linear brightness below 2 to the power of the plan's depth. A brighter one is refused as
@@ -84,10 +85,24 @@ longest that lets it show every plane of every step in one frame.
 
 ## Speed
 
-For a 3872 by 2112 wall of 264 panels at 16 bits, on a Xeon with AVX2, `convert_into` takes 4 to 6 ms
-on four cores and about 15 ms on one. Each chain is converted on one core. `preview` uses only one,
-and takes about 25 ms. Panels under 16 LEDs wide or 3 high are reordered without vectors. To time
-your machine, run `stet build test/full_size.stet -o tmp/timing && tmp/timing 20`.
+For video, call `convert_into` and `preview_into`, since new memory has to be cleared first. All four
+calls use every core. These are milliseconds for a frame, on four cores of an AMD EPYC with AVX-512,
+with panels hung in a mix of rotations:
+
+| Wall | `convert_into` | `preview_into` | `convert` | `preview` |
+|-|-|-|-|-|
+| 3872 by 2112 at 16 bits, 264 panels of 176 by 176 | 1.9 | 1.8 | 2.2 | 2.8 |
+| 3840 by 2176 at 10 bits, 4,080 panels of 64 by 32 | 1.4 | 1.5 | 1.6 | 2.8 |
+
+Most of that is waiting for memory. On one core the first two calls take 3.5 to 5 ms, and with only
+AVX2 they take 2 to 2.7 ms on four. Each busy core needs scratch space for one panel's samples.
+
+A wall that's one huge panel uses just one core. Previews are slower where panels are staggered,
+since some are then decoded twice. Panels under 8 LEDs wide, and sideways ones under 3 high, are
+reordered without vectors.
+
+To time your machine, run `stet build bench/shoot.stet -o tmp/shoot && tmp/shoot`, which plays a shot
+of 480 frames on each wall. Add the argument `fresh` for the last two columns.
 
 ## What's proved
 
@@ -104,6 +119,7 @@ your machine, run `stet build test/full_size.stet -o tmp/timing && tmp/timing 20
 - That the feeds have the right bits in the right places. A slow model of the panels plays random
   walls' feeds a bit at a time, and each LED has to be on for exactly its pixel's brightness.
 - That the preview matches that model for any bytes, and gives back each sample of a 4K frame.
+  That a reused frame keeps nothing of its last picture.
 - That a wall that fits is accepted, that `plan` succeeds at the depth that it reported, and that no
   deeper one fits. Small walls are compared with trying every division.
 - That bad layouts, frames and feeds are refused.

@@ -16,6 +16,7 @@ const lead_samples = 6144
 // A sideways panel is read this many rows at a time, so a shorter lead would be none.
 const least_sideways_lead = 32
 
+// A place in the largest frame, or in its block, with room to add to it.
 type Offset = Int where 0 <= it < 1 << 48
 
 // Some rows of a frame and some bytes of a block, which are still to be asked for.
