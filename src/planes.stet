@@ -28,6 +28,8 @@ pub simd fn split(
   frame: [u16],
   coming: Lookahead,
 ) -> u16 {
+  require planes.size >= steps * depth * size, samples.size >= 8 * steps * size + batch_samples
+
   var ahead = copy coming
   var seen = [u16(0); lanes], spare = [u8(0); 16 * batch_bytes]
   for step in 0..steps {
@@ -109,6 +111,8 @@ pub simd fn merge(
   frame: [u16],
   coming: Lookahead,
 ) {
+  require planes.size >= steps * depth * size, samples.size >= 8 * steps * size + batch_samples
+
   var ahead = copy coming
   var spare = [u8(0); 16 * batch_bytes]
   for step in 0..steps {
