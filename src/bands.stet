@@ -5,7 +5,7 @@ import ./planning { Plan }
 import ./wall { Panel, Wall }
 
 // Fewer pixels than this take less time to draw than to hand to another core.
-const least_pixels = 1 << 15
+pub const usual_pixels = 1 << 15
 
 // A panel, and where its block starts in one output's feed.
 pub data Block { panel: read Panel, output: Int, start: Int }
@@ -13,7 +13,9 @@ pub data Block { panel: read Panel, output: Int, start: Int }
 // The rows from `top` up to `bottom`, and each panel that shows any of them.
 pub data Band { top: Size, bottom: Size, blocks: List<Block> }
 
-pub fn of_plan(plan: Plan) -> List<Band> { cut(plan, least_pixels.ceil_div(plan.wall.width)) }
+pub fn of_plan(plan: Plan, least_pixels: Size) -> List<Band> {
+  cut(plan, least_pixels.ceil_div(plan.wall.width))
+}
 
 fn cut(plan: Plan, least_rows: Size) -> List<Band> {
   var bands = List<Band>(), band_of_row = List.filled(plan.wall.height, u32(0)), top = 0

@@ -44,7 +44,13 @@ pub spec fn are_within_capacity(plan: Plan, feeds: [List<u8>]) -> Bool {
   }
 }
 
-pub fn write(plan: Plan, frame: [u16], edit feeds: List<List<u8>>) fails FrameError {
+// `run_pixels` is how much a core takes at a time, which changes no result.
+pub fn write(
+  plan: Plan,
+  frame: [u16],
+  edit feeds: List<List<u8>>,
+  run_pixels: Size = running.usual_pixels,
+) fails FrameError {
   claim are_within_capacity(plan, feeds)
 
   feeds.truncate(plan.routes.size)
@@ -59,7 +65,7 @@ pub fn write(plan: Plan, frame: [u16], edit feeds: List<List<u8>>) fails FrameEr
     route = plan.routes[output]
     resize(edit feed, route.size)
     if is_size_right {
-      write_feed(plan, route, frame, edit feed) catch e { problems[output] = e }
+      write_feed(plan, route, frame, edit feed, run_pixels) catch e { problems[output] = e }
     }
   })
 
@@ -81,8 +87,9 @@ fn resize(edit feed: List<u8>, size: Size) {
   feed.grow_to(size, 0)
 }
 
-fn write_feed(plan: Plan, route: Route, frame: [u16], edit feed: [u8]) fails FrameError {
-  Runs { runs, bounds } = running.of_feed(plan.wall, plan.depth, route.chains)
+fn write_feed(plan: Plan, route: Route, frame: [u16], edit feed: [u8], run_pixels: Size)
+    fails FrameError {
+  Runs { runs, bounds } = running.of_feed(plan.wall, plan.depth, route.chains, run_pixels)
   parallel.parts(edit feed, bounds, (index, edit blocks) => {
     Run { chain, first, end } = runs[index]
     write_panels(plan, plan.wall.chains[chain].panels[first..end], frame, edit blocks)
@@ -122,7 +129,13 @@ fn first_too_bright(plan: Plan, panel: Panel, frame: [u16]) -> FrameError {
   panic("one of the panel's samples was too bright")
 }
 
-pub fn read(plan: Plan, feeds: [List<u8>], edit frame: List<u16>) fails FeedError {
+// `band_pixels` is how much a core takes at a time, which changes no result.
+pub fn read(
+  plan: Plan,
+  feeds: [List<u8>],
+  edit frame: List<u16>,
+  band_pixels: Size = banding.usual_pixels,
+) fails FeedError {
   if feeds.size != plan.routes.size { fail :wrong_feed_count(plan.routes.size) }
   for output, route in plan.routes {
     if feeds[output].size != route.size { fail :wrong_feed_size(output, route.size) }
@@ -132,7 +145,7 @@ pub fn read(plan: Plan, feeds: [List<u8>], edit frame: List<u16>) fails FeedErro
   is_new = frame.size != frame_size(plan)
   if is_new { frame = List.filled(frame_size(plan), 0) }
 
-  bands = banding.of_plan(plan)
+  bands = banding.of_plan(plan, band_pixels)
   var bounds = bands.map(band => band.top * plan.wall.width * colors)
   bounds.push(frame.size)
   parallel.parts(edit frame, bounds, (index, edit rows) => {

@@ -2,9 +2,9 @@
 
 import ./wall { Depth, Wall }
 
-// A run ends with its chain, or once it has this many pixels. Much shorter ones would spend their
-// time making scratch space, and much longer ones would leave cores idle.
-const enough_pixels = 1 << 17
+// Much shorter runs would spend their time making scratch space, and much longer ones would leave
+// cores idle.
+pub const usual_pixels = 1 << 17
 
 // The panels of one chain, from the position `first` up to `end`.
 pub data Run { chain: Size, first: Size, end: Size }
@@ -12,8 +12,8 @@ pub data Run { chain: Size, first: Size, end: Size }
 // A feed's runs, with where each starts in the feed, and then where the last one ends.
 pub data Runs { runs: List<Run>, bounds: List<Int> }
 
-// `chains` are those of one output.
-pub fn of_feed(setup: Wall, depth: Depth, chains: [Int]) -> Runs {
+// `chains` are those of one output. A run ends with its chain, or once it has enough pixels.
+pub fn of_feed(setup: Wall, depth: Depth, chains: [Int], enough_pixels: Size) -> Runs {
   var runs = List<Run>(), bounds: List<Int> = [0], bytes = 0
   for chain in chains {
     panels = setup.chains[chain].panels

@@ -1,5 +1,6 @@
 import random
 import ../lightwall { Chain, Depth, FrameRate, Model, Output, Panel, Wall }
+import ../src/feeds as feeding
 import ./stage
 
 fn one_chain(width: Int, height: Int, panels: [Panel]) -> Wall {
@@ -45,6 +46,35 @@ test "each LED is on for exactly its pixel's brightness, on any wall" (seed: u64
   expect_exact_light(seed, depth)
 }
 
+test "each LED is exact, however short the runs that its chain is cut into" (
+  seed: u64,
+  depth: Depth,
+) {
+  var rng = random.new(seed)
+  wall = stage.any_mosaic(1 + rng.below(90), 1 + rng.below(90), edit rng)
+  frame = stage.any_frame(wall, depth, edit rng)
+  plan = lightwall.plan(wall, depth)
+  var feeds = stage.any_feeds(plan, edit rng)
+  feeding.write(plan, frame, edit feeds, run_pixels: 1 << rng.below(12))
+  expect stage.expose(plan, feeds)
+    == stage.Exposure { light: stage.visible_part(wall, frame), stray_bits: 0 }
+}
+
+test "each LED is exact, on a wall with several runs and bands of the usual size" {
+  set_time_limit(120s)
+  var rng = random.new(each(0..4))
+  wall = stage.any_mosaic(701, 603, edit rng)
+  frame = stage.any_frame(wall, 2, edit rng)
+  plan = lightwall.plan(wall, 2)
+  feeds = lightwall.convert(plan, frame)
+  light = stage.visible_part(wall, frame)
+  expect stage.expose(plan, feeds) == stage.Exposure { light, stray_bits: 0 }
+
+  var picture = List.filled(frame.size, u16(9))
+  lightwall.preview_into(plan, feeds, edit picture)
+  expect picture == light
+}
+
 test "every 16-bit brightness is exact" {
   wall = one_chain(128, 176, [Panel { model: model_of(176, 128, 16), x: 0, y: 0, rotation: :left }])
   frame = List.filled_by(3 * 128 * 176, i => u16(i % 65_536))
@@ -71,6 +101,26 @@ test "a pixel that's too bright is refused, and leaves the feeds dark" {
   frame[3 * (2 * 40 + 21) + each(0..3)] = 1024
   expect lightwall.convert_into(plan, frame, edit feeds) fails :too_bright(21, 2)
   expect feeds == [List.filled(plan.routes[0].size, u8(0))]
+}
+
+test "one sample that's too bright darkens every feed, if a panel shows it" (seed: u64) {
+  var rng = random.new(seed)
+  depth = 1 + rng.below(15)
+  wall = stage.any_mosaic(1 + rng.below(90), 1 + rng.below(90), edit rng)
+  plan = lightwall.plan(wall, depth)
+  var frame = stage.any_frame(wall, depth, edit rng), feeds = stage.any_feeds(plan, edit rng)
+  (x, y) = (rng.below(wall.width), rng.below(wall.height))
+  at = 3 * (y * wall.width + x) + rng.below(3)
+  frame[at] = u16(1) << (depth + rng.below(16 - depth))
+  if stage.visible_part(wall, frame)[at] == 0 {
+    expect lightwall.convert(plan, frame) succeeds
+    return
+  }
+
+  expect feeding.write(plan, frame, edit feeds, run_pixels: 200) fails :too_bright(bad_x, bad_y)
+    and bad_x == x
+    and bad_y == y
+  expect feeds == plan.routes.map(route => List.filled(route.size, u8(0)))
 }
 
 test "a chain that's converted in several runs reports its first panel that's too bright" {

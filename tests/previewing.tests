@@ -1,5 +1,6 @@
 import random
 import ../lightwall { Chain, Depth, FrameRate, Model, Output, Panel, Rotation, Wall }
+import ../src/feeds as feeding
 import ./stage
 
 test "the preview of a frame's feeds is the frame, where there are panels" (
@@ -16,8 +17,21 @@ test "the preview of a frame's feeds is the frame, where there are panels" (
 test "the preview of any bytes is what the panels would show" (seed: u64, depth: Depth) {
   var rng = random.new(seed)
   plan = lightwall.plan(stage.any_wall(edit rng), depth)
-  feeds = plan.routes.map(route => List.filled_by(route.size, _ => u8(rng.below(256))))
+  feeds = stage.any_feeds(plan, edit rng)
   expect lightwall.preview(plan, feeds) == stage.expose(plan, feeds).light
+}
+
+test "a reused preview is what the panels would show, however thin its bands" (
+  seed: u64,
+  depth: Depth,
+) {
+  var rng = random.new(seed)
+  wall = stage.any_mosaic(1 + rng.below(90), 1 + rng.below(90), edit rng)
+  plan = lightwall.plan(wall, depth)
+  feeds = stage.any_feeds(plan, edit rng)
+  var picture = stage.any_frame(wall, 16, edit rng)
+  feeding.read(plan, feeds, edit picture, band_pixels: 1 << rng.below(11))
+  expect picture == stage.expose(plan, feeds).light
 }
 
 // Its panels are staggered, and it's wide enough to be drawn in several bands.
@@ -74,5 +88,16 @@ test "feeds that don't match the plan are refused" {
 
   var picture: List<u16> = [7]
   expect lightwall.preview_into(plan, changed, edit picture) fails :wrong_feed_size(0, _)
+  expect picture == [7]
+}
+
+test "a feed of the wrong size is refused, whichever output it's for" {
+  plan = lightwall.plan(staggered_wall(:upright), 1)
+  var feeds = plan.routes.map(route => List.filled(route.size, u8(0))), picture: List<u16> = [7]
+  output = each(0..2)
+  if each(true, false) { feeds[output].push(0) } else { _ = feeds[output].pop() }
+  expect lightwall.preview_into(plan, feeds, edit picture) fails :wrong_feed_size(named, size)
+    and named == output
+    and size == plan.routes[output].size
   expect picture == [7]
 }

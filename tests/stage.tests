@@ -32,6 +32,47 @@ pub fn any_wall(edit rng: Rng) -> Wall {
   Wall { width: 3 * cell, height: 2 * cell, frame_rate: FrameRate { frames: 24 }, chains, outputs }
 }
 
+// A wall that's cut up into staggered panels. None, one or several of them are then left out, so
+// that some rows of the frame have gaps and others have none.
+pub fn any_mosaic(width: Int, height: Int, edit rng: Rng) -> Wall {
+  var panels = List<Panel>()
+  cut_up(Area { x: 0, y: 0, width, height }, 2 + rng.below(5), edit rng, edit panels)
+  rng.shuffle(edit panels)
+
+  var chains = List.filled(1 + rng.below(3), Chain { panels: [] })
+  for panel in panels[min(rng.below(4), panels.size)..] {
+    chains[rng.below(chains.size)].panels.push(panel)
+  }
+
+  outputs = List.filled(1 + rng.below(3), Output { bits_per_second: 1_000_000_000 })
+  Wall { width, height, frame_rate: FrameRate { frames: 24 }, chains, outputs }
+}
+
+data Area { x: Int, y: Int, width: Int, height: Int }
+
+fn cut_up(area: Area, levels: Int, edit rng: Rng, edit panels: List<Panel>) {
+  Area { x, y, width, height } = area
+  if levels == 0 or min(width, height) == 1 {
+    rotation = Rotation.all[rng.below(4)]
+    (columns, rows) = if rotation is :right | :left { (height, width) } else { (width, height) }
+    scan_steps = 1 + rng.below(9)
+    model = Model { width: columns, height: rows, scan_steps, shortest_hold_ns: 0 }
+    panels.push(Panel { model, x, y, rotation })
+  } else if rng.below(3) == 0 {
+    left = 1 + rng.below(width - 1)
+    cut_up(Area { ..area, width: left }, levels - 1, edit rng, edit panels)
+    cut_up(Area { ..area, x: x + left, width: width - left }, levels - 1, edit rng, edit panels)
+  } else {
+    top = 1 + rng.below(height - 1)
+    cut_up(Area { ..area, height: top }, levels - 1, edit rng, edit panels)
+    cut_up(Area { ..area, y: y + top, height: height - top }, levels - 1, edit rng, edit panels)
+  }
+}
+
+pub fn any_feeds(plan: Plan, edit rng: Rng) -> List<List<u8>> {
+  plan.routes.map(route => List.filled_by(route.size, _ => u8(rng.below(256))))
+}
+
 pub fn any_frame(wall: Wall, depth: Depth, edit rng: Rng) -> List<u16> {
   List.filled_by(3 * wall.width * wall.height, _ => u16(rng.below(1 << depth)))
 }
