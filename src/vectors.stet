@@ -1,5 +1,7 @@
 // The shuffles that reordering and splitting are built from. Each transpose undoes itself.
 
+part proofs/vectors
+
 import ./wall { colors }
 
 // The samples in a vector. It fills one register with AVX-512, and two with AVX2.
@@ -7,6 +9,15 @@ pub const lanes = 32
 
 // Four squares of 8 by 8 samples, side by side. The quickest shuffles stay within a square.
 pub type Tile = [[u16; lanes]; 8]
+
+// A sample's or a byte's bit, counting from the lowest.
+pub spec fn bit(word: u16, place: Int) -> Int {
+  opaque
+
+  claim 0 <= result <= 1
+
+  if 0 <= place < 16 { Int((word >> place) & 1) } else { 0 }
+}
 
 // Swaps the rows and columns of each square, in a tile whose vectors have n lanes.
 pub inline fn transpose_samples<n>(tile: [[u16; n]; 8]) -> [[u16; n]; 8] {
@@ -36,28 +47,62 @@ inline fn riffle<n>(tile: [[u16; n]; 8]) -> [[u16; n]; 8] {
 // The eight vectors have eight bytes in each position. This swaps bit j of vector i's byte with
 // bit i of vector j's, in all 64 positions at once.
 pub inline fn transpose_bits(tile: Tile) -> Tile {
-  tested claim every i in 0..8 {
+  claim every i in 0..8 {
     every k in 0..lanes {
-      every j in 0..16 {
-        (result[i][k] >> j) & 1 == (tile[j % 8][k] >> (j / 8 * 8 + i)) & 1
-      }
+      every j in 0..16 { bit(result[i][k], j) == bit(tile[j % 8][k], j / 8 * 8 + i) }
     }
   }
 
-  swap_corners(swap_corners(swap_corners(tile, 1, 0x5555), 2, 0x3333), 4, 0x0f0f)
+  twos = swap_corners(tile, 1, 0x5555)
+  fours = swap_corners(twos, 2, 0x3333)
+  eights = swap_corners(fours, 4, 0x0f0f)
+  prove every i in 0..8 {
+    every k in 0..lanes {
+      every j in 0..16 { bit(eights[i][k], j) == bit(tile[j % 8][k], j / 8 * 8 + i) }
+    }
+  } by {
+    (i4, j4) = traded(i, j, 4)
+    (i2, j2) = traded(i4, j4, 2)
+    swap_trades_bits(fours, 4, 0x0f0f, i, k, j)
+    swap_trades_bits(twos, 2, 0x3333, i4, k, j4)
+    swap_trades_bits(tile, 1, 0x5555, i2, k, j2)
+    three_trades_transpose(i, j)
+  }
+
+  eights
 }
 
 // Swaps the off-diagonal corners of each square of bits whose side is twice `corner`.
 inline fn swap_corners(tile: Tile, corner: Int, low_bits: u16) -> Tile {
   require corner is 1 | 2 | 4
+  claim every i in 0..8 {
+    every k in 0..lanes { result[i][k] == swapped(tile, corner, low_bits, i, k) }
+  }
 
   var out: Tile = [[0; lanes]; 8]
   for pair in 0..4 {
+    invariant every i in 0..8 {
+      every lane in 0..lanes {
+        if pair_of(i, corner) < pair { out[i][lane] == swapped(tile, corner, low_bits, i, lane) }
+      }
+    }
+
     upper = pair / corner * 2 * corner + pair % corner
     lower = upper + corner
+    proof pair_has_two_vectors(pair, corner, upper)
     for k in 0..lanes {
+      invariant every i in 0..8 {
+        every lane in 0..lanes {
+          if pair_of(i, corner) < pair or (pair_of(i, corner) == pair and lane < k) {
+            out[i][lane] == swapped(tile, corner, low_bits, i, lane)
+          }
+        }
+      }
+
       out[upper][k] = (tile[upper][k] & low_bits) | ((tile[lower][k] <<% corner) & ~low_bits)
       out[lower][k] = ((tile[upper][k] >> corner) & low_bits) | (tile[lower][k] & ~low_bits)
+      prove out[upper][k] == swapped(tile, corner, low_bits, upper, k)
+      prove out[lower][k] == swapped(tile, corner, low_bits, lower, k)
     }
   }
 
@@ -72,6 +117,12 @@ pub inline fn separate_colors<n>(
   is_reversed: Bool,
 ) -> [[u16; n]; colors] {
   require n % colors != 0
+  claim every color in 0..colors {
+    every k in 0..n {
+      at = colors * (if is_reversed { n - 1 - k } else { k }) + color
+      result[color][k] == mixed[at / n][at % n]
+    }
+  }
 
   var parts = [[u16(0); n]; colors]
   for color in 0..colors {
@@ -89,6 +140,12 @@ pub inline fn separate_colors<n>(
 // Undoes `separate_colors`.
 pub inline fn mix_colors<n>(parts: [[u16; n]; colors], is_reversed: Bool) -> [[u16; n]; colors] {
   require n % colors != 0
+  claim every i in 0..colors {
+    every k in 0..n {
+      pixel = (i * n + k) / colors
+      result[i][k] == parts[(i * n + k) % colors][if is_reversed { n - 1 - pixel } else { pixel }]
+    }
+  }
 
   var spread = [[u16(0); n]; colors], mixed = [[u16(0); n]; colors]
   for color in 0..colors {
