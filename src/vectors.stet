@@ -2,6 +2,7 @@
 
 part proofs/vectors
 
+import ./light { bit }
 import ./wall { colors }
 
 // The samples in a vector. It fills one register with AVX-512, and two with AVX2.
@@ -9,15 +10,6 @@ pub const lanes = 32
 
 // Four squares of 8 by 8 samples, side by side. The quickest shuffles stay within a square.
 pub type Tile = [[u16; lanes]; 8]
-
-// A sample's or a byte's bit, counting from the lowest.
-pub spec fn bit(word: u16, place: Int) -> Int {
-  opaque
-
-  claim 0 <= result <= 1
-
-  if 0 <= place < 16 { Int((word >> place) & 1) } else { 0 }
-}
 
 // Swaps the rows and columns of each square, in a tile whose vectors have n lanes.
 pub inline fn transpose_samples<n>(tile: [[u16; n]; 8]) -> [[u16; n]; 8] {
@@ -47,11 +39,7 @@ inline fn riffle<n>(tile: [[u16; n]; 8]) -> [[u16; n]; 8] {
 // The eight vectors have eight bytes in each position. This swaps bit j of vector i's byte with
 // bit i of vector j's, in all 64 positions at once.
 pub inline fn transpose_bits(tile: Tile) -> Tile {
-  claim every i in 0..8 {
-    every k in 0..lanes {
-      every j in 0..16 { bit(result[i][k], j) == bit(tile[j % 8][k], j / 8 * 8 + i) }
-    }
-  }
+  claim is_bit_transpose(result, tile)
 
   twos = swap_corners(tile, 1, 0x5555)
   fours = swap_corners(twos, 2, 0x3333)
@@ -70,6 +58,14 @@ pub inline fn transpose_bits(tile: Tile) -> Tile {
   }
 
   eights
+}
+
+pub spec fn is_bit_transpose(after: Tile, tile: Tile) -> Bool {
+  every i in 0..8 {
+    every k in 0..lanes {
+      every j in 0..16 { bit(after[i][k], j) == bit(tile[j % 8][k], j / 8 * 8 + i) }
+    }
+  }
 }
 
 // Swaps the off-diagonal corners of each square of bits whose side is twice `corner`.
