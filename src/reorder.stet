@@ -2,6 +2,9 @@
 // the step, then by color, and then by the panel's own column. Each line is padded to a multiple of
 // 8 samples, so a sample in wire order stands for one bit of each plane.
 
+part proofs/wire, proofs/gathering
+
+import ./light { sample_at }
 import ./lookahead { Lookahead }
 import ./planes
 import ./vectors
@@ -20,23 +23,71 @@ pub type Wire {
   lines_down: List<Size>,
   lines_up: List<Size>,
 }
+  claim @plane_size == @model.plane_size()
+  claim are_lines_of(@lines_down, @model, true) and are_lines_of(@lines_up, @model, false)
+
+// Where one color of one of the panel's own rows starts, in wire order.
+pub spec fn line_start(model: Model, row: Int, color: Int) -> Int {
+  opaque
+
+  step = row % model.scan_steps
+  line = row / model.scan_steps * colors + color
+  8 * (step * model.plane_size() + line * model.line_size())
+}
+
+// Each of the panel's LEDs has the same sample on the wire as in the frame, as far as it's in the
+// frame's rows from `top` up to `bottom`. `rows` start at `top`.
+pub spec fn matches_frame(
+  wire: [u16],
+  panel: Panel,
+  rows: [u16],
+  frame_width: Int,
+  top: Int,
+  bottom: Int,
+) -> Bool {
+  opaque
+
+  every column in 0..panel.model.width {
+    every row in 0..panel.model.height {
+      every color in 0..colors {
+        (x, y) = panel.frame_position(column, row)
+        if top <= y < bottom {
+          sample_at(rows, frame_width, x, y - top, color)
+            == wire.get(line_start(panel.model, row, color) + column)
+        }
+      }
+    }
+  }
+}
 
 pub fn Wire.new(model: Model) -> Wire {
+  claim result.model == model
+
   var lines_down = List.filled(colors * model.height, Size(0)), lines_up = copy lines_down
   plane_size = model.plane_size()
   for step in 0..min(model.scan_steps, model.height) {
+    invariant has_lines(lines_down, lines_up, model, step, 0)
+
     var line = 8 * step * plane_size, row = step
+    proof step_starts(lines_down, lines_up, model, step)
     while row < model.height {
+      invariant row >= 0 and step_of(model, row) == step and line == line_start(model, row, 0)
+      invariant has_lines(lines_down, lines_up, model, step, row)
+
+      proof lines_follow(model, row)
+      spec (down_before, up_before) = (lines_down, lines_up)
       for color in 0..colors {
         lines_down[colors * row + color] = line
         lines_up[colors * (model.height - 1 - row) + color] = line
         line += 8 * model.line_size()
       }
 
+      proof one_more_row(down_before, up_before, lines_down, lines_up, model, step, row)
       row += model.scan_steps
     }
   }
 
+  proof all_rows_have_lines(lines_down, lines_up, model)
   samples = List.filled(8 * model.scan_steps * plane_size + planes.batch_samples, u16(0))
   Wire { model, plane_size, samples, lines_down, lines_up }
 }
@@ -61,6 +112,8 @@ pub fn Wire.gather(
   depth: Depth,
 ) {
   require panel.model == @model
+  claim @model == old @model
+  claim matches_frame(@samples, panel, frame, frame_width, 0, panel.y + panel.hung_height())
 
   area = frame[(panel.y * frame_width + panel.x) * colors..]
   patch = Patch {
@@ -72,16 +125,19 @@ pub fn Wire.gather(
     coming: Lookahead.for_reordering(panel, frame_width, depth),
   }
 
+  proof lines_are_laid_out(patch, @model, starts_with_row_0(panel))
   match (panel.is_sideways(), lanes_for(patch, panel)) {
     (true, 32) => gather_columns<32>(area, patch, edit @samples)
     (true, 16) => gather_columns<16>(area, patch, edit @samples)
     (true, 8) => gather_columns<8>(area, patch, edit @samples)
-    (true, _) => each_column_sample(patch, (at, on_wire) => { @samples[on_wire] = area[at] })
+    (true, _) => gather_small_columns(area, patch, edit @samples)
     (false, 32) => gather_rows<32>(area, patch, edit @samples)
     (false, 16) => gather_rows<16>(area, patch, edit @samples)
     (false, 8) => gather_rows<8>(area, patch, edit @samples)
     (false, _) => gather_rows<1>(area, patch, edit @samples)
   }
+
+  proof gathered_matches_frame(@samples, patch, panel, frame, frame_width)
 }
 
 // Undoes `gather`, for the part of the panel that's in `rows`, which are the frame's from `top` on.
@@ -151,17 +207,43 @@ inline fn each_column_sample(patch: Patch, visit: fn(Size, Size)) {
   }
 }
 
+// For a sideways panel that's too small for vectors.
+fn gather_small_columns(area: [u16], patch: Patch, edit wire: [u16]) {
+  proved require are_lines_apart(patch)
+  claim is_gathered(wire, patch, area, true, patch.length, 0, 0)
+
+  for down in 0..patch.length {
+    invariant is_gathered(wire, patch, area, true, down, 0, 0)
+
+    for across, line in patch.lines {
+      invariant is_gathered(wire, patch, area, true, down, across, down + 1)
+
+      spec before = wire
+      wire[line + patch.column(down, 1)] = area[down * patch.stride + across]
+      proof one_more_stretch(before, wire, patch, area, down, across, down, 1)
+    }
+  }
+}
+
 // For a panel whose rows are rows of the frame. Shuffles pull each row's colors apart.
 simd fn gather_rows<n>(area: [u16], patch: Patch, edit wire: [u16]) {
   require 0 < n <= patch.length
+  proved require are_lines_apart(patch), are_colors_together(patch)
+  claim is_gathered(wire, patch, area, false, patch.length, 0, 0)
 
   var ahead = copy patch.coming
   Patch { lines, length, stride, .. } = patch
   line_size = (length + 7) / 8 * 8
   for down in 0..lines.size / colors {
+    invariant is_gathered(wire, patch, area, false, 0, colors * down, length)
+
+    spec before = wire
     pixels = area[down * stride..down * stride + colors * length]
     edit out = wire[lines[colors * down]..lines[colors * down] + colors * line_size]
     for start in 0..length by n {
+      invariant is_separated(out, patch, pixels, start)
+
+      spec out_before = out
       across = min(start, length - n)
       ahead.pace_reordering(area, patch.block, colors * n)
       var mixed = [[u16(0); n]; colors]
@@ -174,12 +256,31 @@ simd fn gather_rows<n>(area: [u16], patch: Patch, edit wire: [u16]) {
       } else {
         store_lines(vectors.separate_colors(mixed, false), edit out, across, line_size)
       }
+
+      prove every color in 0..colors {
+        every k in 0..n {
+          out[line_at(color, line_size) + patch.column(across, n) + k]
+            == pixels[colors * (across + if patch.is_reversed { n - 1 - k } else { k }) + color]
+        }
+      } by {
+        cases patch.is_reversed
+      }
+
+      proof more_pixels_are_separated(out_before, out, patch, pixels, start, across, n)
     }
+
+    proof one_more_row_is_gathered(before, wire, patch, area, down)
   }
 }
 
 inline fn store_lines<n>(parts: [[u16; n]; colors], edit out: [u16], at: Size, line_size: Size) {
   require at + 2 * line_size + n <= out.size
+  proved require n <= line_size
+  claim every color in 0..colors {
+    every k in 0..n { out[line_at(color, line_size) + at + k] == parts[color][k] }
+  }
+
+  claim every i in 0..out.size { is_in_lines(i - at, line_size, n) or out[i] == (old out)[i] }
 
   for color in 0..colors {
     for k in 0..n { out[color * line_size + at + k] = parts[color][k] }
@@ -218,20 +319,38 @@ simd fn scatter_rows<n>(wire: [u16], patch: Patch, edit area: [u16]) {
 // a transpose both turns the picture and pulls the colors apart.
 simd fn gather_columns<n>(area: [u16], patch: Patch, edit wire: [u16]) {
   require n > 0, n % 8 == 0, n <= patch.length, patch.lines.size >= 8
+  proved require are_lines_apart(patch)
+  claim is_gathered(wire, patch, area, true, patch.length, 0, 0)
 
   var ahead = copy patch.coming
   Patch { lines, length, .. } = patch
   for start in 0..length by n {
+    invariant is_gathered(wire, patch, area, true, start, 0, 0)
+
     down = min(start, length - n)
     (origin, step) = patch.column_walk(down, n)
     column = patch.column(down, n)
     for strip in 0..lines.size by 8 {
+      invariant is_gathered(wire, patch, area, true, start, strip, down + n)
+
       across = min(strip, lines.size - 8)
       ahead.pace_reordering(area, patch.block, 8 * n)
       turned = vectors.transpose_samples(load_strip<n>(area, origin + across, step))
+      prove every i in 0..8 {
+        every k in 0..n {
+          patch.in_area(area, true, across + i, column + k) == turned[i][k]
+        }
+      } by {
+        walk_finds_sample(patch, area, down, n, across, i, k)
+      }
+
       for i in 0..8 {
+        invariant is_gathered(wire, patch, area, true, start, across + i, down + n)
+
+        spec before = wire
         edit out = wire[lines[across + i] + column..lines[across + i] + column + n]
         for k in 0..n { out[k] = turned[i][k] }
+        proof one_more_stretch(before, wire, patch, area, start, across + i, down, n)
       }
     }
   }
@@ -270,12 +389,34 @@ inline fn Patch.column_walk(self, down: Int, n: Int) -> (Int, Stride) {
 inline fn load_strip<n>(frame: [u16], at: Size, stride: Stride) -> [[u16; n]; 8] {
   require n > 0, n % 8 == 0
   require 0 <= at + (n - 1) * stride <= frame.size - 8, at <= frame.size - 8
+  claim every i in 0..8 {
+    every k in 0..n {
+      in_strip(frame, at, stride, k / 8 * 8 + i, k % 8) == result[i][k]
+    }
+  }
 
   var tile = [[u16(0); n]; 8]
   for i in 0..8 {
+    invariant every done in 0..i {
+      every k in 0..n {
+        in_strip(frame, at, stride, k / 8 * 8 + done, k % 8) == tile[done][k]
+      }
+    }
+
     for square in 0..n / 8 {
+      invariant every done in 0..i + 1 {
+        every k in 0..n {
+          if done < i or k < 8 * square {
+            in_strip(frame, at, stride, k / 8 * 8 + done, k % 8) == tile[done][k]
+          }
+        }
+      }
+
       from = at + (8 * square + i) * stride
       for k in 0..8 { tile[i][8 * square + k] = frame[from + k] }
+      prove every k in 0..8 {
+        in_strip(frame, at, stride, 8 * square + i, k) == tile[i][8 * square + k]
+      }
     }
   }
 

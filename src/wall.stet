@@ -68,10 +68,18 @@ LayoutError is Shown {
 }
 
 // The number of rows that a scan step has room for. The last of them may be past the panel's edge.
-pub fn Model.rows_lit(self) -> Length { @height.ceil_div(@scan_steps) }
+pub fn Model.rows_lit(self) -> Length {
+  claim (result - 1) * @scan_steps < @height <= result * @scan_steps
+
+  @height.ceil_div(@scan_steps)
+}
 
 // A line is one color of one row, with a bit for each LED, padded to whole bytes.
-pub fn Model.line_size(self) -> Length { @width.ceil_div(8) }
+pub fn Model.line_size(self) -> Length {
+  claim 8 * (result - 1) < @width <= 8 * result
+
+  @width.ceil_div(8)
+}
 
 // The bytes in one plane of one scan step.
 pub fn Model.plane_size(self) -> Size { @rows_lit() * colors * @line_size() }
