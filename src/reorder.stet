@@ -2,7 +2,7 @@
 // the step, then by color, and then by the panel's own column. Each line is padded to a multiple of
 // 8 samples, so a sample in wire order stands for one bit of each plane.
 
-part proofs/wire, proofs/gathering
+part proofs/wire, proofs/gathering, proofs/scattering
 
 import ./light { sample_at }
 import ./lookahead { Lookahead }
@@ -55,6 +55,27 @@ pub spec fn matches_frame(
           sample_at(rows, frame_width, x, y - top, color)
             == wire.get(line_start(panel.model, row, color) + column)
         }
+      }
+    }
+  }
+}
+
+pub spec fn only_panel_differs(
+  rows: [u16],
+  before: [u16],
+  panel: Panel,
+  frame_width: Int,
+  top: Int,
+  bottom: Int,
+) -> Bool {
+  opaque
+
+  every x in 0..frame_width {
+    every y in top..bottom {
+      every color in 0..colors {
+        panel.covers(x, y)
+          or sample_at(rows, frame_width, x, y - top, color)
+            == sample_at(before, frame_width, x, y - top, color)
       }
     }
   }
@@ -151,7 +172,12 @@ pub fn Wire.scatter(
   block: [u8],
   depth: Depth,
 ) {
+  spec bottom = top + old rows.size / (colors * frame_width)
   require panel.model == @model
+  require panel.x + panel.hung_width() <= frame_width
+  require top + rows.size / (colors * frame_width) <= max_length
+  claim matches_frame(@samples, panel, rows, frame_width, top, bottom)
+  claim only_panel_differs(rows, old rows, panel, frame_width, top, bottom)
 
   stride = colors * frame_width
   first = max(top - panel.y, 0)
@@ -169,16 +195,32 @@ pub fn Wire.scatter(
   wire = @samples[skipped..]
   coming = Lookahead.for_reordering(panel, frame_width, depth)
   patch = Patch { lines: shown, length, is_reversed: is_reversed(panel), stride, block, coming }
+  proof if not panel.is_sideways() {
+    some_rows_are_laid_out(patch, lines, @model, starts_with_row_0(panel), first, end)
+  }
+
   match (panel.is_sideways(), lanes_for(patch, panel)) {
     (true, 32) => scatter_columns<32>(wire, patch, edit area)
     (true, 16) => scatter_columns<16>(wire, patch, edit area)
     (true, 8) => scatter_columns<8>(wire, patch, edit area)
-    (true, _) => each_column_sample(patch, (at, on_wire) => { area[at] = wire[on_wire] })
+    (true, _) => scatter_small_columns(wire, patch, edit area)
     (false, 32) => scatter_rows<32>(wire, patch, edit area)
     (false, 16) => scatter_rows<16>(wire, patch, edit area)
     (false, 8) => scatter_rows<8>(wire, patch, edit area)
     (false, _) => scatter_rows<1>(wire, patch, edit area)
   }
+
+  proof scattered_matches_frame(
+    @samples,
+    lines,
+    patch,
+    panel,
+    old rows,
+    rows,
+    frame_width,
+    top,
+    bottom,
+  )
 }
 
 // The panel's own row 0 hangs at its top or its left.
@@ -198,15 +240,6 @@ inline fn Patch.column(self, offset: Int, n: Int) -> Int {
   if @is_reversed { @length - n - offset } else { offset }
 }
 
-// Visits each sample of a sideways patch, with its index in the frame and on the wire.
-inline fn each_column_sample(patch: Patch, visit: fn(Size, Size)) {
-  for down in 0..patch.length {
-    for across, line in patch.lines {
-      visit(down * patch.stride + across, line + patch.column(down, 1))
-    }
-  }
-}
-
 // For a sideways panel that's too small for vectors.
 fn gather_small_columns(area: [u16], patch: Patch, edit wire: [u16]) {
   proved require are_lines_apart(patch)
@@ -221,6 +254,24 @@ fn gather_small_columns(area: [u16], patch: Patch, edit wire: [u16]) {
       spec before = wire
       wire[line + patch.column(down, 1)] = area[down * patch.stride + across]
       proof one_more_stretch(before, wire, patch, area, down, across, down, 1)
+    }
+  }
+}
+
+fn scatter_small_columns(wire: [u16], patch: Patch, edit area: [u16]) {
+  proved require patch.width(true) <= patch.stride
+  claim is_scattered(area, old area, patch, wire, true, patch.length, 0, 0)
+
+  for down in 0..patch.length {
+    invariant is_scattered(area, old area, patch, wire, true, down, 0, 0)
+
+    for across, line in patch.lines {
+      invariant is_scattered(area, old area, patch, wire, true, down, across, down + 1)
+
+      spec before = area
+      area[down * patch.stride + across] = wire[line + patch.column(down, 1)]
+      prove patch.on_wire(wire, true, down, across) == area[down * patch.stride + across]
+      proof stretch_is_painted(before, area, patch, wire, true, down, across, across + 1)
     }
   }
 }
@@ -289,13 +340,20 @@ inline fn store_lines<n>(parts: [[u16; n]; colors], edit out: [u16], at: Size, l
 
 simd fn scatter_rows<n>(wire: [u16], patch: Patch, edit area: [u16]) {
   require 0 < n <= patch.length
+  proved require patch.width(false) <= patch.stride, are_colors_together(patch)
+  claim is_scattered(area, old area, patch, wire, false, patch.height(false), 0, 0)
 
   var ahead = copy patch.coming
   Patch { lines, length, stride, .. } = patch
   line_size = (length + 7) / 8 * 8
   for down in 0..lines.size / colors {
+    invariant is_scattered(area, old area, patch, wire, false, down, 0, 0)
+
     source = wire[lines[colors * down]..lines[colors * down] + colors * line_size]
     for start in 0..length by n {
+      invariant is_scattered(area, old area, patch, wire, false, down, colors * start, down + 1)
+
+      spec before = area
       across = min(start, length - n)
       ahead.pace_reordering(area, patch.block, colors * n)
       to = down * stride + colors * across
@@ -306,11 +364,29 @@ simd fn scatter_rows<n>(wire: [u16], patch: Patch, edit area: [u16]) {
         for k in 0..n { parts[color][k] = source[color * line_size + column + k] }
       }
 
+      prove every color in 0..colors {
+        every k in 0..n {
+          parts[color][k] == source[line_at(color, line_size) + column + k]
+        }
+      }
+
       if patch.is_reversed {
         store_lines(vectors.mix_colors(parts, true), edit pixels, 0, n)
       } else {
         store_lines(vectors.mix_colors(parts, false), edit pixels, 0, n)
       }
+
+      spec mixed = vectors.mix_colors(parts, patch.is_reversed)
+      prove every i in 0..colors * n {
+        patch.on_wire(wire, false, down, colors * across + i) == pixels[i]
+      } by {
+        prove pixels[i] == mixed[i / n][i % n] by { cases patch.is_reversed, i / n }
+        prove pixels[i]
+          == parts[i % colors][if patch.is_reversed { n - 1 - i / colors } else { i / colors }]
+        row_is_on_wire(patch, wire, down, across + i / colors, i % colors)
+      }
+
+      proof pixels_are_painted(before, area, patch, wire, down, colors * across, colors * n)
     }
   }
 }
@@ -358,23 +434,46 @@ simd fn gather_columns<n>(area: [u16], patch: Patch, edit wire: [u16]) {
 
 simd fn scatter_columns<n>(wire: [u16], patch: Patch, edit area: [u16]) {
   require n > 0, n % 8 == 0, n <= patch.length, patch.lines.size >= 8
+  proved require patch.width(true) <= patch.stride
+  claim is_scattered(area, old area, patch, wire, true, patch.length, 0, 0)
 
   var ahead = copy patch.coming
   Patch { lines, length, .. } = patch
   for start in 0..length by n {
+    invariant is_scattered(area, old area, patch, wire, true, start, 0, 0)
+
     down = min(start, length - n)
     (origin, step) = patch.column_walk(down, n)
     column = patch.column(down, n)
     for strip in 0..lines.size by 8 {
+      invariant is_scattered(area, old area, patch, wire, true, start, strip, down + n)
+
+      spec before = area
       across = min(strip, lines.size - 8)
       ahead.pace_reordering(area, patch.block, 8 * n)
       var tile = [[u16(0); n]; 8]
       for i in 0..8 {
+        invariant every done in 0..i {
+          every k in 0..n {
+            in_line(wire, patch, across + done, column + k) == tile[done][k]
+          }
+        }
+
         line = wire[lines[across + i] + column..lines[across + i] + column + n]
         for k in 0..n { tile[i][k] = line[k] }
       }
 
       store_strip(vectors.transpose_samples(tile), edit area, origin + across, step)
+      prove every row in 0..n {
+        every k in 0..8 {
+          in_strip(area, origin + across, step, row, k)
+            == in_line(wire, patch, across + k, column + row)
+        }
+      } by {
+        prove in_strip(area, origin + across, step, row, k) == tile[k][row]
+      }
+
+      proof strip_is_painted(before, area, patch, wire, down, n, across)
     }
   }
 }
@@ -426,11 +525,37 @@ inline fn load_strip<n>(frame: [u16], at: Size, stride: Stride) -> [[u16; n]; 8]
 inline fn store_strip<n>(tile: [[u16; n]; 8], edit frame: [u16], at: Size, stride: Stride) {
   require n > 0, n % 8 == 0
   require 0 <= at + (n - 1) * stride <= frame.size - 8, at <= frame.size - 8
+  proved require stride.abs() >= 8
+  claim every row in 0..n {
+    every k in 0..8 {
+      in_strip(frame, at, stride, row, k) == tile[row % 8][row / 8 * 8 + k]
+    }
+  }
+
+  claim only_strip_differs(frame, old frame, at, stride, n)
 
   for square in 0..n / 8 {
+    invariant every row in 0..8 * square {
+      every k in 0..8 {
+        in_strip(frame, at, stride, row, k) == tile[row % 8][row / 8 * 8 + k]
+      }
+    }
+
+    invariant only_strip_differs(frame, old frame, at, stride, 8 * square)
+
     for i in 0..8 {
+      invariant every row in 0..8 * square + i {
+        every k in 0..8 {
+          in_strip(frame, at, stride, row, k) == tile[row % 8][row / 8 * 8 + k]
+        }
+      }
+
+      invariant only_strip_differs(frame, old frame, at, stride, 8 * square + i)
+
+      spec before = frame
       to = at + (8 * square + i) * stride
       for k in 0..8 { frame[to + k] = tile[i][8 * square + k] }
+      proof one_more_row_of_strip(old frame, before, frame, at, stride, 8 * square + i)
     }
   }
 }

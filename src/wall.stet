@@ -101,6 +101,11 @@ pub fn Panel.hung_height(self) -> Length {
   if @is_sideways() { @model.width } else { @model.height }
 }
 
+// The panel hangs in front of this pixel of the frame.
+pub spec fn Panel.covers(self, x: Int, y: Int) -> Bool {
+  @x <= x < @x + @hung_width() and @y <= y < @y + @hung_height()
+}
+
 // Returns the x and y in the frame of the LED at the panel's own column and row.
 pub fn Panel.frame_position(self, column: Int, row: Int) -> (Int, Int) {
   require 0 <= column < @model.width, 0 <= row < @model.height
