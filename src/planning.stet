@@ -18,6 +18,7 @@ pub type Plan {
   pub readonly routes: List<Route>,
 }
   claim @routes.size == @wall.outputs.size
+  claim wall.is_laid_out(@wall)
 
   // No output has more to send than it can in one frame.
   claim every output, route in @routes {
@@ -29,6 +30,9 @@ pub type Plan {
     route.size == route.chains.sum(chain => chain_size(@wall, chain, @depth))
   }
   claim every chain in 0..@wall.chains.size { times_sent(@routes, chain) == 1 }
+  claim every route in @routes {
+    every chain in route.chains { 0 <= chain < @wall.chains.size }
+  }
 
   claim every chain in @wall.chains {
     every panel in chain.panels {
@@ -65,6 +69,8 @@ DepthError is Shown {
 pub fn new_plan(take setup: Wall, depth: Depth, max_search_steps: Int) -> Plan
     fails LayoutError | DepthError {
   claim if succeeds { result.depth == depth and result.wall == old setup }
+  claim (fails LayoutError) == not wall.is_laid_out(old setup)
+  claim if fails LayoutError(fault) { wall.has_fault(old setup, fault) }
 
   // A depth that's reported is less than was asked for, and the chains can be divided at it.
   claim if fails DepthError.too_deep(fits) {
@@ -115,7 +121,7 @@ fn are_panels_fast_enough(setup: Wall, depth: Depth) -> Bool {
 // The search only proposes a division. This checks it, so that a slip there can't overload an
 // output.
 fn Plan.of(take setup: Wall, depth: Depth, output_of: [Int]) -> Plan {
-  proved require are_panels_fast_enough(setup, depth)
+  proved require are_panels_fast_enough(setup, depth), wall.is_laid_out(setup)
 
   var routes = setup.outputs.map(output => {
     Route { chains: [], size: 0, capacity: budget.capacity(output, setup.frame_rate) }

@@ -1,5 +1,7 @@
 // Describes a wall: its panels, where and how they hang, and what they're plugged into.
 
+part proofs/layout
+
 // A frame this wide and tall would take 6 TB. The bound keeps each size and offset inside an Int.
 pub const max_length = 1 << 20
 
@@ -121,34 +123,129 @@ pub fn Panel.frame_position(self, column: Int, row: Int) -> (Int, Int) {
   }
 }
 
-// Two panels can't hang in one place, so an overlap is a slip that leaves a hole somewhere else.
-pub fn check_layout(wall: Wall) fails LayoutError {
-  var hung = List<(PanelId, Panel)>()
-  for chain, cable in wall.chains {
-    for position, panel in cable.panels {
-      id = PanelId { chain, position }
-      if panel.x + panel.hung_width() > wall.width { fail :off_frame(id) }
-      if panel.y + panel.hung_height() > wall.height { fail :off_frame(id) }
-      hung.push((id, panel))
+// No pixel is behind both panels.
+pub spec fn are_apart(a: Panel, b: Panel) -> Bool {
+  a.x + a.hung_width() <= b.x
+    or b.x + b.hung_width() <= a.x
+    or a.y + a.hung_height() <= b.y
+    or b.y + b.hung_height() <= a.y
+}
+
+pub spec fn Wall.frames(self, panel: Panel) -> Bool {
+  panel.x + panel.hung_width() <= @width and panel.y + panel.hung_height() <= @height
+}
+
+pub spec fn Wall.panel(self, id: PanelId) -> Panel? {
+  opaque
+
+  if id.chain < @chains.size { @chains[id.chain].panels.get(id.position) } else { none }
+}
+
+// Each panel is inside the frame, and apart from every other.
+pub spec fn is_laid_out(wall: Wall) -> Bool {
+  opaque
+
+  every id: PanelId {
+    if wall.panel(id) is some(panel) {
+      wall.frames(panel) and every other_id: PanelId {
+        if other_id != id and wall.panel(other_id) is some(other) { are_apart(panel, other) }
+      }
     }
   }
+}
 
-  // Sweep from left to right. `front` has the last panel that was met at each height, from the top.
+// The wall does have this fault.
+pub spec fn has_fault(wall: Wall, fault: LayoutError) -> Bool {
+  match fault {
+    :off_frame(id) => wall.panel(id) is some(panel) and not wall.frames(panel)
+    :overlap(id, other_id) => id != other_id
+      and wall.panel(id) is some(panel)
+      and wall.panel(other_id) is some(other)
+      and not are_apart(panel, other)
+  }
+}
+
+type Hung = (PanelId, Panel)
+
+// Two panels can't hang in one place, so an overlap is a slip that leaves a hole somewhere else.
+pub fn check_layout(wall: Wall) fails LayoutError {
+  claim succeeds == is_laid_out(wall)
+  claim if fails fault { has_fault(wall, fault) }
+
+  var hung = framed_panels(wall)
+  spec unsorted = hung
   hung.sort_by(((_, panel)) => (panel.x, panel.y))
-  var front = List<(PanelId, Panel)>()
-  for (id, panel) in hung {
+  proof order_is_ignored(wall, unsorted, hung)
+  if find_overlap(hung) is some((first, second)) {
+    proof unfold lists_panels(hung, wall, wall.chains.size, 0)
+    fail :overlap(first.0, second.0)
+  }
+
+  proof apart_is_laid_out(wall, hung)
+}
+
+fn framed_panels(wall: Wall) -> List<Hung> fails LayoutError {
+  claim if succeeds { lists_panels(result, wall, wall.chains.size, 0) }
+  claim if fails fault { has_fault(wall, fault) }
+
+  var hung = List<Hung>()
+  for chain, cable in wall.chains {
+    invariant lists_panels(hung, wall, chain, 0)
+
+    for position, panel in cable.panels {
+      invariant lists_panels(hung, wall, chain, position)
+
+      id = PanelId { chain, position }
+      prove wall.panel(id) == panel
+      if panel.x + panel.hung_width() > wall.width { fail :off_frame(id) }
+      if panel.y + panel.hung_height() > wall.height { fail :off_frame(id) }
+      proof one_more_is_listed(hung, wall, id, panel)
+      hung.push((id, panel))
+    }
+
+    proof chain_is_listed(hung, wall, chain)
+  }
+
+  hung
+}
+
+// Sweeps from left to right. `front` has the last panel that was met at each height, from the top.
+fn find_overlap(hung: [Hung]) -> (Hung, Hung)? {
+  proved require every j in 0..hung.size {
+    every i in 0..j { hung[i].1.x <= hung[j].1.x }
+  }
+
+  claim if result is none { are_all_apart(hung, hung.size) }
+  claim if result is some((first, second)) {
+    not are_apart(first.1, second.1)
+      and any j in 0..hung.size { hung[j] == second and is_among(first, hung, j) }
+  }
+
+  var front = List<Hung>()
+  for at, (id, panel) in hung {
+    invariant is_front(front, hung, at) and are_all_apart(hung, at)
+
     first = front.partition_point(((_, other)) => other.y + other.hung_height() <= panel.y)
     end = front.partition_point(((_, other)) => other.y < panel.y + panel.hung_height())
-    for (other_id, other) in front[first..end] {
-      if other.x + other.hung_width() > panel.x { fail :overlap(other_id, id) }
+    proof front_is_cut(front, hung, at, first, end)
+    for index in first..end {
+      invariant every i in first..index { right_of(front[i]) <= panel.x }
+
+      (_, other) = front[index]
+      if other.x + other.hung_width() > panel.x { return (front[index], (id, panel)) }
     }
 
     // The sweep has passed those panels, so no later one can overlap them.
+    spec before = front
     if first == end {
       front.insert(first, (id, panel))
     } else {
       front[first] = (id, panel)
       front.remove_range(first + 1, end)
     }
+
+    proof front_moves_on(before, front, hung, at, first, end)
   }
+
+  none
 }
