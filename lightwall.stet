@@ -3,6 +3,7 @@
 pub module
 
 import ./src/feeds as feeding
+import ./src/light
 import ./src/planning
 import ./src/wall as walls
 
@@ -36,6 +37,11 @@ pub fn plan(take wall: Wall, depth: Depth, max_search_steps: Size = 20_000_000) 
 // is a red, a green and a blue sample. A sample that's too bright for the plan's depth is refused.
 pub fn convert(plan: Plan, frame: [u16]) -> List<List<u8>> fails FrameError {
   claim if succeeds { feeding.are_within_capacity(plan, result) }
+  claim if succeeds {
+    light.feeds_show(plan, result, frame) and feeding.have_planned_sizes(plan, result)
+  }
+
+  claim if fails fault { feeding.has_fault(plan, frame, fault) }
 
   var feeds = List<List<u8>>()
   convert_into(plan, frame, edit feeds)
@@ -46,6 +52,11 @@ pub fn convert(plan: Plan, frame: [u16]) -> List<List<u8>> fails FrameError {
 // it fails, it leaves them dark, so that half a frame can't be sent by mistake.
 pub fn convert_into(plan: Plan, frame: [u16], edit feeds: List<List<u8>>) fails FrameError {
   claim feeding.are_within_capacity(plan, feeds)
+  claim feeding.have_planned_sizes(plan, feeds)
+  claim if succeeds { light.feeds_show(plan, feeds, frame) }
+  claim if fails fault {
+    feeding.has_fault(plan, frame, fault) and feeding.are_dark(feeds)
+  }
 
   feeding.write(plan, frame, edit feeds)
 }

@@ -1,15 +1,18 @@
 // Converts frames to feeds and back. A feed is its route's chains, one after another, a chain is a
 // block for each of its panels, and a block is the planes of each of the panel's scan steps.
 
+part proofs/converting
+
 import parallel
 import ./bands as banding { Band }
 import ./budget
+import ./light { panels_of, sample_at, shows_panel, size_of, start_of }
 import ./lookahead { Lookahead }
 import ./planes
 import ./planning { Plan, Route }
 import ./reorder { Wire }
 import ./runs as running { Run, Runs }
-import ./wall { Panel, colors }
+import ./wall { Depth, Panel, PanelId, colors }
 
 pub type FrameError =
   | wrong_frame_size(Size)  // The samples that a frame should have.
@@ -44,6 +47,35 @@ pub spec fn are_within_capacity(plan: Plan, feeds: [List<u8>]) -> Bool {
   }
 }
 
+// Each feed has the size that its route gives.
+pub spec fn have_planned_sizes(plan: Plan, feeds: [List<u8>]) -> Bool {
+  feeds.size == plan.routes.size
+    and every output, route in plan.routes { feeds[output].size == route.size }
+}
+
+pub spec fn are_dark(feeds: [List<u8>]) -> Bool {
+  every feed in feeds {
+    every byte in feed { byte == 0 }
+  }
+}
+
+// The frame does have this fault.
+pub spec fn has_fault(plan: Plan, frame: [u16], fault: FrameError) -> Bool {
+  opaque
+
+  match fault {
+    :wrong_frame_size(size) =>
+      size == colors * plan.wall.width * plan.wall.height and frame.size != size
+    :too_bright(x, y) => plan.wall.covers(x, y) and is_too_bright(plan, frame, x, y)
+  }
+}
+
+spec fn is_too_bright(plan: Plan, frame: [u16], x: Int, y: Int) -> Bool {
+  any color in 0..colors {
+    sample_at(frame, plan.wall.width, x, y, color) is some(sample) and sample >= 1 << plan.depth
+  }
+}
+
 // `run_pixels` is how much a core takes at a time, which changes no result.
 pub fn write(
   plan: Plan,
@@ -52,6 +84,13 @@ pub fn write(
   run_pixels: Size = running.usual_pixels,
 ) fails FrameError {
   claim are_within_capacity(plan, feeds)
+  claim have_planned_sizes(plan, feeds)
+  claim if succeeds {
+    frame.size == colors * plan.wall.width * plan.wall.height
+      and light.feeds_show(plan, feeds, frame)
+  }
+
+  claim if fails fault { has_fault(plan, frame, fault) and are_dark(feeds) }
 
   feeds.truncate(plan.routes.size)
   feeds.grow_to(plan.routes.size, [])
@@ -61,6 +100,17 @@ pub fn write(
   is_size_right = frame.size == frame_size(plan)
   var problems = List<FrameError?>.filled(feeds.size, none)
   parallel.each_index(feeds.size, output => {
+    invariant every done in 0..output { feeds[done].size == plan.routes[done].size }
+    invariant every problem in problems {
+      if problem is some(fault) { has_fault(plan, frame, fault) }
+    }
+
+    invariant every done in 0..output {
+      if is_size_right and problems[done] is none {
+        light.feed_shows(plan, plan.routes[done].chains, feeds[done], frame)
+      }
+    }
+
     edit feed = feeds[output]
     route = plan.routes[output]
     resize(edit feed, route.size)
@@ -89,20 +139,48 @@ fn resize(edit feed: List<u8>, size: Size) {
 
 fn write_feed(plan: Plan, route: Route, frame: [u16], edit feed: [u8], run_pixels: Size)
     fails FrameError {
+  claim if succeeds { light.feed_shows(plan, route.chains, feed, frame) }
+  claim if fails fault { has_fault(plan, frame, fault) }
+
+  // A pass returns its problem, since a proof can't follow parallel passes that fail.
   Runs { runs, bounds } = running.of_feed(plan.wall, plan.depth, route.chains, run_pixels)
-  parallel.parts(edit feed, bounds, (index, edit blocks) => {
-    Run { chain, first, end } = runs[index]
-    write_panels(plan, plan.wall.chains[chain].panels[first..end], frame, edit blocks)
-  })
+  problems = parallel.map_parts(
+    edit feed,
+    bounds,
+    (index, edit blocks) => write_run(plan, runs[index], frame, edit blocks),
+  )
+  prove every problem in problems {
+    if problem is some(fault) { has_fault(plan, frame, fault) }
+  }
+
+  prove every index in 0..runs.size {
+    if problems[index] is none {
+      run_shows(plan, runs[index], feed[bounds[index]..bounds[index + 1]], frame)
+    }
+  }
+
+  for problem in problems {
+    if problem is some(e) { fail e }
+  }
+
+  proof runs_show_feed(plan, route.chains, runs, bounds, feed, frame)
 }
 
-fn frame_size(plan: Plan) -> Size { plan.wall.width * plan.wall.height * colors }
+fn write_run(plan: Plan, run: Run, frame: [u16], edit blocks: [u8]) -> FrameError? {
+  claim if result is some(fault) {
+    has_fault(plan, frame, fault)
+  } else {
+    run_shows(plan, run, blocks, frame)
+  }
 
-fn write_panels(plan: Plan, panels: [Panel], frame: [u16], edit blocks: [u8]) fails FrameError {
-  first = panels.first() else return
-  var wire = Wire(first.model), at = 0
+  panels = plan.wall.chains[run.chain].panels[run.first..run.end]
+  var wire = Wire(panels[0].model), at = 0
   (frame_width, depth) = (plan.wall.width, plan.depth)
   for position, panel in panels {
+    invariant at == size_of(panels[..position], depth)
+      and panels_show(plan, panels, position, blocks, frame)
+
+    spec before = blocks
     if wire.model != panel.model { wire = Wire(panel.model) }
     edit block = blocks[at..]
     wire.gather(frame, frame_width, panel, block, depth)
@@ -111,16 +189,42 @@ fn write_panels(plan: Plan, panels: [Panel], frame: [u16], edit blocks: [u8]) fa
     coming = Lookahead.for_planes(panel, next, frame_width, 0, depth)
     (steps, size) = (panel.model.scan_steps, wire.plane_size)
     seen = planes.split(wire.samples, steps, size, depth, edit block, frame, coming)
-    if seen > budget.full_brightness(depth) { fail first_too_bright(plan, panel, frame) }
+    if seen > budget.full_brightness(depth) {
+      prove plan.wall.panel(PanelId { chain: run.chain, position: run.first + position }) == panel
+      return first_too_bright(plan, panel, frame)
+    }
+
+    prove steps * depth * size == panel.model.block_size(depth)
+    proof wire_shows(
+      block[..steps * depth * size],
+      wire.samples,
+      panel,
+      depth,
+      frame,
+      frame_width,
+      0,
+      panel.y + panel.hung_height(),
+    )
+    proof one_more_panel_shows(plan, panels, position, before, blocks, frame)
     at += steps * depth * size
   }
+
+  none
 }
 
+fn frame_size(plan: Plan) -> Size { plan.wall.width * plan.wall.height * colors }
+
 fn first_too_bright(plan: Plan, panel: Panel, frame: [u16]) -> FrameError {
+  claim result is :too_bright(x, y) and panel.covers(x, y) and is_too_bright(plan, frame, x, y)
+
   for y in panel.y..panel.y + panel.hung_height() {
     for x in panel.x..panel.x + panel.hung_width() {
       at = (y * plan.wall.width + x) * colors
       if frame[at..at + colors].any(sample => sample > budget.full_brightness(plan.depth)) {
+        prove every color in 0..colors {
+          sample_at(frame, plan.wall.width, x, y, color) == frame[at..at + colors][color]
+        }
+
         return :too_bright(x, y)
       }
     }

@@ -141,6 +141,13 @@ pub spec fn Wall.panel(self, id: PanelId) -> Panel? {
   if id.chain < @chains.size { @chains[id.chain].panels.get(id.position) } else { none }
 }
 
+// Some panel hangs in front of this pixel of the frame.
+pub spec fn Wall.covers(self, x: Int, y: Int) -> Bool {
+  opaque
+
+  any id: PanelId { @panel(id) is some(panel) and panel.covers(x, y) }
+}
+
 // Each panel is inside the frame, and apart from every other.
 pub spec fn is_laid_out(wall: Wall) -> Bool {
   opaque

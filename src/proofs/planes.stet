@@ -518,3 +518,19 @@ proof fn samples_make_batch(planes: [u8], samples: [u16], size: Int, depth: Dept
     }
   }
 }
+
+pub proof fn sample_adds_up(
+  planes: [u8],
+  samples: [u16],
+  steps: Int,
+  size: Int,
+  depth: Int,
+  step: Int,
+  i: Int,
+) {
+  require add_up_to(planes, samples, steps, size, depth), 0 <= step < steps, 0 <= i < 8 * size
+  claim samples.get(8 * step * size + i) is some(sample)
+    and sample == ticks_on(planes, step * size * depth + i / 8, i % 8, size, depth)
+
+  unfold add_up_to(planes, samples, steps, size, depth)
+}
