@@ -63,6 +63,10 @@ pub fn convert_into(plan: Plan, frame: [u16], edit feeds: List<List<u8>>) fails 
 
 // Returns the frame that these feeds would put on the wall. It's black where there's no panel.
 pub fn preview(plan: Plan, feeds: [List<u8>]) -> List<u16> fails FeedError {
+  claim succeeds == feeding.have_planned_sizes(plan, feeds)
+  claim if succeeds { light.is_picture_of(plan, feeds, result) }
+  claim if fails fault { feeding.have_fault(plan, feeds, fault) }
+
   var frame = List<u16>()
   preview_into(plan, feeds, edit frame)
   frame
@@ -71,5 +75,11 @@ pub fn preview(plan: Plan, feeds: [List<u8>]) -> List<u16> fails FeedError {
 // Like `preview`, but faster for video, since it reuses the memory of the frame that it's given. If
 // it fails, it leaves that as it was.
 pub fn preview_into(plan: Plan, feeds: [List<u8>], edit frame: List<u16>) fails FeedError {
+  claim succeeds == feeding.have_planned_sizes(plan, feeds)
+  claim if succeeds { light.is_picture_of(plan, feeds, frame) }
+  claim if fails fault {
+    feeding.have_fault(plan, feeds, fault) and frame == old frame
+  }
+
   feeding.read(plan, feeds, edit frame)
 }

@@ -1,12 +1,12 @@
 // Converts frames to feeds and back. A feed is its route's chains, one after another, a chain is a
 // block for each of its panels, and a block is the planes of each of the panel's scan steps.
 
-part proofs/converting
+part proofs/converting, proofs/previewing
 
 import parallel
-import ./bands as banding { Band }
+import ./bands as banding { Band, Block }
 import ./budget
-import ./light { panels_of, sample_at, shows_panel, size_of, start_of }
+import ./light { Place, panels_of, sample_at, shows_panel, size_of, start_of }
 import ./lookahead { Lookahead }
 import ./planes
 import ./planning { Plan, Route }
@@ -233,6 +233,16 @@ fn first_too_bright(plan: Plan, panel: Panel, frame: [u16]) -> FrameError {
   panic("one of the panel's samples was too bright")
 }
 
+// The feeds do have this fault.
+pub spec fn have_fault(plan: Plan, feeds: [List<u8>], fault: FeedError) -> Bool {
+  match fault {
+    :wrong_feed_count(count) => count == plan.routes.size and feeds.size != count
+    :wrong_feed_size(output, size) => output < min(feeds.size, plan.routes.size)
+      and size == plan.routes[output].size
+      and feeds[output].size != size
+  }
+}
+
 // `band_pixels` is how much a core takes at a time, which changes no result.
 pub fn read(
   plan: Plan,
@@ -240,10 +250,19 @@ pub fn read(
   edit frame: List<u16>,
   band_pixels: Size = banding.usual_pixels,
 ) fails FeedError {
+  require band_pixels > 0
+  claim succeeds == have_planned_sizes(plan, feeds)
+  claim if succeeds { light.is_picture_of(plan, feeds, frame) }
+  claim if fails fault { have_fault(plan, feeds, fault) and frame == old frame }
+
   if feeds.size != plan.routes.size { fail :wrong_feed_count(plan.routes.size) }
   for output, route in plan.routes {
+    invariant every done in 0..output { feeds[done].size == plan.routes[done].size }
+
     if feeds[output].size != route.size { fail :wrong_feed_size(output, route.size) }
   }
+
+  prove have_planned_sizes(plan, feeds)
 
   // A large new list is black already, and its pages are first touched by the cores that draw it.
   is_new = frame.size != frame_size(plan)
@@ -252,18 +271,46 @@ pub fn read(
   bands = banding.of_plan(plan, band_pixels)
   var bounds = bands.map(band => band.top * plan.wall.width * colors)
   bounds.push(frame.size)
+  proof bounds_are_rows(plan, bands, bounds)
   parallel.parts(edit frame, bounds, (index, edit rows) => {
-    band = bands[index]
-    if not is_new and band.lit_pixels() * colors < rows.size { rows.fill(0) }
-    read_band(plan, band, feeds, edit rows)
+    invariant every done in 0..index {
+      is_band_drawn(plan, bands[done], feeds, frame[bounds[done]..bounds[done + 1]])
+    }
+
+    invariant if is_new {
+      every at in bounds[index]..frame.size { frame[at] == 0 }
+    }
+
+    read_band(plan, bands[index], feeds, edit rows, is_new)
   })
+
+  proof bands_make_picture(plan, bands, bounds, feeds, frame)
 }
 
-fn read_band(plan: Plan, band: Band, feeds: [List<u8>], edit rows: [u16]) {
+fn read_band(plan: Plan, band: Band, feeds: [List<u8>], edit rows: [u16], is_black: Bool) {
+  proved require fits_band(plan, band, rows.size)
+  spec is_as_told = not is_black or every sample in old rows { sample == 0 }
+  claim if is_as_told { is_band_drawn(plan, band, feeds, rows) }
+
+  if not is_black and band.lit_pixels() * colors < rows.size { rows.fill(0) }
+  proof if is_as_told { gaps_start_black(plan, band, rows) }
+  read_blocks(plan, band, feeds, edit rows)
+}
+
+fn read_blocks(plan: Plan, band: Band, feeds: [List<u8>], edit rows: [u16]) {
+  proved require fits_band(plan, band, rows.size)
+  claim are_blocks_drawn(plan, band, band.blocks.size, feeds, rows)
+  claim if are_gaps_black(plan, band, old rows) { are_gaps_black(plan, band, rows) }
+
   first = band.blocks.first() else return
   var wire = Wire(first.panel.model)
   (frame_width, depth) = (plan.wall.width, plan.depth)
   for position, block in band.blocks {
+    invariant are_blocks_drawn(plan, band, position, feeds, rows)
+    invariant if are_gaps_black(plan, band, old rows) { are_gaps_black(plan, band, rows) }
+
+    spec before = rows
+    proof block_fits_rows(plan, band, position, rows.size)
     panel = block.panel
     if wire.model != panel.model { wire = Wire(panel.model) }
     coming = Lookahead.for_planes(panel, panel, frame_width, band.top, depth)
@@ -280,5 +327,17 @@ fn read_band(plan: Plan, band: Band, feeds: [List<u8>], edit rows: [u16]) {
 
     next = band.blocks.get(position + 1) else block
     wire.scatter(panel, frame_width, band.top, edit rows, feeds[next.output][next.start..], depth)
+    prove steps * depth * size == panel.model.block_size(depth)
+    proof wire_shows(
+      feeds[block.output][block.start..][..steps * depth * size],
+      wire.samples,
+      panel,
+      depth,
+      rows,
+      frame_width,
+      band.top,
+      band.bottom,
+    )
+    proof one_more_block_is_drawn(plan, band, position, feeds, before, rows)
   }
 }

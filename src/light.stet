@@ -134,3 +134,22 @@ pub spec fn feeds_show(plan: Plan, feeds: [List<u8>], frame: [u16]) -> Bool {
   feeds.size == plan.routes.size
     and every output, route in plan.routes { feed_shows(plan, route.chains, feeds[output], frame) }
 }
+
+pub spec fn is_black_between_panels(setup: Wall, frame: [u16]) -> Bool {
+  opaque
+
+  every x in 0..setup.width {
+    every y in 0..setup.height {
+      every color in 0..colors {
+        setup.covers(x, y) or sample_at(frame, setup.width, x, y, color) == 0
+      }
+    }
+  }
+}
+
+// The frame is just what the feeds put on the wall.
+pub spec fn is_picture_of(plan: Plan, feeds: [List<u8>], frame: [u16]) -> Bool {
+  frame.size == colors * plan.wall.width * plan.wall.height
+    and feeds_show(plan, feeds, frame)
+    and is_black_between_panels(plan.wall, frame)
+}

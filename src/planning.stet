@@ -154,3 +154,30 @@ pub fn Plan.hold_times_ps(self, chain: Size, position: Size) -> List<Int> {
     budget.tick_ps(model, @wall.frame_rate, @depth) else panic("a plan's panels are fast enough")
   List.filled_by(@depth, plane => tick * budget.hold_ticks(plane))
 }
+
+// No chain is sent twice, by one output or by two.
+pub proof fn chain_has_one_slot(
+  plan: Plan,
+  output: Int,
+  slot: Int,
+  other_output: Int,
+  other_slot: Int,
+) {
+  require 0 <= output < plan.routes.size, 0 <= slot < plan.routes[output].chains.size
+  require 0 <= other_output < plan.routes.size,
+    0 <= other_slot < plan.routes[other_output].chains.size
+
+  spec chain = plan.routes[output].chains[slot]
+  claim if plan.routes[other_output].chains[other_slot] == chain {
+    output == other_output and slot == other_slot
+  }
+
+  prove times_sent(plan.routes, chain) == 1
+  if plan.routes[other_output].chains[other_slot] == chain {
+    prove plan.routes[output].chains.count(each => each == chain) >= 1
+    prove plan.routes[other_output].chains.count(each => each == chain) >= 1
+    if output == other_output and slot != other_slot {
+      prove plan.routes[output].chains.count(each => each == chain) >= 2
+    }
+  }
+}

@@ -174,8 +174,7 @@ pub fn Wire.scatter(
 ) {
   spec bottom = top + old rows.size / (colors * frame_width)
   require panel.model == @model
-  require panel.x + panel.hung_width() <= frame_width
-  require top + rows.size / (colors * frame_width) <= max_length
+  proved require panel.x + panel.hung_width() <= frame_width, bottom <= max_length
   claim matches_frame(@samples, panel, rows, frame_width, top, bottom)
   claim only_panel_differs(rows, old rows, panel, frame_width, top, bottom)
 

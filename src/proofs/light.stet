@@ -85,3 +85,82 @@ pub proof fn same_block_shows(
 
   unfold shows_panel(plan, feed, start, panel, frame)
 }
+
+// Names a panel by where it's sent: in the chain `plan.routes[output].chains[slot]`.
+pub spec data Place { output: Int, slot: Int, position: Int }
+
+pub spec fn Place.is_in(self, plan: Plan) -> Bool {
+  0 <= @output < plan.routes.size
+    and 0 <= @slot < plan.routes[@output].chains.size
+    and 0 <= @position < panels_of(plan.wall, plan.routes[@output].chains[@slot]).size
+}
+
+pub spec fn Place.panel(self, plan: Plan) -> Panel? {
+  opaque
+
+  claim (result is not none) == @is_in(plan)
+
+  if @is_in(plan) {
+    panels_of(plan.wall, plan.routes[@output].chains[@slot])[@position]
+  } else {
+    none
+  }
+}
+
+pub spec fn Place.start(self, plan: Plan) -> Int {
+  opaque
+
+  if @is_in(plan) {
+    start_of(plan.wall, plan.depth, plan.routes[@output].chains, @slot, @position)
+  } else {
+    0
+  }
+}
+
+pub spec fn Place.is_before(self, output: Int, slot: Int, position: Int) -> Bool {
+  @output < output
+    or (@output == output and (@slot < slot or (@slot == slot and @position < position)))
+}
+
+spec fn Place.id(self, plan: Plan) -> PanelId {
+  require @is_in(plan)
+
+  PanelId { chain: plan.routes[@output].chains[@slot], position: @position }
+}
+
+// The panel is inside the frame, and its pixels count as covered.
+pub spec fn is_on_wall(setup: Wall, panel: Panel) -> Bool {
+  opaque
+
+  setup.frames(panel) and any id: PanelId { setup.panel(id) == panel }
+}
+
+pub proof fn place_is_on_wall(plan: Plan, place: Place, panel: Panel) {
+  require place.panel(plan) == panel
+  claim is_on_wall(plan.wall, panel), plan.wall.frames(panel)
+
+  place_has_id(plan, place)
+  unfold wall.is_laid_out(plan.wall)
+}
+
+proof fn place_has_id(plan: Plan, place: Place) {
+  require place.is_in(plan)
+  claim plan.wall.panel(place.id(plan)) == place.panel(plan)
+}
+
+pub proof fn places_are_apart(plan: Plan, place: Place, other_place: Place) {
+  claim if place != other_place
+      and place.panel(plan) is some(panel)
+      and other_place.panel(plan) is some(other) {
+    wall.are_apart(panel, other)
+  }
+
+  if place.is_in(plan) and other_place.is_in(plan) {
+    place_has_id(plan, place)
+    place_has_id(plan, other_place)
+    planning.chain_has_one_slot(
+      plan, place.output, place.slot, other_place.output, other_place.slot,
+    )
+    unfold wall.is_laid_out(plan.wall)
+  }
+}
