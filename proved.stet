@@ -1,7 +1,81 @@
 // Laws that take more than one call to state. The package's users can't import this file.
 
+import ./lightwall { FeedError, FrameError }
+import ./src/light { bit, sample_at }
 import ./src/planning { Plan }
-import ./src/wall { Panel }
+import ./src/wall { Panel, colors }
+
+// Nothing of a picture is lost or moved on its way to the wall, and no light is added.
+pub fn round_trip(plan: Plan, frame: [u16]) -> List<u16> fails FrameError | FeedError {
+  spec width = plan.wall.width
+  claim never fails FeedError
+  claim if succeeds {
+    every x in 0..width {
+      every y in 0..plan.wall.height {
+        every color in 0..colors {
+          shown = sample_at(result, width, x, y, color)
+          if plan.wall.covers(x, y) {
+            shown == sample_at(frame, width, x, y, color)
+          } else {
+            shown == 0
+          }
+        }
+      }
+    }
+  }
+
+  feeds = lightwall.convert(plan, frame)
+  picture = lightwall.preview(plan, feeds)
+  proof light.feeds_show_one_picture(plan, feeds, picture, frame)
+  proof unfold light.is_black_between_panels(plan.wall, picture)
+  picture
+}
+
+// The claims on feeds count ticks. By the plan's own hold times, an LED whose bits are anywhere in
+// any block is on for that many times the first hold.
+pub proof fn ticks_are_real_time(
+  plan: Plan,
+  chain: Size,
+  position: Size,
+  block: [u8],
+  at: Int,
+  place: Int,
+  size: Int,
+) {
+  require chain < plan.wall.chains.size, position < plan.wall.chains[chain].panels.size
+
+  spec holds = plan.hold_times_ps(chain, position)
+  claim time_on(block, at, place, size, holds)
+    == light.ticks_on(block, at, place, size, plan.depth) * holds[0]
+
+  doubling_holds_count_ticks(block, at, place, size, holds, holds[0])
+}
+
+// The sum of the holds of the planes in which the LED's bit is set.
+spec fn time_on(block: [u8], at: Int, place: Int, size: Int, holds: [Int]) -> Int {
+  hold = holds.last() else return 0
+  plane = holds.size - 1
+  is_on = bit(block.get(at + plane * size) else 0, place) == 1
+  time_on(block, at, place, size, holds[..plane]) + if is_on { hold } else { 0 }
+}
+
+proof fn doubling_holds_count_ticks(
+  block: [u8],
+  at: Int,
+  place: Int,
+  size: Int,
+  holds: [Int],
+  tick: Int,
+) {
+  require every plane, hold in holds { hold == tick * (1 << plane) }
+  claim time_on(block, at, place, size, holds)
+    == light.ticks_on(block, at, place, size, holds.size) * tick
+
+  unfold light.ticks_on(block, at, place, size, holds.size)
+  if holds.size > 0 {
+    doubling_holds_count_ticks(block, at, place, size, holds[..holds.size - 1], tick)
+  }
+}
 
 // Lighting an LED in the planes of its brightness's bits keeps it on for that many ticks.
 pub fn time_lit(plan: Plan, chain: Size, position: Size, brightness: u16) -> (Int, Int) {

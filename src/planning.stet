@@ -181,3 +181,10 @@ pub proof fn chain_has_one_slot(
     }
   }
 }
+
+pub proof fn chain_is_sent(plan: Plan, chain: Int) {
+  require 0 <= chain < plan.wall.chains.size
+  claim any route in plan.routes { route.chains.has(chain) }
+
+  prove times_sent(plan.routes, chain) == 1
+}

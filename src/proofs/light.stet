@@ -164,3 +164,108 @@ pub proof fn places_are_apart(plan: Plan, place: Place, other_place: Place) {
     unfold wall.is_laid_out(plan.wall)
   }
 }
+
+proof fn block_shows_one_sample(
+  block: [u8],
+  panel: Panel,
+  depth: Depth,
+  frame: [u16],
+  other: [u16],
+  width: Int,
+  height: Int,
+  x: Int,
+  y: Int,
+  color: Int,
+) {
+  require block_shows(block, panel, depth, frame, width, 0, height),
+    block_shows(block, panel, depth, other, width, 0, height)
+  require panel.covers(x, y), y < height, 0 <= color < colors
+  claim sample_at(frame, width, x, y, color) == sample_at(other, width, x, y, color)
+
+  (across, down) = (x - panel.x, y - panel.y)
+  (last_column, last_row) = (panel.model.width - 1, panel.model.height - 1)
+  (column, row) = match panel.rotation {
+    :upright => (across, down)
+    :right => (down, last_row - across)
+    :upside_down => (last_column - across, last_row - down)
+    :left => (last_column - down, across)
+  }
+
+  prove panel.frame_position(column, row) == (x, y)
+  ticks = led_ticks(block, panel.model, depth, column, row, color)
+  prove sample_at(frame, width, x, y, color) is some(sample) and sample == ticks by {
+    unfold block_shows(block, panel, depth, frame, width, 0, height)
+  }
+
+  prove sample_at(other, width, x, y, color) is some(sample) and sample == ticks by {
+    unfold block_shows(block, panel, depth, other, width, 0, height)
+  }
+}
+
+proof fn feeds_show_one_sample(
+  plan: Plan,
+  feeds: [List<u8>],
+  frame: [u16],
+  other: [u16],
+  id: PanelId,
+  panel: Panel,
+  x: Int,
+  y: Int,
+  color: Int,
+) {
+  require feeds_show(plan, feeds, frame), feeds_show(plan, feeds, other)
+  require plan.wall.panel(id) == panel,
+    panel.covers(x, y),
+    y < plan.wall.height,
+    0 <= color < colors
+  claim sample_at(frame, plan.wall.width, x, y, color)
+    == sample_at(other, plan.wall.width, x, y, color)
+
+  unfold plan.wall.panel(id)
+  planning.chain_is_sent(plan, id.chain)
+  output = plan.routes.find_where(route => route.chains.has(id.chain)) else 0
+  chains = plan.routes[output].chains
+  slot = chains.find_where(chain => chain == id.chain) else 0
+  prove chains[slot] == id.chain and panels_of(plan.wall, chains[slot])[id.position] == panel
+  start = start_of(plan.wall, plan.depth, chains, slot, id.position)
+  prove shows_panel(plan, feeds[output], start, panel, frame) by {
+    unfold feed_shows(plan, chains, feeds[output], frame)
+  }
+
+  prove shows_panel(plan, feeds[output], start, panel, other) by {
+    unfold feed_shows(plan, chains, feeds[output], other)
+  }
+
+  unfold shows_panel(plan, feeds[output], start, panel, frame)
+  unfold shows_panel(plan, feeds[output], start, panel, other)
+  block = feeds[output][start..start + panel.model.block_size(plan.depth)]
+  block_shows_one_sample(
+    block, panel, plan.depth, frame, other, plan.wall.width, plan.wall.height, x, y, color,
+  )
+}
+
+// The feeds settle every pixel that has a panel, since each panel has a block in one of them.
+pub proof fn feeds_show_one_picture(plan: Plan, feeds: [List<u8>], frame: [u16], other: [u16]) {
+  spec width = plan.wall.width
+
+  require feeds_show(plan, feeds, frame), feeds_show(plan, feeds, other)
+
+  claim every x in 0..width {
+    every y in 0..plan.wall.height {
+      every color in 0..colors {
+        if plan.wall.covers(x, y) {
+          sample_at(frame, width, x, y, color) == sample_at(other, width, x, y, color)
+        }
+      }
+    }
+  } by {
+    unfold plan.wall.covers(x, y)
+    prove every id: PanelId {
+      not (plan.wall.panel(id) is some(panel) and panel.covers(x, y))
+    } by {
+      if plan.wall.panel(id) is some(found) {
+        feeds_show_one_sample(plan, feeds, frame, other, id, found, x, y, color)
+      }
+    }
+  }
+}
