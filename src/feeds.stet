@@ -6,7 +6,7 @@ part proofs/converting, proofs/previewing
 import parallel
 import ./bands as banding { Band, Block }
 import ./budget
-import ./light { Place, panels_of, sample_at, shows_panel, size_of, start_of }
+import ./light { Place, panels_of, sample_at, shows_panel, start_of }
 import ./lookahead { Lookahead }
 import ./planes
 import ./planning { Plan, Route }
@@ -177,7 +177,7 @@ fn write_run(plan: Plan, run: Run, frame: [u16], edit blocks: [u8]) -> FrameErro
   var wire = Wire(panels[0].model), at = 0
   (frame_width, depth) = (plan.wall.width, plan.depth)
   for position, panel in panels {
-    invariant at == size_of(panels[..position], depth)
+    invariant at == wall.size_of(panels[..position], depth)
       and panels_show(plan, panels, position, blocks, frame)
 
     spec before = blocks

@@ -99,23 +99,14 @@ pub spec fn panels_of(setup: Wall, chain: Int) -> [Panel] {
   if 0 <= chain < setup.chains.size { setup.chains[chain].panels } else { [] }
 }
 
-// The bytes in these panels' blocks.
-pub spec fn size_of(panels: [Panel], depth: Depth) -> Int {
-  opaque
-
-  claim result >= 0
-
-  panels.sum(panel => panel.model.block_size(depth))
-}
-
 // Where a panel's block starts in the feed for `chains`. It's in the chain `chains[slot]`.
 pub spec fn start_of(setup: Wall, depth: Depth, chains: [Int], slot: Int, position: Int) -> Int {
   opaque
 
   if not 0 <= slot <= chains.size { return 0 }
   panels = panels_of(setup, chains.get(slot) else -1)
-  chains[..slot].sum(chain => size_of(panels_of(setup, chain), depth))
-    + size_of(panels[..max(min(position, panels.size), 0)], depth)
+  chains[..slot].sum(chain => wall.size_of(panels_of(setup, chain), depth))
+    + wall.size_of(panels[..max(min(position, panels.size), 0)], depth)
 }
 
 pub spec fn feed_shows(plan: Plan, chains: [Int], feed: [u8], frame: [u16]) -> Bool {

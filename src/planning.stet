@@ -41,11 +41,52 @@ pub type Plan {
   }
 
 spec fn chain_size(setup: Wall, chain: Int, depth: Depth) -> Int {
-  if 0 <= chain < setup.chains.size { setup.chains[chain].size(depth) } else { 0 }
+  if 0 <= chain < setup.chains.size { wall.size_of(setup.chains[chain].panels, depth) } else { 0 }
 }
 
 spec fn times_sent(routes: [Route], chain: Int) -> Int {
   routes.sum(route => route.chains.count(each => each == chain))
+}
+
+// What it means for a depth to fit: each panel has a tick that suits it, and there's some way to
+// give each chain an output. This names neither the search nor the code that works out the limits.
+pub spec fn can_drive(setup: Wall, depth: Depth) -> Bool {
+  opaque
+
+  can_time(setup, depth) and any output_of: List<Int> { can_carry(setup, depth, output_of) }
+}
+
+spec fn can_time(setup: Wall, depth: Depth) -> Bool {
+  every chain in setup.chains {
+    every panel in chain.panels {
+      any tick: Int {
+        budget.can_hold(panel.model, tick)
+          and budget.can_scan(panel.model, setup.frame_rate, depth, tick)
+      }
+    }
+  }
+}
+
+spec fn can_carry(setup: Wall, depth: Depth, output_of: [Int]) -> Bool {
+  opaque
+
+  output_of.size == setup.chains.size
+    and (every output in output_of { 0 <= output < setup.outputs.size })
+    and every index, output in setup.outputs {
+      budget.can_send(
+        output,
+        setup.frame_rate,
+        bytes_given(setup, depth, output_of, index, output_of.size),
+      )
+    }
+}
+
+// The bytes that an output gets from the first `count` chains.
+spec fn bytes_given(setup: Wall, depth: Depth, output_of: [Int], output: Int, count: Int) -> Int {
+  if count <= 0 { return 0 }
+  last = count - 1
+  bytes_given(setup, depth, output_of, output, last)
+    + if output_of.get(last) == output { chain_size(setup, last, depth) } else { 0 }
 }
 
 pub type DepthError =
@@ -72,6 +113,10 @@ pub fn new_plan(take setup: Wall, depth: Depth, max_search_steps: Int) -> Plan
   claim (fails LayoutError) == not wall.is_laid_out(old setup)
   claim if fails LayoutError(fault) { wall.has_fault(old setup, fault) }
 
+  claim if succeeds { can_drive(old setup, depth) }
+  claim if fails DepthError.too_deep(fits) { can_drive(old setup, fits) }
+  claim if fails DepthError.undecided(some(fits)) { can_drive(old setup, fits) }
+
   // A depth that's reported is less than was asked for, and the chains can be divided at it.
   claim if fails DepthError.too_deep(fits) {
     fits < depth
@@ -90,7 +135,9 @@ pub fn new_plan(take setup: Wall, depth: Depth, max_search_steps: Int) -> Plan
   for tried in reverse 1..=depth {
     match divide(setup, tried, max_search_steps) {
       :packed(output_of) => {
-        if tried == depth { return Plan.of(setup, depth, output_of) }
+        // A depth that's only reported has its division checked too.
+        plan = Plan.of(setup, tried, output_of)
+        if tried == depth { return plan }
         fail if is_next_ruled_out {
           DepthError.too_deep(tried)
         } else {
@@ -113,6 +160,8 @@ fn divide(setup: Wall, depth: Depth, max_steps: Int) -> Packing {
 }
 
 fn are_panels_fast_enough(setup: Wall, depth: Depth) -> Bool {
+  claim result == can_time(setup, depth)
+
   setup.chains.all(chain => {
     chain.panels.all(panel => budget.tick_ps(panel.model, setup.frame_rate, depth) is not none)
   })
@@ -121,7 +170,10 @@ fn are_panels_fast_enough(setup: Wall, depth: Depth) -> Bool {
 // The search only proposes a division. This checks it, so that a slip there can't overload an
 // output.
 fn Plan.of(take setup: Wall, depth: Depth, output_of: [Int]) -> Plan {
+  require output_of.size == setup.chains.size
   proved require are_panels_fast_enough(setup, depth), wall.is_laid_out(setup)
+  claim result.depth == depth and result.wall == old setup
+  claim can_drive(old setup, depth)
 
   var routes = setup.outputs.map(output => {
     Route { chains: [], size: 0, capacity: budget.capacity(output, setup.frame_rate) }
@@ -129,6 +181,9 @@ fn Plan.of(take setup: Wall, depth: Depth, output_of: [Int]) -> Plan {
 
   for index, chain in setup.chains {
     invariant every other: Int { times_sent(routes, other) == Int(0 <= other < index) }
+    invariant every output, route in routes {
+      route.size == bytes_given(setup, depth, output_of, output, index)
+    }
 
     edit route = routes[output_of[index]]
     route.chains.push(index)
@@ -136,6 +191,7 @@ fn Plan.of(take setup: Wall, depth: Depth, output_of: [Int]) -> Plan {
     if route.size > route.capacity { panic("the division of the chains overloads an output") }
   }
 
+  prove can_carry(setup, depth, output_of)
   Plan { wall: setup, depth, routes }
 }
 

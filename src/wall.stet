@@ -89,7 +89,11 @@ pub fn Model.plane_size(self) -> Size { @rows_lit() * colors * @line_size() }
 // The bytes that the panel is sent for each frame.
 pub fn Model.block_size(self, depth: Depth) -> Size { @scan_steps * depth * @plane_size() }
 
-pub fn Chain.size(self, depth: Depth) -> Int { @panels.sum(panel => panel.model.block_size(depth)) }
+pub fn Chain.size(self, depth: Depth) -> Int {
+  claim result == size_of(@panels, depth)
+
+  @panels.sum(panel => panel.model.block_size(depth))
+}
 
 pub fn Panel.is_sideways(self) -> Bool { @rotation is :right | :left }
 
@@ -255,4 +259,13 @@ fn find_overlap(hung: [Hung]) -> (Hung, Hung)? {
   }
 
   none
+}
+
+// The bytes in these panels' blocks.
+pub spec fn size_of(panels: [Panel], depth: Depth) -> Int {
+  opaque
+
+  claim result >= 0
+
+  panels.sum(panel => panel.model.block_size(depth))
 }

@@ -52,7 +52,7 @@ spec fn panels_show(plan: Plan, panels: [Panel], count: Int, blocks: [u8], frame
   opaque
 
   every position in 0..min(count, panels.size) {
-    shows_panel(plan, blocks, size_of(panels[..position], plan.depth), panels[position], frame)
+    shows_panel(plan, blocks, wall.size_of(panels[..position], plan.depth), panels[position], frame)
   }
 }
 
@@ -67,7 +67,7 @@ proof fn one_more_panel_shows(
   require 0 <= count < panels.size, panels_show(plan, panels, count, before, frame)
 
   spec panel = panels[count]
-  spec at = size_of(panels[..count], plan.depth)
+  spec at = wall.size_of(panels[..count], plan.depth)
   spec size = panel.model.block_size(plan.depth)
 
   require blocks.size == before.size,
@@ -84,7 +84,7 @@ proof fn one_more_panel_shows(
   )
 
   claim panels_show(plan, panels, count + 1, blocks, frame)
-  claim size_of(panels[..count + 1], plan.depth) == at + size
+  claim wall.size_of(panels[..count + 1], plan.depth) == at + size
 
   light.one_more_block(panels, plan.depth, count)
   prove blocks[at..][..size] == blocks[at..at + size]
@@ -110,10 +110,10 @@ proof fn one_more_panel_shows(
 
   prove shows_panel(plan, blocks, at, panel, frame)
   prove every position in 0..count {
-    shows_panel(plan, blocks, size_of(panels[..position], plan.depth), panels[position], frame)
+    shows_panel(plan, blocks, wall.size_of(panels[..position], plan.depth), panels[position], frame)
   } by {
     unfold panels_show(plan, panels, count, before, frame)
-    start = size_of(panels[..position], plan.depth)
+    start = wall.size_of(panels[..position], plan.depth)
     light.one_more_block(panels, plan.depth, position)
     light.sizes_add(panels, plan.depth, position + 1, count)
     light.same_block_shows(plan, before, start, blocks, start, panels[position], frame)

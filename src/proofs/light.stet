@@ -4,14 +4,14 @@ part of light
 
 pub proof fn one_more_block(panels: [Panel], depth: Depth, position: Int) {
   require 0 <= position < panels.size
-  claim size_of(panels[..position + 1], depth)
-    == size_of(panels[..position], depth) + panels[position].model.block_size(depth)
+  claim wall.size_of(panels[..position + 1], depth)
+    == wall.size_of(panels[..position], depth) + panels[position].model.block_size(depth)
 }
 
 pub proof fn sizes_add(panels: [Panel], depth: Depth, first: Int, end: Int) {
   require 0 <= first <= end <= panels.size
-  claim size_of(panels[..end], depth)
-    == size_of(panels[..first], depth) + size_of(panels[first..end], depth)
+  claim wall.size_of(panels[..end], depth)
+    == wall.size_of(panels[..first], depth) + wall.size_of(panels[first..end], depth)
 }
 
 pub proof fn feed_starts(setup: Wall, depth: Depth, chains: [Int]) {
@@ -33,7 +33,7 @@ pub proof fn blocks_follow(
   require 0 <= first <= end <= panels.size
 
   claim start_of(setup, depth, chains, slot, end)
-    == start_of(setup, depth, chains, slot, first) + size_of(panels[first..end], depth)
+    == start_of(setup, depth, chains, slot, first) + wall.size_of(panels[first..end], depth)
 
   sizes_add(panels, depth, first, end)
 }
