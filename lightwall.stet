@@ -30,6 +30,26 @@ pub type FeedError = feeding.FeedError
 // for each depth that it tries. The default is about a tenth of a second's worth.
 pub fn plan(take wall: Wall, depth: Depth, max_search_steps: Size = 20_000_000) -> Plan
     fails LayoutError | DepthError {
+  claim if succeeds { result.wall == old wall and result.depth == depth }
+  claim (fails LayoutError) == (not walls.is_laid_out(old wall))
+  claim if fails LayoutError(fault) { walls.has_fault(old wall, fault) }
+
+  // A depth that's reported fits, and it's only called the deepest if it is.
+  claim if fails DepthError.too_deep(fits) {
+    fits < depth and planning.can_drive(old wall, fits) and planning.none_fit_beyond(old wall, fits)
+  }
+
+  claim if fails DepthError.undecided(some(fits)) {
+    fits < depth and planning.can_drive(old wall, fits)
+  }
+
+  claim if fails DepthError.undrivable { planning.none_fit_beyond(old wall, 0) }
+
+  // A crew is never told that a wall which would work can't.
+  claim if walls.is_laid_out(old wall) and planning.can_drive(old wall, depth) {
+    succeeds or fails DepthError.undecided(_)
+  }
+
   planning.new_plan(wall, depth, max_search_steps)
 }
 

@@ -1,8 +1,10 @@
 // Decides whether a wall can be driven at a depth, and which chains each output then carries.
 
+part proofs/planning
+
 import ./budget
 import ./packing { Packing }
-import ./wall { Depth, LayoutError, Wall }
+import ./wall { Depth, LayoutError, Model, Panel, Wall }
 
 // What one output sends for each frame.
 pub data Route {
@@ -54,6 +56,10 @@ pub spec fn can_drive(setup: Wall, depth: Depth) -> Bool {
   opaque
 
   can_time(setup, depth) and any output_of: List<Int> { can_carry(setup, depth, output_of) }
+}
+
+pub spec fn none_fit_beyond(setup: Wall, depth: Int) -> Bool {
+  every deeper: Depth { deeper <= depth or not can_drive(setup, deeper) }
 }
 
 spec fn can_time(setup: Wall, depth: Depth) -> Bool {
@@ -114,7 +120,11 @@ pub fn new_plan(take setup: Wall, depth: Depth, max_search_steps: Int) -> Plan
   claim if fails LayoutError(fault) { wall.has_fault(old setup, fault) }
 
   claim if succeeds { can_drive(old setup, depth) }
-  claim if fails DepthError.too_deep(fits) { can_drive(old setup, fits) }
+  claim if fails DepthError.too_deep(fits) {
+    can_drive(old setup, fits) and none_fit_beyond(old setup, fits)
+  }
+
+  claim if fails DepthError.undrivable { none_fit_beyond(old setup, 0) }
   claim if fails DepthError.undecided(some(fits)) { can_drive(old setup, fits) }
 
   // A depth that's reported is less than was asked for, and the chains can be divided at it.
@@ -132,7 +142,9 @@ pub fn new_plan(take setup: Wall, depth: Depth, max_search_steps: Int) -> Plan
 
   // What's impossible at one depth is impossible at all deeper ones, so only the last miss matters.
   var is_next_ruled_out = true
-  for tried in reverse 1..=depth {
+  for tried in reverse 1..depth + 1 {
+    invariant tried > depth or not is_next_ruled_out or none_fit_beyond(setup, tried - 1)
+
     match divide(setup, tried, max_search_steps) {
       :packed(output_of) => {
         // A depth that's only reported has its division checked too.
@@ -144,7 +156,10 @@ pub fn new_plan(take setup: Wall, depth: Depth, max_search_steps: Int) -> Plan
           DepthError.undecided(tried)
         }
       }
-      :impossible => is_next_ruled_out = true
+      :impossible => {
+        proof deeper_is_harder(setup, tried)
+        is_next_ruled_out = true
+      }
       :undecided => is_next_ruled_out = false
     }
   }
@@ -153,9 +168,17 @@ pub fn new_plan(take setup: Wall, depth: Depth, max_search_steps: Int) -> Plan
 }
 
 fn divide(setup: Wall, depth: Depth, max_steps: Int) -> Packing {
+  claim if result is :impossible { not can_drive(setup, depth) }
+
   if not are_panels_fast_enough(setup, depth) { return :impossible }
   sizes = setup.chains.map(chain => chain.size(depth))
   capacities = setup.outputs.map(output => budget.capacity(output, setup.frame_rate))
+  prove every output_of: List<Int> {
+    if can_carry(setup, depth, output_of) { packing.is_division(output_of, sizes, capacities) }
+  } by {
+    carrying_is_division(setup, depth, output_of, sizes, capacities)
+  }
+
   packing.pack(sizes, capacities, max_steps)
 }
 
@@ -209,38 +232,4 @@ pub fn Plan.hold_times_ps(self, chain: Size, position: Size) -> List<Int> {
   tick =
     budget.tick_ps(model, @wall.frame_rate, @depth) else panic("a plan's panels are fast enough")
   List.filled_by(@depth, plane => tick * budget.hold_ticks(plane))
-}
-
-// No chain is sent twice, by one output or by two.
-pub proof fn chain_has_one_slot(
-  plan: Plan,
-  output: Int,
-  slot: Int,
-  other_output: Int,
-  other_slot: Int,
-) {
-  require 0 <= output < plan.routes.size, 0 <= slot < plan.routes[output].chains.size
-  require 0 <= other_output < plan.routes.size,
-    0 <= other_slot < plan.routes[other_output].chains.size
-
-  spec chain = plan.routes[output].chains[slot]
-  claim if plan.routes[other_output].chains[other_slot] == chain {
-    output == other_output and slot == other_slot
-  }
-
-  prove times_sent(plan.routes, chain) == 1
-  if plan.routes[other_output].chains[other_slot] == chain {
-    prove plan.routes[output].chains.count(each => each == chain) >= 1
-    prove plan.routes[other_output].chains.count(each => each == chain) >= 1
-    if output == other_output and slot != other_slot {
-      prove plan.routes[output].chains.count(each => each == chain) >= 2
-    }
-  }
-}
-
-pub proof fn chain_is_sent(plan: Plan, chain: Int) {
-  require 0 <= chain < plan.wall.chains.size
-  claim any route in plan.routes { route.chains.has(chain) }
-
-  prove times_sent(plan.routes, chain) == 1
 }

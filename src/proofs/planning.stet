@@ -1,0 +1,152 @@
+// Facts about a plan's routes, and about the depths that don't fit.
+
+part of planning
+
+// No chain is sent twice, by one output or by two.
+pub proof fn chain_has_one_slot(
+  plan: Plan,
+  output: Int,
+  slot: Int,
+  other_output: Int,
+  other_slot: Int,
+) {
+  require 0 <= output < plan.routes.size, 0 <= slot < plan.routes[output].chains.size
+  require 0 <= other_output < plan.routes.size,
+    0 <= other_slot < plan.routes[other_output].chains.size
+
+  spec chain = plan.routes[output].chains[slot]
+  claim if plan.routes[other_output].chains[other_slot] == chain {
+    output == other_output and slot == other_slot
+  }
+
+  prove times_sent(plan.routes, chain) == 1
+  if plan.routes[other_output].chains[other_slot] == chain {
+    prove plan.routes[output].chains.count(each => each == chain) >= 1
+    prove plan.routes[other_output].chains.count(each => each == chain) >= 1
+    if output == other_output and slot != other_slot {
+      prove plan.routes[output].chains.count(each => each == chain) >= 2
+    }
+  }
+}
+
+pub proof fn chain_is_sent(plan: Plan, chain: Int) {
+  require 0 <= chain < plan.wall.chains.size
+  claim any route in plan.routes { route.chains.has(chain) }
+
+  prove times_sent(plan.routes, chain) == 1
+}
+
+proof fn bytes_are_the_same(
+  setup: Wall,
+  depth: Depth,
+  output_of: [Int],
+  sizes: [Int],
+  output: Int,
+  count: Int,
+) {
+  require 0 <= count <= sizes.size,
+    every chain, size in sizes { size == chain_size(setup, chain, depth) }
+  claim bytes_given(setup, depth, output_of, output, count)
+    == packing.bytes_on(output, range_list(0, count), output_of, sizes)
+
+  unfold packing.bytes_on(output, range_list(0, count), output_of, sizes)
+  if count > 0 {
+    bytes_are_the_same(setup, depth, output_of, sizes, output, count - 1)
+    unfold packing.bytes_on(output, range_list(0, count - 1), output_of, sizes)
+  }
+}
+
+proof fn carrying_is_division(
+  setup: Wall,
+  depth: Depth,
+  output_of: [Int],
+  sizes: [Int],
+  capacities: [Int],
+) {
+  require can_carry(setup, depth, output_of),
+    sizes.size == setup.chains.size,
+    capacities.size == setup.outputs.size
+  require every chain, size in sizes { size == chain_size(setup, chain, depth) }
+  require every output, capacity in capacities {
+    not budget.can_send(setup.outputs[output], setup.frame_rate, capacity + 1)
+  }
+
+  claim packing.is_division(output_of, sizes, capacities)
+
+  unfold can_carry(setup, depth, output_of)
+  prove every output, capacity in capacities {
+    packing.bytes_on(output, range_list(0, sizes.size), output_of, sizes) <= capacity
+  } by {
+    bytes_are_the_same(setup, depth, output_of, sizes, output, sizes.size)
+  }
+}
+
+proof fn deeper_blocks_are_larger(panels: [Panel], depth: Depth, deeper: Depth) {
+  require depth <= deeper
+  claim wall.size_of(panels, depth) <= wall.size_of(panels, deeper)
+
+  prove every panel in panels {
+    panel.model.block_size(depth) <= panel.model.block_size(deeper)
+  }
+}
+
+proof fn deeper_feeds_are_larger(
+  setup: Wall,
+  depth: Depth,
+  deeper: Depth,
+  output_of: [Int],
+  output: Int,
+  count: Int,
+) {
+  require depth <= deeper, count <= setup.chains.size
+  claim bytes_given(setup, depth, output_of, output, count)
+    <= bytes_given(setup, deeper, output_of, output, count)
+
+  if count > 0 {
+    deeper_feeds_are_larger(setup, depth, deeper, output_of, output, count - 1)
+    deeper_blocks_are_larger(setup.chains[count - 1].panels, depth, deeper)
+  }
+}
+
+proof fn shallower_is_easier(setup: Wall, depth: Depth, deeper: Depth) {
+  require depth <= deeper, can_drive(setup, deeper)
+  claim can_drive(setup, depth)
+
+  unfold can_drive(setup, deeper)
+  prove every model: Model {
+    every tick: Int {
+      if budget.can_hold(model, tick) and budget.can_scan(model, setup.frame_rate, deeper, tick) {
+        budget.can_scan(model, setup.frame_rate, depth, tick)
+      }
+    }
+  } by {
+    scaling_keeps_order(
+      (1 << depth) - 1,
+      (1 << deeper) - 1,
+      tick * model.scan_steps * setup.frame_rate.frames,
+    )
+  }
+
+  prove can_time(setup, depth)
+  prove every output_of: List<Int> {
+    if can_carry(setup, deeper, output_of) { can_carry(setup, depth, output_of) }
+  } by {
+    unfold can_carry(setup, deeper, output_of)
+    prove every index, output in setup.outputs {
+      budget.can_send(
+        output,
+        setup.frame_rate,
+        bytes_given(setup, depth, output_of, index, output_of.size),
+      )
+    } by {
+      deeper_feeds_are_larger(setup, depth, deeper, output_of, index, output_of.size)
+    }
+  }
+}
+
+proof fn deeper_is_harder(setup: Wall, depth: Depth) {
+  require not can_drive(setup, depth)
+  claim every deeper: Depth { deeper < depth or not can_drive(setup, deeper) } by {
+    shallower_is_easier(setup, depth, deeper)
+  }
+}
