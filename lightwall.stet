@@ -61,6 +61,10 @@ pub fn convert(plan: Plan, frame: [u16]) -> List<List<u8>> fails FrameError {
     light.feeds_show(plan, result, frame) and feeding.have_planned_sizes(plan, result)
   }
 
+  claim if succeeds {
+    frame.size == walls.colors * plan.wall.width * plan.wall.height
+  }
+
   claim if fails fault { feeding.has_fault(plan, frame, fault) }
 
   var feeds = List<List<u8>>()

@@ -27,6 +27,12 @@ pub type Plan {
     budget.can_send(@wall.outputs[output], @wall.frame_rate, route.size)
   }
 
+  // A route's capacity is the most that its output can send.
+  claim every output, route in @routes {
+    budget.can_send(@wall.outputs[output], @wall.frame_rate, route.capacity)
+      and not budget.can_send(@wall.outputs[output], @wall.frame_rate, route.capacity + 1)
+  }
+
   // A feed has room for just its chains, and no chain is left out or sent twice.
   claim every route in @routes {
     route.size == route.chains.sum(chain => chain_size(@wall, chain, @depth))
