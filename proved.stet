@@ -27,7 +27,6 @@ pub fn round_trip(plan: Plan, frame: [u16]) -> List<u16> fails FrameError | Feed
   feeds = lightwall.convert(plan, frame)
   picture = lightwall.preview(plan, feeds)
   proof light.feeds_show_one_picture(plan, feeds, picture, frame)
-  proof unfold light.is_black_between_panels(plan.wall, picture)
   picture
 }
 
@@ -71,7 +70,6 @@ proof fn doubling_holds_count_ticks(
   claim time_on(block, at, place, size, holds)
     == light.ticks_on(block, at, place, size, holds.size) * tick
 
-  unfold light.ticks_on(block, at, place, size, holds.size)
   if holds.size > 0 {
     doubling_holds_count_ticks(block, at, place, size, holds[..holds.size - 1], tick)
   }

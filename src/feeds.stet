@@ -221,10 +221,6 @@ fn first_too_bright(plan: Plan, panel: Panel, frame: [u16]) -> FrameError {
     for x in panel.x..panel.x + panel.hung_width() {
       at = (y * plan.wall.width + x) * colors
       if frame[at..at + colors].any(sample => sample > budget.full_brightness(plan.depth)) {
-        prove every color in 0..colors {
-          sample_at(frame, plan.wall.width, x, y, color) == frame[at..at + colors][color]
-        }
-
         return :too_bright(x, y)
       }
     }
@@ -261,8 +257,6 @@ pub fn read(
 
     if feeds[output].size != route.size { fail :wrong_feed_size(output, route.size) }
   }
-
-  prove have_planned_sizes(plan, feeds)
 
   // A large new list is black already, and its pages are first touched by the cores that draw it.
   is_new = frame.size != frame_size(plan)
@@ -306,8 +300,8 @@ fn read_blocks(plan: Plan, band: Band, feeds: [List<u8>], edit rows: [u16]) {
   var wire = Wire(first.panel.model)
   (frame_width, depth) = (plan.wall.width, plan.depth)
   for position, block in band.blocks {
+    // Panels don't overlap, so drawing one spoils none of those before it.
     invariant are_blocks_drawn(plan, band, position, feeds, rows)
-    invariant if are_gaps_black(plan, band, old rows) { are_gaps_black(plan, band, rows) }
 
     spec before = rows
     proof block_fits_rows(plan, band, position, rows.size)

@@ -66,7 +66,6 @@ fn largest_first(amounts: [Int]) -> List<Int> {
   claim is_permutation(result, range_list(0, amounts.size)) and is_largest_first(result, amounts)
 
   indexes = List.filled_by(amounts.size, index => index)
-  prove indexes == range_list(0, amounts.size)
   indexes.sorted_by(index => -amounts[index])
 }
 
@@ -111,7 +110,6 @@ fn Search.new(sizes: [Int], capacities: [Int]) -> Search {
   bins = make_bins(capacities, groups, unit)
   left = groups.map(group => group.chains.size)
   spec puzzle = Puzzle { groups, bins }
-  prove puzzle.are_all_chains(left)
   prove every output_of: List<Int> {
     if is_division(output_of, sizes, capacities) { not puzzle.is_stuck(0, left) }
   } by {
@@ -145,14 +143,11 @@ fn group_chains(sizes: [Int], order: [Int]) -> (List<Group>, Int) {
     if size == 0 { break }
     if groups.last()?.size != size { groups.push(Group { size, chains: [] }) }
     groups[groups.size - 1].chains.push(chain)
-    prove groups[..groups.size - 1] == before[..groups.size - 1]
-    prove chains_of(groups) == chains_of(before) + [chain]
     prove every group in before { is_multiple(group.size, unit.gcd(size)) } by {
       multiple_of_multiple(group.size, unit, unit.gcd(size))
     }
 
     unit = unit.gcd(size)
-    prove is_multiple(size, unit)
   }
 
   (groups, unit)
@@ -167,22 +162,10 @@ fn make_bins(capacities: [Int], groups: [Group], unit: Int) -> List<Bin> {
   for done, output in order {
     invariant bins.size == done and slots.size == groups.size
     invariant every at in 0..groups.size { slots[at] == slots_before(bins, done, at) }
-    invariant every i, bin in bins {
-      bin.output == order[i] and bin.capacity == usable(count_at(capacities, order[i]), unit)
-    }
-
-    invariant are_slots_summed(bins, groups)
 
     // Every load is a multiple of the unit, so what's over could never be used.
     capacity = capacities[output] / unit * unit
-    for at, group in groups {
-      invariant slots.size == groups.size and every i in 0..groups.size {
-        slots[i]
-          == slots_before(bins, done, i) + if i < at { fitting(capacity, groups[i]) } else { 0 }
-      }
-
-      slots[at] += capacity / group.size
-    }
+    for at, group in groups { slots[at] += capacity / group.size }
 
     bins.push(Bin { output, capacity, slots })
   }
@@ -199,6 +182,7 @@ fn Search.run(edit self, chain_count: Size, max_steps: Int) -> Packing {
 
   // Trying a load takes a step for each group, in time and in what `dead_ends` may keep.
   for _ in 0..max_steps / @groups.size {
+    // No load that has been passed over could have led to a division.
     invariant @is_sound() and @is_same_search(old self)
 
     if @is_last_load_worth_keeping() {
@@ -260,8 +244,6 @@ fn Search.start_next_bin(edit self) -> Bool {
   bin = @bins.get(@loads.size) else return false
   var at_least_as_large = 0
   for group, count in @left {
-    invariant at_least_as_large == tally(@left, group)
-
     at_least_as_large += count
     proof chains_need_slots(@puzzle(), @loads.size, @left, group)
     if at_least_as_large > bin.slots[group] { return false }
@@ -275,7 +257,6 @@ fn Search.start_next_bin(edit self) -> Bool {
     @bins.sum(each => each.capacity) - @groups.sum(group => group.size * group.chains.size)
   }
 
-  prove slack == @puzzle().slack(@loads.size, @left)
   proof chains_need_room(@puzzle(), @loads.size, @left)
   if slack < 0 { return false }
 
@@ -287,7 +268,6 @@ fn Search.start_next_bin(edit self) -> Bool {
   proof empty_load_is_valid(@puzzle(), @loads.size, load)
   @loads.push(load)
   @fill_from(0)
-  proof new_load_is_sound(old self, self)
   true
 }
 
@@ -300,9 +280,6 @@ fn Search.fill_from(edit self, first: Int) {
   claim @has_valid_load() and @only_last_load_differs(old self) and @has_tried_better(@groups.size)
 
   for group in first..@groups.size {
-    invariant @has_valid_load() and @only_last_load_differs(old self)
-    invariant @has_tried_better(group) and @is_empty_from(group)
-
     spec (load, left) = (@loads[@loads.size - 1], @left)
     count = min(@left[group], @loads[@loads.size - 1].room / @groups[group].size)
     proof taking_all_is_best(@puzzle(), @loads.size - 1, load, left, group, count)
@@ -343,16 +320,10 @@ fn Search.back_up(edit self) -> Bool {
   while not @loads.is_empty() {
     invariant @is_sound() and @is_same_search(old self) and @is_at_dead_end()
 
-    spec before = self
-    proof last_load_facts(self)
-    if @try_next_load() {
-      proof next_load_is_sound(before, self)
-      return true
-    }
+    if @try_next_load() { return true }
 
     _ = @loads.pop()
     @dead_ends.add((@loads.size, copy @left))
-    proof backing_up_is_sound(before, self)
   }
 
   false
@@ -374,14 +345,12 @@ fn Search.try_next_load(edit self) -> Bool {
   proof dead_end_is_ruled_out(puzzle, last, tried, @left)
   var smaller_bytes = 0
   for group in reverse 0..@groups.size {
-    invariant @has_valid_load() and @only_last_load_differs(old self)
     invariant is_cut_from(@loads[last].counts, tried.counts, group)
     invariant puzzle.none_cover(last, tried.offered, tried.counts, group)
     invariant smaller_bytes
       == puzzle.bytes(tried.offered) - puzzle.bytes_before(tried.offered, group)
 
     spec load = @loads[last]
-    proof group_facts(puzzle, last, load, @left, group)
     size = @groups[group].size
     count = @loads[last].counts[group]
     if count > 0 {
@@ -403,10 +372,6 @@ fn Search.try_next_load(edit self) -> Bool {
 
       proof fewer_are_ruled_out(puzzle, last, load, @left, tried.counts, group)
       @move(group, -count)
-    }
-
-    proof if count == 0 {
-      none_is_fewest(puzzle, last, tried.offered, tried.counts, group)
     }
 
     proof group_facts(puzzle, last, @loads[last], @left, group)

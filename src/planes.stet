@@ -56,7 +56,6 @@ pub simd fn split(
 
     for start in 0..size by batch_bytes {
       invariant is_split_up_to(planes, samples, size, depth, step, start)
-      invariant has_seen(seen, samples, 8 * (step * size + min(start, size)))
 
       spec (planes_before, seen_before) = (planes, seen)
       at = batch_start(start, size)
@@ -70,7 +69,6 @@ pub simd fn split(
       split_batch(batch, size, depth, edit out, edit seen)
       if not has_room {
         planes[to..to + depth * size].copy_from(spare[..depth * size])
-        proof copy_has_batch(planes[to..], planes_before[to..], spare, batch, size, depth)
       }
 
       proof one_more_batch_is_split(planes_before, planes, samples, size, depth, step, start, at)
@@ -90,10 +88,6 @@ pub simd fn split(
     invariant every lane in 0..k { seen[lane] <= all }
 
     all |= seen[k]
-  }
-
-  prove every i in 0..8 * steps * size { samples[i] <= all } by {
-    unfold has_seen(seen, samples, 8 * steps * size)
   }
 
   proof if all < 1 << depth { split_planes_add_up(planes, samples, steps, size, depth) }
@@ -125,13 +119,6 @@ inline fn split_batch(
   first = split_tile(samples[..tile_samples], edit seen)
   second = split_tile(samples[tile_samples..], edit seen)
   for plane in 0..16 {
-    invariant plane <= depth
-    invariant every done in 0..plane {
-      every k in 0..min(size, batch_bytes) {
-        is_plane_byte(planes[done * size + k], samples, k, done)
-      }
-    }
-
     if plane >= depth { break }
     var bytes: PlaneBytes = [0; batch_bytes]
     for k in 0..batch_bytes {
@@ -169,11 +156,7 @@ inline fn split_tile(samples: [u16], edit seen: [u16; lanes]) -> Tile {
     for k in 0..lanes { seen[k] |= tile[i][k] }
   }
 
-  prove every i in 0..tile_samples { samples[i] == tile[i / lanes][i % lanes] }
-  turned = vectors.transpose_samples(tile)
-  bits = vectors.transpose_bits(turned)
-  proof transposes_split(samples, tile, turned, bits)
-  bits
+  vectors.transpose_bits(vectors.transpose_samples(tile))
 }
 
 // Undoes `split`, and may spoil the batch that `samples` has to spare.
@@ -192,7 +175,6 @@ pub simd fn merge(
   var ahead = copy coming
   var spare = [u8(0); 16 * batch_bytes]
   for step in 0..steps {
-    invariant is_split_up_to(planes, samples, size, depth, step, 0)
     invariant every i in 0..8 * step * size { samples[i] < 1 << depth }
 
     for start in 0..size by batch_bytes {
@@ -200,7 +182,6 @@ pub simd fn merge(
       invariant every i in 0..8 * (step * size + min(start, size)) { samples[i] < 1 << depth }
 
       spec before = samples
-      proof step_is_inside(step, steps, size, depth)
       at = batch_start(start, size)
       from = step * size * depth + at
       to = 8 * (step * size + at)

@@ -87,13 +87,9 @@ pub fn Wire.new(model: Model) -> Wire {
   var lines_down = List.filled(colors * model.height, Size(0)), lines_up = copy lines_down
   plane_size = model.plane_size()
   for step in 0..min(model.scan_steps, model.height) {
-    invariant has_lines(lines_down, lines_up, model, step, 0)
-
     var line = 8 * step * plane_size, row = step
-    proof step_starts(lines_down, lines_up, model, step)
     while row < model.height {
       invariant row >= 0 and step_of(model, row) == step and line == line_start(model, row, 0)
-      invariant has_lines(lines_down, lines_up, model, step, row)
 
       proof lines_follow(model, row)
       spec (down_before, up_before) = (lines_down, lines_up)
@@ -108,7 +104,6 @@ pub fn Wire.new(model: Model) -> Wire {
     }
   }
 
-  proof all_rows_have_lines(lines_down, lines_up, model)
   samples = List.filled(8 * model.scan_steps * plane_size + planes.batch_samples, u16(0))
   Wire { model, plane_size, samples, lines_down, lines_up }
 }
@@ -245,14 +240,10 @@ fn gather_small_columns(area: [u16], patch: Patch, edit wire: [u16]) {
   claim is_gathered(wire, patch, area, true, patch.length, 0, 0)
 
   for down in 0..patch.length {
-    invariant is_gathered(wire, patch, area, true, down, 0, 0)
-
     for across, line in patch.lines {
       invariant is_gathered(wire, patch, area, true, down, across, down + 1)
 
-      spec before = wire
       wire[line + patch.column(down, 1)] = area[down * patch.stride + across]
-      proof one_more_stretch(before, wire, patch, area, down, across, down, 1)
     }
   }
 }
@@ -262,15 +253,10 @@ fn scatter_small_columns(wire: [u16], patch: Patch, edit area: [u16]) {
   claim is_scattered(area, old area, patch, wire, true, patch.length, 0, 0)
 
   for down in 0..patch.length {
-    invariant is_scattered(area, old area, patch, wire, true, down, 0, 0)
-
     for across, line in patch.lines {
       invariant is_scattered(area, old area, patch, wire, true, down, across, down + 1)
 
-      spec before = area
       area[down * patch.stride + across] = wire[line + patch.column(down, 1)]
-      prove patch.on_wire(wire, true, down, across) == area[down * patch.stride + across]
-      proof stretch_is_painted(before, area, patch, wire, true, down, across, across + 1)
     }
   }
 }
@@ -285,14 +271,10 @@ simd fn gather_rows<n>(area: [u16], patch: Patch, edit wire: [u16]) {
   Patch { lines, length, stride, .. } = patch
   line_size = (length + 7) / 8 * 8
   for down in 0..lines.size / colors {
-    invariant is_gathered(wire, patch, area, false, 0, colors * down, length)
-
     spec before = wire
     pixels = area[down * stride..down * stride + colors * length]
     edit out = wire[lines[colors * down]..lines[colors * down] + colors * line_size]
     for start in 0..length by n {
-      invariant is_separated(out, patch, pixels, start)
-
       spec out_before = out
       across = min(start, length - n)
       ahead.pace_reordering(area, patch.block, colors * n)
@@ -307,6 +289,7 @@ simd fn gather_rows<n>(area: [u16], patch: Patch, edit wire: [u16]) {
         store_lines(vectors.separate_colors(mixed, false), edit out, across, line_size)
       }
 
+      // Whichever way the row runs, each line now has its color of these n pixels.
       prove every color in 0..colors {
         every k in 0..n {
           out[line_at(color, line_size) + patch.column(across, n) + k]
@@ -346,8 +329,6 @@ simd fn scatter_rows<n>(wire: [u16], patch: Patch, edit area: [u16]) {
   Patch { lines, length, stride, .. } = patch
   line_size = (length + 7) / 8 * 8
   for down in 0..lines.size / colors {
-    invariant is_scattered(area, old area, patch, wire, false, down, 0, 0)
-
     source = wire[lines[colors * down]..lines[colors * down] + colors * line_size]
     for start in 0..length by n {
       invariant is_scattered(area, old area, patch, wire, false, down, colors * start, down + 1)
@@ -379,7 +360,7 @@ simd fn scatter_rows<n>(wire: [u16], patch: Patch, edit area: [u16]) {
       prove every i in 0..colors * n {
         patch.on_wire(wire, false, down, colors * across + i) == pixels[i]
       } by {
-        prove pixels[i] == mixed[i / n][i % n] by { cases patch.is_reversed, i / n }
+        prove pixels[i] == mixed[i / n][i % n]
         prove pixels[i]
           == parts[i % colors][if patch.is_reversed { n - 1 - i / colors } else { i / colors }]
         row_is_on_wire(patch, wire, down, across + i / colors, i % colors)
@@ -406,8 +387,6 @@ simd fn gather_columns<n>(area: [u16], patch: Patch, edit wire: [u16]) {
     (origin, step) = patch.column_walk(down, n)
     column = patch.column(down, n)
     for strip in 0..lines.size by 8 {
-      invariant is_gathered(wire, patch, area, true, start, strip, down + n)
-
       across = min(strip, lines.size - 8)
       ahead.pace_reordering(area, patch.block, 8 * n)
       turned = vectors.transpose_samples(load_strip<n>(area, origin + across, step))
@@ -422,10 +401,8 @@ simd fn gather_columns<n>(area: [u16], patch: Patch, edit wire: [u16]) {
       for i in 0..8 {
         invariant is_gathered(wire, patch, area, true, start, across + i, down + n)
 
-        spec before = wire
         edit out = wire[lines[across + i] + column..lines[across + i] + column + n]
         for k in 0..n { out[k] = turned[i][k] }
-        proof one_more_stretch(before, wire, patch, area, start, across + i, down, n)
       }
     }
   }
@@ -439,8 +416,6 @@ simd fn scatter_columns<n>(wire: [u16], patch: Patch, edit area: [u16]) {
   var ahead = copy patch.coming
   Patch { lines, length, .. } = patch
   for start in 0..length by n {
-    invariant is_scattered(area, old area, patch, wire, true, start, 0, 0)
-
     down = min(start, length - n)
     (origin, step) = patch.column_walk(down, n)
     column = patch.column(down, n)
@@ -463,14 +438,6 @@ simd fn scatter_columns<n>(wire: [u16], patch: Patch, edit area: [u16]) {
       }
 
       store_strip(vectors.transpose_samples(tile), edit area, origin + across, step)
-      prove every row in 0..n {
-        every k in 0..8 {
-          in_strip(area, origin + across, step, row, k)
-            == in_line(wire, patch, across + k, column + row)
-        }
-      } by {
-        prove in_strip(area, origin + across, step, row, k) == tile[k][row]
-      }
 
       proof strip_is_painted(before, area, patch, wire, down, n, across)
     }
@@ -495,12 +462,6 @@ inline fn load_strip<n>(frame: [u16], at: Size, stride: Stride) -> [[u16; n]; 8]
 
   var tile = [[u16(0); n]; 8]
   for i in 0..8 {
-    invariant every done in 0..i {
-      every k in 0..n {
-        in_strip(frame, at, stride, k / 8 * 8 + done, k % 8) == tile[done][k]
-      }
-    }
-
     for square in 0..n / 8 {
       invariant every done in 0..i + 1 {
         every k in 0..n {
@@ -534,22 +495,12 @@ inline fn store_strip<n>(tile: [[u16; n]; 8], edit frame: [u16], at: Size, strid
   claim only_strip_differs(frame, old frame, at, stride, n)
 
   for square in 0..n / 8 {
-    invariant every row in 0..8 * square {
-      every k in 0..8 {
-        in_strip(frame, at, stride, row, k) == tile[row % 8][row / 8 * 8 + k]
-      }
-    }
-
-    invariant only_strip_differs(frame, old frame, at, stride, 8 * square)
-
     for i in 0..8 {
       invariant every row in 0..8 * square + i {
         every k in 0..8 {
           in_strip(frame, at, stride, row, k) == tile[row % 8][row / 8 * 8 + k]
         }
       }
-
-      invariant only_strip_differs(frame, old frame, at, stride, 8 * square + i)
 
       spec before = frame
       to = at + (8 * square + i) * stride

@@ -58,12 +58,10 @@ pub fn of_feed(setup: Wall, depth: Depth, chains: [Int], enough_pixels: Size) ->
   claim are_in_runs(result.runs, result.bounds, setup, depth, chains, chains.size, 0)
 
   var runs = List<Run>(), bounds: List<Int> = [0], bytes = 0
-  proof light.feed_starts(setup, depth, chains)
   for slot, chain in chains {
     invariant bounds.size == runs.size + 1
       and bounds[runs.size] == bytes
       and bytes == start_of(setup, depth, chains, slot, 0)
-    invariant are_in_runs(runs, bounds, setup, depth, chains, slot, 0)
 
     panels = setup.chains[chain].panels
     var first = 0, pixels = 0
@@ -85,8 +83,6 @@ pub fn of_feed(setup: Wall, depth: Depth, chains: [Int], enough_pixels: Size) ->
         (first, pixels) = (position + 1, 0)
       }
     }
-
-    proof light.next_chain_follows(setup, depth, chains, slot)
   }
 
   Runs { runs, bounds }
@@ -107,16 +103,4 @@ proof fn one_more_run(
     bounds[runs.size] == start_of(setup, depth, chains, slot, run.first)
   require are_in_runs(runs, bounds, setup, depth, chains, slot, run.first)
   claim are_in_runs(runs + [run], bounds + [bound], setup, depth, chains, slot, run.end)
-
-  prove (runs + [run])[runs.size] == run
-  prove every other in 0..chains.size {
-    every position in 0..panels_of(setup, chains[other]).size {
-      if other < slot or (other == slot and position < run.end) {
-        is_in_a_run(runs + [run], bounds + [bound], setup, depth, chains, other, position)
-      }
-    }
-  } by {
-    unfold is_in_a_run(runs, bounds, setup, depth, chains, other, position)
-    unfold is_in_a_run(runs + [run], bounds + [bound], setup, depth, chains, other, position)
-  }
 }

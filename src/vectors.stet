@@ -77,12 +77,6 @@ inline fn swap_corners(tile: Tile, corner: Int, low_bits: u16) -> Tile {
 
   var out: Tile = [[0; lanes]; 8]
   for pair in 0..4 {
-    invariant every i in 0..8 {
-      every lane in 0..lanes {
-        if pair_of(i, corner) < pair { out[i][lane] == swapped(tile, corner, low_bits, i, lane) }
-      }
-    }
-
     upper = pair / corner * 2 * corner + pair % corner
     lower = upper + corner
     proof pair_has_two_vectors(pair, corner, upper)

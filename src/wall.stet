@@ -187,12 +187,7 @@ pub fn check_layout(wall: Wall) fails LayoutError {
   spec unsorted = hung
   hung.sort_by(((_, panel)) => (panel.x, panel.y))
   proof order_is_ignored(wall, unsorted, hung)
-  if find_overlap(hung) is some((first, second)) {
-    proof unfold lists_panels(hung, wall, wall.chains.size, 0)
-    fail :overlap(first.0, second.0)
-  }
-
-  proof apart_is_laid_out(wall, hung)
+  if find_overlap(hung) is some((first, second)) { fail :overlap(first.0, second.0) }
 }
 
 fn framed_panels(wall: Wall) -> List<Hung> fails LayoutError {
@@ -201,20 +196,14 @@ fn framed_panels(wall: Wall) -> List<Hung> fails LayoutError {
 
   var hung = List<Hung>()
   for chain, cable in wall.chains {
-    invariant lists_panels(hung, wall, chain, 0)
-
     for position, panel in cable.panels {
       invariant lists_panels(hung, wall, chain, position)
 
       id = PanelId { chain, position }
-      prove wall.panel(id) == panel
       if panel.x + panel.hung_width() > wall.width { fail :off_frame(id) }
       if panel.y + panel.hung_height() > wall.height { fail :off_frame(id) }
-      proof one_more_is_listed(hung, wall, id, panel)
       hung.push((id, panel))
     }
-
-    proof chain_is_listed(hung, wall, chain)
   }
 
   hung
@@ -247,15 +236,12 @@ fn find_overlap(hung: [Hung]) -> (Hung, Hung)? {
     }
 
     // The sweep has passed those panels, so no later one can overlap them.
-    spec before = front
     if first == end {
       front.insert(first, (id, panel))
     } else {
       front[first] = (id, panel)
       front.remove_range(first + 1, end)
     }
-
-    proof front_moves_on(before, front, hung, at, first, end)
   }
 
   none

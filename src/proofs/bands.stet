@@ -103,16 +103,11 @@ proof fn one_more_block(plan: Plan, before: Band, band: Band, block: Block, plac
   )
   claim has_blocks(plan, band, place.output, place.slot, place.position + 1)
 
-  unfold has_blocks(plan, before, place.output, place.slot, place.position)
-  light.place_is_on_wall(plan, place, block.panel)
   prove every other: Place {
     if other != place and other.panel(plan) is some(panel) { are_apart(block.panel, panel) }
   } by {
     light.places_are_apart(plan, place, other)
   }
-
-  prove every i in 0..before.blocks.size { identical(band.blocks[i], before.blocks[i]) }
-  prove if band.touches(block.panel) { is_block_at(plan, band.blocks[before.blocks.size], place) }
 }
 
 proof fn chain_is_done(plan: Plan, band: Band, output: Int, slot: Int) {
@@ -123,16 +118,12 @@ proof fn chain_is_done(plan: Plan, band: Band, output: Int, slot: Int) {
   require has_blocks(plan, band, output, slot, count)
 
   claim has_blocks(plan, band, output, slot + 1, 0)
-
-  unfold has_blocks(plan, band, output, slot, count)
 }
 
 proof fn output_is_done(plan: Plan, band: Band, output: Int) {
   require 0 <= output < plan.routes.size,
     has_blocks(plan, band, output, plan.routes[output].chains.size, 0)
   claim has_blocks(plan, band, output + 1, 0, 0)
-
-  unfold has_blocks(plan, band, output, plan.routes[output].chains.size, 0)
 }
 
 // The index of the band that has row y.
@@ -178,23 +169,13 @@ proof fn one_more_pixel(blocks: [Block], top: Int, x: Int, y: Int) {
   claim lit_before(blocks, top, x + 1, y)
     == lit_before(blocks, top, x, y) + Int(is_lit(blocks, x, y))
 
-  unfold lit_before(blocks, top, x + 1, y)
-  unfold lit_before(blocks, top, x, y)
   if blocks.size > 0 {
     rest = blocks[..blocks.size - 1]
     panel = blocks[blocks.size - 1].panel
     one_more_pixel(rest, top, x, y)
-    unfold lit_before(rest, top, x + 1, y)
-    unfold lit_before(rest, top, x, y)
     prove pixels_before(panel, top, x + 1, y)
       == pixels_before(panel, top, x, y) + Int(panel.covers(x, y))
-    prove Int(is_lit(blocks, x, y)) == Int(is_lit(rest, x, y)) + Int(panel.covers(x, y))
   }
-}
-
-proof fn next_row_follows(panel: Panel, top: Int, width: Int, y: Int) {
-  require panel.x + panel.hung_width() <= width, top < y
-  claim pixels_before(panel, top, 0, y) == pixels_before(panel, top, width, y - 1)
 }
 
 // Each pixel is counted once at most, and the one at `gap` isn't counted.
@@ -222,16 +203,6 @@ proof fn gap_is_not_counted(
     one_more_pixel(blocks, top, x - 1, y)
   } else if y > top {
     gap_is_not_counted(blocks, top, width, gap, width, y - 1)
-    prove every block in blocks {
-      pixels_before(block.panel, top, 0, y) == pixels_before(block.panel, top, width, y - 1)
-    } by {
-      next_row_follows(block.panel, top, width, y)
-    }
-
-    prove lit_before(blocks, top, 0, y) == lit_before(blocks, top, width, y - 1)
-  } else {
-    prove every block in blocks { pixels_before(block.panel, top, 0, top) == 0 }
-    prove lit_before(blocks, top, 0, top) == 0
   }
 }
 
@@ -241,13 +212,7 @@ pub proof fn gap_is_found(plan: Plan, band: Band, x: Int, y: Int) {
   require 0 <= x < plan.wall.width, band.top <= y < band.bottom, not is_lit(band.blocks, x, y)
   claim band.exact_lit_pixels() < (band.bottom - band.top) * plan.wall.width
 
-  unfold has_blocks(plan, band, plan.routes.size, 0, 0)
   gap_is_not_counted(band.blocks, band.top, plan.wall.width, (x, y), 0, band.bottom)
-  prove every block in band.blocks {
-    pixels_before(block.panel, band.top, 0, band.bottom) == band.pixels_of(block.panel)
-  }
-
-  prove lit_before(band.blocks, band.top, 0, band.bottom) == band.exact_lit_pixels()
 }
 
 spec fn Band.pixels_of(self, panel: Panel) -> Int {

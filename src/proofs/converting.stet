@@ -20,7 +20,6 @@ proof fn wire_shows(
 
   claim light.block_shows(block, panel, depth, rows, width, top, bottom)
 
-  unfold reorder.matches_frame(wire, panel, rows, width, top, bottom)
   prove every column in 0..model.width {
     every row in 0..model.height {
       every color in 0..colors {
@@ -31,7 +30,6 @@ proof fn wire_shows(
   } by {
     step = row % model.scan_steps
     line = (row / model.scan_steps * colors + color) * model.line_size()
-    reorder.line_is_in_plane(model, row, color)
     planes.sample_adds_up(
       block,
       wire,
@@ -41,9 +39,6 @@ proof fn wire_shows(
       step,
       8 * line + column,
     )
-    prove (8 * line + column) / 8 == line + column / 8 and (8 * line + column) % 8 == column % 8
-    unfold reorder.line_start(model, row, color)
-    unfold light.led_ticks(block, model, depth, column, row, color)
   }
 }
 
@@ -86,37 +81,8 @@ proof fn one_more_panel_shows(
   claim panels_show(plan, panels, count + 1, blocks, frame)
   claim wall.size_of(panels[..count + 1], plan.depth) == at + size
 
-  light.one_more_block(panels, plan.depth, count)
-  prove blocks[at..][..size] == blocks[at..at + size]
-  prove light.block_shows(
-    blocks[at..][..size],
-    panel,
-    plan.depth,
-    frame,
-    plan.wall.width,
-    0,
-    plan.wall.height,
-  ) by {
-    unfold light.block_shows(
-      blocks[at..][..size],
-      panel,
-      plan.depth,
-      frame,
-      plan.wall.width,
-      0,
-      panel.y + panel.hung_height(),
-    )
-  }
-
-  prove shows_panel(plan, blocks, at, panel, frame)
   prove every position in 0..count {
     shows_panel(plan, blocks, wall.size_of(panels[..position], plan.depth), panels[position], frame)
-  } by {
-    unfold panels_show(plan, panels, count, before, frame)
-    start = wall.size_of(panels[..position], plan.depth)
-    light.one_more_block(panels, plan.depth, position)
-    light.sizes_add(panels, plan.depth, position + 1, count)
-    light.same_block_shows(plan, before, start, blocks, start, panels[position], frame)
   }
 }
 
@@ -149,13 +115,9 @@ proof fn run_shows_panel(
   spec start = start_of(plan.wall, plan.depth, chains, slot, position)
   claim shows_panel(plan, feed, start, panels[position], frame)
 
-  unfold run_shows(plan, run, feed[from..to], frame)
   own = panels[run.first..run.end]
   unfold panels_show(plan, own, run.end - run.first, feed[from..to], frame)
-  prove own[..position - run.first] == panels[run.first..position]
-    and own[position - run.first] == panels[position]
   light.blocks_follow(plan.wall, plan.depth, chains, slot, run.first, position)
-  light.same_block_shows(plan, feed[from..to], start - from, feed, start, panels[position], frame)
 }
 
 proof fn runs_show_feed(
@@ -182,7 +144,6 @@ proof fn runs_show_feed(
     }
   } by {
     prove running.is_in_a_run(runs, bounds, plan.wall, plan.depth, chains, slot, position)
-    unfold running.is_in_a_run(runs, bounds, plan.wall, plan.depth, chains, slot, position)
     prove every index in 0..runs.size {
       if chains[slot] == runs[index].chain and runs[index].first <= position < runs[index].end {
         bounds[index] != start_of(plan.wall, plan.depth, chains, slot, runs[index].first)

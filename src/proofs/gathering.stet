@@ -48,49 +48,6 @@ spec fn has_sample(
     and patch.in_area(area, is_sideways, line, column) == wire[patch.lines[line] + column]
 }
 
-proof fn one_more_stretch(
-  before: [u16],
-  wire: [u16],
-  patch: Patch,
-  area: [u16],
-  done: Int,
-  line: Int,
-  down: Int,
-  n: Int,
-) {
-  spec first = if patch.is_reversed { patch.length - n - down } else { down }
-
-  require are_lines_apart(patch),
-    0 <= line < patch.lines.size,
-    0 <= down <= done,
-    0 < n <= patch.length - down
-  require is_gathered(before, patch, area, true, done, line, down + n)
-
-  spec at = patch.lines[line] + first
-
-  require wire.size == before.size, at + n <= wire.size
-  require every i in 0..wire.size { at <= i < at + n or wire[i] == before[i] }
-  require every k in 0..n { patch.in_area(area, true, line, first + k) == wire[at + k] }
-
-  claim is_gathered(wire, patch, area, true, done, line + 1, down + n)
-
-  prove every other in 0..patch.lines.size {
-    every column in 0..patch.length {
-      if patch.along(column) < done or (other < line + 1 and patch.along(column) < down + n) {
-        has_sample(wire, patch, area, true, other, column)
-      }
-    }
-  } by {
-    if other == line and first <= column < first + n {
-      prove patch.in_area(area, true, line, first + (column - first)) == wire[at + (column - first)]
-    } else {
-      prove has_sample(before, patch, area, true, other, column)
-      unfold has_sample(before, patch, area, true, other, column)
-      unfold are_lines_apart(patch)
-    }
-  }
-}
-
 spec fn in_strip(frame: [u16], at: Int, stride: Int, row: Int, k: Int) -> u16? {
   opaque
 
@@ -158,21 +115,6 @@ proof fn more_pixels_are_separated(
 
   claim is_separated(out, patch, pixels, start + n)
   claim if start + n >= patch.length { is_separated(out, patch, pixels, patch.length) }
-
-  prove every color in 0..colors {
-    every pixel in 0..across + n { has_color(out, patch, pixels, pixel, color) }
-  } by {
-    if pixel < across {
-      prove has_color(before, patch, pixels, pixel, color) by {
-        unfold is_separated(before, patch, pixels, start)
-      }
-
-      unfold has_color(before, patch, pixels, pixel, color)
-    } else {
-      k = patch.along(pixel) - at
-      prove out[line_at(color, patch.padded()) + at + k] == pixels[colors * pixel + color]
-    }
-  }
 }
 
 proof fn one_more_row_is_gathered(
@@ -196,30 +138,6 @@ proof fn one_more_row_is_gathered(
   claim is_gathered(wire, patch, area, false, 0, colors * (down + 1), patch.length)
 
   row_has_three_lines(patch, down)
-  pixels = area[from..from + colors * patch.length]
-  prove every line in 0..colors * (down + 1) {
-    every column in 0..patch.length { has_sample(wire, patch, area, false, line, column) }
-  } by {
-    if line < colors * down {
-      prove has_sample(before, patch, area, false, line, column)
-      unfold has_sample(before, patch, area, false, line, column)
-      prove patch.lines[colors * down + 1] == at + patch.padded()
-      prove patch.lines[colors * down + 2] == at + 2 * patch.padded()
-      prove patch.lines[line] + patch.padded() <= at or end <= patch.lines[line] by {
-        unfold are_lines_apart(patch)
-      }
-    } else {
-      color = line - colors * down
-      prove patch.lines[colors * down + color] == at + line_at(color, patch.padded())
-      prove has_color(wire[at..end], patch, pixels, patch.along(column), color) by {
-        unfold is_separated(wire[at..end], patch, pixels, patch.length)
-      }
-
-      unfold has_color(wire[at..end], patch, pixels, patch.along(column), color)
-      prove line / colors == down and line % colors == color
-      unfold patch.in_area(area, false, line, column)
-    }
-  }
 }
 
 proof fn gathered_matches_frame(
@@ -251,13 +169,9 @@ proof fn gathered_matches_frame(
   } by {
     place = panel.frame_position(column, row)
     line = line_of(panel, row, color)
-    table_has_line(patch.lines, panel, row, color)
     prove has_sample(wire, patch, area, panel.is_sideways(), line, column)
-    unfold has_sample(wire, patch, area, panel.is_sideways(), line, column)
     at = (place.1 - panel.y) * patch.stride + colors * (place.0 - panel.x) + color
-    prove at >= 0
     prove patch.in_area(area, panel.is_sideways(), line, column) == area.get(at) by {
-      unfold patch.in_area(area, panel.is_sideways(), line, column)
       cases panel.rotation
     }
 

@@ -29,18 +29,9 @@ spec fn are_multiples(groups: [Group], unit: Int) -> Bool {
   unit >= 0 and every group in groups { is_multiple(group.size, unit) }
 }
 
-proof fn product_is_multiple(count: Int, unit: Int) {
-  require unit > 0
-  claim is_multiple(count * unit, unit)
-}
-
 proof fn multiple_of_multiple(amount: Int, unit: Int, smaller: Int) {
   require is_multiple(amount, unit), smaller > 0, unit % smaller == 0
   claim is_multiple(amount, smaller)
-
-  unfold is_multiple(amount, unit)
-  prove amount == amount / unit * (unit / smaller) * smaller
-  product_is_multiple(amount / unit * (unit / smaller), smaller)
 }
 
 spec fn usable(capacity: Int, unit: Int) -> Int {
@@ -112,14 +103,6 @@ proof fn reversed_bins_are_valid(
   claim puzzle.is_valid(), are_bins_of(bins, capacities, unit)
 
   last = bins.size - 1
-  permutation_has_same_items(order, range_list(0, capacities.size))
-  prove every output in order { 0 <= output < capacities.size }
-  prove every output in 0..capacities.size { bin_for(bins, output) < bins.size } by {
-    prove range_list(0, capacities.size)[output] == output
-    prove order.has(output)
-    i = order.find_where(each => each == output) else 0
-    prove bins[last - i].output == output
-  }
 
   prove every j in 0..bins.size {
     every i in 0..j + 1 { 0 <= bins[i].capacity <= bins[j].capacity }
@@ -135,8 +118,6 @@ proof fn reversed_bins_are_valid(
     every group in 0..puzzle.groups.size { puzzle.has_slots(bin, group) }
   } by {
     prove puzzle.slots(bin + 1, group) == slots_before(descending, last - bin, group)
-    prove puzzle.slots(bin, group) == descending[last - bin].slots[group]
-    unfold puzzle.has_slots(bin, group)
   }
 }
 
@@ -160,31 +141,6 @@ spec fn Puzzle.counts_in(self, output_of: [Int], first: Int, end: Int) -> [Int] 
   @groups.map(group => count_in(group.chains, @bins, output_of, first, end))
 }
 
-proof fn counts_add_up(
-  chains: [Int],
-  bins: [Bin],
-  output_of: [Int],
-  first: Int,
-  middle: Int,
-  end: Int,
-) {
-  require first <= middle <= end
-  claim count_in(chains, bins, output_of, first, end)
-    == count_in(chains, bins, output_of, first, middle)
-      + count_in(chains, bins, output_of, middle, end)
-
-  if chains.size > 0 {
-    counts_add_up(chains[..chains.size - 1], bins, output_of, first, middle, end)
-  }
-}
-
-proof fn all_are_counted(chains: [Int], bins: [Bin], output_of: [Int]) {
-  require every chain in chains { bin_for(bins, count_at(output_of, chain)) < bins.size }
-  claim count_in(chains, bins, output_of, 0, bins.size) == chains.size
-
-  if chains.size > 0 { all_are_counted(chains[..chains.size - 1], bins, output_of) }
-}
-
 proof fn group_is_on_output(
   chains: [Int],
   size: Int,
@@ -200,12 +156,9 @@ proof fn group_is_on_output(
   claim count_in(chains, bins, output_of, bin, bin + 1) * size
     <= bytes_on(bins[bin].output, chains, output_of, sizes)
 
-  unfold bytes_on(bins[bin].output, chains, output_of, sizes)
   if chains.size > 0 {
     rest = chains[..chains.size - 1]
     group_is_on_output(rest, size, bins, bin, output_of, sizes)
-    unfold bytes_on(bins[bin].output, rest, output_of, sizes)
-    cases bin_for(bins, count_at(output_of, chains[chains.size - 1])) == bin
   }
 }
 
@@ -223,14 +176,7 @@ proof fn load_is_on_output(puzzle: Puzzle, bin: Int, output_of: [Int], sizes: [I
     group = puzzle.groups[end - 1]
     load_is_on_output(puzzle, bin, output_of, sizes, end - 1)
     group_is_on_output(group.chains, group.size, puzzle.bins, bin, output_of, sizes)
-    prove chains_of(puzzle.groups[..end]) == chains_of(puzzle.groups[..end - 1]) + group.chains
-    bytes_on_add_up(output, chains_of(puzzle.groups[..end - 1]), group.chains, output_of, sizes)
   }
-}
-
-proof fn bytes_on_add_up(output: Int, a: [Int], b: [Int], output_of: [Int], sizes: [Int]) {
-  claim bytes_on(output, a + b, output_of, sizes)
-    == bytes_on(output, a, output_of, sizes) + bytes_on(output, b, output_of, sizes)
 }
 
 proof fn some_chains_weigh_less(
@@ -245,37 +191,18 @@ proof fn some_chains_weigh_less(
     is_permutation(order, range_list(0, sizes.size))
   claim bytes_on(output, chains, output_of, sizes)
     <= bytes_on(output, range_list(0, sizes.size), output_of, sizes)
-
-  rest = order[chains.size..]
-  prove order == chains + rest
-  bytes_on_add_up(output, chains, rest, output_of, sizes)
-  prove bytes_on(output, rest, output_of, sizes) >= 0
-  permutation_sum(order, range_list(0, sizes.size), chain => share(output, chain, output_of, sizes))
 }
 
 proof fn load_is_multiple(puzzle: Puzzle, counts: [Int], unit: Int, end: Int) {
   require are_multiples(puzzle.groups, unit), unit > 0, 0 <= end <= puzzle.groups.size
   claim is_multiple(puzzle.bytes_before(counts, end), unit)
 
-  if end > 0 {
-    load_is_multiple(puzzle, counts, unit, end - 1)
-    (earlier, count, size) =
-      (puzzle.bytes_before(counts, end - 1), count_at(counts, end - 1), puzzle.size(end - 1))
-    unfold is_multiple(earlier, unit)
-    unfold is_multiple(size, unit)
-    prove earlier + count * size == (earlier / unit + count * (size / unit)) * unit
-    product_is_multiple(earlier / unit + count * (size / unit), unit)
-  }
+  if end > 0 { load_is_multiple(puzzle, counts, unit, end - 1) }
 }
 
 proof fn multiple_is_usable(bytes: Int, capacity: Int, unit: Int) {
   require is_multiple(bytes, unit), bytes <= capacity, capacity >= 0
   claim bytes <= usable(capacity, unit)
-
-  unfold is_multiple(bytes, unit)
-  unfold usable(capacity, unit)
-  scaling_keeps_order(capacity / unit, bytes / unit, unit)
-  scaling_keeps_order(bytes / unit, capacity / unit, unit)
 }
 
 proof fn loads_that_fit_work(puzzle: Puzzle, output_of: [Int], bin: Int) {
@@ -292,22 +219,14 @@ proof fn loads_that_fit_work(puzzle: Puzzle, output_of: [Int], bin: Int) {
   claim not puzzle.is_stuck(bin, offered)
 
   stuck_means(puzzle, bin, offered)
-  if bin == end {
-    prove every i in 0..offered.size { offered[i] == 0 } by {
-      counts_add_up(puzzle.groups[i].chains, puzzle.bins, output_of, end, end, end)
-    }
-  } else {
+  if bin < end {
     choice = Choice {
       taken: puzzle.counts_in(output_of, bin, bin + 1),
       left: puzzle.counts_in(output_of, bin + 1, end),
     }
 
     loads_that_fit_work(puzzle, output_of, bin + 1)
-    prove every i in 0..offered.size { choice.taken[i] + choice.left[i] == offered[i] } by {
-      counts_add_up(puzzle.groups[i].chains, puzzle.bins, output_of, bin, bin + 1, end)
-    }
-
-    unfold puzzle.works(bin, offered, choice)
+    prove every i in 0..offered.size { choice.taken[i] + choice.left[i] == offered[i] }
   }
 }
 
@@ -332,14 +251,11 @@ proof fn division_solves_puzzle(
   require are_bins_of(puzzle.bins, capacities, unit)
   claim not puzzle.is_stuck(0, left)
 
-  unfold is_division(output_of, sizes, capacities)
   prove every i in 0..puzzle.bins.size {
     puzzle.bytes(puzzle.counts_in(output_of, i, i + 1)) <= puzzle.bins[i].capacity
   } by {
     (counts, output) = (puzzle.counts_in(output_of, i, i + 1), puzzle.bins[i].output)
-    if puzzle.groups.size == 0 {
-      more_is_more_usable(0, capacities[output], unit)
-    } else {
+    if puzzle.groups.size > 0 {
       unfold is_multiple(puzzle.groups[0].size, unit)
       load_is_on_output(puzzle, i, output_of, sizes, puzzle.groups.size)
       some_chains_weigh_less(output, chains_of(puzzle.groups), order, output_of, sizes)
@@ -350,10 +266,5 @@ proof fn division_solves_puzzle(
 
   loads_that_fit_work(puzzle, output_of, 0)
   all = puzzle.counts_in(output_of, 0, puzzle.bins.size)
-  unfold puzzle.are_all_chains(left)
-  prove every i in 0..all.size { all[i] == left[i] } by {
-    all_are_counted(puzzle.groups[i].chains, puzzle.bins, output_of)
-  }
-
-  prove all == left
+  prove every i in 0..all.size { all[i] == left[i] }
 }

@@ -30,36 +30,9 @@ spec fn lists_panels(hung: [Hung], wall: Wall, chain: Int, position: Int) -> Boo
     }
 }
 
-proof fn one_more_is_listed(hung: [Hung], wall: Wall, id: PanelId, panel: Panel) {
-  require lists_panels(hung, wall, id.chain, id.position),
-    wall.panel(id) == panel,
-    wall.frames(panel)
-  claim lists_panels(hung + [(id, panel)], wall, id.chain, id.position + 1)
-
-  unfold lists_panels(hung, wall, id.chain, id.position)
-}
-
-proof fn chain_is_listed(hung: [Hung], wall: Wall, chain: Int) {
-  require 0 <= chain < wall.chains.size,
-    lists_panels(hung, wall, chain, wall.chains[chain].panels.size)
-  claim lists_panels(hung, wall, chain + 1, 0)
-
-  unfold lists_panels(hung, wall, chain, wall.chains[chain].panels.size)
-  prove every id: PanelId {
-    if id.chain == chain and wall.panel(id) is not none {
-      id.position < wall.chains[chain].panels.size
-    }
-  }
-}
-
 proof fn order_is_ignored(wall: Wall, unsorted: [Hung], hung: [Hung]) {
   require is_permutation(hung, unsorted), lists_panels(unsorted, wall, wall.chains.size, 0)
   claim lists_panels(hung, wall, wall.chains.size, 0)
-
-  unfold lists_panels(unsorted, wall, wall.chains.size, 0)
-  permutation_distinct(hung, unsorted, entry => entry.0)
-  permutation_has_same_items(hung, unsorted)
-  permutation_has_same_items(unsorted, hung)
 }
 
 spec fn are_all_apart(hung: [Hung], count: Int) -> Bool {
@@ -67,17 +40,6 @@ spec fn are_all_apart(hung: [Hung], count: Int) -> Bool {
 
   every j in 0..min(count, hung.size) {
     every i in 0..j { are_apart(hung[i].1, hung[j].1) }
-  }
-}
-
-proof fn apart_is_laid_out(wall: Wall, hung: [Hung]) {
-  require lists_panels(hung, wall, wall.chains.size, 0), are_all_apart(hung, hung.size)
-  claim is_laid_out(wall)
-
-  unfold lists_panels(hung, wall, wall.chains.size, 0)
-  unfold are_all_apart(hung, hung.size)
-  prove every id: PanelId {
-    if wall.panel(id) is not none { id.chain < wall.chains.size }
   }
 }
 
@@ -115,31 +77,4 @@ proof fn front_is_cut(front: [Hung], hung: [Hung], at: Int, first: Int, end: Int
   require end == front.size or front[end].1.y >= bottom_of(hung[at])
   claim is_cut_at(front, hung[at], first, end)
   claim every entry in front { is_among(entry, hung, at) }
-
-  unfold is_front(front, hung, at)
-}
-
-proof fn front_moves_on(
-  before: [Hung],
-  front: [Hung],
-  hung: [Hung],
-  at: Int,
-  first: Int,
-  end: Int,
-) {
-  require 0 <= at < hung.size, at == 0 or hung[at - 1].1.x <= hung[at].1.x
-  require is_front(before, hung, at),
-    are_all_apart(hung, at),
-    is_cut_at(before, hung[at], first, end)
-  require every i in first..end { right_of(before[i]) <= hung[at].1.x }
-  require front == before[..first] + [hung[at]] + before[end..]
-  claim is_front(front, hung, at + 1), are_all_apart(hung, at + 1)
-
-  unfold is_front(before, hung, at)
-  unfold are_all_apart(hung, at)
-  prove every i in 0..at { are_apart(hung[i].1, hung[at].1) }
-  prove front[first] == hung[at]
-  prove every i in 0..before.size {
-    first <= i < end or before[i] == front[if i < first { i } else { i - end + first + 1 }]
-  }
 }

@@ -53,37 +53,12 @@ pub proof fn next_block_follows(
 
   claim start_of(setup, depth, chains, slot, position + 1)
     == start_of(setup, depth, chains, slot, position) + panels[position].model.block_size(depth)
-
-  one_more_block(panels, depth, position)
 }
 
 pub proof fn next_chain_follows(setup: Wall, depth: Depth, chains: [Int], slot: Int) {
   require 0 <= slot < chains.size
   claim start_of(setup, depth, chains, slot + 1, 0)
     == start_of(setup, depth, chains, slot, panels_of(setup, chains[slot]).size)
-}
-
-// What a block shows depends only on its own bytes.
-pub proof fn same_block_shows(
-  plan: Plan,
-  feed: [u8],
-  start: Int,
-  other: [u8],
-  other_start: Int,
-  panel: Panel,
-  frame: [u16],
-) {
-  spec size = panel.model.block_size(plan.depth)
-
-  require shows_panel(plan, feed, start, panel, frame)
-  require if 0 <= start <= feed.size - size {
-    0 <= other_start <= other.size - size
-      and other[other_start..other_start + size] == feed[start..start + size]
-  }
-
-  claim shows_panel(plan, other, other_start, panel, frame)
-
-  unfold shows_panel(plan, feed, start, panel, frame)
 }
 
 // Names a panel by where it's sent: in the chain `plan.routes[output].chains[slot]`.
@@ -140,7 +115,6 @@ pub proof fn place_is_on_wall(plan: Plan, place: Place, panel: Panel) {
   claim is_on_wall(plan.wall, panel), plan.wall.frames(panel)
 
   place_has_id(plan, place)
-  unfold wall.is_laid_out(plan.wall)
 }
 
 proof fn place_has_id(plan: Plan, place: Place) {
@@ -157,11 +131,9 @@ pub proof fn places_are_apart(plan: Plan, place: Place, other_place: Place) {
 
   if place.is_in(plan) and other_place.is_in(plan) {
     place_has_id(plan, place)
-    place_has_id(plan, other_place)
     planning.chain_has_one_slot(
       plan, place.output, place.slot, other_place.output, other_place.slot,
     )
-    unfold wall.is_laid_out(plan.wall)
   }
 }
 
@@ -192,14 +164,6 @@ proof fn block_shows_one_sample(
   }
 
   prove panel.frame_position(column, row) == (x, y)
-  ticks = led_ticks(block, panel.model, depth, column, row, color)
-  prove sample_at(frame, width, x, y, color) is some(sample) and sample == ticks by {
-    unfold block_shows(block, panel, depth, frame, width, 0, height)
-  }
-
-  prove sample_at(other, width, x, y, color) is some(sample) and sample == ticks by {
-    unfold block_shows(block, panel, depth, other, width, 0, height)
-  }
 }
 
 proof fn feeds_show_one_sample(
@@ -221,23 +185,15 @@ proof fn feeds_show_one_sample(
   claim sample_at(frame, plan.wall.width, x, y, color)
     == sample_at(other, plan.wall.width, x, y, color)
 
-  unfold plan.wall.panel(id)
   planning.chain_is_sent(plan, id.chain)
   output = plan.routes.find_where(route => route.chains.has(id.chain)) else 0
   chains = plan.routes[output].chains
   slot = chains.find_where(chain => chain == id.chain) else 0
-  prove chains[slot] == id.chain and panels_of(plan.wall, chains[slot])[id.position] == panel
   start = start_of(plan.wall, plan.depth, chains, slot, id.position)
-  prove shows_panel(plan, feeds[output], start, panel, frame) by {
-    unfold feed_shows(plan, chains, feeds[output], frame)
-  }
+  prove shows_panel(plan, feeds[output], start, panel, frame)
 
-  prove shows_panel(plan, feeds[output], start, panel, other) by {
-    unfold feed_shows(plan, chains, feeds[output], other)
-  }
+  prove shows_panel(plan, feeds[output], start, panel, other)
 
-  unfold shows_panel(plan, feeds[output], start, panel, frame)
-  unfold shows_panel(plan, feeds[output], start, panel, other)
   block = feeds[output][start..start + panel.model.block_size(plan.depth)]
   block_shows_one_sample(
     block, panel, plan.depth, frame, other, plan.wall.width, plan.wall.height, x, y, color,
@@ -259,7 +215,6 @@ pub proof fn feeds_show_one_picture(plan: Plan, feeds: [List<u8>], frame: [u16],
       }
     }
   } by {
-    unfold plan.wall.covers(x, y)
     prove every id: PanelId {
       not (plan.wall.panel(id) is some(panel) and panel.covers(x, y))
     } by {

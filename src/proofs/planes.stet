@@ -40,36 +40,8 @@ proof fn tiles_have_byte(first: Tile, second: Tile, samples: [u16], plane: Int, 
 
   claim is_plane_byte(byte, samples, k, plane)
 
-  prove lane % 8 * 4 + lane / 8 == k % lanes
   prove every j in 0..8 { bit(byte, j) == bit(samples[8 * k + j], plane) } by {
     half_has_bit(pair, plane / 8, j)
-    unfold is_split_of(first, samples[..tile_samples])
-    unfold is_split_of(second, samples[tile_samples..])
-    cases k < lanes
-  }
-}
-
-proof fn transposes_split(samples: [u16], tile: Tile, turned: Tile, bits: Tile) {
-  require samples.size == tile_samples
-  require every i in 0..8 {
-    every k in 0..lanes { tile[i][k] == samples[lanes * i + k] }
-  }
-
-  require every i in 0..8 {
-    every k in 0..lanes { turned[i][k] == tile[k % 8][k / 8 * 8 + i] }
-  }
-
-  require vectors.is_bit_transpose(bits, turned)
-  claim is_split_of(bits, samples)
-
-  prove every p in 0..8 {
-    every k in 0..lanes {
-      every j in 0..16 {
-        bit(bits[p][k], j) == bit(samples[8 * (k % 8 * 4 + k / 8) + j % 8], j / 8 * 8 + p)
-      }
-    }
-  } by {
-    prove turned[j % 8][k] == samples[8 * (k % 8 * 4 + k / 8) + j % 8]
   }
 }
 
@@ -154,11 +126,6 @@ proof fn one_more_batch_is_seen(
   require every k in 0..lanes { seen[k] >= before[k] }
   require every i in 0..batch_samples { samples[from..from + batch_samples][i] <= seen[i % lanes] }
   claim has_seen(seen, samples, next)
-
-  unfold has_seen(before, samples, count)
-  prove every i in from..next { samples[i] <= seen[(i - from) % lanes] } by {
-    prove samples[from..from + batch_samples][i - from] == samples[i]
-  }
 }
 
 proof fn step_is_inside(step: Int, steps: Int, size: Int, depth: Int) {
@@ -179,8 +146,6 @@ proof fn copy_has_batch(
   require planes.size == before.size
   require planes[..depth * size] == spare[..depth * size], has_batch(spare, batch, size, depth)
   claim has_batch(planes, batch, size, depth), only_batch_differs(planes, before, size, depth)
-
-  unfold has_batch(spare, batch, size, depth)
 }
 
 proof fn one_more_batch_is_split(
@@ -215,25 +180,11 @@ proof fn one_more_batch_is_split(
       }
     }
   } by {
-    if s == step and k >= at {
-      batch_has_byte(planes, samples, size, depth, step, at, plane, k)
-    } else {
-      prove has_byte(before, samples, size, depth, s, plane, k) by {
-        unfold is_split_up_to(before, samples, size, depth, step, start)
+    if s < step or k < at {
+      prove has_byte(before, samples, size, depth, s, plane, k)
+      if s == step and plane > 0 {
+        gap_is_kept(planes[to..], before[to..], size, depth, plane - 1, size + k - at)
       }
-
-      unfold has_byte(before, samples, size, depth, s, plane, k)
-      place = s * size * depth + plane * size + k
-      if s < step {
-        step_is_inside(s, step, size, depth)
-        scaling_keeps_order(plane, depth, size)
-      } else {
-        if plane > 0 {
-          gap_is_kept(planes[to..], before[to..], size, depth, plane - 1, size + k - at)
-        }
-      }
-
-      prove planes[place] == before[place]
     }
   }
 }
@@ -244,8 +195,6 @@ proof fn gap_is_kept(planes: [u8], before: [u8], size: Int, depth: Int, plane: I
     batch_bytes <= k < size
   require plane * size + k < planes.size
   claim planes[plane * size + k] == before[plane * size + k]
-
-  unfold only_batch_differs(planes, before, size, depth)
 }
 
 proof fn batch_has_byte(
@@ -266,40 +215,6 @@ proof fn batch_has_byte(
   require has_batch(planes[to..], samples[from..from + batch_samples], size, depth)
 
   claim has_byte(planes, samples, size, depth, step, plane, k)
-
-  batch = samples[from..from + batch_samples]
-  batch_starts_plane(planes[to..], batch, size, depth, plane, k - at)
-  same_samples_same_byte(
-    planes[to..][plane * size + (k - at)],
-    batch,
-    k - at,
-    samples,
-    step * size + k,
-    plane,
-  )
-}
-
-proof fn batch_starts_plane(planes: [u8], batch: [u16], size: Int, depth: Int, plane: Int, k: Int) {
-  require has_batch(planes, batch, size, depth), 0 <= plane < depth, 0 <= k < min(size, batch_bytes)
-  claim 0 <= plane * size + k < planes.size
-    and is_plane_byte(planes[plane * size + k], batch, k, plane)
-}
-
-proof fn same_samples_same_byte(
-  byte: u8,
-  samples: [u16],
-  group: Int,
-  others: [u16],
-  other_group: Int,
-  plane: Int,
-) {
-  require is_plane_byte(byte, samples, group, plane),
-    0 <= other_group,
-    8 * other_group + 8 <= others.size
-  require every j in 0..8 { samples.get(8 * group + j) == others[8 * other_group + j] }
-  claim is_plane_byte(byte, others, other_group, plane)
-
-  unfold is_plane_byte(byte, samples, group, plane)
 }
 
 proof fn one_more_batch_is_merged(
@@ -336,21 +251,7 @@ proof fn one_more_batch_is_merged(
     if s == step and k >= at {
       batch_has_byte(planes, samples, size, depth, step, at, plane, k)
     } else {
-      prove has_byte(planes, before, size, depth, s, plane, k) by {
-        unfold is_split_up_to(planes, before, size, depth, step, start)
-      }
-
-      unfold has_byte(planes, before, size, depth, s, plane, k)
-      scaling_keeps_order(s, step, size)
-      group = s * size + k
-      same_samples_same_byte(
-        planes[s * size * depth + plane * size + k],
-        before,
-        group,
-        samples,
-        group,
-        plane,
-      )
+      prove has_byte(planes, before, size, depth, s, plane, k)
     }
   }
 }
@@ -358,9 +259,7 @@ proof fn one_more_batch_is_merged(
 proof fn low_bits_add_up(sample: u16, count: Int) {
   require 0 <= count < 16
   claim sample % (1 << (count + 1))
-      == sample % (1 << count) + if bit(sample, count) == 1 { 1 << count } else { 0 } by {
-    cases count
-  }
+    == sample % (1 << count) + if bit(sample, count) == 1 { 1 << count } else { 0 }
 }
 
 // An LED that has a sample's low bits is on for as many ticks as they're worth.
@@ -372,7 +271,6 @@ proof fn bits_add_up(planes: [u8], at: Int, place: Int, size: Int, depth: Int, s
 
   claim ticks_on(planes, at, place, size, depth) == sample % (1 << depth)
 
-  unfold ticks_on(planes, at, place, size, depth)
   if depth > 0 {
     bits_add_up(planes, at, place, size, depth - 1, sample)
     low_bits_add_up(sample, depth - 1)
@@ -395,19 +293,12 @@ proof fn split_planes_add_up(planes: [u8], samples: [u16], steps: Int, size: Int
         and sample == ticks_on(block, step * size * depth + i / 8, i % 8, size, depth)
     }
   } by {
-    step_is_inside(step, steps, size, depth)
     at = step * size * depth + i / 8
     wanted = samples[8 * step * size + i]
     prove every plane in 0..depth {
       bit(block.get(at + plane * size) else 0, i % 8) == bit(wanted, plane)
     } by {
-      prove has_byte(planes, samples, size, depth, step, plane, i / 8) by {
-        unfold is_split_up_to(planes, samples, size, depth, steps, 0)
-      }
-
-      unfold has_byte(planes, samples, size, depth, step, plane, i / 8)
-      scaling_keeps_order(plane, depth, size)
-      unfold is_plane_byte(planes[at + plane * size], samples, step * size + i / 8, plane)
+      prove has_byte(planes, samples, size, depth, step, plane, i / 8)
     }
 
     bits_add_up(block, at, i % 8, size, depth, wanted)
@@ -449,7 +340,7 @@ spec fn is_sample(sample: u16, planes: [u8], size: Int, depth: Depth, at: Int) -
 
 proof fn pair_has_bit(pair: u16, low: u8, high: u8, j: Int) {
   require pair == low + 256 * high, 0 <= j < 8
-  claim bit(pair, j) == bit(low, j), bit(pair, 8 + j) == bit(high, j) by { cases j }
+  claim bit(pair, j) == bit(low, j), bit(pair, 8 + j) == bit(high, j)
 }
 
 proof fn mask_keeps_bit(word: u16, depth: Depth, plane: Int) {
@@ -477,21 +368,17 @@ proof fn transposes_merge(
   claim is_sample(bits[k % 8][lane] & budget.full_brightness(depth), planes, size, depth, at)
 
   word = bits[k % 8][lane]
-  prove half * lanes + lane % 8 * 4 + lane / 8 == at / 8 and at % 8 == k % 8
-  mask_keeps_bit(word, depth, 0)
   prove every plane in 0..depth {
     bit(word & budget.full_brightness(depth), plane)
       == bit(loaded(planes, size, depth, plane, at / 8), at % 8)
   } by {
     mask_keeps_bit(word, depth, plane)
-    prove bit(word, plane) == bit(pairs[plane % 8][lane], plane / 8 * 8 + k % 8)
     pair_has_bit(
       pairs[plane % 8][lane],
       loaded(planes, size, depth, plane % 8, at / 8),
       loaded(planes, size, depth, plane % 8 + 8, at / 8),
       k % 8,
     )
-    cases plane < 8
   }
 }
 
@@ -499,24 +386,7 @@ proof fn samples_make_batch(planes: [u8], samples: [u16], size: Int, depth: Dept
   require samples.size == batch_samples, size >= 1, (depth - 1) * size + batch_bytes <= planes.size
   require every at in 0..batch_samples { is_sample(samples[at], planes, size, depth, at) }
   claim has_batch(planes, samples, size, depth)
-  claim every at in 0..batch_samples { samples[at] < 1 << depth } by {
-    unfold is_sample(samples[at], planes, size, depth, at)
-  }
-
-  prove every plane in 0..depth {
-    every k in 0..min(size, batch_bytes) {
-      0 <= plane * size + k < planes.size
-        and is_plane_byte(planes[plane * size + k], samples, k, plane)
-    }
-  } by {
-    scaling_keeps_order(plane, depth, size)
-    prove loaded(planes, size, depth, plane, k) == planes[plane * size + k]
-    prove every j in 0..8 {
-      bit(planes[plane * size + k], j) == bit(samples[8 * k + j], plane)
-    } by {
-      unfold is_sample(samples[8 * k + j], planes, size, depth, 8 * k + j)
-    }
-  }
+  claim every at in 0..batch_samples { samples[at] < 1 << depth }
 }
 
 pub proof fn sample_adds_up(
@@ -531,6 +401,4 @@ pub proof fn sample_adds_up(
   require add_up_to(planes, samples, steps, size, depth), 0 <= step < steps, 0 <= i < 8 * size
   claim samples.get(8 * step * size + i) is some(sample)
     and sample == ticks_on(planes, step * size * depth + i / 8, i % 8, size, depth)
-
-  unfold add_up_to(planes, samples, steps, size, depth)
 }

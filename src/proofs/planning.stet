@@ -20,13 +20,6 @@ pub proof fn chain_has_one_slot(
   }
 
   prove times_sent(plan.routes, chain) == 1
-  if plan.routes[other_output].chains[other_slot] == chain {
-    prove plan.routes[output].chains.count(each => each == chain) >= 1
-    prove plan.routes[other_output].chains.count(each => each == chain) >= 1
-    if output == other_output and slot != other_slot {
-      prove plan.routes[output].chains.count(each => each == chain) >= 2
-    }
-  }
 }
 
 pub proof fn chain_is_sent(plan: Plan, chain: Int) {
@@ -49,10 +42,8 @@ proof fn bytes_are_the_same(
   claim bytes_given(setup, depth, output_of, output, count)
     == packing.bytes_on(output, range_list(0, count), output_of, sizes)
 
-  unfold packing.bytes_on(output, range_list(0, count), output_of, sizes)
   if count > 0 {
     bytes_are_the_same(setup, depth, output_of, sizes, output, count - 1)
-    unfold packing.bytes_on(output, range_list(0, count - 1), output_of, sizes)
   }
 }
 
@@ -73,20 +64,10 @@ proof fn carrying_is_division(
 
   claim packing.is_division(output_of, sizes, capacities)
 
-  unfold can_carry(setup, depth, output_of)
   prove every output, capacity in capacities {
     packing.bytes_on(output, range_list(0, sizes.size), output_of, sizes) <= capacity
   } by {
     bytes_are_the_same(setup, depth, output_of, sizes, output, sizes.size)
-  }
-}
-
-proof fn deeper_blocks_are_larger(panels: [Panel], depth: Depth, deeper: Depth) {
-  require depth <= deeper
-  claim wall.size_of(panels, depth) <= wall.size_of(panels, deeper)
-
-  prove every panel in panels {
-    panel.model.block_size(depth) <= panel.model.block_size(deeper)
   }
 }
 
@@ -104,7 +85,6 @@ proof fn deeper_feeds_are_larger(
 
   if count > 0 {
     deeper_feeds_are_larger(setup, depth, deeper, output_of, output, count - 1)
-    deeper_blocks_are_larger(setup.chains[count - 1].panels, depth, deeper)
   }
 }
 
@@ -113,25 +93,10 @@ proof fn shallower_is_easier(setup: Wall, depth: Depth, deeper: Depth) {
   claim can_drive(setup, depth)
 
   unfold can_drive(setup, deeper)
-  prove every model: Model {
-    every tick: Int {
-      if budget.can_hold(model, tick) and budget.can_scan(model, setup.frame_rate, deeper, tick) {
-        budget.can_scan(model, setup.frame_rate, depth, tick)
-      }
-    }
-  } by {
-    scaling_keeps_order(
-      (1 << depth) - 1,
-      (1 << deeper) - 1,
-      tick * model.scan_steps * setup.frame_rate.frames,
-    )
-  }
 
-  prove can_time(setup, depth)
   prove every output_of: List<Int> {
     if can_carry(setup, deeper, output_of) { can_carry(setup, depth, output_of) }
   } by {
-    unfold can_carry(setup, deeper, output_of)
     prove every index, output in setup.outputs {
       budget.can_send(
         output,

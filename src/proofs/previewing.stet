@@ -68,9 +68,6 @@ proof fn block_fits_rows(plan: Plan, band: Band, position: Int, samples: Int) {
   require fits_band(plan, band, samples), 0 <= position < band.blocks.size
   claim plan.wall.frames(band.blocks[position].panel), band.bottom <= plan.wall.height
   claim band.top + samples / (colors * plan.wall.width) == band.bottom
-
-  unfold fits_band(plan, band, samples)
-  unfold banding.has_blocks(plan, band, plan.routes.size, 0, 0)
 }
 
 proof fn gaps_start_black(plan: Plan, band: Band, rows: [u16]) {
@@ -78,7 +75,6 @@ proof fn gaps_start_black(plan: Plan, band: Band, rows: [u16]) {
   require band.exact_lit_pixels() * colors >= rows.size or every sample in rows { sample == 0 }
   claim are_gaps_black(plan, band, rows)
 
-  unfold fits_band(plan, band, rows.size)
   prove every x in 0..plan.wall.width {
     every y in band.top..band.bottom {
       every color in 0..colors {
@@ -88,8 +84,6 @@ proof fn gaps_start_black(plan: Plan, band: Band, rows: [u16]) {
     }
   } by {
     banding.gap_is_found(plan, band, x, y)
-    scaling_keeps_order(y - band.top, band.bottom - band.top, plan.wall.width)
-    unfold sample_at(rows, plan.wall.width, x, y - band.top, color)
   }
 }
 
@@ -109,9 +103,6 @@ proof fn other_panel_is_kept(
   require reorder.only_panel_differs(rows, before, drawn, width, top, bottom),
     wall.are_apart(kept, drawn)
   claim light.block_shows(block, kept, depth, rows, width, top, bottom)
-
-  unfold light.block_shows(block, kept, depth, before, width, top, bottom)
-  unfold reorder.only_panel_differs(rows, before, drawn, width, top, bottom)
 }
 
 proof fn one_more_block_is_drawn(
@@ -143,19 +134,9 @@ proof fn one_more_block_is_drawn(
   )
 
   claim are_blocks_drawn(plan, band, count + 1, feeds, rows)
-  claim if are_gaps_black(plan, band, before) { are_gaps_black(plan, band, rows) } by {
-    unfold are_gaps_black(plan, band, before)
-    unfold reorder.only_panel_differs(
-      rows, before, block.panel, plan.wall.width, band.top, band.bottom,
-    )
-  }
+  claim if are_gaps_black(plan, band, before) { are_gaps_black(plan, band, rows) }
 
-  prove feeds[block.output][block.start..][..size]
-    == feeds[block.output][block.start..block.start + size]
   prove every i in 0..count { is_block_drawn(plan, band, band.blocks[i], feeds, rows) } by {
-    unfold fits_band(plan, band, rows.size)
-    unfold banding.has_blocks(plan, band, plan.routes.size, 0, 0)
-    unfold are_blocks_drawn(plan, band, count, feeds, before)
     kept = band.blocks[i]
     bytes = feeds[kept.output][kept.start..kept.start + kept.panel.model.block_size(plan.depth)]
     other_panel_is_kept(
@@ -186,19 +167,6 @@ proof fn bounds_are_rows(plan: Plan, bands: [Band], bounds: [Int]) {
     bounds[bands.size] == frame_size(plan)
   require every i, band in bands { bounds[i] == band.top * plan.wall.width * colors }
   claim are_bounds_of(plan, bands, bounds)
-
-  prove every i, band in bands {
-    0 <= bounds[i] <= bounds[i + 1] <= bounds[bands.size]
-      and has_bounds(plan, band, bounds[i], bounds[i + 1])
-      and fits_band(plan, band, bounds[i + 1] - bounds[i])
-  } by {
-    prove bounds[i + 1] == band.bottom * plan.wall.width * colors by {
-      if i + 1 < bands.size { prove bands[i + 1].top == band.bottom }
-    }
-
-    scaling_keeps_order(band.top, band.bottom, plan.wall.width)
-    scaling_keeps_order(band.bottom, plan.wall.height, plan.wall.width)
-  }
 }
 
 proof fn band_has_sample(
@@ -215,10 +183,6 @@ proof fn band_has_sample(
   require 0 <= x < plan.wall.width, band.top <= y < band.bottom, 0 <= color < colors
   claim sample_at(frame, plan.wall.width, x, y, color)
     == sample_at(frame[start..end], plan.wall.width, x, y - band.top, color)
-
-  unfold has_bounds(plan, band, start, end)
-  scaling_keeps_order(y, band.bottom, plan.wall.width)
-  scaling_keeps_order(band.top, y, plan.wall.width)
 }
 
 proof fn band_shows_panel(
@@ -247,9 +211,6 @@ proof fn band_shows_panel(
       band.top,
       band.bottom,
     )
-
-  unfold banding.has_blocks(plan, band, plan.routes.size, 0, 0)
-  unfold are_blocks_drawn(plan, band, band.blocks.size, feeds, rows)
 }
 
 spec fn are_bands_drawn(
@@ -307,15 +268,6 @@ proof fn bands_show_panel(
     rows = frame[bounds[i]..bounds[i + 1]]
     band_shows_panel(plan, bands[i], feeds, rows, place, panel)
     band_has_sample(plan, bands[i], bounds[i], bounds[i + 1], frame, pixel.0, pixel.1, color)
-    unfold light.block_shows(
-      block,
-      panel,
-      plan.depth,
-      rows,
-      plan.wall.width,
-      bands[i].top,
-      bands[i].bottom,
-    )
   }
 }
 
@@ -326,13 +278,6 @@ proof fn gap_is_black(plan: Plan, band: Band, rows: [u16], x: Int, y: Int, color
     0 <= color < colors,
     not plan.wall.covers(x, y)
   claim sample_at(rows, plan.wall.width, x, y - band.top, color) == 0
-
-  unfold banding.has_blocks(plan, band, plan.routes.size, 0, 0)
-  unfold are_gaps_black(plan, band, rows)
-  unfold plan.wall.covers(x, y)
-  prove every block in band.blocks { not block.panel.covers(x, y) } by {
-    unfold light.is_on_wall(plan.wall, block.panel)
-  }
 }
 
 proof fn bands_make_picture(
@@ -361,8 +306,6 @@ proof fn bands_make_picture(
       }
     } by {
       place = Place { output, slot, position }
-      unfold place.panel(plan)
-      unfold place.start(plan)
       bands_show_panel(
         plan,
         bands,
@@ -384,6 +327,5 @@ proof fn bands_make_picture(
   } by {
     i = banding.band_with_row(bands, y, bands.size)
     gap_is_black(plan, bands[i], frame[bounds[i]..bounds[i + 1]], x, y, color)
-    band_has_sample(plan, bands[i], bounds[i], bounds[i + 1], frame, x, y, color)
   }
 }

@@ -8,13 +8,8 @@ proof fn chains_need_room(puzzle: Puzzle, bin: Int, offered: [Int]) {
   claim if puzzle.slack(bin, offered) < 0 { puzzle.is_stuck(bin, offered) }
 
   stuck_means(puzzle, bin, offered)
-  if bin == puzzle.bins.size {
-    if every count in offered { count == 0 } {
-      none_weigh_nothing(puzzle, offered, 0, offered.size)
-    }
-  } else if puzzle.slack(bin, offered) < 0 {
+  if bin < puzzle.bins.size and puzzle.slack(bin, offered) < 0 {
     prove every choice: Choice { not puzzle.works(bin, offered, choice) } by {
-      unfold puzzle.works(bin, offered, choice)
       chains_need_room(puzzle, bin + 1, choice.left)
       split_adds_up(puzzle, offered, choice.taken, choice.left, offered.size)
     }
@@ -29,11 +24,7 @@ proof fn large_chains_weigh_more(puzzle: Puzzle, counts: [Int], group: Int, end:
   require every count in counts { count >= 0 }
   claim tally(counts, min(end, group + 1)) * puzzle.size(group) <= puzzle.bytes_before(counts, end)
 
-  if end > 0 {
-    large_chains_weigh_more(puzzle, counts, group, end - 1)
-    sizes_fall(puzzle, end - 1, max(group, end - 1))
-    scaling_keeps_order(puzzle.size(group), puzzle.size(end - 1), counts[end - 1])
-  }
+  if end > 0 { large_chains_weigh_more(puzzle, counts, group, end - 1) }
 }
 
 proof fn chains_need_slots(puzzle: Puzzle, bin: Int, offered: [Int], group: Int) {
@@ -45,27 +36,14 @@ proof fn chains_need_slots(puzzle: Puzzle, bin: Int, offered: [Int], group: Int)
   claim if tally(offered, group + 1) > puzzle.slots(bin, group) { puzzle.is_stuck(bin, offered) }
 
   stuck_means(puzzle, bin, offered)
-  if bin == puzzle.bins.size {
-    some_are_tallied(offered, group + 1)
-  } else if tally(offered, group + 1) > puzzle.slots(bin, group) {
-    prove puzzle.has_slots(bin, group) by { unfold puzzle.is_valid() }
+  if bin < puzzle.bins.size and tally(offered, group + 1) > puzzle.slots(bin, group) {
+    prove puzzle.has_slots(bin, group)
     unfold puzzle.has_slots(bin, group)
     prove every choice: Choice { not puzzle.works(bin, offered, choice) } by {
-      unfold puzzle.works(bin, offered, choice)
       chains_need_slots(puzzle, bin + 1, choice.left, group)
-      split_adds_up(puzzle, offered, choice.taken, choice.left, group + 1)
       large_chains_weigh_more(puzzle, choice.taken, group, offered.size)
-      prove tally(choice.taken, group + 1) <= puzzle.capacity(bin) / puzzle.size(group)
     }
   }
-}
-
-proof fn some_are_tallied(counts: [Int], end: Int) {
-  claim if tally(counts, end) > 0 {
-    any count in counts { count != 0 }
-  }
-
-  if end > 0 { some_are_tallied(counts, end - 1) }
 }
 
 // One chain of the first group is exchanged for one of the second.
@@ -78,7 +56,6 @@ proof fn bytes_are_exchanged(puzzle: Puzzle, counts: [Int], given: Int, got: Int
   claim puzzle.bytes(exchanged(counts, given, got))
     == puzzle.bytes(counts) - puzzle.size(given) + puzzle.size(got)
 
-  bytes_are_added(puzzle, counts, given, -1, counts.size)
   bytes_are_added(puzzle, added(counts, given, -1), got, 1, counts.size)
 }
 
@@ -92,11 +69,9 @@ proof fn smaller_is_easier(puzzle: Puzzle, bin: Int, offered: [Int], larger: Int
 
   claim if puzzle.is_stuck(bin, easier) { puzzle.is_stuck(bin, offered) }
 
-  stuck_means(puzzle, bin, offered)
   stuck_means(puzzle, bin, easier)
   if bin < puzzle.bins.size and puzzle.is_stuck(bin, easier) {
     prove every choice: Choice { not puzzle.works(bin, offered, choice) } by {
-      unfold puzzle.works(bin, offered, choice)
       if choice.taken[larger] > 0 {
         bytes_are_exchanged(puzzle, choice.taken, larger, smaller)
         sizes_fall(puzzle, larger, smaller)
@@ -137,10 +112,8 @@ proof fn bettered_choice_works(
     <= puzzle.capacity(bin)
   claim puzzle.works(bin, offered, choice.bettered(larger, smaller))
 
-  unfold puzzle.works(bin, offered, choice)
   bytes_are_exchanged(puzzle, choice.taken, smaller, larger)
   smaller_is_easier(puzzle, bin + 1, choice.left, larger, smaller)
-  unfold puzzle.works(bin, offered, choice.bettered(larger, smaller))
 }
 
 spec fn Puzzle.are_alike(self, first: Int) -> Bool {
@@ -169,9 +142,7 @@ proof fn first_bin_may_take_it(puzzle: Puzzle, bin: Int, offered: [Int], group: 
   decreases puzzle.bins.size - bin
   claim puzzle.is_stuck(bin, offered)
 
-  stuck_means(puzzle, bin, offered)
   prove every first: Choice { not puzzle.works(bin, offered, first) } by {
-    unfold puzzle.works(bin, offered, first)
     prove every second: Choice {
       if puzzle.works(bin + 1, first.left, second) { count_at(second.taken, group) == 0 }
     } by {
@@ -191,11 +162,8 @@ proof fn loads_can_trade(puzzle: Puzzle, bin: Int, offered: [Int], first: Choice
 
   claim puzzle.works(bin, offered, Choice { taken: second.taken, left: rest })
 
-  unfold puzzle.works(bin, offered, first)
-  unfold puzzle.works(bin + 1, first.left, second)
   unfold puzzle.works(bin + 1, rest, Choice { taken: first.taken, left: second.left })
   stuck_means(puzzle, bin + 1, rest)
-  unfold puzzle.works(bin, offered, Choice { taken: second.taken, left: rest })
 }
 
 // A bin's loads are tried from the best down, where a better one has more of some group, and no
@@ -243,28 +211,7 @@ proof fn later_counts_are_ignored(
     end <= counts.size,
     others.size == counts.size
   require every i in 0..end { others[i] == counts[i] }
-  claim every group in 0..end { puzzle.none_beat(bin, offered, others, group) } by {
-    unfold puzzle.none_beat(bin, offered, counts, group)
-    unfold puzzle.none_beat(bin, offered, others, group)
-  }
-}
-
-proof fn cover_is_exact(
-  puzzle: Puzzle,
-  bin: Int,
-  offered: [Int],
-  counts: [Int],
-  choice: Choice,
-  end: Int,
-) {
-  require puzzle.none_are_better(bin, offered, counts, end),
-    puzzle.works(bin, offered, choice),
-    choice.covers(counts, end)
-  require end <= counts.size, end <= choice.taken.size
-  claim every group in 0..end { choice.taken[group] == counts[group] } by {
-    prove choice.covers(counts, group)
-    unfold puzzle.none_beat(bin, offered, counts, group)
-  }
+  claim every group in 0..end { puzzle.none_beat(bin, offered, others, group) }
 }
 
 // A choice with fewer of this group than `counts` leaves at least this much room, if it has the
@@ -296,15 +243,10 @@ proof fn roomy_choice_fails(
 
   if puzzle.works(bin, offered, choice) and choice.covers(counts, group) {
     unfold puzzle.works(bin, offered, choice)
-    prove choice.taken[group] < counts[group] by {
-      unfold puzzle.none_cover(bin, offered, counts, group + 1)
-    }
 
-    cover_is_exact(puzzle, bin, offered, counts, choice, group)
     fewer_weigh_less(puzzle, added(choice.taken, group, 1), counts, 0, group + 1)
     bytes_are_added(puzzle, choice.taken, group, 1, group + 1)
     fewer_weigh_less(puzzle, choice.taken, offered, group + 1, offered.size)
-    prove puzzle.capacity(bin) - puzzle.bytes(choice.taken) >= room
     if room >= puzzle.size(group) {
       bettered_choice_works(puzzle, bin, offered, choice, group, offered.size)
       roomy_choice_fails(puzzle, bin, offered, counts, group, choice.bettered(group, offered.size))

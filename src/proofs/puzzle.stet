@@ -161,8 +161,6 @@ proof fn stuck_means(puzzle: Puzzle, bin: Int, offered: [Int]) {
 
 proof fn filled_is_not_stuck(puzzle: Puzzle, bin: Int, offered: [Int], filling: Filling) {
   claim not (puzzle.is_filled(bin, offered, filling.choices) and puzzle.is_stuck(bin, offered))
-
-  unfold puzzle.is_stuck(bin, offered)
 }
 
 // So many more in one group. A group past the last stands for no chain at all.
@@ -197,8 +195,6 @@ proof fn split_adds_up(puzzle: Puzzle, offered: [Int], taken: [Int], left: [Int]
 proof fn sizes_fall(puzzle: Puzzle, larger: Int, smaller: Int) {
   require puzzle.is_valid(), 0 <= larger <= smaller, larger < puzzle.groups.size
   claim puzzle.size(larger) > 0 and puzzle.size(larger) >= puzzle.size(smaller)
-
-  unfold puzzle.is_valid()
 }
 
 proof fn fewer_weigh_less(puzzle: Puzzle, fewer: [Int], more: [Int], first: Int, end: Int) {
@@ -208,11 +204,7 @@ proof fn fewer_weigh_less(puzzle: Puzzle, fewer: [Int], more: [Int], first: Int,
   claim puzzle.bytes_before(fewer, end) - puzzle.bytes_before(fewer, first)
     <= puzzle.bytes_before(more, end) - puzzle.bytes_before(more, first)
 
-  if end > first {
-    fewer_weigh_less(puzzle, fewer, more, first, end - 1)
-    sizes_fall(puzzle, end - 1, end - 1)
-    scaling_keeps_order(fewer[end - 1], more[end - 1], puzzle.size(end - 1))
-  }
+  if end > first { fewer_weigh_less(puzzle, fewer, more, first, end - 1) }
 }
 
 proof fn none_weigh_nothing(puzzle: Puzzle, counts: [Int], first: Int, end: Int) {

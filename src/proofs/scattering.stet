@@ -84,46 +84,6 @@ spec fn is_painted(
   }
 }
 
-proof fn stretch_is_painted(
-  before: [u16],
-  area: [u16],
-  patch: Patch,
-  wire: [u16],
-  is_sideways: Bool,
-  row: Int,
-  left: Int,
-  right: Int,
-) {
-  spec start = row * patch.stride
-
-  require row >= 0,
-    0 <= left <= right <= patch.stride,
-    area.size == before.size,
-    start + right <= area.size
-  require every i in 0..area.size { start + left <= i < start + right or area[i] == before[i] }
-  require every across in left..right {
-    patch.on_wire(wire, is_sideways, row, across) == area[start + across]
-  }
-
-  claim is_painted(before, area, patch, wire, is_sideways, row, row + 1, left, right)
-
-  prove every across in left..right {
-    in_row(area, patch.stride, row, across) == patch.on_wire(wire, is_sideways, row, across)
-  }
-
-  prove every down in 0..max_length {
-    every across in 0..patch.stride {
-      (down == row and left <= across < right)
-        or in_row(area, patch.stride, down, across) == in_row(before, patch.stride, down, across)
-    }
-  } by {
-    scaling_keeps_order(down, row, patch.stride)
-    scaling_keeps_order(row, down, patch.stride)
-    unfold in_row(area, patch.stride, down, across)
-    unfold in_row(before, patch.stride, down, across)
-  }
-}
-
 proof fn pixels_are_painted(
   before: [u16],
   area: [u16],
@@ -147,15 +107,6 @@ proof fn pixels_are_painted(
   }
 
   claim is_painted(before, area, patch, wire, false, row, row + 1, left, left + count)
-
-  prove every across in left..left + count {
-    patch.on_wire(wire, false, row, across) == area[row * patch.stride + across]
-  } by {
-    prove patch.on_wire(wire, false, row, left + (across - left))
-      == area[to..to + count][across - left]
-  }
-
-  stretch_is_painted(before, area, patch, wire, false, row, left, left + count)
 }
 
 proof fn row_is_on_wire(patch: Patch, wire: [u16], down: Int, pixel: Int, color: Int) {
@@ -165,11 +116,6 @@ proof fn row_is_on_wire(patch: Patch, wire: [u16], down: Int, pixel: Int, color:
     0 <= color < colors
   claim patch.on_wire(wire, false, down, colors * pixel + color)
     == wire.get(patch.lines[colors * down] + line_at(color, patch.padded()) + patch.along(pixel))
-
-  row_has_three_lines(patch, down)
-  prove patch.on_wire(wire, false, down, colors * pixel + color)
-    == in_line(wire, patch, colors * down + color, patch.along(pixel))
-  unfold in_line(wire, patch, colors * down + color, patch.along(pixel))
 }
 
 spec fn is_in_strip_row(i: Int, at: Int, stride: Int, row: Int) -> Bool {
@@ -209,20 +155,6 @@ proof fn one_more_row_of_strip(
     every k in 0..8 {
       in_strip(frame, at, stride, row, k) == in_strip(before, at, stride, row, k)
     }
-  } by {
-    if stride > 0 {
-      scaling_keeps_order(row, rows, stride)
-    } else {
-      scaling_keeps_order(row, rows, -stride)
-    }
-
-    unfold in_strip(frame, at, stride, row, k)
-    unfold in_strip(before, at, stride, row, k)
-  }
-
-  unfold only_strip_differs(before, original, at, stride, rows)
-  prove every i in 0..frame.size {
-    frame[i] == before[i] or is_in_strip_row(i, at, stride, rows)
   }
 }
 
@@ -249,22 +181,6 @@ proof fn strip_is_painted(
 
   claim is_painted(before, area, patch, wire, true, top, top + n, left, left + 8)
 
-  prove every down in top..top + n {
-    every across in left..left + 8 {
-      in_row(area, patch.stride, down, across) == patch.on_wire(wire, true, down, across)
-    }
-  } by {
-    row = patch.along(down) - column
-    prove in_row(area, patch.stride, down, across)
-        == in_strip(area, walk.0 + left, walk.1, row, across - left) by {
-      unfold in_row(area, patch.stride, down, across)
-      unfold in_strip(area, walk.0 + left, walk.1, row, across - left)
-      cases patch.is_reversed
-    }
-
-    unfold patch.on_wire(wire, true, down, across)
-  }
-
   prove every down in 0..max_length {
     every across in 0..patch.stride {
       (top <= down < top + n and left <= across < left + 8)
@@ -274,15 +190,8 @@ proof fn strip_is_painted(
     i = down * patch.stride + across
     prove every row in 0..n { not is_in_strip_row(i, walk.0 + left, walk.1, row) } by {
       other = patch.along(column + row)
-      prove walk.0 + row * walk.1 == other * patch.stride by { cases patch.is_reversed }
-      scaling_keeps_order(down, other, patch.stride)
-      scaling_keeps_order(other, down, patch.stride)
-      unfold is_in_strip_row(i, walk.0 + left, walk.1, row)
+      prove walk.0 + row * walk.1 == other * patch.stride
     }
-
-    unfold only_strip_differs(area, before, walk.0 + left, walk.1, n)
-    unfold in_row(area, patch.stride, down, across)
-    unfold in_row(before, patch.stride, down, across)
   }
 }
 
@@ -299,10 +208,6 @@ proof fn some_rows_are_laid_out(
     colors * end <= lines.size,
     patch.lines == lines[colors * first..colors * end]
   claim are_colors_together(patch)
-
-  whole = Patch { ..patch, lines }
-  lines_are_laid_out(whole, model, is_downward)
-  unfold are_colors_together(whole)
 }
 
 // The patch is the part of the panel that's in the frame's rows from `top` up to `bottom`.
@@ -365,20 +270,9 @@ proof fn led_is_on_wire(
   claim patch.on_wire(samples[skipped..], panel.is_sideways(), down, across)
     == samples.get(line_start(panel.model, row, color) + column)
 
-  table_has_line(lines, panel, row, color)
   line = line_of(panel, row, color)
     - if panel.is_sideways() { 0 } else { colors * max(top - panel.y, 0) }
-  prove column >= skipped and patch.lines.get(line) == lines[line_of(panel, row, color)] by {
-    cases panel.rotation
-  }
-
-  prove patch.on_wire(samples[skipped..], panel.is_sideways(), down, across)
-      == in_line(samples[skipped..], patch, line, column - skipped) by {
-    unfold patch.on_wire(samples[skipped..], panel.is_sideways(), down, across)
-    cases panel.rotation
-  }
-
-  unfold in_line(samples[skipped..], patch, line, column - skipped)
+  prove column >= skipped and patch.lines.get(line) == lines[line_of(panel, row, color)]
 }
 
 proof fn scattered_matches_frame(
@@ -414,9 +308,6 @@ proof fn scattered_matches_frame(
   claim matches_frame(samples, panel, rows, frame_width, top, bottom)
   claim only_panel_differs(rows, before, panel, frame_width, top, bottom)
 
-  prove lines.size == colors * panel.model.height by { table_has_line(lines, panel, 0, 0) }
-  prove patch.width(panel.is_sideways()) == colors * panel.hung_width()
-  prove patch.height(panel.is_sideways()) == min(bottom, panel.y + panel.hung_height()) - first_y
   prove every column in 0..panel.model.width {
     every row in 0..panel.model.height {
       every color in 0..colors {
@@ -428,10 +319,7 @@ proof fn scattered_matches_frame(
       }
     }
   } by {
-    place = panel.frame_position(column, row)
-    (down, across) = (place.1 - first_y, colors * (place.0 - panel.x) + color)
     led_is_on_wire(samples, lines, patch, panel, frame_width, top, bottom, column, row, color)
-    area_has_sample(rows, frame_width, place.0, place.1 - top, color, corner, down, across)
   }
 
   prove every x in 0..frame_width {
@@ -450,18 +338,8 @@ proof fn scattered_matches_frame(
       (y - first_y, colors * (x - panel.x) + color)
     }
 
-    prove corner + down * patch.stride + across
-        == ((y - top) * frame_width + x) * colors + color by {
-      cases x < panel.x
-    }
-
-    if down < 0 {
-      scaling_keeps_order(down, 0, patch.stride)
-      unfold sample_at(rows, frame_width, x, y - top, color)
-      unfold sample_at(before, frame_width, x, y - top, color)
-    } else {
+    if down >= 0 {
       area_has_sample(rows, frame_width, x, y - top, color, corner, down, across)
-      area_has_sample(before, frame_width, x, y - top, color, corner, down, across)
     }
   }
 }

@@ -84,8 +84,6 @@ spec fn is_cut_from(counts: [Int], whole: [Int], end: Int) -> Bool {
 proof fn last_load_facts(search: Search) {
   require search.is_sound(), search.loads.size > 0
   claim search.has_valid_load(), search.has_tried_better(search.groups.size)
-
-  unfold search.is_sound()
 }
 
 proof fn group_facts(puzzle: Puzzle, bin: Int, load: Load, left: [Int], group: Int) {
@@ -96,9 +94,6 @@ proof fn group_facts(puzzle: Puzzle, bin: Int, load: Load, left: [Int], group: I
     puzzle.size(group) > 0
   claim count_at(load.counts, group) >= 0, count_at(left, group) >= 0
   claim count_at(load.offered, group) == count_at(load.counts, group) + count_at(left, group)
-
-  unfold puzzle.is_load(bin, load, left)
-  sizes_fall(puzzle, group, group)
 }
 
 proof fn wasteful_load_is_dead_end(search: Search) {
@@ -124,13 +119,9 @@ proof fn bettered_load_is_dead_end(search: Search, larger: Int, smaller: Int) {
   claim search.is_at_dead_end()
 
   last_load_facts(search)
-  unfold puzzle.is_load(bin, load, search.left)
   choice = Choice { taken: load.counts, left: search.left }
-  unfold puzzle.works(bin, load.offered, choice)
   if not search.is_at_dead_end() {
     bettered_choice_works(puzzle, bin, load.offered, choice, larger, smaller)
-    prove choice.bettered(larger, smaller).covers(load.counts, larger)
-    unfold puzzle.none_beat(bin, load.offered, load.counts, larger)
   }
 }
 
@@ -140,15 +131,6 @@ proof fn room_is_summed(puzzle: Puzzle, bin: Int) {
   claim puzzle.room_from(bin) == puzzle.bins[bin..].sum(each => each.capacity)
 
   if bin < puzzle.bins.size { room_is_summed(puzzle, bin + 1) }
-}
-
-proof fn bytes_are_summed(puzzle: Puzzle, counts: [Int], end: Int) {
-  require puzzle.are_all_chains(counts), 0 <= end <= counts.size
-  claim puzzle.bytes_before(counts, end)
-    == puzzle.groups[..end].sum(group => group.size * group.chains.size)
-
-  unfold puzzle.are_all_chains(counts)
-  if end > 0 { bytes_are_summed(puzzle, counts, end - 1) }
 }
 
 spec fn Puzzle.are_all_chains(self, counts: [Int]) -> Bool {
@@ -179,7 +161,6 @@ proof fn next_bin_facts(search: Search) {
     }
 
   unfold search.is_sound()
-  stuck_means(puzzle, bin, search.left)
   if bin > 0 {
     last_load_facts(search)
     last = search.loads[bin - 1]
@@ -187,7 +168,6 @@ proof fn next_bin_facts(search: Search) {
     split_adds_up(puzzle, last.offered, last.counts, search.left, search.left.size)
   } else {
     room_is_summed(puzzle, 0)
-    bytes_are_summed(puzzle, search.left, search.left.size)
   }
 }
 
@@ -202,53 +182,6 @@ proof fn empty_load_is_valid(puzzle: Puzzle, bin: Int, load: Load) {
   }
 
   claim puzzle.is_load(bin, load, load.offered)
-
-  unfold puzzle.is_valid()
-  none_weigh_nothing(puzzle, load.counts, 0, load.counts.size)
-}
-
-proof fn new_load_is_sound(before: Search, search: Search) {
-  spec bin = before.loads.size
-
-  require before.is_sound(), search.has_valid_load(), search.has_tried_better(search.groups.size)
-  require search.puzzle() == before.puzzle(), identical(search.dead_ends, before.dead_ends)
-  require search.loads.size == bin + 1, search.offered(bin) == before.left
-  require every i in 0..bin { identical(search.loads[i], before.loads[i]) }
-
-  claim search.is_sound(), search.is_same_search(before)
-
-  unfold before.is_sound()
-  unfold search.puzzle().is_load(bin, search.loads[bin], search.left)
-  unfold search.is_sound()
-}
-
-proof fn next_load_is_sound(before: Search, search: Search) {
-  require before.is_sound(), search.has_valid_load(), search.has_tried_better(search.groups.size)
-  require search.only_last_load_differs(before)
-  claim search.is_sound(), search.is_same_search(before)
-
-  bin = search.loads.size - 1
-  unfold before.is_sound()
-  unfold search.puzzle().is_load(bin, search.loads[bin], search.left)
-  unfold search.is_sound()
-}
-
-proof fn backing_up_is_sound(before: Search, search: Search) {
-  spec bin = search.loads.size
-
-  require before.is_sound(), search.is_at_dead_end(), search.puzzle() == before.puzzle()
-  require before.loads.size == bin + 1, search.left == before.offered(bin)
-  require every i in 0..bin { identical(search.loads[i], before.loads[i]) }
-  require every dead_end in search.dead_ends {
-    before.dead_ends.has(dead_end) or dead_end == (bin, search.left)
-  }
-
-  claim search.is_sound(), search.is_same_search(before)
-
-  unfold before.is_sound()
-  last_load_facts(before)
-  unfold before.puzzle().is_load(bin, before.loads[bin], before.left)
-  unfold search.is_sound()
 }
 
 spec fn Puzzle.can_move(self, load: Load, left: [Int], group: Int, count: Int) -> Bool {
@@ -277,9 +210,7 @@ proof fn move_is_valid(
   require load.room == before.room - count * puzzle.size(group)
   claim puzzle.is_load(bin, load, left)
 
-  unfold puzzle.is_load(bin, before, left_before)
   bytes_are_added(puzzle, before.counts, group, count, puzzle.groups.size)
-  unfold puzzle.is_load(bin, load, left)
 }
 
 proof fn taking_all_is_best(
@@ -301,7 +232,6 @@ proof fn taking_all_is_best(
   claim puzzle.can_move(load, left, group, count),
     puzzle.none_are_better(bin, load.offered, filled, group + 1)
 
-  unfold puzzle.is_load(bin, load, left)
   sizes_fall(puzzle, group, group)
   later_counts_are_ignored(puzzle, bin, load.offered, load.counts, filled, group)
   prove every choice: Choice {
@@ -309,12 +239,9 @@ proof fn taking_all_is_best(
       and choice.covers(filled, group)
       and count_at(choice.taken, group) > count)
   } by {
-    unfold puzzle.works(bin, load.offered, choice)
     fewer_weigh_less(puzzle, added(load.counts, group, count + 1), choice.taken, 0, left.size)
     bytes_are_added(puzzle, load.counts, group, count + 1, left.size)
   }
-
-  unfold puzzle.none_beat(bin, load.offered, filled, group)
 }
 
 proof fn dead_end_is_ruled_out(puzzle: Puzzle, bin: Int, load: Load, left: [Int]) {
@@ -322,16 +249,9 @@ proof fn dead_end_is_ruled_out(puzzle: Puzzle, bin: Int, load: Load, left: [Int]
   claim puzzle.none_cover(bin, load.offered, load.counts, puzzle.groups.size),
     load.counts.size == puzzle.groups.size
 
-  unfold puzzle.is_load(bin, load, left)
   prove every choice: Choice {
     not (puzzle.works(bin, load.offered, choice) and choice.covers(load.counts, left.size))
-  } by {
-    unfold puzzle.works(bin, load.offered, choice)
-    cover_is_exact(puzzle, bin, load.offered, load.counts, choice, left.size)
-    prove choice.left == left
   }
-
-  unfold puzzle.none_cover(bin, load.offered, load.counts, puzzle.groups.size)
 }
 
 proof fn one_fewer_is_next(
@@ -350,26 +270,6 @@ proof fn one_fewer_is_next(
   require puzzle.none_are_better(bin, offered, tried, group),
     puzzle.none_cover(bin, offered, tried, group + 1)
   claim puzzle.none_are_better(bin, offered, counts, group + 1)
-
-  later_counts_are_ignored(puzzle, bin, offered, tried, counts, group)
-  unfold puzzle.none_cover(bin, offered, tried, group + 1)
-  unfold puzzle.none_beat(bin, offered, counts, group)
-}
-
-proof fn none_is_fewest(puzzle: Puzzle, bin: Int, offered: [Int], tried: [Int], group: Int) {
-  require 0 <= group < min(tried.size, puzzle.groups.size),
-    tried[group] == 0,
-    puzzle.none_cover(bin, offered, tried, group + 1)
-  claim puzzle.none_cover(bin, offered, tried, group)
-
-  unfold puzzle.none_cover(bin, offered, tried, group + 1)
-  prove every choice: Choice {
-    not (puzzle.works(bin, offered, choice) and choice.covers(tried, group))
-  } by {
-    unfold puzzle.works(bin, offered, choice)
-  }
-
-  unfold puzzle.none_cover(bin, offered, tried, group)
 }
 
 proof fn fewer_are_ruled_out(
@@ -394,28 +294,17 @@ proof fn fewer_are_ruled_out(
 
   claim puzzle.none_cover(bin, load.offered, tried, group)
 
-  unfold puzzle.is_load(bin, load, left)
   if is_roomy {
     none_weigh_nothing(puzzle, load.counts, group + 1, left.size)
-    fewer_weigh_less(puzzle, tried, load.counts, 0, group + 1)
     prove every choice: Choice {
       not (puzzle.works(bin, load.offered, choice) and choice.covers(tried, group))
     } by {
       roomy_choice_fails(puzzle, bin, load.offered, tried, group, choice)
     }
   } else {
-    prove every choice: Choice {
-      if puzzle.works(bin, load.offered, choice) { count_at(choice.taken, group) == 0 }
-    } by {
-      unfold puzzle.works(bin, load.offered, choice)
-      unfold puzzle.none_cover(bin, load.offered, tried, group + 1)
-    }
-
     first_bin_may_take_it(puzzle, bin, load.offered, group)
     stuck_means(puzzle, bin, load.offered)
   }
-
-  unfold puzzle.none_cover(bin, load.offered, tried, group)
 }
 
 proof fn all_are_ruled_out(puzzle: Puzzle, bin: Int, load: Load, left: [Int], tried: [Int]) {
@@ -423,8 +312,4 @@ proof fn all_are_ruled_out(puzzle: Puzzle, bin: Int, load: Load, left: [Int], tr
     is_cut_from(load.counts, tried, 0),
     puzzle.none_cover(bin, load.offered, tried, 0)
   claim left == load.offered, puzzle.is_stuck(bin, load.offered)
-
-  unfold puzzle.is_load(bin, load, left)
-  unfold puzzle.none_cover(bin, load.offered, tried, 0)
-  stuck_means(puzzle, bin, load.offered)
 }

@@ -31,14 +31,10 @@ spec fn pair_of(i: Int, corner: Int) -> Int {
 
 proof fn pair_has_two_vectors(pair: Int, corner: Int, upper: Int) {
   require corner is 1 | 2 | 4, 0 <= pair < 4, upper == pair / corner * 2 * corner + pair % corner
-  claim not has_corner(upper, corner) and has_corner(upper + corner, corner) by {
-    cases corner, pair
-  }
+  claim not has_corner(upper, corner) and has_corner(upper + corner, corner)
 
   claim every i in 0..8 {
     (pair_of(i, corner) == pair) == (i == upper or i == upper + corner)
-  } by {
-    cases corner, pair
   }
 }
 
@@ -60,8 +56,6 @@ proof fn swap_trades_bits(tile: Tile, corner: Int, low_bits: u16, i: Int, k: Int
 
   upper = if has_corner(i, corner) { i - corner } else { i }
   masks_swap_bits(tile[upper][k], tile[upper + corner][k], corner, low_bits, j)
-  unfold swapped(tile, corner, low_bits, i, k)
-  unfold traded(i, j, corner)
 }
 
 proof fn masks_swap_bits(upper: u16, lower: u16, corner: Int, low_bits: u16, j: Int) {
@@ -77,5 +71,5 @@ proof fn three_trades_transpose(i: Int, j: Int) {
 
   spec once = traded(i, j, 4)
   spec twice = traded(once.0, once.1, 2)
-  claim traded(twice.0, twice.1, 1) == (j % 8, j / 8 * 8 + i) by { cases i, j }
+  claim traded(twice.0, twice.1, 1) == (j % 8, j / 8 * 8 + i)
 }

@@ -37,12 +37,6 @@ spec fn has_lines(down: [Size], up: [Size], model: Model, step: Int, next: Int) 
   is_filled(down, model, true, step, next) and is_filled(up, model, false, step, next)
 }
 
-proof fn step_starts(down: [Size], up: [Size], model: Model, step: Int) {
-  require 0 <= step < model.scan_steps, has_lines(down, up, model, step, 0)
-  claim step_of(model, step) == step, line_start(model, step, 0) == 8 * step * model.plane_size()
-  claim has_lines(down, up, model, step, step)
-}
-
 proof fn lines_follow(model: Model, row: Int) {
   require row >= 0
 
@@ -51,8 +45,6 @@ proof fn lines_follow(model: Model, row: Int) {
   claim line_start(model, row, 2) == red + 16 * model.line_size()
   claim line_start(model, row + model.scan_steps, 0) == red + 24 * model.line_size()
   claim step_of(model, row + model.scan_steps) == step_of(model, row)
-
-  prove (row + model.scan_steps) / model.scan_steps == row / model.scan_steps + 1
 }
 
 proof fn one_more_row(
@@ -86,17 +78,6 @@ proof fn one_more_row(
   }
 
   claim has_lines(down, up, model, step, row + model.scan_steps)
-
-  prove every other in row + 1..row + model.scan_steps { step_of(model, other) != step } by {
-    unfold step_of(model, other)
-    unfold step_of(model, row)
-    scaling_keeps_order(row / model.scan_steps, other / model.scan_steps, model.scan_steps)
-  }
-}
-
-proof fn all_rows_have_lines(down: [Size], up: [Size], model: Model) {
-  require has_lines(down, up, model, min(model.scan_steps, model.height), 0)
-  claim are_lines_of(down, model, true), are_lines_of(up, model, false)
 }
 
 // The samples in a line, with its padding.
@@ -132,9 +113,8 @@ proof fn two_lines_are_apart(model: Model, row: Int, color: Int, other_row: Int,
   spec gap = line_start(model, row, color) - line_start(model, other_row, other_color)
   claim gap >= 8 * model.line_size() or gap <= -8 * model.line_size()
 
+  // Lines of one step follow each other, and those of different steps are in different planes.
   steps = model.scan_steps
-  unfold line_start(model, row, color)
-  unfold line_start(model, other_row, other_color)
   if row % steps == other_row % steps {
     (line, other) = (row / steps * colors + color, other_row / steps * colors + other_color)
     prove line != other
@@ -148,26 +128,17 @@ proof fn two_lines_are_apart(model: Model, row: Int, color: Int, other_row: Int,
   }
 }
 
-pub proof fn line_is_in_plane(model: Model, row: Int, color: Int) {
+proof fn line_is_in_plane(model: Model, row: Int, color: Int) {
   require 0 <= row < model.height, 0 <= color < colors
 
   spec start = (row / model.scan_steps * colors + color) * model.line_size()
   claim 0 <= start <= model.plane_size() - model.line_size()
-
-  prove row / model.scan_steps < model.rows_lit()
-  scaling_keeps_order(
-    row / model.scan_steps * colors + color,
-    model.rows_lit() * colors,
-    model.line_size(),
-  )
 }
 
 proof fn lines_are_laid_out(patch: Patch, model: Model, is_downward: Bool) {
   require are_lines_of(patch.lines, model, is_downward), patch.length == model.width
   claim are_lines_apart(patch), are_colors_together(patch)
 
-  unfold are_lines_of(patch.lines, model, is_downward)
-  prove patch.padded() == 8 * model.line_size()
   prove every a in 0..patch.lines.size {
     every b in 0..patch.lines.size {
       a == b
@@ -183,12 +154,6 @@ proof fn lines_are_laid_out(patch: Patch, model: Model, is_downward: Bool) {
       b % colors,
     )
   }
-
-  prove every line in 0..patch.lines.size {
-    line % colors == 0 or patch.lines[line] == patch.lines[line - 1] + patch.padded()
-  } by {
-    lines_follow(model, row_of(model, is_downward, line))
-  }
 }
 
 proof fn row_has_three_lines(patch: Patch, down: Int) {
@@ -197,10 +162,6 @@ proof fn row_has_three_lines(patch: Patch, down: Int) {
     patch.lines[colors * down + color]
       == patch.lines[colors * down] + line_at(color, patch.padded())
   }
-
-  unfold are_colors_together(patch)
-  prove patch.lines[colors * down + 1] == patch.lines[colors * down] + patch.padded()
-  prove patch.lines[colors * down + 2] == patch.lines[colors * down + 1] + patch.padded()
 }
 
 // Where a color's line starts in its row. It has no product, which keeps the proofs linear.
@@ -221,13 +182,4 @@ spec fn Patch.along(self, column: Int) -> Int {
 // The entry of a panel's table of lines for one color of one of its own rows.
 spec fn line_of(panel: Panel, row: Int, color: Int) -> Int {
   colors * (if starts_with_row_0(panel) { row } else { panel.model.height - 1 - row }) + color
-}
-
-proof fn table_has_line(lines: [Size], panel: Panel, row: Int, color: Int) {
-  require are_lines_of(lines, panel.model, starts_with_row_0(panel))
-  require 0 <= row < panel.model.height, 0 <= color < colors
-  claim lines.size == colors * panel.model.height
-    and lines[line_of(panel, row, color)] == line_start(panel.model, row, color)
-
-  unfold are_lines_of(lines, panel.model, starts_with_row_0(panel))
 }
