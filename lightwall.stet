@@ -78,6 +78,10 @@ pub fn convert_into(plan: Plan, frame: [u16], edit feeds: List<List<u8>>) fails 
   claim feeding.are_within_capacity(plan, feeds)
   claim feeding.have_planned_sizes(plan, feeds)
   claim if succeeds { light.feeds_show(plan, feeds, frame) }
+  claim if succeeds {
+    frame.size == walls.colors * plan.wall.width * plan.wall.height
+  }
+
   claim if fails fault {
     feeding.has_fault(plan, frame, fault) and feeding.are_dark(feeds)
   }
