@@ -106,22 +106,60 @@ of 480 frames on each wall. Add the argument `fresh` for the last two columns.
 
 ## What's proved
 
-- No plan gives an output more than it can send in one frame, and no feed that's converted is longer
-  than that. The search's division is checked for this on every call of `plan`.
-- A plan has every chain on exactly one output.
+These hold for every wall, depth, frame and feed, on any call that returns. They're proved of the
+tuned code itself, with its vectors, runs and bands.
+
+**Converting**
+- Each LED's planes add up to exactly the brightness of the pixel at its own place, however its panel
+  is hung, and whatever reused feeds held before.
+- No feed is longer than its output can send in one frame.
+- A frame is only refused if it has the wrong size, or if the pixel that's named is behind a panel
+  and too bright. That pixel is checked on every such call. Every feed is then dark.
+
+**Previewing**
+- For any bytes, the preview has the brightness that each LED would show, and is black where there's
+  no panel, whatever a reused frame held before.
+- So the preview of a frame's feeds is that frame, wherever there's a panel.
+- Feeds are refused just when their count or one's size is wrong, and the frame is then unchanged.
+
+**Planning**
+- No plan gives an output more than it can send in one frame, and a depth that's reported does fit.
+  These hold because the search's division is checked on every call of `plan`.
+- A plan has every chain on exactly one output, and a route's `capacity` is the most that its output
+  can send.
 - In a plan, each plane is held twice as long as the one before, none is too brief for its panel, and
-  all of a panel's steps fit in a frame. The holds of a brightness's bits add up to exactly that many
+  all of a panel's steps fit in a frame. By those holds, an LED is on for exactly its brightness in
   ticks.
-- A depth that's reported is less than the one requested, and the search finds a division at it.
+- After `too_deep`, no deeper depth fits, by any division of the chains or any tick. After
+  `undrivable`, none fits at all. A depth that's reported is less than the one requested.
+- A layout is refused just when a panel overlaps another or sticks out of the frame, and the panels
+  that are named do.
+- A wall with a good layout that fits gets a plan, or else `undecided`.
+
+The claims are in lightwall.stet and proved.stet, and on `Plan` in src/planning.stet. src/proofs/ has
+only the reasons, which a reader can skip.
+
+### Where the proofs stop
+
+They take these definitions as given, so those are what a reviewer has to read. The tests compare the
+code with a slow model and hand-worked cases that share none of them.
+
+| What it means | Where it's defined |
+|-|-|
+| A feed's layout, and the light that it gives | src/light.stet |
+| Which way each rotation turns, which pixels a panel covers, and a block's size | src/wall.stet |
+| That a depth fits | `can_drive` in src/planning.stet, and the spec functions in src/budget.stet |
+
+Nothing proves that `plan`, `convert` or `preview` returns without a panic. Indexes and sums that
+aren't proved safe are checked as the code runs.
 
 ## What's only tested
 
-- That the feeds have the right bits in the right places. A slow model of the panels plays random
-  walls' feeds a bit at a time, and each LED has to be on for exactly its pixel's brightness.
-- That the preview matches that model for any bytes, and gives back each sample of a 4K frame.
-  That a reused frame keeps nothing of its last picture.
-- That a wall that fits is accepted, that `plan` succeeds at the depth that it reported, and that no
-  deeper one fits. Small walls are compared with trying every division.
-- That bad layouts, frames and feeds are refused.
-
-Indexes and sums that aren't proved safe are checked as the code runs.
+- That the calls don't panic. A slow model of the panels plays random walls' feeds a bit at a time.
+  Those walls mix models and rotations, have gaps or none, and are cut into many runs and bands. A
+  script converts and previews 4K frames.
+- That a feed's padding is zeros.
+- That the search's divisions pass their check, that it settles small walls without running out of
+  steps, and that `plan` succeeds at the depth that it reported. Small walls are compared with trying
+  every division.
+- Which pixel is named when several are too bright.
