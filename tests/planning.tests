@@ -76,6 +76,18 @@ test "a depth isn't called the deepest if the search gave up on the next" {
   expect lightwall.plan(tight, 1, max_search_steps: 0) fails :undecided(none)
 }
 
+test "a wall that can be planned at one depth can be at the one below" {
+  // The search runs out of steps at a depth of 14, but not at 15.
+  kinds = [333, 344, 377, 406, 408, 424, 436, 463, 498, 513, 527, 530, 544, 545, 559, 566]
+  counts = [8, 4, 3, 2, 3, 3, 4, 7, 6, 3, 4, 2, 6, 5, 4, 9]
+  lengths = List.filled_by(kinds.size, kind => List.filled(counts[kind], kinds[kind])).flatten()
+  capacities = List.filled_by(28, output => 3 * 12_553 * (1 + output % 2))
+  wall = Wall { ..wall_of(lengths, capacities), width: 8 * 566 }
+  expect lightwall.plan(wall, 15).depth == 15
+  plan = lightwall.plan(wall, 14)
+  expect plan.depth == 14 and plan.routes.sum(route => route.size) == 3 * 14 * lengths.sum()
+}
+
 // Tries every way to give the chains to the outputs, and returns 0 if no depth fits.
 fn deepest_by_trial(lengths: [Int], capacities: [Int]) -> Int {
   var deepest = 0
