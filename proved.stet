@@ -1,9 +1,28 @@
 // Laws that take more than one call to state. The package's users can't import this file.
 
-import ./lightwall { FeedError, FrameError }
+import ./lightwall { DepthError, FeedError, FrameError }
 import ./src/light { bit, sample_at }
 import ./src/planning { Plan }
-import ./src/wall { Panel, colors }
+import ./src/wall { Depth, Panel, Wall, colors }
+
+// A crew that has been given a plan, or told of a depth that fits, gets a plan whenever it asks for
+// that depth or a shallower one.
+pub fn asking_for_less_works(wall: Wall, depth: Depth, less: Depth, steps: Size) -> Bool {
+  claim result
+
+  fits = lightwall.plan(wall, depth, steps).depth catch e {
+    match e {
+      DepthError(:too_deep(reported) | :undecided(some(reported))) => reported
+      else => return true
+    }
+  }
+
+  if less <= fits {
+    _ = lightwall.plan(wall, less, steps) catch _ { return false }
+  }
+
+  true
+}
 
 // Nothing of a picture is lost or moved on its way to the wall, and no light is added.
 pub fn round_trip(plan: Plan, frame: [u16]) -> List<u16> fails FrameError | FeedError {
