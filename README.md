@@ -135,6 +135,8 @@ tuned code itself, with its vectors, runs and bands.
 - A layout is refused just when a panel overlaps another or sticks out of the frame, and the panels
   that are named do.
 - A wall with a good layout that fits gets a plan, or else `undecided`.
+- If `plan` has succeeded at a depth, or reported it, it succeeds at that depth and at every
+  shallower one, given the same `max_search_steps`.
 
 The claims are in lightwall.stet and proved.stet, and on `Plan` in src/planning.stet. src/proofs/ has
 only the reasons, which a reader can skip.
@@ -159,7 +161,6 @@ aren't proved safe are checked as the code runs.
   Those walls mix models and rotations, have gaps or none, and are cut into many runs and bands. A
   script converts and previews 4K frames.
 - That a feed's padding is zeros.
-- That the search's divisions pass their check, that it settles small walls without running out of
-  steps, and that `plan` succeeds at the depth that it reported. Small walls are compared with trying
-  every division.
+- That the search's divisions pass their check, and that it settles small walls without running out
+  of steps. Small walls are compared with trying every division.
 - Which pixel is named when several are too bright.

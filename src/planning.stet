@@ -4,7 +4,7 @@ part proofs/planning
 
 import ./budget
 import ./packing { Packing }
-import ./wall { Depth, LayoutError, Model, Panel, Wall }
+import ./wall { Depth, LayoutError, Model, Panel, Wall, deepest }
 
 // What one output sends for each frame.
 pub data Route {
@@ -144,18 +144,33 @@ pub fn new_plan(take setup: Wall, depth: Depth, max_search_steps: Int) -> Plan
     fits < depth and divide(old setup, fits, max_search_steps) is :packed(_)
   }
 
+  // A wall is refused just when no division is found, at this depth or a deeper one.
+  claim if wall.is_laid_out(old setup) {
+    succeeds == any deeper: Depth {
+      deeper >= depth and divide(old setup, deeper, max_search_steps) is :packed(_)
+    }
+  }
+
   wall.check_layout(setup)
+  requested = divide(setup, depth, max_search_steps)
+  if requested is :packed(output_of) { return Plan.of(setup, depth, output_of) }
 
-  // What's impossible at one depth is impossible at all deeper ones, so only the last miss matters.
+  // This starts from the deepest of all, since the search can run out of steps at one depth and not
+  // at a deeper one, whose division then does for both. What's impossible at one depth is
+  // impossible at all deeper ones, so only the last miss matters.
   var is_next_ruled_out = true
-  for tried in reverse 1..depth + 1 {
-    invariant tried > depth or not is_next_ruled_out or none_fit_beyond(setup, tried - 1)
+  for tried in reverse 1..deepest + 1 {
+    invariant not is_next_ruled_out or none_fit_beyond(setup, tried - 1)
+    invariant every deeper: Depth {
+      deeper < tried or divide(setup, deeper, max_search_steps) is not :packed(_)
+    }
 
-    match divide(setup, tried, max_search_steps) {
+    division = if tried == depth { copy requested } else { divide(setup, tried, max_search_steps) }
+    match division {
       :packed(output_of) => {
         // A depth that's only reported has its division checked too.
-        plan = Plan.of(setup, tried, output_of)
-        if tried == depth { return plan }
+        plan = Plan.of(setup, min(tried, depth), output_of)
+        if tried > depth { return plan }
         fail if is_next_ruled_out {
           DepthError.too_deep(tried)
         } else {

@@ -8,11 +8,14 @@ pub const max_length = 1 << 20
 // Red, green and blue, in that order.
 pub const colors = 3
 
+// A sample is a u16.
+pub const deepest = 16
+
 pub type Length = Int where 1 <= it <= max_length
 pub type Coordinate = Int where 0 <= it < max_length
 
 // The number of bits in each color's brightness, which is also the number of planes.
-pub type Depth = Int where 1 <= it <= 16
+pub type Depth = Int where 1 <= it <= deepest
 
 // A kind of panel, measured the right way up.
 pub data Model {
