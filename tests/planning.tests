@@ -88,6 +88,37 @@ test "a wall that can be planned at one depth can be at the one below" {
   expect plan.depth == 14 and plan.routes.sum(route => route.size) == 3 * 14 * lengths.sum()
 }
 
+// The largest panel for its area, and the slowest frames. An output sends so many of its 16-bit
+// blocks in a frame.
+fn vast_wall(lengths: [Int], blocks: [Int]) -> Wall {
+  model = Model { width: 1 << 20, height: 1, scan_steps: 1 << 20, shortest_hold_ns: 0 }
+  var chains = List<Chain>(), top = 0
+  for length in lengths {
+    chains.push(Chain { panels: List.filled_by(length, at => Panel { model, x: 0, y: top + at }) })
+    top += length
+  }
+
+  Wall {
+    width: 1 << 20,
+    height: 1 << 20,
+    frame_rate: FrameRate { frames: 1, seconds: 1 << 20 },
+    chains,
+    outputs: blocks.map(count => Output { bits_per_second: count * (3 << 24) }),
+  }
+}
+
+test "outputs that can send more bytes between them than an Int holds are planned" {
+  blocks = List.filled(2, 2400) + List.filled(4000, 400)
+  plan = lightwall.plan(vast_wall([1200, 1200, 800, 800, 800], blocks), 16)
+  expect plan.routes[..2].map(route => route.size) == [2400 * (3 << 41), 2400 * (3 << 41)]
+}
+
+test "outputs that have room for more of the smallest chain than an Int holds are planned" {
+  var wall = vast_wall([9000], List.filled(9000, 8999))
+  wall.chains.push(Chain { panels: [Panel { model: strip, x: 0, y: 9000 }] })
+  expect lightwall.plan(wall, 16) fails :too_deep(15)
+}
+
 // Tries every way to give the chains to the outputs, and returns 0 if no depth fits.
 fn deepest_by_trial(lengths: [Int], capacities: [Int]) -> Int {
   var deepest = 0
