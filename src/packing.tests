@@ -76,6 +76,27 @@ test "the answer is the same as from trying every division" {
   expect searched > 30 and refused > 30
 }
 
+test "the answer is the same at the largest sizes, however many outputs there are" (seed: u64) {
+  var rng = random.new(seed)
+  sizes = List.filled_by(1 + rng.below(9), _ => 4 + rng.below(10))
+  outputs = 2 + rng.below(3)
+  capacities = List.filled_by(outputs, _ => sizes.sum().ceil_div(outputs) + rng.below(3))
+
+  // A capacity can be up to 2^59. The spare outputs only have room for the tiny chains.
+  scale = (1 << 59) / max(capacities.max() else 0, 4)
+  tiny = List.filled_by(rng.below(3), _ => 1 + rng.below(3))
+  spare = List.filled(1 + rng.below(300), 4 * scale - 1)
+  vast_sizes = sizes.map(size => size * scale) + tiny
+  vast_capacities = capacities.map(capacity => capacity * scale) + spare
+
+  var room = copy capacities
+  if has_any_division(sizes, edit room) {
+    expect_packed(vast_sizes, vast_capacities)
+  } else {
+    expect pack(vast_sizes, vast_capacities, plenty) == :impossible
+  }
+}
+
 test "outputs that were cut up into chains can be filled again to the last byte" {
   var rng = random.new(each(0..20)), sizes = List<Int>()
   capacities = List.filled_by(12, _ => 40 + 20 * rng.below(2))
