@@ -72,18 +72,21 @@ fn largest_first(amounts: [Int]) -> List<Int> {
 // Chains of one size are interchangeable, so the search only counts them.
 type Group { size: Int, chains: List<Int> }
 
+// A total over the outputs. Each capacity fits in an Int, but there's no limit on their number.
+type Total = i128
+
 type Bin {
   output: Int,
   capacity: Int,
   // For each group, how many of its chains this bin and the later ones could hold between them.
-  slots: List<Int>,
+  slots: List<Total>,
 }
 
 // What the search is trying in one bin.
 type Load {
   counts: List<Int>,  // The chains that it takes from each group.
   room: Int,
-  slack: Int,  // The room that this bin and the later ones may leave unused between them.
+  slack: Total,  // The room that this bin and the later ones may leave unused between them.
   required: Int?,  // A group that it has to take from.
   offered: ProofOnly<List<Int>>,  // The chains of each group that are in no earlier load.
 }
@@ -157,7 +160,7 @@ fn make_bins(capacities: [Int], groups: [Group], unit: Int) -> List<Bin> {
   proved require are_amounts(capacities), are_largest_first(groups), unit >= 0
   claim Puzzle { groups, bins: result }.is_valid() and are_bins_of(result, capacities, unit)
 
-  var bins = List<Bin>(), slots = List.filled(groups.size, 0)
+  var bins = List<Bin>(), slots = List<Total>.filled(groups.size, 0)
   order = largest_first(capacities)
   for done, output in order {
     invariant bins.size == done and slots.size == groups.size
@@ -254,7 +257,7 @@ fn Search.start_next_bin(edit self) -> Bool {
   slack = if @loads.last() is some(load) {
     load.slack - load.room
   } else {
-    @bins.sum(each => each.capacity) - @groups.sum(group => group.size * group.chains.size)
+    @bins.sum(each => i128(each.capacity)) - @groups.sum(group => group.size * group.chains.size)
   }
 
   proof chains_need_room(@puzzle(), @loads.size, @left)
