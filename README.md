@@ -128,8 +128,8 @@ tuned code itself, with its vectors, runs and bands.
 - A plan has every chain on exactly one output, and a route's `capacity` is the most that its output
   can send.
 - In a plan, each plane is held twice as long as the one before, none is too brief for its panel, and
-  all of a panel's steps fit in a frame. By those holds, an LED is on for exactly its brightness in
-  ticks.
+  all of a panel's steps fit in a frame, as they wouldn't with a longer tick. By those holds, an LED
+  is on for exactly its brightness in its own panel's ticks.
 - After `too_deep`, no deeper depth fits, by any division of the chains or any tick. After
   `undrivable`, none fits at all. A depth that's reported is less than the one requested.
 - A layout is refused just when a panel overlaps another or sticks out of the frame, and the panels

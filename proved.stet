@@ -98,7 +98,7 @@ proof fn doubling_holds_count_ticks(
 pub fn time_lit(plan: Plan, chain: Size, position: Size, brightness: u16) -> (Int, Int) {
   require chain < plan.wall.chains.size, position < plan.wall.chains[chain].panels.size
   require brightness < 1 << plan.depth
-  claim result.0 == brightness * result.1
+  claim result.1 == plan.hold_times_ps(chain, position)[0] and result.0 == brightness * result.1
 
   holds = plan.hold_times_ps(chain, position)
   var lit = 0

@@ -249,6 +249,9 @@ pub fn Plan.hold_times_ps(self, chain: Size, position: Size) -> List<Int> {
   claim every hold in result { budget.can_hold(panel.model, hold) }
   claim budget.can_scan(panel.model, @wall.frame_rate, @depth, result[0])
 
+  // A shorter tick would keep every other rule, and dim the panel.
+  claim not budget.can_scan(panel.model, @wall.frame_rate, @depth, result[0] + 1)
+
   model = @wall.chains[chain].panels[position].model
   tick =
     budget.tick_ps(model, @wall.frame_rate, @depth) else panic("a plan's panels are fast enough")
