@@ -134,7 +134,8 @@ tuned code itself, with its vectors, runs and bands.
   `undrivable`, none fits at all. A depth that's reported is less than the one requested.
 - A layout is refused just when a panel overlaps another or sticks out of the frame, and the panels
   that are named do.
-- A wall with a good layout that fits gets a plan, or else `undecided`.
+- A wall with a good layout that fits gets a plan, or else `undecided`. It always gets a plan if the
+  outputs' capacities add up to all the chains, plus the largest again for each output but one.
 - If `plan` has succeeded at a depth, or reported it, it succeeds at that depth and at every
   shallower one, given the same `max_search_steps`.
 
@@ -151,6 +152,7 @@ code with a slow model and hand-worked cases that share none of them.
 | A feed's layout, and the light that it gives | src/light.stet |
 | Which way each rotation turns, which pixels a panel covers, and a block's size | src/wall.stet |
 | That a depth fits | `can_drive` in src/planning.stet, and the spec functions in src/budget.stet |
+| That it fits with room to spare | `fits_easily` in src/planning.stet, and `is_roomy` in src/packing.stet |
 
 Nothing proves that `plan`, `convert` or `preview` returns without a panic. Indexes and sums that
 aren't proved safe are checked as the code runs.

@@ -50,6 +50,9 @@ pub fn plan(take wall: Wall, depth: Depth, max_search_steps: Size = 20_000_000) 
     succeeds or fails DepthError.undecided(_)
   }
 
+  // Only a wall that comes near to filling its outputs is ever left undecided.
+  claim if walls.is_laid_out(old wall) and planning.fits_easily(old wall, depth) { succeeds }
+
   planning.new_plan(wall, depth, max_search_steps)
 }
 

@@ -1,7 +1,7 @@
 // Divides chains among outputs. This is bin packing, so a quick rule is tried first, and then a
 // search that either finds a division or shows that there's none.
 
-part proofs/puzzle, proofs/pruning, proofs/searching, proofs/grouping
+part proofs/spreading, proofs/puzzle, proofs/pruning, proofs/searching, proofs/grouping
 
 pub type Packing =
   | packed(List<Int>)  // Each chain's output.
@@ -30,6 +30,13 @@ pub spec fn are_amounts(amounts: [Int]) -> Bool {
   every amount in amounts { amount >= 0 }
 }
 
+// The outputs have room for all the chains, and for the largest again on each output but one.
+pub spec fn is_roomy(sizes: [Int], capacities: [Int]) -> Bool {
+  capacities.size > 0 and every size in sizes {
+    sizes.sum() + (capacities.size - 1) * size <= capacities.sum()
+  }
+}
+
 spec fn share(output: Int, chain: Int, output_of: [Int], sizes: [Int]) -> Int {
   if output_of.get(chain) == output { sizes.get(chain) else 0 } else { 0 }
 }
@@ -41,6 +48,8 @@ pub fn pack(sizes: [Int], capacities: [Int], max_steps: Int) -> Packing {
     every output_of: List<Int> { not is_division(output_of, sizes, capacities) }
   }
 
+  claim if is_roomy(sizes, capacities) { result is :packed(_) }
+
   if spread(sizes, capacities) is some(output_of) { return :packed(output_of) }
   if capacities.is_empty() { return :impossible }
 
@@ -50,9 +59,20 @@ pub fn pack(sizes: [Int], capacities: [Int], max_steps: Int) -> Packing {
 
 // Gives each chain, largest first, to the output with the most room. That keeps the loads even.
 fn spread(sizes: [Int], capacities: [Int]) -> List<Int>? {
+  proved require are_amounts(sizes)
+  claim if is_roomy(sizes, capacities) { result is not none }
+
   var room = copy capacities, output_of = List.filled(sizes.size, 0)
-  for chain in largest_first(sizes) {
+  order = largest_first(sizes)
+  for at, chain in order {
+    invariant room.size == capacities.size
+      and room.sum() == capacities.sum() - bytes_in(order[..at], sizes)
+
     output = try room.find_max_by(bytes => bytes)
+    proof if is_roomy(sizes, capacities) {
+      next_chain_has_room(sizes, capacities, order, at, room, room[output])
+    }
+
     if room[output] < sizes[chain] { return none }
     room[output] -= sizes[chain]
     output_of[chain] = output

@@ -68,6 +68,15 @@ pub spec fn none_fit_beyond(setup: Wall, depth: Int) -> Bool {
   every deeper: Depth { deeper <= depth or not can_drive(setup, deeper) }
 }
 
+// The panels are fast enough, and the outputs are far enough from full that no search is needed.
+pub spec fn fits_easily(setup: Wall, depth: Depth) -> Bool {
+  can_time(setup, depth)
+    and packing.is_roomy(
+      setup.chains.map(chain => wall.size_of(chain.panels, depth)),
+      setup.outputs.map(output => budget.capacity(output, setup.frame_rate)),
+    )
+}
+
 spec fn can_time(setup: Wall, depth: Depth) -> Bool {
   every chain in setup.chains {
     every panel in chain.panels {
@@ -126,6 +135,7 @@ pub fn new_plan(take setup: Wall, depth: Depth, max_search_steps: Int) -> Plan
   claim if fails LayoutError(fault) { wall.has_fault(old setup, fault) }
 
   claim if succeeds { can_drive(old setup, depth) }
+  claim if wall.is_laid_out(old setup) and fits_easily(old setup, depth) { succeeds }
   claim if fails DepthError.too_deep(fits) {
     can_drive(old setup, fits) and none_fit_beyond(old setup, fits)
   }
@@ -190,6 +200,7 @@ pub fn new_plan(take setup: Wall, depth: Depth, max_search_steps: Int) -> Plan
 
 fn divide(setup: Wall, depth: Depth, max_steps: Int) -> Packing {
   claim if result is :impossible { not can_drive(setup, depth) }
+  claim if fits_easily(setup, depth) { result is :packed(_) }
 
   if not are_panels_fast_enough(setup, depth) { return :impossible }
   sizes = setup.chains.map(chain => chain.size(depth))
