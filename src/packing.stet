@@ -65,6 +65,7 @@ fn spread(sizes: [Int], capacities: [Int]) -> List<Int>? {
   var room = copy capacities, output_of = List.filled(sizes.size, 0)
   order = largest_first(sizes)
   for at, chain in order {
+    // The room that's gone is just that of the chains before this one.
     invariant room.size == capacities.size
       and room.sum() == capacities.sum() - bytes_in(order[..at], sizes)
 

@@ -171,6 +171,8 @@ pub fn new_plan(take setup: Wall, depth: Depth, max_search_steps: Int) -> Plan
   var is_next_ruled_out = true
   for tried in reverse 1..deepest + 1 {
     invariant not is_next_ruled_out or none_fit_beyond(setup, tried - 1)
+
+    // The first division that's found is the deepest that any request could get.
     invariant every deeper: Depth {
       deeper < tried or divide(setup, deeper, max_search_steps) is not :packed(_)
     }

@@ -4,13 +4,6 @@ part of packing
 
 spec fn bytes_in(chains: [Int], sizes: [Int]) -> Int { chains.sum(chain => count_at(sizes, chain)) }
 
-proof fn first_chains_add_up(sizes: [Int], count: Int) {
-  require 0 <= count <= sizes.size
-  claim bytes_in(range_list(0, count), sizes) == sizes[..count].sum()
-
-  if count > 0 { first_chains_add_up(sizes, count - 1) }
-}
-
 // If even the `most` room were too little for the next chain, then all of it would be less than a
 // roomy wall has left.
 proof fn next_chain_has_room(
@@ -29,9 +22,5 @@ proof fn next_chain_has_room(
   claim count_at(sizes, order[at]) <= most
 
   size = count_at(sizes, order[at])
-  first_chains_add_up(sizes, sizes.size)
-  prove bytes_in(order, sizes) == sizes.sum()
-  prove bytes_in(order[..at], sizes) + size <= sizes.sum()
   prove room.size * size <= room.sum()
-  prove room.sum() <= room.size * most
 }
