@@ -24,7 +24,9 @@ fn main() {
     outputs: [Output { bits_per_second: 4_000_000 }],
   }
 
-  plan = lightwall.plan(wall, 16) catch DepthError.too_deep(depth) { lightwall.plan(wall, depth) }
+  plan = lightwall.plan(wall, 16) catch DepthError(:too_deep(depth) | :undecided(some(depth))) {
+    lightwall.plan(wall, depth)
+  }
 
   white = u16((1 << plan.depth) - 1)
   frame = List.filled(96 * 64 * 3, white)
@@ -65,7 +67,7 @@ The depth is limited by the outputs' capacity and by each panel's shortest hold.
 |-|-|
 | `too_deep(depth)` | This is the deepest that fits. |
 | `undrivable` | Not even a depth of 1 fits. |
-| `undecided(depth?)` | This depth, if any, fits. The search for a division at the next one was cut short, as can happen when many chains nearly fill the outputs. A larger `max_search_steps` may settle it. |
+| `undecided(depth?)` | This depth, if any, fits. The search for a division at the next one was cut short, as can happen when chains of many sizes nearly fill the outputs, so catch it along with `too_deep`. A larger `max_search_steps` may settle it. |
 | `off_frame(panel)`, `overlap(panel, panel)` | The layout is wrong. |
 
 ## A feed's layout

@@ -74,7 +74,7 @@ fn print_first_planes(plan: Plan, feeds: [List<u8>]) {
 
 fn main() {
   wall = small_wall()
-  plan = lightwall.plan(wall, 16) catch DepthError.too_deep(depth) {
+  plan = lightwall.plan(wall, 16) catch DepthError(:too_deep(depth) | :undecided(some(depth))) {
     Console.print("A depth of 16 is too much for this wall, but {depth} fits.")
     lightwall.plan(wall, depth)
   }
