@@ -27,7 +27,8 @@ pub type FeedError = feeding.FeedError
 
 // Divides the wall's chains among its outputs. If the wall can't be driven at this depth, the
 // DepthError has the depth that fits. Dividing can take a search, which is given `max_search_steps`
-// for each depth that it tries. The default is about a tenth of a second's worth.
+// for each depth that it tries. The default is usually under a tenth of a second's worth, but with
+// hundreds of outputs it can take a second and 200 MB.
 pub fn plan(take wall: Wall, depth: Depth, max_search_steps: Size = 20_000_000) -> Plan
     fails LayoutError | DepthError {
   claim if succeeds { result.wall == old wall and result.depth == depth }
