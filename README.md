@@ -137,7 +137,8 @@ tuned code itself, with its vectors, runs and bands.
 - A layout is refused just when a panel overlaps another or sticks out of the frame, and the panels
   that are named do.
 - A wall with a good layout that fits gets a plan, or else `undecided`. It always gets a plan if the
-  outputs' capacities add up to all the chains, plus the largest again for each output but one.
+  outputs' total capacity is enough for all the chains, and for the largest again on each output but
+  one.
 - If `plan` has succeeded at a depth, or reported it, it succeeds at that depth and at every
   shallower one, given the same `max_search_steps`.
 
