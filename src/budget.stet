@@ -1,12 +1,15 @@
 // Works out what fits in one frame: the bytes on an output, and the planes' times on a panel.
 
-import ./wall { Depth, FrameRate, Model, Output }
+import ./wall { Depth, FrameRate, Model, Output, Wall }
 
 const ps_per_second = 1_000_000_000_000
 const ps_per_ns = 1000
 
 // Plane p shows bit p of each brightness.
 pub type Plane = Int where 0 <= it < 16
+
+// How many times a panel goes through its scan steps in one frame.
+pub type Passes = Int where 1 <= it <= 1 << 15
 
 // The most whole bytes that the output can send in one frame.
 pub fn capacity(output: Output, rate: FrameRate) -> Int {
@@ -20,33 +23,69 @@ pub spec fn can_send(output: Output, rate: FrameRate, bytes: Int) -> Bool {
   bytes * 8 * rate.frames <= output.bits_per_second * rate.seconds
 }
 
+// The whole picoseconds in one frame.
+pub fn frame_ps(rate: FrameRate) -> Int {
+  claim result * rate.frames <= 1_000_000_000_000 * rate.seconds < (result + 1) * rate.frames
+
+  ps_per_second * rate.seconds / rate.frames
+}
+
+// The lowest plane that's held in every pass. It gets a tick in each, so a frame has as many passes
+// as this plane has ticks.
+pub fn lowest_steady_plane(setup: Wall, depth: Depth) -> Plane {
+  claim result < depth
+  claim result == depth - 1 or reaches_refresh(setup, 1 << result)
+  claim every lower in 0..result { not reaches_refresh(setup, 1 << lower) }
+
+  FrameRate { frames, seconds } = setup.frame_rate
+  for plane in 0..depth - 1 {
+    if (1 << plane) * frames >= setup.refresh_hz * seconds { return plane }
+  }
+
+  depth - 1
+}
+
+pub fn passes(setup: Wall, depth: Depth) -> Passes { 1 << lowest_steady_plane(setup, depth) }
+
+// This many passes in each frame give the refresh rate that the wall asks for, or more.
+pub spec fn reaches_refresh(setup: Wall, passes: Int) -> Bool {
+  passes * setup.frame_rate.frames >= setup.refresh_hz * setup.frame_rate.seconds
+}
+
 // Returns the tick, which is the picoseconds for which plane 0 is held. It is as long as the frame
 // allows. Returns none if the panel cannot light a plane so briefly.
-pub fn tick_ps(model: Model, rate: FrameRate, depth: Depth) -> Int? {
+pub fn tick_ps(model: Model, rate: FrameRate, depth: Depth, passes: Passes = 1) -> Int? {
   claim if result is some(tick) {
     can_hold(model, tick)
-      and can_scan(model, rate, depth, tick)
-      and not can_scan(model, rate, depth, tick + 1)
+      and can_scan(model, rate, depth, passes, tick)
+      and not can_scan(model, rate, depth, passes, tick + 1)
   }
 
   claim if result is none {
     every tick: Int {
-      not (can_hold(model, tick) and can_scan(model, rate, depth, tick))
+      not (can_hold(model, tick) and can_scan(model, rate, depth, passes, tick))
     }
   }
 
+  dark_per_frame = i128(passes * model.scan_steps) * dark_ps(model)
+  if dark_per_frame > frame_ps(rate) { return none }
+
   ticks_per_frame = model.scan_steps * full_brightness(depth)
-  tick = ps_per_second * rate.seconds / (ticks_per_frame * rate.frames)
+  tick = (frame_ps(rate) - Int(dark_per_frame)) / ticks_per_frame
   if tick > 0 and tick >= ps_per_ns * Int(model.shortest_hold_ns) { tick } else { none }
 }
+
+pub fn dark_ps(model: Model) -> Size { ps_per_ns * Int(model.dark_time_ns) }
 
 pub spec fn can_hold(model: Model, picoseconds: Int) -> Bool {
   picoseconds > 0 and picoseconds >= 1000 * model.shortest_hold_ns
 }
 
-// With this tick, all the planes of all the scan steps are over before the next frame is due.
-pub spec fn can_scan(model: Model, rate: FrameRate, depth: Depth, tick: Int) -> Bool {
-  tick * (model.scan_steps * ((1 << depth) - 1) * rate.frames) <= 1_000_000_000_000 * rate.seconds
+// With this tick, all the planes and dark times of all the scan steps are over before the next
+// frame is due.
+pub spec fn can_scan(model: Model, rate: FrameRate, depth: Depth, passes: Int, tick: Int) -> Bool {
+  per_step = passes * 1000 * model.dark_time_ns + ((1 << depth) - 1) * tick
+  model.scan_steps * per_step * rate.frames <= 1_000_000_000_000 * rate.seconds
 }
 
 // The brightness of an LED that's on in every plane.

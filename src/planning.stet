@@ -44,7 +44,8 @@ pub type Plan {
 
   claim every chain in @wall.chains {
     every panel in chain.panels {
-      budget.tick_ps(panel.model, @wall.frame_rate, @depth) is not none
+      budget.tick_ps(panel.model, @wall.frame_rate, @depth, budget.passes(@wall, @depth))
+        is not none
     }
   }
 
@@ -58,6 +59,7 @@ spec fn times_sent(routes: [Route], chain: Int) -> Int {
 
 // What it means for a depth to fit: each panel has a tick that suits it, and there's some way to
 // give each chain an output. This names neither the search nor the code that works out the limits.
+// It does name the number of passes, which the claims on `Plan.passes` settle.
 pub spec fn can_drive(setup: Wall, depth: Depth) -> Bool {
   opaque
 
@@ -82,7 +84,13 @@ spec fn can_time(setup: Wall, depth: Depth) -> Bool {
     every panel in chain.panels {
       any tick: Int {
         budget.can_hold(panel.model, tick)
-          and budget.can_scan(panel.model, setup.frame_rate, depth, tick)
+          and budget.can_scan(
+            panel.model,
+            setup.frame_rate,
+            depth,
+            budget.passes(setup, depth),
+            tick,
+          )
       }
     }
   }
@@ -219,8 +227,11 @@ fn divide(setup: Wall, depth: Depth, max_steps: Int) -> Packing {
 fn are_panels_fast_enough(setup: Wall, depth: Depth) -> Bool {
   claim result == can_time(setup, depth)
 
+  passes = budget.passes(setup, depth)
   setup.chains.all(chain => {
-    chain.panels.all(panel => budget.tick_ps(panel.model, setup.frame_rate, depth) is not none)
+    chain.panels.all(
+      panel => budget.tick_ps(panel.model, setup.frame_rate, depth, passes) is not none
+    )
   })
 }
 
@@ -252,7 +263,20 @@ fn Plan.of(take setup: Wall, depth: Depth, output_of: [Int]) -> Plan {
   Plan { wall: setup, depth, routes }
 }
 
-// The picoseconds for which a panel holds each plane of each scan step, starting with plane 0.
+// How many times each panel goes through its scan steps in one frame.
+pub fn Plan.passes(self) -> Int {
+  claim any power in 0..@depth { result == 1 << power }
+  claim result == 1 << (@depth - 1) or budget.reaches_refresh(@wall, result)
+  claim result == 1 or not budget.reaches_refresh(@wall, result / 2)
+
+  budget.passes(@wall, @depth)
+}
+
+// The length of a frame, rounded down to whole picoseconds.
+pub fn Plan.frame_ps(self) -> Int { budget.frame_ps(@wall.frame_rate) }
+
+// The picoseconds for which a panel holds each plane of each scan step, starting with plane 0. Each
+// is the total for all the passes of a frame.
 pub fn Plan.hold_times_ps(self, chain: Size, position: Size) -> List<Int> {
   require chain < @wall.chains.size, position < @wall.chains[chain].panels.size
   spec panel = @wall.chains[chain].panels[position]
@@ -260,13 +284,13 @@ pub fn Plan.hold_times_ps(self, chain: Size, position: Size) -> List<Int> {
   claim result.size == @depth
   claim every plane, hold in result { hold == result[0] * (1 << plane) }
   claim every hold in result { budget.can_hold(panel.model, hold) }
-  claim budget.can_scan(panel.model, @wall.frame_rate, @depth, result[0])
+  claim budget.can_scan(panel.model, @wall.frame_rate, @depth, @passes(), result[0])
 
   // A shorter tick would keep every other rule, and dim the panel.
-  claim not budget.can_scan(panel.model, @wall.frame_rate, @depth, result[0] + 1)
+  claim not budget.can_scan(panel.model, @wall.frame_rate, @depth, @passes(), result[0] + 1)
 
   model = @wall.chains[chain].panels[position].model
-  tick =
-    budget.tick_ps(model, @wall.frame_rate, @depth) else panic("a plan's panels are fast enough")
+  tick = budget.tick_ps(model, @wall.frame_rate, @depth, @passes())
+    else panic("a plan's panels are fast enough")
   List.filled_by(@depth, plane => tick * budget.hold_ticks(plane))
 }

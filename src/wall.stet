@@ -25,6 +25,8 @@ pub data Model {
   scan_steps: Length,
   // The briefest time for which the panel can light a plane.
   shortest_hold_ns: u32,
+  // How long the panel has to be dark at the start of each scan step.
+  dark_time_ns: u32 = 0,
 }
 
 // How far a panel is turned clockwise, as seen from the front.
@@ -52,6 +54,8 @@ pub data Wall {
   frame_rate: FrameRate,
   chains: List<Chain>,
   outputs: List<Output>,
+  // How many times a second each panel should be scanned. It's always scanned once a frame or more.
+  refresh_hz: Int where 0 <= it <= 1_000_000 = 0,
 }
 
 // Names the panel `wall.chains[chain].panels[position]`.

@@ -5,6 +5,32 @@ import ../lightwall { Chain, Depth, FrameRate, Model, Output, Panel, Plan, Rotat
 
 const cell = 44
 
+// The picoseconds in a microsecond.
+pub const micro = 1_000_000
+
+// One panel of two LEDs and two steps. At a depth of 3, it has 4 passes and a tick of 60 us.
+pub fn small_wall(shortest_hold_ns: u32 = 0, dark_time_ns: u32 = 20_000) -> Wall {
+  model = Model { width: 1, height: 2, scan_steps: 2, shortest_hold_ns, dark_time_ns }
+  one_panel_wall(model, FrameRate { frames: 1000 }, 4000)
+}
+
+// One real panel, at film's frame rate.
+pub fn film_wall(refresh_hz: Int, dark_time_ns: u32) -> Wall {
+  model = Model { width: 176, height: 176, scan_steps: 22, shortest_hold_ns: 20, dark_time_ns }
+  one_panel_wall(model, FrameRate { frames: 24_000, seconds: 1001 }, refresh_hz)
+}
+
+pub fn one_panel_wall(model: Model, frame_rate: FrameRate, refresh_hz: Int) -> Wall {
+  Wall {
+    width: model.width,
+    height: model.height,
+    frame_rate,
+    chains: [Chain { panels: [Panel { model, x: 0, y: 0 }] }],
+    outputs: [Output { bits_per_second: 1_000_000_000 }],
+    refresh_hz,
+  }
+}
+
 // A wall of mixed models and rotations. Its panels hang in the cells of a grid, in no order.
 pub fn any_wall(edit rng: Rng) -> Wall {
   models = List.filled_by(2, _ => Model {
