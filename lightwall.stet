@@ -5,6 +5,7 @@ pub module
 import ./src/feeds as feeding
 import ./src/light
 import ./src/planning
+import ./src/timetable
 import ./src/wall as walls
 
 pub type Length = walls.Length
@@ -21,6 +22,7 @@ pub type PanelId = walls.PanelId
 pub type LayoutError = walls.LayoutError
 pub type Route = planning.Route
 pub type Plan = planning.Plan
+pub type Hold = timetable.Hold
 pub type DepthError = planning.DepthError
 pub type FrameError = feeding.FrameError
 pub type FeedError = feeding.FeedError

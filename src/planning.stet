@@ -4,6 +4,7 @@ part proofs/planning
 
 import ./budget
 import ./packing { Packing }
+import ./timetable { Hold, Timetable }
 import ./wall { Depth, LayoutError, Model, Panel, Wall, deepest }
 
 // What one output sends for each frame.
@@ -289,8 +290,20 @@ pub fn Plan.hold_times_ps(self, chain: Size, position: Size) -> List<Int> {
   // A shorter tick would keep every other rule, and dim the panel.
   claim not budget.can_scan(panel.model, @wall.frame_rate, @depth, @passes(), result[0] + 1)
 
-  model = @wall.chains[chain].panels[position].model
-  tick = budget.tick_ps(model, @wall.frame_rate, @depth, @passes())
-    else panic("a plan's panels are fast enough")
+  tick = timetable_of(self, @wall.chains[chain].panels[position].model).tick_ps
   List.filled_by(@depth, plane => tick * budget.hold_ticks(plane))
+}
+
+// A panel's holds in one scan step of one pass, in order.
+pub fn Plan.holds(self, chain: Size, position: Size, pass: Size, step: Size) -> List<Hold> {
+  require chain < @wall.chains.size, position < @wall.chains[chain].panels.size
+  require pass < @passes(), step < @wall.chains[chain].panels[position].model.scan_steps
+
+  timetable_of(self, @wall.chains[chain].panels[position].model).holds(pass, step)
+}
+
+// The model has to be on the plan's wall. This isn't a method, since the package's users could call
+// that.
+pub fn timetable_of(plan: Plan, model: Model) -> Timetable {
+  Timetable.of(plan.wall, plan.depth, model) else panic("a plan's panels are fast enough")
 }

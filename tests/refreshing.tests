@@ -1,4 +1,5 @@
-import ../lightwall { Depth, FrameRate, Model, Wall }
+import random
+import ../lightwall { Depth, FrameRate, Model, Plan, Wall }
 import ./stage { film_wall, micro, small_wall }
 
 fn passes_at(refresh_hz: Int, depth: Depth) -> Int {
@@ -63,4 +64,49 @@ test "dark times that add up to more than an Int holds are refused" {
 
   slowest = FrameRate { frames: 1, seconds: 1 << 20 }
   expect lightwall.plan(stage.one_panel_wall(model, slowest, 1_000_000), 16) fails :undrivable
+}
+
+// Each hold's plane, and its start in microseconds.
+fn small_holds(pass: Size, step: Size) -> List<(Int, Int)> {
+  holds = lightwall.plan(small_wall(), 3).holds(0, 0, pass, step)
+  expect holds.all(hold => hold.length_ps == 60 * micro and hold.start_ps % micro == 0)
+  holds.map(hold => (hold.plane, hold.start_ps / micro))
+}
+
+test small_holds {
+  0, 0 => [(2, 20)]
+  0, 1 => [(2, 100)]
+  1, 0 => [(1, 180), (2, 240)]
+  1, 1 => [(1, 320), (2, 380)]
+  2, 0 => [(0, 460), (2, 520)]
+  2, 1 => [(0, 600), (2, 660)]
+  3, 0 => [(1, 740), (2, 800)]
+  3, 1 => [(1, 880), (2, 940)]
+}
+
+fn expect_holds_as_scanned(plan: Plan, chain: Int, position: Int) {
+  passes = stage.scan(plan, chain, position)
+  expect plan.passes() == passes.size and plan.frame_ps() == stage.frame_ps(plan.wall)
+  for pass, steps in passes {
+    for step, holds in steps { expect plan.holds(chain, position, pass, step) == holds }
+  }
+}
+
+test "a plan's holds are those of a panel that goes through the frame" (seed: u64, depth: Depth) {
+  var rng = random.new(seed)
+  plan = lightwall.plan(stage.with_any_timing(stage.any_wall(edit rng), 128, edit rng), depth)
+  for chain, cable in plan.wall.chains {
+    for position in 0..cable.panels.size { expect_holds_as_scanned(plan, chain, position) }
+  }
+}
+
+test "the longest frame is timed, with the fewest passes and with the most" {
+  slowest = FrameRate { frames: 1, seconds: 1 << 20 }
+  wall = Wall {
+    ..small_wall(dark_time_ns: u32.max_value()),
+    frame_rate: slowest,
+    refresh_hz: each(0, 1_000_000),
+  }
+
+  expect_holds_as_scanned(lightwall.plan(wall, each(1, 16)), 0, 0)
 }

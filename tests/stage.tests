@@ -1,7 +1,7 @@
 // Random walls, and a slow model of real panels that's written from README.md. The model calls none
 // of the package's code, apart from asking the plan for its routes and hold times.
 import random { Rng }
-import ../lightwall { Chain, Depth, FrameRate, Model, Output, Panel, Plan, Rotation, Wall }
+import ../lightwall { Chain, Depth, FrameRate, Hold, Model, Output, Panel, Plan, Rotation, Wall }
 
 const cell = 44
 
@@ -95,6 +95,21 @@ fn cut_up(area: Area, levels: Int, edit rng: Rng, edit panels: List<Panel>) {
   }
 }
 
+// Gives the wall a frame rate and a refresh rate of up to so many passes, and its panels one of two
+// dark times. It still fits at any depth, if it has no more than 9 steps to a panel.
+pub fn with_any_timing(take wall: Wall, most_passes: Int, edit rng: Rng) -> Wall {
+  rate = FrameRate { frames: 20_000 + rng.below(10_000), seconds: 1001 }
+  wall.frame_rate = rate
+  wall.refresh_hz = rng.below(most_passes * rate.frames / rate.seconds) >> rng.below(8)
+
+  dark_times = [0, 1].map(_ => u32(rng.below(3_000_000 / most_passes) * rng.below(3) / 2))
+  for edit chain in wall.chains {
+    for edit panel in chain.panels { panel.model.dark_time_ns = dark_times[rng.below(2)] }
+  }
+
+  wall
+}
+
 pub fn any_feeds(plan: Plan, edit rng: Rng) -> List<List<u8>> {
   plan.routes.map(route => List.filled_by(route.size, _ => u8(rng.below(256))))
 }
@@ -166,4 +181,38 @@ pub fn expose(plan: Plan, feeds: [List<u8>]) -> Exposure {
   }
 
   Exposure { light, stray_bits }
+}
+
+pub fn frame_ps(wall: Wall) -> Int {
+  1_000_000_000_000 * wall.frame_rate.seconds / wall.frame_rate.frames
+}
+
+// Goes through a frame with a clock, as a panel would. It returns the holds of each step of each
+// pass.
+pub fn scan(plan: Plan, chain: Int, position: Int) -> List<List<List<Hold>>> {
+  wall = plan.wall
+  model = wall.chains[chain].panels[position].model
+  tick = plan.hold_times_ps(chain, position)[0]
+
+  var count = 1
+  while count * wall.frame_rate.frames < wall.refresh_hz * wall.frame_rate.seconds { count *= 2 }
+  count = min(count, 1 << (plan.depth - 1))
+
+  var passes = List.filled(count, List.filled(model.scan_steps, List<Hold>())), now = 0
+  for pass in 0..count {
+    for step in 0..model.scan_steps {
+      now += 1000 * Int(model.dark_time_ns)
+      for plane in 0..plan.depth {
+        gap = count / (1 << plane)
+        ticks = if 1 << plane >= count { (1 << plane) / count } else { Int(pass % gap == gap / 2) }
+        if ticks == 0 { continue }
+        passes[pass][step].push(Hold { plane, start_ps: now, length_ps: ticks * tick })
+        now += ticks * tick
+      }
+    }
+  }
+
+  // It all fits in the frame, and wouldn't if each tick took a picosecond more.
+  expect now <= frame_ps(wall) < now + model.scan_steps * ((1 << plan.depth) - 1)
+  passes
 }

@@ -1,0 +1,67 @@
+// Works out when a panel holds each plane. A frame can have 2^35 steps, so nothing here goes
+// through them. Times are picoseconds from the frame's start.
+
+import ./budget { Plane }
+import ./wall { Depth, Length, Model, Wall }
+
+// A stretch of time for which one scan step shows one plane.
+pub data Hold { plane: Int, start_ps: Int, length_ps: Int }
+
+// How one model of panel spends a frame.
+pub type Timetable {
+  pub readonly steps: Length,
+  pub readonly depth: Depth,
+  // The lowest plane that's held in every pass. Those below it take turns: pass 0 has none of them,
+  // and each other pass has exactly one.
+  pub readonly steady: Plane,
+  pub readonly dark_ps: Size,
+  pub readonly tick_ps: Int,
+  pub readonly frame_ps: Int,
+}
+
+// Returns none if the model is too slow for this depth.
+pub fn Timetable.of(setup: Wall, depth: Depth, model: Model) -> Timetable? {
+  Timetable {
+    steps: model.scan_steps,
+    depth,
+    steady: budget.lowest_steady_plane(setup, depth),
+    dark_ps: budget.dark_ps(model),
+    tick_ps: try budget.tick_ps(model, setup.frame_rate, depth, budget.passes(setup, depth)),
+    frame_ps: budget.frame_ps(setup.frame_rate),
+  }
+}
+
+pub fn Timetable.passes(self) -> Int { 1 << @steady }
+
+// The holds of one step in one pass, in order.
+pub fn Timetable.holds(self, pass: Int, step: Int) -> List<Hold> {
+  require 0 <= pass < @passes(), 0 <= step < @steps
+
+  List.filled_by(@depth, plane => @hold(pass, step, plane)).filter(hold => hold.length_ps > 0)
+}
+
+// Its length is 0 in a pass that skips the plane.
+fn Timetable.hold(self, pass: Int, step: Int, plane: Plane) -> Hold {
+  below = @ticks_below(pass, plane)
+  step_start = @pass_start_ps(pass) + step * @step_ps(pass)
+  Hold {
+    plane,
+    start_ps: step_start + @dark_ps + below * @tick_ps,
+    length_ps: (@ticks_below(pass, plane + 1) - below) * @tick_ps,
+  }
+}
+
+// The ticks that each step of a pass spends on the planes below this one.
+fn Timetable.ticks_below(self, pass: Int, plane: Int) -> Int {
+  if plane >= @steady { return (1 << (plane - @steady)) - Int(pass == 0) }
+
+  // The more often 2 divides a pass, the lower is the plane whose turn it is.
+  Int(pass > 0 and pass % (1 << (@steady - plane)) == 0)
+}
+
+fn Timetable.step_ps(self, pass: Int) -> Int { @dark_ps + @ticks_below(pass, @depth) * @tick_ps }
+
+// All the passes after the first are equally long.
+fn Timetable.pass_start_ps(self, pass: Int) -> Int {
+  if pass == 0 { 0 } else { @steps * (@step_ps(0) + (pass - 1) * @step_ps(1)) }
+}
