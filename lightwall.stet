@@ -2,6 +2,7 @@
 
 pub module
 
+import ./src/camera
 import ./src/feeds as feeding
 import ./src/light
 import ./src/planning
@@ -26,6 +27,9 @@ pub type Hold = timetable.Hold
 pub type DepthError = planning.DepthError
 pub type FrameError = feeding.FrameError
 pub type FeedError = feeding.FeedError
+pub type Shutter = camera.Shutter
+pub type ShutterError = camera.ShutterError
+pub type Banding = camera.Banding
 
 // Divides the wall's chains among its outputs. If the wall can't be driven at this depth, the
 // DepthError has the depth that fits. Dividing can take a search, which is given `max_search_steps`
@@ -116,4 +120,14 @@ pub fn preview_into(plan: Plan, feeds: [List<u8>], edit frame: List<u16>) fails 
   }
 
   feeding.read(plan, feeds, edit frame)
+}
+
+// Returns the least and the greatest exposure among a panel's LEDs, when all are at full
+// brightness.
+pub fn banding(plan: Plan, chain: Size, position: Size, shutter: Shutter) -> Banding
+    fails ShutterError {
+  require chain < plan.wall.chains.size, position < plan.wall.chains[chain].panels.size
+
+  camera.check(plan, shutter)
+  camera.banding(plan, plan.wall.chains[chain].panels[position].model, shutter)
 }

@@ -65,3 +65,23 @@ fn Timetable.step_ps(self, pass: Int) -> Int { @dark_ps + @ticks_below(pass, @de
 fn Timetable.pass_start_ps(self, pass: Int) -> Int {
   if pass == 0 { 0 } else { @steps * (@step_ps(0) + (pass - 1) * @step_ps(1)) }
 }
+
+// How long a step has held a plane by this time, which may be before the frame or after it.
+pub fn Timetable.held_by(self, step: Int, plane: Plane, time_ps: Int) -> Int {
+  pass = @pass_at(time_ps)
+  hold = @hold(pass, step, plane)
+  @ticks_before(pass, plane) * @tick_ps + (time_ps - hold.start_ps).clamp(0, hold.length_ps)
+}
+
+// The last pass that has started by this time, or else the first.
+fn Timetable.pass_at(self, time_ps: Int) -> Int {
+  after_first = time_ps - @pass_start_ps(1)
+  if after_first < 0 { return 0 }
+  min(1 + after_first / (@steps * @step_ps(1)), @passes() - 1)
+}
+
+// The ticks that a plane gets in the passes before this one. Its ticks are spread evenly, so that's
+// those passes' share of them, to the nearest tick, with a half rounded down.
+fn Timetable.ticks_before(self, pass: Int, plane: Plane) -> Int {
+  ((pass << plane) + (@passes() - 1) / 2) >> @steady
+}

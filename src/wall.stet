@@ -83,6 +83,9 @@ pub fn Model.rows_lit(self) -> Length {
   @height.ceil_div(@scan_steps)
 }
 
+// The number of scan steps that have LEDs. Any others come after them.
+pub fn Model.lit_steps(self) -> Length { min(@scan_steps, @height) }
+
 // A line is one color of one row, with a bit for each LED, padded to whole bytes.
 pub fn Model.line_size(self) -> Length {
   claim 8 * (result - 1) < @width <= 8 * result

@@ -1,7 +1,9 @@
 // Random walls, and a slow model of real panels that's written from README.md. The model calls none
 // of the package's code, apart from asking the plan for its routes and hold times.
 import random { Rng }
-import ../lightwall { Chain, Depth, FrameRate, Hold, Model, Output, Panel, Plan, Rotation, Wall }
+import ../lightwall {
+  Chain, Depth, FrameRate, Hold, Model, Output, Panel, Plan, Rotation, Shutter, Wall,
+}
 
 const cell = 44
 
@@ -110,6 +112,24 @@ pub fn with_any_timing(take wall: Wall, most_passes: Int, edit rng: Rng) -> Wall
   wall
 }
 
+// It often opens or closes at the edge of a frame or of a hold, or a picosecond to either side.
+pub fn any_shutter(plan: Plan, edit rng: Rng) -> Shutter {
+  opens_ps = any_time(plan, edit rng)
+  length_ps = (any_time(plan, edit rng) - opens_ps).floor_mod(frame_ps(plan.wall))
+  Shutter { opens_ps, length_ps: if rng.below(8) == 0 { frame_ps(plan.wall) } else { length_ps } }
+}
+
+fn any_time(plan: Plan, edit rng: Rng) -> Int {
+  var time = rng.below(frame_ps(plan.wall)) * min(rng.below(4), 1)
+  if rng.below(2) == 0 and plan.wall.chains[0].panels.first() is some(panel) {
+    holds = plan.holds(0, 0, rng.below(plan.passes()), rng.below(panel.model.scan_steps))
+    hold = holds[rng.below(holds.size)]
+    time = hold.start_ps + rng.below(2) * hold.length_ps
+  }
+
+  (time + rng.below(3) - 1).floor_mod(frame_ps(plan.wall))
+}
+
 pub fn any_feeds(plan: Plan, edit rng: Rng) -> List<List<u8>> {
   plan.routes.map(route => List.filled_by(route.size, _ => u8(rng.below(256))))
 }
@@ -215,4 +235,23 @@ pub fn scan(plan: Plan, chain: Int, position: Int) -> List<List<List<Hold>>> {
   // It all fits in the frame, and wouldn't if each tick took a picosecond more.
   expect now <= frame_ps(wall) < now + model.scan_steps * ((1 << plan.depth) - 1)
   passes
+}
+
+// For each of a panel's steps and planes, how long it's held while the shutter is open.
+pub fn seen_times(plan: Plan, chain: Int, position: Int, shutter: Shutter) -> List<List<Int>> {
+  passes = scan(plan, chain, position)
+  var times = List.filled(passes[0].size, List.filled(plan.depth, 0))
+  for frame_start in [0, frame_ps(plan.wall)] {
+    for steps in passes {
+      for step, holds in steps {
+        for hold in holds {
+          start = frame_start + hold.start_ps
+          seen_until = min(start + hold.length_ps, shutter.opens_ps + shutter.length_ps)
+          times[step][hold.plane] += max(seen_until - max(start, shutter.opens_ps), 0)
+        }
+      }
+    }
+  }
+
+  times
 }
