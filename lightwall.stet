@@ -3,6 +3,7 @@
 pub module
 
 import ./src/camera
+import ./src/exposing
 import ./src/feeds as feeding
 import ./src/light
 import ./src/planning
@@ -120,6 +121,14 @@ pub fn preview_into(plan: Plan, feeds: [List<u8>], edit frame: List<u16>) fails 
   }
 
   feeding.read(plan, feeds, edit frame)
+}
+
+// Returns, for each sample of the frame, the picoseconds for which these feeds light its LED while
+// the shutter is open. It's 0 where there's no panel.
+pub fn exposure(plan: Plan, feeds: [List<u8>], shutter: Shutter) -> List<Int>
+    fails ShutterError | FeedError {
+  camera.check(plan, shutter)
+  exposing.expose(plan, preview(plan, feeds), shutter)
 }
 
 // Returns the least and the greatest exposure among a panel's LEDs, when all are at full

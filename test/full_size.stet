@@ -1,16 +1,16 @@
 // Drives a 4K backdrop of large panels, and then of small ones, in each rotation. It checks that
-// the preview has every sample, and prints the best times. Build it to get times that mean
-// anything. Its argument is how many frames to time.
+// the preview has every sample and that exposures add up, and prints the best times. Build it to
+// get times that mean anything. Its argument is how many frames to time.
 import random
-import ../lightwall { Chain, Depth, FrameRate, Model, Output, Panel, Rotation, Wall }
+import ../lightwall { Chain, Depth, FrameRate, Model, Output, Panel, Rotation, Shutter, Wall }
 
 const width = 3872
 const height = 2112
 
 // Each column of panels is a chain.
-fn backdrop(side: Int, rotation: Rotation) -> Wall {
+fn backdrop(side: Int, rotation: Rotation, dark_time_ns: u32 = 0) -> Wall {
   scan_steps = if side == 176 { 22 } else { 16 }
-  model = Model { width: side, height: side, scan_steps, shortest_hold_ns: 20 }
+  model = Model { width: side, height: side, scan_steps, shortest_hold_ns: 20, dark_time_ns }
   chains = List.filled_by(width / side, column => Chain {
     panels: List.filled_by(height / side, row => Panel {
       model,
@@ -50,6 +50,30 @@ fn drive(side: Int, rotation: Rotation, depth: Depth, frame: [u16], repeats: Int
   Console.print("{side} LEDs, {depth} bits, {rotation}: convert {converting}, preview {previewing}")
 }
 
+// Films two halves of a frame at 256 passes, of which the second runs into the next frame.
+fn film(side: Int, rotation: Rotation, depth: Depth, frame: [u16], repeats: Int) {
+  plan =
+    lightwall.plan(Wall { ..backdrop(side, rotation, dark_time_ns: 500), refresh_hz: 3840 }, depth)
+  feeds = lightwall.convert(plan, frame)
+  first = Shutter { opens_ps: plan.frame_ps() / 3, length_ps: plan.frame_ps() / 2 }
+  second = Shutter {
+    opens_ps: first.opens_ps + first.length_ps,
+    length_ps: plan.frame_ps() - first.length_ps,
+  }
+
+  var early = List<Int>()
+  exposing = best_time(repeats, () => { early = lightwall.exposure(plan, feeds, first) })
+  late = lightwall.exposure(plan, feeds, second)
+  tick = plan.hold_times_ps(0, 0)[0]
+  for at, sample in frame {
+    if early[at] + late[at] != sample * tick { panic("the exposures don't add up to the frame") }
+  }
+
+  Console.print(
+    "{side} LEDs, {depth} bits, {rotation}, {plan.passes()} passes: exposure {exposing}"
+  )
+}
+
 fn main() {
   repeats = match Env.args() {
     [count] => count.to_int() else panic("the argument should be a number of frames")
@@ -61,6 +85,7 @@ fn main() {
     frame = List.filled_by(3 * width * height, _ => u16(rng.below(1 << depth)))
     for side in [176, 32] {
       for rotation in Rotation.all { drive(side, rotation, depth, frame, repeats) }
+      film(side, if depth == 16 { :right } else { :upright }, depth, frame, repeats)
     }
   }
 }

@@ -1,6 +1,8 @@
 import random
-import ../lightwall { Banding, Depth, Shutter, Wall }
+import ../lightwall { Banding, Depth, FrameRate, Shutter, Wall }
 import ./stage { film_wall, micro, small_wall }
+
+const small_frame: List<u16> = [7, 1, 2, 4, 5, 0]
 
 fn shutter_of(opens_us: Int, length_us: Int) -> Shutter {
   Shutter { opens_ps: opens_us * micro, length_ps: length_us * micro }
@@ -42,6 +44,9 @@ test "a shutter that opens outside the frame is refused" {
   opens_ps = each(1000 * micro, -1, Int.min_value(), Int.max_value())
   shutter = Shutter { opens_ps, length_ps: each(0, 1, Int.max_value()) }
   expect lightwall.banding(plan, 0, 0, shutter) fails :bad_opening(1_000_000_000)
+
+  feeds = if each(true, false) { lightwall.convert(plan, small_frame) } else { [] }
+  expect lightwall.exposure(plan, feeds, shutter) fails :bad_opening(1_000_000_000)
 }
 
 test "a shutter that's open for more than a frame, or for less than no time, is refused" {
@@ -49,6 +54,9 @@ test "a shutter that's open for more than a frame, or for less than no time, is 
   length_ps = each(1_000_000_001, -1, Int.min_value(), Int.max_value())
   shutter = Shutter { opens_ps: each(0, 999_999_999), length_ps }
   expect lightwall.banding(plan, 0, 0, shutter) fails :bad_length(1_000_000_000)
+
+  feeds = if each(true, false) { lightwall.convert(plan, small_frame) } else { [] }
+  expect lightwall.exposure(plan, feeds, shutter) fails :bad_length(1_000_000_000)
 }
 
 test "banding is the least and the most that any of a panel's rows is seen" (
@@ -65,5 +73,69 @@ test "banding is the least and the most that any of a panel's rows is seen" (
       banding = lightwall.banding(plan, chain, position, shutter)
       expect rows.min() == banding.least_ps and rows.max() == banding.greatest_ps
     }
+  }
+}
+
+fn exposure_us(wall: Wall, frame: [u16], shutter: Shutter) -> List<Int> {
+  plan = lightwall.plan(wall, 3)
+  seen = lightwall.exposure(plan, lightwall.convert(plan, frame), shutter)
+  expect seen.all(time => time % micro == 0)
+  seen.map(time => time / micro)
+}
+
+fn small_exposure(opens_us: Int, length_us: Int) -> List<Int> {
+  exposure_us(small_wall(), small_frame, shutter_of(opens_us, length_us))
+}
+
+test small_exposure {
+  0, 1000  => [420, 60, 120, 240, 300, 0]
+  0, 500   => [220, 40, 60, 120, 120, 0]
+  500, 500 => [200, 20, 60, 120, 180, 0]
+  900, 150 => [30, 0, 0, 60, 60, 0]
+  0, 0     => [0, 0, 0, 0, 0, 0]
+}
+
+test "a refresh rate and a dark time don't change the feeds" {
+  plain = Wall { ..small_wall(dark_time_ns: 0), refresh_hz: 0 }
+  expect lightwall.convert(lightwall.plan(small_wall(), 3), small_frame)
+    == lightwall.convert(lightwall.plan(plain, 3), small_frame)
+}
+
+test "a turned panel's steps turn with it, and a gap gets no light" {
+  var wall = Wall { ..small_wall(), width: 3, height: 1 }
+  wall.chains[0].panels[0].rotation = :right
+  expect exposure_us(wall, List.filled(9, u16(7)), shutter_of(0, 500))
+    == [180, 180, 180, 220, 220, 220, 0, 0, 0]
+}
+
+test "an exposure refuses feeds as a preview does" {
+  plan = lightwall.plan(small_wall(), 3)
+  expect lightwall.exposure(plan, [], shutter_of(0, 0)) fails :wrong_feed_count(1)
+  expect lightwall.exposure(plan, [[]], shutter_of(0, 500)) fails :wrong_feed_size(0, 18)
+}
+
+test "the exposure of any bytes is what a camera would see" (seed: u64, depth: Depth) {
+  var rng = random.new(seed)
+  wall = if each(true, false) {
+    stage.any_wall(edit rng)
+  } else {
+    stage.any_mosaic(24, 24, edit rng)
+  }
+
+  plan = lightwall.plan(stage.with_any_timing(wall, 128, edit rng), depth)
+  feeds = stage.any_feeds(plan, edit rng)
+  shutter = stage.any_shutter(plan, edit rng)
+  expect lightwall.exposure(plan, feeds, shutter) == stage.film(plan, feeds, shutter)
+}
+
+test "the longest frame is exposed, with the fewest passes and with the most" {
+  var rng = random.new(1), wall = small_wall(dark_time_ns: u32.max_value())
+  wall.frame_rate = FrameRate { frames: 1, seconds: 1 << 20 }
+  wall.refresh_hz = each(0, 1_000_000)
+  plan = lightwall.plan(wall, each(1, 16))
+  feeds = stage.any_feeds(plan, edit rng)
+  latest = Shutter { opens_ps: plan.frame_ps() - 1, length_ps: plan.frame_ps() }
+  for shutter in [latest, stage.any_shutter(plan, edit rng), stage.any_shutter(plan, edit rng)] {
+    expect lightwall.exposure(plan, feeds, shutter) == stage.film(plan, feeds, shutter)
   }
 }

@@ -255,3 +255,24 @@ pub fn seen_times(plan: Plan, chain: Int, position: Int, shutter: Shutter) -> Li
 
   times
 }
+
+// For each sample, how long its LED is lit while the shutter is open.
+pub fn film(plan: Plan, feeds: [List<u8>], shutter: Shutter) -> List<Int> {
+  light = expose(plan, feeds).light
+  var seen = List.filled(light.size, 0)
+  for chain, cable in plan.wall.chains {
+    for position, panel in cable.panels {
+      times = seen_times(plan, chain, position, shutter)
+      for row in 0..panel.model.height {
+        for sample in 0..3 * panel.model.width {
+          at = 3 * pixel_of(plan.wall, panel, sample / 3, row) + sample % 3
+          for plane, time in times[row % times.size] {
+            if Int(light[at]) / (1 << plane) % 2 == 1 { seen[at] += time }
+          }
+        }
+      }
+    }
+  }
+
+  seen
+}
