@@ -3,6 +3,7 @@
 import ./lightwall { DepthError, FeedError, FrameError }
 import ./src/light { bit, sample_at }
 import ./src/planning { Plan }
+import ./src/timing
 import ./src/wall { Depth, Panel, Wall, colors }
 
 // A crew that has been given a plan, or told of a depth that fits, gets a plan whenever it asks for
@@ -118,4 +119,63 @@ pub proof fn leds_have_their_own_pixels(panel: Panel, a: (Int, Int), b: (Int, In
   claim if a != b {
     panel.frame_position(a.0, a.1) != panel.frame_position(b.0, b.1)
   }
+}
+
+// A step's holds don't overlap, come after a dark time, end within the frame, and aren't too brief.
+pub proof fn holds_suit_their_panel(
+  plan: Plan,
+  chain: Size,
+  position: Size,
+  pass: Size,
+  step: Size,
+) {
+  require chain < plan.wall.chains.size, position < plan.wall.chains[chain].panels.size
+
+  spec model = plan.wall.chains[chain].panels[position].model
+
+  require pass < plan.passes(), step < model.scan_steps
+
+  spec holds = plan.holds(chain, position, pass, step)
+  claim every j in 0..holds.size {
+    every i in 0..j { holds[i].start_ps + holds[i].length_ps <= holds[j].start_ps }
+  }
+
+  claim every hold in holds { hold.start_ps >= 1000 * model.dark_time_ns }
+  claim every hold in holds { hold.start_ps + hold.length_ps <= plan.frame_ps() }
+  claim every hold in holds { hold.length_ps >= max(1000 * model.shortest_hold_ns, 1) }
+
+  scan = planning.timetable_of(plan, model)
+  timing.holds_fit_step(scan, pass, step, holds)
+  timing.step_is_in_frame(scan, pass, step)
+}
+
+// There's a whole dark time between any hold and those of any later step.
+pub proof fn steps_are_a_dark_time_apart(
+  plan: Plan,
+  chain: Size,
+  position: Size,
+  pass: Size,
+  step: Size,
+  later_pass: Size,
+  later_step: Size,
+) {
+  require chain < plan.wall.chains.size, position < plan.wall.chains[chain].panels.size
+
+  spec model = plan.wall.chains[chain].panels[position].model
+
+  require later_pass < plan.passes(), step < model.scan_steps, later_step < model.scan_steps
+  require pass < later_pass or (pass == later_pass and step < later_step)
+
+  spec holds = plan.holds(chain, position, pass, step)
+  spec later_holds = plan.holds(chain, position, later_pass, later_step)
+  claim every hold in holds {
+    every later in later_holds {
+      hold.start_ps + hold.length_ps + 1000 * model.dark_time_ns <= later.start_ps
+    }
+  }
+
+  scan = planning.timetable_of(plan, model)
+  timing.holds_fit_step(scan, pass, step, holds)
+  timing.holds_fit_step(scan, later_pass, later_step, later_holds)
+  timing.steps_are_in_order(scan, pass, step, later_pass, later_step)
 }

@@ -5,6 +5,7 @@ part proofs/planning
 import ./budget
 import ./packing { Packing }
 import ./timetable { Hold, Timetable }
+import ./timing
 import ./wall { Depth, LayoutError, Model, Panel, Wall, deepest }
 
 // What one output sends for each frame.
@@ -81,6 +82,8 @@ pub spec fn fits_easily(setup: Wall, depth: Depth) -> Bool {
 }
 
 spec fn can_time(setup: Wall, depth: Depth) -> Bool {
+  opaque
+
   every chain in setup.chains {
     every panel in chain.panels {
       any tick: Int {
@@ -190,6 +193,7 @@ pub fn new_plan(take setup: Wall, depth: Depth, max_search_steps: Int) -> Plan
     match division {
       :packed(output_of) => {
         // A depth that's only reported has its division checked too.
+        proof shallower_is_slower(setup, min(tried, depth), tried)
         plan = Plan.of(setup, min(tried, depth), output_of)
         if tried > depth { return plan }
         fail if is_next_ruled_out {
@@ -212,6 +216,7 @@ pub fn new_plan(take setup: Wall, depth: Depth, max_search_steps: Int) -> Plan
 fn divide(setup: Wall, depth: Depth, max_steps: Int) -> Packing {
   claim if result is :impossible { not can_drive(setup, depth) }
   claim if fits_easily(setup, depth) { result is :packed(_) }
+  claim if result is :packed(_) { can_time(setup, depth) }
 
   if not are_panels_fast_enough(setup, depth) { return :impossible }
   sizes = setup.chains.map(chain => chain.size(depth))
@@ -298,6 +303,8 @@ pub fn Plan.hold_times_ps(self, chain: Size, position: Size) -> List<Int> {
 pub fn Plan.holds(self, chain: Size, position: Size, pass: Size, step: Size) -> List<Hold> {
   require chain < @wall.chains.size, position < @wall.chains[chain].panels.size
   require pass < @passes(), step < @wall.chains[chain].panels[position].model.scan_steps
+  spec model = @wall.chains[chain].panels[position].model
+  claim timing.are_holds_of(timetable_of(self, model), pass, step, result)
 
   timetable_of(self, @wall.chains[chain].panels[position].model).holds(pass, step)
 }
@@ -305,5 +312,10 @@ pub fn Plan.holds(self, chain: Size, position: Size, pass: Size, step: Size) -> 
 // The model has to be on the plan's wall. This isn't a method, since the package's users could call
 // that.
 pub fn timetable_of(plan: Plan, model: Model) -> Timetable {
+  claim result.steps == model.scan_steps and result.dark_ps == 1000 * model.dark_time_ns
+  claim result.depth == plan.depth
+    and result.passes() == plan.passes()
+    and result.frame_ps == plan.frame_ps()
+
   Timetable.of(plan.wall, plan.depth, model) else panic("a plan's panels are fast enough")
 }

@@ -2,6 +2,7 @@
 // through them. Times are picoseconds from the frame's start.
 
 import ./budget { Plane }
+import ./timing
 import ./wall { Depth, Length, Model, Wall }
 
 // A stretch of time for which one scan step shows one plane.
@@ -18,9 +19,13 @@ pub type Timetable {
   pub readonly tick_ps: Int,
   pub readonly frame_ps: Int,
 }
+  claim @steady < @depth and @tick_ps > 0
+  claim @steps * ((1 << @steady) * @dark_ps + ((1 << @depth) - 1) * @tick_ps) <= @frame_ps
 
 // Returns none if the model is too slow for this depth.
 pub fn Timetable.of(setup: Wall, depth: Depth, model: Model) -> Timetable? {
+  claim never panics
+
   Timetable {
     steps: model.scan_steps,
     depth,
@@ -36,12 +41,16 @@ pub fn Timetable.passes(self) -> Int { 1 << @steady }
 // The holds of one step in one pass, in order.
 pub fn Timetable.holds(self, pass: Int, step: Int) -> List<Hold> {
   require 0 <= pass < @passes(), 0 <= step < @steps
+  claim timing.are_holds_of(self, pass, step, result)
 
   List.filled_by(@depth, plane => @hold(pass, step, plane)).filter(hold => hold.length_ps > 0)
 }
 
 // Its length is 0 in a pass that skips the plane.
 fn Timetable.hold(self, pass: Int, step: Int, plane: Plane) -> Hold {
+  proved require 0 <= pass < @passes(), plane < @depth
+  claim result.plane == plane and timing.is_hold_of(self, pass, step, result)
+
   below = @ticks_below(pass, plane)
   step_start = @pass_start_ps(pass) + step * @step_ps(pass)
   Hold {
@@ -53,21 +62,40 @@ fn Timetable.hold(self, pass: Int, step: Int, plane: Plane) -> Hold {
 
 // The ticks that each step of a pass spends on the planes below this one.
 fn Timetable.ticks_below(self, pass: Int, plane: Int) -> Int {
-  if plane >= @steady { return (1 << (plane - @steady)) - Int(pass == 0) }
+  proved require 0 <= pass < @passes(), 0 <= plane <= @depth
+  claim result == timing.ticks_below(self, pass, plane)
+
+  if plane >= @steady {
+    proof timing.steady_planes_double(self, pass, plane)
+    return (1 << (plane - @steady)) - Int(pass == 0)
+  }
 
   // The more often 2 divides a pass, the lower is the plane whose turn it is.
+  proof timing.low_planes_take_turns(self, pass, plane)
   Int(pass > 0 and pass % (1 << (@steady - plane)) == 0)
 }
 
-fn Timetable.step_ps(self, pass: Int) -> Int { @dark_ps + @ticks_below(pass, @depth) * @tick_ps }
+fn Timetable.step_ps(self, pass: Int) -> Int {
+  proved require 0 <= pass < @passes()
+  claim result == timing.step_ps(self, pass)
+
+  @dark_ps + @ticks_below(pass, @depth) * @tick_ps
+}
 
 // All the passes after the first are equally long.
 fn Timetable.pass_start_ps(self, pass: Int) -> Int {
-  if pass == 0 { 0 } else { @steps * (@step_ps(0) + (pass - 1) * @step_ps(1)) }
+  proved require 0 <= pass < @passes()
+  claim result == timing.pass_start(self, pass)
+
+  if pass == 0 { return 0 }
+  proof timing.later_passes_are_alike(self, pass)
+  @steps * (@step_ps(0) + (pass - 1) * @step_ps(1))
 }
 
 // How long a step has held a plane by this time, which may be before the frame or after it.
 pub fn Timetable.held_by(self, step: Int, plane: Plane, time_ps: Int) -> Int {
+  require 0 <= step < @steps, plane < @depth
+
   pass = @pass_at(time_ps)
   hold = @hold(pass, step, plane)
   @ticks_before(pass, plane) * @tick_ps + (time_ps - hold.start_ps).clamp(0, hold.length_ps)
@@ -75,9 +103,8 @@ pub fn Timetable.held_by(self, step: Int, plane: Plane, time_ps: Int) -> Int {
 
 // The last pass that has started by this time, or else the first.
 fn Timetable.pass_at(self, time_ps: Int) -> Int {
-  after_first = time_ps - @pass_start_ps(1)
-  if after_first < 0 { return 0 }
-  min(1 + after_first / (@steps * @step_ps(1)), @passes() - 1)
+  if @passes() == 1 or time_ps < @pass_start_ps(1) { return 0 }
+  min(1 + (time_ps - @pass_start_ps(1)) / (@steps * @step_ps(1)), @passes() - 1)
 }
 
 // The ticks that a plane gets in the passes before this one. Its ticks are spread evenly, so that's

@@ -88,11 +88,28 @@ proof fn deeper_feeds_are_larger(
   }
 }
 
+// A shallower depth has no more passes, and so no more dark times. The same tick does for it.
+proof fn shallower_is_slower(setup: Wall, depth: Depth, deeper: Depth) {
+  require depth <= deeper, can_time(setup, deeper)
+  claim can_time(setup, depth)
+
+  (few, many) = (budget.passes(setup, depth), budget.passes(setup, deeper))
+  prove few <= many
+  prove every model: Model {
+    every tick: Int {
+      if tick > 0 and budget.can_scan(model, setup.frame_rate, deeper, many, tick) {
+        budget.can_scan(model, setup.frame_rate, depth, few, tick)
+      }
+    }
+  }
+}
+
 proof fn shallower_is_easier(setup: Wall, depth: Depth, deeper: Depth) {
   require depth <= deeper, can_drive(setup, deeper)
   claim can_drive(setup, depth)
 
   unfold can_drive(setup, deeper)
+  shallower_is_slower(setup, depth, deeper)
 
   prove every output_of: List<Int> {
     if can_carry(setup, deeper, output_of) { can_carry(setup, depth, output_of) }

@@ -1,0 +1,145 @@
+// Why a timetable can be worked out without going through its passes.
+
+part of timing
+
+// The low planes take turns, so no pass has two of them.
+pub proof fn low_planes_take_turns(scan: Timetable, pass: Int, plane: Int) {
+  require 0 <= pass < scan.passes(), 0 <= plane <= scan.steady
+  claim ticks_below(scan, pass, plane) == Int(pass > 0 and pass % (1 << (scan.steady - plane)) == 0)
+
+  if plane > 0 {
+    low_planes_take_turns(scan, pass, plane - 1)
+    low_plane_has_its_turn(scan, pass, plane - 1)
+    multiple_is_odd_or_even(pass, scan.steady - plane)
+  }
+}
+
+proof fn low_plane_has_its_turn(scan: Timetable, pass: Int, plane: Int) {
+  require 0 <= plane < scan.steady
+  claim ticks_held(scan, pass, plane)
+    == Int(pass % (1 << (scan.steady - plane)) == 1 << (scan.steady - plane - 1))
+
+  powers_divide(scan.steady, plane)
+}
+
+proof fn multiple_is_odd_or_even(n: Int, power: Int) {
+  require 0 <= n, 0 <= power < 16
+  claim Int(n % (1 << power) == 0)
+      == Int(n % (1 << (power + 1)) == 0) + Int(n % (1 << (power + 1)) == 1 << power) by {
+    cases power
+  }
+}
+
+proof fn powers_divide(high: Int, low: Int) {
+  require 0 <= low <= high <= 16
+  claim (1 << high) / (1 << low) == 1 << (high - low)
+}
+
+pub proof fn steady_planes_double(scan: Timetable, pass: Int, plane: Int) {
+  require 0 <= pass < scan.passes(), scan.steady <= plane <= 16
+  claim ticks_below(scan, pass, plane) == (1 << (plane - scan.steady)) - Int(pass == 0)
+
+  if plane == scan.steady {
+    low_planes_take_turns(scan, pass, plane)
+  } else {
+    steady_planes_double(scan, pass, plane - 1)
+    powers_divide(plane - 1, scan.steady)
+  }
+}
+
+pub proof fn later_passes_are_alike(scan: Timetable, pass: Int) {
+  require 0 < pass <= scan.passes()
+  claim pass_start(scan, pass) == scan.steps * (step_ps(scan, 0) + (pass - 1) * step_ps(scan, 1))
+
+  if pass > 1 {
+    later_passes_are_alike(scan, pass - 1)
+    steady_planes_double(scan, 1, scan.depth)
+    steady_planes_double(scan, pass - 1, scan.depth)
+    prove step_ps(scan, pass - 1) == step_ps(scan, 1)
+  }
+}
+
+pub proof fn planes_are_in_order(scan: Timetable, pass: Int, plane: Int, later: Int) {
+  require 0 <= plane < later
+  claim ticks_below(scan, pass, plane) + ticks_held(scan, pass, plane)
+    <= ticks_below(scan, pass, later)
+
+  if plane < later - 1 { planes_are_in_order(scan, pass, plane, later - 1) }
+}
+
+pub proof fn passes_are_in_order(scan: Timetable, pass: Int, later: Int) {
+  require 0 <= pass <= later
+  claim pass_start(scan, pass) <= pass_start(scan, later)
+
+  if pass < later { passes_are_in_order(scan, pass, later - 1) }
+}
+
+pub proof fn passes_fit_frame(scan: Timetable) {
+  claim pass_start(scan, scan.passes()) <= scan.frame_ps
+
+  later_passes_are_alike(scan, scan.passes())
+  steady_planes_double(scan, 0, scan.depth)
+  if scan.passes() > 1 { steady_planes_double(scan, 1, scan.depth) }
+  prove scan.passes() * (1 << (scan.depth - scan.steady)) == 1 << scan.depth
+  prove step_ps(scan, 0) + (scan.passes() - 1) * step_ps(scan, 1)
+    == scan.passes() * scan.dark_ps + ((1 << scan.depth) - 1) * scan.tick_ps
+}
+
+pub proof fn hold_is_in_its_step(scan: Timetable, pass: Int, step: Int, plane: Int) {
+  require 0 <= plane < scan.depth
+  claim step_start(scan, pass, step) + scan.dark_ps <= hold_start(scan, pass, step, plane)
+  claim hold_start(scan, pass, step, plane) + hold_length(scan, pass, plane)
+    <= step_start(scan, pass, step + 1)
+
+  planes_are_in_order(scan, pass, plane, scan.depth)
+}
+
+pub proof fn step_is_in_its_pass(scan: Timetable, pass: Int, step: Int) {
+  require 0 <= pass, 0 <= step < scan.steps
+  claim pass_start(scan, pass) <= step_start(scan, pass, step)
+  claim step_start(scan, pass, step + 1) <= pass_start(scan, pass + 1)
+}
+
+pub proof fn steps_are_in_order(
+  scan: Timetable,
+  pass: Int,
+  step: Int,
+  later_pass: Int,
+  later_step: Int,
+) {
+  require 0 <= pass, 0 <= step < scan.steps, 0 <= later_step < scan.steps
+  require pass < later_pass or (pass == later_pass and step < later_step)
+  claim step_start(scan, pass, step + 1) <= step_start(scan, later_pass, later_step)
+
+  if pass < later_pass {
+    step_is_in_its_pass(scan, pass, step)
+    passes_are_in_order(scan, pass + 1, later_pass)
+    step_is_in_its_pass(scan, later_pass, later_step)
+  }
+}
+
+pub proof fn step_is_in_frame(scan: Timetable, pass: Int, step: Int) {
+  require 0 <= pass < scan.passes(), 0 <= step < scan.steps
+  claim 0 <= step_start(scan, pass, step), step_start(scan, pass, step + 1) <= scan.frame_ps
+
+  step_is_in_its_pass(scan, pass, step)
+  passes_are_in_order(scan, pass + 1, scan.passes())
+  passes_fit_frame(scan)
+}
+
+pub proof fn holds_fit_step(scan: Timetable, pass: Int, step: Int, holds: [Hold]) {
+  require are_holds_of(scan, pass, step, holds)
+  claim every hold in holds {
+    step_start(scan, pass, step) + scan.dark_ps <= hold.start_ps
+      and hold.start_ps + hold.length_ps <= step_start(scan, pass, step + 1)
+  } by {
+    hold_is_in_its_step(scan, pass, step, hold.plane)
+  }
+
+  claim every hold in holds { hold.length_ps >= scan.tick_ps }
+  claim every j in 0..holds.size {
+    every i in 0..j { holds[i].start_ps + holds[i].length_ps <= holds[j].start_ps }
+  } by {
+    planes_are_in_order(scan, pass, holds[i].plane, holds[j].plane)
+  }
+}
