@@ -137,6 +137,13 @@ pub fn banding(plan: Plan, chain: Size, position: Size, shutter: Shutter) -> Ban
     fails ShutterError {
   require chain < plan.wall.chains.size, position < plan.wall.chains[chain].panels.size
 
+  spec model = plan.wall.chains[chain].panels[position].model
+  claim succeeds == camera.fits(shutter, plan.frame_ps())
+  claim if fails fault { camera.has_fault(shutter, plan.frame_ps(), fault) }
+  claim if succeeds {
+    camera.is_banding_of(planning.timetable_of(plan, model), model.height, shutter, result)
+  }
+
   camera.check(plan, shutter)
   camera.banding(plan, plan.wall.chains[chain].panels[position].model, shutter)
 }

@@ -1,8 +1,12 @@
 // Works out how much of a panel's timetable a camera's shutter sees.
 
+part proofs/camera
+
 import ./budget { Plane }
+import ./light
 import ./planning { Plan }
 import ./timetable { Timetable }
+import ./timing
 import ./wall { Model, deepest }
 
 // It opens this long after a frame starts. Past that frame's end, it sees the same frame again.
@@ -27,34 +31,95 @@ pub data Banding { least_ps: Int, greatest_ps: Int }
 // past the plan's depth.
 pub type PlaneTimes = [Int; deepest]
 
+pub spec fn fits(shutter: Shutter, frame_ps: Int) -> Bool {
+  0 <= shutter.opens_ps < frame_ps and 0 <= shutter.length_ps <= frame_ps
+}
+
+// The shutter does have this fault.
+pub spec fn has_fault(shutter: Shutter, frame_ps: Int, fault: ShutterError) -> Bool {
+  match fault {
+    :bad_opening(limit) => limit == frame_ps and not 0 <= shutter.opens_ps < limit
+    :bad_length(limit) => limit == frame_ps and not 0 <= shutter.length_ps <= limit
+  }
+}
+
 pub fn check(plan: Plan, shutter: Shutter) fails ShutterError {
   frame_ps = plan.frame_ps()
   if not 0 <= shutter.opens_ps < frame_ps { fail :bad_opening(frame_ps) }
   if not 0 <= shutter.length_ps <= frame_ps { fail :bad_length(frame_ps) }
 }
 
-pub fn plane_times(timetable: Timetable, step: Int, shutter: Shutter) -> PlaneTimes {
+pub fn plane_times(scan: Timetable, step: Int, shutter: Shutter) -> PlaneTimes {
+  proved require 0 <= step < scan.steps, fits(shutter, scan.frame_ps)
+  claim are_times_of(scan, step, shutter, result)
+
   var times = [0; deepest]
-  for plane in 0..timetable.depth { times[plane] = seen_ps(timetable, step, plane, shutter) }
+  for plane in 0..scan.depth {
+    invariant every other in 0..deepest {
+      times[other] == if other < plane { timing.plane_seen(scan, step, other, shutter) } else { 0 }
+    }
+
+    times[plane] = seen_ps(scan, step, plane, shutter)
+  }
+
   times
 }
 
-fn seen_ps(timetable: Timetable, step: Int, plane: Plane, shutter: Shutter) -> Int {
-  closes_ps = shutter.opens_ps + shutter.length_ps
-  in_next_frame = timetable.held_by(step, plane, closes_ps - timetable.frame_ps)
-  timetable.held_by(step, plane, closes_ps)
-    - timetable.held_by(step, plane, shutter.opens_ps)
-    + in_next_frame
+fn seen_ps(scan: Timetable, step: Int, plane: Plane, shutter: Shutter) -> Int {
+  proved require 0 <= step < scan.steps, plane < scan.depth, fits(shutter, scan.frame_ps)
+  claim result == timing.plane_seen(scan, step, plane, shutter)
+
+  proof timing.seen_is_a_difference(scan, step, plane, shutter)
+  (opens_ps, closes_ps) = (shutter.opens_ps, shutter.opens_ps + shutter.length_ps)
+  in_next_frame = scan.held_by(step, plane, closes_ps - scan.frame_ps)
+  scan.held_by(step, plane, closes_ps) - scan.held_by(step, plane, opens_ps) + in_next_frame
+}
+
+// How long the shutter sees each LED in one of a panel's own rows, at full brightness.
+spec fn row_seen(scan: Timetable, row: Int, shutter: Shutter) -> Int {
+  opaque
+
+  timing.led_seen(scan, row % scan.steps, budget.full_brightness(scan.depth), shutter, scan.depth)
+}
+
+// The banding has the least and the greatest for a panel of this many rows.
+pub spec fn is_banding_of(scan: Timetable, rows: Int, shutter: Shutter, range: Banding) -> Bool {
+  (every row in 0..rows {
+    range.least_ps <= row_seen(scan, row, shutter) <= range.greatest_ps
+  })
+    and (any row in 0..rows { row_seen(scan, row, shutter) == range.least_ps })
+    and any row in 0..rows { row_seen(scan, row, shutter) == range.greatest_ps }
 }
 
 pub fn banding(plan: Plan, model: Model, shutter: Shutter) -> Banding {
-  timetable = planning.timetable_of(plan, model)
-  var least_ps = plane_times(timetable, 0, shutter).sum(), greatest_ps = least_ps
+  proved require fits(shutter, plan.frame_ps())
+  claim is_banding_of(planning.timetable_of(plan, model), model.height, shutter, result)
+
+  scan = planning.timetable_of(plan, model)
+  var least_ps = brightest_ps(scan, 0, shutter), greatest_ps = least_ps
   for step in 1..model.lit_steps() {
-    full_ps = plane_times(timetable, step, shutter).sum()
-    least_ps = min(least_ps, full_ps)
-    greatest_ps = max(greatest_ps, full_ps)
+    invariant is_banding_of(scan, step, shutter, Banding { least_ps, greatest_ps })
+
+    step_ps = brightest_ps(scan, step, shutter)
+    least_ps = min(least_ps, step_ps)
+    greatest_ps = max(greatest_ps, step_ps)
+  }
+
+  prove every row in 0..model.height {
+    least_ps <= row_seen(scan, row, shutter) <= greatest_ps
+  } by {
+    prove row_seen(scan, row, shutter) == row_seen(scan, row % scan.steps, shutter)
   }
 
   Banding { least_ps, greatest_ps }
+}
+
+// The exposure of an LED that's on in every plane of this step.
+fn brightest_ps(scan: Timetable, step: Int, shutter: Shutter) -> Int {
+  proved require 0 <= step < scan.steps, fits(shutter, scan.frame_ps)
+  claim result == row_seen(scan, step, shutter)
+
+  times = plane_times(scan, step, shutter)
+  proof full_brightness_has_every_plane(scan, step, shutter, times, scan.depth)
+  times[..scan.depth].sum()
 }

@@ -7,6 +7,8 @@ import ./planning { Plan }
 import ./wall { Model, Panel, Wall, colors, deepest }
 
 pub fn expose(plan: Plan, picture: [u16], shutter: Shutter) -> List<Int> {
+  proved require camera.fits(shutter, plan.frame_ps())
+
   Steps { times, of_pixel } = find_steps(plan, shutter)
   parallel.filled_by(picture.size, at => lit_ps(picture[at], times[of_pixel[at / colors]]))
 }
@@ -21,6 +23,8 @@ fn lit_ps(brightness: u16, times: PlaneTimes) -> Int {
 data Steps { times: List<PlaneTimes>, of_pixel: List<u32> }
 
 fn find_steps(plan: Plan, shutter: Shutter) -> Steps {
+  proved require camera.fits(shutter, plan.frame_ps())
+
   // A pixel with no panel is left with the first, which is never seen.
   var times: List<PlaneTimes> = [[0; deepest]]
   var of_pixel = List.filled(plan.wall.width * plan.wall.height, u32(0))
@@ -40,6 +44,8 @@ fn find_steps(plan: Plan, shutter: Shutter) -> Steps {
 }
 
 fn step_times(plan: Plan, model: Model, shutter: Shutter) -> List<PlaneTimes> {
+  proved require camera.fits(shutter, plan.frame_ps())
+
   timetable = planning.timetable_of(plan, model)
   parallel.filled_by(model.lit_steps(), step => camera.plane_times(timetable, step, shutter))
 }

@@ -1,6 +1,8 @@
 // Works out when a panel holds each plane. A frame can have 2^35 steps, so nothing here goes
 // through them. Times are picoseconds from the frame's start.
 
+part proofs/timetable
+
 import ./budget { Plane }
 import ./timing
 import ./wall { Depth, Length, Model, Wall }
@@ -95,20 +97,34 @@ fn Timetable.pass_start_ps(self, pass: Int) -> Int {
 // How long a step has held a plane by this time, which may be before the frame or after it.
 pub fn Timetable.held_by(self, step: Int, plane: Plane, time_ps: Int) -> Int {
   require 0 <= step < @steps, plane < @depth
+  claim result == timing.held_until(self, step, plane, time_ps, @passes())
 
   pass = @pass_at(time_ps)
+  proof past_passes_count_whole(self, step, plane, time_ps, pass)
+  proof timing.later_passes_add_nothing(self, step, plane, time_ps, pass + 1, @passes())
   hold = @hold(pass, step, plane)
   @ticks_before(pass, plane) * @tick_ps + (time_ps - hold.start_ps).clamp(0, hold.length_ps)
 }
 
 // The last pass that has started by this time, or else the first.
 fn Timetable.pass_at(self, time_ps: Int) -> Int {
+  claim 0 <= result < @passes()
+  claim result == 0 or timing.pass_start(self, result) <= time_ps
+  claim result == @passes() - 1 or time_ps < timing.pass_start(self, result + 1)
+
   if @passes() == 1 or time_ps < @pass_start_ps(1) { return 0 }
-  min(1 + (time_ps - @pass_start_ps(1)) / (@steps * @step_ps(1)), @passes() - 1)
+  pass = min(1 + (time_ps - @pass_start_ps(1)) / (@steps * @step_ps(1)), @passes() - 1)
+  proof timing.later_passes_are_alike(self, 1)
+  proof timing.later_passes_are_alike(self, pass)
+  proof timing.later_passes_are_alike(self, pass + 1)
+  pass
 }
 
 // The ticks that a plane gets in the passes before this one. Its ticks are spread evenly, so that's
 // those passes' share of them, to the nearest tick, with a half rounded down.
 fn Timetable.ticks_before(self, pass: Int, plane: Plane) -> Int {
+  proved require 0 <= pass < @passes()
+  claim result == share(self, pass, plane)
+
   ((pass << plane) + (@passes() - 1) / 2) >> @steady
 }

@@ -1,8 +1,10 @@
-// Says when a panel holds each plane, by the timetable in README.md. Only claims use this, and it
-// should never be merged with the code that it judges.
+// Says when a panel holds each plane, by the timetable in README.md, and what a shutter sees of
+// that. Only claims use this, and it should never be merged with the code that it judges.
 
 part proofs/timing
 
+import ./camera { Shutter }
+import ./light
 import ./timetable { Hold, Timetable }
 
 // The ticks for which each step of a pass holds a plane.
@@ -77,4 +79,46 @@ pub spec fn are_holds_of(scan: Timetable, pass: Int, step: Int, holds: [Hold]) -
     and every plane in 0..scan.depth {
       hold_length(scan, pass, plane) == 0 or any hold in holds { hold.plane == plane }
     }
+}
+
+// How long a step holds a plane between two times, in the first so many passes.
+pub spec fn held_between(
+  scan: Timetable,
+  step: Int,
+  plane: Int,
+  from: Int,
+  to: Int,
+  passes: Int,
+) -> Int {
+  if passes <= 0 { return 0 }
+  last = passes - 1
+  start = hold_start(scan, last, step, plane)
+  end = start + hold_length(scan, last, plane)
+  held_between(scan, step, plane, from, to, last) + max(min(end, to) - max(start, from), 0)
+}
+
+// How long a step holds a plane while the shutter is open, in this frame and in the next.
+pub spec fn plane_seen(scan: Timetable, step: Int, plane: Int, shutter: Shutter) -> Int {
+  opaque
+
+  (opens, closes) = (shutter.opens_ps, shutter.opens_ps + shutter.length_ps)
+  held_between(scan, step, plane, opens, closes, scan.passes())
+    + held_between(scan, step, plane, opens - scan.frame_ps, closes - scan.frame_ps, scan.passes())
+}
+
+// How long the shutter sees an LED of this step lit, in the first so many planes.
+pub spec fn led_seen(
+  scan: Timetable,
+  step: Int,
+  brightness: u16,
+  shutter: Shutter,
+  planes: Int,
+) -> Int {
+  opaque
+
+  if planes <= 0 { return 0 }
+  top = planes - 1
+  is_on = light.bit(brightness, top) == 1
+  led_seen(scan, step, brightness, shutter, top)
+    + if is_on { plane_seen(scan, step, top, shutter) } else { 0 }
 }

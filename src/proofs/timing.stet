@@ -143,3 +143,72 @@ pub proof fn holds_fit_step(scan: Timetable, pass: Int, step: Int, holds: [Hold]
     planes_are_in_order(scan, pass, holds[i].plane, holds[j].plane)
   }
 }
+
+pub proof fn hold_is_in_its_pass(scan: Timetable, pass: Int, step: Int, plane: Int) {
+  require 0 <= pass, 0 <= step < scan.steps, 0 <= plane < scan.depth
+  claim pass_start(scan, pass) <= hold_start(scan, pass, step, plane)
+  claim hold_start(scan, pass, step, plane) + hold_length(scan, pass, plane)
+    <= pass_start(scan, pass + 1)
+
+  hold_is_in_its_step(scan, pass, step, plane)
+  step_is_in_its_pass(scan, pass, step)
+}
+
+// How long a step has held a plane by this time, in the first so many passes.
+pub spec fn held_until(scan: Timetable, step: Int, plane: Int, time: Int, passes: Int) -> Int {
+  if passes <= 0 { return 0 }
+  last = passes - 1
+  so_far = max(time - hold_start(scan, last, step, plane), 0)
+  held_until(scan, step, plane, time, last) + min(so_far, hold_length(scan, last, plane))
+}
+
+pub proof fn later_passes_add_nothing(
+  scan: Timetable,
+  step: Int,
+  plane: Int,
+  time: Int,
+  begun: Int,
+  passes: Int,
+) {
+  require 0 <= step < scan.steps, 0 <= plane < scan.depth, 0 <= begun <= passes
+  require begun == passes or time <= pass_start(scan, begun)
+  claim held_until(scan, step, plane, time, passes) == held_until(scan, step, plane, time, begun)
+
+  if begun < passes {
+    later_passes_add_nothing(scan, step, plane, time, begun, passes - 1)
+    passes_are_in_order(scan, begun, passes - 1)
+    hold_is_in_its_pass(scan, passes - 1, step, plane)
+  }
+}
+
+proof fn between_is_a_difference(
+  scan: Timetable,
+  step: Int,
+  plane: Int,
+  from: Int,
+  to: Int,
+  passes: Int,
+) {
+  require from <= to
+  claim held_between(scan, step, plane, from, to, passes)
+    == held_until(scan, step, plane, to, passes) - held_until(scan, step, plane, from, passes)
+
+  if passes > 0 {
+    between_is_a_difference(scan, step, plane, from, to, passes - 1)
+  }
+}
+
+pub proof fn seen_is_a_difference(scan: Timetable, step: Int, plane: Int, shutter: Shutter) {
+  require 0 <= step < scan.steps, 0 <= plane < scan.depth, camera.fits(shutter, scan.frame_ps)
+
+  spec closes = shutter.opens_ps + shutter.length_ps
+  claim plane_seen(scan, step, plane, shutter)
+    == held_until(scan, step, plane, closes, scan.passes())
+      - held_until(scan, step, plane, shutter.opens_ps, scan.passes())
+      + held_until(scan, step, plane, closes - scan.frame_ps, scan.passes())
+
+  (opens, frame) = (shutter.opens_ps, scan.frame_ps)
+  between_is_a_difference(scan, step, plane, opens, closes, scan.passes())
+  between_is_a_difference(scan, step, plane, opens - frame, closes - frame, scan.passes())
+  later_passes_add_nothing(scan, step, plane, opens - frame, 0, scan.passes())
+}

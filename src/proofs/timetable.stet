@@ -1,0 +1,45 @@
+// Why a plane's time so far can be found from one pass.
+
+part of timetable
+
+spec fn share(scan: Timetable, passes: Int, plane: Plane) -> Int {
+  opaque
+
+  (passes * (1 << plane) + (scan.passes() - 1) / 2) / scan.passes()
+}
+
+proof fn share_grows(scan: Timetable, pass: Int, plane: Plane) {
+  require 0 <= pass
+  claim share(scan, pass + 1, plane)
+      == share(scan, pass, plane) + timing.ticks_held(scan, pass, plane) by {
+    cases scan.steady
+    cases plane
+  }
+}
+
+proof fn past_passes_count_whole(scan: Timetable, step: Int, plane: Plane, time: Int, passes: Int) {
+  require 0 <= step < scan.steps, plane < scan.depth, 0 <= passes
+  require passes == 0 or timing.pass_start(scan, passes) <= time
+  claim timing.held_until(scan, step, plane, time, passes)
+    == share(scan, passes, plane) * scan.tick_ps
+
+  if passes > 0 {
+    last = passes - 1
+    timing.hold_is_in_its_pass(scan, last, step, plane)
+    past_passes_count_whole(scan, step, plane, time, last)
+    share_grows(scan, last, plane)
+    prove timing.hold_length(scan, last, plane)
+      == timing.ticks_held(scan, last, plane) * scan.tick_ps
+  } else {
+    prove share(scan, 0, plane) == 0
+  }
+}
+
+pub proof fn frame_has_whole_plane(scan: Timetable, step: Int, plane: Plane, time: Int) {
+  require 0 <= step < scan.steps, plane < scan.depth, scan.frame_ps <= time
+  claim timing.held_until(scan, step, plane, time, scan.passes()) == (1 << plane) * scan.tick_ps
+
+  timing.passes_fit_frame(scan)
+  past_passes_count_whole(scan, step, plane, time, scan.passes())
+  prove share(scan, scan.passes(), plane) == 1 << plane
+}
