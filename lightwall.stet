@@ -127,6 +127,17 @@ pub fn preview_into(plan: Plan, feeds: [List<u8>], edit frame: List<u16>) fails 
 // the shutter is open. It's 0 where there's no panel.
 pub fn exposure(plan: Plan, feeds: [List<u8>], shutter: Shutter) -> List<Int>
     fails ShutterError | FeedError {
+  spec is_shutter_good = camera.fits(shutter, plan.frame_ps())
+  claim succeeds == (is_shutter_good and feeding.have_planned_sizes(plan, feeds))
+  claim if succeeds {
+    exposing.is_exposure_of(plan, preview(plan, feeds), shutter, result)
+  }
+
+  // A bad shutter is reported even if the feeds are bad too.
+  claim (fails ShutterError) == not is_shutter_good
+  claim if fails ShutterError(fault) { camera.has_fault(shutter, plan.frame_ps(), fault) }
+  claim if fails FeedError(fault) { feeding.have_fault(plan, feeds, fault) }
+
   camera.check(plan, shutter)
   exposing.expose(plan, preview(plan, feeds), shutter)
 }
