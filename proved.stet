@@ -1,10 +1,12 @@
 // Laws that take more than one call to state. The package's users can't import this file.
 
 import ./lightwall { DepthError, FeedError, FrameError }
+import ./src/camera { Shutter, ShutterError }
+import ./src/exposing { time_at }
 import ./src/light { bit, sample_at }
 import ./src/planning { Plan }
 import ./src/timing
-import ./src/wall { Depth, Panel, Wall, colors }
+import ./src/wall { Depth, Panel, PanelId, Wall, colors }
 
 // A crew that has been given a plan, or told of a depth that fits, gets a plan whenever it asks for
 // that depth or a shallower one.
@@ -178,4 +180,64 @@ pub proof fn steps_are_a_dark_time_apart(
   timing.holds_fit_step(scan, pass, step, holds)
   timing.holds_fit_step(scan, later_pass, later_step, later_holds)
   timing.steps_are_in_order(scan, pass, step, later_pass, later_step)
+}
+
+// A shutter that's open for a whole frame sees each LED for its brightness times its panel's tick,
+// whenever it opens. This returns the preview and the exposure.
+pub fn film_whole_frame(
+  plan: Plan,
+  feeds: [List<u8>],
+  opens_ps: Int,
+  id: PanelId,
+) -> (List<u16>, List<Int>) fails ShutterError | FeedError {
+  require id.chain < plan.wall.chains.size, id.position < plan.wall.chains[id.chain].panels.size
+
+  spec panel = plan.wall.chains[id.chain].panels[id.position]
+  spec tick = plan.hold_times_ps(id.chain, id.position)[0]
+  claim if succeeds {
+    every x in 0..plan.wall.width {
+      every y in 0..plan.wall.height {
+        every color in 0..colors {
+          if panel.covers(x, y) {
+            sample_at(result.0, plan.wall.width, x, y, color) is some(brightness)
+              and time_at(result.1, plan.wall.width, x, y, color) == brightness * tick
+          }
+        }
+      }
+    }
+  }
+
+  shutter = Shutter { opens_ps, length_ps: plan.frame_ps() }
+  picture = lightwall.preview(plan, feeds)
+  seen = lightwall.exposure(plan, feeds, shutter)
+  proof exposing.whole_frame_sees_panel(plan, feeds, picture, shutter, seen, id, panel, tick)
+  (picture, seen)
+}
+
+// Cutting a shutter in two gives exposures that add up to its own.
+pub fn exposures_add_up(
+  plan: Plan,
+  feeds: [List<u8>],
+  whole: Shutter,
+  cut_ps: Int,
+) -> ProofOnly<Bool> fails ShutterError | FeedError {
+  require 0 <= cut_ps <= whole.length_ps
+  claim if succeeds { result }
+
+  all = lightwall.exposure(plan, feeds, whole)
+  first = Shutter { ..whole, length_ps: cut_ps }
+  second = Shutter {
+    opens_ps: (whole.opens_ps + cut_ps) % plan.frame_ps(),
+    length_ps: whole.length_ps - cut_ps,
+  }
+
+  early = lightwall.exposure(plan, feeds, first)
+  late = lightwall.exposure(plan, feeds, second)
+
+  picture = lightwall.preview(plan, feeds)
+  prove every at in 0..all.size { all[at] == early[at] + late[at] } by {
+    exposing.samples_add_up(plan, picture, whole, first, second, all, early, late, at)
+  }
+
+  proof_only(every at in 0..all.size { all[at] == early[at] + late[at] })
 }

@@ -279,7 +279,11 @@ pub fn Plan.passes(self) -> Int {
 }
 
 // The length of a frame, rounded down to whole picoseconds.
-pub fn Plan.frame_ps(self) -> Int { budget.frame_ps(@wall.frame_rate) }
+pub fn Plan.frame_ps(self) -> Int {
+  claim result == 1_000_000_000_000 * @wall.frame_rate.seconds / @wall.frame_rate.frames
+
+  budget.frame_ps(@wall.frame_rate)
+}
 
 // The picoseconds for which a panel holds each plane of each scan step, starting with plane 0. Each
 // is the total for all the passes of a frame.

@@ -122,3 +122,12 @@ pub spec fn led_seen(
   led_seen(scan, step, brightness, shutter, top)
     + if is_on { plane_seen(scan, step, top, shutter) } else { 0 }
 }
+
+// The second part opens as the first closes, which may be in the next frame.
+pub spec fn is_cut(whole: Shutter, first: Shutter, second: Shutter, frame_ps: Int) -> Bool {
+  camera.fits(whole, frame_ps)
+    and first.opens_ps == whole.opens_ps
+    and 0 <= first.length_ps <= whole.length_ps
+    and second.opens_ps == (first.opens_ps + first.length_ps) % frame_ps
+    and second.length_ps == whole.length_ps - first.length_ps
+}

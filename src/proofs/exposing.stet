@@ -346,3 +346,135 @@ proof fn samples_make_exposure(
     }
   }
 }
+
+pub proof fn pixel_is_exposed(
+  plan: Plan,
+  picture: [u16],
+  shutter: Shutter,
+  seen: [Int],
+  id: PanelId,
+  panel: Panel,
+  x: Int,
+  y: Int,
+  color: Int,
+) {
+  require is_exposure_of(plan, picture, shutter, seen), plan.wall.panel(id) == panel
+  require panel.covers(x, y), 0 <= color < colors
+  claim Timetable.of(plan.wall, plan.depth, panel.model) is some(scan)
+    and sample_at(picture, plan.wall.width, x, y, color) is some(brightness)
+    and time_at(seen, plan.wall.width, x, y, color) == timing.led_seen(
+      scan,
+      light.led_at(panel, x, y).1 % scan.steps,
+      brightness,
+      shutter,
+      scan.depth,
+    )
+
+  if Timetable.of(plan.wall, plan.depth, panel.model) is some(found) {
+    (column, row) = light.led_at(panel, x, y)
+    led_is_exposed(found, panel, plan.wall.width, picture, shutter, seen, column, row, color)
+  }
+}
+
+proof fn led_is_exposed(
+  scan: Timetable,
+  panel: Panel,
+  width: Int,
+  picture: [u16],
+  shutter: Shutter,
+  seen: [Int],
+  column: Int,
+  row: Int,
+  color: Int,
+) {
+  require is_panel_exposed(scan, panel, width, picture, shutter, seen)
+  require 0 <= column < panel.model.width, 0 <= row < panel.model.height, 0 <= color < colors
+
+  spec pixel = panel.frame_position(column, row)
+  claim sample_at(picture, width, pixel.0, pixel.1, color) is some(brightness)
+    and time_at(seen, width, pixel.0, pixel.1, color)
+      == timing.led_seen(scan, row % scan.steps, brightness, shutter, scan.depth)
+}
+
+pub proof fn samples_add_up(
+  plan: Plan,
+  picture: [u16],
+  whole: Shutter,
+  first: Shutter,
+  second: Shutter,
+  all: [Int],
+  early: [Int],
+  late: [Int],
+  at: Int,
+) {
+  require timing.is_cut(whole, first, second, plan.frame_ps()), 0 <= at < all.size
+  require is_exposure_of(plan, picture, whole, all),
+    is_exposure_of(plan, picture, first, early),
+    is_exposure_of(plan, picture, second, late)
+  claim all[at] == early[at] + late[at]
+
+  width = plan.wall.width
+  (x, y, color) = (at / colors % width, at / colors / width, at % colors)
+  prove (y * width + x) * colors + color == at and y < plan.wall.height
+  prove time_at(all, width, x, y, color) == all[at]
+  prove time_at(early, width, x, y, color) == early[at]
+  prove time_at(late, width, x, y, color) == late[at]
+  prove every id: PanelId {
+    if plan.wall.panel(id) is some(panel) and panel.covers(x, y) { all[at] == early[at] + late[at] }
+  } by {
+    if plan.wall.panel(id) is some(found) {
+      pixel_is_exposed(plan, picture, whole, all, id, found, x, y, color)
+      pixel_is_exposed(plan, picture, first, early, id, found, x, y, color)
+      pixel_is_exposed(plan, picture, second, late, id, found, x, y, color)
+      if Timetable.of(plan.wall, plan.depth, found.model) is some(scan)
+          and sample_at(picture, width, x, y, color) is some(brightness) {
+        timing.parts_add_up(
+          scan,
+          light.led_at(found, x, y).1 % scan.steps,
+          brightness,
+          whole,
+          first,
+          second,
+          scan.depth,
+        )
+      }
+    }
+  }
+}
+
+pub proof fn whole_frame_sees_panel(
+  plan: Plan,
+  feeds: [List<u8>],
+  picture: [u16],
+  shutter: Shutter,
+  seen: [Int],
+  id: PanelId,
+  panel: Panel,
+  tick: Int,
+) {
+  require light.feeds_show(plan, feeds, picture), is_exposure_of(plan, picture, shutter, seen)
+  require camera.fits(shutter, plan.frame_ps()), shutter.length_ps == plan.frame_ps()
+  require plan.wall.panel(id) == panel
+  require Timetable.of(plan.wall, plan.depth, panel.model) is some(own) and own.tick_ps == tick
+
+  spec width = plan.wall.width
+  claim every x in 0..width {
+    every y in 0..plan.wall.height {
+      every color in 0..colors {
+        if panel.covers(x, y) {
+          sample_at(picture, width, x, y, color) is some(brightness)
+            and time_at(seen, width, x, y, color) == brightness * tick
+        }
+      }
+    }
+  } by {
+    if Timetable.of(plan.wall, plan.depth, panel.model) is some(scan) {
+      (column, row) = light.led_at(panel, x, y)
+      sample = sample_at(picture, width, x, y, color) else 0
+      pixel_is_exposed(plan, picture, shutter, seen, id, panel, x, y, color)
+      timing.whole_frame_sees_every_tick(scan, row % scan.steps, sample, shutter, scan.depth)
+      light.shown_sample_fits_depth(plan, feeds, picture, id, panel, column, row, color)
+      prove Int(sample) % (1 << scan.depth) == sample
+    }
+  }
+}

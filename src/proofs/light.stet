@@ -137,6 +137,26 @@ pub proof fn places_are_apart(plan: Plan, place: Place, other_place: Place) {
   }
 }
 
+// The panel's own column and row for a pixel that it covers.
+pub spec fn led_at(panel: Panel, x: Int, y: Int) -> (Int, Int) {
+  opaque
+
+  claim if panel.covers(x, y) {
+    0 <= result.0 < panel.model.width
+      and 0 <= result.1 < panel.model.height
+      and panel.frame_position(result.0, result.1) == (x, y)
+  }
+
+  (across, down) = (x - panel.x, y - panel.y)
+  (last_column, last_row) = (panel.model.width - 1, panel.model.height - 1)
+  match panel.rotation {
+    :upright => (across, down)
+    :right => (down, last_row - across)
+    :upside_down => (last_column - across, last_row - down)
+    :left => (last_column - down, across)
+  }
+}
+
 proof fn block_shows_one_sample(
   block: [u8],
   panel: Panel,
@@ -154,15 +174,7 @@ proof fn block_shows_one_sample(
   require panel.covers(x, y), y < height, 0 <= color < colors
   claim sample_at(frame, width, x, y, color) == sample_at(other, width, x, y, color)
 
-  (across, down) = (x - panel.x, y - panel.y)
-  (last_column, last_row) = (panel.model.width - 1, panel.model.height - 1)
-  (column, row) = match panel.rotation {
-    :upright => (across, down)
-    :right => (down, last_row - across)
-    :upside_down => (last_column - across, last_row - down)
-    :left => (last_column - down, across)
-  }
-
+  (column, row) = led_at(panel, x, y)
   prove panel.frame_position(column, row) == (x, y)
 }
 
@@ -223,4 +235,56 @@ pub proof fn feeds_show_one_picture(plan: Plan, feeds: [List<u8>], frame: [u16],
       }
     }
   }
+}
+
+proof fn ticks_fit_depth(planes: [u8], at: Int, place: Int, size: Int, depth: Int) {
+  require 0 <= depth <= 16
+  claim ticks_on(planes, at, place, size, depth) < 1 << depth
+
+  if depth > 0 { ticks_fit_depth(planes, at, place, size, depth - 1) }
+}
+
+proof fn led_fits_depth(
+  block: [u8],
+  model: Model,
+  depth: Depth,
+  column: Int,
+  row: Int,
+  color: Int,
+) {
+  claim led_ticks(block, model, depth, column, row, color) < 1 << depth
+
+  line = row / model.scan_steps * colors + color
+  size = model.rows_lit() * colors * model.line_size()
+  at = row % model.scan_steps * size * depth + line * model.line_size() + column / 8
+  ticks_fit_depth(block, at, column % 8, size, depth)
+}
+
+pub proof fn shown_sample_fits_depth(
+  plan: Plan,
+  feeds: [List<u8>],
+  frame: [u16],
+  id: PanelId,
+  panel: Panel,
+  column: Int,
+  row: Int,
+  color: Int,
+) {
+  require feeds_show(plan, feeds, frame), plan.wall.panel(id) == panel
+  require 0 <= column < panel.model.width, 0 <= row < panel.model.height, 0 <= color < colors
+
+  spec pixel = panel.frame_position(column, row)
+  claim sample_at(frame, plan.wall.width, pixel.0, pixel.1, color) is some(sample)
+    and sample < 1 << plan.depth
+
+  planning.chain_is_sent(plan, id.chain)
+  output = plan.routes.find_where(route => route.chains.has(id.chain)) else 0
+  chains = plan.routes[output].chains
+  slot = chains.find_where(chain => chain == id.chain) else 0
+  start = start_of(plan.wall, plan.depth, chains, slot, id.position)
+  prove shows_panel(plan, feeds[output], start, panel, frame)
+  prove plan.wall.frames(panel)
+
+  block = feeds[output][start..start + panel.model.block_size(plan.depth)]
+  led_fits_depth(block, panel.model, plan.depth, column, row, color)
 }

@@ -212,3 +212,81 @@ pub proof fn seen_is_a_difference(scan: Timetable, step: Int, plane: Int, shutte
   between_is_a_difference(scan, step, plane, opens - frame, closes - frame, scan.passes())
   later_passes_add_nothing(scan, step, plane, opens - frame, 0, scan.passes())
 }
+
+pub proof fn whole_frame_sees_every_tick(
+  scan: Timetable,
+  step: Int,
+  brightness: u16,
+  shutter: Shutter,
+  planes: Int,
+) {
+  require 0 <= step < scan.steps, 0 <= planes <= scan.depth
+  require camera.fits(shutter, scan.frame_ps), shutter.length_ps == scan.frame_ps
+  claim led_seen(scan, step, brightness, shutter, planes)
+    == Int(brightness) % (1 << planes) * scan.tick_ps
+
+  if planes > 0 {
+    top = planes - 1
+    whole_frame_sees_every_tick(scan, step, brightness, shutter, top)
+    seen_is_a_difference(scan, step, top, shutter)
+    timetable.frame_has_whole_plane(scan, step, top, shutter.opens_ps + shutter.length_ps)
+    one_more_bit(brightness, top)
+  }
+}
+
+proof fn one_more_bit(word: u16, place: Int) {
+  require 0 <= place < 16
+  claim Int(word) % (1 << (place + 1))
+    == Int(word) % (1 << place) + if light.bit(word, place) == 1 { 1 << place } else { 0 }
+}
+
+pub proof fn parts_add_up(
+  scan: Timetable,
+  step: Int,
+  brightness: u16,
+  whole: Shutter,
+  first: Shutter,
+  second: Shutter,
+  planes: Int,
+) {
+  require 0 <= step < scan.steps,
+    0 <= planes <= scan.depth,
+    is_cut(whole, first, second, scan.frame_ps)
+  claim led_seen(scan, step, brightness, whole, planes)
+    == led_seen(scan, step, brightness, first, planes)
+      + led_seen(scan, step, brightness, second, planes)
+
+  if planes > 0 {
+    parts_add_up(scan, step, brightness, whole, first, second, planes - 1)
+    parts_of_plane_add_up(scan, step, planes - 1, whole, first, second)
+  }
+}
+
+proof fn parts_of_plane_add_up(
+  scan: Timetable,
+  step: Int,
+  plane: Int,
+  whole: Shutter,
+  first: Shutter,
+  second: Shutter,
+) {
+  require 0 <= step < scan.steps,
+    0 <= plane < scan.depth,
+    is_cut(whole, first, second, scan.frame_ps)
+  claim plane_seen(scan, step, plane, whole)
+    == plane_seen(scan, step, plane, first) + plane_seen(scan, step, plane, second)
+
+  seen_is_a_difference(scan, step, plane, whole)
+  seen_is_a_difference(scan, step, plane, first)
+  seen_is_a_difference(scan, step, plane, second)
+
+  (cut, closes) = (first.opens_ps + first.length_ps, whole.opens_ps + whole.length_ps)
+  if cut < scan.frame_ps {
+    later_passes_add_nothing(scan, step, plane, cut - scan.frame_ps, 0, scan.passes())
+  } else {
+    prove second.opens_ps == cut - scan.frame_ps
+    timetable.frame_has_whole_plane(scan, step, plane, cut)
+    timetable.frame_has_whole_plane(scan, step, plane, closes)
+    later_passes_add_nothing(scan, step, plane, closes - 2 * scan.frame_ps, 0, scan.passes())
+  }
+}
