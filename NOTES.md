@@ -1,7 +1,9 @@
 # Notes
 
 ## Open questions about the spec
-None.
+- **Does any program take apart a `Wall` or a `Model` by naming every field?** Old programs are meant
+  to work unchanged, but each type now has a field more, so such a pattern needs a `..` to compile.
+  Building them, and reading their fields, needs no change.
 
 ## Rules that must always hold
 They hold at every refresh rate and dark time.

@@ -2,7 +2,8 @@
 
 A Stet package that cuts a frame into feeds for a wall of rotated LED panels. It divides the wall's
 chains among its outputs, checks their capacity, turns each frame into timed bit planes, and rebuilds
-a preview from the feeds. It does no input or output itself.
+a preview from the feeds. It also works out what a camera's shutter would see of them. It does no
+input or output itself.
 
 Add it to a project with `stet add PATH/TO/THIS/FOLDER crew/lightwall`, and then:
 
@@ -41,17 +42,64 @@ fn main() {
 demo/main.stet is a longer example, which draws what four turned panels are sent. Build and run it
 with `stet build demo/main.stet -o tmp/demo && tmp/demo`.
 
+## Checking a shutter
+
+A panel that's scanned once a frame has half its rows filmed black by a 180-degree shutter. Give the
+wall a `refresh_hz`, and it's scanned many times a frame. This crew checks that before it shoots:
+
+```stet
+import crew/lightwall { Chain, FrameRate, Model, Output, Panel, Shutter, Wall }
+
+fn main() {
+  model = Model { width: 176, height: 176, scan_steps: 22, shortest_hold_ns: 20, dark_time_ns: 500 }
+  for refresh_hz in [0, 3840] {
+    wall = Wall {
+      width: 176,
+      height: 176,
+      frame_rate: FrameRate { frames: 24_000, seconds: 1001 },
+      chains: [Chain { panels: [Panel { model, x: 0, y: 0 }] }],
+      outputs: [Output { bits_per_second: 1_000_000_000 }],
+      refresh_hz,
+    }
+
+    plan = lightwall.plan(wall, 16)
+    shutter = Shutter { opens_ps: 0, length_ps: plan.frame_ps() / 2 }  // 180 degrees.
+
+    // The nearer these two are, the more evenly the panel films.
+    banding = lightwall.banding(plan, 0, 0, shutter)
+    Console.print("{refresh_hz} Hz: white gets {banding.least_ps} to {banding.greatest_ps} ps")
+
+    // An exposure is what the camera gets of a real picture, with a time for each sample.
+    feeds = lightwall.convert(plan, List.filled(176 * 176 * 3, u16(1000)))
+    seen = lightwall.exposure(plan, feeds, shutter)
+    Console.print("  gray gets {seen[0]} ps at the top, and {seen[seen.size - 1]} at the bottom")
+  }
+}
+```
+
+```text
+0 Hz: white gets 0 to 1895272200 ps
+  gray gets 28920000 ps at the top, and 0 at the bottom
+3840 Hz: white gets 883889825 to 883980341 ps
+  gray gets 13551041 ps at the top, and 13487500 at the bottom
+```
+
 ## Calls
 
 | Call | What it does |
 |-|-|
 | `plan(wall, depth)` | Checks the wall, and divides its chains. The depth is 1 to 16 bits for each color. |
 | `plan.routes` | For each output, its `chains`, its feed's `size` and its `capacity`, in bytes a frame. |
-| `plan.hold_times_ps(chain, position)` | How many picoseconds that panel holds each plane. |
+| `plan.hold_times_ps(chain, position)` | How many picoseconds that panel holds each plane of a step, in a whole frame. |
+| `plan.passes()` | How many times each panel is scanned in a frame. |
+| `plan.frame_ps()` | A frame's length in picoseconds, rounded down. |
+| `plan.holds(chain, position, pass, step)` | That step's holds in order, each with its `plane`, `start_ps` and `length_ps`. |
 | `convert(plan, frame)` | Returns a feed for each output. |
 | `convert_into(plan, frame, edit feeds)` | The same, reusing the feeds' memory. If it fails, they're dark. |
 | `preview(plan, feeds)` | Returns the frame that the feeds would show, with black between panels. |
 | `preview_into(plan, feeds, edit frame)` | The same, reusing the frame's memory. If it fails, that's unchanged. |
+| `exposure(plan, feeds, shutter)` | For each sample, the picoseconds for which the shutter sees its LED lit, or 0 between panels. |
+| `banding(plan, chain, position, shutter)` | The `least_ps` and `greatest_ps` exposure among that panel's LEDs at full brightness. |
 
 A frame is `u16` samples: rows from the top, and red, green and blue for each pixel. A sample is a
 linear brightness below 2 to the power of the plan's depth. A brighter one is refused as
@@ -61,7 +109,13 @@ A panel's `x` and `y` are its top left corner as it hangs. Its `rotation` is `:u
 quarter turn clockwise, seen from the front), `:upside_down` or `:left`. A chain may mix models.
 src/wall.stet has each field and its range.
 
-The depth is limited by the outputs' capacity and by each panel's shortest hold. `plan` fails with:
+A shutter's `opens_ps` is from 0 to just under `plan.frame_ps()`, and its `length_ps` is from 0 to
+that whole length. Past the frame's end, it sees the same frame start again. Any other shutter fails
+with a `ShutterError`, `bad_opening(frame_ps)` or else `bad_length(frame_ps)`. After that check,
+`exposure` refuses feeds as `preview` does. A panel, pass or step that doesn't exist is a panic.
+
+The depth is limited by the outputs' capacity, and by each panel's shortest hold and dark time.
+`plan` fails with:
 
 | Failure | Meaning |
 |-|-|
@@ -77,13 +131,29 @@ A feed has no headers. From the outside in, it is:
 1. each chain of the output's route, in order;
 2. each panel of the chain, starting with the nearest;
 3. each scan step `s`, from 0;
-4. each plane `p`, from 0, which has bit `p` of each brightness and is held for `2^p` ticks;
+4. each plane `p`, from 0, which has bit `p` of each brightness and is held for `2^p` ticks in all;
 5. each row that the step lights: the panel's own rows `s`, `s + scan_steps` and so on;
 6. red, green and blue;
 7. a bit for each of the panel's own columns, starting with the lowest bit of the first byte.
 
-Zeros pad each line to whole bytes, and each step to the same number of rows. A panel's tick is the
-longest that lets it show every plane of every step in one frame.
+Zeros pad each line to whole bytes, and each step to the same number of rows. A feed is the same at
+any refresh rate, since panels repeat the planes themselves.
+
+## A panel's timetable
+
+A wall's `refresh_hz`, of up to 1,000,000, and a model's `dark_time_ns` are both 0 unless they're set.
+
+A frame is shown in N passes. N is the least power of two for which N times the frame rate reaches
+the refresh rate, but at most `2^(depth-1)`. So a shallow plan may refresh more slowly than was asked.
+
+Each pass, from 0, goes through all the scan steps in order. Each step begins with the dark time, and
+then holds its planes, lowest first, with no gaps:
+
+- If `2^p` is at least N, plane `p` is held in every pass, for `2^p / N` ticks.
+- Otherwise, with `g = N / 2^p`, it's held for one tick in passes `g/2`, `g/2 + g`, `g/2 + 2g` and so
+  on, and takes no time in the others.
+
+A panel's tick is the longest with which all this fits in the frame. What's left at the end is dark.
 
 ## Speed
 
@@ -103,13 +173,18 @@ A wall that's one huge panel uses just one core. Previews are slower where panel
 since some are then decoded twice. Panels under 8 LEDs wide, and sideways ones under 3 high, are
 reordered without vectors.
 
+An `exposure` of the first wall at 256 passes takes about 80 ms, or 240 ms on one core, and more
+passes take no longer. Its result is 200 MB, and it needs 80 MB more while it works. Each different
+model adds a little for each of its scan steps, as does a `banding`: under a microsecond.
+
 To time your machine, run `stet build bench/shoot.stet -o tmp/shoot && tmp/shoot`, which plays a shot
-of 480 frames on each wall. Add the argument `fresh` for the last two columns.
+of 480 frames on each wall. Add the argument `fresh` for the last two columns. Build
+test/full_size.stet in the same way to time exposures.
 
 ## What's proved
 
-These hold for every wall, depth, frame and feed, on any call that returns. They're proved of the
-tuned code itself, with its vectors, runs and bands.
+These hold for every wall, depth, refresh rate, dark time, frame, feed and shutter, on any call that
+returns. They're proved of the tuned code itself, with its vectors, runs and bands.
 
 **Converting**
 - Each LED's planes add up to exactly the brightness of the pixel at its own place, however its panel
@@ -129,9 +204,9 @@ tuned code itself, with its vectors, runs and bands.
   These hold because the search's division is checked on every call of `plan`.
 - A plan has every chain on exactly one output, and a route's `capacity` is the most that its output
   can send.
-- In a plan, each plane is held twice as long as the one before, none is too brief for its panel, and
-  all of a panel's steps fit in a frame, as they wouldn't with a longer tick. By those holds, an LED
-  is on for exactly its brightness in its own panel's ticks.
+- Over a frame, each plane is held twice as long as the one before. All of a panel's planes and dark
+  times fit in the frame, as they wouldn't with a longer tick. By those hold times, an LED is on for
+  exactly its brightness in its own panel's ticks.
 - After `too_deep`, no deeper depth fits, by any division of the chains or any tick. After
   `undrivable`, none fits at all. A depth that's reported is less than the one requested.
 - A layout is refused just when a panel overlaps another or sticks out of the frame, and the panels
@@ -141,6 +216,20 @@ tuned code itself, with its vectors, runs and bands.
   one.
 - If `plan` has succeeded at a depth, or reported it, it succeeds at that depth and at every
   shallower one, given the same `max_search_steps`.
+
+**Refreshing**
+- The passes, the frame's length and each step's holds are those of the timetable above.
+- A panel's holds never overlap, all end within the frame, and none is too brief for it. There's a
+  whole dark time before the first, and between those of any two steps.
+
+**Filming**
+- An exposure has, for each LED, the parts of its lit planes' holds that the shutter is open for, in
+  this frame and the next. It's 0 where there's no panel.
+- A shutter that's open for a whole frame sees each LED for its brightness times its panel's tick,
+  whenever it opens. Cutting any shutter in two gives exposures that add up to its own.
+- No LED of a panel is outside its banding at full brightness, and one is at each end of it.
+- A shutter is refused just when it's out of range, whatever the feeds. With a good shutter, feeds
+  are refused just when a preview would refuse them.
 
 The claims are in lightwall.stet and proved.stet, and on `Plan` in src/planning.stet. src/proofs/ has
 only the reasons, which a reader can skip.
@@ -154,17 +243,20 @@ code with a slow model and hand-worked cases that share none of them.
 |-|-|
 | A feed's layout, and the light that it gives | src/light.stet |
 | Which way each rotation turns, which pixels a panel covers, and a block's size | src/wall.stet |
+| A panel's timetable, and how much of it a shutter sees | src/timing.stet |
+| An exposure, a banding, and a shutter that's in range | The spec functions in src/exposing.stet and src/camera.stet |
 | That a depth fits | `can_drive` in src/planning.stet, and the spec functions in src/budget.stet |
 | That it fits with room to spare | `fits_easily` in src/planning.stet, and `is_roomy` in src/packing.stet |
 
-Nothing proves that `plan`, `convert` or `preview` returns without a panic. Indexes and sums that
-aren't proved safe are checked as the code runs.
+Nothing proves that `plan`, `holds`, `convert`, `preview`, `exposure` or `banding` returns without a
+panic. Indexes and sums that aren't proved safe are checked as the code runs.
 
 ## What's only tested
 
 - That the calls don't panic. A slow model of the panels plays random walls' feeds a bit at a time.
-  Those walls mix models and rotations, have gaps or none, and are cut into many runs and bands. A
-  script converts and previews 4K frames.
+  Those walls mix models and rotations, have gaps or none, and are cut into many runs and bands. It
+  also goes through their timetables a hold at a time, up to the longest frame and the most passes. A
+  script converts, previews and exposes 4K frames.
 - That a feed's padding is zeros.
 - That the search's divisions pass their check, and that it settles small walls without running out
   of steps. Small walls are compared with trying every division.
