@@ -54,13 +54,7 @@ pub fn plane_times(scan: Timetable, step: Int, shutter: Shutter) -> PlaneTimes {
   claim are_times_of(scan, step, shutter, result)
 
   var times = [0; deepest]
-  for plane in 0..scan.depth {
-    invariant every other in 0..deepest {
-      times[other] == if other < plane { timing.plane_seen(scan, step, other, shutter) } else { 0 }
-    }
-
-    times[plane] = seen_ps(scan, step, plane, shutter)
-  }
+  for plane in 0..scan.depth { times[plane] = seen_ps(scan, step, plane, shutter) }
 
   times
 }
@@ -98,6 +92,7 @@ pub fn banding(plan: Plan, model: Model, shutter: Shutter) -> Banding {
   scan = planning.timetable_of(plan, model)
   var least_ps = brightest_ps(scan, 0, shutter), greatest_ps = least_ps
   for step in 1..model.lit_steps() {
+    // So far, this is the banding of a panel with one row in each step before this one.
     invariant is_banding_of(scan, step, shutter, Banding { least_ps, greatest_ps })
 
     step_ps = brightest_ps(scan, step, shutter)

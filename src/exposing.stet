@@ -80,11 +80,7 @@ fn lit_ps(brightness: u16, times: PlaneTimes) -> Int {
   claim result == lit_in(brightness, times, deepest)
 
   var lit = 0
-  for plane in 0..deepest {
-    invariant lit == lit_in(brightness, times, plane)
-
-    lit += Int((brightness >> plane) & 1) * times[plane]
-  }
+  for plane in 0..deepest { lit += Int((brightness >> plane) & 1) * times[plane] }
 
   lit
 }
@@ -105,7 +101,6 @@ fn find_steps(plan: Plan, shutter: Shutter) -> Steps {
     invariant are_marked(plan.wall, firsts, of_pixel, chain, 0)
 
     for position, panel in cable.panels {
-      invariant have_times(plan, shutter, times, firsts)
       invariant are_marked(plan.wall, firsts, of_pixel, chain, position)
 
       if not firsts.has(panel.model) {
@@ -141,13 +136,11 @@ fn mark_steps(setup: Wall, panel: Panel, first: Int, edit of_pixel: [u32]) {
   claim only_panel_differs(setup.width, panel, old of_pixel, of_pixel)
 
   for row in 0..panel.model.height {
-    invariant is_marked(setup.width, panel, first, of_pixel, row, 0)
-    invariant only_panel_differs(setup.width, panel, old of_pixel, of_pixel)
-
     index = u32(first + row % panel.model.scan_steps)
     for column in 0..panel.model.width {
+      // Each LED has its own pixel, so marking one spoils none of those before it.
       invariant is_marked(setup.width, panel, first, of_pixel, row, column)
-      invariant only_panel_differs(setup.width, panel, old of_pixel, of_pixel)
+        and only_panel_differs(setup.width, panel, old of_pixel, of_pixel)
 
       spec before = of_pixel
       (x, y) = panel.frame_position(column, row)

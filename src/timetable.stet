@@ -114,9 +114,7 @@ fn Timetable.pass_at(self, time_ps: Int) -> Int {
 
   if @passes() == 1 or time_ps < @pass_start_ps(1) { return 0 }
   pass = min(1 + (time_ps - @pass_start_ps(1)) / (@steps * @step_ps(1)), @passes() - 1)
-  proof timing.later_passes_are_alike(self, 1)
   proof timing.later_passes_are_alike(self, pass)
-  proof timing.later_passes_are_alike(self, pass + 1)
   pass
 }
 

@@ -53,21 +53,6 @@ spec fn only_panel_differs(width: Int, panel: Panel, before: [u32], after: [u32]
   }
 }
 
-proof fn one_pixel_changes(before: [u32], after: [u32], width: Int, x: Int, y: Int, index: u32) {
-  require 0 <= x < width, 0 <= y * width + x < before.size
-  require after == before.with_item_at(y * width + x, index)
-  claim every other_x in 0..width {
-    every other_y in 0..wall.max_length {
-      index_at(after, width, other_x, other_y)
-        == if other_x == x and other_y == y {
-          index
-        } else {
-          index_at(before, width, other_x, other_y)
-        }
-    }
-  }
-}
-
 proof fn one_more_led_is_marked(
   setup: Wall,
   panel: Panel,
@@ -89,8 +74,6 @@ proof fn one_more_led_is_marked(
 
   claim is_marked(setup.width, panel, first, after, row, column + 1)
   claim only_panel_differs(setup.width, panel, before, after)
-
-  one_pixel_changes(before, after, setup.width, pixel.0, pixel.1, index)
 }
 
 // Each panel before this one is marked.
@@ -112,22 +95,6 @@ spec fn are_marked(
   }
 }
 
-proof fn other_panel_is_kept(
-  setup: Wall,
-  kept: Panel,
-  marked: Panel,
-  first: Int,
-  before: [u32],
-  after: [u32],
-) {
-  require setup.frames(kept),
-    wall.are_apart(kept, marked),
-    only_panel_differs(setup.width, marked, before, after)
-  claim if is_marked(setup.width, kept, first, before, kept.model.height, 0) {
-    is_marked(setup.width, kept, first, after, kept.model.height, 0)
-  }
-}
-
 proof fn one_more_is_marked(
   setup: Wall,
   id: PanelId,
@@ -142,18 +109,6 @@ proof fn one_more_is_marked(
   require firsts.get(panel.model) is some(own)
     and is_marked(setup.width, panel, own, after, panel.model.height, 0)
   claim are_marked(setup, firsts, after, id.chain, id.position + 1)
-
-  prove every other: PanelId {
-    if setup.panel(other) is some(kept)
-        and (other.chain < id.chain or (other.chain == id.chain and other.position < id.position)) {
-      firsts.get(kept.model) is some(first)
-        and is_marked(setup.width, kept, first, after, kept.model.height, 0)
-    }
-  } by {
-    if setup.panel(other) is some(found) {
-      other_panel_is_kept(setup, found, panel, firsts.get(found.model) else 0, before, after)
-    }
-  }
 }
 
 // The times of the model's steps are in the list, from the index `first` on.
@@ -321,16 +276,6 @@ proof fn samples_make_exposure(
 
   claim is_exposure_of(plan, picture, shutter, seen)
 
-  prove every x in 0..width {
-    every y in 0..plan.wall.height {
-      every color in 0..colors {
-        plan.wall.covers(x, y) or time_at(seen, width, x, y, color) == 0
-      }
-    }
-  } by {
-    sample_is_lit(plan.wall, picture, times, of_pixel, seen, x, y, color)
-  }
-
   prove every panel: Panel {
     every first: Int {
       if plan.wall.frames(panel)
@@ -415,7 +360,6 @@ pub proof fn samples_add_up(
 
   width = plan.wall.width
   (x, y, color) = (at / colors % width, at / colors / width, at % colors)
-  prove (y * width + x) * colors + color == at and y < plan.wall.height
   prove time_at(all, width, x, y, color) == all[at]
   prove time_at(early, width, x, y, color) == early[at]
   prove time_at(late, width, x, y, color) == late[at]
@@ -424,8 +368,6 @@ pub proof fn samples_add_up(
   } by {
     if plan.wall.panel(id) is some(found) {
       pixel_is_exposed(plan, picture, whole, all, id, found, x, y, color)
-      pixel_is_exposed(plan, picture, first, early, id, found, x, y, color)
-      pixel_is_exposed(plan, picture, second, late, id, found, x, y, color)
       if Timetable.of(plan.wall, plan.depth, found.model) is some(scan)
           and sample_at(picture, width, x, y, color) is some(brightness) {
         timing.parts_add_up(
@@ -471,10 +413,8 @@ pub proof fn whole_frame_sees_panel(
     if Timetable.of(plan.wall, plan.depth, panel.model) is some(scan) {
       (column, row) = light.led_at(panel, x, y)
       sample = sample_at(picture, width, x, y, color) else 0
-      pixel_is_exposed(plan, picture, shutter, seen, id, panel, x, y, color)
       timing.whole_frame_sees_every_tick(scan, row % scan.steps, sample, shutter, scan.depth)
       light.shown_sample_fits_depth(plan, feeds, picture, id, panel, column, row, color)
-      prove Int(sample) % (1 << scan.depth) == sample
     }
   }
 }

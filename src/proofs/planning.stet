@@ -94,7 +94,6 @@ proof fn shallower_is_slower(setup: Wall, depth: Depth, deeper: Depth) {
   claim can_time(setup, depth)
 
   (few, many) = (budget.passes(setup, depth), budget.passes(setup, deeper))
-  prove few <= many
   prove every model: Model {
     every tick: Int {
       if tick > 0 and budget.can_scan(model, setup.frame_rate, deeper, many, tick) {

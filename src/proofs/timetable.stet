@@ -13,7 +13,6 @@ proof fn share_grows(scan: Timetable, pass: Int, plane: Plane) {
   claim share(scan, pass + 1, plane)
       == share(scan, pass, plane) + timing.ticks_held(scan, pass, plane) by {
     cases scan.steady
-    cases plane
   }
 }
 
@@ -28,10 +27,6 @@ proof fn past_passes_count_whole(scan: Timetable, step: Int, plane: Plane, time:
     timing.hold_is_in_its_pass(scan, last, step, plane)
     past_passes_count_whole(scan, step, plane, time, last)
     share_grows(scan, last, plane)
-    prove timing.hold_length(scan, last, plane)
-      == timing.ticks_held(scan, last, plane) * scan.tick_ps
-  } else {
-    prove share(scan, 0, plane) == 0
   }
 }
 
@@ -41,5 +36,4 @@ pub proof fn frame_has_whole_plane(scan: Timetable, step: Int, plane: Plane, tim
 
   timing.passes_fit_frame(scan)
   past_passes_count_whole(scan, step, plane, time, scan.passes())
-  prove share(scan, scan.passes(), plane) == 1 << plane
 }

@@ -25,9 +25,7 @@ proof fn low_plane_has_its_turn(scan: Timetable, pass: Int, plane: Int) {
 proof fn multiple_is_odd_or_even(n: Int, power: Int) {
   require 0 <= n, 0 <= power < 16
   claim Int(n % (1 << power) == 0)
-      == Int(n % (1 << (power + 1)) == 0) + Int(n % (1 << (power + 1)) == 1 << power) by {
-    cases power
-  }
+    == Int(n % (1 << (power + 1)) == 0) + Int(n % (1 << (power + 1)) == 1 << power)
 }
 
 proof fn powers_divide(high: Int, low: Int) {
@@ -53,9 +51,7 @@ pub proof fn later_passes_are_alike(scan: Timetable, pass: Int) {
 
   if pass > 1 {
     later_passes_are_alike(scan, pass - 1)
-    steady_planes_double(scan, 1, scan.depth)
     steady_planes_double(scan, pass - 1, scan.depth)
-    prove step_ps(scan, pass - 1) == step_ps(scan, 1)
   }
 }
 
@@ -78,11 +74,8 @@ pub proof fn passes_fit_frame(scan: Timetable) {
   claim pass_start(scan, scan.passes()) <= scan.frame_ps
 
   later_passes_are_alike(scan, scan.passes())
-  steady_planes_double(scan, 0, scan.depth)
   if scan.passes() > 1 { steady_planes_double(scan, 1, scan.depth) }
   prove scan.passes() * (1 << (scan.depth - scan.steady)) == 1 << scan.depth
-  prove step_ps(scan, 0) + (scan.passes() - 1) * step_ps(scan, 1)
-    == scan.passes() * scan.dark_ps + ((1 << scan.depth) - 1) * scan.tick_ps
 }
 
 pub proof fn hold_is_in_its_step(scan: Timetable, pass: Int, step: Int, plane: Int) {
@@ -111,11 +104,7 @@ pub proof fn steps_are_in_order(
   require pass < later_pass or (pass == later_pass and step < later_step)
   claim step_start(scan, pass, step + 1) <= step_start(scan, later_pass, later_step)
 
-  if pass < later_pass {
-    step_is_in_its_pass(scan, pass, step)
-    passes_are_in_order(scan, pass + 1, later_pass)
-    step_is_in_its_pass(scan, later_pass, later_step)
-  }
+  if pass < later_pass { passes_are_in_order(scan, pass + 1, later_pass) }
 }
 
 pub proof fn step_is_in_frame(scan: Timetable, pass: Int, step: Int) {
@@ -123,7 +112,6 @@ pub proof fn step_is_in_frame(scan: Timetable, pass: Int, step: Int) {
   claim 0 <= step_start(scan, pass, step), step_start(scan, pass, step + 1) <= scan.frame_ps
 
   step_is_in_its_pass(scan, pass, step)
-  passes_are_in_order(scan, pass + 1, scan.passes())
   passes_fit_frame(scan)
 }
 
@@ -151,7 +139,6 @@ pub proof fn hold_is_in_its_pass(scan: Timetable, pass: Int, step: Int, plane: I
     <= pass_start(scan, pass + 1)
 
   hold_is_in_its_step(scan, pass, step, plane)
-  step_is_in_its_pass(scan, pass, step)
 }
 
 // How long a step has held a plane by this time, in the first so many passes.
@@ -177,7 +164,6 @@ pub proof fn later_passes_add_nothing(
   if begun < passes {
     later_passes_add_nothing(scan, step, plane, time, begun, passes - 1)
     passes_are_in_order(scan, begun, passes - 1)
-    hold_is_in_its_pass(scan, passes - 1, step, plane)
   }
 }
 
@@ -209,7 +195,6 @@ pub proof fn seen_is_a_difference(scan: Timetable, step: Int, plane: Int, shutte
 
   (opens, frame) = (shutter.opens_ps, scan.frame_ps)
   between_is_a_difference(scan, step, plane, opens, closes, scan.passes())
-  between_is_a_difference(scan, step, plane, opens - frame, closes - frame, scan.passes())
   later_passes_add_nothing(scan, step, plane, opens - frame, 0, scan.passes())
 }
 
