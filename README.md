@@ -173,7 +173,7 @@ A wall that's one huge panel uses just one core. Previews are slower where panel
 since some are then decoded twice. Panels under 8 LEDs wide, and sideways ones under 3 high, are
 reordered without vectors.
 
-An `exposure` of the first wall at 256 passes takes about 80 ms, or 240 ms on one core, and more
+An `exposure` of the first wall at 256 passes takes 75 to 115 ms, or 240 ms on one core, and more
 passes take no longer. Its result is 200 MB, and it needs 80 MB more while it works. Each different
 model adds a little for each of its scan steps, as does a `banding`: under a microsecond.
 
