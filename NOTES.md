@@ -1,12 +1,13 @@
 # Notes
 
 ## Open questions about the spec
-- **Does any program take apart a `Wall` or a `Model` by naming every field?** Old programs are meant
-  to work unchanged, but each type now has a field more, so such a pattern needs a `..` to compile.
-  Building them, and reading their fields, needs no change.
+- **What should a wall do when it's dimmed below a panel's shortest hold?** The ticket's dimmed tick
+  can be briefer than a panel can manage, or even 0, which would break rules 4 and 1. Those rules are
+  kept: `plan` refuses that depth, and reports the one that fits. So dimming can cost depth. The
+  ticket's real panel has 16 bits down to 75 percent, 15 at 50 percent and 13 at 10 percent.
 
 ## Rules that must always hold
-They hold at every refresh rate and dark time.
+They hold at every refresh rate, dark time and wall's brightness.
 
 1. The timed planes add up to each pixel's exact requested brightness.
 2. Every pixel lights at its own place in the picture, however its panel is hung.
@@ -17,9 +18,10 @@ They hold at every refresh rate and dark time.
 5. If the wall can't be driven at the requested depth, the depth that's reported does fit, and it's
    only called the deepest if it is. A wall that gets a plan at one depth gets one at each shallower.
 6. The preview shows what the feeds would put on the wall.
-7. Exposure is exact. A shutter that's open for a whole frame sees each LED for its brightness times
-   its panel's tick, whenever it opens. Cutting any shutter in two gives exposures that add up to its
-   own.
+7. Exposure is exact. A shutter that's open for a whole frame sees each LED for its sample times its
+   panel's dimmed tick, whenever it opens. Cutting any shutter in two gives exposures that add up to
+   its own.
+8. Dimming never moves the start of a hold.
 
 ## Other rules
 - The feeds' layout is our own, and follows no maker's protocol.
@@ -29,9 +31,11 @@ They hold at every refresh rate and dark time.
 - The search for a division of the chains has a limit, and may stay `undecided`.
 - A chain goes whole to one output. An output may carry several chains, one after another.
 - A panel's speed and its dark time limit the depth, as the outputs' capacity does. Each depth is
-  judged with its own number of passes.
-- A panel is dark at the start of each scan step of each pass, for its model's dark time, and never
-  between a step's planes. A step that lights no LED takes its time too.
+  judged with its own number of passes, and its own dimmed tick.
+- At a given depth, a dimmed wall has the passes, frame length, routes, feeds and previews that it has
+  at 100 percent.
+- A panel is dark at the start of each scan step of each pass, for its model's dark time. It's only
+  dark between a step's planes if the wall is dimmed. A step that lights no LED takes its time too.
 - Panels may leave gaps, but one that overlaps another or sticks out of the frame is refused.
 - A pixel that no panel shows is ignored, whatever its value.
 - A chain with no panels takes no data, but still needs an output.
