@@ -13,6 +13,7 @@ import ./src/wall as walls
 pub type Length = walls.Length
 pub type Coordinate = walls.Coordinate
 pub type Depth = walls.Depth
+pub type Percent = walls.Percent
 pub type Model = walls.Model
 pub type Rotation = walls.Rotation
 pub type Panel = walls.Panel

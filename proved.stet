@@ -182,8 +182,8 @@ pub proof fn steps_are_a_dark_time_apart(
   timing.steps_are_in_order(scan, pass, step, later_pass, later_step)
 }
 
-// A shutter that's open for a whole frame sees each LED for its brightness times its panel's tick,
-// whenever it opens. This returns the preview and the exposure.
+// A shutter that's open for a whole frame sees each LED for its sample times its panel's dimmed
+// tick, whenever it opens. This returns the preview and the exposure.
 pub fn film_whole_frame(
   plan: Plan,
   feeds: [List<u8>],

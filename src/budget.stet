@@ -1,6 +1,6 @@
 // Works out what fits in one frame: the bytes on an output, and the planes' times on a panel.
 
-import ./wall { Depth, FrameRate, Model, Output, Wall }
+import ./wall { Depth, FrameRate, Model, Output, Percent, Wall }
 
 const ps_per_second = 1_000_000_000_000
 const ps_per_ns = 1000
@@ -52,18 +52,25 @@ pub spec fn reaches_refresh(setup: Wall, passes: Int) -> Bool {
   passes * setup.frame_rate.frames >= setup.refresh_hz * setup.frame_rate.seconds
 }
 
-// Returns the tick, which is the picoseconds for which plane 0 is held. It is as long as the frame
-// allows. Returns none if the panel cannot light a plane so briefly.
-pub fn tick_ps(model: Model, rate: FrameRate, depth: Depth, passes: Passes = 1) -> Int? {
+// Returns the tick, which is the picoseconds for which plane 0 is held at 100 percent. It is as
+// long as the frame allows. Returns none if the panel cannot light a plane so briefly, once that's
+// dimmed.
+pub fn tick_ps(
+  model: Model,
+  rate: FrameRate,
+  depth: Depth,
+  passes: Passes = 1,
+  percent: Percent = 100,
+) -> Int? {
   claim if result is some(tick) {
-    can_hold(model, tick)
+    can_hold(model, tick * percent / 100)
       and can_scan(model, rate, depth, passes, tick)
       and not can_scan(model, rate, depth, passes, tick + 1)
   }
 
   claim if result is none {
     every tick: Int {
-      not (can_hold(model, tick) and can_scan(model, rate, depth, passes, tick))
+      not (can_hold(model, tick * percent / 100) and can_scan(model, rate, depth, passes, tick))
     }
   }
 
@@ -72,7 +79,16 @@ pub fn tick_ps(model: Model, rate: FrameRate, depth: Depth, passes: Passes = 1) 
 
   ticks_per_frame = model.scan_steps * full_brightness(depth)
   tick = (frame_ps(rate) - Int(dark_per_frame)) / ticks_per_frame
-  if tick > 0 and tick >= ps_per_ns * Int(model.shortest_hold_ns) { tick } else { none }
+  briefest = dimmed(tick, percent)
+  if briefest > 0 and briefest >= ps_per_ns * Int(model.shortest_hold_ns) { tick } else { none }
+}
+
+// The hundreds are scaled apart, since the longest tick times a percentage doesn't fit in an Int.
+pub fn dimmed(tick: Int, percent: Percent) -> Int {
+  proved require tick >= 0
+  claim result == tick * percent / 100
+
+  tick / 100 * percent + tick % 100 * percent / 100
 }
 
 pub fn dark_ps(model: Model) -> Size { ps_per_ns * Int(model.dark_time_ns) }

@@ -46,8 +46,13 @@ pub type Plan {
 
   claim every chain in @wall.chains {
     every panel in chain.panels {
-      budget.tick_ps(panel.model, @wall.frame_rate, @depth, budget.passes(@wall, @depth))
-        is not none
+      budget.tick_ps(
+        panel.model,
+        @wall.frame_rate,
+        @depth,
+        budget.passes(@wall, @depth),
+        @wall.brightness_percent,
+      ) is not none
     }
   }
 
@@ -59,9 +64,10 @@ spec fn times_sent(routes: [Route], chain: Int) -> Int {
   routes.sum(route => route.chains.count(each => each == chain))
 }
 
-// What it means for a depth to fit: each panel has a tick that suits it, and there's some way to
-// give each chain an output. This names neither the search nor the code that works out the limits.
-// It does name the number of passes, which the claims on `Plan.passes` settle.
+// What it means for a depth to fit: each panel has a tick that suits it once it's dimmed, and
+// there's some way to give each chain an output. This names neither the search nor the code that
+// works out the limits. It does name the number of passes, which the claims on `Plan.passes`
+// settle.
 pub spec fn can_drive(setup: Wall, depth: Depth) -> Bool {
   opaque
 
@@ -87,7 +93,7 @@ spec fn can_time(setup: Wall, depth: Depth) -> Bool {
   every chain in setup.chains {
     every panel in chain.panels {
       any tick: Int {
-        budget.can_hold(panel.model, tick)
+        budget.can_hold(panel.model, tick * setup.brightness_percent / 100)
           and budget.can_scan(
             panel.model,
             setup.frame_rate,
@@ -236,7 +242,9 @@ fn are_panels_fast_enough(setup: Wall, depth: Depth) -> Bool {
   passes = budget.passes(setup, depth)
   setup.chains.all(chain => {
     chain.panels.all(
-      panel => budget.tick_ps(panel.model, setup.frame_rate, depth, passes) is not none
+      panel => budget.tick_ps(
+        panel.model, setup.frame_rate, depth, passes, setup.brightness_percent,
+      ) is not none
     )
   })
 }
@@ -286,7 +294,7 @@ pub fn Plan.frame_ps(self) -> Int {
 }
 
 // The picoseconds for which a panel holds each plane of each scan step, starting with plane 0. Each
-// is the total for all the passes of a frame.
+// is the total for all the passes of a frame, at the wall's brightness.
 pub fn Plan.hold_times_ps(self, chain: Size, position: Size) -> List<Int> {
   require chain < @wall.chains.size, position < @wall.chains[chain].panels.size
   spec panel = @wall.chains[chain].panels[position]
@@ -294,12 +302,14 @@ pub fn Plan.hold_times_ps(self, chain: Size, position: Size) -> List<Int> {
   claim result.size == @depth
   claim every plane, hold in result { hold == result[0] * (1 << plane) }
   claim every hold in result { budget.can_hold(panel.model, hold) }
-  claim budget.can_scan(panel.model, @wall.frame_rate, @depth, @passes(), result[0])
 
-  // A shorter tick would keep every other rule, and dim the panel.
-  claim not budget.can_scan(panel.model, @wall.frame_rate, @depth, @passes(), result[0] + 1)
+  // What's dimmed is the longest tick that fits. A shorter one would keep every other rule.
+  spec full_tick = timetable_of(self, panel.model).tick_ps
+  claim result[0] == full_tick * @wall.brightness_percent / 100
+  claim budget.can_scan(panel.model, @wall.frame_rate, @depth, @passes(), full_tick)
+  claim not budget.can_scan(panel.model, @wall.frame_rate, @depth, @passes(), full_tick + 1)
 
-  tick = timetable_of(self, @wall.chains[chain].panels[position].model).tick_ps
+  tick = timetable_of(self, @wall.chains[chain].panels[position].model).dimmed_tick_ps
   List.filled_by(@depth, plane => tick * budget.hold_ticks(plane))
 }
 

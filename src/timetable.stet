@@ -18,22 +18,27 @@ pub type Timetable {
   // and each other pass has exactly one.
   pub readonly steady: Plane,
   pub readonly dark_ps: Size,
+  // Holds are spaced in ticks, and lit for as many dimmed ticks.
   pub readonly tick_ps: Int,
+  pub readonly dimmed_tick_ps: Int,
   pub readonly frame_ps: Int,
 }
-  claim @steady < @depth and @tick_ps > 0
+  claim @steady < @depth and 0 < @dimmed_tick_ps <= @tick_ps
   claim @steps * ((1 << @steady) * @dark_ps + ((1 << @depth) - 1) * @tick_ps) <= @frame_ps
 
-// Returns none if the model is too slow for this depth.
+// Returns none if the model is too slow for this depth, at the wall's brightness.
 pub fn Timetable.of(setup: Wall, depth: Depth, model: Model) -> Timetable? {
   claim never panics
 
+  percent = setup.brightness_percent
+  tick_ps = try budget.tick_ps(model, setup.frame_rate, depth, budget.passes(setup, depth), percent)
   Timetable {
     steps: model.scan_steps,
     depth,
     steady: budget.lowest_steady_plane(setup, depth),
     dark_ps: budget.dark_ps(model),
-    tick_ps: try budget.tick_ps(model, setup.frame_rate, depth, budget.passes(setup, depth)),
+    tick_ps,
+    dimmed_tick_ps: budget.dimmed(tick_ps, percent),
     frame_ps: budget.frame_ps(setup.frame_rate),
   }
 }
@@ -58,7 +63,7 @@ fn Timetable.hold(self, pass: Int, step: Int, plane: Plane) -> Hold {
   Hold {
     plane,
     start_ps: step_start + @dark_ps + below * @tick_ps,
-    length_ps: (@ticks_below(pass, plane + 1) - below) * @tick_ps,
+    length_ps: (@ticks_below(pass, plane + 1) - below) * @dimmed_tick_ps,
   }
 }
 
@@ -103,7 +108,7 @@ pub fn Timetable.held_by(self, step: Int, plane: Plane, time_ps: Int) -> Int {
   proof past_passes_count_whole(self, step, plane, time_ps, pass)
   proof timing.later_passes_add_nothing(self, step, plane, time_ps, pass + 1, @passes())
   hold = @hold(pass, step, plane)
-  @ticks_before(pass, plane) * @tick_ps + (time_ps - hold.start_ps).clamp(0, hold.length_ps)
+  @ticks_before(pass, plane) * @dimmed_tick_ps + (time_ps - hold.start_ps).clamp(0, hold.length_ps)
 }
 
 // The last pass that has started by this time, or else the first.

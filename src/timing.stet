@@ -30,7 +30,7 @@ pub spec fn ticks_below(scan: Timetable, pass: Int, plane: Int) -> Int {
   }
 }
 
-// A step is the dark time and then its planes, with no gaps.
+// A step is the dark time and then its planes' ticks, with no gaps. Dimming doesn't shorten it.
 pub spec fn step_ps(scan: Timetable, pass: Int) -> Int {
   scan.dark_ps + ticks_below(scan, pass, scan.depth) * scan.tick_ps
 }
@@ -61,7 +61,7 @@ pub spec fn hold_length(scan: Timetable, pass: Int, plane: Int) -> Int {
 
   claim result >= 0
 
-  ticks_held(scan, pass, plane) * scan.tick_ps
+  ticks_held(scan, pass, plane) * scan.dimmed_tick_ps
 }
 
 pub spec fn is_hold_of(scan: Timetable, pass: Int, step: Int, hold: Hold) -> Bool {

@@ -17,6 +17,9 @@ pub type Coordinate = Int where 0 <= it < max_length
 // The number of bits in each color's brightness, which is also the number of planes.
 pub type Depth = Int where 1 <= it <= deepest
 
+// How brightly a wall is lit, out of its full power.
+pub type Percent = Int where 1 <= it <= 100
+
 // A kind of panel, measured the right way up.
 pub data Model {
   width: Length,
@@ -56,6 +59,8 @@ pub data Wall {
   outputs: List<Output>,
   // How many times a second each panel should be scanned. It's always scanned once a frame or more.
   refresh_hz: Int where 0 <= it <= 1_000_000 = 0,
+  // Dims the whole wall, by ending each hold early. The frame's samples keep all their levels.
+  brightness_percent: Percent = 100,
 }
 
 // Names the panel `wall.chains[chain].panels[position]`.

@@ -132,6 +132,7 @@ test "the longest frame is exposed, with the fewest passes and with the most" {
   var rng = random.new(1), wall = small_wall(dark_time_ns: u32.max_value())
   wall.frame_rate = FrameRate { frames: 1, seconds: 1 << 20 }
   wall.refresh_hz = each(0, 1_000_000)
+  wall.brightness_percent = each(100, 99)
   plan = lightwall.plan(wall, each(1, 16))
   feeds = stage.any_feeds(plan, edit rng)
   latest = Shutter { opens_ps: plan.frame_ps() - 1, length_ps: plan.frame_ps() }

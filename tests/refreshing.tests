@@ -106,6 +106,7 @@ test "the longest frame is timed, with the fewest passes and with the most" {
     ..small_wall(dark_time_ns: u32.max_value()),
     frame_rate: slowest,
     refresh_hz: each(0, 1_000_000),
+    brightness_percent: each(100, 99),
   }
 
   expect_holds_as_scanned(lightwall.plan(wall, each(1, 16)), 0, 0)

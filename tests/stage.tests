@@ -98,7 +98,8 @@ fn cut_up(area: Area, levels: Int, edit rng: Rng, edit panels: List<Panel>) {
 }
 
 // Gives the wall a frame rate and a refresh rate of up to so many passes, and its panels one of two
-// dark times. It still fits at any depth, if it has no more than 9 steps to a panel.
+// dark times. Half the time, it's dimmed too. It still fits at any depth, if it has no more than 9
+// steps to a panel.
 pub fn with_any_timing(take wall: Wall, most_passes: Int, edit rng: Rng) -> Wall {
   rate = FrameRate { frames: 20_000 + rng.below(10_000), seconds: 1001 }
   wall.frame_rate = rate
@@ -109,6 +110,7 @@ pub fn with_any_timing(take wall: Wall, most_passes: Int, edit rng: Rng) -> Wall
     for edit panel in chain.panels { panel.model.dark_time_ns = dark_times[rng.below(2)] }
   }
 
+  if rng.below(2) == 0 { wall.brightness_percent = 1 + rng.below(99) }
   wall
 }
 
@@ -212,11 +214,16 @@ pub fn frame_ps(wall: Wall) -> Int {
 pub fn scan(plan: Plan, chain: Int, position: Int) -> List<List<List<Hold>>> {
   wall = plan.wall
   model = wall.chains[chain].panels[position].model
-  tick = plan.hold_times_ps(chain, position)[0]
 
   var count = 1
   while count * wall.frame_rate.frames < wall.refresh_hz * wall.frame_rate.seconds { count *= 2 }
   count = min(count, 1 << (plan.depth - 1))
+
+  dark = count * model.scan_steps * 1000 * Int(model.dark_time_ns)
+  tick = (frame_ps(wall) - dark) / (model.scan_steps * ((1 << plan.depth) - 1))
+  dimmed_tick = Int(i128(tick) * wall.brightness_percent / 100)
+  expect plan.hold_times_ps(chain, position)[0] == dimmed_tick
+  expect dimmed_tick >= max(1000 * Int(model.shortest_hold_ns), 1)
 
   var passes = List.filled(count, List.filled(model.scan_steps, List<Hold>())), now = 0
   for pass in 0..count {
@@ -226,7 +233,7 @@ pub fn scan(plan: Plan, chain: Int, position: Int) -> List<List<List<Hold>>> {
         gap = count / (1 << plane)
         ticks = if 1 << plane >= count { (1 << plane) / count } else { Int(pass % gap == gap / 2) }
         if ticks == 0 { continue }
-        passes[pass][step].push(Hold { plane, start_ps: now, length_ps: ticks * tick })
+        passes[pass][step].push(Hold { plane, start_ps: now, length_ps: ticks * dimmed_tick })
         now += ticks * tick
       }
     }

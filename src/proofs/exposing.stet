@@ -397,7 +397,8 @@ pub proof fn whole_frame_sees_panel(
   require light.feeds_show(plan, feeds, picture), is_exposure_of(plan, picture, shutter, seen)
   require camera.fits(shutter, plan.frame_ps()), shutter.length_ps == plan.frame_ps()
   require plan.wall.panel(id) == panel
-  require Timetable.of(plan.wall, plan.depth, panel.model) is some(own) and own.tick_ps == tick
+  require Timetable.of(plan.wall, plan.depth, panel.model) is some(own)
+    and own.dimmed_tick_ps == tick
 
   spec width = plan.wall.width
   claim every x in 0..width {

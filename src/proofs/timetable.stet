@@ -20,7 +20,7 @@ proof fn past_passes_count_whole(scan: Timetable, step: Int, plane: Plane, time:
   require 0 <= step < scan.steps, plane < scan.depth, 0 <= passes
   require passes == 0 or timing.pass_start(scan, passes) <= time
   claim timing.held_until(scan, step, plane, time, passes)
-    == share(scan, passes, plane) * scan.tick_ps
+    == share(scan, passes, plane) * scan.dimmed_tick_ps
 
   if passes > 0 {
     last = passes - 1
@@ -32,7 +32,8 @@ proof fn past_passes_count_whole(scan: Timetable, step: Int, plane: Plane, time:
 
 pub proof fn frame_has_whole_plane(scan: Timetable, step: Int, plane: Plane, time: Int) {
   require 0 <= step < scan.steps, plane < scan.depth, scan.frame_ps <= time
-  claim timing.held_until(scan, step, plane, time, scan.passes()) == (1 << plane) * scan.tick_ps
+  claim timing.held_until(scan, step, plane, time, scan.passes())
+    == (1 << plane) * scan.dimmed_tick_ps
 
   timing.passes_fit_frame(scan)
   past_passes_count_whole(scan, step, plane, time, scan.passes())

@@ -124,7 +124,7 @@ pub proof fn holds_fit_step(scan: Timetable, pass: Int, step: Int, holds: [Hold]
     hold_is_in_its_step(scan, pass, step, hold.plane)
   }
 
-  claim every hold in holds { hold.length_ps >= scan.tick_ps }
+  claim every hold in holds { hold.length_ps >= scan.dimmed_tick_ps }
   claim every j in 0..holds.size {
     every i in 0..j { holds[i].start_ps + holds[i].length_ps <= holds[j].start_ps }
   } by {
@@ -208,7 +208,7 @@ pub proof fn whole_frame_sees_every_tick(
   require 0 <= step < scan.steps, 0 <= planes <= scan.depth
   require camera.fits(shutter, scan.frame_ps), shutter.length_ps == scan.frame_ps
   claim led_seen(scan, step, brightness, shutter, planes)
-    == Int(brightness) % (1 << planes) * scan.tick_ps
+    == Int(brightness) % (1 << planes) * scan.dimmed_tick_ps
 
   if planes > 0 {
     top = planes - 1

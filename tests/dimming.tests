@@ -1,0 +1,124 @@
+import ../lightwall { Banding, Depth, Hold, Model, Panel, Percent, Plan, Shutter, Wall }
+import ./stage { film_wall, micro, small_wall }
+
+const small_frame: List<u16> = [7, 1, 2, 4, 5, 0]
+
+fn dimmed_plan(wall: Wall, brightness_percent: Percent, depth: Depth = 3) -> Plan {
+  lightwall.plan(Wall { ..wall, brightness_percent }, depth)
+}
+
+fn small_hold_times(percent: Percent) -> List<Int> {
+  plan = dimmed_plan(small_wall(), percent)
+  expect plan.passes() == 4 and plan.frame_ps() == 1000 * micro
+  plan.hold_times_ps(0, 0)
+}
+
+test small_hold_times {
+  100 => [60 * micro, 120 * micro, 240 * micro]
+  50  => [30 * micro, 60 * micro, 120 * micro]
+  1   => [600_000, 1_200_000, 2_400_000]
+}
+
+test "a wall is at 100 percent unless it's dimmed" { expect small_wall().brightness_percent == 100 }
+
+// Each hold's plane, and its start in microseconds.
+fn half_lit_holds(pass: Size, step: Size) -> List<(Int, Int)> {
+  holds = dimmed_plan(small_wall(), 50).holds(0, 0, pass, step)
+  expect holds.all(hold => hold.length_ps == 30 * micro and hold.start_ps % micro == 0)
+  holds.map(hold => (hold.plane, hold.start_ps / micro))
+}
+
+test half_lit_holds {
+  0, 0 => [(2, 20)]
+  0, 1 => [(2, 100)]
+  1, 0 => [(1, 180), (2, 240)]
+  1, 1 => [(1, 320), (2, 380)]
+  2, 0 => [(0, 460), (2, 520)]
+  2, 1 => [(0, 600), (2, 660)]
+  3, 0 => [(1, 740), (2, 800)]
+  3, 1 => [(1, 880), (2, 940)]
+}
+
+test "dimming changes neither a feed nor its preview" {
+  plan = dimmed_plan(small_wall(), 50)
+  feeds = lightwall.convert(plan, small_frame)
+  expect feeds == lightwall.convert(lightwall.plan(small_wall(), 3), small_frame)
+  expect lightwall.preview(plan, feeds) == small_frame
+}
+
+// The exposure, and then the least and the greatest of the banding. All times are microseconds.
+fn half_lit_film(opens: Int, length: Int) -> (List<Int>, Int, Int) {
+  plan = dimmed_plan(small_wall(), 50)
+  shutter = Shutter { opens_ps: opens * micro, length_ps: length * micro }
+  seen = lightwall.exposure(plan, lightwall.convert(plan, small_frame), shutter)
+  Banding { least_ps, greatest_ps } = lightwall.banding(plan, 0, 0, shutter)
+  expect (seen + [least_ps, greatest_ps]).all(time => time % micro == 0)
+  (seen.map(time => time / micro), least_ps / micro, greatest_ps / micro)
+}
+
+test half_lit_film {
+  0, 1000  => ([210, 30, 60, 120, 150, 0], 210, 210)
+  0, 500   => ([120, 30, 30, 60, 60, 0], 90, 120)
+  500, 500 => ([90, 0, 30, 60, 90, 0], 90, 120)
+  900, 150 => ([30, 0, 0, 30, 30, 0], 30, 40)
+  50, 50   => ([0, 0, 0, 0, 0, 0], 0, 0)
+}
+
+test "a hold of several ticks is lit from its start, for as many dimmed ticks" {
+  wall = Wall { ..small_wall(), refresh_hz: 0 }
+  expect lightwall.plan(wall, 3).hold_times_ps(0, 0)[0] == 68_571_428
+
+  plan = dimmed_plan(wall, 50)
+  expect plan.holds(0, 0, 0, 0) == [
+    Hold { plane: 0, start_ps: 20_000_000, length_ps: 34_285_714 },
+    Hold { plane: 1, start_ps: 88_571_428, length_ps: 68_571_428 },
+    Hold { plane: 2, start_ps: 225_714_284, length_ps: 137_142_856 },
+  ]
+  expect plan.holds(0, 0, 0, 1)[0].start_ps == 519_999_996
+}
+
+fn two_model_wall(second_shortest_hold_ns: u32 = 0) -> Wall {
+  var wall = Wall { ..small_wall(), width: 2 }
+  model = Model { width: 1, height: 2, scan_steps: 1, shortest_hold_ns: second_shortest_hold_ns }
+  wall.chains[0].panels.push(Panel { model, x: 1, y: 0 })
+  wall
+}
+
+test "each model's own tick is dimmed, and rounded down" {
+  plan = dimmed_plan(two_model_wall(), 33)
+  expect plan.hold_times_ps(0, 0)[0] == 19_800_000
+  expect plan.hold_times_ps(0, 1)[0] == 47_142_856
+
+  feeds = lightwall.convert(plan, List.filled(12, u16(7)))
+  shutter = Shutter { opens_ps: 123 * micro, length_ps: 1000 * micro }
+  row = List.filled(3, 138_600_000) + List.filled(3, 329_999_992)
+  expect lightwall.exposure(plan, feeds, shutter) == row + row
+}
+
+test "a real panel is dimmed" {
+  plan = dimmed_plan(film_wall(3840, 500), 90, 16)
+  expect plan.hold_times_ps(0, 0)[0] == 24_277
+  expect plan.hold_times_ps(0, 0)[15] == 795_508_736
+  expect lightwall.banding(plan, 0, 0, Shutter { opens_ps: 0, length_ps: 20_854_166_666 })
+    == Banding { least_ps: 795_484_459, greatest_ps: 795_569_579 }
+}
+
+test "a depth is refused if a dimmed tick is briefer than a panel can manage" {
+  expect dimmed_plan(small_wall(shortest_hold_ns: 30_000), 50).depth == 3
+  expect dimmed_plan(small_wall(shortest_hold_ns: 30_001), 50) fails :too_deep(2)
+  expect dimmed_plan(two_model_wall(47_143), 33) fails :too_deep(2)
+  expect dimmed_plan(small_wall(shortest_hold_ns: 4800), 1) fails :too_deep(1)
+  expect dimmed_plan(small_wall(shortest_hold_ns: 4801), 1) fails :undrivable
+
+  real = film_wall(3840, 500)
+  expect dimmed_plan(real, 75, 16).depth == 16
+  expect dimmed_plan(real, each(74, 50), 16) fails :too_deep(15)
+  expect dimmed_plan(real, 10, 16) fails :too_deep(13)
+}
+
+test "a depth is refused if a dimmed tick rounds down to no time at all" {
+  // Its tick at a depth of 16 is 14 ps.
+  wall = Wall { ..small_wall(dark_time_ns: 499_050), refresh_hz: 0 }
+  expect dimmed_plan(wall, 8, 16).hold_times_ps(0, 0)[0] == 1
+  expect dimmed_plan(wall, 7, 16) fails :too_deep(15)
+}
