@@ -6,7 +6,7 @@ import ./budget
 import ./packing { Packing }
 import ./timetable { Hold, Timetable }
 import ./timing
-import ./wall { Depth, LayoutError, Model, Panel, Wall, deepest }
+import ./wall { Depth, LayoutError, Model, Panel, Percent, Wall, deepest }
 
 // What one output sends for each frame.
 pub data Route {
@@ -71,7 +71,8 @@ spec fn times_sent(routes: [Route], chain: Int) -> Int {
 pub spec fn can_drive(setup: Wall, depth: Depth) -> Bool {
   opaque
 
-  can_time(setup, depth) and any output_of: List<Int> { can_carry(setup, depth, output_of) }
+  can_time(setup, depth, setup.brightness_percent)
+    and any output_of: List<Int> { can_carry(setup, depth, output_of) }
 }
 
 pub spec fn none_fit_beyond(setup: Wall, depth: Int) -> Bool {
@@ -80,20 +81,20 @@ pub spec fn none_fit_beyond(setup: Wall, depth: Int) -> Bool {
 
 // The panels are fast enough, and the outputs are far enough from full that no search is needed.
 pub spec fn fits_easily(setup: Wall, depth: Depth) -> Bool {
-  can_time(setup, depth)
+  can_time(setup, depth, setup.brightness_percent)
     and packing.is_roomy(
       setup.chains.map(chain => wall.size_of(chain.panels, depth)),
       setup.outputs.map(output => budget.capacity(output, setup.frame_rate)),
     )
 }
 
-spec fn can_time(setup: Wall, depth: Depth) -> Bool {
+spec fn can_time(setup: Wall, depth: Depth, percent: Percent) -> Bool {
   opaque
 
   every chain in setup.chains {
     every panel in chain.panels {
       any tick: Int {
-        budget.can_hold(panel.model, tick * setup.brightness_percent / 100)
+        budget.can_hold(panel.model, tick * percent / 100)
           and budget.can_scan(
             panel.model,
             setup.frame_rate,
@@ -161,25 +162,69 @@ pub fn new_plan(take setup: Wall, depth: Depth, max_search_steps: Int) -> Plan
   claim if fails DepthError.undrivable { none_fit_beyond(old setup, 0) }
   claim if fails DepthError.undecided(some(fits)) { can_drive(old setup, fits) }
 
-  // A depth that's reported is less than was asked for, and the chains can be divided at it.
+  // A depth that's reported is less than was asked for, and asking for it gets a plan.
   claim if fails DepthError.too_deep(fits) {
-    fits < depth
-      and divide(old setup, fits, max_search_steps) is :packed(_)
-      and divide(old setup, fits + 1, max_search_steps) is :impossible
+    fits < depth and gets_plan(old setup, fits, max_search_steps)
   }
 
   claim if fails DepthError.undecided(some(fits)) {
-    fits < depth and divide(old setup, fits, max_search_steps) is :packed(_)
+    fits < depth and gets_plan(old setup, fits, max_search_steps)
   }
 
-  // A wall is refused just when no division is found, at this depth or a deeper one.
-  claim if wall.is_laid_out(old setup) {
-    succeeds == any deeper: Depth {
-      deeper >= depth and divide(old setup, deeper, max_search_steps) is :packed(_)
-    }
-  }
+  claim if wall.is_laid_out(old setup) { succeeds == gets_plan(old setup, depth, max_search_steps) }
 
   wall.check_layout(setup)
+  timed = deepest_timed(setup, depth) else fail DepthError.undrivable
+  plan = route_chains(setup, timed, max_search_steps)
+  if timed < depth { fail DepthError.too_deep(timed) }
+  plan
+}
+
+// The panels are fast enough for this depth or a deeper one, and a division is found for one too.
+spec fn gets_plan(setup: Wall, depth: Depth, max_search_steps: Int) -> Bool {
+  (any deeper: Depth {
+    deeper >= depth and can_time(setup, deeper, setup.brightness_percent)
+  }) and is_divided(setup, depth, max_search_steps)
+}
+
+spec fn is_divided(setup: Wall, depth: Depth, max_search_steps: Int) -> Bool {
+  any deeper: Depth {
+    deeper >= depth and is_packed(setup, deeper, max_search_steps)
+  }
+}
+
+spec fn is_packed(setup: Wall, depth: Depth, max_search_steps: Int) -> Bool {
+  can_time(setup, depth, 100) and divide(setup, depth, max_search_steps) is :packed(_)
+}
+
+// The greatest depth, up to this one, that the panels are fast enough for once they're dimmed.
+fn deepest_timed(setup: Wall, depth: Depth) -> Depth? {
+  for tried in reverse 1..depth + 1 {
+    if are_panels_fast_enough(setup, tried, setup.brightness_percent) { return tried }
+  }
+
+  none
+}
+
+// Searches just as it would at 100 percent, so that dimming never changes the routes. They may come
+// from the division for a depth that dimming rules out.
+fn route_chains(take setup: Wall, depth: Depth, max_search_steps: Int) -> Plan fails DepthError {
+  proved require can_time(setup, depth, setup.brightness_percent), wall.is_laid_out(setup)
+  claim succeeds == is_divided(old setup, depth, max_search_steps)
+  claim if succeeds {
+    result.depth == depth and result.wall == old setup and can_drive(old setup, depth)
+  }
+
+  claim if fails DepthError.too_deep(fits) { none_fit_beyond(old setup, fits) }
+  claim if fails DepthError.undrivable { none_fit_beyond(old setup, 0) }
+  claim if fails DepthError.too_deep(fits) {
+    fits < depth and can_drive(old setup, fits) and is_divided(old setup, fits, max_search_steps)
+  }
+
+  claim if fails DepthError.undecided(some(fits)) {
+    fits < depth and can_drive(old setup, fits) and is_divided(old setup, fits, max_search_steps)
+  }
+
   requested = divide(setup, depth, max_search_steps)
   if requested is :packed(output_of) { return Plan.of(setup, depth, output_of) }
 
@@ -192,14 +237,21 @@ pub fn new_plan(take setup: Wall, depth: Depth, max_search_steps: Int) -> Plan
 
     // The first division that's found is the deepest that any request could get.
     invariant every deeper: Depth {
-      deeper < tried or divide(setup, deeper, max_search_steps) is not :packed(_)
+      deeper < tried or not is_packed(setup, deeper, max_search_steps)
     }
 
-    division = if tried == depth { copy requested } else { divide(setup, tried, max_search_steps) }
+    division = if tried == depth {
+      copy requested
+    } else if are_panels_fast_enough(setup, tried, 100) {
+      divide(setup, tried, max_search_steps)
+    } else {
+      Packing.impossible
+    }
+
     match division {
       :packed(output_of) => {
         // A depth that's only reported has its division checked too.
-        proof shallower_is_slower(setup, min(tried, depth), tried)
+        proof shallower_is_slower(setup, min(tried, depth), depth)
         plan = Plan.of(setup, min(tried, depth), output_of)
         if tried > depth { return plan }
         fail if is_next_ruled_out {
@@ -222,9 +274,7 @@ pub fn new_plan(take setup: Wall, depth: Depth, max_search_steps: Int) -> Plan
 fn divide(setup: Wall, depth: Depth, max_steps: Int) -> Packing {
   claim if result is :impossible { not can_drive(setup, depth) }
   claim if fits_easily(setup, depth) { result is :packed(_) }
-  claim if result is :packed(_) { can_time(setup, depth) }
 
-  if not are_panels_fast_enough(setup, depth) { return :impossible }
   sizes = setup.chains.map(chain => chain.size(depth))
   capacities = setup.outputs.map(output => budget.capacity(output, setup.frame_rate))
   prove every output_of: List<Int> {
@@ -236,15 +286,13 @@ fn divide(setup: Wall, depth: Depth, max_steps: Int) -> Packing {
   packing.pack(sizes, capacities, max_steps)
 }
 
-fn are_panels_fast_enough(setup: Wall, depth: Depth) -> Bool {
-  claim result == can_time(setup, depth)
+fn are_panels_fast_enough(setup: Wall, depth: Depth, percent: Percent) -> Bool {
+  claim result == can_time(setup, depth, percent)
 
   passes = budget.passes(setup, depth)
   setup.chains.all(chain => {
     chain.panels.all(
-      panel => budget.tick_ps(
-        panel.model, setup.frame_rate, depth, passes, setup.brightness_percent,
-      ) is not none
+      panel => budget.tick_ps(panel.model, setup.frame_rate, depth, passes, percent) is not none
     )
   })
 }
@@ -253,7 +301,8 @@ fn are_panels_fast_enough(setup: Wall, depth: Depth) -> Bool {
 // output.
 fn Plan.of(take setup: Wall, depth: Depth, output_of: [Int]) -> Plan {
   require output_of.size == setup.chains.size
-  proved require are_panels_fast_enough(setup, depth), wall.is_laid_out(setup)
+  proved require are_panels_fast_enough(setup, depth, setup.brightness_percent),
+    wall.is_laid_out(setup)
   claim result.depth == depth and result.wall == old setup
   claim can_drive(old setup, depth)
 

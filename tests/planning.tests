@@ -1,5 +1,6 @@
 import sim
-import ../lightwall { Chain, Depth, FrameRate, Model, Output, Panel, PanelId, Wall }
+import ../lightwall { Chain, Depth, FrameRate, Model, Output, Panel, PanelId, Percent, Wall }
+import ./stage
 
 // Each of its planes takes 3 bytes.
 const strip = Model { width: 8, height: 1, scan_steps: 1, shortest_hold_ns: 0 }
@@ -76,16 +77,46 @@ test "a depth isn't called the deepest if the search gave up on the next" {
   expect lightwall.plan(tight, 1, max_search_steps: 0) fails :undecided(none)
 }
 
-test "a wall that can be planned at one depth can be at the one below" {
-  // The search runs out of steps at a depth of 14, but not at 15.
+// The search runs out of steps at a depth of 14, but not at 15.
+fn awkward_wall(model: Model = strip) -> Wall {
   kinds = [333, 344, 377, 406, 408, 424, 436, 463, 498, 513, 527, 530, 544, 545, 559, 566]
   counts = [8, 4, 3, 2, 3, 3, 4, 7, 6, 3, 4, 2, 6, 5, 4, 9]
   lengths = List.filled_by(kinds.size, kind => List.filled(counts[kind], kinds[kind])).flatten()
   capacities = List.filled_by(28, output => 3 * 12_553 * (1 + output % 2))
-  wall = Wall { ..wall_of(lengths, capacities), width: 8 * 566 }
+  Wall { ..wall_of(lengths, capacities, model), width: 8 * 566 }
+}
+
+test "a wall that can be planned at one depth can be at the one below" {
+  wall = awkward_wall()
+  panels = wall.chains.sum(chain => chain.panels.size)
   expect lightwall.plan(wall, 15).depth == 15
   plan = lightwall.plan(wall, 14)
-  expect plan.depth == 14 and plan.routes.sum(route => route.size) == 3 * 14 * lengths.sum()
+  expect plan.depth == 14 and plan.routes.sum(route => route.size) == 3 * 14 * panels
+}
+
+test "dimming keeps the routes that were found at a depth which it rules out" {
+  // The tick is 610 ns at a depth of 15, and 1,220 ns at 14.
+  wall = awkward_wall(Model { ..strip, shortest_hold_ns: 600 })
+  dimmed = Wall { ..wall, brightness_percent: 50 }
+  expect lightwall.plan(dimmed, 14).routes == lightwall.plan(wall, 14).routes
+  expect lightwall.plan(dimmed, 15) fails :too_deep(14)
+}
+
+test "a depth that dimming rules out isn't left undecided" {
+  // The tick is 78 us at a depth of 8, and 39 us at 9.
+  wall = wall_of([3, 3, 2, 2, 2], [180, 180], Model { ..strip, shortest_hold_ns: 19_000 })
+  at = [50, 25, 1].map(brightness_percent => Wall { ..wall, brightness_percent })
+  expect lightwall.plan(at[0], 10, max_search_steps: 0) fails :undecided(some(8))
+  expect lightwall.plan(at[1], 10, max_search_steps: 0) fails :too_deep(8)
+  expect lightwall.plan(at[2], 10, max_search_steps: 0) fails :too_deep(3)
+
+  tight = wall_of([3, 3, 2, 2, 2], [18, 18], Model { ..strip, shortest_hold_ns: 200_001 })
+  expect lightwall.plan(tight, 1, max_search_steps: 0) fails :undecided(none)
+  expect lightwall.plan(
+    Wall { ..tight, brightness_percent: 1 },
+    1,
+    max_search_steps: 0,
+  ) fails :undrivable
 }
 
 // The largest panel for its area, and the slowest frames. An output sends so many of its 16-bit
@@ -159,4 +190,34 @@ test "a plan is sound, and a refusal has the deepest depth that fits" (depth: De
     expect route.size == route.chains.sum(chain => 3 * lengths[chain] * plan.depth)
     expect route.size <= capacities[output] and route.capacity == capacities[output]
   }
+}
+
+test "a dimmed wall has the routes of 100 percent, or else the deepest depth that fits" (
+  depth: Depth,
+  percent: Percent,
+) {
+  lengths = List.filled_by(Sim.below(6), _ => 1 + Sim.below(5))
+  capacities = List.filled_by(1 + Sim.below(3), _ => Sim.below(600))
+  hold_ns = Sim.below(1 << Sim.below(25))
+  wall = wall_of(lengths, capacities, Model { ..strip, shortest_hold_ns: u32(hold_ns) })
+  dimmed = Wall { ..wall, brightness_percent: percent }
+
+  var deepest = deepest_by_trial(lengths, capacities)
+  while deepest > 0 and not lengths.is_empty() {
+    tick = stage.frame_ps(wall) / ((1 << deepest) - 1)
+    if tick * percent / 100 >= 1000 * hold_ns { break }
+    deepest -= 1
+  }
+
+  if deepest == 0 {
+    expect lightwall.plan(dimmed, depth) fails :undrivable
+    return
+  }
+
+  if deepest < depth {
+    expect lightwall.plan(dimmed, depth) fails :too_deep(fits) and fits == deepest
+  }
+
+  usable = min(depth, deepest)
+  expect lightwall.plan(dimmed, usable).routes == lightwall.plan(wall, usable).routes
 }

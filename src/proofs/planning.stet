@@ -90,8 +90,8 @@ proof fn deeper_feeds_are_larger(
 
 // A shallower depth has no more passes, and so no more dark times. The same tick does for it.
 proof fn shallower_is_slower(setup: Wall, depth: Depth, deeper: Depth) {
-  require depth <= deeper, can_time(setup, deeper)
-  claim can_time(setup, depth)
+  require depth <= deeper, can_time(setup, deeper, setup.brightness_percent)
+  claim can_time(setup, depth, setup.brightness_percent)
 
   (few, many) = (budget.passes(setup, depth), budget.passes(setup, deeper))
   prove every model: Model {
