@@ -210,7 +210,8 @@ pub fn film_whole_frame(
   shutter = Shutter { opens_ps, length_ps: plan.frame_ps() }
   picture = lightwall.preview(plan, feeds)
   seen = lightwall.exposure(plan, feeds, shutter)
-  proof exposing.whole_frame_sees_panel(plan, feeds, picture, shutter, seen, id, panel, tick)
+  spec dimmed_tick = planning.timetable_of(plan, panel.model).dimmed_tick_ps
+  proof exposing.whole_frame_sees_panel(plan, feeds, picture, shutter, seen, id, panel, dimmed_tick)
   (picture, seen)
 }
 

@@ -174,6 +174,7 @@ pub fn new_plan(take setup: Wall, depth: Depth, max_search_steps: Int) -> Plan
   claim if wall.is_laid_out(old setup) { succeeds == gets_plan(old setup, depth, max_search_steps) }
 
   wall.check_layout(setup)
+  proof deeper_is_quicker(setup, depth)
   timed = deepest_timed(setup, depth) else fail DepthError.undrivable
   plan = route_chains(setup, timed, max_search_steps)
   if timed < depth { fail DepthError.too_deep(timed) }
@@ -199,7 +200,18 @@ spec fn is_packed(setup: Wall, depth: Depth, max_search_steps: Int) -> Bool {
 
 // The greatest depth, up to this one, that the panels are fast enough for once they're dimmed.
 fn deepest_timed(setup: Wall, depth: Depth) -> Depth? {
+  spec percent = setup.brightness_percent
+  claim if result is some(timed) { timed <= depth and can_time(setup, timed, percent) }
+  claim result == depth or every deeper: Depth {
+    (result is some(timed) and deeper <= timed) or not can_time(setup, deeper, percent)
+  }
+
+  proof deeper_is_quicker(setup, depth)
   for tried in reverse 1..depth + 1 {
+    invariant every missed: Depth {
+      missed < tried or missed > depth or not can_time(setup, missed, percent)
+    }
+
     if are_panels_fast_enough(setup, tried, setup.brightness_percent) { return tried }
   }
 

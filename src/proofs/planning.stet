@@ -103,6 +103,15 @@ proof fn shallower_is_slower(setup: Wall, depth: Depth, deeper: Depth) {
   }
 }
 
+proof fn deeper_is_quicker(setup: Wall, depth: Depth) {
+  spec percent = setup.brightness_percent
+  claim every deeper: Depth {
+    if deeper >= depth and can_time(setup, deeper, percent) { can_time(setup, depth, percent) }
+  } by {
+    shallower_is_slower(setup, depth, deeper)
+  }
+}
+
 proof fn shallower_is_easier(setup: Wall, depth: Depth, deeper: Depth) {
   require depth <= deeper, can_drive(setup, deeper)
   claim can_drive(setup, depth)
