@@ -182,6 +182,48 @@ pub proof fn steps_are_a_dark_time_apart(
   timing.steps_are_in_order(scan, pass, step, later_pass, later_step)
 }
 
+// Two plans that differ only in brightness have the same passes and frame. Each hold of either is
+// in the other, where it starts at the same time and lasts as many of that plan's dimmed ticks.
+pub proof fn dimming_moves_no_hold(
+  plan: Plan,
+  other: Plan,
+  chain: Size,
+  position: Size,
+  pass: Size,
+  step: Size,
+) {
+  require other.depth == plan.depth,
+    other.wall == Wall { ..plan.wall, brightness_percent: other.wall.brightness_percent }
+  require chain < plan.wall.chains.size, position < plan.wall.chains[chain].panels.size
+
+  spec model = plan.wall.chains[chain].panels[position].model
+
+  require pass < plan.passes(), step < model.scan_steps
+
+  spec scan = planning.timetable_of(plan, model)
+  spec other_scan = planning.timetable_of(other, model)
+  claim other.passes() == plan.passes() and other.frame_ps() == plan.frame_ps()
+  claim if plan.holds(chain, position, pass, step) returns holds
+      and other.holds(chain, position, pass, step) returns other_holds {
+    every hold in holds {
+      any twin in other_holds {
+        twin.plane == hold.plane
+          and twin.start_ps == hold.start_ps
+          and twin.length_ps == hold.length_ps / scan.dimmed_tick_ps * other_scan.dimmed_tick_ps
+      }
+    }
+  }
+
+  timing.holds_have_twins(
+    scan,
+    other_scan,
+    pass,
+    step,
+    plan.holds(chain, position, pass, step),
+    other.holds(chain, position, pass, step),
+  )
+}
+
 // A shutter that's open for a whole frame sees each LED for its sample times its panel's dimmed
 // tick, whenever it opens. This returns the preview and the exposure.
 pub fn film_whole_frame(

@@ -388,6 +388,7 @@ pub fn Plan.holds(self, chain: Size, position: Size, pass: Size, step: Size) -> 
 // that.
 pub fn timetable_of(plan: Plan, model: Model) -> Timetable {
   claim result.steps == model.scan_steps and result.dark_ps == 1000 * model.dark_time_ns
+  claim result.dimmed_tick_ps == result.tick_ps * plan.wall.brightness_percent / 100
   claim result.depth == plan.depth
     and result.passes() == plan.passes()
     and result.frame_ps == plan.frame_ps()

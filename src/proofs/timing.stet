@@ -275,3 +275,61 @@ proof fn parts_of_plane_add_up(
     later_passes_add_nothing(scan, step, plane, closes - 2 * scan.frame_ps, 0, scan.passes())
   }
 }
+
+// The timetables differ in nothing but their dimmed ticks.
+pub spec fn are_spaced_alike(scan: Timetable, other: Timetable) -> Bool {
+  scan.steps == other.steps
+    and scan.depth == other.depth
+    and scan.steady == other.steady
+    and scan.dark_ps == other.dark_ps
+    and scan.tick_ps == other.tick_ps
+}
+
+proof fn ticks_ignore_dimming(scan: Timetable, other: Timetable, pass: Int, plane: Int) {
+  require are_spaced_alike(scan, other)
+  claim ticks_held(scan, pass, plane) == ticks_held(other, pass, plane)
+  claim ticks_below(scan, pass, plane) == ticks_below(other, pass, plane)
+
+  if plane > 0 { ticks_ignore_dimming(scan, other, pass, plane - 1) }
+}
+
+proof fn passes_ignore_dimming(scan: Timetable, other: Timetable, pass: Int) {
+  require are_spaced_alike(scan, other)
+  claim step_ps(scan, pass) == step_ps(other, pass)
+  claim pass_start(scan, pass) == pass_start(other, pass)
+
+  ticks_ignore_dimming(scan, other, pass, scan.depth)
+  if pass > 0 { passes_ignore_dimming(scan, other, pass - 1) }
+}
+
+proof fn hold_ignores_dimming(scan: Timetable, other: Timetable, pass: Int, step: Int, plane: Int) {
+  require are_spaced_alike(scan, other)
+  claim hold_start(other, pass, step, plane) == hold_start(scan, pass, step, plane)
+  claim hold_length(other, pass, plane)
+    == hold_length(scan, pass, plane) / scan.dimmed_tick_ps * other.dimmed_tick_ps
+  claim (hold_length(other, pass, plane) == 0) == (hold_length(scan, pass, plane) == 0)
+
+  ticks_ignore_dimming(scan, other, pass, plane)
+  passes_ignore_dimming(scan, other, pass)
+}
+
+pub proof fn holds_have_twins(
+  scan: Timetable,
+  other: Timetable,
+  pass: Int,
+  step: Int,
+  holds: [Hold],
+  other_holds: [Hold],
+) {
+  require are_spaced_alike(scan, other)
+  require are_holds_of(scan, pass, step, holds), are_holds_of(other, pass, step, other_holds)
+  claim every hold in holds {
+    any twin in other_holds {
+      twin.plane == hold.plane
+        and twin.start_ps == hold.start_ps
+        and twin.length_ps == hold.length_ps / scan.dimmed_tick_ps * other.dimmed_tick_ps
+    }
+  } by {
+    hold_ignores_dimming(scan, other, pass, step, hold.plane)
+  }
+}
