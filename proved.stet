@@ -27,6 +27,21 @@ pub fn asking_for_less_works(wall: Wall, depth: Depth, less: Depth, steps: Size)
   true
 }
 
+// A wall that gets a plan when it's dimmed gets one at 100 percent, which sends the same chains on
+// each output.
+pub fn dimming_keeps_routes(wall: Wall, depth: Depth, steps: Size) -> ProofOnly<Bool> {
+  claim result
+
+  undimmed = Wall { ..wall, brightness_percent: 100 }
+  proof planning.search_ignores_dimming(wall, undimmed, steps)
+  dimmed = lightwall.plan(wall, depth, steps) catch _ { return proof_only(true) }
+  full = lightwall.plan(undimmed, depth, steps) catch _ { return proof_only(false) }
+  proof_only(
+    dimmed.routes.size == full.routes.size
+      and every output, route in dimmed.routes { route.chains == full.routes[output].chains },
+  )
+}
+
 // Nothing of a picture is lost or moved on its way to the wall, and no light is added.
 pub fn round_trip(plan: Plan, frame: [u16]) -> List<u16> fails FrameError | FeedError {
   spec width = plan.wall.width

@@ -172,6 +172,7 @@ pub fn new_plan(take setup: Wall, depth: Depth, max_search_steps: Int) -> Plan
   }
 
   claim if wall.is_laid_out(old setup) { succeeds == gets_plan(old setup, depth, max_search_steps) }
+  claim if succeeds { are_found(old setup, depth, max_search_steps, result.routes) }
 
   wall.check_layout(setup)
   proof deeper_is_quicker(setup, depth)
@@ -223,6 +224,7 @@ fn deepest_timed(setup: Wall, depth: Depth) -> Depth? {
 fn route_chains(take setup: Wall, depth: Depth, max_search_steps: Int) -> Plan fails DepthError {
   proved require can_time(setup, depth, setup.brightness_percent), wall.is_laid_out(setup)
   claim succeeds == is_divided(old setup, depth, max_search_steps)
+  claim if succeeds { are_found(old setup, depth, max_search_steps, result.routes) }
   claim if succeeds {
     result.depth == depth and result.wall == old setup and can_drive(old setup, depth)
   }
@@ -317,12 +319,14 @@ fn Plan.of(take setup: Wall, depth: Depth, output_of: [Int]) -> Plan {
     wall.is_laid_out(setup)
   claim result.depth == depth and result.wall == old setup
   claim can_drive(old setup, depth)
+  claim follow(result.routes, output_of, output_of.size)
 
   var routes = setup.outputs.map(output => {
     Route { chains: [], size: 0, capacity: budget.capacity(output, setup.frame_rate) }
   })
 
   for index, chain in setup.chains {
+    invariant follow(routes, output_of, index)
     invariant every other: Int { times_sent(routes, other) == Int(0 <= other < index) }
     invariant every output, route in routes {
       route.size == bytes_given(setup, depth, output_of, output, index)

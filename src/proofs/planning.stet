@@ -140,3 +140,36 @@ proof fn deeper_is_harder(setup: Wall, depth: Depth) {
     shallower_is_easier(setup, depth, deeper)
   }
 }
+
+// Each route has the chains that the division gives it, out of the first `count`.
+spec fn follow(routes: [Route], output_of: [Int], count: Int) -> Bool {
+  every output, route in routes { route.chains == chains_given(output_of, output, count) }
+}
+
+spec fn chains_given(output_of: [Int], output: Int, count: Int) -> [Int] {
+  if count <= 0 { return [] }
+  last = count - 1
+  before = chains_given(output_of, output, last)
+  if output_of.get(last) == output { before + [last] } else { before }
+}
+
+// The routes follow the division for this depth, or if none is found, the deepest that is.
+spec fn are_found(setup: Wall, depth: Depth, steps: Int, routes: [Route]) -> Bool {
+  any used: Depth {
+    is_packed(setup, used, steps)
+      and (used == depth
+        or (not is_packed(setup, depth, steps)
+          and every deeper: Depth { deeper <= used or not is_packed(setup, deeper, steps) }))
+      and divide(setup, used, steps) is :packed(output_of)
+      and follow(routes, output_of, output_of.size)
+  }
+}
+
+pub proof fn search_ignores_dimming(setup: Wall, full: Wall, steps: Int) {
+  require full == Wall { ..setup, brightness_percent: 100 }
+  claim wall.is_laid_out(full) == wall.is_laid_out(setup)
+  claim every depth: Depth { can_time(full, depth, 100) == can_time(setup, depth, 100) }
+  claim every depth: Depth {
+    if divide(full, depth, steps) returns a and divide(setup, depth, steps) returns b { a == b }
+  }
+}
