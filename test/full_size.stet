@@ -2,7 +2,9 @@
 // the preview has every sample and that exposures add up, and prints the best times. Build it to
 // get times that mean anything. Its argument is how many frames to time.
 import random
-import ../lightwall { Chain, Depth, FrameRate, Model, Output, Panel, Rotation, Shutter, Wall }
+import ../lightwall {
+  Chain, Depth, FrameRate, Model, Output, Panel, Percent, Rotation, Shutter, Wall,
+}
 
 const width = 3872
 const height = 2112
@@ -51,9 +53,9 @@ fn drive(side: Int, rotation: Rotation, depth: Depth, frame: [u16], repeats: Int
 }
 
 // Films two halves of a frame at 256 passes, of which the second runs into the next frame.
-fn film(side: Int, rotation: Rotation, depth: Depth, frame: [u16], repeats: Int) {
-  plan =
-    lightwall.plan(Wall { ..backdrop(side, rotation, dark_time_ns: 500), refresh_hz: 3840 }, depth)
+fn film(side: Int, rotation: Rotation, depth: Depth, percent: Percent, frame: [u16], repeats: Int) {
+  wall = backdrop(side, rotation, dark_time_ns: 500)
+  plan = lightwall.plan(Wall { ..wall, refresh_hz: 3840, brightness_percent: percent }, depth)
   feeds = lightwall.convert(plan, frame)
   first = Shutter { opens_ps: plan.frame_ps() / 3, length_ps: plan.frame_ps() / 2 }
   second = Shutter {
@@ -70,7 +72,7 @@ fn film(side: Int, rotation: Rotation, depth: Depth, frame: [u16], repeats: Int)
   }
 
   Console.print(
-    "{side} LEDs, {depth} bits, {rotation}, {plan.passes()} passes: exposure {exposing}"
+    "{side} LEDs, {depth} bits, {rotation}, {plan.passes()} passes, {percent}%: exposure {exposing}"
   )
 }
 
@@ -85,7 +87,9 @@ fn main() {
     frame = List.filled_by(3 * width * height, _ => u16(rng.below(1 << depth)))
     for side in [176, 32] {
       for rotation in Rotation.all { drive(side, rotation, depth, frame, repeats) }
-      film(side, if depth == 16 { :right } else { :upright }, depth, frame, repeats)
+      for percent in [100, 75] {
+        film(side, if depth == 16 { :right } else { :upright }, depth, percent, frame, repeats)
+      }
     }
   }
 }

@@ -1,3 +1,4 @@
+import random
 import ../lightwall { Banding, Depth, Hold, Model, Panel, Percent, Plan, Shutter, Wall }
 import ./stage { film_wall, micro, small_wall }
 
@@ -121,4 +122,19 @@ test "a depth is refused if a dimmed tick rounds down to no time at all" {
   wall = Wall { ..small_wall(dark_time_ns: 499_050), refresh_hz: 0 }
   expect dimmed_plan(wall, 8, 16).hold_times_ps(0, 0)[0] == 1
   expect dimmed_plan(wall, 7, 16) fails :too_deep(15)
+}
+
+test "any wall has the feeds and the preview of 100 percent" (
+  seed: u64,
+  depth: Depth,
+  percent: Percent,
+) {
+  var rng = random.new(seed)
+  wall = stage.with_any_timing(stage.any_wall(edit rng), 128, edit rng)
+  (dimmed, full) = (dimmed_plan(wall, percent, depth), dimmed_plan(wall, 100, depth))
+  frame = stage.any_frame(wall, depth, edit rng)
+  expect lightwall.convert(dimmed, frame) == lightwall.convert(full, frame)
+
+  feeds = stage.any_feeds(full, edit rng)
+  expect lightwall.preview(dimmed, feeds) == lightwall.preview(full, feeds)
 }
