@@ -84,13 +84,56 @@ fn main() {
   gray gets 13551041 ps at the top, and 13487500 at the bottom
 ```
 
+## Dimming a wall
+
+Give the wall a `brightness_percent`, from 1 to 100. It's 100 unless it's set. Each hold then starts
+when it did, and ends early. At a given depth, the passes, the frame's length, the routes, the feeds
+and the previews are as at 100 percent, so the frame's samples need no scaling.
+
+**Dimming can cost depth,** since no hold may be briefer than its panel's `shortest_hold_ns`, or take
+no time at all. `plan` then fails with `too_deep` and the depth that fits, or with `undrivable`. Once
+a panel is at its limit, each halving of the brightness costs about a bit:
+
+```stet
+import crew/lightwall { Chain, DepthError, FrameRate, Model, Output, Panel, Wall }
+
+fn main() {
+  model = Model { width: 176, height: 176, scan_steps: 22, shortest_hold_ns: 20, dark_time_ns: 500 }
+  for brightness_percent in [100, 75, 50, 10] {
+    wall = Wall {
+      width: 176,
+      height: 176,
+      frame_rate: FrameRate { frames: 24_000, seconds: 1001 },
+      chains: [Chain { panels: [Panel { model, x: 0, y: 0 }] }],
+      outputs: [Output { bits_per_second: 1_000_000_000 }],
+      refresh_hz: 3840,
+      brightness_percent,
+    }
+
+    plan = lightwall.plan(wall, 16) catch DepthError(:too_deep(depth) | :undecided(some(depth))) {
+      lightwall.plan(wall, depth)
+    }
+
+    white_ps = plan.hold_times_ps(0, 0).sum()
+    Console.print("{brightness_percent}%: depth {plan.depth}, white is lit for {white_ps} ps")
+  }
+}
+```
+
+```text
+100%: depth 16, white is lit for 1767806625 ps
+75%: depth 16, white is lit for 1325838585 ps
+50%: depth 15, white is lit for 883889825 ps
+10%: depth 13, white is lit for 176778162 ps
+```
+
 ## Calls
 
 | Call | What it does |
 |-|-|
 | `plan(wall, depth)` | Checks the wall, and divides its chains. The depth is 1 to 16 bits for each color. |
 | `plan.routes` | For each output, its `chains`, its feed's `size` and its `capacity`, in bytes a frame. |
-| `plan.hold_times_ps(chain, position)` | How many picoseconds that panel holds each plane of a step, in a whole frame. |
+| `plan.hold_times_ps(chain, position)` | How many picoseconds that panel holds each plane of a step, in a whole frame, once dimmed. |
 | `plan.passes()` | How many times each panel is scanned in a frame. |
 | `plan.frame_ps()` | A frame's length in picoseconds, rounded down. |
 | `plan.holds(chain, position, pass, step)` | That step's holds in order, each with its `plane`, `start_ps` and `length_ps`. |
@@ -114,8 +157,8 @@ that whole length. Past the frame's end, it sees the same frame start again. Any
 with a `ShutterError`, `bad_opening(frame_ps)` or else `bad_length(frame_ps)`. After that check,
 `exposure` refuses feeds as `preview` does. A panel, pass or step that doesn't exist is a panic.
 
-The depth is limited by the outputs' capacity, and by each panel's shortest hold and dark time.
-`plan` fails with:
+The depth is limited by the outputs' capacity, by each panel's shortest hold and dark time, and by
+the wall's brightness. `plan` fails with:
 
 | Failure | Meaning |
 |-|-|
@@ -137,7 +180,7 @@ A feed has no headers. From the outside in, it is:
 7. a bit for each of the panel's own columns, starting with the lowest bit of the first byte.
 
 Zeros pad each line to whole bytes, and each step to the same number of rows. A feed is the same at
-any refresh rate, since panels repeat the planes themselves.
+any refresh rate and wall's brightness, since panels repeat and time the planes themselves.
 
 ## A panel's timetable
 
@@ -147,13 +190,17 @@ A frame is shown in N passes. N is the least power of two for which N times the 
 the refresh rate, but at most `2^(depth-1)`. So a shallow plan may refresh more slowly than was asked.
 
 Each pass, from 0, goes through all the scan steps in order. Each step begins with the dark time, and
-then holds its planes, lowest first, with no gaps:
+then holds its planes, lowest first, with no gaps at 100 percent:
 
 - If `2^p` is at least N, plane `p` is held in every pass, for `2^p / N` ticks.
 - Otherwise, with `g = N / 2^p`, it's held for one tick in passes `g/2`, `g/2 + g`, `g/2 + 2g` and so
   on, and takes no time in the others.
 
 A panel's tick is the longest with which all this fits in the frame. What's left at the end is dark.
+
+Its dimmed tick is that tick times `brightness_percent`, divided by 100 and rounded down to a whole
+picosecond. Each hold starts as above, and lasts as many dimmed ticks as it has ticks. The panel is
+dark for the time that this frees.
 
 ## Speed
 
@@ -183,8 +230,8 @@ test/full_size.stet in the same way to time exposures.
 
 ## What's proved
 
-These hold for every wall, depth, refresh rate, dark time, frame, feed and shutter, on any call that
-returns. They're proved of the tuned code itself, with its vectors, runs and bands.
+These hold for every wall, depth, refresh rate, dark time, brightness, frame, feed and shutter, on any
+call that returns. They're proved of the tuned code itself, with its vectors, runs and bands.
 
 **Converting**
 - Each LED's planes add up to exactly the brightness of the pixel at its own place, however its panel
@@ -205,8 +252,8 @@ returns. They're proved of the tuned code itself, with its vectors, runs and ban
 - A plan has every chain on exactly one output, and a route's `capacity` is the most that its output
   can send.
 - Over a frame, each plane is held twice as long as the one before. All of a panel's planes and dark
-  times fit in the frame, as they wouldn't with a longer tick. By those hold times, an LED is on for
-  exactly its brightness in its own panel's ticks.
+  times fit in the frame, as they wouldn't with a longer tick. The hold times are in that tick,
+  dimmed. By them, an LED is on for exactly its brightness in its own panel's dimmed ticks.
 - After `too_deep`, no deeper depth fits, by any division of the chains or any tick. After
   `undrivable`, none fits at all. A depth that's reported is less than the one requested.
 - A layout is refused just when a panel overlaps another or sticks out of the frame, and the panels
@@ -222,10 +269,16 @@ returns. They're proved of the tuned code itself, with its vectors, runs and ban
 - A panel's holds never overlap, all end within the frame, and none is too brief for it. There's a
   whole dark time before the first, and between those of any two steps.
 
+**Dimming**
+- At a given depth, dimming changes neither the passes nor the frame's length. It adds no hold, drops
+  none and moves the start of none, and each lasts as many dimmed ticks as it did ticks.
+- A wall that gets a plan when it's dimmed gets one at 100 percent, with the same chains on each output
+  in the same order.
+
 **Filming**
 - An exposure has, for each LED, the parts of its lit planes' holds that the shutter is open for, in
   this frame and the next. It's 0 where there's no panel.
-- A shutter that's open for a whole frame sees each LED for its brightness times its panel's tick,
+- A shutter that's open for a whole frame sees each LED for its sample times its panel's dimmed tick,
   whenever it opens. Cutting any shutter in two gives exposures that add up to its own.
 - No LED of a panel is outside its banding at full brightness, and one is at each end of it.
 - A shutter is refused just when it's out of range, whatever the feeds. With a good shutter, feeds
@@ -258,6 +311,7 @@ panic. Indexes and sums that aren't proved safe are checked as the code runs.
   also goes through their timetables a hold at a time, up to the longest frame and the most passes. A
   script converts, previews and exposes 4K frames.
 - That a feed's padding is zeros.
+- That a dimmed wall's feeds and previews equal those at 100 percent, byte for byte.
 - That the search's divisions pass their check, and that it settles small walls without running out
   of steps. Small walls are compared with trying every division.
 - Which pixel is named when several are too bright.
