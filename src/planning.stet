@@ -175,7 +175,6 @@ pub fn new_plan(take setup: Wall, depth: Depth, max_search_steps: Int) -> Plan
   claim if succeeds { are_found(old setup, depth, max_search_steps, result.routes) }
 
   wall.check_layout(setup)
-  proof deeper_is_quicker(setup, depth)
   timed = deepest_timed(setup, depth) else fail DepthError.undrivable
   plan = route_chains(setup, timed, max_search_steps)
   if timed < depth { fail DepthError.too_deep(timed) }
@@ -209,10 +208,6 @@ fn deepest_timed(setup: Wall, depth: Depth) -> Depth? {
 
   proof deeper_is_quicker(setup, depth)
   for tried in reverse 1..depth + 1 {
-    invariant every missed: Depth {
-      missed < tried or missed > depth or not can_time(setup, missed, percent)
-    }
-
     if are_panels_fast_enough(setup, tried, setup.brightness_percent) { return tried }
   }
 

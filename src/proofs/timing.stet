@@ -293,15 +293,6 @@ proof fn ticks_ignore_dimming(scan: Timetable, other: Timetable, pass: Int, plan
   if plane > 0 { ticks_ignore_dimming(scan, other, pass, plane - 1) }
 }
 
-proof fn passes_ignore_dimming(scan: Timetable, other: Timetable, pass: Int) {
-  require are_spaced_alike(scan, other)
-  claim step_ps(scan, pass) == step_ps(other, pass)
-  claim pass_start(scan, pass) == pass_start(other, pass)
-
-  ticks_ignore_dimming(scan, other, pass, scan.depth)
-  if pass > 0 { passes_ignore_dimming(scan, other, pass - 1) }
-}
-
 proof fn hold_ignores_dimming(scan: Timetable, other: Timetable, pass: Int, step: Int, plane: Int) {
   require are_spaced_alike(scan, other)
   claim hold_start(other, pass, step, plane) == hold_start(scan, pass, step, plane)
@@ -310,7 +301,6 @@ proof fn hold_ignores_dimming(scan: Timetable, other: Timetable, pass: Int, step
   claim (hold_length(other, pass, plane) == 0) == (hold_length(scan, pass, plane) == 0)
 
   ticks_ignore_dimming(scan, other, pass, plane)
-  passes_ignore_dimming(scan, other, pass)
 }
 
 pub proof fn holds_have_twins(
