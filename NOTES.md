@@ -32,8 +32,6 @@ They hold at every refresh rate, dark time and wall's brightness.
 - A chain goes whole to one output. An output may carry several chains, one after another.
 - A panel's speed and its dark time limit the depth, as the outputs' capacity does. Each depth is
   judged with its own number of passes, and its own dimmed tick.
-- At a given depth, a dimmed wall has the passes, frame length, routes, feeds and previews that it has
-  at 100 percent.
 - A panel is dark at the start of each scan step of each pass, for its model's dark time. It's only
   dark between a step's planes if the wall is dimmed. A step that lights no LED takes its time too.
 - Panels may leave gaps, but one that overlaps another or sticks out of the frame is refused.
