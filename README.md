@@ -164,7 +164,7 @@ the wall's brightness. `plan` fails with:
 |-|-|
 | `too_deep(depth)` | This is the deepest that fits. |
 | `undrivable` | Not even a depth of 1 fits. |
-| `undecided(depth?)` | This depth, if any, fits. The search for a division at the next one was cut short, as can happen when chains of many sizes nearly fill the outputs, so catch it along with `too_deep`. A larger `max_search_steps` may settle it. |
+| `undecided(depth?)` | This depth, if any, fits. The search for a division at the next one was cut short, as can happen when chains of several sizes nearly fill the outputs, so catch it along with `too_deep`. A larger `max_search_steps` may settle it. |
 | `off_frame(panel)`, `overlap(panel, panel)` | The layout is wrong. |
 
 ## A feed's layout
@@ -231,56 +231,64 @@ test/full_size.stet in the same way to time exposures.
 ## What's proved
 
 These hold for every wall, depth, refresh rate, dark time, brightness, frame, feed and shutter, on any
-call that returns. They're proved of the tuned code itself, with its vectors, runs and bands.
+call that returns. They're proved of the fast code itself, which uses vectors and every core. Where a
+rule is "checked on every call", the code tests its own answer, and would panic if it were wrong.
 
 **Converting**
 - Each LED's planes add up to exactly the brightness of the pixel at its own place, however its panel
   is hung, and whatever reused feeds held before.
 - No feed is longer than its output can send in one frame.
-- A frame is only refused if it has the wrong size, or if the pixel that's named is behind a panel
-  and too bright. That pixel is checked on every such call. Every feed is then dark.
+- A frame is only refused if it has the wrong size, or if a panel shows a pixel that's too bright.
+  That the pixel named is too bright is checked on every call.
+- When `convert_into` refuses a frame, it leaves every feed dark.
 
 **Previewing**
 - For any bytes, the preview has the brightness that each LED would show, and is black where there's
   no panel, whatever a reused frame held before.
 - So the preview of a frame's feeds is that frame, wherever there's a panel.
-- Feeds are refused just when their count or one's size is wrong, and the frame is then unchanged.
+- Feeds are refused just when there are too many or too few, or one has the wrong size. A reused frame
+  is then unchanged.
 
 **Planning**
+
+A depth *fits* if every panel is fast enough for it at the wall's brightness, and the chains can be
+divided whole among the outputs without overloading one.
+
 - No plan gives an output more than it can send in one frame, and a depth that's reported does fit.
-  These hold because the search's division is checked on every call of `plan`.
+  For both, the outputs' loads are checked on every call.
 - A plan has every chain on exactly one output, and a route's `capacity` is the most that its output
   can send.
-- Over a frame, each plane is held twice as long as the one before. All of a panel's planes and dark
-  times fit in the frame, as they wouldn't with a longer tick. The hold times are in that tick,
-  dimmed. By them, an LED is on for exactly its brightness in its own panel's dimmed ticks.
+- A panel's tick is the longest with which all its planes and dark times fit in the frame.
+- Over a frame, plane 0 is held for one dimmed tick, and each other plane for twice as long as the one
+  before. So an LED is on for exactly its sample times its panel's dimmed tick.
 - After `too_deep`, no deeper depth fits, by any division of the chains or any tick. After
   `undrivable`, none fits at all. A depth that's reported is less than the one requested.
-- A layout is refused just when a panel overlaps another or sticks out of the frame, and the panels
-  that are named do.
-- A wall with a good layout that fits gets a plan, or else `undecided`. It always gets a plan if the
-  outputs' total capacity is enough for all the chains, and for the largest again on each output but
-  one.
+- A layout is refused just when a panel overlaps another or sticks out of the frame. The failure names
+  panels that are at fault.
+- If the layout is good and the depth fits, `plan` succeeds, unless its search gives up with
+  `undecided`. It never gives up on such a wall if there's room to spare: with n outputs, enough in all
+  for every chain and n - 1 more of the largest.
 - If `plan` has succeeded at a depth, or reported it, it succeeds at that depth and at every
   shallower one, given the same `max_search_steps`.
 
 **Refreshing**
-- The passes, the frame's length and each step's holds are those of the timetable above.
-- A panel's holds never overlap, all end within the frame, and none is too brief for it. There's a
-  whole dark time before the first, and between those of any two steps.
+- The passes, the frame's length and each step's holds are those of the timetable above. So a plan
+  reaches `refresh_hz`, unless that would take more than `2^(depth-1)` passes.
+- A panel's holds never overlap, all end within the frame, and none is briefer than its
+  `shortest_hold_ns`. There's a whole dark time before the first, and between those of any two steps.
 
 **Dimming**
 - At a given depth, dimming changes neither the passes nor the frame's length. It adds no hold, drops
-  none and moves the start of none, and each lasts as many dimmed ticks as it did ticks.
+  none and moves the start of none. A hold of n ticks at 100 percent lasts n dimmed ticks.
 - A wall that gets a plan when it's dimmed gets one at 100 percent, with the same chains on each output
   in the same order.
 
 **Filming**
-- An exposure has, for each LED, the parts of its lit planes' holds that the shutter is open for, in
-  this frame and the next. It's 0 where there's no panel.
+- An exposure is the time for which each LED is lit while the shutter is open, even if it stays open
+  past the frame's end. It's 0 where there's no panel.
 - A shutter that's open for a whole frame sees each LED for its sample times its panel's dimmed tick,
   whenever it opens. Cutting any shutter in two gives exposures that add up to its own.
-- No LED of a panel is outside its banding at full brightness, and one is at each end of it.
+- A banding is exactly the least and the greatest exposure among a panel's LEDs, when it shows white.
 - A shutter is refused just when it's out of range, whatever the feeds. With a good shutter, feeds
   are refused just when a preview would refuse them.
 
@@ -295,7 +303,8 @@ code with a slow model and hand-worked cases that share none of them.
 | What it means | Where it's defined |
 |-|-|
 | A feed's layout, and the light that it gives | src/light.stet |
-| Which way each rotation turns, which pixels a panel covers, and a block's size | src/wall.stet |
+| That feeds are dark, the right size or within capacity, and that a frame is at fault | The spec functions in src/feeds.stet |
+| Which way each rotation turns, which pixels a panel covers, a good layout, and the bytes that a panel takes | src/wall.stet |
 | A panel's timetable, and how much of it a shutter sees | src/timing.stet |
 | An exposure, a banding, and a shutter that's in range | The spec functions in src/exposing.stet and src/camera.stet |
 | That a depth fits | `can_drive` in src/planning.stet, and the spec functions in src/budget.stet |
@@ -307,7 +316,7 @@ panic. Indexes and sums that aren't proved safe are checked as the code runs.
 ## What's only tested
 
 - That the calls don't panic. A slow model of the panels plays random walls' feeds a bit at a time.
-  Those walls mix models and rotations, have gaps or none, and are cut into many runs and bands. It
+  Those walls mix models and rotations, have gaps or none, and are split among cores in many ways. It
   also goes through their timetables a hold at a time, up to the longest frame and the most passes. A
   script converts, previews and exposes 4K frames.
 - That a feed's padding is zeros.
