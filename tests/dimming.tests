@@ -1,5 +1,5 @@
 import random
-import ../lightwall { Banding, Depth, Hold, Model, Panel, Percent, Plan, Shutter, Wall }
+import ../lightwall { Banding, Depth, DepthError, Hold, Model, Panel, Percent, Plan, Shutter, Wall }
 import ./stage { film_wall, micro, small_wall }
 
 const small_frame: List<u16> = [7, 1, 2, 4, 5, 0]
@@ -122,6 +122,27 @@ test "a depth is refused if a dimmed tick rounds down to no time at all" {
   wall = Wall { ..small_wall(dark_time_ns: 499_050), refresh_hz: 0 }
   expect dimmed_plan(wall, 8, 16).hold_times_ps(0, 0)[0] == 1
   expect dimmed_plan(wall, 7, 16) fails :too_deep(15)
+}
+
+// At 7,680 Hz, its dark times take up most of the frame.
+fn mostly_dark_wall() -> Wall {
+  var wall = film_wall(7680, 1500)
+  wall.chains[0].panels[0].model.scan_steps = 44
+  wall
+}
+
+// How long white is lit for a crew that asks for a depth of 16, and follows README.md's fallback.
+fn white_ps_after_fallback(wall: Wall, percent: Percent) -> Int {
+  plan = dimmed_plan(wall, percent, 16) catch DepthError(:too_deep(fits) | :undecided(some(fits))) {
+    dimmed_plan(wall, percent, fits)
+  }
+
+  plan.hold_times_ps(0, 0).sum()
+}
+
+test "README.md's fallback doesn't brighten a wall that's turned down" {
+  expect white_ps_after_fallback(mostly_dark_wall(), 12) == 21_589_392
+  expect white_ps_after_fallback(mostly_dark_wall(), 11) fails DepthError(_)
 }
 
 test "any wall has the feeds and the preview of 100 percent" (
