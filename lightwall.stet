@@ -2,6 +2,7 @@
 
 pub module
 
+import ./src/budget
 import ./src/camera
 import ./src/exposing
 import ./src/feeds as feeding
@@ -53,6 +54,11 @@ pub fn plan(take wall: Wall, depth: Depth, max_search_steps: Size = 20_000_000) 
   }
 
   claim if fails DepthError.undrivable { planning.none_fit_beyond(old wall, 0) }
+
+  // Falling back to either of those depths never slows the refresh.
+  claim if fails DepthError(:too_deep(fits) | :undecided(some(fits))) {
+    budget.passes(old wall, fits) == budget.passes(old wall, depth)
+  }
 
   // A crew is never told that a wall which would work can't.
   claim if walls.is_laid_out(old wall) and planning.can_drive(old wall, depth) {

@@ -6,7 +6,7 @@ import ./src/exposing { time_at }
 import ./src/light { bit, sample_at }
 import ./src/planning { Plan }
 import ./src/timing
-import ./src/wall { Depth, Panel, PanelId, Wall, colors }
+import ./src/wall { Depth, Panel, PanelId, Percent, Wall, colors }
 
 // A crew that has been given a plan, or told of a depth that fits, gets a plan whenever it asks for
 // that depth or a shallower one.
@@ -40,6 +40,33 @@ pub fn dimming_keeps_routes(wall: Wall, depth: Depth, steps: Size) -> ProofOnly<
     dimmed.routes.size == full.routes.size
       and every output, route in dimmed.routes { route.chains == full.routes[output].chains },
   )
+}
+
+// A crew that asks for the same depth, and follows README.md's fallback, never lights white for
+// longer by turning the wall down.
+pub fn dimming_never_brightens(
+  wall: Wall,
+  lower: Percent,
+  depth: Depth,
+  steps: Size,
+  chain: Size,
+  position: Size,
+) -> Bool {
+  require lower < wall.brightness_percent
+  require chain < wall.chains.size, position < wall.chains[chain].panels.size
+  require wall.chains[chain].panels[position].model.shortest_hold_ns >= 1
+  claim result
+
+  before = plan_with_fallback(wall, depth, steps) catch _ { return true }
+  dimmed = Wall { ..wall, brightness_percent: lower }
+  after = plan_with_fallback(dimmed, depth, steps) catch _ { return true }
+  after.hold_times_ps(chain, position).sum() <= before.hold_times_ps(chain, position).sum()
+}
+
+fn plan_with_fallback(wall: Wall, depth: Depth, steps: Size) -> Plan {
+  lightwall.plan(wall, depth, steps) catch DepthError(:too_deep(fits) | :undecided(some(fits))) {
+    lightwall.plan(wall, fits, steps)
+  }
 }
 
 // Nothing of a picture is lost or moved on its way to the wall, and no light is added.
