@@ -1,10 +1,7 @@
 # Notes
 
 ## Open questions about the spec
-- **What should a wall do when it's dimmed below a panel's shortest hold?** The ticket's dimmed tick
-  can be briefer than a panel can manage, or even 0, which would break rules 4 and 1. Those rules are
-  kept: `plan` refuses that depth, and reports the one that fits. So dimming can cost depth. The
-  ticket's real panel has 16 bits down to 75 percent, 15 at 50 percent and 13 at 10 percent.
+None.
 
 ## Rules that must always hold
 They hold at every refresh rate, dark time and wall's brightness.
@@ -22,6 +19,9 @@ They hold at every refresh rate, dark time and wall's brightness.
    panel's dimmed tick, whenever it opens. Cutting any shutter in two gives exposures that add up to
    its own.
 8. Dimming never moves the start of a hold.
+9. A depth that's reported as `too_deep` or `undecided` has as many passes as the one asked for.
+10. If a crew asks for the same depth and follows README.md's fallback, turning the brightness down
+    never lights white for longer, on any panel whose shortest hold is 1 ns or more.
 
 ## Other rules
 - The feeds' layout is our own, and follows no maker's protocol.

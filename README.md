@@ -91,8 +91,8 @@ when it did, and ends early. At a given depth, the passes, the frame's length, t
 and the previews are as at 100 percent, so the frame's samples need no scaling.
 
 **Dimming can cost depth,** since no hold may be briefer than its panel's `shortest_hold_ns`, or take
-no time at all. `plan` then fails with `too_deep` and the depth that fits, or with `undrivable`. Once
-a panel is at its limit, each halving of the brightness costs about a bit:
+no time at all. `plan` then fails, and reports the depth that fits, if any does. Once a panel is at
+its limit, each halving of the brightness costs about a bit:
 
 ```stet
 import crew/lightwall { Chain, DepthError, FrameRate, Model, Output, Panel, Wall }
@@ -126,6 +126,12 @@ fn main() {
 50%: depth 15, white is lit for 883889825 ps
 10%: depth 13, white is lit for 176778162 ps
 ```
+
+If the depth that fits has fewer passes than the one asked for, `plan` fails with `slower_refresh`,
+which that fallback doesn't catch. You can still ask for that depth outright, but **such a plan
+refreshes more slowly, and may be brighter,** since it has fewer dark times. Give the panel above 44
+scan steps and a dark time of 1,500 ns, and ask for 7,680 Hz. At 12 percent and a depth of 10, white
+is lit for 21.6 µs a frame. At 11 percent and a depth of 9, it's lit for 62.0 µs.
 
 ## Calls
 
@@ -165,6 +171,7 @@ the wall's brightness. `plan` fails with:
 | `too_deep(depth)` | This is the deepest that fits. |
 | `undrivable` | Not even a depth of 1 fits. |
 | `undecided(depth?)` | This depth, if any, fits. The search for a division at the next one was cut short, as can happen when chains of several sizes nearly fill the outputs, so catch it along with `too_deep`. A larger `max_search_steps` may settle it. |
+| `slower_refresh(slower)` | This takes the place of `too_deep` or `undecided` when their depth has fewer passes than the one asked for, whatever limited it. `slower` has that `depth`, its `passes`, and `is_deepest`, which is false if the search was cut short. |
 | `off_frame(panel)`, `overlap(panel, panel)` | The layout is wrong. |
 
 ## A feed's layout
@@ -261,13 +268,16 @@ divided whole among the outputs without overloading one.
 - A panel's tick is the longest with which all its planes and dark times fit in the frame.
 - Over a frame, plane 0 is held for one dimmed tick, and each other plane for twice as long as the one
   before. So an LED is on for exactly its sample times its panel's dimmed tick.
-- After `too_deep`, no deeper depth fits, by any division of the chains or any tick. After
-  `undrivable`, none fits at all. A depth that's reported is less than the one requested.
+- After `too_deep`, or a `slower_refresh` that `is_deepest`, no deeper depth fits, by any division of
+  the chains or any tick. After `undrivable`, none fits at all. A depth that's reported is less than
+  the one requested.
+- A depth that's reported as `too_deep` or `undecided` has as many passes as the one requested. A
+  `slower_refresh` gives its depth's passes, which are fewer, and don't reach `refresh_hz`.
 - A layout is refused just when a panel overlaps another or sticks out of the frame. The failure names
   panels that are at fault.
-- If the layout is good and the depth fits, `plan` succeeds, unless its search gives up with
-  `undecided`. It never gives up on such a wall if there's room to spare: with n outputs, enough in all
-  for every chain and n - 1 more of the largest.
+- If the layout is good and the depth fits, `plan` succeeds, unless its search gives up and says so.
+  It never gives up on such a wall if there's room to spare: with n outputs, enough in all for every
+  chain and n - 1 more of the largest.
 - If `plan` has succeeded at a depth, or reported it, it succeeds at that depth and at every
   shallower one, given the same `max_search_steps`.
 
@@ -282,6 +292,8 @@ divided whole among the outputs without overloading one.
   none and moves the start of none. A hold of n ticks at 100 percent lasts n dimmed ticks.
 - A wall that gets a plan when it's dimmed gets one at 100 percent, with the same chains on each output
   in the same order.
+- If a crew asks for the same depth and follows the fallback above, turning the brightness down never
+  lights white for longer, on any panel whose `shortest_hold_ns` is 1 or more.
 
 **Filming**
 - An exposure is the time for which each LED is lit while the shutter is open, even if it stays open

@@ -28,6 +28,7 @@ pub type Route = planning.Route
 pub type Plan = planning.Plan
 pub type Hold = timetable.Hold
 pub type DepthError = planning.DepthError
+pub type SlowerDepth = planning.SlowerDepth
 pub type FrameError = feeding.FrameError
 pub type FeedError = feeding.FeedError
 pub type Shutter = camera.Shutter
@@ -53,16 +54,30 @@ pub fn plan(take wall: Wall, depth: Depth, max_search_steps: Size = 20_000_000) 
     fits < depth and planning.can_drive(old wall, fits)
   }
 
+  claim if fails DepthError.slower_refresh(slower) {
+    slower.depth < depth
+      and planning.can_drive(old wall, slower.depth)
+      and (not slower.is_deepest or planning.none_fit_beyond(old wall, slower.depth))
+  }
+
   claim if fails DepthError.undrivable { planning.none_fit_beyond(old wall, 0) }
 
-  // Falling back to either of those depths never slows the refresh.
+  // A depth is reported as slower just when it has fewer passes, and the wall then does miss its
+  // refresh rate.
   claim if fails DepthError(:too_deep(fits) | :undecided(some(fits))) {
     budget.passes(old wall, fits) == budget.passes(old wall, depth)
   }
 
+  claim if fails DepthError.slower_refresh(slower) {
+    slower.passes == budget.passes(old wall, slower.depth)
+      and slower.passes < budget.passes(old wall, depth)
+      and not budget.reaches_refresh(old wall, slower.passes)
+  }
+
   // A crew is never told that a wall which would work can't.
   claim if walls.is_laid_out(old wall) and planning.can_drive(old wall, depth) {
-    succeeds or fails DepthError.undecided(_)
+    succeeds
+      or fails DepthError(:undecided(_) | :slower_refresh(SlowerDepth { is_deepest: false, .. }))
   }
 
   // Only a wall that comes near to filling its outputs is ever left undecided.

@@ -1,6 +1,7 @@
 // Laws that take more than one call to state. The package's users can't import this file.
 
 import ./lightwall { DepthError, FeedError, FrameError }
+import ./src/budget
 import ./src/camera { Shutter, ShutterError }
 import ./src/exposing { time_at }
 import ./src/light { bit, sample_at }
@@ -16,6 +17,7 @@ pub fn asking_for_less_works(wall: Wall, depth: Depth, less: Depth, steps: Size)
   fits = lightwall.plan(wall, depth, steps).depth catch e {
     match e {
       DepthError(:too_deep(reported) | :undecided(some(reported))) => reported
+      DepthError(:slower_refresh(slower)) => slower.depth
       else => return true
     }
   }
@@ -60,10 +62,15 @@ pub fn dimming_never_brightens(
   before = plan_with_fallback(wall, depth, steps) catch _ { return true }
   dimmed = Wall { ..wall, brightness_percent: lower }
   after = plan_with_fallback(dimmed, depth, steps) catch _ { return true }
+  proof planning.lower_percent_is_dimmer(before, after, chain, position)
   after.hold_times_ps(chain, position).sum() <= before.hold_times_ps(chain, position).sum()
 }
 
 fn plan_with_fallback(wall: Wall, depth: Depth, steps: Size) -> Plan {
+  claim if succeeds {
+    result.wall == wall and result.passes() == budget.passes(wall, depth)
+  }
+
   lightwall.plan(wall, depth, steps) catch DepthError(:too_deep(fits) | :undecided(some(fits))) {
     lightwall.plan(wall, fits, steps)
   }

@@ -129,10 +129,17 @@ spec fn bytes_given(setup: Wall, depth: Depth, output_of: [Int], output: Int, co
     + if output_of.get(last) == output { chain_size(setup, last, depth) } else { 0 }
 }
 
+// The deepest depth that was found to fit, when it has fewer passes than the one that was asked
+// for. `is_deepest` is false if the search ran out of steps at the next.
+pub data SlowerDepth { depth: Depth, passes: Int, is_deepest: Bool }
+
 pub type DepthError =
   | too_deep(Depth)  // This is the deepest that fits.
   // This is the deepest that was found to fit, before the search ran out of steps.
   | undecided(Depth?)
+  // This takes the place of those two, so that a crew can't fall back to such a depth unawares.
+  // With fewer passes there are fewer dark times, so the wall may be brighter too.
+  | slower_refresh(SlowerDepth)
   | undrivable  // Not even a depth of 1 fits.
 
 DepthError is Shown {
@@ -142,8 +149,31 @@ DepthError is Shown {
       :too_deep(depth) => "the deepest that the wall can be driven at is a depth of {depth}"
       :undecided(some(depth)) => "a depth of {depth} fits, but for the next, {ran_out}"
       :undecided(none) => "no depth was found to fit, and {ran_out}"
+      :slower_refresh(slower) => {
+        passes = slower.passes.with_noun("pass", "passes")
+        "a depth of {slower.depth} fits, but with only {passes} a frame, "
+          + "the wall would refresh more slowly than was asked"
+      }
       :undrivable => "the wall can't be driven at any depth"
     }
+  }
+}
+
+// The depth that the failure says does fit, if any.
+pub spec fn reported_depth(error: DepthError) -> Depth? {
+  match error {
+    :too_deep(depth) | :undecided(some(depth)) => depth
+    :slower_refresh(slower) => slower.depth
+    :undecided(none) | :undrivable => none
+  }
+}
+
+// The failure says that nothing deeper than its depth fits, or else that nothing does.
+pub spec fn is_decided(error: DepthError) -> Bool {
+  match error {
+    :too_deep(_) | :undrivable => true
+    :slower_refresh(slower) => slower.is_deepest
+    :undecided(_) => false
   }
 }
 
@@ -155,20 +185,22 @@ pub fn new_plan(take setup: Wall, depth: Depth, max_search_steps: Int) -> Plan
 
   claim if succeeds { can_drive(old setup, depth) }
   claim if wall.is_laid_out(old setup) and fits_easily(old setup, depth) { succeeds }
-  claim if fails DepthError.too_deep(fits) {
-    can_drive(old setup, fits) and none_fit_beyond(old setup, fits)
+  claim if fails DepthError(error) and is_decided(error) {
+    none_fit_beyond(old setup, reported_depth(error) else 0)
   }
-
-  claim if fails DepthError.undrivable { none_fit_beyond(old setup, 0) }
-  claim if fails DepthError.undecided(some(fits)) { can_drive(old setup, fits) }
 
   // A depth that's reported is less than was asked for, and asking for it gets a plan.
-  claim if fails DepthError.too_deep(fits) {
-    fits < depth and gets_plan(old setup, fits, max_search_steps)
+  claim if fails DepthError(error) and reported_depth(error) is some(fits) {
+    fits < depth and can_drive(old setup, fits) and gets_plan(old setup, fits, max_search_steps)
   }
 
-  claim if fails DepthError.undecided(some(fits)) {
-    fits < depth and gets_plan(old setup, fits, max_search_steps)
+  claim if fails DepthError(:too_deep(fits) | :undecided(some(fits))) {
+    budget.passes(old setup, fits) == budget.passes(old setup, depth)
+  }
+
+  claim if fails DepthError.slower_refresh(slower) {
+    slower.passes == budget.passes(old setup, slower.depth)
+      and slower.passes < budget.passes(old setup, depth)
   }
 
   claim if wall.is_laid_out(old setup) { succeeds == gets_plan(old setup, depth, max_search_steps) }
@@ -176,9 +208,15 @@ pub fn new_plan(take setup: Wall, depth: Depth, max_search_steps: Int) -> Plan
 
   wall.check_layout(setup)
   timed = deepest_timed(setup, depth) else fail DepthError.undrivable
-  plan = route_chains(setup, timed, max_search_steps)
-  if timed < depth { fail DepthError.too_deep(timed) }
-  plan
+  (plan, is_deepest) = route_chains(setup, timed, max_search_steps)
+  if plan.depth == depth { return plan }
+
+  passes = plan.passes()
+  if passes < budget.passes(plan.wall, depth) {
+    fail DepthError.slower_refresh(SlowerDepth { depth: plan.depth, passes, is_deepest })
+  }
+
+  fail if is_deepest { DepthError.too_deep(plan.depth) } else { DepthError.undecided(plan.depth) }
 }
 
 // The panels are fast enough for this depth or a deeper one, and a division is found for one too.
@@ -214,28 +252,30 @@ fn deepest_timed(setup: Wall, depth: Depth) -> Depth? {
   none
 }
 
-// Searches just as it would at 100 percent, so that dimming never changes the routes. They may come
-// from the division for a depth that dimming rules out.
-fn route_chains(take setup: Wall, depth: Depth, max_search_steps: Int) -> Plan fails DepthError {
+// Returns the deepest plan that it finds, up to this depth, and whether the depths between are
+// ruled out. It searches just as it would at 100 percent, so that dimming never changes a depth's
+// routes. They may come from the division for a depth that dimming rules out.
+fn route_chains(take setup: Wall, depth: Depth, max_search_steps: Int) -> (Plan, Bool)
+    fails DepthError {
   proved require can_time(setup, depth, setup.brightness_percent), wall.is_laid_out(setup)
-  claim succeeds == is_divided(old setup, depth, max_search_steps)
-  claim if succeeds { are_found(old setup, depth, max_search_steps, result.routes) }
-  claim if succeeds {
-    result.depth == depth and result.wall == old setup and can_drive(old setup, depth)
+  claim (succeeds and result.0.depth == depth) == is_divided(old setup, depth, max_search_steps)
+  claim if succeeds and result is (plan, is_deepest) {
+    plan.wall == old setup
+      and plan.depth <= depth
+      and can_drive(old setup, plan.depth)
+      and is_divided(old setup, plan.depth, max_search_steps)
+      and if plan.depth == depth {
+        is_deepest and are_found(old setup, depth, max_search_steps, plan.routes)
+      } else {
+        not is_deepest or none_fit_beyond(old setup, plan.depth)
+      }
   }
 
-  claim if fails DepthError.too_deep(fits) { none_fit_beyond(old setup, fits) }
+  claim if fails error { reported_depth(error) is none }
   claim if fails DepthError.undrivable { none_fit_beyond(old setup, 0) }
-  claim if fails DepthError.too_deep(fits) {
-    fits < depth and can_drive(old setup, fits) and is_divided(old setup, fits, max_search_steps)
-  }
-
-  claim if fails DepthError.undecided(some(fits)) {
-    fits < depth and can_drive(old setup, fits) and is_divided(old setup, fits, max_search_steps)
-  }
 
   requested = divide(setup, depth, max_search_steps)
-  if requested is :packed(output_of) { return Plan.of(setup, depth, output_of) }
+  if requested is :packed(output_of) { return (Plan.of(setup, depth, output_of), true) }
 
   // This starts from the deepest of all, since the search can run out of steps at one depth and not
   // at a deeper one, whose division then does for both. What's impossible at one depth is
@@ -261,13 +301,7 @@ fn route_chains(take setup: Wall, depth: Depth, max_search_steps: Int) -> Plan f
       :packed(output_of) => {
         // A depth that's only reported has its division checked too.
         proof shallower_is_slower(setup, min(tried, depth), depth)
-        plan = Plan.of(setup, min(tried, depth), output_of)
-        if tried > depth { return plan }
-        fail if is_next_ruled_out {
-          DepthError.too_deep(tried)
-        } else {
-          DepthError.undecided(tried)
-        }
+        return (Plan.of(setup, min(tried, depth), output_of), tried > depth or is_next_ruled_out)
       }
       :impossible => {
         proof deeper_is_harder(setup, tried)

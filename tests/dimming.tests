@@ -1,11 +1,15 @@
 import random
 import ../lightwall { Banding, Depth, DepthError, Hold, Model, Panel, Percent, Plan, Shutter, Wall }
-import ./stage { film_wall, micro, small_wall }
+import ./stage { film_wall, micro, slower, small_wall }
 
 const small_frame: List<u16> = [7, 1, 2, 4, 5, 0]
 
 fn dimmed_plan(wall: Wall, brightness_percent: Percent, depth: Depth = 3) -> Plan {
   lightwall.plan(Wall { ..wall, brightness_percent }, depth)
+}
+
+fn dimmed_refusal(wall: Wall, brightness_percent: Percent, depth: Depth = 3) -> DepthError? {
+  stage.refusal(Wall { ..wall, brightness_percent }, depth)
 }
 
 fn small_hold_times(percent: Percent) -> List<Int> {
@@ -106,9 +110,9 @@ test "a real panel is dimmed" {
 
 test "a depth is refused if a dimmed tick is briefer than a panel can manage" {
   expect dimmed_plan(small_wall(shortest_hold_ns: 30_000), 50).depth == 3
-  expect dimmed_plan(small_wall(shortest_hold_ns: 30_001), 50) fails :too_deep(2)
-  expect dimmed_plan(two_model_wall(47_143), 33) fails :too_deep(2)
-  expect dimmed_plan(small_wall(shortest_hold_ns: 4800), 1) fails :too_deep(1)
+  expect dimmed_refusal(small_wall(shortest_hold_ns: 30_001), 50) == slower(2, passes: 2)
+  expect dimmed_refusal(two_model_wall(47_143), 33) == slower(2, passes: 2)
+  expect dimmed_refusal(small_wall(shortest_hold_ns: 4800), 1) == slower(1, passes: 1)
   expect dimmed_plan(small_wall(shortest_hold_ns: 4801), 1) fails :undrivable
 
   real = film_wall(3840, 500)
@@ -143,6 +147,20 @@ fn white_ps_after_fallback(wall: Wall, percent: Percent) -> Int {
 test "README.md's fallback doesn't brighten a wall that's turned down" {
   expect white_ps_after_fallback(mostly_dark_wall(), 12) == 21_589_392
   expect white_ps_after_fallback(mostly_dark_wall(), 11) fails DepthError(_)
+}
+
+test "a depth with fewer passes isn't reported as too deep, but can be asked for outright" {
+  wall = mostly_dark_wall()
+  expect dimmed_plan(wall, 100, 16) fails :too_deep(13)
+  expect dimmed_plan(wall, 12, 16) fails :too_deep(10)
+  expect dimmed_refusal(wall, 11, 16) == slower(9, passes: 256)
+  expect dimmed_plan(wall, 11, 9).hold_times_ps(0, 0).sum() == 62_030_801
+}
+
+test "whether a depth is slower depends on the refresh rate" {
+  expect dimmed_plan(film_wall(3840, 500), 1, 16) fails :too_deep(9)
+  expect dimmed_refusal(film_wall(7680, 500), 1, 16) == slower(9, passes: 256)
+  expect dimmed_plan(film_wall(3840, 500), 100, 8).passes() == 128
 }
 
 test "any wall has the feeds and the preview of 100 percent" (

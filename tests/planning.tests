@@ -221,3 +221,35 @@ test "a dimmed wall has the routes of 100 percent, or else the deepest depth tha
   usable = min(depth, deepest)
   expect lightwall.plan(dimmed, usable).routes == lightwall.plan(wall, usable).routes
 }
+
+test "a depth is reported as slower just when it has fewer passes, whatever limited it" (
+  depth: Depth,
+  percent: Percent,
+) {
+  lengths = List.filled_by(1 + Sim.below(4), _ => 1 + Sim.below(5))
+  capacities = List.filled_by(1 + Sim.below(3), _ => Sim.below(600))
+  (hold_ns, dark_ns) = (1 + Sim.below(1 << Sim.below(20)), Sim.below(1 << Sim.below(20)))
+  model = Model { ..strip, shortest_hold_ns: u32(hold_ns), dark_time_ns: u32(dark_ns) }
+  wall = Wall {
+    ..wall_of(lengths, capacities, model),
+    refresh_hz: Sim.below(1 << Sim.below(20)),
+    brightness_percent: percent,
+  }
+
+  for fits in reverse 1..min(depth, deepest_by_trial(lengths, capacities)) + 1 {
+    passes = stage.pass_count(wall, fits)
+    tick = (stage.frame_ps(wall) - passes * 1000 * dark_ns) / ((1 << fits) - 1)
+    if tick * percent / 100 < 1000 * hold_ns { continue }
+
+    if passes < stage.pass_count(wall, depth) {
+      expect stage.refusal(wall, depth) == stage.slower(fits, passes)
+    } else if fits < depth {
+      expect stage.refusal(wall, depth) == :too_deep(fits)
+    }
+
+    expect lightwall.plan(wall, fits).passes() == passes
+    return
+  }
+
+  expect lightwall.plan(wall, depth) fails :undrivable
+}

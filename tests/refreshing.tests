@@ -1,6 +1,6 @@
 import random
 import ../lightwall { Depth, FrameRate, Model, Plan, Wall }
-import ./stage { film_wall, micro, small_wall }
+import ./stage { film_wall, gigabit, micro, refusal, slower, small_wall }
 
 fn passes_at(refresh_hz: Int, depth: Depth) -> Int {
   lightwall.plan(Wall { ..small_wall(), refresh_hz }, depth).passes()
@@ -35,14 +35,30 @@ test "dark time limits the depth, and each depth is judged with its own passes" 
   expect lightwall.plan(small_wall(shortest_hold_ns: 60_000), 3).depth == 3
 
   slow = small_wall(shortest_hold_ns: 60_001)
-  expect lightwall.plan(slow, 3) fails :too_deep(2)
+  expect refusal(slow, 3) == slower(2, passes: 2)
   expect lightwall.plan(slow, 2).passes() == 2
   expect lightwall.plan(slow, 2).hold_times_ps(0, 0)[0] == 153_333_333
 
   dark = small_wall(dark_time_ns: 499_999)
-  expect lightwall.plan(dark, 3) fails :too_deep(1)
+  expect refusal(dark, 3) == slower(1, passes: 1)
   expect lightwall.plan(dark, 1).hold_times_ps(0, 0) == [1000]
   expect lightwall.plan(small_wall(dark_time_ns: 500_000), 3) fails :undrivable
+}
+
+test "a slower depth isn't called the deepest if the search gave up on the next" {
+  model = Model { width: 64, height: 32, scan_steps: 16, shortest_hold_ns: 20 }
+  var wall = stage.column_wall(List.filled_by(50, at => 94 + at), List.filled(11, gigabit), model)
+  wall.frame_rate = FrameRate { frames: 24 }
+  expect lightwall.plan(wall, 12) fails :undecided(some(11))
+
+  wall.refresh_hz = 30_000
+  expect refusal(wall, 12) == slower(11, passes: 1024, is_deepest: false)
+}
+
+test "a slower depth's message warns of the refresh rate" {
+  expect "{slower(9, passes: 256)}"
+    == "a depth of 9 fits, but with only 256 passes a frame, "
+      + "the wall would refresh more slowly than was asked"
 }
 
 test "a real panel is refreshed for a camera" {

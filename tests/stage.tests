@@ -2,13 +2,26 @@
 // of the package's code, apart from asking the plan for its routes and hold times.
 import random { Rng }
 import ../lightwall {
-  Chain, Depth, FrameRate, Hold, Model, Output, Panel, Plan, Rotation, Shutter, Wall,
+  Chain, Depth, DepthError, FrameRate, Hold, Model, Output, Panel, Plan, Rotation, Shutter,
+  SlowerDepth, Wall,
 }
 
 const cell = 44
 
 // The picoseconds in a microsecond.
 pub const micro = 1_000_000
+
+pub const gigabit = 1_000_000_000
+
+const film_rate = FrameRate { frames: 24_000, seconds: 1001 }
+
+const film_model = Model {
+  width: 176,
+  height: 176,
+  scan_steps: 22,
+  shortest_hold_ns: 20,
+  dark_time_ns: 500,
+}
 
 // One panel of two LEDs and two steps. At a depth of 3, it has 4 passes and a tick of 60 us.
 pub fn small_wall(shortest_hold_ns: u32 = 0, dark_time_ns: u32 = 20_000) -> Wall {
@@ -18,8 +31,7 @@ pub fn small_wall(shortest_hold_ns: u32 = 0, dark_time_ns: u32 = 20_000) -> Wall
 
 // One real panel, at film's frame rate.
 pub fn film_wall(refresh_hz: Int, dark_time_ns: u32) -> Wall {
-  model = Model { width: 176, height: 176, scan_steps: 22, shortest_hold_ns: 20, dark_time_ns }
-  one_panel_wall(model, FrameRate { frames: 24_000, seconds: 1001 }, refresh_hz)
+  one_panel_wall(Model { ..film_model, dark_time_ns }, film_rate, refresh_hz)
 }
 
 pub fn one_panel_wall(model: Model, frame_rate: FrameRate, refresh_hz: Int) -> Wall {
@@ -31,6 +43,34 @@ pub fn one_panel_wall(model: Model, frame_rate: FrameRate, refresh_hz: Int) -> W
     outputs: [Output { bits_per_second: 1_000_000_000 }],
     refresh_hz,
   }
+}
+
+// Each chain is a column of panels, and each output sends so many bits a second.
+pub fn column_wall(lengths: [Int], rates: [Int], model: Model = film_model) -> Wall {
+  chains = List.filled_by(lengths.size, column => Chain {
+    panels: List.filled_by(lengths[column], row => {
+      Panel { model, x: column * model.width, y: row * model.height }
+    }),
+  })
+
+  Wall {
+    width: lengths.size * model.width,
+    height: (lengths.max() else 0) * model.height,
+    frame_rate: film_rate,
+    chains,
+    outputs: rates.map(bits_per_second => Output { bits_per_second }),
+    refresh_hz: 3840,
+  }
+}
+
+// Why the wall gets no plan at this depth, if it doesn't.
+pub fn refusal(wall: Wall, depth: Depth) -> DepthError? {
+  _ = lightwall.plan(wall, depth) catch DepthError(error) { return error }
+  none
+}
+
+pub fn slower(depth: Depth, passes: Int, is_deepest: Bool = true) -> DepthError {
+  :slower_refresh(SlowerDepth { depth, passes, is_deepest })
 }
 
 // A wall of mixed models and rotations. Its panels hang in the cells of a grid, in no order.
@@ -209,16 +249,19 @@ pub fn frame_ps(wall: Wall) -> Int {
   1_000_000_000_000 * wall.frame_rate.seconds / wall.frame_rate.frames
 }
 
+pub fn pass_count(wall: Wall, depth: Depth) -> Int {
+  var count = 1
+  while count * wall.frame_rate.frames < wall.refresh_hz * wall.frame_rate.seconds { count *= 2 }
+  min(count, 1 << (depth - 1))
+}
+
 // Goes through a frame with a clock, as a panel would. It returns the holds of each step of each
 // pass.
 pub fn scan(plan: Plan, chain: Int, position: Int) -> List<List<List<Hold>>> {
   wall = plan.wall
   model = wall.chains[chain].panels[position].model
 
-  var count = 1
-  while count * wall.frame_rate.frames < wall.refresh_hz * wall.frame_rate.seconds { count *= 2 }
-  count = min(count, 1 << (plan.depth - 1))
-
+  count = pass_count(wall, plan.depth)
   dark = count * model.scan_steps * 1000 * Int(model.dark_time_ns)
   tick = (frame_ps(wall) - dark) / (model.scan_steps * ((1 << plan.depth) - 1))
   dimmed_tick = Int(i128(tick) * wall.brightness_percent / 100)
