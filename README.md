@@ -172,7 +172,8 @@ the wall's brightness. `plan` fails with:
 | `undrivable` | Not even a depth of 1 fits. |
 | `undecided(depth?)` | This depth, if any, fits. The search for a division at the next one was cut short, as can happen when chains of several sizes nearly fill the outputs, so catch it along with `too_deep`. A larger `max_search_steps` may settle it. |
 | `slower_refresh(slower)` | This takes the place of `too_deep` or `undecided` when their depth has fewer passes than the one asked for, whatever limited it. `slower` has that `depth`, its `passes`, and `is_deepest`, which is false if the search was cut short. |
-| `off_frame(panel)`, `overlap(panel, panel)` | The layout is wrong. |
+| `off_frame(panel)`, `overlap(panel, panel)` | The layout is wrong. This is reported first. |
+| `wrong_cabling_count(count)`, `no_such_output(chain)` | The cabling should have this many entries, or else this is the first chain whose output doesn't exist. These are a `CablingError`, and are reported before a depth. |
 
 ## A feed's layout
 

@@ -24,6 +24,7 @@ pub type FrameRate = walls.FrameRate
 pub type Wall = walls.Wall
 pub type PanelId = walls.PanelId
 pub type LayoutError = walls.LayoutError
+pub type CablingError = walls.CablingError
 pub type Route = planning.Route
 pub type Plan = planning.Plan
 pub type Hold = timetable.Hold
@@ -40,10 +41,17 @@ pub type Banding = camera.Banding
 // for each depth that it tries. The default is usually under a tenth of a second's worth, but with
 // hundreds of outputs it can take a second and 200 MB.
 pub fn plan(take wall: Wall, depth: Depth, max_search_steps: Size = 20_000_000) -> Plan
-    fails LayoutError | DepthError {
+    fails LayoutError | CablingError | DepthError {
   claim if succeeds { result.wall == old wall and result.depth == depth }
   claim (fails LayoutError) == (not walls.is_laid_out(old wall))
   claim if fails LayoutError(fault) { walls.has_fault(old wall, fault) }
+
+  // A bad cabling is reported after a bad layout, and before a depth.
+  claim if walls.is_laid_out(old wall) {
+    (fails CablingError) == not walls.has_good_cabling(old wall)
+  }
+
+  claim if fails CablingError(fault) { walls.has_cabling_fault(old wall, fault) }
 
   // A depth that's reported fits, and it's only called the deepest if it is.
   claim if fails DepthError.too_deep(fits) {
@@ -75,13 +83,14 @@ pub fn plan(take wall: Wall, depth: Depth, max_search_steps: Size = 20_000_000) 
   }
 
   // A crew is never told that a wall which would work can't.
-  claim if walls.is_laid_out(old wall) and planning.can_drive(old wall, depth) {
+  spec is_sound = walls.is_laid_out(old wall) and walls.has_good_cabling(old wall)
+  claim if is_sound and planning.can_drive(old wall, depth) {
     succeeds
       or fails DepthError(:undecided(_) | :slower_refresh(SlowerDepth { is_deepest: false, .. }))
   }
 
   // Only a wall that comes near to filling its outputs is ever left undecided.
-  claim if walls.is_laid_out(old wall) and planning.fits_easily(old wall, depth) { succeeds }
+  claim if is_sound and planning.fits_easily(old wall, depth) { succeeds }
 
   planning.new_plan(wall, depth, max_search_steps)
 }

@@ -6,7 +6,7 @@ import ./budget
 import ./packing { Packing }
 import ./timetable { Hold, Timetable }
 import ./timing
-import ./wall { Depth, LayoutError, Model, Panel, Percent, Wall, deepest }
+import ./wall { CablingError, Depth, LayoutError, Model, Panel, Percent, Wall, deepest }
 
 // What one output sends for each frame.
 pub data Route {
@@ -178,13 +178,19 @@ pub spec fn is_decided(error: DepthError) -> Bool {
 }
 
 pub fn new_plan(take setup: Wall, depth: Depth, max_search_steps: Int) -> Plan
-    fails LayoutError | DepthError {
+    fails LayoutError | CablingError | DepthError {
   claim if succeeds { result.depth == depth and result.wall == old setup }
   claim (fails LayoutError) == not wall.is_laid_out(old setup)
   claim if fails LayoutError(fault) { wall.has_fault(old setup, fault) }
+  claim if wall.is_laid_out(old setup) {
+    (fails CablingError) == not wall.has_good_cabling(old setup)
+  }
 
+  claim if fails CablingError(fault) { wall.has_cabling_fault(old setup, fault) }
+
+  spec is_sound = wall.is_laid_out(old setup) and wall.has_good_cabling(old setup)
   claim if succeeds { can_drive(old setup, depth) }
-  claim if wall.is_laid_out(old setup) and fits_easily(old setup, depth) { succeeds }
+  claim if is_sound and fits_easily(old setup, depth) { succeeds }
   claim if fails DepthError(error) and is_decided(error) {
     none_fit_beyond(old setup, reported_depth(error) else 0)
   }
@@ -203,10 +209,11 @@ pub fn new_plan(take setup: Wall, depth: Depth, max_search_steps: Int) -> Plan
       and slower.passes < budget.passes(old setup, depth)
   }
 
-  claim if wall.is_laid_out(old setup) { succeeds == gets_plan(old setup, depth, max_search_steps) }
+  claim if is_sound { succeeds == gets_plan(old setup, depth, max_search_steps) }
   claim if succeeds { are_found(old setup, depth, max_search_steps, result.routes) }
 
   wall.check_layout(setup)
+  wall.check_cabling(setup)
   timed = deepest_timed(setup, depth) else fail DepthError.undrivable
   (plan, is_deepest) = route_chains(setup, timed, max_search_steps)
   if plan.depth == depth { return plan }

@@ -61,6 +61,8 @@ pub data Wall {
   refresh_hz: Int where 0 <= it <= 1_000_000 = 0,
   // Dims the whole wall, by ending each hold early. The frame's samples keep all their levels.
   brightness_percent: Percent = 100,
+  // For each chain, the output that it's plugged into. With none, each plan chooses the outputs.
+  cabling: List<Int>? = none,
 }
 
 // Names the panel `wall.chains[chain].panels[position]`.
@@ -77,6 +79,19 @@ LayoutError is Shown {
     match self {
       :off_frame(panel) => "{panel} sticks out of the frame"
       :overlap(first, second) => "{first} overlaps {second}"
+    }
+  }
+}
+
+pub type CablingError =
+  | wrong_cabling_count(Size)  // The entries that there should be.
+  | no_such_output(Size)       // The first chain whose output doesn't exist.
+
+CablingError is Shown {
+  fn text(self) -> Text {
+    match self {
+      :wrong_cabling_count(count) => "the cabling should have {count.with_noun("entry", "entries")}"
+      :no_such_output(chain) => "chain {chain} is cabled to an output that doesn't exist"
     }
   }
 }
@@ -260,6 +275,37 @@ fn find_overlap(hung: [Hung]) -> (Hung, Hung)? {
   }
 
   none
+}
+
+// The wall gives no cabling, or gives each chain an output that exists.
+pub spec fn has_good_cabling(wall: Wall) -> Bool {
+  if wall.cabling is some(cabling) {
+    cabling.size == wall.chains.size and every output in cabling { 0 <= output < wall.outputs.size }
+  } else {
+    true
+  }
+}
+
+// The wall's cabling does have this fault, and none that comes before it.
+pub spec fn has_cabling_fault(wall: Wall, fault: CablingError) -> Bool {
+  cabling = wall.cabling else return false
+  match fault {
+    :wrong_cabling_count(count) => count == wall.chains.size and cabling.size != count
+    :no_such_output(chain) => chain < cabling.size == wall.chains.size
+      and not 0 <= cabling[chain] < wall.outputs.size
+      and every earlier in 0..chain { 0 <= cabling[earlier] < wall.outputs.size }
+  }
+}
+
+pub fn check_cabling(wall: Wall) fails CablingError {
+  claim succeeds == has_good_cabling(wall)
+  claim if fails fault { has_cabling_fault(wall, fault) }
+
+  cabling = wall.cabling else return
+  if cabling.size != wall.chains.size { fail :wrong_cabling_count(wall.chains.size) }
+  for chain, output in cabling {
+    if not 0 <= output < wall.outputs.size { fail :no_such_output(chain) }
+  }
 }
 
 // The bytes in these panels' blocks.
