@@ -1,4 +1,4 @@
-import ../lightwall { CablingError, PanelId, Wall }
+import ../lightwall { CablingError, Depth, PanelId, Wall }
 import ./stage { gigabit }
 
 // Three chains of 22 panels, on a slow output and a fast one.
@@ -7,6 +7,37 @@ fn three_chain_wall(take cabling: List<Int>?) -> Wall {
 }
 
 test "a wall gives no cabling unless it's set" { expect stage.small_wall().cabling is none }
+
+// Each output's chains, and the bytes in its feed.
+fn loads(wall: Wall, depth: Depth) -> List<(List<Int>, Int)> {
+  lightwall.plan(wall, depth).routes.map(route => (route.chains, route.size))
+}
+
+test "dimming moves no chain of a cabled wall" {
+  (free, cabled) = (three_chain_wall(none), three_chain_wall([1, 1, 0]))
+  for wall in [free, cabled] {
+    expect loads(wall, 16) == [([2], 4_088_832), ([0, 1], 8_177_664)]
+    expect lightwall.plan(Wall { ..wall, brightness_percent: 50 }, 16) fails :too_deep(15)
+  }
+
+  expect loads(Wall { ..free, brightness_percent: 50 }, 15) == [([], 0), ([0, 1, 2], 11_499_840)]
+  expect loads(Wall { ..cabled, brightness_percent: 50 }, 15)
+    == [([2], 3_833_280), ([0, 1], 7_666_560)]
+}
+
+test "taking a panel off moves no chain of a cabled wall" {
+  var wall = stage.column_wall([11, 12, 12, 12], [gigabit; 4])
+  expect lightwall.plan(wall, 16).routes.map(route => route.chains) == [[1], [2], [3], [0]]
+
+  wall.cabling = [0, 1, 2, 3]
+  expect loads(wall, 16) == [([0], 2_044_416), ([1], 2_230_272), ([2], 2_230_272), ([3], 2_230_272)]
+
+  plan = lightwall.plan(wall, 16)
+  var frame = List.filled_by(3 * wall.width * wall.height, at => u16(1 + at % 65_521))
+  picture = lightwall.preview(plan, lightwall.convert(plan, frame))
+  for y in 11 * 176..wall.height { frame[3 * wall.width * y..][..3 * 176].fill(0) }
+  expect picture == frame
+}
 
 fn cabling_fault(cabling: [Int]) -> CablingError? {
   _ = lightwall.plan(three_chain_wall(cabling), 16) catch CablingError(fault) { return fault }
