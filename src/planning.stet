@@ -44,6 +44,18 @@ pub type Plan {
     every chain in route.chains { 0 <= chain < @wall.chains.size }
   }
 
+  // A wall that gives its cabling never has a chain moved.
+  claim if @wall.cabling is some(cabling) {
+    every output, route in @routes {
+      every chain in route.chains { cabling.get(chain) == output }
+    }
+  }
+
+  // Each output sends its chains in the wall's order.
+  claim every route in @routes {
+    every at in 1..route.chains.size { route.chains[at - 1] < route.chains[at] }
+  }
+
   claim every chain in @wall.chains {
     every panel in chain.panels {
       budget.tick_ps(
