@@ -4,7 +4,7 @@
 None.
 
 ## Rules that must always hold
-They hold at every refresh rate, dark time and wall's brightness.
+They hold at every refresh rate, dark time and wall's brightness, and with or without a cabling.
 
 1. The timed planes add up to each pixel's exact requested brightness.
 2. Every pixel lights at its own place in the picture, however its panel is hung.
@@ -22,13 +22,15 @@ They hold at every refresh rate, dark time and wall's brightness.
 9. A depth that's reported as `too_deep` or `undecided` has as many passes as the one asked for.
 10. If a crew asks for the same depth and follows README.md's fallback, turning the brightness down
     never lights white for longer, on any panel whose shortest hold is 1 ns or more.
+11. A wall that gives its cabling never has a chain moved.
 
 ## Other rules
 - The feeds' layout is our own, and follows no maker's protocol.
 - Panels are calibrated to match, and each keeps its own tick. So one sample lights an LED of a 1/16
   scan panel about twice as long as one of a 1/32. The preview shows them alike, and an exposure,
   which is a time, doesn't.
-- The search for a division of the chains has a limit, and may stay `undecided`.
+- If a wall gives no cabling, the search for a division of its chains has a limit, and may be cut
+  short.
 - A chain goes whole to one output. An output may carry several chains, one after another.
 - A panel's speed and its dark time limit the depth, as the outputs' capacity does. Each depth is
   judged with its own number of passes, and its own dimmed tick.

@@ -163,8 +163,8 @@ that whole length. Past the frame's end, it sees the same frame start again. Any
 with a `ShutterError`, `bad_opening(frame_ps)` or else `bad_length(frame_ps)`. After that check,
 `exposure` refuses feeds as `preview` does. A panel, pass or step that doesn't exist is a panic.
 
-The depth is limited by the outputs' capacity, by each panel's shortest hold and dark time, and by
-the wall's brightness. `plan` fails with:
+The depth is limited by the outputs' capacity, by any cabling, by each panel's shortest hold and dark
+time, and by the wall's brightness. `plan` fails with:
 
 | Failure | Meaning |
 |-|-|
@@ -238,9 +238,10 @@ test/full_size.stet in the same way to time exposures.
 
 ## What's proved
 
-These hold for every wall, depth, refresh rate, dark time, brightness, frame, feed and shutter, on any
-call that returns. They're proved of the fast code itself, which uses vectors and every core. Where a
-rule is "checked on every call", the code tests its own answer, and would panic if it were wrong.
+These hold for every wall, depth, refresh rate, dark time, brightness, cabling, frame, feed and
+shutter, on any call that returns. They're proved of the fast code itself, which uses vectors and
+every core. Where a rule is "checked on every call", the code tests its own answer, and would panic
+if it were wrong.
 
 **Converting**
 - Each LED's planes add up to exactly the brightness of the pixel at its own place, however its panel
@@ -260,12 +261,15 @@ rule is "checked on every call", the code tests its own answer, and would panic 
 **Planning**
 
 A depth *fits* if every panel is fast enough for it at the wall's brightness, and the chains can be
-divided whole among the outputs without overloading one.
+divided whole among the outputs without overloading one. If the wall gives its cabling, that's the
+only division that counts.
 
 - No plan gives an output more than it can send in one frame, and a depth that's reported does fit.
   For both, the outputs' loads are checked on every call.
 - A plan has every chain on exactly one output, and a route's `capacity` is the most that its output
   can send.
+- If a wall gives its cabling, every plan has each chain on just that output. With or without one,
+  each output sends its chains in the wall's order.
 - A panel's tick is the longest with which all its planes and dark times fit in the frame.
 - Over a frame, plane 0 is held for one dimmed tick, and each other plane for twice as long as the one
   before. So an LED is on for exactly its sample times its panel's dimmed tick.
@@ -276,9 +280,13 @@ divided whole among the outputs without overloading one.
   `slower_refresh` gives its depth's passes, which are fewer, and don't reach `refresh_hz`.
 - A layout is refused just when a panel overlaps another or sticks out of the frame. The failure names
   panels that are at fault.
-- If the layout is good and the depth fits, `plan` succeeds, unless its search gives up and says so.
-  It never gives up on such a wall if there's room to spare: with n outputs, enough in all for every
-  chain and n - 1 more of the largest.
+- With a good layout, a cabling is refused just when it has the wrong number of entries, or else an
+  output that doesn't exist. That failure names the first chain at fault.
+- If the layout and any cabling are good and the depth fits, `plan` succeeds, unless its search gives
+  up and says so. It never gives up on such a wall if there's room to spare: with n outputs, enough in
+  all for every chain and n - 1 more of the largest.
+- It never gives up on a wall that gives its cabling, whatever its `max_search_steps`. So a depth
+  that's reported for one is always the deepest.
 - If `plan` has succeeded at a depth, or reported it, it succeeds at that depth and at every
   shallower one, given the same `max_search_steps`.
 
@@ -317,7 +325,7 @@ code with a slow model and hand-worked cases that share none of them.
 |-|-|
 | A feed's layout, and the light that it gives | src/light.stet |
 | That feeds are dark, the right size or within capacity, and that a frame is at fault | The spec functions in src/feeds.stet |
-| Which way each rotation turns, which pixels a panel covers, a good layout, and the bytes that a panel takes | src/wall.stet |
+| Which way each rotation turns, which pixels a panel covers, a good layout or cabling, and the bytes that a panel takes | src/wall.stet |
 | A panel's timetable, and how much of it a shutter sees | src/timing.stet |
 | An exposure, a banding, and a shutter that's in range | The spec functions in src/exposing.stet and src/camera.stet |
 | That a depth fits | `can_drive` in src/planning.stet, and the spec functions in src/budget.stet |

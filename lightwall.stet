@@ -36,10 +36,10 @@ pub type Shutter = camera.Shutter
 pub type ShutterError = camera.ShutterError
 pub type Banding = camera.Banding
 
-// Divides the wall's chains among its outputs. If the wall can't be driven at this depth, the
-// DepthError has the depth that fits. Dividing can take a search, which is given `max_search_steps`
-// for each depth that it tries. The default is usually under a tenth of a second's worth, but with
-// hundreds of outputs it can take a second and 200 MB.
+// Divides the wall's chains among its outputs, by its cabling if it gives one. If the wall can't be
+// driven at this depth, the DepthError has the depth that fits. Dividing can take a search, which
+// is given `max_search_steps` for each depth that it tries. The default is usually under a tenth of
+// a second's worth, but with hundreds of outputs it can take a second and 200 MB.
 pub fn plan(take wall: Wall, depth: Depth, max_search_steps: Size = 20_000_000) -> Plan
     fails LayoutError | CablingError | DepthError {
   claim if succeeds { result.wall == old wall and result.depth == depth }
@@ -91,6 +91,13 @@ pub fn plan(take wall: Wall, depth: Depth, max_search_steps: Size = 20_000_000) 
 
   // Only a wall that comes near to filling its outputs is ever left undecided.
   claim if is_sound and planning.fits_easily(old wall, depth) { succeeds }
+
+  // A wall that gives its cabling never is, whatever the search's limit.
+  claim if fails DepthError(
+    :undecided(_) | :slower_refresh(SlowerDepth { is_deepest: false, .. })
+  ) {
+    (old wall).cabling is none
+  }
 
   planning.new_plan(wall, depth, max_search_steps)
 }

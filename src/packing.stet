@@ -57,6 +57,27 @@ pub fn pack(sizes: [Int], capacities: [Int], max_steps: Int) -> Packing {
   search.run(sizes.size, max_steps)
 }
 
+// Like `pack`, but this is the only division that may be used.
+pub fn pack_as_given(output_of: [Int], sizes: [Int], capacities: [Int]) -> Packing {
+  require output_of.size == sizes.size
+  claim match result {
+    :packed(given) => given == output_of
+    :impossible => not is_division(output_of, sizes, capacities)
+    :undecided => false
+  }
+
+  var room = copy capacities
+  for chain, output in output_of {
+    invariant room.size == capacities.size and every at, bytes in room {
+      bytes == capacities[at] - bytes_on(at, range_list(0, chain), output_of, sizes)
+    }
+
+    room[output] -= sizes[chain]
+  }
+
+  if room.all(bytes => bytes >= 0) { :packed(output_of) } else { :impossible }
+}
+
 // Gives each chain, largest first, to the output with the most room. That keeps the loads even.
 fn spread(sizes: [Int], capacities: [Int]) -> List<Int>? {
   proved require are_amounts(sizes)

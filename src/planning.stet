@@ -52,9 +52,7 @@ pub type Plan {
   }
 
   // Each output sends its chains in the wall's order.
-  claim every route in @routes {
-    every at in 1..route.chains.size { route.chains[at - 1] < route.chains[at] }
-  }
+  claim every route in @routes { are_in_order(route.chains) }
 
   claim every chain in @wall.chains {
     every panel in chain.panels {
@@ -72,14 +70,18 @@ spec fn chain_size(setup: Wall, chain: Int, depth: Depth) -> Int {
   if 0 <= chain < setup.chains.size { wall.size_of(setup.chains[chain].panels, depth) } else { 0 }
 }
 
+spec fn are_in_order(chains: [Int]) -> Bool {
+  every at in 1..chains.size { chains[at - 1] < chains[at] }
+}
+
 spec fn times_sent(routes: [Route], chain: Int) -> Int {
   routes.sum(route => route.chains.count(each => each == chain))
 }
 
 // What it means for a depth to fit: each panel has a tick that suits it once it's dimmed, and
-// there's some way to give each chain an output. This names neither the search nor the code that
-// works out the limits. It does name the number of passes, which the claims on `Plan.passes`
-// settle.
+// there's some way to give each chain an output, which has to be the wall's cabling if it gives
+// one. This names neither the search nor the code that works out the limits. It does name the
+// number of passes, which the claims on `Plan.passes` settle.
 pub spec fn can_drive(setup: Wall, depth: Depth) -> Bool {
   opaque
 
@@ -91,9 +93,11 @@ pub spec fn none_fit_beyond(setup: Wall, depth: Int) -> Bool {
   every deeper: Depth { deeper <= depth or not can_drive(setup, deeper) }
 }
 
-// The panels are fast enough, and the outputs are far enough from full that no search is needed.
+// The panels are fast enough, any chain may go to any output, and the outputs are far enough from
+// full that no search is needed.
 pub spec fn fits_easily(setup: Wall, depth: Depth) -> Bool {
   can_time(setup, depth, setup.brightness_percent)
+    and setup.cabling is none
     and packing.is_roomy(
       setup.chains.map(chain => wall.size_of(chain.panels, depth)),
       setup.outputs.map(output => budget.capacity(output, setup.frame_rate)),
@@ -123,6 +127,7 @@ spec fn can_carry(setup: Wall, depth: Depth, output_of: [Int]) -> Bool {
   opaque
 
   output_of.size == setup.chains.size
+    and keeps_cabling(setup, output_of)
     and (every output in output_of { 0 <= output < setup.outputs.size })
     and every index, output in setup.outputs {
       budget.can_send(
@@ -131,6 +136,10 @@ spec fn can_carry(setup: Wall, depth: Depth, output_of: [Int]) -> Bool {
         bytes_given(setup, depth, output_of, index, output_of.size),
       )
     }
+}
+
+spec fn keeps_cabling(setup: Wall, output_of: [Int]) -> Bool {
+  if setup.cabling is some(cabling) { output_of == cabling } else { true }
 }
 
 // The bytes that an output gets from the first `count` chains.
@@ -206,6 +215,8 @@ pub fn new_plan(take setup: Wall, depth: Depth, max_search_steps: Int) -> Plan
   claim if fails DepthError(error) and is_decided(error) {
     none_fit_beyond(old setup, reported_depth(error) else 0)
   }
+
+  claim if fails DepthError(error) and (old setup).cabling is not none { is_decided(error) }
 
   // A depth that's reported is less than was asked for, and asking for it gets a plan.
   claim if fails DepthError(error) and reported_depth(error) is some(fits) {
@@ -290,6 +301,10 @@ fn route_chains(take setup: Wall, depth: Depth, max_search_steps: Int) -> (Plan,
       }
   }
 
+  claim if (old setup).cabling is not none {
+    (succeeds and result.1) or fails DepthError.undrivable
+  }
+
   claim if fails error { reported_depth(error) is none }
   claim if fails DepthError.undrivable { none_fit_beyond(old setup, 0) }
 
@@ -336,6 +351,8 @@ fn route_chains(take setup: Wall, depth: Depth, max_search_steps: Int) -> (Plan,
 fn divide(setup: Wall, depth: Depth, max_steps: Int) -> Packing {
   claim if result is :impossible { not can_drive(setup, depth) }
   claim if fits_easily(setup, depth) { result is :packed(_) }
+  claim if result is :packed(output_of) { keeps_cabling(setup, output_of) }
+  claim if result is :undecided { setup.cabling is none }
 
   sizes = setup.chains.map(chain => chain.size(depth))
   capacities = setup.outputs.map(output => budget.capacity(output, setup.frame_rate))
@@ -345,7 +362,10 @@ fn divide(setup: Wall, depth: Depth, max_steps: Int) -> Packing {
     carrying_is_division(setup, depth, output_of, sizes, capacities)
   }
 
-  packing.pack(sizes, capacities, max_steps)
+  match setup.cabling {
+    some(cabling) => packing.pack_as_given(cabling, sizes, capacities)
+    none => packing.pack(sizes, capacities, max_steps)
+  }
 }
 
 fn are_panels_fast_enough(setup: Wall, depth: Depth, percent: Percent) -> Bool {
@@ -364,7 +384,8 @@ fn are_panels_fast_enough(setup: Wall, depth: Depth, percent: Percent) -> Bool {
 fn Plan.of(take setup: Wall, depth: Depth, output_of: [Int]) -> Plan {
   require output_of.size == setup.chains.size
   proved require are_panels_fast_enough(setup, depth, setup.brightness_percent),
-    wall.is_laid_out(setup)
+    wall.is_laid_out(setup),
+    keeps_cabling(setup, output_of)
   claim result.depth == depth and result.wall == old setup
   claim can_drive(old setup, depth)
   claim follow(result.routes, output_of, output_of.size)
@@ -375,9 +396,14 @@ fn Plan.of(take setup: Wall, depth: Depth, output_of: [Int]) -> Plan {
 
   for index, chain in setup.chains {
     invariant follow(routes, output_of, index)
+    invariant every route in routes {
+      are_in_order(route.chains) and every earlier in route.chains { earlier < index }
+    }
+
     invariant every other: Int { times_sent(routes, other) == Int(0 <= other < index) }
     invariant every output, route in routes {
       route.size == bytes_given(setup, depth, output_of, output, index)
+        and budget.can_send(setup.outputs[output], setup.frame_rate, route.size)
     }
 
     edit route = routes[output_of[index]]

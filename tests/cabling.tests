@@ -1,5 +1,6 @@
+import random
 import ../lightwall { CablingError, Depth, PanelId, Wall }
-import ./stage { gigabit }
+import ./stage { gigabit, refusal, slower }
 
 // Three chains of 22 panels, on a slow output and a fast one.
 fn three_chain_wall(take cabling: List<Int>?) -> Wall {
@@ -37,6 +38,41 @@ test "taking a panel off moves no chain of a cabled wall" {
   picture = lightwall.preview(plan, lightwall.convert(plan, frame))
   for y in 11 * 176..wall.height { frame[3 * wall.width * y..][..3 * 176].fill(0) }
   expect picture == frame
+}
+
+test "a depth only fits if it fits the cabling" {
+  wall = three_chain_wall([0, 0, 1])
+  expect lightwall.plan(wall, 16) fails :too_deep(10)
+  expect lightwall.plan(wall, 16, max_search_steps: 0) fails :too_deep(10)
+  expect loads(wall, 10) == [([0, 1], 5_111_040), ([2], 2_555_520)]
+
+  crowded = three_chain_wall([0, 0, 0])
+  expect refusal(crowded, 16) == slower(6, passes: 32)
+  expect lightwall.plan(Wall { ..crowded, refresh_hz: 0 }, 16) fails :too_deep(6)
+}
+
+test "a chain isn't moved off an output that can send nothing" {
+  var wall = three_chain_wall([1, 1, 0])
+  wall.outputs[0].bits_per_second = 0
+  expect lightwall.plan(wall, 16) fails :undrivable
+  expect lightwall.plan(Wall { ..wall, cabling: none }, 16).depth == 16
+
+  wall.chains[2].panels.clear()
+  expect loads(wall, 16) == [([2], 0), ([0, 1], 8_177_664)]
+}
+
+test "any cabled wall shows its frame, on panels that are plugged in as it says" (
+  seed: u64,
+  depth: Depth,
+) {
+  var rng = random.new(seed)
+  var wall = stage.with_any_timing(stage.any_wall(edit rng), 128, edit rng)
+  wall.cabling = wall.chains.map(_ => rng.below(wall.outputs.size))
+  plan = lightwall.plan(wall, depth)
+  frame = stage.any_frame(wall, depth, edit rng)
+  feeds = lightwall.convert(plan, frame)
+  expect stage.expose(plan, feeds).light == stage.visible_part(wall, frame)
+  expect lightwall.preview(plan, feeds) == stage.visible_part(wall, frame)
 }
 
 fn cabling_fault(cabling: [Int]) -> CablingError? {

@@ -253,3 +253,42 @@ test "a depth is reported as slower just when it has fewer passes, whatever limi
 
   expect lightwall.plan(wall, depth) fails :undrivable
 }
+
+test "a cabled wall keeps its routes, or else is told the deepest depth that fits them" (
+  depth: Depth,
+) {
+  lengths = List.filled_by(Sim.below(7), _ => Sim.below(6))
+  var plane_sizes = List.filled(1 + Sim.below(3), 0)
+  cabling = lengths.map(_ => Sim.below(plane_sizes.size))
+  var chains = List.filled(plane_sizes.size, List<Int>())
+  for chain, output in cabling {
+    chains[output].push(chain)
+    plane_sizes[output] += 3 * lengths[chain]
+  }
+
+  // At some depth, each output is full to its last byte, or is a byte short.
+  capacities = plane_sizes.map(size => max(size * Sim.below(20) - Sim.below(2), 0))
+  var deepest = Int(depth)
+  for output, size in plane_sizes {
+    while deepest * size > capacities[output] { deepest -= 1 }
+  }
+
+  wall = Wall { ..wall_of(lengths, capacities), cabling }
+  if deepest == 0 {
+    expect lightwall.plan(wall, depth, max_search_steps: 0) fails :undrivable
+    return
+  }
+
+  if deepest < depth {
+    expect lightwall.plan(wall, depth, max_search_steps: 0) fails :too_deep(fits)
+      and fits == deepest
+  }
+
+  expect lightwall.plan(wall, deepest, max_search_steps: 0).routes.map(route => route.chains)
+    == chains
+}
+
+test "the largest wall can be cabled to one output without an overflow" {
+  wall = Wall { ..vast_wall([1 << 19, 1 << 19], [1 << 16, 1 << 16]), cabling: [1, 1] }
+  expect lightwall.plan(wall, 16) fails :too_deep(1)
+}

@@ -205,6 +205,12 @@ pub data Exposure {
   stray_bits: Int,   // The bits that were set for no LED.
 }
 
+// A wall that gives its cabling is plugged in that way, whatever its plan says.
+fn chains_on(plan: Plan, output: Int) -> List<Int> {
+  cabling = plan.wall.cabling else return plan.routes[output].chains
+  List.filled_by(cabling.size, chain => chain).filter(chain => cabling[chain] == output)
+}
+
 // Plays the feeds a bit at a time, as the panels would.
 pub fn expose(plan: Plan, feeds: [List<u8>]) -> Exposure {
   wall = plan.wall
@@ -212,7 +218,7 @@ pub fn expose(plan: Plan, feeds: [List<u8>]) -> Exposure {
   expect feeds.size == wall.outputs.size
   for output, feed in feeds {
     var bit = 0
-    for chain in plan.routes[output].chains {
+    for chain in chains_on(plan, output) {
       for position, panel in wall.chains[chain].panels {
         Model { width, height, scan_steps, .. } = panel.model
         holds = plan.hold_times_ps(chain, position)

@@ -168,6 +168,7 @@ spec fn are_found(setup: Wall, depth: Depth, steps: Int, routes: [Route]) -> Boo
 pub proof fn search_ignores_dimming(setup: Wall, full: Wall, steps: Int) {
   require full == Wall { ..setup, brightness_percent: 100 }
   claim wall.is_laid_out(full) == wall.is_laid_out(setup)
+  claim wall.has_good_cabling(full) == wall.has_good_cabling(setup)
   claim every depth: Depth { can_time(full, depth, 100) == can_time(setup, depth, 100) }
   claim every depth: Depth {
     if divide(full, depth, steps) returns a and divide(setup, depth, steps) returns b { a == b }
