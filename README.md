@@ -133,12 +133,57 @@ refreshes more slowly, and may be brighter,** since it has fewer dark times. Giv
 scan steps and a dark time of 1,500 ns, and ask for 7,680 Hz. At 12 percent and a depth of 10, white
 is lit for 21.6 µs a frame. At 11 percent and a depth of 9, it's lit for 62.0 µs.
 
+## Keeping the cabling
+
+Unless a wall gives its `cabling`, each plan divides the chains afresh. **The routes may then change
+with the depth or with the wall,** as when dimming costs a bit or a panel is taken off. A chain that
+has moved gets the wrong data, or none, until its cable is moved too, and a preview can't show that.
+
+A cabling is a list with one output for each chain. Every plan then puts each chain on just that
+output, and each output sends its chains in the wall's order. A depth only fits if it fits that
+cabling. This crew cables its wall by the first plan, and keeps it that way when it dims:
+
+```stet
+import crew/lightwall { Chain, DepthError, FrameRate, Model, Output, Panel, Wall }
+
+fn main() {
+  model = Model { width: 176, height: 176, scan_steps: 22, shortest_hold_ns: 20, dark_time_ns: 500 }
+  var wall = Wall {
+    width: 3 * 176,
+    height: 22 * 176,
+    frame_rate: FrameRate { frames: 24_000, seconds: 1001 },
+    chains: List.filled_by(3, column => Chain {
+      panels: List.filled_by(22, row => Panel { model, x: 176 * column, y: 176 * row }),
+    }),
+    outputs: [Output { bits_per_second: 1_000_000_000 }, Output { bits_per_second: 2_500_000_000 }],
+    refresh_hz: 3840,
+  }
+
+  first = lightwall.plan(wall, 16)
+  Console.print("100%: depth {first.depth}, on outputs {first.cabling()}")
+
+  wall.cabling = first.cabling()  // Without this, chain 2 would move to output 1.
+  wall.brightness_percent = 50
+  dimmed = lightwall.plan(wall, 16) catch DepthError(:too_deep(depth) | :undecided(some(depth))) {
+    lightwall.plan(wall, depth)
+  }
+
+  Console.print("50%: depth {dimmed.depth}, on outputs {dimmed.cabling()}")
+}
+```
+
+```text
+100%: depth 16, on outputs [1, 1, 0]
+50%: depth 15, on outputs [1, 1, 0]
+```
+
 ## Calls
 
 | Call | What it does |
 |-|-|
 | `plan(wall, depth)` | Checks the wall, and divides its chains. The depth is 1 to 16 bits for each color. |
 | `plan.routes` | For each output, its `chains`, its feed's `size` and its `capacity`, in bytes a frame. |
+| `plan.cabling()` | Each chain's output, to give to a wall as its `cabling`. |
 | `plan.hold_times_ps(chain, position)` | How many picoseconds that panel holds each plane of a step, in a whole frame, once dimmed. |
 | `plan.passes()` | How many times each panel is scanned in a frame. |
 | `plan.frame_ps()` | A frame's length in picoseconds, rounded down. |
@@ -269,7 +314,7 @@ only division that counts.
 - A plan has every chain on exactly one output, and a route's `capacity` is the most that its output
   can send.
 - If a wall gives its cabling, every plan has each chain on just that output. With or without one,
-  each output sends its chains in the wall's order.
+  each output sends its chains in the wall's order, and `plan.cabling()` gives each chain's output.
 - A panel's tick is the longest with which all its planes and dark times fit in the frame.
 - Over a frame, plane 0 is held for one dimmed tick, and each other plane for twice as long as the one
   before. So an LED is on for exactly its sample times its panel's dimmed tick.

@@ -45,11 +45,7 @@ pub type Plan {
   }
 
   // A wall that gives its cabling never has a chain moved.
-  claim if @wall.cabling is some(cabling) {
-    every output, route in @routes {
-      every chain in route.chains { cabling.get(chain) == output }
-    }
-  }
+  claim if @wall.cabling is some(cabling) { are_cabled_as(@routes, cabling) }
 
   // Each output sends its chains in the wall's order.
   claim every route in @routes { are_in_order(route.chains) }
@@ -68,6 +64,12 @@ pub type Plan {
 
 spec fn chain_size(setup: Wall, chain: Int, depth: Depth) -> Int {
   if 0 <= chain < setup.chains.size { wall.size_of(setup.chains[chain].panels, depth) } else { 0 }
+}
+
+spec fn are_cabled_as(routes: [Route], cabling: [Int]) -> Bool {
+  every output, route in routes {
+    every chain in route.chains { cabling.get(chain) == output }
+  }
 }
 
 spec fn are_in_order(chains: [Int]) -> Bool {
@@ -414,6 +416,24 @@ fn Plan.of(take setup: Wall, depth: Depth, output_of: [Int]) -> Plan {
 
   prove can_carry(setup, depth, output_of)
   Plan { wall: setup, depth, routes }
+}
+
+// Each chain's output. A wall that's given this as its cabling keeps these routes.
+pub fn Plan.cabling(self) -> List<Int> {
+  claim result.size == @wall.chains.size and are_cabled_as(@routes, result)
+
+  var cabling = List.filled(@wall.chains.size, 0)
+  for output, route in @routes {
+    for slot, chain in route.chains {
+      invariant cabling.size == @wall.chains.size and are_cabled_as(@routes[..output], cabling)
+      invariant every earlier in route.chains[..slot] { cabling.get(earlier) == output }
+
+      prove times_sent(@routes, chain) == 1
+      cabling[chain] = output
+    }
+  }
+
+  cabling
 }
 
 // How many times each panel goes through its scan steps in one frame.

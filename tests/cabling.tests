@@ -1,5 +1,5 @@
 import random
-import ../lightwall { CablingError, Depth, PanelId, Wall }
+import ../lightwall { CablingError, Depth, DepthError, PanelId, Wall }
 import ./stage { gigabit, refusal, slower }
 
 // Three chains of 22 panels, on a slow output and a fast one.
@@ -24,6 +24,15 @@ test "dimming moves no chain of a cabled wall" {
   expect loads(Wall { ..free, brightness_percent: 50 }, 15) == [([], 0), ([0, 1, 2], 11_499_840)]
   expect loads(Wall { ..cabled, brightness_percent: 50 }, 15)
     == [([2], 3_833_280), ([0, 1], 7_666_560)]
+}
+
+test "a crew can keep its first plan's cabling, however far it dims" {
+  first = lightwall.plan(three_chain_wall(none), 16)
+  expect first.cabling() == [1, 1, 0]
+
+  wall = Wall { ..first.wall, cabling: first.cabling(), brightness_percent: each(1..=100) }
+  plan = lightwall.plan(wall, 16) catch DepthError(:too_deep(depth)) { lightwall.plan(wall, depth) }
+  expect plan.routes.map(route => route.chains) == [[2], [0, 1]]
 }
 
 test "taking a panel off moves no chain of a cabled wall" {
@@ -69,6 +78,8 @@ test "any cabled wall shows its frame, on panels that are plugged in as it says"
   var wall = stage.with_any_timing(stage.any_wall(edit rng), 128, edit rng)
   wall.cabling = wall.chains.map(_ => rng.below(wall.outputs.size))
   plan = lightwall.plan(wall, depth)
+  expect plan.cabling() == wall.cabling
+
   frame = stage.any_frame(wall, depth, edit rng)
   feeds = lightwall.convert(plan, frame)
   expect stage.expose(plan, feeds).light == stage.visible_part(wall, frame)
