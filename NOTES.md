@@ -26,9 +26,6 @@ They hold at every refresh rate, dark time and wall's brightness, and with or wi
 
 ## Other rules
 - The feeds' layout is our own, and follows no maker's protocol.
-- Panels are calibrated to match, and each keeps its own tick. So one sample lights an LED of a 1/16
-  scan panel about twice as long as one of a 1/32. The preview shows them alike, and an exposure,
-  which is a time, doesn't.
 - If a wall gives no cabling, the search for a division of its chains has a limit, and may be cut
   short.
 - A chain goes whole to one output. An output may carry several chains, one after another.

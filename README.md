@@ -84,6 +84,10 @@ fn main() {
   gray gets 13551041 ps at the top, and 13487500 at the bottom
 ```
 
+**A banding judges only white,** and shadows can film in stripes when white doesn't. To see them,
+take an exposure of a flat dark frame. At 3,840 Hz, this panel's whites differ by 0.01 percent, but
+rows of a flat sample of 15 get from 188,825 to 215,800 ps. Check a shutter again after dimming, too.
+
 ## Dimming a wall
 
 Give the wall a `brightness_percent`, from 1 to 100. It's 100 unless it's set. Each hold then starts
@@ -200,8 +204,12 @@ linear brightness below 2 to the power of the plan's depth. A brighter one is re
 `too_bright(x, y)`, and is never rounded, so scale and gamma-correct a picture first.
 
 A panel's `x` and `y` are its top left corner as it hangs. Its `rotation` is `:upright`, `:right` (a
-quarter turn clockwise, seen from the front), `:upside_down` or `:left`. A chain may mix models.
-src/wall.stet has each field and its range.
+quarter turn clockwise, seen from the front), `:upside_down` or `:left`. src/wall.stet has each field
+and its range.
+
+A chain may mix models, but **the crew has to calibrate them to match.** Each has its own tick, so two
+that preview alike may be lit for different times. On the panel above, at 3,840 Hz and a depth of 16,
+a sample of 1,000 gets 27.0 µs a frame with 22 scan steps, and 55.9 µs with 11.
 
 A shutter's `opens_ps` is from 0 to just under `plan.frame_ps()`, and its `length_ps` is from 0 to
 that whole length. Past the frame's end, it sees the same frame start again. Any other shutter fails

@@ -108,6 +108,25 @@ test "a turned panel's steps turn with it, and a gap gets no light" {
     == [180, 180, 180, 220, 220, 220, 0, 0, 0]
 }
 
+test "an exposure of a flat dark frame shows stripes that the banding doesn't" {
+  plan = lightwall.plan(film_wall(3840, 500), 16)
+  feeds = lightwall.convert(plan, List.filled(176 * 176 * 3, u16(15)))
+  seen = lightwall.exposure(plan, feeds, Shutter { opens_ps: 0, length_ps: plan.frame_ps() / 2 })
+  expect seen.min() == 188_825 and seen.max() == 215_800
+}
+
+test "two models that preview alike are lit for different times" {
+  var wall = stage.column_wall([2], [stage.gigabit])
+  wall.chains[0].panels[1].model.scan_steps = 11
+  plan = lightwall.plan(wall, 16)
+  frame = List.filled(wall.width * wall.height * 3, u16(1000))
+  feeds = lightwall.convert(plan, frame)
+  expect lightwall.preview(plan, feeds) == frame
+
+  seen = lightwall.exposure(plan, feeds, Shutter { opens_ps: 0, length_ps: plan.frame_ps() })
+  expect seen.first() == 26_975_000 and seen.last() == 55_903_000
+}
+
 test "an exposure refuses feeds as a preview does" {
   plan = lightwall.plan(small_wall(), 3)
   expect lightwall.exposure(plan, [], shutter_of(0, 0)) fails :wrong_feed_count(1)
