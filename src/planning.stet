@@ -183,7 +183,7 @@ DepthError is Shown {
 }
 
 // The depth that the failure says does fit, if any.
-pub spec fn reported_depth(error: DepthError) -> Depth? {
+spec fn reported_depth(error: DepthError) -> Depth? {
   match error {
     :too_deep(depth) | :undecided(some(depth)) => depth
     :slower_refresh(slower) => slower.depth
@@ -192,7 +192,7 @@ pub spec fn reported_depth(error: DepthError) -> Depth? {
 }
 
 // The failure says that nothing deeper than its depth fits, or else that nothing does.
-pub spec fn is_decided(error: DepthError) -> Bool {
+spec fn is_decided(error: DepthError) -> Bool {
   match error {
     :too_deep(_) | :undrivable => true
     :slower_refresh(slower) => slower.is_deepest

@@ -240,7 +240,7 @@ proof fn rounding_loses_under_a_percent(
   require tick * percent / 100 >= 1000, lower_white * lower_tick < white * (tick + 1)
   claim lower_white * (lower_tick * lower / 100) <= white * (tick * percent / 100)
 
+  // At the lower percent, even a tick that's a picosecond longer is dimmed to no more than before.
   prove (tick + 1) * lower <= 100 * (tick * percent / 100)
-  prove 100 * lower_white * (lower_tick * lower / 100) <= lower_white * lower_tick * lower
   prove lower_white * lower_tick * lower <= white * (tick + 1) * lower
 }
