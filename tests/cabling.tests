@@ -1,13 +1,16 @@
 import random
 import ../lightwall { CablingError, Depth, DepthError, PanelId, Wall }
-import ./stage { gigabit, refusal, slower }
+import ./draw
+import ./refused { refusal, slower }
+import ./slow_model
+import ./walls { gigabit }
 
 // Three chains of 22 panels, on a slow output and a fast one.
 fn three_chain_wall(take cabling: List<Int>?) -> Wall {
-  Wall { ..stage.column_wall([22, 22, 22], [gigabit, 2_500_000_000]), cabling }
+  Wall { ..walls.column_wall([22, 22, 22], [gigabit, 2_500_000_000]), cabling }
 }
 
-test "a wall gives no cabling unless it's set" { expect stage.small_wall().cabling is none }
+test "a wall gives no cabling unless it's set" { expect walls.small_wall().cabling is none }
 
 // Each output's chains, and the bytes in its feed.
 fn loads(wall: Wall, depth: Depth) -> List<(List<Int>, Int)> {
@@ -36,7 +39,7 @@ test "a crew can keep its first plan's cabling, however far it dims" {
 }
 
 test "taking a panel off moves no chain of a cabled wall" {
-  var wall = stage.column_wall([11, 12, 12, 12], [gigabit; 4])
+  var wall = walls.column_wall([11, 12, 12, 12], [gigabit; 4])
   expect lightwall.plan(wall, 16).routes.map(route => route.chains) == [[1], [2], [3], [0]]
 
   wall.cabling = [0, 1, 2, 3]
@@ -75,15 +78,15 @@ test "any cabled wall shows its frame, on panels that are plugged in as it says"
   depth: Depth,
 ) {
   var rng = random.new(seed)
-  var wall = stage.with_any_timing(stage.any_wall(edit rng), 128, edit rng)
+  var wall = draw.with_any_timing(draw.any_wall(edit rng), 128, edit rng)
   wall.cabling = wall.chains.map(_ => rng.below(wall.outputs.size))
   plan = lightwall.plan(wall, depth)
   expect plan.cabling() == wall.cabling
 
-  frame = stage.any_frame(wall, depth, edit rng)
+  frame = draw.any_frame(wall, depth, edit rng)
   feeds = lightwall.convert(plan, frame)
-  expect stage.expose(plan, feeds).light == stage.visible_part(wall, frame)
-  expect lightwall.preview(plan, feeds) == stage.visible_part(wall, frame)
+  expect slow_model.expose(plan, feeds).light == slow_model.visible_part(wall, frame)
+  expect lightwall.preview(plan, feeds) == slow_model.visible_part(wall, frame)
 }
 
 fn cabling_fault(cabling: [Int]) -> CablingError? {

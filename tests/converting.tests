@@ -1,7 +1,8 @@
 import random
 import ../lightwall { Chain, Depth, FrameRate, Model, Output, Panel, Wall }
 import ../src/feeds as feeding
-import ./stage
+import ./draw
+import ./slow_model
 
 fn one_chain(width: Int, height: Int, panels: [Panel]) -> Wall {
   Wall {
@@ -29,12 +30,12 @@ test "a feed that was worked out by hand" {
 
 fn expect_exact_light(seed: u64, depth: Depth) {
   var rng = random.new(seed)
-  wall = stage.any_wall(edit rng)
-  frame = stage.any_frame(wall, depth, edit rng)
+  wall = draw.any_wall(edit rng)
+  frame = draw.any_frame(wall, depth, edit rng)
   plan = lightwall.plan(wall, depth)
-  exposure = stage.expose(plan, lightwall.convert(plan, frame))
+  exposure = slow_model.expose(plan, lightwall.convert(plan, frame))
   expect exposure.stray_bits == 0
-  expect exposure.light == stage.visible_part(wall, frame)
+  expect exposure.light == slow_model.visible_part(wall, frame)
 }
 
 test "each LED is on for exactly its pixel's brightness, at every depth" {
@@ -51,24 +52,24 @@ test "each LED is exact, however short the runs that its chain is cut into" (
   depth: Depth,
 ) {
   var rng = random.new(seed)
-  wall = stage.any_mosaic(1 + rng.below(90), 1 + rng.below(90), edit rng)
-  frame = stage.any_frame(wall, depth, edit rng)
+  wall = draw.any_mosaic(1 + rng.below(90), 1 + rng.below(90), edit rng)
+  frame = draw.any_frame(wall, depth, edit rng)
   plan = lightwall.plan(wall, depth)
-  var feeds = stage.any_feeds(plan, edit rng)
+  var feeds = draw.any_feeds(plan, edit rng)
   feeding.write(plan, frame, edit feeds, run_pixels: 1 << rng.below(12))
-  expect stage.expose(plan, feeds)
-    == stage.Exposure { light: stage.visible_part(wall, frame), stray_bits: 0 }
+  expect slow_model.expose(plan, feeds)
+    == slow_model.Exposure { light: slow_model.visible_part(wall, frame), stray_bits: 0 }
 }
 
 test "each LED is exact, on a wall with several runs and bands of the usual size" {
   set_time_limit(120s)
   var rng = random.new(each(0..4))
-  wall = stage.any_mosaic(701, 603, edit rng)
-  frame = stage.any_frame(wall, 2, edit rng)
+  wall = draw.any_mosaic(701, 603, edit rng)
+  frame = draw.any_frame(wall, 2, edit rng)
   plan = lightwall.plan(wall, 2)
   feeds = lightwall.convert(plan, frame)
-  light = stage.visible_part(wall, frame)
-  expect stage.expose(plan, feeds) == stage.Exposure { light, stray_bits: 0 }
+  light = slow_model.visible_part(wall, frame)
+  expect slow_model.expose(plan, feeds) == slow_model.Exposure { light, stray_bits: 0 }
 
   var picture = List.filled(frame.size, u16(9))
   lightwall.preview_into(plan, feeds, edit picture)
@@ -79,14 +80,14 @@ test "every 16-bit brightness is exact" {
   wall = one_chain(128, 176, [Panel { model: model_of(176, 128, 16), x: 0, y: 0, rotation: :left }])
   frame = List.filled_by(3 * 128 * 176, i => u16(i % 65_536))
   plan = lightwall.plan(wall, 16)
-  expect stage.expose(plan, lightwall.convert(plan, frame)).light == frame
+  expect slow_model.expose(plan, lightwall.convert(plan, frame)).light == frame
 }
 
 test "feeds from another wall can be reused" (seed: u64) {
   var rng = random.new(seed), feeds = List<List<u8>>()
   for depth in [9, 16, 3] {
-    wall = stage.any_wall(edit rng)
-    frame = stage.any_frame(wall, depth, edit rng)
+    wall = draw.any_wall(edit rng)
+    frame = draw.any_frame(wall, depth, edit rng)
     plan = lightwall.plan(wall, depth)
     lightwall.convert_into(plan, frame, edit feeds)
     expect feeds == lightwall.convert(plan, frame)
@@ -106,13 +107,14 @@ test "a pixel that's too bright is refused, and leaves the feeds dark" {
 test "one sample that's too bright darkens every feed, if a panel shows it" (seed: u64) {
   var rng = random.new(seed)
   depth = 1 + rng.below(15)
-  wall = stage.any_mosaic(1 + rng.below(90), 1 + rng.below(90), edit rng)
+  wall = draw.any_mosaic(1 + rng.below(90), 1 + rng.below(90), edit rng)
   plan = lightwall.plan(wall, depth)
-  var frame = stage.any_frame(wall, depth, edit rng), feeds = stage.any_feeds(plan, edit rng)
+  var frame = draw.any_frame(wall, depth, edit rng)
+  var feeds = draw.any_feeds(plan, edit rng)
   (x, y) = (rng.below(wall.width), rng.below(wall.height))
   at = 3 * (y * wall.width + x) + rng.below(3)
   frame[at] = u16(1) << (depth + rng.below(16 - depth))
-  if stage.visible_part(wall, frame)[at] == 0 {
+  if slow_model.visible_part(wall, frame)[at] == 0 {
     expect lightwall.convert(plan, frame) succeeds
     return
   }

@@ -1,6 +1,8 @@
 import random
 import ../lightwall { Banding, Depth, DepthError, Hold, Model, Panel, Percent, Plan, Shutter, Wall }
-import ./stage { film_wall, micro, slower, small_wall }
+import ./draw
+import ./refused { refusal, slower }
+import ./walls { film_wall, micro, small_wall }
 
 const small_frame: List<u16> = [7, 1, 2, 4, 5, 0]
 
@@ -9,7 +11,7 @@ fn dimmed_plan(wall: Wall, brightness_percent: Percent, depth: Depth = 3) -> Pla
 }
 
 fn dimmed_refusal(wall: Wall, brightness_percent: Percent, depth: Depth = 3) -> DepthError? {
-  stage.refusal(Wall { ..wall, brightness_percent }, depth)
+  refusal(Wall { ..wall, brightness_percent }, depth)
 }
 
 fn small_hold_times(percent: Percent) -> List<Int> {
@@ -169,11 +171,11 @@ test "any wall has the feeds and the preview of 100 percent" (
   percent: Percent,
 ) {
   var rng = random.new(seed)
-  wall = stage.with_any_timing(stage.any_wall(edit rng), 128, edit rng)
+  wall = draw.with_any_timing(draw.any_wall(edit rng), 128, edit rng)
   (dimmed, full) = (dimmed_plan(wall, percent, depth), dimmed_plan(wall, 100, depth))
-  frame = stage.any_frame(wall, depth, edit rng)
+  frame = draw.any_frame(wall, depth, edit rng)
   expect lightwall.convert(dimmed, frame) == lightwall.convert(full, frame)
 
-  feeds = stage.any_feeds(full, edit rng)
+  feeds = draw.any_feeds(full, edit rng)
   expect lightwall.preview(dimmed, feeds) == lightwall.preview(full, feeds)
 }

@@ -1,6 +1,8 @@
 import random
 import ../lightwall { Banding, Depth, FrameRate, Shutter, Wall }
-import ./stage { film_wall, micro, small_wall }
+import ./draw
+import ./slow_model
+import ./walls { film_wall, micro, small_wall }
 
 const small_frame: List<u16> = [7, 1, 2, 4, 5, 0]
 
@@ -64,11 +66,11 @@ test "banding is the least and the most that any of a panel's rows is seen" (
   depth: Depth,
 ) {
   var rng = random.new(seed)
-  plan = lightwall.plan(stage.with_any_timing(stage.any_wall(edit rng), 128, edit rng), depth)
-  shutter = stage.any_shutter(plan, edit rng)
+  plan = lightwall.plan(draw.with_any_timing(draw.any_wall(edit rng), 128, edit rng), depth)
+  shutter = draw.any_shutter(plan, edit rng)
   for chain, cable in plan.wall.chains {
     for position, panel in cable.panels {
-      times = stage.seen_times(plan, chain, position, shutter)
+      times = slow_model.seen_times(plan, chain, position, shutter)
       rows = List.filled_by(panel.model.height, row => times[row % times.size].sum())
       banding = lightwall.banding(plan, chain, position, shutter)
       expect rows.min() == banding.least_ps and rows.max() == banding.greatest_ps
@@ -116,7 +118,7 @@ test "an exposure of a flat dark frame shows stripes that the banding doesn't" {
 }
 
 test "two models that preview alike are lit for different times" {
-  var wall = stage.column_wall([2], [stage.gigabit])
+  var wall = walls.column_wall([2], [walls.gigabit])
   wall.chains[0].panels[1].model.scan_steps = 11
   plan = lightwall.plan(wall, 16)
   frame = List.filled(wall.width * wall.height * 3, u16(1000))
@@ -135,16 +137,12 @@ test "an exposure refuses feeds as a preview does" {
 
 test "the exposure of any bytes is what a camera would see" (seed: u64, depth: Depth) {
   var rng = random.new(seed)
-  wall = if each(true, false) {
-    stage.any_wall(edit rng)
-  } else {
-    stage.any_mosaic(24, 24, edit rng)
-  }
+  wall = if each(true, false) { draw.any_wall(edit rng) } else { draw.any_mosaic(24, 24, edit rng) }
 
-  plan = lightwall.plan(stage.with_any_timing(wall, 128, edit rng), depth)
-  feeds = stage.any_feeds(plan, edit rng)
-  shutter = stage.any_shutter(plan, edit rng)
-  expect lightwall.exposure(plan, feeds, shutter) == stage.film(plan, feeds, shutter)
+  plan = lightwall.plan(draw.with_any_timing(wall, 128, edit rng), depth)
+  feeds = draw.any_feeds(plan, edit rng)
+  shutter = draw.any_shutter(plan, edit rng)
+  expect lightwall.exposure(plan, feeds, shutter) == slow_model.film(plan, feeds, shutter)
 }
 
 test "the longest frame is exposed, with the fewest passes and with the most" {
@@ -153,9 +151,9 @@ test "the longest frame is exposed, with the fewest passes and with the most" {
   wall.refresh_hz = each(0, 1_000_000)
   wall.brightness_percent = each(100, 99)
   plan = lightwall.plan(wall, each(1, 16))
-  feeds = stage.any_feeds(plan, edit rng)
+  feeds = draw.any_feeds(plan, edit rng)
   latest = Shutter { opens_ps: plan.frame_ps() - 1, length_ps: plan.frame_ps() }
-  for shutter in [latest, stage.any_shutter(plan, edit rng), stage.any_shutter(plan, edit rng)] {
-    expect lightwall.exposure(plan, feeds, shutter) == stage.film(plan, feeds, shutter)
+  for shutter in [latest, draw.any_shutter(plan, edit rng), draw.any_shutter(plan, edit rng)] {
+    expect lightwall.exposure(plan, feeds, shutter) == slow_model.film(plan, feeds, shutter)
   }
 }

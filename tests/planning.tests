@@ -1,6 +1,7 @@
 import sim
 import ../lightwall { Chain, Depth, FrameRate, Model, Output, Panel, PanelId, Percent, Wall }
-import ./stage
+import ./refused { refusal, slower }
+import ./slow_model
 
 // Each of its planes takes 3 bytes.
 const strip = Model { width: 8, height: 1, scan_steps: 1, shortest_hold_ns: 0 }
@@ -204,7 +205,7 @@ test "a dimmed wall has the routes of 100 percent, or else the deepest depth tha
 
   var deepest = deepest_by_trial(lengths, capacities)
   while deepest > 0 and not lengths.is_empty() {
-    tick = stage.frame_ps(wall) / ((1 << deepest) - 1)
+    tick = slow_model.frame_ps(wall) / ((1 << deepest) - 1)
     if tick * percent / 100 >= 1000 * hold_ns { break }
     deepest -= 1
   }
@@ -237,14 +238,14 @@ test "a depth is reported as slower just when it has fewer passes, whatever limi
   }
 
   for fits in reverse 1..min(depth, deepest_by_trial(lengths, capacities)) + 1 {
-    passes = stage.pass_count(wall, fits)
-    tick = (stage.frame_ps(wall) - passes * 1000 * dark_ns) / ((1 << fits) - 1)
+    passes = slow_model.pass_count(wall, fits)
+    tick = (slow_model.frame_ps(wall) - passes * 1000 * dark_ns) / ((1 << fits) - 1)
     if tick * percent / 100 < 1000 * hold_ns { continue }
 
-    if passes < stage.pass_count(wall, depth) {
-      expect stage.refusal(wall, depth) == stage.slower(fits, passes)
+    if passes < slow_model.pass_count(wall, depth) {
+      expect refusal(wall, depth) == slower(fits, passes)
     } else if fits < depth {
-      expect stage.refusal(wall, depth) == :too_deep(fits)
+      expect refusal(wall, depth) == :too_deep(fits)
     }
 
     expect lightwall.plan(wall, fits).passes() == passes

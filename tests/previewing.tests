@@ -1,24 +1,26 @@
 import random
 import ../lightwall { Chain, Depth, FrameRate, Model, Output, Panel, Rotation, Wall }
 import ../src/feeds as feeding
-import ./stage
+import ./draw
+import ./slow_model
 
 test "the preview of a frame's feeds is the frame, where there are panels" (
   seed: u64,
   depth: Depth,
 ) {
   var rng = random.new(seed)
-  wall = stage.any_wall(edit rng)
-  frame = stage.any_frame(wall, depth, edit rng)
+  wall = draw.any_wall(edit rng)
+  frame = draw.any_frame(wall, depth, edit rng)
   plan = lightwall.plan(wall, depth)
-  expect lightwall.preview(plan, lightwall.convert(plan, frame)) == stage.visible_part(wall, frame)
+  expect lightwall.preview(plan, lightwall.convert(plan, frame))
+    == slow_model.visible_part(wall, frame)
 }
 
 test "the preview of any bytes is what the panels would show" (seed: u64, depth: Depth) {
   var rng = random.new(seed)
-  plan = lightwall.plan(stage.any_wall(edit rng), depth)
-  feeds = stage.any_feeds(plan, edit rng)
-  expect lightwall.preview(plan, feeds) == stage.expose(plan, feeds).light
+  plan = lightwall.plan(draw.any_wall(edit rng), depth)
+  feeds = draw.any_feeds(plan, edit rng)
+  expect lightwall.preview(plan, feeds) == slow_model.expose(plan, feeds).light
 }
 
 test "a reused preview is what the panels would show, however thin its bands" (
@@ -26,12 +28,12 @@ test "a reused preview is what the panels would show, however thin its bands" (
   depth: Depth,
 ) {
   var rng = random.new(seed)
-  wall = stage.any_mosaic(1 + rng.below(90), 1 + rng.below(90), edit rng)
+  wall = draw.any_mosaic(1 + rng.below(90), 1 + rng.below(90), edit rng)
   plan = lightwall.plan(wall, depth)
-  feeds = stage.any_feeds(plan, edit rng)
-  var picture = stage.any_frame(wall, 16, edit rng)
+  feeds = draw.any_feeds(plan, edit rng)
+  var picture = draw.any_frame(wall, 16, edit rng)
   feeding.read(plan, feeds, edit picture, band_pixels: 1 << rng.below(11))
-  expect picture == stage.expose(plan, feeds).light
+  expect picture == slow_model.expose(plan, feeds).light
 }
 
 // Its panels are staggered, and it's wide enough to be drawn in several bands.
@@ -50,19 +52,20 @@ fn staggered_wall(rotation: Rotation) -> Wall {
 test "a panel that's in two bands is drawn whole" {
   var rng = random.new(1)
   wall = staggered_wall(each(Rotation.all))
-  frame = stage.any_frame(wall, 12, edit rng)
+  frame = draw.any_frame(wall, 12, edit rng)
   plan = lightwall.plan(wall, 12)
-  expect lightwall.preview(plan, lightwall.convert(plan, frame)) == stage.visible_part(wall, frame)
+  expect lightwall.preview(plan, lightwall.convert(plan, frame))
+    == slow_model.visible_part(wall, frame)
 }
 
 test "a frame that's reused keeps nothing of the last picture" (seed: u64) {
   var rng = random.new(seed), picture = List.filled(rng.below(9), u16(1))
   for depth in [16, 5] {
-    wall = stage.any_wall(edit rng)
-    frame = stage.any_frame(wall, depth, edit rng)
+    wall = draw.any_wall(edit rng)
+    frame = draw.any_frame(wall, depth, edit rng)
     plan = lightwall.plan(wall, depth)
     lightwall.preview_into(plan, lightwall.convert(plan, frame), edit picture)
-    expect picture == stage.visible_part(wall, frame)
+    expect picture == slow_model.visible_part(wall, frame)
   }
 }
 
@@ -78,7 +81,7 @@ test "callers can compare plans, and take one apart" {
 
 test "feeds that don't match the plan are refused" {
   var rng = random.new(1)
-  plan = lightwall.plan(stage.any_wall(edit rng), 8)
+  plan = lightwall.plan(draw.any_wall(edit rng), 8)
   feeds = plan.routes.map(route => List.filled(route.size, u8(0)))
   expect lightwall.preview(plan, feeds[1..]) fails :wrong_feed_count(count) and count == feeds.size
 

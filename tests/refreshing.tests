@@ -1,6 +1,9 @@
 import random
 import ../lightwall { Depth, FrameRate, Model, Plan, Wall }
-import ./stage { film_wall, gigabit, micro, refusal, slower, small_wall }
+import ./draw
+import ./refused { refusal, slower }
+import ./slow_model
+import ./walls { film_wall, gigabit, micro, small_wall }
 
 fn passes_at(refresh_hz: Int, depth: Depth) -> Int {
   lightwall.plan(Wall { ..small_wall(), refresh_hz }, depth).passes()
@@ -47,7 +50,7 @@ test "dark time limits the depth, and each depth is judged with its own passes" 
 
 test "a slower depth isn't called the deepest if the search gave up on the next" {
   model = Model { width: 64, height: 32, scan_steps: 16, shortest_hold_ns: 20 }
-  var wall = stage.column_wall(List.filled_by(50, at => 94 + at), List.filled(11, gigabit), model)
+  var wall = walls.column_wall(List.filled_by(50, at => 94 + at), List.filled(11, gigabit), model)
   wall.frame_rate = FrameRate { frames: 24 }
   expect lightwall.plan(wall, 12) fails :undecided(some(11))
 
@@ -79,7 +82,7 @@ test "dark times that add up to more than an Int holds are refused" {
   }
 
   slowest = FrameRate { frames: 1, seconds: 1 << 20 }
-  expect lightwall.plan(stage.one_panel_wall(model, slowest, 1_000_000), 16) fails :undrivable
+  expect lightwall.plan(walls.one_panel_wall(model, slowest, 1_000_000), 16) fails :undrivable
 }
 
 // Each hold's plane, and its start in microseconds.
@@ -101,8 +104,8 @@ test small_holds {
 }
 
 fn expect_holds_as_scanned(plan: Plan, chain: Int, position: Int) {
-  passes = stage.scan(plan, chain, position)
-  expect plan.passes() == passes.size and plan.frame_ps() == stage.frame_ps(plan.wall)
+  passes = slow_model.scan(plan, chain, position)
+  expect plan.passes() == passes.size and plan.frame_ps() == slow_model.frame_ps(plan.wall)
   for pass, steps in passes {
     for step, holds in steps { expect plan.holds(chain, position, pass, step) == holds }
   }
@@ -110,7 +113,7 @@ fn expect_holds_as_scanned(plan: Plan, chain: Int, position: Int) {
 
 test "a plan's holds are those of a panel that goes through the frame" (seed: u64, depth: Depth) {
   var rng = random.new(seed)
-  plan = lightwall.plan(stage.with_any_timing(stage.any_wall(edit rng), 128, edit rng), depth)
+  plan = lightwall.plan(draw.with_any_timing(draw.any_wall(edit rng), 128, edit rng), depth)
   for chain, cable in plan.wall.chains {
     for position in 0..cable.panels.size { expect_holds_as_scanned(plan, chain, position) }
   }
