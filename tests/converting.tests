@@ -3,20 +3,7 @@ import ../lightwall { Chain, Depth, FrameRate, Model, Output, Panel, Wall }
 import ../src/feeds as feeding
 import ./draw
 import ./slow_model
-
-fn one_chain(width: Int, height: Int, panels: [Panel]) -> Wall {
-  Wall {
-    width,
-    height,
-    frame_rate: FrameRate { frames: 24 },
-    chains: [Chain { panels }],
-    outputs: [Output { bits_per_second: 1_000_000_000 }],
-  }
-}
-
-fn model_of(width: Int, height: Int, scan_steps: Int) -> Model {
-  Model { width, height, scan_steps, shortest_hold_ns: 0 }
-}
+import ./walls { model_of, one_chain }
 
 test "a feed that was worked out by hand" {
   // The panel is turned right, so its row 0 is the frame's right column, read downward.

@@ -2,9 +2,7 @@ import random
 import ../lightwall { Banding, Depth, DepthError, Hold, Model, Panel, Percent, Plan, Shutter, Wall }
 import ./draw
 import ./refused { refusal, slower }
-import ./walls { film_wall, micro, small_wall }
-
-const small_frame: List<u16> = [7, 1, 2, 4, 5, 0]
+import ./walls { film_wall, micro, small_frame, small_wall }
 
 fn dimmed_plan(wall: Wall, brightness_percent: Percent, depth: Depth = 3) -> Plan {
   lightwall.plan(Wall { ..wall, brightness_percent }, depth)

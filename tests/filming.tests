@@ -2,9 +2,7 @@ import random
 import ../lightwall { Banding, Depth, FrameRate, Shutter, Wall }
 import ./draw
 import ./slow_model
-import ./walls { film_wall, micro, small_wall }
-
-const small_frame: List<u16> = [7, 1, 2, 4, 5, 0]
+import ./walls { film_wall, micro, small_frame, small_wall }
 
 fn shutter_of(opens_us: Int, length_us: Int) -> Shutter {
   Shutter { opens_ps: opens_us * micro, length_ps: length_us * micro }

@@ -2,47 +2,32 @@ import sim
 import ../lightwall { Chain, Depth, FrameRate, Model, Output, Panel, PanelId, Percent, Wall }
 import ./refused { refusal, slower }
 import ./slow_model
-
-// Each of its planes takes 3 bytes.
-const strip = Model { width: 8, height: 1, scan_steps: 1, shortest_hold_ns: 0 }
-
-// Each chain is a row of panels, and each output sends so many bytes in a frame.
-fn wall_of(lengths: [Int], capacities: [Int], model: Model = strip) -> Wall {
-  chains = List.filled_by(lengths.size, row => Chain {
-    panels: List.filled_by(lengths[row], at => Panel {
-      model,
-      x: at * model.width,
-      y: row * model.height,
-    }),
-  })
-
-  outputs = capacities.map(bytes => Output { bits_per_second: bytes * 8 * 50 })
-  Wall { width: 1000, height: 1000, frame_rate: FrameRate { frames: 50 }, chains, outputs }
-}
+import ./walls { byte_wall, strip }
 
 test "an output can be filled to its last byte, and no further" {
-  plan = lightwall.plan(wall_of([2, 1], [90]), 10)
+  plan = lightwall.plan(byte_wall([2, 1], [90]), 10)
   expect plan.depth == 10
   expect plan.routes == [lightwall.Route { chains: [0, 1], size: 90, capacity: 90 }]
-  expect lightwall.plan(wall_of([2, 1], [89]), 10) fails :too_deep(9)
+  expect lightwall.plan(byte_wall([2, 1], [89]), 10) fails :too_deep(9)
 }
 
 test "the depth that fits takes account of chains being whole" {
   // There are bytes enough for a depth of 16, but one output has to take two chains.
-  expect lightwall.plan(wall_of([1, 1, 1], [72, 72]), 16) fails :too_deep(12)
+  expect lightwall.plan(byte_wall([1, 1, 1], [72, 72]), 16) fails :too_deep(12)
 }
 
 test "a wall that fits no depth says so" {
-  expect lightwall.plan(wall_of([1], [2]), 8) fails :undrivable
-  expect lightwall.plan(wall_of([1], []), 8) fails :undrivable
+  expect lightwall.plan(byte_wall([1], [2]), 8) fails :undrivable
+  expect lightwall.plan(byte_wall([1], []), 8) fails :undrivable
 }
 
 test "a wall with no chains needs no outputs" {
-  expect lightwall.plan(wall_of([], []), 16).routes.is_empty()
+  expect lightwall.plan(byte_wall([], []), 16).routes.is_empty()
 }
 
 test "a bad layout is refused" {
-  expect lightwall.plan(wall_of([126], [9999]), 1) fails :off_frame(PanelId {
+  row = List.filled_by(126, at => Panel { model: strip, x: 8 * at, y: 0 })
+  expect lightwall.plan(walls.one_chain(1000, 1000, row), 1) fails :off_frame(PanelId {
     chain: 0,
     position: 125,
   })
@@ -51,18 +36,18 @@ test "a bad layout is refused" {
 test "padding counts as data" {
   // Its rows take 2 bytes, and its 3 steps have room for 6 rows.
   odd = Model { width: 9, height: 5, scan_steps: 3, shortest_hold_ns: 0 }
-  expect lightwall.plan(wall_of([1], [9999], odd), 4).routes[0].size == 2 * 6 * 3 * 4
+  expect lightwall.plan(byte_wall([1], [9999], odd), 4).routes[0].size == 2 * 6 * 3 * 4
 }
 
 test "one slow panel limits the depth" {
   // 20 ms holds 1,023 ticks of 19 us, but not 2,047.
-  var wall = wall_of([2, 2], [9999])
+  var wall = byte_wall([2, 2], [9999])
   wall.chains[1].panels[1].model.shortest_hold_ns = 19_000
   expect lightwall.plan(wall, 16) fails :too_deep(10)
 }
 
 test "each plane is held twice as long as the last, and together they fill the frame" {
-  var wall = wall_of([2], [9999], Model { ..strip, height: 4 })
+  var wall = byte_wall([2], [9999], Model { ..strip, height: 4 })
   wall.chains[0].panels[1].model.scan_steps = 4
   plan = lightwall.plan(wall, 3)
   expect plan.hold_times_ps(0, 0) == [2_857_142_857, 5_714_285_714, 11_428_571_428]
@@ -70,11 +55,11 @@ test "each plane is held twice as long as the last, and together they fill the f
 }
 
 test "a depth isn't called the deepest if the search gave up on the next" {
-  wall = wall_of([3, 3, 2, 2, 2], [180, 180])
+  wall = byte_wall([3, 3, 2, 2, 2], [180, 180])
   expect lightwall.plan(wall, 10).routes.map(route => route.size) == [180, 180]
   expect lightwall.plan(wall, 10, max_search_steps: 0) fails :undecided(some(8))
   expect lightwall.plan(wall, 8, max_search_steps: 0).depth == 8
-  tight = wall_of([3, 3, 2, 2, 2], [18, 18])
+  tight = byte_wall([3, 3, 2, 2, 2], [18, 18])
   expect lightwall.plan(tight, 1, max_search_steps: 0) fails :undecided(none)
 }
 
@@ -84,7 +69,7 @@ fn awkward_wall(model: Model = strip) -> Wall {
   counts = [8, 4, 3, 2, 3, 3, 4, 7, 6, 3, 4, 2, 6, 5, 4, 9]
   lengths = List.filled_by(kinds.size, kind => List.filled(counts[kind], kinds[kind])).flatten()
   capacities = List.filled_by(28, output => 3 * 12_553 * (1 + output % 2))
-  Wall { ..wall_of(lengths, capacities, model), width: 8 * 566 }
+  byte_wall(lengths, capacities, model)
 }
 
 test "a wall that can be planned at one depth can be at the one below" {
@@ -105,13 +90,13 @@ test "dimming keeps the routes that were found at a depth which it rules out" {
 
 test "a depth that dimming rules out isn't left undecided" {
   // The tick is 78 us at a depth of 8, and 39 us at 9.
-  wall = wall_of([3, 3, 2, 2, 2], [180, 180], Model { ..strip, shortest_hold_ns: 19_000 })
+  wall = byte_wall([3, 3, 2, 2, 2], [180, 180], Model { ..strip, shortest_hold_ns: 19_000 })
   at = [50, 25, 1].map(brightness_percent => Wall { ..wall, brightness_percent })
   expect lightwall.plan(at[0], 10, max_search_steps: 0) fails :undecided(some(8))
   expect lightwall.plan(at[1], 10, max_search_steps: 0) fails :too_deep(8)
   expect lightwall.plan(at[2], 10, max_search_steps: 0) fails :too_deep(3)
 
-  tight = wall_of([3, 3, 2, 2, 2], [18, 18], Model { ..strip, shortest_hold_ns: 200_001 })
+  tight = byte_wall([3, 3, 2, 2, 2], [18, 18], Model { ..strip, shortest_hold_ns: 200_001 })
   expect lightwall.plan(tight, 1, max_search_steps: 0) fails :undecided(none)
   expect lightwall.plan(
     Wall { ..tight, brightness_percent: 1 },
@@ -173,7 +158,7 @@ fn deepest_by_trial(lengths: [Int], capacities: [Int]) -> Int {
 test "a plan is sound, and a refusal has the deepest depth that fits" (depth: Depth) {
   lengths = List.filled_by(Sim.below(7), _ => Sim.below(6))
   capacities = List.filled_by(1 + Sim.below(3), _ => Sim.below(300))
-  wall = wall_of(lengths, capacities)
+  wall = byte_wall(lengths, capacities)
   deepest = deepest_by_trial(lengths, capacities)
   if deepest == 0 {
     expect lightwall.plan(wall, depth) fails :undrivable
@@ -200,7 +185,7 @@ test "a dimmed wall has the routes of 100 percent, or else the deepest depth tha
   lengths = List.filled_by(Sim.below(6), _ => 1 + Sim.below(5))
   capacities = List.filled_by(1 + Sim.below(3), _ => Sim.below(600))
   hold_ns = Sim.below(1 << Sim.below(25))
-  wall = wall_of(lengths, capacities, Model { ..strip, shortest_hold_ns: u32(hold_ns) })
+  wall = byte_wall(lengths, capacities, Model { ..strip, shortest_hold_ns: u32(hold_ns) })
   dimmed = Wall { ..wall, brightness_percent: percent }
 
   var deepest = deepest_by_trial(lengths, capacities)
@@ -232,7 +217,7 @@ test "a depth is reported as slower just when it has fewer passes, whatever limi
   (hold_ns, dark_ns) = (1 + Sim.below(1 << Sim.below(20)), Sim.below(1 << Sim.below(20)))
   model = Model { ..strip, shortest_hold_ns: u32(hold_ns), dark_time_ns: u32(dark_ns) }
   wall = Wall {
-    ..wall_of(lengths, capacities, model),
+    ..byte_wall(lengths, capacities, model),
     refresh_hz: Sim.below(1 << Sim.below(20)),
     brightness_percent: percent,
   }
@@ -274,7 +259,7 @@ test "a cabled wall keeps its routes, or else is told the deepest depth that fit
     while deepest * size > capacities[output] { deepest -= 1 }
   }
 
-  wall = Wall { ..wall_of(lengths, capacities), cabling }
+  wall = Wall { ..byte_wall(lengths, capacities), cabling }
   if deepest == 0 {
     expect lightwall.plan(wall, depth, max_search_steps: 0) fails :undrivable
     return

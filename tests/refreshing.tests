@@ -82,7 +82,8 @@ test "dark times that add up to more than an Int holds are refused" {
   }
 
   slowest = FrameRate { frames: 1, seconds: 1 << 20 }
-  expect lightwall.plan(walls.one_panel_wall(model, slowest, 1_000_000), 16) fails :undrivable
+  wall = Wall { ..walls.one_panel(model), frame_rate: slowest, refresh_hz: 1_000_000 }
+  expect lightwall.plan(wall, 16) fails :undrivable
 }
 
 // Each hold's plane, and its start in microseconds.
