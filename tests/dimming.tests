@@ -26,47 +26,11 @@ test small_hold_times {
 
 test "a wall is at 100 percent unless it's dimmed" { expect small_wall().brightness_percent == 100 }
 
-// Each hold's plane, and its start in microseconds.
-fn half_lit_holds(pass: Size, step: Size) -> List<(Int, Int)> {
-  holds = dimmed_plan(small_wall(), 50).holds(0, 0, pass, step)
-  expect holds.all(hold => hold.length_ps == 30 * micro and hold.start_ps % micro == 0)
-  holds.map(hold => (hold.plane, hold.start_ps / micro))
-}
-
-test half_lit_holds {
-  0, 0 => [(2, 20)]
-  0, 1 => [(2, 100)]
-  1, 0 => [(1, 180), (2, 240)]
-  1, 1 => [(1, 320), (2, 380)]
-  2, 0 => [(0, 460), (2, 520)]
-  2, 1 => [(0, 600), (2, 660)]
-  3, 0 => [(1, 740), (2, 800)]
-  3, 1 => [(1, 880), (2, 940)]
-}
-
 test "dimming changes neither a feed nor its preview" {
   plan = dimmed_plan(small_wall(), 50)
   feeds = lightwall.convert(plan, small_frame)
   expect feeds == lightwall.convert(lightwall.plan(small_wall(), 3), small_frame)
   expect lightwall.preview(plan, feeds) == small_frame
-}
-
-// The exposure, and then the least and the greatest of the banding. All times are microseconds.
-fn half_lit_film(opens: Int, length: Int) -> (List<Int>, Int, Int) {
-  plan = dimmed_plan(small_wall(), 50)
-  shutter = Shutter { opens_ps: opens * micro, length_ps: length * micro }
-  seen = lightwall.exposure(plan, lightwall.convert(plan, small_frame), shutter)
-  Banding { least_ps, greatest_ps } = lightwall.banding(plan, 0, 0, shutter)
-  expect (seen + [least_ps, greatest_ps]).all(time => time % micro == 0)
-  (seen.map(time => time / micro), least_ps / micro, greatest_ps / micro)
-}
-
-test half_lit_film {
-  0, 1000  => ([210, 30, 60, 120, 150, 0], 210, 210)
-  0, 500   => ([120, 30, 30, 60, 60, 0], 90, 120)
-  500, 500 => ([90, 0, 30, 60, 90, 0], 90, 120)
-  900, 150 => ([30, 0, 0, 30, 30, 0], 30, 40)
-  50, 50   => ([0, 0, 0, 0, 0, 0], 0, 0)
 }
 
 test "a hold of several ticks is lit from its start, for as many dimmed ticks" {

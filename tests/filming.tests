@@ -1,5 +1,5 @@
 import random
-import ../lightwall { Banding, Depth, FrameRate, Shutter, Wall }
+import ../lightwall { Banding, Depth, FrameRate, Percent, Shutter, Wall }
 import ./draw
 import ./slow_model
 import ./walls { film_wall, micro, small_frame, small_wall }
@@ -12,16 +12,32 @@ fn banding_of(least_us: Int, greatest_us: Int) -> Banding {
   Banding { least_ps: least_us * micro, greatest_ps: greatest_us * micro }
 }
 
-fn small_banding(opens_us: Int, length_us: Int) -> Banding {
-  lightwall.banding(lightwall.plan(small_wall(), 3), 0, 0, shutter_of(opens_us, length_us))
+fn exposure_us(wall: Wall, frame: [u16], shutter: Shutter) -> List<Int> {
+  plan = lightwall.plan(wall, 3)
+  seen = lightwall.exposure(plan, lightwall.convert(plan, frame), shutter)
+  expect seen.all(time => time % micro == 0)
+  seen.map(time => time / micro)
 }
 
-test small_banding {
-  0, 1000  => banding_of(420, 420)
-  0, 500   => banding_of(180, 220)
-  500, 500 => banding_of(200, 240)
-  900, 150 => banding_of(30, 100)
-  0, 0     => banding_of(0, 0)
+// The exposure of the small frame, in microseconds, and the panel's banding.
+fn small_film(brightness_percent: Percent, opens_us: Int, length_us: Int) -> (List<Int>, Banding) {
+  wall = Wall { ..small_wall(), brightness_percent }
+  shutter = shutter_of(opens_us, length_us)
+  banding = lightwall.banding(lightwall.plan(wall, 3), 0, 0, shutter)
+  (exposure_us(wall, small_frame, shutter), banding)
+}
+
+test small_film {
+  100, 0, 1000  => ([420, 60, 120, 240, 300, 0], banding_of(420, 420))
+  100, 0, 500   => ([220, 40, 60, 120, 120, 0], banding_of(180, 220))
+  100, 500, 500 => ([200, 20, 60, 120, 180, 0], banding_of(200, 240))
+  100, 900, 150 => ([30, 0, 0, 60, 60, 0], banding_of(30, 100))
+  100, 0, 0     => ([0, 0, 0, 0, 0, 0], banding_of(0, 0))
+  50, 0, 1000   => ([210, 30, 60, 120, 150, 0], banding_of(210, 210))
+  50, 0, 500    => ([120, 30, 30, 60, 60, 0], banding_of(90, 120))
+  50, 500, 500  => ([90, 0, 30, 60, 90, 0], banding_of(90, 120))
+  50, 900, 150  => ([30, 0, 0, 30, 30, 0], banding_of(30, 40))
+  50, 50, 50    => ([0, 0, 0, 0, 0, 0], banding_of(0, 0))
 }
 
 test "a step with no LEDs doesn't count toward the banding" {
@@ -74,25 +90,6 @@ test "banding is the least and the most that any of a panel's rows is seen" (
       expect rows.min() == banding.least_ps and rows.max() == banding.greatest_ps
     }
   }
-}
-
-fn exposure_us(wall: Wall, frame: [u16], shutter: Shutter) -> List<Int> {
-  plan = lightwall.plan(wall, 3)
-  seen = lightwall.exposure(plan, lightwall.convert(plan, frame), shutter)
-  expect seen.all(time => time % micro == 0)
-  seen.map(time => time / micro)
-}
-
-fn small_exposure(opens_us: Int, length_us: Int) -> List<Int> {
-  exposure_us(small_wall(), small_frame, shutter_of(opens_us, length_us))
-}
-
-test small_exposure {
-  0, 1000  => [420, 60, 120, 240, 300, 0]
-  0, 500   => [220, 40, 60, 120, 120, 0]
-  500, 500 => [200, 20, 60, 120, 180, 0]
-  900, 150 => [30, 0, 0, 60, 60, 0]
-  0, 0     => [0, 0, 0, 0, 0, 0]
 }
 
 test "a refresh rate and a dark time don't change the feeds" {

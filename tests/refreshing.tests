@@ -1,5 +1,5 @@
 import random
-import ../lightwall { Depth, FrameRate, Model, Plan, Wall }
+import ../lightwall { Depth, FrameRate, Model, Percent, Plan, Wall }
 import ./draw
 import ./refused { refusal, slower }
 import ./slow_model
@@ -86,22 +86,31 @@ test "dark times that add up to more than an Int holds are refused" {
   expect lightwall.plan(wall, 16) fails :undrivable
 }
 
-// Each hold's plane, and its start in microseconds.
-fn small_holds(pass: Size, step: Size) -> List<(Int, Int)> {
-  holds = lightwall.plan(small_wall(), 3).holds(0, 0, pass, step)
-  expect holds.all(hold => hold.length_ps == 60 * micro and hold.start_ps % micro == 0)
+// Each hold's plane, and its start in microseconds. Every hold lasts one dimmed tick.
+fn small_holds(brightness_percent: Percent, pass: Size, step: Size) -> List<(Int, Int)> {
+  holds = lightwall.plan(Wall { ..small_wall(), brightness_percent }, 3).holds(0, 0, pass, step)
+  dimmed_tick = 60 * micro * brightness_percent / 100
+  expect holds.all(hold => hold.length_ps == dimmed_tick and hold.start_ps % micro == 0)
   holds.map(hold => (hold.plane, hold.start_ps / micro))
 }
 
 test small_holds {
-  0, 0 => [(2, 20)]
-  0, 1 => [(2, 100)]
-  1, 0 => [(1, 180), (2, 240)]
-  1, 1 => [(1, 320), (2, 380)]
-  2, 0 => [(0, 460), (2, 520)]
-  2, 1 => [(0, 600), (2, 660)]
-  3, 0 => [(1, 740), (2, 800)]
-  3, 1 => [(1, 880), (2, 940)]
+  100, 0, 0 => [(2, 20)]
+  100, 0, 1 => [(2, 100)]
+  100, 1, 0 => [(1, 180), (2, 240)]
+  100, 1, 1 => [(1, 320), (2, 380)]
+  100, 2, 0 => [(0, 460), (2, 520)]
+  100, 2, 1 => [(0, 600), (2, 660)]
+  100, 3, 0 => [(1, 740), (2, 800)]
+  100, 3, 1 => [(1, 880), (2, 940)]
+  50, 0, 0  => [(2, 20)]
+  50, 0, 1  => [(2, 100)]
+  50, 1, 0  => [(1, 180), (2, 240)]
+  50, 1, 1  => [(1, 320), (2, 380)]
+  50, 2, 0  => [(0, 460), (2, 520)]
+  50, 2, 1  => [(0, 600), (2, 660)]
+  50, 3, 0  => [(1, 740), (2, 800)]
+  50, 3, 1  => [(1, 880), (2, 940)]
 }
 
 fn expect_holds_as_scanned(plan: Plan, chain: Int, position: Int) {
