@@ -85,7 +85,7 @@ test "any cabled wall shows its frame, on panels that are plugged in as it says"
 
   frame = draw.any_frame(wall, depth, edit rng)
   feeds = lightwall.convert(plan, frame)
-  expect slow_model.expose(plan, feeds).light == slow_model.visible_part(wall, frame)
+  expect slow_model.play(plan, feeds).light == slow_model.visible_part(wall, frame)
   expect lightwall.preview(plan, feeds) == slow_model.visible_part(wall, frame)
 }
 

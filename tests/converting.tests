@@ -20,9 +20,9 @@ fn expect_exact_light(seed: u64, depth: Depth) {
   wall = draw.any_wall(edit rng)
   frame = draw.any_frame(wall, depth, edit rng)
   plan = lightwall.plan(wall, depth)
-  exposure = slow_model.expose(plan, lightwall.convert(plan, frame))
-  expect exposure.stray_bits == 0
-  expect exposure.light == slow_model.visible_part(wall, frame)
+  playback = slow_model.play(plan, lightwall.convert(plan, frame))
+  expect playback.stray_bits == 0
+  expect playback.light == slow_model.visible_part(wall, frame)
 }
 
 test "each LED is on for exactly its pixel's brightness, at every depth" {
@@ -44,8 +44,8 @@ test "each LED is exact, however short the runs that its chain is cut into" (
   plan = lightwall.plan(wall, depth)
   var feeds = draw.any_feeds(plan, edit rng)
   feeding.write(plan, frame, edit feeds, run_pixels: 1 << rng.below(12))
-  expect slow_model.expose(plan, feeds)
-    == slow_model.Exposure { light: slow_model.visible_part(wall, frame), stray_bits: 0 }
+  expect slow_model.play(plan, feeds)
+    == slow_model.Playback { light: slow_model.visible_part(wall, frame), stray_bits: 0 }
 }
 
 test "each LED is exact, on a wall with several runs and bands of the usual size" {
@@ -56,7 +56,7 @@ test "each LED is exact, on a wall with several runs and bands of the usual size
   plan = lightwall.plan(wall, 2)
   feeds = lightwall.convert(plan, frame)
   light = slow_model.visible_part(wall, frame)
-  expect slow_model.expose(plan, feeds) == slow_model.Exposure { light, stray_bits: 0 }
+  expect slow_model.play(plan, feeds) == slow_model.Playback { light, stray_bits: 0 }
 
   var picture = List.filled(frame.size, u16(9))
   lightwall.preview_into(plan, feeds, edit picture)
@@ -67,7 +67,7 @@ test "every 16-bit brightness is exact" {
   wall = one_chain(128, 176, [Panel { model: model_of(176, 128, 16), x: 0, y: 0, rotation: :left }])
   frame = List.filled_by(3 * 128 * 176, i => u16(i % 65_536))
   plan = lightwall.plan(wall, 16)
-  expect slow_model.expose(plan, lightwall.convert(plan, frame)).light == frame
+  expect slow_model.play(plan, lightwall.convert(plan, frame)).light == frame
 }
 
 test "feeds from another wall can be reused" (seed: u64) {

@@ -137,7 +137,7 @@ test "the exposure of any bytes is what a camera would see" (seed: u64, depth: D
   plan = lightwall.plan(draw.with_any_timing(wall, 128, edit rng), depth)
   feeds = draw.any_feeds(plan, edit rng)
   shutter = draw.any_shutter(plan, edit rng)
-  expect lightwall.exposure(plan, feeds, shutter) == slow_model.film(plan, feeds, shutter)
+  expect lightwall.exposure(plan, feeds, shutter) == slow_model.exposure(plan, feeds, shutter)
 }
 
 test "the longest frame is exposed, with the fewest passes and with the most" {
@@ -149,6 +149,6 @@ test "the longest frame is exposed, with the fewest passes and with the most" {
   feeds = draw.any_feeds(plan, edit rng)
   latest = Shutter { opens_ps: plan.frame_ps() - 1, length_ps: plan.frame_ps() }
   for shutter in [latest, draw.any_shutter(plan, edit rng), draw.any_shutter(plan, edit rng)] {
-    expect lightwall.exposure(plan, feeds, shutter) == slow_model.film(plan, feeds, shutter)
+    expect lightwall.exposure(plan, feeds, shutter) == slow_model.exposure(plan, feeds, shutter)
   }
 }

@@ -20,7 +20,7 @@ test "the preview of any bytes is what the panels would show" (seed: u64, depth:
   var rng = random.new(seed)
   plan = lightwall.plan(draw.any_wall(edit rng), depth)
   feeds = draw.any_feeds(plan, edit rng)
-  expect lightwall.preview(plan, feeds) == slow_model.expose(plan, feeds).light
+  expect lightwall.preview(plan, feeds) == slow_model.play(plan, feeds).light
 }
 
 test "a reused preview is what the panels would show, however thin its bands" (
@@ -33,7 +33,7 @@ test "a reused preview is what the panels would show, however thin its bands" (
   feeds = draw.any_feeds(plan, edit rng)
   var picture = draw.any_frame(wall, 16, edit rng)
   feeding.read(plan, feeds, edit picture, band_pixels: 1 << rng.below(11))
-  expect picture == slow_model.expose(plan, feeds).light
+  expect picture == slow_model.play(plan, feeds).light
 }
 
 // Its panels are staggered, and it's wide enough to be drawn in several bands.

@@ -22,7 +22,8 @@ fn pixel_of(wall: Wall, panel: Panel, column: Int, row: Int) -> Int {
   (panel.y + y) * wall.width + panel.x + x
 }
 
-pub data Exposure {
+// What the panels do with some feeds. Its `light` is what a preview should be.
+pub data Playback {
   light: List<u16>,  // For each sample, how long its LED was on, in its panel's briefest holds.
   stray_bits: Int,   // The bits that were set for no LED.
 }
@@ -34,7 +35,7 @@ fn chains_on(plan: Plan, output: Int) -> List<Int> {
 }
 
 // Plays the feeds a bit at a time, as the panels would.
-pub fn expose(plan: Plan, feeds: [List<u8>]) -> Exposure {
+pub fn play(plan: Plan, feeds: [List<u8>]) -> Playback {
   wall = plan.wall
   var light = List.filled(3 * wall.width * wall.height, u16(0)), stray_bits = 0
   expect feeds.size == wall.outputs.size
@@ -70,7 +71,7 @@ pub fn expose(plan: Plan, feeds: [List<u8>]) -> Exposure {
       <= wall.outputs[output].bits_per_second * wall.frame_rate.seconds
   }
 
-  Exposure { light, stray_bits }
+  Playback { light, stray_bits }
 }
 
 pub fn frame_ps(wall: Wall) -> Int {
@@ -135,8 +136,8 @@ pub fn seen_times(plan: Plan, chain: Int, position: Int, shutter: Shutter) -> Li
 }
 
 // For each sample, how long its LED is lit while the shutter is open.
-pub fn film(plan: Plan, feeds: [List<u8>], shutter: Shutter) -> List<Int> {
-  light = expose(plan, feeds).light
+pub fn exposure(plan: Plan, feeds: [List<u8>], shutter: Shutter) -> List<Int> {
+  light = play(plan, feeds).light
   var seen = List.filled(light.size, 0)
   for chain, cable in plan.wall.chains {
     for position, panel in cable.panels {
