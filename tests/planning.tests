@@ -1,6 +1,7 @@
 import sim
-import ../lightwall { Chain, Depth, FrameRate, Model, Output, Panel, PanelId, Percent, Wall }
-import ./refused { refusal, slower }
+import ../lightwall {
+  Chain, Depth, DepthError, FrameRate, Model, Output, Panel, PanelId, Percent, Plan, Wall,
+}
 import ./slow_model
 import ./walls { byte_wall, strip }
 
@@ -136,40 +137,29 @@ test "outputs that have room for more of the smallest chain than an Int holds ar
   expect lightwall.plan(wall, 16) fails :too_deep(15)
 }
 
-// Tries every way to give the chains to the outputs, and returns 0 if no depth fits.
-fn deepest_by_trial(lengths: [Int], capacities: [Int]) -> Int {
-  var deepest = 0
-  for choice in 0..capacities.size.pow(lengths.size) {
-    var bytes = List.filled(capacities.size, 0), depth = 16
-    for chain, length in lengths {
-      bytes[choice / capacities.size.pow(chain) % capacities.size] += 3 * length
-    }
-
-    for output, load in bytes {
-      if load > 0 { depth = min(depth, capacities[output] / load) }
-    }
-
-    deepest = max(deepest, depth)
+// Expects the wall to be refused just as the slow model says. Returns its plan at the depth that
+// fits, if any does.
+fn plan_as_modeled(wall: Wall, depth: Depth, max_search_steps: Size? = none) -> Plan? {
+  if slow_model.refusal(wall, depth) is some(expected) {
+    expect plan_within(wall, depth, max_search_steps) fails DepthError(error) and error == expected
   }
 
-  deepest
+  fits = try slow_model.deepest_fit(wall, depth)
+  plan = plan_within(wall, fits, max_search_steps)
+  expect plan.depth == fits
+  plan
+}
+
+// With none, the search has the package's default limit.
+fn plan_within(wall: Wall, depth: Depth, max_search_steps: Size?) -> Plan {
+  steps = max_search_steps else return lightwall.plan(wall, depth)
+  lightwall.plan(wall, depth, steps)
 }
 
 test "a plan is sound, and a refusal has the deepest depth that fits" (depth: Depth) {
   lengths = List.filled_by(Sim.below(7), _ => Sim.below(6))
   capacities = List.filled_by(1 + Sim.below(3), _ => Sim.below(300))
-  wall = byte_wall(lengths, capacities)
-  deepest = deepest_by_trial(lengths, capacities)
-  if deepest == 0 {
-    expect lightwall.plan(wall, depth) fails :undrivable
-    return
-  }
-
-  if deepest < depth {
-    expect lightwall.plan(wall, depth) fails :too_deep(fits) and fits == deepest
-  }
-
-  plan = lightwall.plan(wall, min(depth, deepest))
+  plan = plan_as_modeled(byte_wall(lengths, capacities), depth) else return
   sent = plan.routes.flat_map(route => route.chains)
   expect sent.sorted() == List.filled_by(lengths.size, chain => chain)
   for output, route in plan.routes {
@@ -186,26 +176,8 @@ test "a dimmed wall has the routes of 100 percent, or else the deepest depth tha
   capacities = List.filled_by(1 + Sim.below(3), _ => Sim.below(600))
   hold_ns = Sim.below(1 << Sim.below(25))
   wall = byte_wall(lengths, capacities, Model { ..strip, shortest_hold_ns: u32(hold_ns) })
-  dimmed = Wall { ..wall, brightness_percent: percent }
-
-  var deepest = deepest_by_trial(lengths, capacities)
-  while deepest > 0 and not lengths.is_empty() {
-    tick = slow_model.frame_ps(wall) / ((1 << deepest) - 1)
-    if tick * percent / 100 >= 1000 * hold_ns { break }
-    deepest -= 1
-  }
-
-  if deepest == 0 {
-    expect lightwall.plan(dimmed, depth) fails :undrivable
-    return
-  }
-
-  if deepest < depth {
-    expect lightwall.plan(dimmed, depth) fails :too_deep(fits) and fits == deepest
-  }
-
-  usable = min(depth, deepest)
-  expect lightwall.plan(dimmed, usable).routes == lightwall.plan(wall, usable).routes
+  dimmed = plan_as_modeled(Wall { ..wall, brightness_percent: percent }, depth) else return
+  expect dimmed.routes == lightwall.plan(wall, dimmed.depth).routes
 }
 
 test "a depth is reported as slower just when it has fewer passes, whatever limited it" (
@@ -222,22 +194,8 @@ test "a depth is reported as slower just when it has fewer passes, whatever limi
     brightness_percent: percent,
   }
 
-  for fits in reverse 1..min(depth, deepest_by_trial(lengths, capacities)) + 1 {
-    passes = slow_model.pass_count(wall, fits)
-    tick = (slow_model.frame_ps(wall) - passes * 1000 * dark_ns) / ((1 << fits) - 1)
-    if tick * percent / 100 < 1000 * hold_ns { continue }
-
-    if passes < slow_model.pass_count(wall, depth) {
-      expect refusal(wall, depth) == slower(fits, passes)
-    } else if fits < depth {
-      expect refusal(wall, depth) == :too_deep(fits)
-    }
-
-    expect lightwall.plan(wall, fits).passes() == passes
-    return
-  }
-
-  expect lightwall.plan(wall, depth) fails :undrivable
+  plan = plan_as_modeled(wall, depth) else return
+  expect plan.passes() == slow_model.pass_count(wall, plan.depth)
 }
 
 test "a cabled wall keeps its routes, or else is told the deepest depth that fits them" (
@@ -254,24 +212,9 @@ test "a cabled wall keeps its routes, or else is told the deepest depth that fit
 
   // At some depth, each output is full to its last byte, or is a byte short.
   capacities = plane_sizes.map(size => max(size * Sim.below(20) - Sim.below(2), 0))
-  var deepest = Int(depth)
-  for output, size in plane_sizes {
-    while deepest * size > capacities[output] { deepest -= 1 }
-  }
-
   wall = Wall { ..byte_wall(lengths, capacities), cabling }
-  if deepest == 0 {
-    expect lightwall.plan(wall, depth, max_search_steps: 0) fails :undrivable
-    return
-  }
-
-  if deepest < depth {
-    expect lightwall.plan(wall, depth, max_search_steps: 0) fails :too_deep(fits)
-      and fits == deepest
-  }
-
-  expect lightwall.plan(wall, deepest, max_search_steps: 0).routes.map(route => route.chains)
-    == chains
+  plan = plan_as_modeled(wall, depth, max_search_steps: 0) else return
+  expect plan.routes.map(route => route.chains) == chains
 }
 
 test "the largest wall can be cabled to one output without an overflow" {

@@ -1,6 +1,6 @@
 // A slow model of real panels, which is written from README.md. It calls none of the package's
 // code, apart from asking a plan for its routes and hold times, and should never be merged with it.
-import ../lightwall { Depth, Hold, Model, Panel, Plan, Shutter, Wall }
+import ../lightwall { Depth, DepthError, Hold, Model, Panel, Plan, Shutter, SlowerDepth, Wall }
 
 // The frame, with black wherever there's no panel.
 pub fn visible_part(wall: Wall, frame: [u16]) -> List<u16> {
@@ -84,6 +84,18 @@ pub fn pass_count(wall: Wall, depth: Depth) -> Int {
   min(count, 1 << (depth - 1))
 }
 
+// A panel's tick, and its dimmed tick.
+fn ticks_of(wall: Wall, depth: Depth, model: Model) -> (Int, Int) {
+  dark = pass_count(wall, depth) * model.scan_steps * 1000 * Int(model.dark_time_ns)
+  tick = (frame_ps(wall) - dark) / (model.scan_steps * ((1 << depth) - 1))
+  (tick, Int(i128(tick) * wall.brightness_percent / 100))
+}
+
+fn is_fast_enough(wall: Wall, depth: Depth, model: Model) -> Bool {
+  (_, dimmed_tick) = ticks_of(wall, depth, model)
+  dimmed_tick >= max(1000 * Int(model.shortest_hold_ns), 1)
+}
+
 // Goes through a frame with a clock, as a panel would. It returns the holds of each step of each
 // pass.
 pub fn scan(plan: Plan, chain: Int, position: Int) -> List<List<List<Hold>>> {
@@ -91,11 +103,9 @@ pub fn scan(plan: Plan, chain: Int, position: Int) -> List<List<List<Hold>>> {
   model = wall.chains[chain].panels[position].model
 
   count = pass_count(wall, plan.depth)
-  dark = count * model.scan_steps * 1000 * Int(model.dark_time_ns)
-  tick = (frame_ps(wall) - dark) / (model.scan_steps * ((1 << plan.depth) - 1))
-  dimmed_tick = Int(i128(tick) * wall.brightness_percent / 100)
+  (tick, dimmed_tick) = ticks_of(wall, plan.depth, model)
   expect plan.hold_times_ps(chain, position)[0] == dimmed_tick
-  expect dimmed_tick >= max(1000 * Int(model.shortest_hold_ns), 1)
+  expect is_fast_enough(wall, plan.depth, model)
 
   var passes = List.filled(count, List.filled(model.scan_steps, List<Hold>())), now = 0
   for pass in 0..count {
@@ -154,4 +164,53 @@ pub fn exposure(plan: Plan, feeds: [List<u8>], shutter: Shutter) -> List<Int> {
   }
 
   seen
+}
+
+// Why a wall with a good layout and cabling gets no plan at this depth, if it doesn't. This tries
+// every division of the chains, so it's never undecided.
+pub fn refusal(wall: Wall, depth: Depth) -> DepthError? {
+  fits = deepest_fit(wall, depth) else return :undrivable
+  if fits == depth { return none }
+
+  passes = pass_count(wall, fits)
+  if passes == pass_count(wall, depth) { return :too_deep(fits) }
+  :slower_refresh(SlowerDepth { depth: fits, passes, is_deepest: true })
+}
+
+// The deepest depth that fits, up to the one that's asked for.
+pub fn deepest_fit(wall: Wall, asked: Depth) -> Depth? {
+  carried = divisions(wall).map(output_of => deepest_carried(wall, output_of)).max() else 0
+  panels = wall.chains.flat_map(chain => chain.panels)
+  for depth in reverse 1..min(asked, carried) + 1 {
+    if panels.all(panel => is_fast_enough(wall, depth, panel.model)) { return depth }
+  }
+
+  none
+}
+
+// The wall's cabling, or else every way to give each chain an output.
+fn divisions(wall: Wall) -> List<List<Int>> {
+  if wall.cabling is some(cabling) { return [cabling] }
+  outputs = wall.outputs.size
+  List.filled_by(outputs.pow(wall.chains.size), choice => {
+    List.filled_by(wall.chains.size, chain => choice / outputs.pow(chain) % outputs)
+  })
+}
+
+// The most planes that every output can send of its chains, from 0 to 16.
+fn deepest_carried(wall: Wall, output_of: [Int]) -> Int {
+  var plane_bits = List.filled(wall.outputs.size, 0), depth = 16
+  for chain, output in output_of {
+    for panel in wall.chains[chain].panels {
+      Model { width, height, scan_steps, .. } = panel.model
+      plane_bits[output] += 3 * height.round_up(scan_steps) * width.round_up(8)
+    }
+  }
+
+  for output, bits in plane_bits {
+    room = wall.outputs[output].bits_per_second * wall.frame_rate.seconds / wall.frame_rate.frames
+    if bits > 0 { depth = min(depth, room / bits) }
+  }
+
+  depth
 }
