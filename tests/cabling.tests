@@ -1,7 +1,7 @@
 import random
-import ../lightwall { CablingError, Depth, DepthError, PanelId, Wall }
+import ../lightwall { CablingError, Depth, DepthError, PanelId, Percent, Shutter, Wall }
 import ./draw
-import ./refused { refusal, slower }
+import ./refused { message, refusal, slower }
 import ./slow_model
 import ./walls { gigabit }
 
@@ -61,6 +61,68 @@ test "a depth only fits if it fits the cabling" {
   crowded = three_chain_wall([0, 0, 0])
   expect refusal(crowded, 16) == slower(6, passes: 32)
   expect lightwall.plan(Wall { ..crowded, refresh_hz: 0 }, 16) fails :too_deep(6)
+}
+
+fn dimmed_refusal(refresh_hz: Int, brightness_percent: Percent) -> DepthError? {
+  refusal(Wall { ..three_chain_wall([0, 0, 1]), refresh_hz, brightness_percent }, 16)
+}
+
+// The cabling limits the depth at 2 percent, and dimming does at 1.
+test dimmed_refusal {
+  3840, 2 => :too_deep(10)
+  3840, 1 => :too_deep(9)
+  7680, 2 => :too_deep(10)
+  7680, 1 => slower(9, passes: 256)
+}
+
+test "a cabled wall is planned at the depth that dimming leaves" {
+  expect loads(Wall { ..three_chain_wall([0, 0, 1]), brightness_percent: 1 }, 9)
+    == [([0, 1], 4_599_936), ([2], 2_299_968)]
+}
+
+test "a cabling settles what the search can't" {
+  ran_out = "the search for a division of the chains used up its max_search_steps"
+  wall = walls.byte_wall([3, 3, 2, 2, 2], [180, 180])
+  expect message(() => lightwall.plan(wall, 10, max_search_steps: 0))
+    == "a depth of 8 fits, but for the next, {ran_out}"
+
+  even = lightwall.plan(Wall { ..wall, cabling: [0, 0, 1, 1, 1] }, 10, max_search_steps: 0)
+  expect even.routes.map(route => route.size) == [180, 180]
+
+  uneven = Wall { ..wall, cabling: [0, 1, 0, 1, 0] }
+  expect lightwall.plan(uneven, 10, max_search_steps: 0) fails :too_deep(8)
+
+  tight = walls.byte_wall([3, 3, 2, 2, 2], [18, 18])
+  expect message(() => lightwall.plan(tight, 1, max_search_steps: 0))
+    == "no depth was found to fit, and {ran_out}"
+}
+
+test "an output that no chain is cabled to has an empty feed" {
+  var wall = Wall { ..walls.one_panel(walls.model_of(1, 1, 1)), cabling: [1] }
+  wall.outputs.push(wall.outputs[0])
+  plan = lightwall.plan(wall, 1)
+  feeds = lightwall.convert(plan, [1, 0, 1])
+  expect feeds == [[], [1, 0, 1]]
+  expect message(() => lightwall.preview(plan, feeds.reversed()))
+    == "the feed for output 0 should have 0 bytes"
+  expect message(() => lightwall.preview(plan, feeds[1..])) == "there should be 2 feeds"
+  expect message(() => lightwall.plan(Wall { ..wall, cabling: [] }, 1))
+    == "the cabling should have 1 entry"
+}
+
+test "a wall with no chains has a cabling with no entries, and stays black" {
+  wall = Wall { ..walls.one_chain(1, 1, []), chains: [], cabling: [] }
+  plan = lightwall.plan(wall, 16)
+  expect plan.cabling().is_empty()
+
+  feeds = lightwall.convert(plan, [9, 9, 9])
+  expect feeds == [[]]
+  expect lightwall.preview(plan, feeds) == [0, 0, 0]
+  expect lightwall.exposure(plan, feeds, Shutter { opens_ps: 0, length_ps: plan.frame_ps() })
+    == [0, 0, 0]
+  expect message(() => lightwall.preview(plan, [])) == "there should be 1 feed"
+  expect message(() => lightwall.plan(Wall { ..wall, cabling: [0] }, 16))
+    == "the cabling should have 0 entries"
 }
 
 test "a chain isn't moved off an output that can send nothing" {

@@ -1,6 +1,7 @@
 import random
 import ../lightwall { Banding, Depth, FrameRate, Percent, Shutter, Wall }
 import ./draw
+import ./refused { message }
 import ./slow_model
 import ./walls { film_wall, micro, small_frame, small_wall }
 
@@ -75,6 +76,17 @@ test "a shutter that's open for more than a frame, or for less than no time, is 
   expect lightwall.exposure(plan, feeds, shutter) fails :bad_length(1_000_000_000)
 }
 
+test "a refused shutter's message gives its range" {
+  plan = lightwall.plan(Wall { ..small_wall(), brightness_percent: 50 }, 3)
+  feeds = lightwall.convert(plan, List.filled(6, u16(7)))
+  expect message(() => lightwall.exposure(plan, feeds, shutter_of(1000, 150)))
+    == "a shutter should open at a time from 0 to 999999999 ps"
+
+  too_long = Shutter { opens_ps: 0, length_ps: 1_000_000_001 }
+  expect message(() => lightwall.exposure(plan, feeds, too_long))
+    == "a shutter should stay open for 0 to 1000000000 ps"
+}
+
 test "banding is the least and the most that any of a panel's rows is seen" (
   seed: u64,
   depth: Depth,
@@ -103,6 +115,17 @@ test "a turned panel's steps turn with it, and a gap gets no light" {
   wall.chains[0].panels[0].rotation = :right
   expect exposure_us(wall, List.filled(9, u16(7)), shutter_of(0, 500))
     == [180, 180, 180, 220, 220, 220, 0, 0, 0]
+}
+
+test "a turned, dimmed panel is filmed past the frame's end" {
+  (white, shutter) = (List.filled(6, u16(7)), shutter_of(900, 150))
+  var wall = Wall { ..small_wall(), brightness_percent: 50 }
+  wall.chains[0].panels[0].rotation = :upside_down
+  expect exposure_us(wall, white, shutter) == [40, 40, 40, 30, 30, 30]
+
+  wall.chains[0].panels[0].rotation = :left
+  expect exposure_us(Wall { ..wall, width: 2, height: 1 }, white, shutter)
+    == [30, 30, 30, 40, 40, 40]
 }
 
 test "an exposure of a flat dark frame shows stripes that the banding doesn't" {

@@ -2,6 +2,7 @@ import sim
 import ../lightwall {
   Chain, Depth, DepthError, FrameRate, Model, Output, Panel, PanelId, Percent, Plan, Wall,
 }
+import ./refused { message }
 import ./slow_model
 import ./walls { byte_wall, strip }
 
@@ -32,6 +33,12 @@ test "a bad layout is refused" {
     chain: 0,
     position: 125,
   })
+}
+
+test "a panel that sticks out is reported before an overlap" {
+  panels = [0, 0, 2].map(x => Panel { model: walls.model_of(1, 1, 1), x, y: 0 })
+  expect message(() => lightwall.plan(walls.one_chain(2, 1, panels), 1))
+    == "panel 2 of chain 0 sticks out of the frame"
 }
 
 test "padding counts as data" {

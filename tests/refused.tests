@@ -1,4 +1,4 @@
-// Turns a refusal of a depth into a value, so that a test can compare it.
+// Turns a refusal into a value, so that a test can compare it.
 import ../lightwall { Depth, DepthError, SlowerDepth, Wall }
 
 // Why the wall gets no plan at this depth, if it doesn't.
@@ -9,4 +9,10 @@ pub fn refusal(wall: Wall, depth: Depth) -> DepthError? {
 
 pub fn slower(depth: Depth, passes: Int, is_deepest: Bool = true) -> DepthError {
   :slower_refresh(SlowerDepth { depth, passes, is_deepest })
+}
+
+// The message of the call's failure, if it fails.
+pub fn message<T, E: Shown>(call: fn() -> T fails E) -> Text? {
+  _ = call() catch e { return "{e}" }
+  none
 }
