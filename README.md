@@ -379,7 +379,7 @@ code with a slow model and hand-worked cases that share none of them.
 | A feed's layout, and the light that it gives | src/light.stet |
 | That feeds are dark, the right size or within capacity, and that a frame is at fault | The spec functions in src/feeds.stet |
 | Which way each rotation turns, which pixels a panel covers, a good layout or cabling, and the bytes that a panel takes | src/wall.stet |
-| A panel's timetable, and how much of it a shutter sees | src/timing.stet |
+| A panel's timetable, and how much of it a shutter sees | src/timetable_spec.stet |
 | An exposure, a banding, and a shutter that's in range | The spec functions in src/exposing.stet and src/camera.stet |
 | That a depth fits | `can_drive` in src/planning.stet, and the spec functions in src/budget.stet |
 | That it fits with room to spare | `fits_easily` in src/planning.stet, and `is_roomy` in src/packing.stet |

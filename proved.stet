@@ -6,7 +6,7 @@ import ./src/camera { Shutter, ShutterError }
 import ./src/exposing { time_at }
 import ./src/light { bit, sample_at }
 import ./src/planning { Plan }
-import ./src/timing
+import ./src/timetable_spec
 import ./src/wall { Depth, Panel, PanelId, Percent, Wall, colors }
 
 // A crew that has been given a plan, or told of a depth that fits, gets a plan whenever it asks for
@@ -196,8 +196,8 @@ pub proof fn holds_suit_their_panel(
   claim every hold in holds { hold.length_ps >= max(1000 * model.shortest_hold_ns, 1) }
 
   scan = planning.timetable_of(plan, model)
-  timing.holds_fit_step(scan, pass, step, holds)
-  timing.step_is_in_frame(scan, pass, step)
+  timetable_spec.holds_fit_step(scan, pass, step, holds)
+  timetable_spec.step_is_in_frame(scan, pass, step)
 }
 
 // There's a whole dark time between any hold and those of any later step.
@@ -226,9 +226,9 @@ pub proof fn steps_are_a_dark_time_apart(
   }
 
   scan = planning.timetable_of(plan, model)
-  timing.holds_fit_step(scan, pass, step, holds)
-  timing.holds_fit_step(scan, later_pass, later_step, later_holds)
-  timing.steps_are_in_order(scan, pass, step, later_pass, later_step)
+  timetable_spec.holds_fit_step(scan, pass, step, holds)
+  timetable_spec.holds_fit_step(scan, later_pass, later_step, later_holds)
+  timetable_spec.steps_are_in_order(scan, pass, step, later_pass, later_step)
 }
 
 // Two plans that differ only in brightness have the same passes and frame. Each hold of either is
@@ -263,7 +263,7 @@ pub proof fn dimming_moves_no_hold(
     }
   }
 
-  timing.holds_have_twins(
+  timetable_spec.holds_have_twins(
     scan,
     other_scan,
     pass,

@@ -6,7 +6,7 @@ import ./budget { Plane }
 import ./light
 import ./planning { Plan }
 import ./timetable { Timetable }
-import ./timing
+import ./timetable_spec
 import ./wall { Model, deepest }
 
 // It opens this long after a frame starts. Past that frame's end, it sees the same frame again.
@@ -61,9 +61,9 @@ pub fn plane_times(scan: Timetable, step: Int, shutter: Shutter) -> PlaneTimes {
 
 fn seen_ps(scan: Timetable, step: Int, plane: Plane, shutter: Shutter) -> Int {
   proved require 0 <= step < scan.steps, plane < scan.depth, fits(shutter, scan.frame_ps)
-  claim result == timing.plane_seen(scan, step, plane, shutter)
+  claim result == timetable_spec.plane_seen(scan, step, plane, shutter)
 
-  proof timing.seen_is_a_difference(scan, step, plane, shutter)
+  proof timetable_spec.seen_is_a_difference(scan, step, plane, shutter)
   (opens_ps, closes_ps) = (shutter.opens_ps, shutter.opens_ps + shutter.length_ps)
   in_next_frame = scan.held_by(step, plane, closes_ps - scan.frame_ps)
   scan.held_by(step, plane, closes_ps) - scan.held_by(step, plane, opens_ps) + in_next_frame
@@ -73,7 +73,13 @@ fn seen_ps(scan: Timetable, step: Int, plane: Plane, shutter: Shutter) -> Int {
 spec fn row_seen(scan: Timetable, row: Int, shutter: Shutter) -> Int {
   opaque
 
-  timing.led_seen(scan, row % scan.steps, budget.full_brightness(scan.depth), shutter, scan.depth)
+  timetable_spec.led_seen(
+    scan,
+    row % scan.steps,
+    budget.full_brightness(scan.depth),
+    shutter,
+    scan.depth,
+  )
 }
 
 // The banding has the least and the greatest for a panel of this many rows.

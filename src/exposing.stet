@@ -8,7 +8,7 @@ import ./camera { PlaneTimes, Shutter }
 import ./light { sample_at }
 import ./planning { Plan }
 import ./timetable { Timetable }
-import ./timing
+import ./timetable_spec
 import ./wall { Model, Panel, PanelId, Wall, colors, deepest }
 
 // One color of the pixel at x and y, in an exposure of this width.
@@ -46,7 +46,7 @@ spec fn is_panel_exposed(
         (x, y) = panel.frame_position(column, row)
         sample_at(picture, width, x, y, color) is some(brightness)
           and time_at(seen, width, x, y, color)
-            == timing.led_seen(scan, row % scan.steps, brightness, shutter, scan.depth)
+            == timetable_spec.led_seen(scan, row % scan.steps, brightness, shutter, scan.depth)
       }
     }
   }

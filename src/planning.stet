@@ -5,7 +5,7 @@ part proofs/planning
 import ./budget
 import ./packing { Packing }
 import ./timetable { Hold, Timetable }
-import ./timing
+import ./timetable_spec
 import ./wall { CablingError, Depth, LayoutError, Model, Panel, Percent, Wall, deepest }
 
 // What one output sends for each frame.
@@ -477,7 +477,7 @@ pub fn Plan.holds(self, chain: Size, position: Size, pass: Size, step: Size) -> 
   require chain < @wall.chains.size, position < @wall.chains[chain].panels.size
   require pass < @passes(), step < @wall.chains[chain].panels[position].model.scan_steps
   spec model = @wall.chains[chain].panels[position].model
-  claim timing.are_holds_of(timetable_of(self, model), pass, step, result)
+  claim timetable_spec.are_holds_of(timetable_of(self, model), pass, step, result)
 
   timetable_of(self, @wall.chains[chain].panels[position].model).holds(pass, step)
 }

@@ -1,10 +1,11 @@
 // Works out when a panel holds each plane. A frame can have 2^35 steps, so nothing here goes
-// through them. Times are picoseconds from the frame's start.
+// through them. Times are picoseconds from the frame's start. Its claims compare it with
+// timetable_spec.stet, which says what the answers should be.
 
 part proofs/timetable
 
 import ./budget { Plane }
-import ./timing
+import ./timetable_spec
 import ./wall { Depth, Length, Model, Wall }
 
 // A stretch of time for which one scan step shows one plane.
@@ -48,7 +49,7 @@ pub fn Timetable.passes(self) -> Int { 1 << @steady }
 // The holds of one step in one pass, in order.
 pub fn Timetable.holds(self, pass: Int, step: Int) -> List<Hold> {
   require 0 <= pass < @passes(), 0 <= step < @steps
-  claim timing.are_holds_of(self, pass, step, result)
+  claim timetable_spec.are_holds_of(self, pass, step, result)
 
   List.filled_by(@depth, plane => @hold(pass, step, plane)).filter(hold => hold.length_ps > 0)
 }
@@ -56,7 +57,7 @@ pub fn Timetable.holds(self, pass: Int, step: Int) -> List<Hold> {
 // Its length is 0 in a pass that skips the plane.
 fn Timetable.hold(self, pass: Int, step: Int, plane: Plane) -> Hold {
   proved require 0 <= pass < @passes(), plane < @depth
-  claim result.plane == plane and timing.is_hold_of(self, pass, step, result)
+  claim result.plane == plane and timetable_spec.is_hold_of(self, pass, step, result)
 
   below = @ticks_below(pass, plane)
   step_start = @pass_start_ps(pass) + step * @step_ps(pass)
@@ -70,21 +71,21 @@ fn Timetable.hold(self, pass: Int, step: Int, plane: Plane) -> Hold {
 // The ticks that each step of a pass spends on the planes below this one.
 fn Timetable.ticks_below(self, pass: Int, plane: Int) -> Int {
   proved require 0 <= pass < @passes(), 0 <= plane <= @depth
-  claim result == timing.ticks_below(self, pass, plane)
+  claim result == timetable_spec.ticks_below(self, pass, plane)
 
   if plane >= @steady {
-    proof timing.steady_planes_double(self, pass, plane)
+    proof timetable_spec.steady_planes_double(self, pass, plane)
     return (1 << (plane - @steady)) - Int(pass == 0)
   }
 
   // The more often 2 divides a pass, the lower is the plane whose turn it is.
-  proof timing.low_planes_take_turns(self, pass, plane)
+  proof timetable_spec.low_planes_take_turns(self, pass, plane)
   Int(pass > 0 and pass % (1 << (@steady - plane)) == 0)
 }
 
 fn Timetable.step_ps(self, pass: Int) -> Int {
   proved require 0 <= pass < @passes()
-  claim result == timing.step_ps(self, pass)
+  claim result == timetable_spec.step_ps(self, pass)
 
   @dark_ps + @ticks_below(pass, @depth) * @tick_ps
 }
@@ -92,21 +93,21 @@ fn Timetable.step_ps(self, pass: Int) -> Int {
 // All the passes after the first are equally long.
 fn Timetable.pass_start_ps(self, pass: Int) -> Int {
   proved require 0 <= pass < @passes()
-  claim result == timing.pass_start(self, pass)
+  claim result == timetable_spec.pass_start(self, pass)
 
   if pass == 0 { return 0 }
-  proof timing.later_passes_are_alike(self, pass)
+  proof timetable_spec.later_passes_are_alike(self, pass)
   @steps * (@step_ps(0) + (pass - 1) * @step_ps(1))
 }
 
 // How long a step has held a plane by this time, which may be before the frame or after it.
 pub fn Timetable.held_by(self, step: Int, plane: Plane, time_ps: Int) -> Int {
   require 0 <= step < @steps, plane < @depth
-  claim result == timing.held_until(self, step, plane, time_ps, @passes())
+  claim result == timetable_spec.held_until(self, step, plane, time_ps, @passes())
 
   pass = @pass_at(time_ps)
   proof past_passes_count_whole(self, step, plane, time_ps, pass)
-  proof timing.later_passes_add_nothing(self, step, plane, time_ps, pass + 1, @passes())
+  proof timetable_spec.later_passes_add_nothing(self, step, plane, time_ps, pass + 1, @passes())
   hold = @hold(pass, step, plane)
   @ticks_before(pass, plane) * @dimmed_tick_ps + (time_ps - hold.start_ps).clamp(0, hold.length_ps)
 }
@@ -114,12 +115,12 @@ pub fn Timetable.held_by(self, step: Int, plane: Plane, time_ps: Int) -> Int {
 // The last pass that has started by this time, or else the first.
 fn Timetable.pass_at(self, time_ps: Int) -> Int {
   claim 0 <= result < @passes()
-  claim result == 0 or timing.pass_start(self, result) <= time_ps
-  claim result == @passes() - 1 or time_ps < timing.pass_start(self, result + 1)
+  claim result == 0 or timetable_spec.pass_start(self, result) <= time_ps
+  claim result == @passes() - 1 or time_ps < timetable_spec.pass_start(self, result + 1)
 
   if @passes() == 1 or time_ps < @pass_start_ps(1) { return 0 }
   pass = min(1 + (time_ps - @pass_start_ps(1)) / (@steps * @step_ps(1)), @passes() - 1)
-  proof timing.later_passes_are_alike(self, pass)
+  proof timetable_spec.later_passes_are_alike(self, pass)
   pass
 }
 

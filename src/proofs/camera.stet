@@ -7,7 +7,7 @@ pub spec fn are_times_of(scan: Timetable, step: Int, shutter: Shutter, times: Pl
 
   every plane in 0..deepest {
     times[plane]
-      == if plane < scan.depth { timing.plane_seen(scan, step, plane, shutter) } else { 0 }
+      == if plane < scan.depth { timetable_spec.plane_seen(scan, step, plane, shutter) } else { 0 }
   }
 }
 
@@ -21,7 +21,7 @@ proof fn full_brightness_has_every_plane(
   require are_times_of(scan, step, shutter, times), 0 <= planes <= scan.depth
 
   spec full = budget.full_brightness(scan.depth)
-  claim timing.led_seen(scan, step, full, shutter, planes) == times[..planes].sum()
+  claim timetable_spec.led_seen(scan, step, full, shutter, planes) == times[..planes].sum()
 
   if planes > 0 {
     full_brightness_has_every_plane(scan, step, shutter, times, planes - 1)

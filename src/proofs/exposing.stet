@@ -182,7 +182,7 @@ proof fn times_give_exposure(
 ) {
   require camera.are_times_of(scan, step, shutter, times), 0 <= planes <= deepest
   claim lit_in(brightness, times, planes)
-    == timing.led_seen(scan, step, brightness, shutter, min(planes, scan.depth))
+    == timetable_spec.led_seen(scan, step, brightness, shutter, min(planes, scan.depth))
 
   if planes > 0 {
     times_give_exposure(scan, step, brightness, shutter, times, planes - 1)
@@ -246,7 +246,7 @@ proof fn samples_expose_panel(
         (x, y) = panel.frame_position(column, row)
         sample_at(picture, width, x, y, color) is some(brightness)
           and time_at(seen, width, x, y, color)
-            == timing.led_seen(scan, row % scan.steps, brightness, shutter, scan.depth)
+            == timetable_spec.led_seen(scan, row % scan.steps, brightness, shutter, scan.depth)
       }
     }
   } by {
@@ -307,7 +307,7 @@ pub proof fn pixel_is_exposed(
   require panel.covers(x, y), 0 <= color < colors
   claim Timetable.of(plan.wall, plan.depth, panel.model) is some(scan)
     and sample_at(picture, plan.wall.width, x, y, color) is some(brightness)
-    and time_at(seen, plan.wall.width, x, y, color) == timing.led_seen(
+    and time_at(seen, plan.wall.width, x, y, color) == timetable_spec.led_seen(
       scan,
       light.led_at(panel, x, y).1 % scan.steps,
       brightness,
@@ -338,7 +338,7 @@ proof fn led_is_exposed(
   spec pixel = panel.frame_position(column, row)
   claim sample_at(picture, width, pixel.0, pixel.1, color) is some(brightness)
     and time_at(seen, width, pixel.0, pixel.1, color)
-      == timing.led_seen(scan, row % scan.steps, brightness, shutter, scan.depth)
+      == timetable_spec.led_seen(scan, row % scan.steps, brightness, shutter, scan.depth)
 }
 
 pub proof fn samples_add_up(
@@ -352,7 +352,7 @@ pub proof fn samples_add_up(
   late: [Int],
   at: Int,
 ) {
-  require timing.is_cut(whole, first, second, plan.frame_ps()), 0 <= at < all.size
+  require timetable_spec.is_cut(whole, first, second, plan.frame_ps()), 0 <= at < all.size
   require is_exposure_of(plan, picture, whole, all),
     is_exposure_of(plan, picture, first, early),
     is_exposure_of(plan, picture, second, late)
@@ -370,7 +370,7 @@ pub proof fn samples_add_up(
       pixel_is_exposed(plan, picture, whole, all, id, found, x, y, color)
       if Timetable.of(plan.wall, plan.depth, found.model) is some(scan)
           and sample_at(picture, width, x, y, color) is some(brightness) {
-        timing.parts_add_up(
+        timetable_spec.parts_add_up(
           scan,
           light.led_at(found, x, y).1 % scan.steps,
           brightness,
@@ -414,7 +414,13 @@ pub proof fn whole_frame_sees_panel(
     if Timetable.of(plan.wall, plan.depth, panel.model) is some(scan) {
       (column, row) = light.led_at(panel, x, y)
       sample = sample_at(picture, width, x, y, color) else 0
-      timing.whole_frame_sees_every_tick(scan, row % scan.steps, sample, shutter, scan.depth)
+      timetable_spec.whole_frame_sees_every_tick(
+        scan,
+        row % scan.steps,
+        sample,
+        shutter,
+        scan.depth,
+      )
       light.shown_sample_fits_depth(plan, feeds, picture, id, panel, column, row, color)
     }
   }

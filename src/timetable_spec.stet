@@ -1,7 +1,7 @@
 // Says when a panel holds each plane, by the timetable in README.md, and what a shutter sees of
 // that. Only claims use this, and it should never be merged with the code that it judges.
 
-part proofs/timing
+part proofs/timetable_spec
 
 import ./camera { Shutter }
 import ./light

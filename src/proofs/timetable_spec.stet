@@ -1,6 +1,6 @@
 // Why a timetable can be worked out without going through its passes.
 
-part of timing
+part of timetable_spec
 
 // The low planes take turns, so no pass has two of them.
 pub proof fn low_planes_take_turns(scan: Timetable, pass: Int, plane: Int) {
