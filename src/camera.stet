@@ -101,9 +101,9 @@ pub fn banding(plan: Plan, model: Model, shutter: Shutter) -> Banding {
     // So far, this is the banding of a panel with one row in each step before this one.
     invariant is_banding_of(scan, step, shutter, Banding { least_ps, greatest_ps })
 
-    step_ps = brightest_ps(scan, step, shutter)
-    least_ps = min(least_ps, step_ps)
-    greatest_ps = max(greatest_ps, step_ps)
+    exposure_ps = brightest_ps(scan, step, shutter)
+    least_ps = min(least_ps, exposure_ps)
+    greatest_ps = max(greatest_ps, exposure_ps)
   }
 
   prove every row in 0..model.height {

@@ -4,7 +4,7 @@
 part proofs/converting, proofs/previewing
 
 import parallel
-import ./bands as banding { Band, Block }
+import ./bands as row_bands { Band, Block }
 import ./budget
 import ./light { Place, panels_of, sample_at, shows_panel, start_of }
 import ./lookahead { Lookahead }
@@ -244,7 +244,7 @@ pub fn read(
   plan: Plan,
   feeds: [List<u8>],
   edit frame: List<u16>,
-  band_pixels: Size = banding.usual_pixels,
+  band_pixels: Size = row_bands.usual_pixels,
 ) fails FeedError {
   require band_pixels > 0
   claim succeeds == have_planned_sizes(plan, feeds)
@@ -262,7 +262,7 @@ pub fn read(
   is_new = frame.size != frame_size(plan)
   if is_new { frame = List.filled(frame_size(plan), 0) }
 
-  bands = banding.of_plan(plan, band_pixels)
+  bands = row_bands.of_plan(plan, band_pixels)
   var bounds = bands.map(band => band.top * plan.wall.width * colors)
   bounds.push(frame.size)
   proof bounds_are_rows(plan, bands, bounds)

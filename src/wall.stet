@@ -59,7 +59,8 @@ pub data Wall {
   outputs: List<Output>,
   // How many times a second each panel should be scanned. It's always scanned once a frame or more.
   refresh_hz: Int where 0 <= it <= 1_000_000 = 0,
-  // Dims the whole wall, by ending each hold early. The frame's samples keep all their levels.
+  // Dims the whole wall, by ending each hold early. That can cost depth, since no hold may be
+  // briefer than its panel's shortest.
   brightness_percent: Percent = 100,
   // For each chain, the output that it's plugged into. With none, each plan chooses the outputs.
   cabling: List<Int>? = none,

@@ -6,7 +6,7 @@ part of feeds
 spec fn fits_band(plan: Plan, band: Band, samples: Int) -> Bool {
   opaque
 
-  banding.has_blocks(plan, band, plan.routes.size, 0, 0)
+  row_bands.has_blocks(plan, band, plan.routes.size, 0, 0)
     and band.top < band.bottom <= plan.wall.height
     and samples == (band.bottom - band.top) * plan.wall.width * colors
 }
@@ -17,7 +17,7 @@ spec fn are_gaps_black(plan: Plan, band: Band, rows: [u16]) -> Bool {
   every x in 0..plan.wall.width {
     every y in band.top..band.bottom {
       every color in 0..colors {
-        banding.is_lit(band.blocks, x, y)
+        row_bands.is_lit(band.blocks, x, y)
           or sample_at(rows, plan.wall.width, x, y - band.top, color) == 0
       }
     }
@@ -78,12 +78,12 @@ proof fn gaps_start_black(plan: Plan, band: Band, rows: [u16]) {
   prove every x in 0..plan.wall.width {
     every y in band.top..band.bottom {
       every color in 0..colors {
-        banding.is_lit(band.blocks, x, y)
+        row_bands.is_lit(band.blocks, x, y)
           or sample_at(rows, plan.wall.width, x, y - band.top, color) == 0
       }
     }
   } by {
-    banding.gap_is_found(plan, band, x, y)
+    row_bands.gap_is_found(plan, band, x, y)
   }
 }
 
@@ -162,7 +162,7 @@ spec fn are_bounds_of(plan: Plan, bands: [Band], bounds: [Int]) -> Bool {
 }
 
 proof fn bounds_are_rows(plan: Plan, bands: [Band], bounds: [Int]) {
-  require banding.are_bands_of(plan, bands),
+  require row_bands.are_bands_of(plan, bands),
     bounds.size == bands.size + 1,
     bounds[bands.size] == frame_size(plan)
   require every i, band in bands { bounds[i] == band.top * plan.wall.width * colors }
@@ -193,7 +193,7 @@ proof fn band_shows_panel(
   place: Place,
   panel: Panel,
 ) {
-  require banding.has_blocks(plan, band, plan.routes.size, 0, 0),
+  require row_bands.has_blocks(plan, band, plan.routes.size, 0, 0),
     is_band_drawn(plan, band, feeds, rows)
   require place.panel(plan) == panel, band.touches(panel)
 
@@ -220,7 +220,7 @@ spec fn are_bands_drawn(
   feeds: [List<u8>],
   frame: [u16],
 ) -> Bool {
-  banding.are_bands_of(plan, bands)
+  row_bands.are_bands_of(plan, bands)
     and are_bounds_of(plan, bands, bounds)
     and bounds[bands.size] == frame.size
     and every i, band in bands {
@@ -243,7 +243,7 @@ proof fn bands_show_panel(
   claim shows_panel(plan, feeds[place.output], place.start(plan), panel, frame)
 
   light.place_is_on_wall(plan, place, panel)
-  highest = banding.band_with_row(bands, panel.y, bands.size)
+  highest = row_bands.band_with_row(bands, panel.y, bands.size)
   band_shows_panel(
     plan,
     bands[highest],
@@ -264,7 +264,7 @@ proof fn bands_show_panel(
     }
   } by {
     pixel = panel.frame_position(column, row)
-    i = banding.band_with_row(bands, pixel.1, bands.size)
+    i = row_bands.band_with_row(bands, pixel.1, bands.size)
     rows = frame[bounds[i]..bounds[i + 1]]
     band_shows_panel(plan, bands[i], feeds, rows, place, panel)
     band_has_sample(plan, bands[i], bounds[i], bounds[i + 1], frame, pixel.0, pixel.1, color)
@@ -272,7 +272,7 @@ proof fn bands_show_panel(
 }
 
 proof fn gap_is_black(plan: Plan, band: Band, rows: [u16], x: Int, y: Int, color: Int) {
-  require banding.has_blocks(plan, band, plan.routes.size, 0, 0), are_gaps_black(plan, band, rows)
+  require row_bands.has_blocks(plan, band, plan.routes.size, 0, 0), are_gaps_black(plan, band, rows)
   require 0 <= x < plan.wall.width,
     band.top <= y < band.bottom,
     0 <= color < colors,
@@ -325,7 +325,7 @@ proof fn bands_make_picture(
       }
     }
   } by {
-    i = banding.band_with_row(bands, y, bands.size)
+    i = row_bands.band_with_row(bands, y, bands.size)
     gap_is_black(plan, bands[i], frame[bounds[i]..bounds[i + 1]], x, y, color)
   }
 }
