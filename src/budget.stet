@@ -1,15 +1,16 @@
 // Works out what fits in one frame: the bytes on an output, and the planes' times on a panel.
 
-import ./wall { Depth, FrameRate, Model, Output, Percent, Wall }
+import ./wall { Depth, FrameRate, Model, Output, Percent, Wall, deepest }
 
 const ps_per_second = 1_000_000_000_000
 const ps_per_ns = 1000
 
 // Plane p shows bit p of each brightness.
-pub type Plane = Int where 0 <= it < 16
+pub type Plane = Int where 0 <= it < deepest
 
-// How many times a panel goes through its scan steps in one frame.
-pub type Passes = Int where 1 <= it <= 1 << 15
+// How many times a panel goes through its scan steps in one frame. The top plane needs a tick in
+// each.
+pub type Passes = Int where 1 <= it <= 1 << (deepest - 1)
 
 // The most whole bytes that the output can send in one frame.
 pub fn capacity(output: Output, rate: FrameRate) -> Int {
@@ -52,43 +53,49 @@ pub spec fn reaches_refresh(setup: Wall, passes: Int) -> Bool {
   passes * setup.frame_rate.frames >= setup.refresh_hz * setup.frame_rate.seconds
 }
 
-// Returns the tick, which is the picoseconds for which plane 0 is held at 100 percent. It is as
-// long as the frame allows. Returns none if the panel cannot light a plane so briefly, once that's
-// dimmed.
-pub fn tick_ps(
-  model: Model,
-  rate: FrameRate,
-  depth: Depth,
-  passes: Passes = 1,
-  percent: Percent = 100,
-) -> Int? {
-  claim if result is some(tick) {
-    can_hold(model, tick * percent / 100)
-      and can_scan(model, rate, depth, passes, tick)
-      and not can_scan(model, rate, depth, passes, tick + 1)
-  }
+// What a wall asks of each of its panels at one depth: so many planes, in so many passes a frame.
+pub data Workload { rate: FrameRate, depth: Depth, passes: Passes }
 
-  claim if result is none {
-    every tick: Int {
-      not (can_hold(model, tick * percent / 100) and can_scan(model, rate, depth, passes, tick))
-    }
-  }
-
-  dark_per_frame = i128(passes * model.scan_steps) * dark_ps(model)
-  if dark_per_frame > frame_ps(rate) { return none }
-
-  ticks_per_frame = model.scan_steps * full_brightness(depth)
-  tick = (frame_ps(rate) - Int(dark_per_frame)) / ticks_per_frame
-  briefest = dimmed(tick, percent)
-  if briefest > 0 and briefest >= ps_per_ns * Int(model.shortest_hold_ns) { tick } else { none }
+pub fn Workload.of(setup: Wall, depth: Depth) -> Workload {
+  Workload { rate: setup.frame_rate, depth, passes: passes(setup, depth) }
 }
 
-// The hundreds are scaled apart, since the longest tick times a percentage doesn't fit in an Int.
-pub fn dimmed(tick: Int, percent: Percent) -> Int {
-  proved require tick >= 0
-  claim result == tick * percent / 100
+// A panel's tick, which is the picoseconds for which it holds plane 0 at 100 percent. It's as long
+// as the frame allows. Returns none if the dark times alone would overrun the frame.
+pub fn Workload.tick_ps(self, model: Model) -> Int? {
+  claim if result is some(tick) {
+    tick >= 0
+      and can_scan(model, @rate, @depth, @passes, tick)
+      and not can_scan(model, @rate, @depth, @passes, tick + 1)
+  }
 
-  tick / 100 * percent + tick % 100 * percent / 100
+  claim if result is none { not can_scan(model, @rate, @depth, @passes, 0) }
+
+  dark_per_frame = i128(@passes * model.scan_steps) * dark_ps(model)
+  if dark_per_frame > frame_ps(@rate) { return none }
+
+  ticks_per_frame = model.scan_steps * full_brightness(@depth)
+  (frame_ps(@rate) - Int(dark_per_frame)) / ticks_per_frame
+}
+
+// The panel has a tick, and can still hold it when it's dimmed to this percent.
+pub fn Workload.suits(self, model: Model, percent: Percent) -> Bool {
+  claim result == any tick: Int {
+    can_hold(model, tick * percent / 100) and can_scan(model, @rate, @depth, @passes, tick)
+  }
+
+  @tick_ps(model) is some(tick) and dimmed_tick_ps(model, tick, percent) is not none
+}
+
+// Returns none if the panel can't light a plane so briefly.
+pub fn dimmed_tick_ps(model: Model, tick: Int, percent: Percent) -> Int? {
+  proved require tick >= 0
+  claim (result is not none) == can_hold(model, tick * percent / 100)
+  claim if result is some(dimmed) { dimmed == tick * percent / 100 }
+
+  // The hundreds are scaled apart, since the longest tick times a percentage doesn't fit in an Int.
+  dimmed = tick / 100 * percent + tick % 100 * percent / 100
+  if dimmed > 0 and dimmed >= ps_per_ns * Int(model.shortest_hold_ns) { dimmed } else { none }
 }
 
 pub fn dark_ps(model: Model) -> Size { ps_per_ns * Int(model.dark_time_ns) }

@@ -12,16 +12,22 @@ test "the fastest output and the slowest frames don't overflow" {
   expect capacity(Output { bits_per_second: 1 << 42 }, slowest) == 1 << 59
 }
 
+// The tick for one pass of video at 100 percent, if the panel can hold it.
+fn usable_tick_ps(model: Model, depth: Depth) -> Int? {
+  workload = Workload { rate: video, depth, passes: 1 }
+  if workload.suits(model, 100) { workload.tick_ps(model) } else { none }
+}
+
 test "a panel that's too slow for 16 planes can show 15" {
   model = Model { width: 64, height: 32, scan_steps: 16, shortest_hold_ns: 16 }
-  expect tick_ps(model, video, 16) is none
-  expect tick_ps(model, video, 15) == 31_790
-  expect tick_ps(Model { ..model, shortest_hold_ns: 15 }, video, 16) == 15_894
+  expect usable_tick_ps(model, 16) is none
+  expect usable_tick_ps(model, 15) == 31_790
+  expect usable_tick_ps(Model { ..model, shortest_hold_ns: 15 }, 16) == 15_894
 }
 
 test "a tick is never zero" {
   model = Model { width: 1, height: 1, scan_steps: 1 << 20, shortest_hold_ns: 0 }
-  expect tick_ps(model, video, 16) is none
+  expect usable_tick_ps(model, 16) is none
 }
 
 test "a step's planes add up to full brightness" (depth: Depth) {
@@ -32,6 +38,6 @@ test "a step's planes add up to full brightness" (depth: Depth) {
 
 test "a hold of more picoseconds than a u32 has doesn't overflow" {
   model = Model { width: 1, height: 1, scan_steps: 1, shortest_hold_ns: 5_000_000 }
-  expect tick_ps(model, video, 2) == 5_555_555_555
-  expect tick_ps(Model { ..model, shortest_hold_ns: u32.max_value() }, video, 1) is none
+  expect usable_tick_ps(model, 2) == 5_555_555_555
+  expect usable_tick_ps(Model { ..model, shortest_hold_ns: u32.max_value() }, 1) is none
 }

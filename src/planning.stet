@@ -2,7 +2,7 @@
 
 part proofs/planning
 
-import ./budget
+import ./budget { Workload }
 import ./packing { Packing }
 import ./timetable { Hold, Timetable }
 import ./timetable_spec
@@ -52,13 +52,7 @@ pub type Plan {
 
   claim every chain in @wall.chains {
     every panel in chain.panels {
-      budget.tick_ps(
-        panel.model,
-        @wall.frame_rate,
-        @depth,
-        budget.passes(@wall, @depth),
-        @wall.brightness_percent,
-      ) is not none
+      Workload.of(@wall, @depth).suits(panel.model, @wall.brightness_percent)
     }
   }
 
@@ -373,12 +367,8 @@ fn divide(setup: Wall, depth: Depth, max_steps: Int) -> Packing {
 fn are_panels_fast_enough(setup: Wall, depth: Depth, percent: Percent) -> Bool {
   claim result == can_time(setup, depth, percent)
 
-  passes = budget.passes(setup, depth)
-  setup.chains.all(chain => {
-    chain.panels.all(
-      panel => budget.tick_ps(panel.model, setup.frame_rate, depth, passes, percent) is not none
-    )
-  })
+  workload = Workload.of(setup, depth)
+  setup.chains.all(chain => chain.panels.all(panel => workload.suits(panel.model, percent)))
 }
 
 // The search only proposes a division. This checks it, so that a slip there can't overload an

@@ -4,7 +4,7 @@
 
 part proofs/timetable
 
-import ./budget { Plane }
+import ./budget { Plane, Workload }
 import ./timetable_spec
 import ./wall { Depth, Length, Model, Wall }
 
@@ -31,15 +31,15 @@ pub type Timetable {
 pub fn Timetable.of(setup: Wall, depth: Depth, model: Model) -> Timetable? {
   claim never panics
 
-  percent = setup.brightness_percent
-  tick_ps = try budget.tick_ps(model, setup.frame_rate, depth, budget.passes(setup, depth), percent)
+  tick_ps = try Workload.of(setup, depth).tick_ps(model)
+  dimmed_tick_ps = try budget.dimmed_tick_ps(model, tick_ps, setup.brightness_percent)
   Timetable {
     steps: model.scan_steps,
     depth,
     steady: budget.lowest_steady_plane(setup, depth),
     dark_ps: budget.dark_ps(model),
     tick_ps,
-    dimmed_tick_ps: budget.dimmed(tick_ps, percent),
+    dimmed_tick_ps,
     frame_ps: budget.frame_ps(setup.frame_rate),
   }
 }
