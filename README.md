@@ -366,7 +366,7 @@ only division that counts.
 - A shutter is refused just when it's out of range, whatever the feeds. With a good shutter, feeds
   are refused just when a preview would refuse them.
 
-The claims are in lightwall.stet and proved.stet, and on `Plan` in src/planning.stet. src/proofs/ has
+The claims are in lightwall.stet and proved.stet, and on `Plan` in src/plans.stet. src/proofs/ has
 only the reasons, which a reader can skip.
 
 ### Where the proofs stop
@@ -381,8 +381,8 @@ code with a slow model and hand-worked cases that share none of them.
 | Which way each rotation turns, which pixels a panel covers, a good layout or cabling, and the bytes that a panel takes | src/wall.stet |
 | A panel's timetable, and how much of it a shutter sees | src/timetable_spec.stet |
 | An exposure, a banding, and a shutter that's in range | The spec functions in src/exposing.stet and src/camera.stet |
-| That a depth fits | `can_drive` in src/planning.stet, and the spec functions in src/budget.stet |
-| That it fits with room to spare | `fits_easily` in src/planning.stet, and `is_roomy` in src/packing.stet |
+| That a depth fits | `can_drive` in src/fit_spec.stet, and the spec functions in src/budget.stet |
+| That it fits with room to spare | `fits_easily` in src/fit_spec.stet, and `is_roomy` in src/packing.stet |
 
 Nothing proves that `plan`, `holds`, `convert`, `preview`, `exposure` or `banding` returns without a
 panic. Indexes and sums that aren't proved safe are checked as the code runs.

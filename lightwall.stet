@@ -6,8 +6,11 @@ import ./src/budget
 import ./src/camera
 import ./src/exposing
 import ./src/feeds as feeding
+import ./src/fit_spec
 import ./src/light
 import ./src/planning
+import ./src/plans
+import ./src/refusals
 import ./src/timetable
 import ./src/wall as walls
 
@@ -25,11 +28,11 @@ pub type Wall = walls.Wall
 pub type PanelId = walls.PanelId
 pub type LayoutError = walls.LayoutError
 pub type CablingError = walls.CablingError
-pub type Route = planning.Route
-pub type Plan = planning.Plan
+pub type Route = plans.Route
+pub type Plan = plans.Plan
 pub type Hold = timetable.Hold
-pub type DepthError = planning.DepthError
-pub type SlowerDepth = planning.SlowerDepth
+pub type DepthError = refusals.DepthError
+pub type SlowerDepth = refusals.SlowerDepth
 pub type FrameError = feeding.FrameError
 pub type FeedError = feeding.FeedError
 pub type Shutter = camera.Shutter
@@ -55,20 +58,20 @@ pub fn plan(take wall: Wall, depth: Depth, max_search_steps: Size = 20_000_000) 
 
   // A depth that's reported fits, and it's only called the deepest if it is.
   claim if fails DepthError.too_deep(fits) {
-    fits < depth and planning.can_drive(old wall, fits) and planning.none_fit_beyond(old wall, fits)
+    fits < depth and fit_spec.can_drive(old wall, fits) and fit_spec.none_fit_beyond(old wall, fits)
   }
 
   claim if fails DepthError.undecided(some(fits)) {
-    fits < depth and planning.can_drive(old wall, fits)
+    fits < depth and fit_spec.can_drive(old wall, fits)
   }
 
   claim if fails DepthError.slower_refresh(slower) {
     slower.depth < depth
-      and planning.can_drive(old wall, slower.depth)
-      and (not slower.is_deepest or planning.none_fit_beyond(old wall, slower.depth))
+      and fit_spec.can_drive(old wall, slower.depth)
+      and (not slower.is_deepest or fit_spec.none_fit_beyond(old wall, slower.depth))
   }
 
-  claim if fails DepthError.undrivable { planning.none_fit_beyond(old wall, 0) }
+  claim if fails DepthError.undrivable { fit_spec.none_fit_beyond(old wall, 0) }
 
   // A depth is reported as slower just when it has fewer passes, and the wall then does miss its
   // refresh rate.
@@ -84,13 +87,13 @@ pub fn plan(take wall: Wall, depth: Depth, max_search_steps: Size = 20_000_000) 
 
   // A crew is never told that a wall which would work can't.
   spec is_sound = walls.is_laid_out(old wall) and walls.has_good_cabling(old wall)
-  claim if is_sound and planning.can_drive(old wall, depth) {
+  claim if is_sound and fit_spec.can_drive(old wall, depth) {
     succeeds
       or fails DepthError(:undecided(_) | :slower_refresh(SlowerDepth { is_deepest: false, .. }))
   }
 
   // Only a wall that comes near to filling its outputs is ever left undecided.
-  claim if is_sound and planning.fits_easily(old wall, depth) { succeeds }
+  claim if is_sound and fit_spec.fits_easily(old wall, depth) { succeeds }
 
   // A wall that gives its cabling never is, whatever the search's limit.
   claim if fails DepthError(
@@ -190,7 +193,7 @@ pub fn banding(plan: Plan, chain: Size, position: Size, shutter: Shutter) -> Ban
   claim succeeds == camera.fits(shutter, plan.frame_ps())
   claim if fails fault { camera.has_fault(shutter, plan.frame_ps(), fault) }
   claim if succeeds {
-    camera.is_banding_of(planning.timetable_of(plan, model), model.height, shutter, result)
+    camera.is_banding_of(plans.timetable_of(plan, model), model.height, shutter, result)
   }
 
   camera.check(plan, shutter)

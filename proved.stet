@@ -5,7 +5,8 @@ import ./src/budget
 import ./src/camera { Shutter, ShutterError }
 import ./src/exposing { time_at }
 import ./src/light { bit, sample_at }
-import ./src/planning { Plan }
+import ./src/planning
+import ./src/plans { Plan }
 import ./src/timetable_spec
 import ./src/wall { Depth, Panel, PanelId, Percent, Wall, colors }
 
@@ -62,7 +63,7 @@ pub fn dimming_never_brightens(
   before = plan_with_fallback(wall, depth, steps) catch _ { return true }
   dimmed = Wall { ..wall, brightness_percent: lower }
   after = plan_with_fallback(dimmed, depth, steps) catch _ { return true }
-  proof planning.lower_percent_is_dimmer(before, after, chain, position)
+  proof plans.lower_percent_is_dimmer(before, after, chain, position)
   after.hold_times_ps(chain, position).sum() <= before.hold_times_ps(chain, position).sum()
 }
 
@@ -195,7 +196,7 @@ pub proof fn holds_suit_their_panel(
   claim every hold in holds { hold.start_ps + hold.length_ps <= plan.frame_ps() }
   claim every hold in holds { hold.length_ps >= max(1000 * model.shortest_hold_ns, 1) }
 
-  scan = planning.timetable_of(plan, model)
+  scan = plans.timetable_of(plan, model)
   timetable_spec.holds_fit_step(scan, pass, step, holds)
   timetable_spec.step_is_in_frame(scan, pass, step)
 }
@@ -225,7 +226,7 @@ pub proof fn steps_are_a_dark_time_apart(
     }
   }
 
-  scan = planning.timetable_of(plan, model)
+  scan = plans.timetable_of(plan, model)
   timetable_spec.holds_fit_step(scan, pass, step, holds)
   timetable_spec.holds_fit_step(scan, later_pass, later_step, later_holds)
   timetable_spec.steps_are_in_order(scan, pass, step, later_pass, later_step)
@@ -249,8 +250,8 @@ pub proof fn dimming_moves_no_hold(
 
   require pass < plan.passes(), step < model.scan_steps
 
-  spec scan = planning.timetable_of(plan, model)
-  spec other_scan = planning.timetable_of(other, model)
+  spec scan = plans.timetable_of(plan, model)
+  spec other_scan = plans.timetable_of(other, model)
   claim other.passes() == plan.passes() and other.frame_ps() == plan.frame_ps()
   claim if plan.holds(chain, position, pass, step) returns holds
       and other.holds(chain, position, pass, step) returns other_holds {
@@ -301,7 +302,7 @@ pub fn film_whole_frame(
   shutter = Shutter { opens_ps, length_ps: plan.frame_ps() }
   picture = lightwall.preview(plan, feeds)
   seen = lightwall.exposure(plan, feeds, shutter)
-  spec dimmed_tick = planning.timetable_of(plan, panel.model).dimmed_tick_ps
+  spec dimmed_tick = plans.timetable_of(plan, panel.model).dimmed_tick_ps
   proof exposing.whole_frame_sees_panel(plan, feeds, picture, shutter, seen, id, panel, dimmed_tick)
   (picture, seen)
 }

@@ -4,7 +4,7 @@
 part proofs/bands
 
 import ./light { Place, start_of }
-import ./planning { Plan }
+import ./plans { Plan }
 import ./wall { Panel, Wall, are_apart }
 
 // Fewer pixels than this take less time to draw than to hand to another core.

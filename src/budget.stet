@@ -1,5 +1,6 @@
 // Works out what fits in one frame: the bytes on an output, and the planes' times on a panel.
 
+import ./fit_spec
 import ./wall { Depth, FrameRate, Model, Output, Percent, Wall, deepest }
 
 const ps_per_second = 1_000_000_000_000
@@ -85,6 +86,13 @@ pub fn Workload.suits(self, model: Model, percent: Percent) -> Bool {
   }
 
   @tick_ps(model) is some(tick) and dimmed_tick_ps(model, tick, percent) is not none
+}
+
+pub fn are_panels_fast_enough(setup: Wall, depth: Depth, percent: Percent) -> Bool {
+  claim result == fit_spec.can_time(setup, depth, percent)
+
+  workload = Workload.of(setup, depth)
+  setup.chains.all(chain => chain.panels.all(panel => workload.suits(panel.model, percent)))
 }
 
 // Returns none if the panel can't light a plane so briefly.

@@ -4,7 +4,7 @@ part proofs/camera
 
 import ./budget { Plane }
 import ./light
-import ./planning { Plan }
+import ./plans { Plan }
 import ./timetable { Timetable }
 import ./timetable_spec
 import ./wall { Model, deepest }
@@ -93,9 +93,9 @@ pub spec fn is_banding_of(scan: Timetable, rows: Int, shutter: Shutter, range: B
 
 pub fn banding(plan: Plan, model: Model, shutter: Shutter) -> Banding {
   proved require fits(shutter, plan.frame_ps())
-  claim is_banding_of(planning.timetable_of(plan, model), model.height, shutter, result)
+  claim is_banding_of(plans.timetable_of(plan, model), model.height, shutter, result)
 
-  scan = planning.timetable_of(plan, model)
+  scan = plans.timetable_of(plan, model)
   var least_ps = brightest_ps(scan, 0, shutter), greatest_ps = least_ps
   for step in 1..model.lit_steps() {
     // So far, this is the banding of a panel with one row in each step before this one.

@@ -6,7 +6,7 @@ part proofs/exposing
 import parallel
 import ./camera { PlaneTimes, Shutter }
 import ./light { sample_at }
-import ./planning { Plan }
+import ./plans { Plan }
 import ./timetable { Timetable }
 import ./timetable_spec
 import ./wall { Model, Panel, PanelId, Wall, colors, deepest }
@@ -125,7 +125,7 @@ fn step_times(plan: Plan, model: Model, shutter: Shutter) -> List<PlaneTimes> {
   proved require camera.fits(shutter, plan.frame_ps())
   claim has_times(plan, model, shutter, result, 0)
 
-  scan = planning.timetable_of(plan, model)
+  scan = plans.timetable_of(plan, model)
   parallel.filled_by(model.lit_steps(), step => camera.plane_times(scan, step, shutter))
 }
 

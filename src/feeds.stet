@@ -9,7 +9,7 @@ import ./budget
 import ./light { Place, panels_of, sample_at, shows_panel, start_of }
 import ./lookahead { Lookahead }
 import ./planes
-import ./planning { Plan, Route }
+import ./plans { Plan, Route }
 import ./reorder { Wire }
 import ./runs as running { Run, Runs }
 import ./wall { Depth, Panel, PanelId, colors }

@@ -3,7 +3,7 @@
 
 part proofs/light
 
-import ./planning { Plan }
+import ./plans { Plan }
 import ./wall { Depth, Model, Panel, PanelId, Wall, colors }
 
 // A sample's or a byte's bit, counting from the lowest.

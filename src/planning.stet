@@ -2,197 +2,12 @@
 
 part proofs/planning
 
-import ./budget { Workload }
+import ./budget
+import ./fit_spec { can_carry, can_drive, can_time, fits_easily, keeps_cabling, none_fit_beyond }
 import ./packing { Packing }
-import ./timetable { Hold, Timetable }
-import ./timetable_spec
-import ./wall { CablingError, Depth, LayoutError, Model, Panel, Percent, Wall, deepest }
-
-// What one output sends for each frame.
-pub data Route {
-  chains: List<Int>,  // Their indexes in the wall, in the order that they're sent.
-  size: Int,          // The bytes in the feed.
-  capacity: Int,      // The bytes that the output could send.
-}
-
-// A wall that can be driven at this depth. It has a route for each of the wall's outputs.
-pub type Plan {
-  pub readonly wall: Wall,
-  pub readonly depth: Depth,
-  pub readonly routes: List<Route>,
-}
-  claim @routes.size == @wall.outputs.size
-  claim wall.is_laid_out(@wall)
-
-  // No output has more to send than it can in one frame.
-  claim every output, route in @routes {
-    budget.can_send(@wall.outputs[output], @wall.frame_rate, route.size)
-  }
-
-  // A route's capacity is the most that its output can send.
-  claim every output, route in @routes {
-    budget.can_send(@wall.outputs[output], @wall.frame_rate, route.capacity)
-      and not budget.can_send(@wall.outputs[output], @wall.frame_rate, route.capacity + 1)
-  }
-
-  // A feed has room for just its chains, and no chain is left out or sent twice.
-  claim every route in @routes {
-    route.size == route.chains.sum(chain => chain_size(@wall, chain, @depth))
-  }
-  claim every chain in 0..@wall.chains.size { times_sent(@routes, chain) == 1 }
-  claim every route in @routes {
-    every chain in route.chains { 0 <= chain < @wall.chains.size }
-  }
-
-  // A wall that gives its cabling never has a chain moved.
-  claim if @wall.cabling is some(cabling) { are_cabled_as(@routes, cabling) }
-
-  // Each output sends its chains in the wall's order.
-  claim every route in @routes { are_in_order(route.chains) }
-
-  claim every chain in @wall.chains {
-    every panel in chain.panels {
-      Workload.of(@wall, @depth).suits(panel.model, @wall.brightness_percent)
-    }
-  }
-
-spec fn chain_size(setup: Wall, chain: Int, depth: Depth) -> Int {
-  if 0 <= chain < setup.chains.size { wall.size_of(setup.chains[chain].panels, depth) } else { 0 }
-}
-
-spec fn are_cabled_as(routes: [Route], cabling: [Int]) -> Bool {
-  every output, route in routes {
-    every chain in route.chains { cabling.get(chain) == output }
-  }
-}
-
-spec fn are_in_order(chains: [Int]) -> Bool {
-  every at in 1..chains.size { chains[at - 1] < chains[at] }
-}
-
-spec fn times_sent(routes: [Route], chain: Int) -> Int {
-  routes.sum(route => route.chains.count(each => each == chain))
-}
-
-// What it means for a depth to fit: each panel has a tick that suits it once it's dimmed, and
-// there's some way to give each chain an output, which has to be the wall's cabling if it gives
-// one. This names neither the search nor the code that works out the limits. It does name the
-// number of passes, which the claims on `Plan.passes` settle.
-pub spec fn can_drive(setup: Wall, depth: Depth) -> Bool {
-  opaque
-
-  can_time(setup, depth, setup.brightness_percent)
-    and any output_of: List<Int> { can_carry(setup, depth, output_of) }
-}
-
-pub spec fn none_fit_beyond(setup: Wall, depth: Int) -> Bool {
-  every deeper: Depth { deeper <= depth or not can_drive(setup, deeper) }
-}
-
-// The panels are fast enough, any chain may go to any output, and the outputs are far enough from
-// full that no search is needed.
-pub spec fn fits_easily(setup: Wall, depth: Depth) -> Bool {
-  can_time(setup, depth, setup.brightness_percent)
-    and setup.cabling is none
-    and packing.is_roomy(
-      setup.chains.map(chain => wall.size_of(chain.panels, depth)),
-      setup.outputs.map(output => budget.capacity(output, setup.frame_rate)),
-    )
-}
-
-spec fn can_time(setup: Wall, depth: Depth, percent: Percent) -> Bool {
-  opaque
-
-  every chain in setup.chains {
-    every panel in chain.panels {
-      any tick: Int {
-        budget.can_hold(panel.model, tick * percent / 100)
-          and budget.can_scan(
-            panel.model,
-            setup.frame_rate,
-            depth,
-            budget.passes(setup, depth),
-            tick,
-          )
-      }
-    }
-  }
-}
-
-spec fn can_carry(setup: Wall, depth: Depth, output_of: [Int]) -> Bool {
-  opaque
-
-  output_of.size == setup.chains.size
-    and keeps_cabling(setup, output_of)
-    and (every output in output_of { 0 <= output < setup.outputs.size })
-    and every index, output in setup.outputs {
-      budget.can_send(
-        output,
-        setup.frame_rate,
-        bytes_given(setup, depth, output_of, index, output_of.size),
-      )
-    }
-}
-
-spec fn keeps_cabling(setup: Wall, output_of: [Int]) -> Bool {
-  if setup.cabling is some(cabling) { output_of == cabling } else { true }
-}
-
-// The bytes that an output gets from the first `count` chains.
-spec fn bytes_given(setup: Wall, depth: Depth, output_of: [Int], output: Int, count: Int) -> Int {
-  if count <= 0 { return 0 }
-  last = count - 1
-  bytes_given(setup, depth, output_of, output, last)
-    + if output_of.get(last) == output { chain_size(setup, last, depth) } else { 0 }
-}
-
-// The deepest depth that was found to fit, when it has fewer passes than the one that was asked
-// for. `is_deepest` is false if the search ran out of steps at the next.
-pub data SlowerDepth { depth: Depth, passes: Int, is_deepest: Bool }
-
-pub type DepthError =
-  | too_deep(Depth)  // This is the deepest that fits.
-  // This is the deepest that was found to fit, before the search ran out of steps.
-  | undecided(Depth?)
-  // This takes the place of those two, so that a crew can't fall back to such a depth unawares.
-  // With fewer passes there are fewer dark times, so the wall may be brighter too.
-  | slower_refresh(SlowerDepth)
-  | undrivable  // Not even a depth of 1 fits.
-
-DepthError is Shown {
-  fn text(self) -> Text {
-    ran_out = "the search for a division of the chains used up its max_search_steps"
-    match self {
-      :too_deep(depth) => "the deepest that the wall can be driven at is a depth of {depth}"
-      :undecided(some(depth)) => "a depth of {depth} fits, but for the next, {ran_out}"
-      :undecided(none) => "no depth was found to fit, and {ran_out}"
-      :slower_refresh(slower) => {
-        passes = slower.passes.with_noun("pass", "passes")
-        "a depth of {slower.depth} fits, but with only {passes} a frame, "
-          + "the wall would refresh more slowly than was asked"
-      }
-      :undrivable => "the wall can't be driven at any depth"
-    }
-  }
-}
-
-// The depth that the failure says does fit, if any.
-spec fn reported_depth(error: DepthError) -> Depth? {
-  match error {
-    :too_deep(depth) | :undecided(some(depth)) => depth
-    :slower_refresh(slower) => slower.depth
-    :undecided(none) | :undrivable => none
-  }
-}
-
-// The failure says that nothing deeper than its depth fits, or else that nothing does.
-spec fn is_decided(error: DepthError) -> Bool {
-  match error {
-    :too_deep(_) | :undrivable => true
-    :slower_refresh(slower) => slower.is_deepest
-    :undecided(_) => false
-  }
-}
+import ./plans { Plan, Route }
+import ./refusals { DepthError, SlowerDepth, is_decided, reported_depth }
+import ./wall { CablingError, Depth, LayoutError, Wall, deepest }
 
 pub fn new_plan(take setup: Wall, depth: Depth, max_search_steps: Int) -> Plan
     fails LayoutError | CablingError | DepthError {
@@ -270,9 +85,9 @@ fn deepest_timed(setup: Wall, depth: Depth) -> Depth? {
     (result is some(timed) and deeper <= timed) or not can_time(setup, deeper, percent)
   }
 
-  proof deeper_is_quicker(setup, depth)
+  proof fit_spec.deeper_is_quicker(setup, depth)
   for tried in reverse 1..depth + 1 {
-    if are_panels_fast_enough(setup, tried, setup.brightness_percent) { return tried }
+    if budget.are_panels_fast_enough(setup, tried, setup.brightness_percent) { return tried }
   }
 
   none
@@ -305,7 +120,7 @@ fn route_chains(take setup: Wall, depth: Depth, max_search_steps: Int) -> (Plan,
   claim if fails DepthError.undrivable { none_fit_beyond(old setup, 0) }
 
   requested = divide(setup, depth, max_search_steps)
-  if requested is :packed(output_of) { return (Plan.of(setup, depth, output_of), true) }
+  if requested is :packed(output_of) { return (plans.of_division(setup, depth, output_of), true) }
 
   // This starts from the deepest of all, since the search can run out of steps at one depth and not
   // at a deeper one, whose division then does for both. What's impossible at one depth is
@@ -321,7 +136,7 @@ fn route_chains(take setup: Wall, depth: Depth, max_search_steps: Int) -> (Plan,
 
     division = if tried == depth {
       copy requested
-    } else if are_panels_fast_enough(setup, tried, 100) {
+    } else if budget.are_panels_fast_enough(setup, tried, 100) {
       divide(setup, tried, max_search_steps)
     } else {
       Packing.impossible
@@ -330,11 +145,14 @@ fn route_chains(take setup: Wall, depth: Depth, max_search_steps: Int) -> (Plan,
     match division {
       :packed(output_of) => {
         // A depth that's only reported has its division checked too.
-        proof shallower_is_slower(setup, min(tried, depth), depth)
-        return (Plan.of(setup, min(tried, depth), output_of), tried > depth or is_next_ruled_out)
+        proof fit_spec.shallower_is_slower(setup, min(tried, depth), depth)
+        return (
+          plans.of_division(setup, min(tried, depth), output_of),
+          tried > depth or is_next_ruled_out,
+        )
       }
       :impossible => {
-        proof deeper_is_harder(setup, tried)
+        proof fit_spec.deeper_is_harder(setup, tried)
         is_next_ruled_out = true
       }
       :undecided => is_next_ruled_out = false
@@ -355,131 +173,11 @@ fn divide(setup: Wall, depth: Depth, max_steps: Int) -> Packing {
   prove every output_of: List<Int> {
     if can_carry(setup, depth, output_of) { packing.is_division(output_of, sizes, capacities) }
   } by {
-    carrying_is_division(setup, depth, output_of, sizes, capacities)
+    fit_spec.carrying_is_division(setup, depth, output_of, sizes, capacities)
   }
 
   match setup.cabling {
     some(cabling) => packing.pack_as_given(cabling, sizes, capacities)
     none => packing.pack(sizes, capacities, max_steps)
   }
-}
-
-fn are_panels_fast_enough(setup: Wall, depth: Depth, percent: Percent) -> Bool {
-  claim result == can_time(setup, depth, percent)
-
-  workload = Workload.of(setup, depth)
-  setup.chains.all(chain => chain.panels.all(panel => workload.suits(panel.model, percent)))
-}
-
-// The search only proposes a division. This checks it, so that a slip there can't overload an
-// output.
-fn Plan.of(take setup: Wall, depth: Depth, output_of: [Int]) -> Plan {
-  require output_of.size == setup.chains.size
-  proved require are_panels_fast_enough(setup, depth, setup.brightness_percent),
-    wall.is_laid_out(setup),
-    keeps_cabling(setup, output_of)
-  claim result.depth == depth and result.wall == old setup
-  claim can_drive(old setup, depth)
-  claim follow(result.routes, output_of, output_of.size)
-
-  var routes = setup.outputs.map(output => {
-    Route { chains: [], size: 0, capacity: budget.capacity(output, setup.frame_rate) }
-  })
-
-  for index, chain in setup.chains {
-    invariant follow(routes, output_of, index)
-    invariant every route in routes {
-      are_in_order(route.chains) and every earlier in route.chains { earlier < index }
-    }
-
-    invariant every other: Int { times_sent(routes, other) == Int(0 <= other < index) }
-    invariant every output, route in routes {
-      route.size == bytes_given(setup, depth, output_of, output, index)
-        and budget.can_send(setup.outputs[output], setup.frame_rate, route.size)
-    }
-
-    edit route = routes[output_of[index]]
-    route.chains.push(index)
-    route.size += chain.size(depth)
-    if route.size > route.capacity { panic("the division of the chains overloads an output") }
-  }
-
-  prove can_carry(setup, depth, output_of)
-  Plan { wall: setup, depth, routes }
-}
-
-// Each chain's output. A wall that's given this as its cabling keeps these routes.
-pub fn Plan.cabling(self) -> List<Int> {
-  claim result.size == @wall.chains.size and are_cabled_as(@routes, result)
-
-  var cabling = List.filled(@wall.chains.size, 0)
-  for output, route in @routes {
-    for slot, chain in route.chains {
-      invariant cabling.size == @wall.chains.size and are_cabled_as(@routes[..output], cabling)
-      invariant every earlier in route.chains[..slot] { cabling.get(earlier) == output }
-
-      prove times_sent(@routes, chain) == 1
-      cabling[chain] = output
-    }
-  }
-
-  cabling
-}
-
-// How many times each panel goes through its scan steps in one frame.
-pub fn Plan.passes(self) -> Int {
-  claim any power in 0..@depth { result == 1 << power }
-  claim result == 1 << (@depth - 1) or budget.reaches_refresh(@wall, result)
-  claim result == 1 or not budget.reaches_refresh(@wall, result / 2)
-
-  budget.passes(@wall, @depth)
-}
-
-// The length of a frame, rounded down to whole picoseconds.
-pub fn Plan.frame_ps(self) -> Int {
-  claim result == 1_000_000_000_000 * @wall.frame_rate.seconds / @wall.frame_rate.frames
-
-  budget.frame_ps(@wall.frame_rate)
-}
-
-// The picoseconds for which a panel holds each plane of each scan step, starting with plane 0. Each
-// is the total for all the passes of a frame, at the wall's brightness.
-pub fn Plan.hold_times_ps(self, chain: Size, position: Size) -> List<Int> {
-  require chain < @wall.chains.size, position < @wall.chains[chain].panels.size
-  spec panel = @wall.chains[chain].panels[position]
-  claim never panics
-  claim result.size == @depth
-  claim every plane, hold in result { hold == result[0] * (1 << plane) }
-  claim every hold in result { budget.can_hold(panel.model, hold) }
-
-  // What's dimmed is the longest tick that fits. A shorter one would keep every other rule.
-  spec full_tick = timetable_of(self, panel.model).tick_ps
-  claim result[0] == full_tick * @wall.brightness_percent / 100
-  claim budget.can_scan(panel.model, @wall.frame_rate, @depth, @passes(), full_tick)
-  claim not budget.can_scan(panel.model, @wall.frame_rate, @depth, @passes(), full_tick + 1)
-
-  tick = timetable_of(self, @wall.chains[chain].panels[position].model).dimmed_tick_ps
-  List.filled_by(@depth, plane => tick * budget.hold_ticks(plane))
-}
-
-// A panel's holds in one scan step of one pass, in order.
-pub fn Plan.holds(self, chain: Size, position: Size, pass: Size, step: Size) -> List<Hold> {
-  require chain < @wall.chains.size, position < @wall.chains[chain].panels.size
-  require pass < @passes(), step < @wall.chains[chain].panels[position].model.scan_steps
-  spec model = @wall.chains[chain].panels[position].model
-  claim timetable_spec.are_holds_of(timetable_of(self, model), pass, step, result)
-
-  timetable_of(self, @wall.chains[chain].panels[position].model).holds(pass, step)
-}
-
-// The model has to be on the plan's wall. This isn't a method, since the package's users could call
-// that.
-pub fn timetable_of(plan: Plan, model: Model) -> Timetable {
-  claim result.steps == model.scan_steps and result.dark_ps == 1000 * model.dark_time_ns
-  claim result.dimmed_tick_ps == result.tick_ps * plan.wall.brightness_percent / 100
-  claim result.depth == plan.depth
-    and result.passes() == plan.passes()
-    and result.frame_ps == plan.frame_ps()
-
-  Timetable.of(plan.wall, plan.depth, model) else panic("a plan's panels are fast enough")
 }

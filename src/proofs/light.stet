@@ -131,9 +131,7 @@ pub proof fn places_are_apart(plan: Plan, place: Place, other_place: Place) {
 
   if place.is_in(plan) and other_place.is_in(plan) {
     place_has_id(plan, place)
-    planning.chain_has_one_slot(
-      plan, place.output, place.slot, other_place.output, other_place.slot,
-    )
+    plans.chain_has_one_slot(plan, place.output, place.slot, other_place.output, other_place.slot)
   }
 }
 
@@ -197,7 +195,7 @@ proof fn feeds_show_one_sample(
   claim sample_at(frame, plan.wall.width, x, y, color)
     == sample_at(other, plan.wall.width, x, y, color)
 
-  planning.chain_is_sent(plan, id.chain)
+  plans.chain_is_sent(plan, id.chain)
   output = plan.routes.find_where(route => route.chains.has(id.chain)) else 0
   chains = plan.routes[output].chains
   slot = chains.find_where(chain => chain == id.chain) else 0
@@ -277,7 +275,7 @@ pub proof fn shown_sample_fits_depth(
   claim sample_at(frame, plan.wall.width, pixel.0, pixel.1, color) is some(sample)
     and sample < 1 << plan.depth
 
-  planning.chain_is_sent(plan, id.chain)
+  plans.chain_is_sent(plan, id.chain)
   output = plan.routes.find_where(route => route.chains.has(id.chain)) else 0
   chains = plan.routes[output].chains
   slot = chains.find_where(chain => chain == id.chain) else 0
