@@ -382,6 +382,7 @@ code with a slow model and hand-worked cases that share none of them.
 | A panel's timetable, and how much of it a shutter sees | src/timetable_spec.stet |
 | An exposure, a banding, and a shutter that's in range | The spec functions in src/exposing.stet and src/camera.stet |
 | That a depth fits | `can_drive` in src/fit_spec.stet, and the spec functions in src/budget.stet |
+| The depth that a failure reports, and whether it's called the deepest | The spec functions in src/refusals.stet |
 | That it fits with room to spare | `fits_easily` in src/fit_spec.stet, and `is_roomy` in src/packing.stet |
 
 Nothing proves that `plan`, `holds`, `convert`, `preview`, `exposure` or `banding` returns without a

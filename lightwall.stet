@@ -10,7 +10,7 @@ import ./src/fit_spec
 import ./src/light
 import ./src/planning
 import ./src/plans
-import ./src/refusals
+import ./src/refusals { is_decided, reported_depth }
 import ./src/timetable
 import ./src/wall as walls
 
@@ -57,21 +57,13 @@ pub fn plan(take wall: Wall, depth: Depth, max_search_steps: Size = 20_000_000) 
   claim if fails CablingError(fault) { walls.has_cabling_fault(old wall, fault) }
 
   // A depth that's reported fits, and it's only called the deepest if it is.
-  claim if fails DepthError.too_deep(fits) {
-    fits < depth and fit_spec.can_drive(old wall, fits) and fit_spec.none_fit_beyond(old wall, fits)
-  }
-
-  claim if fails DepthError.undecided(some(fits)) {
+  claim if fails DepthError(error) and reported_depth(error) is some(fits) {
     fits < depth and fit_spec.can_drive(old wall, fits)
   }
 
-  claim if fails DepthError.slower_refresh(slower) {
-    slower.depth < depth
-      and fit_spec.can_drive(old wall, slower.depth)
-      and (not slower.is_deepest or fit_spec.none_fit_beyond(old wall, slower.depth))
+  claim if fails DepthError(error) and is_decided(error) {
+    fit_spec.none_fit_beyond(old wall, reported_depth(error) else 0)
   }
-
-  claim if fails DepthError.undrivable { fit_spec.none_fit_beyond(old wall, 0) }
 
   // A depth is reported as slower just when it has fewer passes, and the wall then does miss its
   // refresh rate.
@@ -88,19 +80,14 @@ pub fn plan(take wall: Wall, depth: Depth, max_search_steps: Size = 20_000_000) 
   // A crew is never told that a wall which would work can't.
   spec is_sound = walls.is_laid_out(old wall) and walls.has_good_cabling(old wall)
   claim if is_sound and fit_spec.can_drive(old wall, depth) {
-    succeeds
-      or fails DepthError(:undecided(_) | :slower_refresh(SlowerDepth { is_deepest: false, .. }))
+    succeeds or (fails DepthError(error) and not is_decided(error))
   }
 
   // Only a wall that comes near to filling its outputs is ever left undecided.
   claim if is_sound and fit_spec.fits_easily(old wall, depth) { succeeds }
 
   // A wall that gives its cabling never is, whatever the search's limit.
-  claim if fails DepthError(
-    :undecided(_) | :slower_refresh(SlowerDepth { is_deepest: false, .. })
-  ) {
-    (old wall).cabling is none
-  }
+  claim if fails DepthError(error) and (old wall).cabling is not none { is_decided(error) }
 
   planning.new_plan(wall, depth, max_search_steps)
 }

@@ -3,9 +3,9 @@
 import ./lightwall { DepthError, FeedError, FrameError }
 import ./src/budget
 import ./src/camera { Shutter, ShutterError }
+import ./src/depth_search
 import ./src/exposing { time_at }
 import ./src/light { bit, sample_at }
-import ./src/planning
 import ./src/plans { Plan }
 import ./src/timetable_spec
 import ./src/wall { Depth, Panel, PanelId, Percent, Wall, colors }
@@ -36,7 +36,7 @@ pub fn dimming_keeps_routes(wall: Wall, depth: Depth, steps: Size) -> ProofOnly<
   claim result
 
   undimmed = Wall { ..wall, brightness_percent: 100 }
-  proof planning.search_ignores_dimming(wall, undimmed, steps)
+  proof depth_search.search_ignores_dimming(wall, undimmed, steps)
   dimmed = lightwall.plan(wall, depth, steps) catch _ { return proof_only(true) }
   full = lightwall.plan(undimmed, depth, steps) catch _ { return proof_only(false) }
   proof_only(
