@@ -296,21 +296,6 @@ shutter, on any call that returns. They're proved of the fast code itself, which
 every core. Where a rule is "checked on every call", the code tests its own answer, and would panic
 if it were wrong.
 
-**Converting**
-- Each LED's planes add up to exactly the brightness of the pixel at its own place, however its panel
-  is hung, and whatever reused feeds held before.
-- No feed is longer than its output can send in one frame.
-- A frame is only refused if it has the wrong size, or if a panel shows a pixel that's too bright.
-  That the pixel named is too bright is checked on every call.
-- When `convert_into` refuses a frame, it leaves every feed dark.
-
-**Previewing**
-- For any bytes, the preview has the brightness that each LED would show, and is black where there's
-  no panel, whatever a reused frame held before.
-- So the preview of a frame's feeds is that frame, wherever there's a panel.
-- Feeds are refused just when there are too many or too few, or one has the wrong size. A reused frame
-  is then unchanged.
-
 **Planning**
 
 A depth *fits* if every panel is fast enough for it at the wall's brightness, and the chains can be
@@ -342,6 +327,21 @@ only division that counts.
   that's reported for one is always the deepest.
 - If `plan` has succeeded at a depth, or reported it, it succeeds at that depth and at every
   shallower one, given the same `max_search_steps`.
+
+**Converting**
+- Each LED's planes add up to exactly the brightness of the pixel at its own place, however its panel
+  is hung, and whatever reused feeds held before.
+- No feed is longer than its output can send in one frame.
+- A frame is only refused if it has the wrong size, or if a panel shows a pixel that's too bright.
+  That the pixel named is too bright is checked on every call.
+- When `convert_into` refuses a frame, it leaves every feed dark.
+
+**Previewing**
+- For any bytes, the preview has the brightness that each LED would show, and is black where there's
+  no panel, whatever a reused frame held before.
+- So the preview of a frame's feeds is that frame, wherever there's a panel.
+- Feeds are refused just when there are too many or too few, or one has the wrong size. A reused frame
+  is then unchanged.
 
 **Refreshing**
 - The passes, the frame's length and each step's holds are those of the timetable above. So a plan

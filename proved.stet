@@ -1,4 +1,5 @@
 // Laws that take more than one call to state. The package's users can't import this file.
+// They're in the order of README.md's list of what's proved.
 
 import ./lightwall { DepthError, FeedError, FrameError }
 import ./src/budget
@@ -9,6 +10,8 @@ import ./src/light { bit, sample_at }
 import ./src/plans { Plan }
 import ./src/timetable_spec
 import ./src/wall { Depth, Panel, PanelId, Percent, Wall, colors }
+
+// Planning
 
 // A crew that has been given a plan, or told of a depth that fits, gets a plan whenever it asks for
 // that depth or a shallower one.
@@ -30,77 +33,7 @@ pub fn asking_for_less_works(wall: Wall, depth: Depth, less: Depth, steps: Size)
   true
 }
 
-// A wall that gets a plan when it's dimmed gets one at 100 percent, which sends the same chains on
-// each output.
-pub fn dimming_keeps_routes(wall: Wall, depth: Depth, steps: Size) -> ProofOnly<Bool> {
-  claim result
-
-  undimmed = Wall { ..wall, brightness_percent: 100 }
-  proof depth_search.search_ignores_dimming(wall, undimmed, steps)
-  dimmed = lightwall.plan(wall, depth, steps) catch _ { return proof_only(true) }
-  full = lightwall.plan(undimmed, depth, steps) catch _ { return proof_only(false) }
-  proof_only(
-    dimmed.routes.size == full.routes.size
-      and every output, route in dimmed.routes { route.chains == full.routes[output].chains },
-  )
-}
-
-// A crew that asks for the same depth, and follows README.md's fallback, never lights white for
-// longer by turning the wall down.
-pub fn dimming_never_brightens(
-  wall: Wall,
-  lower: Percent,
-  depth: Depth,
-  steps: Size,
-  chain: Size,
-  position: Size,
-) -> Bool {
-  require lower < wall.brightness_percent
-  require chain < wall.chains.size, position < wall.chains[chain].panels.size
-  require wall.chains[chain].panels[position].model.shortest_hold_ns >= 1
-  claim result
-
-  before = plan_with_fallback(wall, depth, steps) catch _ { return true }
-  dimmed = Wall { ..wall, brightness_percent: lower }
-  after = plan_with_fallback(dimmed, depth, steps) catch _ { return true }
-  proof plans.lower_percent_is_dimmer(before, after, chain, position)
-  after.hold_times_ps(chain, position).sum() <= before.hold_times_ps(chain, position).sum()
-}
-
-fn plan_with_fallback(wall: Wall, depth: Depth, steps: Size) -> Plan {
-  claim if succeeds {
-    result.wall == wall and result.passes() == budget.passes(wall, depth)
-  }
-
-  lightwall.plan(wall, depth, steps) catch DepthError(:too_deep(fits) | :undecided(some(fits))) {
-    lightwall.plan(wall, fits, steps)
-  }
-}
-
-// Nothing of a picture is lost or moved on its way to the wall, and no light is added.
-pub fn round_trip(plan: Plan, frame: [u16]) -> List<u16> fails FrameError | FeedError {
-  spec width = plan.wall.width
-  claim never fails FeedError
-  claim if succeeds {
-    every x in 0..width {
-      every y in 0..plan.wall.height {
-        every color in 0..colors {
-          shown = sample_at(result, width, x, y, color)
-          if plan.wall.covers(x, y) {
-            shown == sample_at(frame, width, x, y, color)
-          } else {
-            shown == 0
-          }
-        }
-      }
-    }
-  }
-
-  feeds = lightwall.convert(plan, frame)
-  picture = lightwall.preview(plan, feeds)
-  proof light.feeds_show_one_picture(plan, feeds, picture, frame)
-  picture
-}
+// Converting and previewing
 
 // The claims on feeds count ticks. By the plan's own hold times, an LED whose bits are anywhere in
 // any block is on for that many times the first hold.
@@ -155,6 +88,33 @@ pub proof fn leds_have_their_own_pixels(panel: Panel, a: (Int, Int), b: (Int, In
     panel.frame_position(a.0, a.1) != panel.frame_position(b.0, b.1)
   }
 }
+
+// Nothing of a picture is lost or moved on its way to the wall, and no light is added.
+pub fn round_trip(plan: Plan, frame: [u16]) -> List<u16> fails FrameError | FeedError {
+  spec width = plan.wall.width
+  claim never fails FeedError
+  claim if succeeds {
+    every x in 0..width {
+      every y in 0..plan.wall.height {
+        every color in 0..colors {
+          shown = sample_at(result, width, x, y, color)
+          if plan.wall.covers(x, y) {
+            shown == sample_at(frame, width, x, y, color)
+          } else {
+            shown == 0
+          }
+        }
+      }
+    }
+  }
+
+  feeds = lightwall.convert(plan, frame)
+  picture = lightwall.preview(plan, feeds)
+  proof light.feeds_show_one_picture(plan, feeds, picture, frame)
+  picture
+}
+
+// Refreshing
 
 // A step's holds don't overlap, come after a dark time, end within the frame, and aren't too brief.
 pub proof fn holds_suit_their_panel(
@@ -215,6 +175,8 @@ pub proof fn steps_are_a_dark_time_apart(
   timetable_spec.steps_are_in_order(scan, pass, step, later_pass, later_step)
 }
 
+// Dimming
+
 // Two plans that differ only in brightness have the same passes and frame. Each hold of either is
 // in the other, where it starts at the same time and lasts as many of that plan's dimmed ticks.
 pub proof fn dimming_moves_no_hold(
@@ -256,6 +218,55 @@ pub proof fn dimming_moves_no_hold(
     other.holds(chain, position, pass, step),
   )
 }
+
+// A wall that gets a plan when it's dimmed gets one at 100 percent, which sends the same chains on
+// each output.
+pub fn dimming_keeps_routes(wall: Wall, depth: Depth, steps: Size) -> ProofOnly<Bool> {
+  claim result
+
+  undimmed = Wall { ..wall, brightness_percent: 100 }
+  proof depth_search.search_ignores_dimming(wall, undimmed, steps)
+  dimmed = lightwall.plan(wall, depth, steps) catch _ { return proof_only(true) }
+  full = lightwall.plan(undimmed, depth, steps) catch _ { return proof_only(false) }
+  proof_only(
+    dimmed.routes.size == full.routes.size
+      and every output, route in dimmed.routes { route.chains == full.routes[output].chains },
+  )
+}
+
+// A crew that asks for the same depth, and follows README.md's fallback, never lights white for
+// longer by turning the wall down.
+pub fn dimming_never_brightens(
+  wall: Wall,
+  lower: Percent,
+  depth: Depth,
+  steps: Size,
+  chain: Size,
+  position: Size,
+) -> Bool {
+  require lower < wall.brightness_percent
+  require chain < wall.chains.size, position < wall.chains[chain].panels.size
+  require wall.chains[chain].panels[position].model.shortest_hold_ns >= 1
+  claim result
+
+  before = plan_with_fallback(wall, depth, steps) catch _ { return true }
+  dimmed = Wall { ..wall, brightness_percent: lower }
+  after = plan_with_fallback(dimmed, depth, steps) catch _ { return true }
+  proof plans.lower_percent_is_dimmer(before, after, chain, position)
+  after.hold_times_ps(chain, position).sum() <= before.hold_times_ps(chain, position).sum()
+}
+
+fn plan_with_fallback(wall: Wall, depth: Depth, steps: Size) -> Plan {
+  claim if succeeds {
+    result.wall == wall and result.passes() == budget.passes(wall, depth)
+  }
+
+  lightwall.plan(wall, depth, steps) catch DepthError(:too_deep(fits) | :undecided(some(fits))) {
+    lightwall.plan(wall, fits, steps)
+  }
+}
+
+// Filming
 
 // A shutter that's open for a whole frame sees each LED for its sample times its panel's dimmed
 // tick, whenever it opens. This returns the preview and the exposure.
