@@ -7,7 +7,7 @@ import parallel
 import ./bands as row_bands { Band, Block }
 import ./budget
 import ./light { Place, panels_of, sample_at, shows_panel, start_of }
-import ./lookahead { Lookahead }
+import ./lookahead
 import ./planes
 import ./plans { Plan, Route }
 import ./reorder { Wire }
@@ -183,12 +183,13 @@ fn write_run(plan: Plan, run: Run, frame: [u16], edit blocks: [u8]) -> FrameErro
     spec before = blocks
     if wire.model != panel.model { wire = Wire(panel.model) }
     edit block = blocks[at..]
-    wire.gather(frame, frame_width, panel, block, depth)
+    ahead_of_gather = lookahead.for_reordering(panel, frame_width, block, depth)
+    wire.gather(frame, frame_width, panel, ahead_of_gather)
 
     next = panels.get(position + 1) else panel
-    coming = Lookahead.for_planes(panel, next, frame_width, 0, depth)
+    ahead_of_split = lookahead.for_splitting(panel, depth, next, frame, frame_width)
     (steps, size) = (panel.model.scan_steps, wire.plane_size)
-    seen = planes.split(wire.samples, steps, size, depth, edit block, frame, coming)
+    seen = planes.split(wire.samples, steps, size, depth, edit block, ahead_of_split)
     if seen > budget.full_brightness(depth) {
       prove plan.wall.panel(PanelId { chain: run.chain, position: run.first + position }) == panel
       return first_too_bright(plan, panel, frame)
@@ -307,7 +308,7 @@ fn read_blocks(plan: Plan, band: Band, feeds: [List<u8>], edit rows: [u16]) {
     proof block_fits_rows(plan, band, position, rows.size)
     panel = block.panel
     if wire.model != panel.model { wire = Wire(panel.model) }
-    coming = Lookahead.for_planes(panel, panel, frame_width, band.top, depth)
+    ahead_of_merge = lookahead.for_merging(panel, depth, rows, frame_width, band.top)
     (steps, size) = (panel.model.scan_steps, wire.plane_size)
     planes.merge(
       feeds[block.output][block.start..],
@@ -315,12 +316,13 @@ fn read_blocks(plan: Plan, band: Band, feeds: [List<u8>], edit rows: [u16]) {
       size,
       depth,
       edit wire.samples,
-      rows,
-      coming,
+      ahead_of_merge,
     )
 
     next = band.blocks.get(position + 1) else block
-    wire.scatter(panel, frame_width, band.top, edit rows, feeds[next.output][next.start..], depth)
+    next_block = feeds[next.output][next.start..]
+    ahead_of_scatter = lookahead.for_reordering(panel, frame_width, next_block, depth)
+    wire.scatter(panel, frame_width, band.top, edit rows, ahead_of_scatter)
     prove steps * depth * size == panel.model.block_size(depth)
     proof wire_shows(
       feeds[block.output][block.start..][..steps * depth * size],

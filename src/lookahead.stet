@@ -2,10 +2,11 @@
 // too far apart in the frame, for the processor to see the next one coming.
 //
 // Converting goes through a panel's rows, then its block of a feed, then the next panel's rows, and
-// so on. Previewing is the same, but starts with a block. A Lookahead keeps a steady lead along
+// so on. Previewing is the same, but starts with a block. A lookahead keeps a steady lead along
 // that path, so that memory is busy during both stages. A burst of requests would stall, and a much
 // longer lead would push what's in use out of the cache.
 
+import ./planes
 import ./wall { Depth, Length, Panel, colors }
 
 const samples_per_cache_line = 32
@@ -20,7 +21,7 @@ const least_sideways_lead = 32
 type Offset = Int where 0 <= it < 1 << 48
 
 // Some rows of a frame and some bytes of a block, which are still to be asked for.
-pub type Lookahead {
+type Wanted {
   row_start: Size,
   rows_end: Offset,
   row_size: Offset,
@@ -32,11 +33,20 @@ pub type Lookahead {
   bytes_per_line: Int where 0 <= it <= 64,
 }
 
-// For while the panel is reordered: the rest of its rows, and then the start of a block. The rows
-// are counted from its top left pixel.
-pub fn Lookahead.for_reordering(panel: Panel, frame_width: Length, depth: Depth) -> Lookahead {
+// Each stage's lookahead borrows the memory that the stage after it will need.
+pub type ReorderLookahead { wanted: Wanted, next_block: [u8] }
+pub type PlanesLookahead { wanted: Wanted, next_rows: [u16] }
+
+// The rest of the panel's rows, counted from its top left pixel, and then the start of the block
+// that's written or read next.
+pub fn for_reordering(
+  panel: Panel,
+  frame_width: Length,
+  next_block: [u8],
+  depth: Depth,
+) -> ReorderLookahead {
   stride = colors * frame_width
-  Lookahead {
+  wanted = Wanted {
     row_start: lead_rows(panel) * stride,
     rows_end: panel.hung_height() * stride,
     row_size: row_size(panel, frame_width),
@@ -45,26 +55,52 @@ pub fn Lookahead.for_reordering(panel: Panel, frame_width: Length, depth: Depth)
     bytes_end: min(lead_bytes, lit_bytes(panel, depth)),
     bytes_per_line: samples_per_cache_line * depth / 8,
   }
+
+  ReorderLookahead { wanted, next_block }
 }
 
-// For while the panel's planes are split or merged: the rest of its block, and then the first rows
-// of `next`. The rows are counted from the frame's row `top`.
-pub fn Lookahead.for_planes(
+// A panel is split after it's gathered, so the rows that come next are the next panel's.
+pub fn for_splitting(
   panel: Panel,
+  depth: Depth,
+  next: Panel,
+  frame: [u16],
+  frame_width: Length,
+) -> PlanesLookahead {
+  wanted = block_then_rows(lit_bytes(panel, depth), depth, next, frame_width, 0)
+  PlanesLookahead { wanted, next_rows: frame }
+}
+
+// A panel is merged before it's scattered, so the rows that come next are its own. `rows` are the
+// frame's from `top` on.
+pub fn for_merging(
+  panel: Panel,
+  depth: Depth,
+  rows: [u16],
+  frame_width: Length,
+  top: Size,
+) -> PlanesLookahead {
+  wanted = block_then_rows(lit_bytes(panel, depth), depth, panel, frame_width, top)
+  PlanesLookahead { wanted, next_rows: rows }
+}
+
+// The rest of a block, and then the first rows of `next`, counted from the frame's row `top`.
+fn block_then_rows(
+  block_size: Offset,
+  depth: Depth,
   next: Panel,
   frame_width: Length,
   top: Size,
-  depth: Depth,
-) -> Lookahead {
+) -> Wanted {
   stride = colors * frame_width
   row_start = max(next.y - top, 0) * stride + colors * next.x
-  Lookahead {
+  Wanted {
     row_start,
     rows_end: row_start + lead_rows(next) * stride,
     row_size: row_size(next, frame_width),
     stride,
     byte: lead_bytes,
-    bytes_end: lit_bytes(panel, depth),
+    bytes_end: block_size,
     bytes_per_line: samples_per_cache_line * depth / 8,
   }
 }
@@ -87,25 +123,27 @@ fn lead_rows(panel: Panel) -> Length {
 }
 
 // Keeps up with reordering that's about to go through so many of the frame's samples.
-pub inline fn Lookahead.pace_reordering(edit self, frame: [u16], block: [u8], samples: Size) {
-  if @row_start < @rows_end {
-    @ask_for_rows(frame, samples)
-  } else if @byte < @bytes_end {
-    @ask_for_bytes(block, samples)
+pub inline fn ReorderLookahead.pace(edit self, frame: [u16], samples: Size) {
+  if @wanted.row_start < @wanted.rows_end {
+    @wanted.ask_for_rows(frame, samples)
+  } else if @wanted.byte < @wanted.bytes_end {
+    @wanted.ask_for_bytes(@next_block, samples)
   }
 }
 
-// Keeps up with splitting or merging that's about to go through so many samples.
-pub inline fn Lookahead.pace_planes(edit self, frame: [u16], block: [u8], samples: Size) {
-  if @byte < @bytes_end {
-    @ask_for_bytes(block, 512)
-  } else if @row_start < @rows_end {
-    @ask_for_rows(frame, samples)
+// Keeps up with splitting or merging that's about to go through so many samples, up to a batch.
+pub inline fn PlanesLookahead.pace(edit self, block: [u8], samples: Size) {
+  if @wanted.byte < @wanted.bytes_end {
+    // This asks for a whole batch even if there are fewer samples, since a constant count lets the
+    // prefetches be unrolled. It only makes the lead grow, on a panel whose steps are that short.
+    @wanted.ask_for_bytes(block, planes.batch_samples)
+  } else if @wanted.row_start < @wanted.rows_end {
+    @wanted.ask_for_rows(@next_rows, samples)
   }
 }
 
 // A row is asked for three cache lines at a time, which is a whole number of pixels.
-inline fn Lookahead.ask_for_rows(edit self, frame: [u16], samples: Size) {
+inline fn Wanted.ask_for_rows(edit self, frame: [u16], samples: Size) {
   var owed = Int(samples)
   while owed > 0 {
     at = @row_start + min(@across, @row_size - 2 * samples_per_cache_line - 1)
@@ -116,7 +154,7 @@ inline fn Lookahead.ask_for_rows(edit self, frame: [u16], samples: Size) {
   }
 }
 
-inline fn Lookahead.ask_for_bytes(edit self, block: [u8], samples: Size) {
+inline fn Wanted.ask_for_bytes(edit self, block: [u8], samples: Size) {
   lines = (samples + samples_per_cache_line - 1) / samples_per_cache_line
   for line in 0..lines { block.prefetch(@byte + line * @bytes_per_line) }
   @byte += lines * @bytes_per_line

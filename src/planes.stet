@@ -5,7 +5,7 @@ part proofs/planes
 
 import ./budget
 import ./light { bit, ticks_on }
-import ./lookahead { Lookahead }
+import ./lookahead { PlanesLookahead }
 import ./vectors { Tile, lanes }
 import ./wall { Depth, colors, max_length }
 
@@ -33,15 +33,14 @@ pub spec fn add_up_to(planes: [u8], samples: [u16], steps: Int, size: Int, depth
 
 // Splits `steps` scan steps into the start of `planes`, and may spoil the bytes just after them.
 // `samples` needs a batch to spare at its end. Returns the OR of the samples that it read, which
-// tells the caller whether any was too bright for the depth. `frame` is only prefetched from.
+// tells the caller whether any was too bright for the depth.
 pub simd fn split(
   samples: [u16],
   steps: Size,
   size: PlaneSize,
   depth: Depth,
   edit planes: [u8],
-  frame: [u16],
-  coming: Lookahead,
+  coming: PlanesLookahead,
 ) -> u16 {
   require planes.size >= steps * depth * size, samples.size >= 8 * steps * size + batch_samples
   claim if result < 1 << depth {
@@ -61,7 +60,7 @@ pub simd fn split(
       at = batch_start(start, size)
       from = 8 * (step * size + at)
       to = step * size * depth + at
-      ahead.pace_planes(frame, planes, 8 * min(size, batch_bytes))
+      ahead.pace(planes, 8 * min(size, batch_bytes))
       batch = samples[from..from + batch_samples]
       has_room = to + span(size, depth) <= planes.size
       proof step_is_inside(step, steps, size, depth)
@@ -166,8 +165,7 @@ pub simd fn merge(
   size: PlaneSize,
   depth: Depth,
   edit samples: [u16],
-  frame: [u16],
-  coming: Lookahead,
+  coming: PlanesLookahead,
 ) {
   require planes.size >= steps * depth * size, samples.size >= 8 * steps * size + batch_samples
   claim add_up_to(planes[..steps * depth * size], samples, steps, size, depth)
@@ -185,7 +183,7 @@ pub simd fn merge(
       at = batch_start(start, size)
       from = step * size * depth + at
       to = 8 * (step * size + at)
-      ahead.pace_planes(frame, planes, 8 * min(size, batch_bytes))
+      ahead.pace(planes, 8 * min(size, batch_bytes))
       has_room = from + span(size, depth) <= planes.size
       if not has_room {
         spare[..depth * size].copy_from(planes[from..from + depth * size])

@@ -21,10 +21,10 @@ fn plain_split(samples: [u16], depth: Depth) -> List<u8> {
 
 fn with_spare(samples: [u16]) -> List<u16> { samples.list() + List.filled(batch_samples, u16(0)) }
 
-fn any_lookahead() -> Lookahead {
+fn any_lookahead() -> PlanesLookahead {
   model = Model { width: 100, height: 100, scan_steps: 1, shortest_hold_ns: 0 }
   panel = Panel { model, x: 0, y: 0 }
-  Lookahead.for_planes(panel, panel, 100, 0, 8)
+  lookahead.for_merging(panel, 8, [], 100, 0)
 }
 
 // Every size up to a little over one batch, and those around the end of a second.
@@ -32,7 +32,7 @@ const sizes: List<Int> = List.filled_by(70, i => i + 1) + [127, 128, 129, 150]
 
 test "the lowest plane comes first, and the first sample is the lowest bit" {
   var planes = [u8(0xff); 3]
-  expect split(with_spare([1, 2, 4, 0, 0, 0, 0, 7]), 1, 1, 3, edit planes, [], any_lookahead()) == 7
+  expect split(with_spare([1, 2, 4, 0, 0, 0, 0, 7]), 1, 1, 3, edit planes, any_lookahead()) == 7
   expect planes == [0x81, 0x82, 0x84]
 }
 
@@ -41,7 +41,7 @@ test "a split matches the plain one, at every depth and around each batch's end"
   for depth in 1..=16 {
     samples = noise(2 * 8 * size, 100 * depth + size)
     var planes = List.filled(2 * depth * size, u8(0xa5))
-    _ = split(with_spare(samples), 2, size, depth, edit planes, [], any_lookahead())
+    _ = split(with_spare(samples), 2, size, depth, edit planes, any_lookahead())
     expect planes == samples.chunks(8 * size).map(step => plain_split(step, depth)).flatten()
   }
 }
@@ -53,7 +53,7 @@ test "each bit of each sample lands in one place, and is seen" {
     var samples = List.filled(8 * size + batch_samples, u16(0))
     var planes = List.filled(16 * size, u8(0))
     samples[i] = 1 << plane
-    expect split(samples, 1, size, 16, edit planes, [], any_lookahead()) == 1 << plane
+    expect split(samples, 1, size, 16, edit planes, any_lookahead()) == 1 << plane
     expect planes[plane * size + i / 8] == 1 << (i % 8) and planes.count(byte => byte != 0) == 1
   }
 }
@@ -64,7 +64,7 @@ test "a merge returns the bits that the planes kept" {
     samples = noise(2 * 8 * size, 100 * depth + size)
     planes = samples.chunks(8 * size).map(step => plain_split(step, depth)).flatten()
     var merged = List.filled(samples.size + batch_samples, u16(0xa5a5))
-    merge(planes, 2, size, depth, edit merged, [], any_lookahead())
+    merge(planes, 2, size, depth, edit merged, any_lookahead())
     expect merged[..samples.size] == samples.map(sample => u16(Int(sample) % (1 << depth)))
   }
 }

@@ -5,7 +5,7 @@
 part proofs/wire, proofs/gathering, proofs/scattering
 
 import ./light { sample_at }
-import ./lookahead { Lookahead }
+import ./lookahead { ReorderLookahead }
 import ./planes
 import ./vectors
 import ./wall { Depth, Length, Model, Panel, colors, max_length }
@@ -114,18 +114,16 @@ type Patch {
   length: Length,     // The samples in each.
   is_reversed: Bool,  // They run leftward or upward in the frame.
   stride: Stride,
-  block: [u8],  // The one that's needed next, which is only prefetched from.
-  coming: Lookahead,
+  coming: ReorderLookahead,
 }
 
-// Copies the panel's pixels from the frame, and prefetches the start of a block of this depth.
+// Copies the panel's pixels from the frame.
 pub fn Wire.gather(
   edit self,
   frame: [u16],
   frame_width: Length,
   panel: Panel,
-  block: [u8],
-  depth: Depth,
+  coming: ReorderLookahead,
 ) {
   require panel.model == @model
   claim @model == old @model
@@ -137,8 +135,7 @@ pub fn Wire.gather(
     length: @model.width,
     is_reversed: is_reversed(panel),
     stride: colors * frame_width,
-    block,
-    coming: Lookahead.for_reordering(panel, frame_width, depth),
+    coming,
   }
 
   proof lines_are_laid_out(patch, @model, starts_with_row_0(panel))
@@ -164,8 +161,7 @@ pub fn Wire.scatter(
   frame_width: Length,
   top: Size,
   edit rows: [u16],
-  block: [u8],
-  depth: Depth,
+  coming: ReorderLookahead,
 ) {
   spec bottom = top + old rows.size / (colors * frame_width)
   require panel.model == @model
@@ -187,8 +183,7 @@ pub fn Wire.scatter(
   }
 
   wire = @samples[skipped..]
-  coming = Lookahead.for_reordering(panel, frame_width, depth)
-  patch = Patch { lines: shown, length, is_reversed: is_reversed(panel), stride, block, coming }
+  patch = Patch { lines: shown, length, is_reversed: is_reversed(panel), stride, coming }
   proof if not panel.is_sideways() {
     some_rows_are_laid_out(patch, lines, @model, starts_with_row_0(panel), first, end)
   }
@@ -277,7 +272,7 @@ simd fn gather_rows<n>(area: [u16], patch: Patch, edit wire: [u16]) {
     for start in 0..length by n {
       spec out_before = out
       across = min(start, length - n)
-      ahead.pace_reordering(area, patch.block, colors * n)
+      ahead.pace(area, colors * n)
       var mixed = [[u16(0); n]; colors]
       for i in 0..colors {
         for k in 0..n { mixed[i][k] = pixels[colors * across + i * n + k] }
@@ -335,7 +330,7 @@ simd fn scatter_rows<n>(wire: [u16], patch: Patch, edit area: [u16]) {
 
       spec before = area
       across = min(start, length - n)
-      ahead.pace_reordering(area, patch.block, colors * n)
+      ahead.pace(area, colors * n)
       to = down * stride + colors * across
       edit pixels = area[to..to + colors * n]
       column = patch.column(across, n)
@@ -388,7 +383,7 @@ simd fn gather_columns<n>(area: [u16], patch: Patch, edit wire: [u16]) {
     column = patch.column(down, n)
     for strip in 0..lines.size by 8 {
       across = min(strip, lines.size - 8)
-      ahead.pace_reordering(area, patch.block, 8 * n)
+      ahead.pace(area, 8 * n)
       turned = vectors.transpose_samples(load_strip<n>(area, origin + across, step))
       prove every i in 0..8 {
         every k in 0..n {
@@ -424,7 +419,7 @@ simd fn scatter_columns<n>(wire: [u16], patch: Patch, edit area: [u16]) {
 
       spec before = area
       across = min(strip, lines.size - 8)
-      ahead.pace_reordering(area, patch.block, 8 * n)
+      ahead.pace(area, 8 * n)
       var tile = [[u16(0); n]; 8]
       for i in 0..8 {
         invariant every done in 0..i {

@@ -14,7 +14,7 @@ fn numbered_frame(width: Int, height: Int) -> List<u16> {
 fn gathered(frame: [u16], frame_width: Length, panel: Panel) -> Wire {
   var wire = Wire(panel.model)
   wire.samples.fill(padding)
-  wire.gather(frame, frame_width, panel, [], 16)
+  wire.gather(frame, frame_width, panel, lookahead.for_reordering(panel, frame_width, [], 16))
   wire
 }
 
@@ -54,16 +54,17 @@ test "the vector code agrees with moving one sample at a time" {
     each_sample(frame_width, panel, (in_frame, on_wire) => { expected[on_wire] = frame[in_frame] })
     expect wire.samples == expected
 
+    coming = lookahead.for_reordering(panel, frame_width, [], 16)
     var restored = List.filled(frame.size, padding), wanted = copy restored
     each_sample(frame_width, panel, (in_frame, _) => { wanted[in_frame] = frame[in_frame] })
-    wire.scatter(panel, frame_width, 0, edit restored, [], 16)
+    wire.scatter(panel, frame_width, 0, edit restored, coming)
     expect restored == wanted
 
     // It's the same in two bands, wherever they meet.
     for top in 3..2 + panel.hung_height() by 5 {
       restored.fill(padding)
-      wire.scatter(panel, frame_width, 0, edit restored[..top * frame_width * colors], [], 16)
-      wire.scatter(panel, frame_width, top, edit restored[top * frame_width * colors..], [], 16)
+      wire.scatter(panel, frame_width, 0, edit restored[..top * frame_width * colors], coming)
+      wire.scatter(panel, frame_width, top, edit restored[top * frame_width * colors..], coming)
       expect restored == wanted
     }
   }
