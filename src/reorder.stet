@@ -278,10 +278,11 @@ simd fn gather_rows<n>(area: [u16], patch: Patch, edit wire: [u16]) {
         for k in 0..n { mixed[i][k] = pixels[colors * across + i * n + k] }
       }
 
+      // Each direction has its own call, so that its shuffles are known when it's compiled.
       if patch.is_reversed {
-        store_lines(vectors.separate_colors(mixed, true), edit out, length - n - across, line_size)
+        store_three(vectors.separate_colors(mixed, true), edit out, length - n - across, line_size)
       } else {
-        store_lines(vectors.separate_colors(mixed, false), edit out, across, line_size)
+        store_three(vectors.separate_colors(mixed, false), edit out, across, line_size)
       }
 
       // Whichever way the row runs, each line now has its color of these n pixels.
@@ -301,17 +302,19 @@ simd fn gather_rows<n>(area: [u16], patch: Patch, edit wire: [u16]) {
   }
 }
 
-inline fn store_lines<n>(parts: [[u16; n]; colors], edit out: [u16], at: Size, line_size: Size) {
-  require at + 2 * line_size + n <= out.size
-  proved require n <= line_size
+// Stores three vectors, whose starts are `spacing` apart. They may be a row's lines on the wire, or
+// lie end to end as n pixels of the frame.
+inline fn store_three<n>(parts: [[u16; n]; colors], edit out: [u16], at: Size, spacing: Size) {
+  require at + 2 * spacing + n <= out.size
+  proved require n <= spacing
   claim every color in 0..colors {
-    every k in 0..n { out[line_at(color, line_size) + at + k] == parts[color][k] }
+    every k in 0..n { out[line_at(color, spacing) + at + k] == parts[color][k] }
   }
 
-  claim every i in 0..out.size { is_in_lines(i - at, line_size, n) or out[i] == (old out)[i] }
+  claim every i in 0..out.size { is_in_lines(i - at, spacing, n) or out[i] == (old out)[i] }
 
   for color in 0..colors {
-    for k in 0..n { out[color * line_size + at + k] = parts[color][k] }
+    for k in 0..n { out[color * spacing + at + k] = parts[color][k] }
   }
 }
 
@@ -345,10 +348,11 @@ simd fn scatter_rows<n>(wire: [u16], patch: Patch, edit area: [u16]) {
         }
       }
 
+      // Each direction has its own call, so that its shuffles are known when it's compiled.
       if patch.is_reversed {
-        store_lines(vectors.mix_colors(parts, true), edit pixels, 0, n)
+        store_three(vectors.mix_colors(parts, true), edit pixels, 0, spacing: n)
       } else {
-        store_lines(vectors.mix_colors(parts, false), edit pixels, 0, n)
+        store_three(vectors.mix_colors(parts, false), edit pixels, 0, spacing: n)
       }
 
       spec mixed = vectors.mix_colors(parts, patch.is_reversed)

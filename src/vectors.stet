@@ -152,5 +152,8 @@ pub inline fn mix_colors<n>(parts: [[u16; n]; colors], is_reversed: Bool) -> [[u
   mixed
 }
 
-// Of three vectors of n mixed samples, the one that has this color in this lane.
+// Of three vectors of n mixed samples, the one that has this color in this lane. In vector i,
+// that lane has sample i * n + lane. So, modulo 3, i * n has to be color - lane, which is written
+// as color + 2 * lane to keep it from going negative. Multiplying by n then gives i, since n * n is
+// 1 for any n that isn't a multiple of 3.
 inline fn vector_with(color: Size, lane: Size, n: Size) -> Size { (color + 2 * lane) * n % colors }
