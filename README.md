@@ -1,11 +1,34 @@
 # lightwall
 
-A Stet package that cuts a frame into feeds for a wall of rotated LED panels. It divides the wall's
-chains among its outputs, checks their capacity, turns each frame into timed bit planes, and rebuilds
-a preview from the feeds. It also works out what a camera's shutter would see of them. It does no
-input or output itself.
+This Stet package is for programmers who drive a film crew's backdrop of LED panels. You describe
+the wall and give it a frame, and it returns the bytes to send, however each panel is turned. It can
+also rebuild a preview from those bytes, and work out what a camera's shutter would see of them. It
+does no input or output itself.
 
-Add it to a project with `stet add PATH/TO/THIS/FOLDER crew/lightwall`, and then:
+## How a wall works
+
+A **chain** is a run of panels on one cable. Each chain is plugged, whole, into one **output**, which
+can send only so many bits a second and may carry several chains. The bytes that an output sends for
+one frame are its **feed**.
+
+An LED is either on or off, so a panel shows brightness as time. A frame has a **sample** for each
+color of each pixel, and the **depth** is the number of bits in a sample. Each of those bits gets a
+**plane**, which is an on-or-off picture. The lowest plane is shown for one **tick**, and each other
+for twice as long as the one before, so the planes add up to the sample's exact brightness.
+
+A panel lights only a few rows at a time, and each such group is a **scan step**. Going through all
+the steps once is a **pass**, and a frame may be shown in many passes so that it films evenly. Each
+step begins with a **dark time**, in which the panel switches rows. It then shows some planes, each
+for a stretch of time that's called a **hold**. A panel can't manage a hold that's too brief.
+
+A **plan** settles all this for one wall at one depth. It has a **route** for each output, which
+lists that output's chains. A greater depth needs more bytes and briefer holds, so a wall may not
+manage the depth that you ask for.
+
+## Converting a frame
+
+Add the package to a project with `stet add PATH/TO/THIS/FOLDER crew/lightwall`. Plan the wall once,
+and then convert each frame. To try it, save this there as main.stet, and run `stet run main.stet`:
 
 ```stet
 import crew/lightwall { Chain, DepthError, FrameRate, Model, Output, Panel, Wall }
@@ -25,6 +48,7 @@ fn main() {
     outputs: [Output { bits_per_second: 4_000_000 }],
   }
 
+  // This output is too slow for 16 bits, so fall back to the depth that fits.
   plan = lightwall.plan(wall, 16) catch DepthError(:too_deep(depth) | :undecided(some(depth))) {
     lightwall.plan(wall, depth)
   }
@@ -38,6 +62,11 @@ fn main() {
   Console.print("depth {plan.depth}, {feeds[0].size} bytes, {picture[0]}")
 }
 ```
+
+`plan` never lowers the depth by itself, since you have to scale your samples to match. It fails, and
+reports a depth that fits. The `catch` above is the usual **fallback**, which asks again for that
+depth. `too_deep` means that no deeper one fits. `undecided` means that one might, but the search for
+a way to divide the chains among the outputs was cut short.
 
 demo/main.stet is a longer example, which draws what four turned panels are sent. Build and run it
 with `stet build demo/main.stet -o tmp/demo && tmp/demo`.
@@ -186,26 +215,26 @@ fn main() {
 | Call | What it does |
 |-|-|
 | `plan(wall, depth)` | Checks the wall, and divides its chains. The depth is 1 to 16 bits for each color. |
-| `plan.routes` | For each output, its `chains`, its feed's `size` and its `capacity`, in bytes a frame. |
-| `plan.cabling()` | Each chain's output, to give to a wall as its `cabling`. |
-| `plan.hold_times_ps(chain, position)` | How many picoseconds that panel holds each plane of a step, in a whole frame, once dimmed. |
-| `plan.passes()` | How many times each panel is scanned in a frame. |
-| `plan.frame_ps()` | A frame's length in picoseconds, rounded down. |
+| `plan.routes` | Lists each output's `chains`, its feed's `size` and its `capacity`, in bytes a frame. |
+| `plan.cabling()` | Returns each chain's output, to give to a wall as its `cabling`. |
+| `plan.hold_times_ps(chain, position)` | Returns how many picoseconds that panel holds each plane of a step, in a whole frame, once dimmed. |
+| `plan.passes()` | Returns how many times each panel is scanned in a frame. |
+| `plan.frame_ps()` | Returns a frame's length in picoseconds, rounded down. |
 | `plan.holds(chain, position, pass, step)` | That step's holds in order, each with its `plane`, `start_ps` and `length_ps`. |
 | `convert(plan, frame)` | Returns a feed for each output. |
-| `convert_into(plan, frame, edit feeds)` | The same, reusing the feeds' memory. If it fails, they're dark. |
+| `convert_into(plan, frame, edit feeds)` | Does the same, reusing the feeds' memory. If it fails, they're dark. |
 | `preview(plan, feeds)` | Returns the frame that the feeds would show, with black between panels. |
-| `preview_into(plan, feeds, edit frame)` | The same, reusing the frame's memory. If it fails, that's unchanged. |
-| `exposure(plan, feeds, shutter)` | For each sample, the picoseconds for which the shutter sees its LED lit, or 0 between panels. |
-| `banding(plan, chain, position, shutter)` | The `least_ps` and `greatest_ps` exposure among that panel's LEDs at full brightness. |
+| `preview_into(plan, feeds, edit frame)` | Does the same, reusing the frame's memory. If it fails, that's unchanged. |
+| `exposure(plan, feeds, shutter)` | Returns, for each sample, the picoseconds for which the shutter sees its LED lit, or 0 between panels. |
+| `banding(plan, chain, position, shutter)` | Returns the `least_ps` and `greatest_ps` exposure among that panel's LEDs at full brightness. |
 
 A frame is `u16` samples: rows from the top, and red, green and blue for each pixel. A sample is a
 linear brightness below 2 to the power of the plan's depth. A brighter one is refused as
 `too_bright(x, y)`, and is never rounded, so scale and gamma-correct a picture first.
 
 A panel's `x` and `y` are its top left corner as it hangs. Its `rotation` is `:upright`, `:right` (a
-quarter turn clockwise, seen from the front), `:upside_down` or `:left`. src/wall.stet has each field
-and its range.
+quarter turn clockwise, seen from the front), `:upside_down` or `:left`. Panels may leave gaps, but
+may not overlap or stick out of the frame. src/wall.stet has each field and its range.
 
 A chain may mix models, but **the crew has to calibrate them to match.** Each has its own tick, so two
 that preview alike may be lit for different times. On the panel above, at 3,840 Hz and a depth of 16,
@@ -217,7 +246,8 @@ with a `ShutterError`, `bad_opening(frame_ps)` or else `bad_length(frame_ps)`. A
 `exposure` refuses feeds as `preview` does. A panel, pass or step that doesn't exist is a panic.
 
 The depth is limited by the outputs' capacity, by any cabling, by each panel's shortest hold and dark
-time, and by the wall's brightness. `plan` fails with:
+time, and by the wall's brightness. Each depth is judged with its own passes and its own dimmed tick.
+`plan` fails with:
 
 | Failure | Meaning |
 |-|-|
@@ -390,12 +420,15 @@ panic. Indexes and sums that aren't proved safe are checked as the code runs.
 
 ## What's only tested
 
-- That the calls don't panic. A slow model of the panels plays random walls' feeds a bit at a time.
-  Those walls mix models and rotations, have gaps or none, and are split among cores in many ways. It
-  also goes through their timetables a hold at a time, up to the longest frame and the most passes. A
+- The calls don't panic. A slow model of the panels plays random walls' feeds a bit at a time. Those
+  walls mix models and rotations, have gaps or none, and are split among cores in many ways. It also
+  goes through their timetables a hold at a time, up to the longest frame and the most passes. A
   script converts, previews and exposes 4K frames.
-- That a feed's padding is zeros.
-- That a dimmed wall's feeds and previews equal those at 100 percent, byte for byte.
-- That the search's divisions pass their check, and that it settles small walls without running out
-  of steps. Small walls are compared with trying every division.
-- Which pixel is named when several are too bright.
+- A feed's padding is zeros.
+- A dimmed wall's feeds and previews equal those at 100 percent, byte for byte.
+- The search's divisions pass their check, and it settles small walls without running out of steps.
+  Small walls are compared with trying every division.
+
+Only tests cover the failures' messages, and which pixel is named when several are too bright.
+
+To check all this yourself, run `stet prove --thorough` and then `stet test --thorough --scripts`.
