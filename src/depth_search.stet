@@ -75,6 +75,7 @@ pub fn deepest_plan(take setup: Wall, asked: Depth, max_search_steps: Int) -> Fi
   // at 100 percent, so that dimming never changes a depth's routes.
   var are_deeper_ruled_out = true
   for tried in reverse 1..deepest + 1 {
+    // What's impossible at one depth is impossible at any deeper, so only the last miss counts.
     invariant not are_deeper_ruled_out or none_fit_beyond(setup, tried - 1)
 
     // The first division that's found is the deepest that any request could get.
@@ -95,12 +96,10 @@ pub fn deepest_plan(take setup: Wall, asked: Depth, max_search_steps: Int) -> Fi
         // A depth that's only reported has its division checked too, by making its plan.
         depth = min(tried, ceiling)
         proof fit_spec.shallower_is_slower(setup, depth, ceiling)
-        proof packed_gets_plan(setup, depth, tried, max_search_steps)
         plan = plans.of_division(setup, depth, output_of)
         return Finding { plan, is_deepest: depth == ceiling or are_deeper_ruled_out }
       }
       :impossible => {
-        // This settles any deeper depth that was undecided.
         proof fit_spec.deeper_is_harder(setup, tried)
         are_deeper_ruled_out = true
       }
