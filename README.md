@@ -230,7 +230,8 @@ fn main() {
 
 A frame is `u16` samples: rows from the top, and red, green and blue for each pixel. A sample is a
 linear brightness below 2 to the power of the plan's depth. A brighter one is refused as
-`too_bright(x, y)`, and is never rounded, so scale and gamma-correct a picture first.
+`too_bright(x, y)`, and is never rounded, so scale and gamma-correct a picture first. A pixel that no
+panel shows is ignored, whatever its value.
 
 A panel's `x` and `y` are its top left corner as it hangs. Its `rotation` is `:upright`, `:right` (a
 quarter turn clockwise, seen from the front), `:upside_down` or `:left`. Panels may leave gaps, but
